@@ -1,0 +1,32 @@
+// These tests break each rule in `State.rules` on purpose. The routes never do, so nothing else
+// would notice if a rule were weakened or removed.
+
+// Ann has founded the show "lear".
+fn sample() -> State {
+  var state = State {}
+  add_show(edit state, "lear")
+  state
+}
+
+fn add_show(edit state: State, id: Str) {
+  state.shows.put(id, Private(id, Show { title: "King Lear", founder: "ann" }))
+}
+
+// Returns the name or message of the rule that stops `user_id` from making this edit.
+fn refusal(user_id: Str, make_edit: fn(edit State)) -> Text? {
+  before = sample()
+  var after = copy before, tx = saved_state.fake_tx(user_id, Moment.epoch())
+  make_edit(edit after)
+  saved_state.run_rules(before, after, edit tx)
+  tx.broken_rule.map(rule => "{rule}")
+}
+
+test "a show is never changed or removed" {
+  expect refusal("ann", state => state.shows.remove("lear")) == "a show is never changed or removed"
+}
+
+test "a member founds at most 100 shows" {
+  expect refusal("ann", state => for i in 1..100 { add_show(edit state, "{i}") }) is none
+  expect refusal("ann", state => for i in 1..101 { add_show(edit state, "{i}") })
+    == "You can found at most 100 shows."
+}
