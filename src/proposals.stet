@@ -1,47 +1,88 @@
 // What a proposal of new levels in one cue would do to the whole cue list.
 import ./tracking { Cue, Level, Levels, Light, level_at, level_in }
 
-// New levels for the cue at position `at`.
-pub data Proposal { at: Size, levels: Levels }
+// New levels for the cue at position `at`, whose scene is the one that they're intended for.
+pub data Proposal { at: Size, levels: Levels, is_confined: Bool = false }
 
 pub data Change { light: Light, before: Level, after: Level }
 
 // For each cue of the list, in order, the levels that would differ there.
 pub type Effect = List<List<Change>>
 
-// The level that a light would have, if the proposal's levels were written into its cue.
-pub spec fn Proposal.level_at(self, cues: [Cue], at: Int, light: Light) -> Level {
+// The level that a light would have, if the new levels were written into their cue and left to
+// track.
+pub spec fn Proposal.tracked_level(self, cues: [Cue], at: Int, light: Light) -> Level {
   if not 0 <= at < cues.size { return 0 }
   if at == @at and @levels.get(light) is some(level) { return level }
-  cues[at].levels.get(light) else @level_at(cues, at - 1, light)
+  cues[at].levels.get(light) else @tracked_level(cues, at - 1, light)
 }
 
-// Whether the proposal would really make this change in the cue at `at`.
-pub spec fn Proposal.makes(self, cues: [Cue], at: Int, change: Change) -> Bool {
-  change.before == level_at(cues, at, change.light)
-    and change.after == @level_at(cues, at, change.light)
-    and change.before != change.after
+pub spec fn Proposal.is_in_scene(self, cues: [Cue], at: Int) -> Bool {
+  0 <= at < cues.size and @at < cues.size and cues[at].scene == cues[@at].scene
+}
+
+// The level that the proposal asks for. `confinement.apply` is proved to bring it about.
+pub spec fn Proposal.level_at(self, cues: [Cue], at: Int, light: Light) -> Level {
+  if @is_confined and not @is_in_scene(cues, at) {
+    level_at(cues, at, light)
+  } else {
+    @tracked_level(cues, at, light)
+  }
+}
+
+// Whether a light would really go from `change.before` to `level` in the cue at `at`.
+pub spec fn Change.leads_to(self, level: Level, cues: [Cue], at: Int) -> Bool {
+  @before == level_at(cues, at, @light) and @after == level and @before != @after
 }
 
 pub fn Proposal.effect(self, cues: [Cue]) -> Effect {
   require @at < cues.size
   claim result.size == cues.size
   claim every at in 0..cues.size {
-    every change: Change { result[at].has(change) == @makes(cues, at, change) }
+    every change: Change {
+      result[at].has(change) == change.leads_to(@level_at(cues, at, change.light), cues, at)
+    }
+  }
+
+  var effect = @tracked_effect(cues)
+  if @is_confined {
+    for at, cue in cues {
+      if cue.scene != cues[@at].scene { effect[at].clear() }
+    }
+  }
+
+  effect
+}
+
+// The effect that the proposal has unless it's confined.
+pub fn Proposal.tracked_effect(self, cues: [Cue]) -> Effect {
+  require @at < cues.size
+  claim result.size == cues.size
+  claim every at in 0..cues.size {
+    every change: Change {
+      result[at].has(change) == change.leads_to(@tracked_level(cues, at, change.light), cues, at)
+    }
   }
 
   var effect = Effect(), inherited = List<Change>()
   for at, cue in cues {
     invariant effect.size == at
-    invariant every change: Change { inherited.has(change) == @makes(cues, at - 1, change) }
+    invariant every change: Change {
+      inherited.has(change)
+        == change.leads_to(@tracked_level(cues, at - 1, change.light), cues, at - 1)
+    }
+
     invariant if at <= @at {
       every light: Light {
-        @level_at(cues, at - 1, light) == level_at(cues, at - 1, light)
+        @tracked_level(cues, at - 1, light) == level_at(cues, at - 1, light)
       }
     }
 
     invariant every done in 0..at {
-      every change: Change { effect[done].has(change) == @makes(cues, done, change) }
+      every change: Change {
+        effect[done].has(change)
+          == change.leads_to(@tracked_level(cues, done, change.light), cues, done)
+      }
     }
 
     if at == @at {

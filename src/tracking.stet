@@ -10,6 +10,17 @@ pub type Levels = Map<Light, Level>
 // `levels` has only the lights that this cue sets. The others are inherited.
 pub data Cue { scene: Text, levels: Levels }
 
+pub fn Cue.with_levels(self, levels: Levels) -> Cue {
+  claim result.scene == @scene
+  claim every light: Light {
+    result.levels.get(light) == (levels.get(light) else @levels.get(light))
+  }
+
+  var cue = copy self
+  for light, level in levels { cue.levels[light] = level }
+  cue
+}
+
 // What "the level of a light in a cue" means in every claim. A show starts in the dark.
 pub spec fn level_at(cues: [Cue], at: Int, light: Light) -> Level {
   if not 0 <= at < cues.size { return 0 }
