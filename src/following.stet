@@ -1,0 +1,80 @@
+// Which levels someone follows, and so whether a proposal concerns them.
+import ./proposals { Change, Effect, Proposal }
+import ./tracking { Cue, Light, level_at }
+
+pub data Follows { scenes: Set<Text> = Set(), lights: Set<Light> = Set() }
+
+// To follow a scene is to follow every light in its cues. To follow a light is to follow it in
+// every cue.
+pub spec fn Follows.covers(self, cue: Cue, light: Light) -> Bool {
+  @scenes.has(cue.scene) or @lights.has(light)
+}
+
+// The part of an effect that this follower is shown.
+pub fn Follows.share(self, cues: [Cue], effect: Effect) -> Effect {
+  require effect.size == cues.size
+  claim result.size == cues.size
+  claim every at in 0..cues.size {
+    every change: Change {
+      result[at].has(change) == (effect[at].has(change) and @covers(cues[at], change.light))
+    }
+  }
+
+  List.filled_by(cues.size, at => {
+    follows_scene = @scenes.has(cues[at].scene)
+    effect[at].filter(change => follows_scene or @lights.has(change.light))
+  })
+}
+
+pub fn Follows.is_notified(self, cues: [Cue], effect: Effect) -> Bool {
+  require effect.size == cues.size
+  claim result == any at in 0..cues.size {
+    any change in effect[at] { @covers(cues[at], change.light) }
+  }
+
+  for at, changes in effect {
+    if changes.is_empty() { continue }
+    if @scenes.has(cues[at].scene) or changes.any(change => @lights.has(change.light)) {
+      return true
+    }
+  }
+
+  false
+}
+
+// Nobody is surprised: if a level that they follow would differ, they're told, and shown it.
+pub proof fn no_change_is_missed(
+  follows: Follows,
+  cues: [Cue],
+  proposal: Proposal,
+  at: Size,
+  light: Light,
+) {
+  require proposal.at < cues.size, at < cues.size, follows.covers(cues[at], light)
+  require level_at(cues, at, light) != proposal.level_at(cues, at, light)
+
+  spec change = Change {
+    light,
+    before: level_at(cues, at, light),
+    after: proposal.level_at(cues, at, light),
+  }
+
+  claim follows.is_notified(cues, proposal.effect(cues))
+  claim follows.share(cues, proposal.effect(cues))[at].has(change)
+
+  prove proposal.effect(cues)[at].has(change)
+}
+
+// Nobody is bothered for nothing: if every level that they follow stays the same, they aren't told.
+pub proof fn no_false_alarm(follows: Follows, cues: [Cue], proposal: Proposal) {
+  require proposal.at < cues.size
+  require every at in 0..cues.size {
+    every light: Light {
+      if follows.covers(cues[at], light) {
+        level_at(cues, at, light) == proposal.level_at(cues, at, light)
+      }
+    }
+  }
+
+  claim not follows.is_notified(cues, proposal.effect(cues))
+}
