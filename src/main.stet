@@ -8,10 +8,20 @@ import server/auth
 import server/config
 import server/http
 import server/members
+import server/private_rows
 import server/saved_state
+import ./access
 import ./accounts
 import ./shows
 import ./state { database }
+
+// A show's rows can only be read for a member of its company. That takes this claim and those in
+// access.stet. It trusts sign-in, and doesn't hide keys, counts or what's in an index.
+claim never uses private_rows.read_as except [
+  access.viewer_for,
+  access.writer_for,
+  state.State.rules,
+]
 
 fn add_routes(edit router: http.Router<Text>) {
   accounts.add_routes(edit router)

@@ -2,9 +2,7 @@
 import server/access_test { Customer }
 import server/request_search
 import server/scenarios { kill, start }
-import ./stage { log_in, sign_up }
-
-fn with_server(scenario: fn()) { scenarios.run(main, scenario) }
+import ./stage { found_show, log_in, sign_up, with_server }
 
 test "a show is founded once for each idempotency key, even across a crash" with scenarios {
   with_server(() => {
@@ -13,18 +11,30 @@ test "a show is founded once for each idempotency key, even across a crash" with
     kill()
     start([])
     expect ann.post("/shows", `{"title":"King Lear"}`).text_at("id") == id
+    expect ann.get("/shows").int_at("shows.size") == 1
     expect log_in("ann").post("/shows", `{"title":" "}`).status() == 400
   })
 }
 
+// A customer is one show's company.
 fn set_up_customer(name: Str) -> Customer {
-  (owner, spare) = (sign_up(name), log_in(name))
-  Customer { people: [owner], leavers: [(spare, spare.new_request("POST", "/logout", ""))] }
+  (designer, staff, spare) = (sign_up(name), sign_up("{name}-staff"), sign_up("{name}-spare"))
+  show = found_show(designer, "{name} play")
+  expect designer.put("{show}/company/{name}-staff", `{"role":"staff"}`).status() == 200
+  expect designer.put("{show}/company/{name}-spare", `{"role":"designer"}`).status() == 200
+  Customer {
+    people: [designer, staff],
+    leavers: [(spare, designer.new_request("DELETE", "{show}/company/{name}-spare", ""))],
+  }
 }
 
 test "each route keeps shows apart" with scenarios {
   set_time_limit(5m)
-  access_test.run(with_server, set_up_customer)
+
+  // People work on several shows, so a designer may add any account to their own by its name.
+  access_test.run(with_server, set_up_customer, [
+    :shared_input("PUT /shows/:show/company/:name", "name"),
+  ])
 }
 
 test "no sequence of requests breaks a rule" (seed: request_search.Seed) with scenarios {

@@ -1,19 +1,87 @@
-// The routes for shows.
+// The routes for shows, and for who is in their companies.
+import error
 import json { Json }
 import server/http { Created, Reply, Request, Response, SignedIn }
 import server/private_rows { Private }
 import server/verbs { Verbs }
-import ./state { database, Name, Show }
+import ./access
+import ./paging { Wanted }
+import ./state { database, Name, Role, Seat, Show }
 
-pub fn add_routes(edit router: http.Router<Text>) { router.write("POST /shows", found_show) }
+pub fn add_routes(edit router: http.Router<Text>) {
+  router.write("POST /shows", create_show)
+  router.read("GET /shows", list_shows)
+  router.read("GET /shows/:show/company", list_company)
+  router.write("PUT /shows/:show/company/:name", seat_member)
+  router.write("DELETE /shows/:show/company/:name", remove_member)
+}
 
 data NewShow is Json { title: Name }
-data ShowReply is Json { id: Text, title: Text }
+data ShowReply is Json { id: Text, title: Text, role: Role }
+data ShowsReply is Json { shows: List<ShowReply>, next: Text? }
 
-fn found_show(caller: SignedIn<Text>, request: Request, new: NewShow) -> Response {
+fn create_show(caller: SignedIn<Text>, request: Request, new: NewShow) -> Response {
   database.write(request, caller, (state, tx) => {
     id = tx.new_id()
+    founder = error.found(tx.members.get(tx.user_id))
     state.shows.insert(id, Private(id, Show { title: new.title, founder: tx.user_id }))
-    Created(ShowReply { id, title: new.title }).respond()
+    state.seats.insert((id, tx.user_id), Private(id, Seat { name: founder.name, role: :designer }))
+    Created(ShowReply { id, title: new.title, role: :designer }).respond()
+  })
+}
+
+fn list_shows(caller: SignedIn<Text>, request: Request, wanted: Wanted) -> ShowsReply {
+  database.read(request, state => {
+    seats = state.seats.all_with_key(it => it.member, caller.id)
+    page = seats.page(wanted.from, wanted.limit, ((id, _), _) => {
+      viewer = access.viewer_for(state, caller, id)
+      show = viewer.open(state.shows.get(id) else panic("a show is never removed"))
+      ShowReply { id, title: show.title, role: viewer.role }
+    })
+
+    ShowsReply { shows: page.items, next: page.next }
+  })
+}
+
+data NewSeat is Json { role: Role }
+data SeatReply is Json { name: Text, role: Role }
+data CompanyReply is Json { company: List<SeatReply> }
+
+fn list_company(caller: SignedIn<Text>, request: Request, show: Str) -> CompanyReply {
+  database.read(request, state => {
+    viewer = access.viewer_for(state, caller, show)
+    seats = state.seats.all().under(show).map(row => viewer.open(row.value()))
+    company = seats.map(seat => SeatReply { name: seat.name, role: seat.role })
+    CompanyReply { company: company.sorted_by(seat => seat.name[..]) }
+  })
+}
+
+fn seat_member(
+  caller: SignedIn<Text>,
+  request: Request,
+  show: Str,
+  name: Str,
+  new: NewSeat,
+) -> Response {
+  database.write(request, caller, (state, tx) => {
+    designer = access.designer_for(state, tx, show)
+    member = tx.members.by_name(name) else fail error.not_found("Nobody has that name.")
+    state.seats.put(
+      designer.key(member.id),
+      designer.seal(Seat { name: member.name, role: new.role }),
+    )
+    http.json_of(200, SeatReply { name: member.name, role: new.role })
+  })
+}
+
+fn remove_member(caller: SignedIn<Text>, request: Request, show: Str, name: Str) -> Response {
+  database.write(request, caller, (state, tx) => {
+    viewer = access.writer_for(state, tx, show)
+    member = error.found(tx.members.by_name(name))
+    viewer.check_may_remove(member.id)
+    _ = error.found(state.seats.get(viewer.key(member.id)))
+    state.seats.remove(viewer.key(member.id))
+    tx.withhold_stored_responses(member.id)
+    http.empty(204)
   })
 }

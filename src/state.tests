@@ -1,11 +1,17 @@
 // These tests break each rule in `State.rules` on purpose. The routes never do, so nothing else
 // would notice if a rule were weakened or removed.
 
-// Ann has founded the show "lear".
+// Ann has founded the show "lear", and Bo is on its staff.
 fn sample() -> State {
   var state = State {}
   add_show(edit state, "lear")
+  seat(edit state, "ann", :designer)
+  seat(edit state, "bo", :staff)
   state
+}
+
+fn seat(edit state: State, member: Str, role: Role) {
+  state.seats.put(("lear", member), Private("lear", Seat { name: member, role }))
 }
 
 fn add_show(edit state: State, id: Str) {
@@ -29,4 +35,18 @@ test "a member founds at most 100 shows" {
   expect refusal("ann", state => for i in 1..100 { add_show(edit state, "{i}") }) is none
   expect refusal("ann", state => for i in 1..101 { add_show(edit state, "{i}") })
     == "You can found at most 100 shows."
+}
+
+test "only a designer changes the company, though anyone may leave" {
+  rule = "only a designer changes the company, though anyone may leave"
+  expect refusal("ann", state => seat(edit state, "cy", :staff)) is none
+  expect refusal("bo", state => state.seats.remove(("lear", "bo"))) is none
+  expect refusal("bo", state => seat(edit state, "bo", :designer)) == rule
+  expect refusal("cy", state => seat(edit state, "cy", :staff)) == rule
+}
+
+test "a company has at most 200 members" {
+  expect refusal("ann", state => for i in 2..200 { seat(edit state, "{i}", :staff) }) is none
+  expect refusal("ann", state => for i in 2..201 { seat(edit state, "{i}", :staff) })
+    == "A company can have at most 200 members."
 }

@@ -1,0 +1,37 @@
+import tasks
+import server/scenarios
+import ./stage { found_show, sign_up, with_server }
+
+with scenarios
+
+test "a designer adds someone to the company, who can then see the show until they leave" {
+  with_server(() => {
+    (ann, bo) = (sign_up("ann"), sign_up("bo"))
+    show = found_show(ann, "King Lear")
+    expect bo.get("{show}/company").status() == 404
+    expect ann.put("{show}/company/nobody", `{"role":"staff"}`).status() == 404
+    expect ann.put("{show}/company/bo", `{"role":"staff"}`).status() == 200
+    expect bo.get("/shows").text_at("shows.0.title") == "King Lear"
+    expect bo.get("{show}/company").json_at("company")
+      == `[{"name":"ann","role":"designer"},{"name":"bo","role":"staff"}]`
+
+    expect bo.put("{show}/company/bo", `{"role":"designer"}`).status() == 403
+    expect bo.delete("{show}/company/ann").status() == 403
+    expect bo.delete("{show}/company/bo").status() == 204
+    expect bo.get("/shows").int_at("shows.size") == 0
+  })
+}
+
+test "when a show's two designers leave at once, one has to stay" {
+  with_server(() => {
+    designers = [sign_up("ann"), sign_up("bo")]
+    show = found_show(designers[0], "King Lear")
+    expect designers[0].put("{show}/company/ann", `{"role":"staff"}`).status() == 409
+    expect designers[0].put("{show}/company/bo", `{"role":"designer"}`).status() == 200
+    statuses = simulate(only: [], () => {
+      tasks.map_index(2, i => designers[i].delete("{show}/company/{designers[i].name}").status())
+    })
+
+    expect statuses.sorted() == [204, 409]
+  })
+}
