@@ -12,6 +12,7 @@ import server/private_rows
 import server/saved_state
 import ./access
 import ./accounts
+import ./scenes
 import ./shows
 import ./state { database }
 
@@ -26,6 +27,7 @@ claim never uses private_rows.read_as except [
 fn add_routes(edit router: http.Router<Text>) {
   accounts.add_routes(edit router)
   shows.add_routes(edit router)
+  scenes.add_routes(edit router)
   router.health("/healthz", () => true)
 }
 

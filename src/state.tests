@@ -7,7 +7,12 @@ fn sample() -> State {
   add_show(edit state, "lear")
   seat(edit state, "ann", :designer)
   seat(edit state, "bo", :staff)
+  add_scene(edit state, "heath")
   state
+}
+
+fn add_scene(edit state: State, id: Str) {
+  state.scenes.put(("lear", id), Private("lear", Scene { name: "A scene" }))
 }
 
 fn seat(edit state: State, member: Str, role: Role) {
@@ -49,4 +54,16 @@ test "a company has at most 200 members" {
   expect refusal("ann", state => for i in 2..200 { seat(edit state, "{i}", :staff) }) is none
   expect refusal("ann", state => for i in 2..201 { seat(edit state, "{i}", :staff) })
     == "A company can have at most 200 members."
+}
+
+test "only a designer changes scenes, and none is removed" {
+  rule = "only a designer changes scenes, and none is removed"
+  expect refusal("bo", state => add_scene(edit state, "hovel")) == rule
+  expect refusal("ann", state => state.scenes.remove(("lear", "heath"))) == rule
+}
+
+test "a show has at most 500 scenes" {
+  expect refusal("ann", state => for i in 1..500 { add_scene(edit state, "{i}") }) is none
+  expect refusal("ann", state => for i in 1..501 { add_scene(edit state, "{i}") })
+    == "A show can have at most 500 scenes."
 }

@@ -1,0 +1,61 @@
+// The rules that run after every change, whichever route made it. If one is broken, nothing is
+// saved. A rule with a message is one that a request may break, and that gets 409. The others are
+// for the day that a route has a bug.
+part of state
+
+fn guard_company(before: State, after: State, edit tx: Tx) {
+  State { shows, seats, .. } = after
+  user = copy tx.user_id
+
+  tx.guard_rule("a show is never changed or removed", shows.all_old_rows(before.shows, _ => false))
+  tx.guard_rule(
+    "a member founds at most 100 shows",
+    shows.count_by(it => it.founder, user) <= 100,
+    message: "You can found at most 100 shows.",
+  )
+
+  seated_by_designer = seats.all_changes(before.seats, ((show, member), _, seat) => {
+    is_founding = not before.shows.has(show) and shows.has(show)
+    before.is_designer(show, user) or (member == user and (seat is none or is_founding))
+  })
+
+  tx.guard_rule("only a designer changes the company, though anyone may leave", seated_by_designer)
+  tx.guard_rule(
+    "a show keeps a designer",
+    seats.all_changes(
+      before.seats,
+      ((show, _), _, _) => seats.count_by(it => it.designers, show) > 0,
+    ),
+    message: "A show needs at least one designer.",
+  )
+  tx.guard_rule(
+    "a company has at most 200 members",
+    seats.all_changes(before.seats, ((show, _), _, _) => seats.count_under(show) <= 200),
+    message: "A company can have at most 200 members.",
+  )
+}
+
+fn guard_scenes(before: State, after: State, edit tx: Tx) {
+  State { scenes, .. } = after
+  tx.guard_rule(
+    "only a designer changes scenes, and none is removed",
+    scenes.all_changes(
+      before.scenes,
+      ((show, _), _, scene) => before.is_designer(show, tx.user_id) and scene is not none,
+    ),
+  )
+  tx.guard_rule(
+    "a show has at most 500 scenes",
+    scenes.all_changes(before.scenes, ((show, _), _, _) => scenes.count_under(show) <= 500),
+    message: "A show can have at most 500 scenes.",
+  )
+}
+
+fn State.is_designer(self, show: Str, member: Str) -> Bool {
+  @seats.get((show, member)) is some(stored) and row_of(stored).role == :designer
+}
+
+// Only the rules may use this, as main.stet claims.
+fn row_of<T: Copy>(stored: Private<T>) -> T {
+  stored.read(private_rows.read_as(stored.owner)) else panic("its owner can read it")
+}

@@ -1,0 +1,16 @@
+import server/scenarios
+import ./stage { found_show, sign_up, with_server }
+
+test "a designer adds and renames scenes, and staff can only read them" with scenarios {
+  with_server(() => {
+    (ann, bo) = (sign_up("ann"), sign_up("bo"))
+    show = found_show(ann, "King Lear")
+    expect ann.put("{show}/company/bo", `{"role":"staff"}`).status() == 200
+    id = ann.post("{show}/scenes", `{"name":"Heath"}`).text_at("id")
+    expect ann.put("{show}/scenes/{id}", `{"name":"Storm"}`).status() == 200
+    expect ann.put("{show}/scenes/other", `{"name":"Storm"}`).status() == 404
+    expect bo.post("{show}/scenes", `{"name":"Hovel"}`).status() == 403
+    expect bo.put("{show}/scenes/{id}", `{"name":"Hovel"}`).status() == 403
+    expect bo.get("{show}/scenes").json_at("scenes") == "[\{\"id\":\"{id}\",\"name\":\"Storm\"}]"
+  })
+}
