@@ -13,6 +13,7 @@ import server/saved_state
 import ./access
 import ./accounts
 import ./scenes
+import ./cues
 import ./shows
 import ./state { database }
 
@@ -28,6 +29,7 @@ fn add_routes(edit router: http.Router<Text>) {
   accounts.add_routes(edit router)
   shows.add_routes(edit router)
   scenes.add_routes(edit router)
+  cues.add_routes(edit router)
   router.health("/healthz", () => true)
 }
 

@@ -2,7 +2,7 @@
 import server/access_test { Customer }
 import server/request_search
 import server/scenarios { kill, start }
-import ./stage { found_show, log_in, sign_up, with_server }
+import ./stage { add_scene, cue_json, found_show, log_in, sign_up, with_server }
 
 test "a show is founded once for each idempotency key, even across a crash" with scenarios {
   with_server(() => {
@@ -22,6 +22,10 @@ fn set_up_customer(name: Str) -> Customer {
   show = found_show(designer, "{name} play")
   expect designer.put("{show}/company/{name}-staff", `{"role":"staff"}`).status() == 200
   expect designer.put("{show}/company/{name}-spare", `{"role":"designer"}`).status() == 200
+  (first, second) =
+    (add_scene(designer, show, "{name} one"), add_scene(designer, show, "{name} two"))
+  _ = designer.post("{show}/cues", cue_json("1", first, [(1, 30)])).text_at("id")
+  _ = designer.post("{show}/cues", cue_json("2", second, [])).text_at("id")
   Customer {
     people: [designer, staff],
     leavers: [(spare, designer.new_request("DELETE", "{show}/company/{name}-spare", ""))],

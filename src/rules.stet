@@ -51,6 +51,30 @@ fn guard_scenes(before: State, after: State, edit tx: Tx) {
   )
 }
 
+fn guard_cues(before: State, after: State, edit tx: Tx) {
+  State { cues, scenes, .. } = after
+  by_designer =
+    cues.all_changes(before.cues, ((show, _), _, _) => before.is_designer(show, tx.user_id))
+  tx.guard_rule("only a designer changes cues", by_designer)
+
+  has_scene = cues.all_changes(before.cues, ((show, _), _, cue) => {
+    scenes.has((show, row_of(cue else return true).cue.scene))
+  })
+
+  tx.guard_rule("a cue is in one of its show's scenes", has_scene)
+
+  tx.guard_rule(
+    "a show has at most 2,000 cues",
+    cues.all_changes(before.cues, ((show, _), _, _) => cues.count_under(show) <= 2_000),
+    message: "A show can have at most 2,000 cues.",
+  )
+  tx.guard_rule(
+    "a cue sets at most 1,000 lights",
+    cues.all_new_values(before.cues, row => row_of(row).cue.levels.size, size => size <= 1_000),
+    message: "A cue can set at most 1,000 lights.",
+  )
+}
+
 fn State.is_designer(self, show: Str, member: Str) -> Bool {
   @seats.get((show, member)) is some(stored) and row_of(stored).role == :designer
 }

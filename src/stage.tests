@@ -16,3 +16,63 @@ fn enter(path: Str, name: Str) -> TestClient {
 pub fn found_show(designer: TestClient, title: Str) -> Text {
   "/shows/" + designer.post("/shows", json.object().put("title", title).finish()).text_at("id")
 }
+
+pub fn add_scene(designer: TestClient, show: Str, name: Str) -> Text {
+  designer.post("{show}/scenes", json.object().put("name", name).finish()).text_at("id")
+}
+
+// The JSON for pairs of a light and its level.
+pub fn levels(pairs: [(Int, Int)]) -> Text {
+  "[" + pairs.map(((light, level)) => "\{\"light\":{light},\"level\":{level}}").join(",") + "]"
+}
+
+pub fn cue_json(number: Str, scene: Str, pairs: [(Int, Int)]) -> Text {
+  "\{\"number\":{number},\"scene\":\"{scene}\",\"levels\":{levels(pairs)}}"
+}
+
+// A show that Ann designs, with Bo and Cy on its staff. The scenes and cues are ids.
+pub data Rehearsal {
+  path: Text,
+  ann: TestClient,
+  bo: TestClient,
+  cy: TestClient,
+  court: Text,
+  heath: Text,
+  hovel: Text,
+  dover: Text,
+  cues: List<Text> = [],
+}
+
+// Sets up this cue list:
+//   1  court  light 1 at 30
+//   2  heath
+//   3  heath  light 2 at 80
+//   4  hovel
+//   5  dover  light 1 at 30
+pub fn rehearse() -> Rehearsal {
+  (ann, bo, cy) = (sign_up("ann"), sign_up("bo"), sign_up("cy"))
+  path = found_show(ann, "King Lear")
+  for name in ["bo", "cy"] {
+    expect ann.put("{path}/company/{name}", `{"role":"staff"}`).status() == 200
+  }
+
+  (court, heath) = (add_scene(ann, path, "Court"), add_scene(ann, path, "Heath"))
+  (hovel, dover) = (add_scene(ann, path, "Hovel"), add_scene(ann, path, "Dover"))
+  lear = Rehearsal { path, ann, bo, cy, court, heath, hovel, dover }
+  cues: List<Text> = [
+    lear.insert_cue("1", court, [(1, 30)]),
+    lear.insert_cue("2", heath, []),
+    lear.insert_cue("3", heath, [(2, 80)]),
+    lear.insert_cue("4", hovel, []),
+    lear.insert_cue("5", dover, [(1, 30)]),
+  ]
+  Rehearsal { ..lear, cues }
+}
+
+pub fn Rehearsal.insert_cue(self, number: Str, scene: Str, pairs: [(Int, Int)]) -> Text {
+  @ann.post("{@path}/cues", cue_json(number, scene, pairs)).text_at("id")
+}
+
+pub fn Rehearsal.look(self, cue: Str) -> Text {
+  @bo.get("{@path}/cues/{cue}/look").json_at("levels")
+}

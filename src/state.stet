@@ -5,6 +5,7 @@ import unicode
 import server/private_rows { Private }
 import server/saved_state { Tx }
 import server/store
+import ./tracking { Cue }
 
 pub type Name = Text
   where not unicode.trim(it).is_empty() and it.char_count() <= 200, "must be 1 to 200 characters"
@@ -35,6 +36,21 @@ pub SeatIndexes is store.Indexes<(Text, Text), Private<Seat>> {
 
 pub data Scene { name: Name }
 
+pub type Thousandths = Decimal(3)
+pub type CueNumber = Thousandths where 0 < it < 100_000
+pub type Label = Text where it.char_count() <= 200
+
+// A number only says where its cue comes in the list. Everything else refers to a cue by its id.
+pub data NumberedCue { number: CueNumber, label: Label, cue: Cue }
+
+pub data CueIndexes { number: store.Index<(Text, Int)> }
+
+pub CueIndexes is store.Indexes<(Text, Text), Private<NumberedCue>> {
+  fn add_keys(edit self, key: (Text, Text), stored: Private<NumberedCue>) {
+    @number.add_unique((key.0, stored.read_for_index(@number).number.units))
+  }
+}
+
 // Each row is private to its show, and can only be read through access.stet.
 pub type State {
   pub shows: store.Table<Text, Private<Show>, store.InMemory, ShowIndexes> = store.Table(),
@@ -42,6 +58,8 @@ pub type State {
   pub seats: store.Table<(Text, Text), Private<Seat>, store.InMemory, SeatIndexes> = store.Table(),
   // by show and id
   pub scenes: store.Table<(Text, Text), Private<Scene>> = store.Table(),
+  pub cues: store.Table<(Text, Text), Private<NumberedCue>, store.InMemory, CueIndexes> =
+    store.Table(),
 }
 
 pub State is store.Tables
@@ -53,8 +71,9 @@ pub State is saved_state.Stored {
 
   fn rules(before: State, after: State, edit tx: Tx) {
     // A new table won't compile until it's listed here. Give it its rules in rules.stet.
-    State { shows: _, seats: _, scenes: _ } = after
+    State { shows: _, seats: _, scenes: _, cues: _ } = after
     guard_company(before, after, edit tx)
     guard_scenes(before, after, edit tx)
+    guard_cues(before, after, edit tx)
   }
 }

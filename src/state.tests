@@ -8,7 +8,18 @@ fn sample() -> State {
   seat(edit state, "ann", :designer)
   seat(edit state, "bo", :staff)
   add_scene(edit state, "heath")
+  put_cue(edit state, "storm", 1)
   state
+}
+
+fn put_cue(edit state: State, id: Str, number: Int, scene: Str = "heath", lights: Int = 0) {
+  var cue = Cue { scene, levels: Map() }
+  for light in 1..=lights { cue.levels[light] = 50 }
+  state.cues.put(("lear", id), Private("lear", NumberedCue {
+    number: CueNumber(number),
+    label: "",
+    cue,
+  }))
 }
 
 fn add_scene(edit state: State, id: Str) {
@@ -66,4 +77,21 @@ test "a show has at most 500 scenes" {
   expect refusal("ann", state => for i in 1..500 { add_scene(edit state, "{i}") }) is none
   expect refusal("ann", state => for i in 1..501 { add_scene(edit state, "{i}") })
     == "A show can have at most 500 scenes."
+}
+
+test "only a designer changes cues, and each is in one of its show's scenes" {
+  expect refusal("bo", state => put_cue(edit state, "calm", 2)) == "only a designer changes cues"
+  expect refusal("bo", state => state.cues.remove(("lear", "storm")))
+    == "only a designer changes cues"
+  expect refusal("ann", state => put_cue(edit state, "calm", 2, scene: "other"))
+    == "a cue is in one of its show's scenes"
+}
+
+test "a show has at most 2,000 cues, which each set at most 1,000 lights" {
+  expect refusal("ann", state => for i in 2..=2_000 { put_cue(edit state, "{i}", i) }) is none
+  expect refusal("ann", state => for i in 2..=2_001 { put_cue(edit state, "{i}", i) })
+    == "A show can have at most 2,000 cues."
+  expect refusal("ann", state => put_cue(edit state, "calm", 2, lights: 1_000)) is none
+  expect refusal("ann", state => put_cue(edit state, "calm", 2, lights: 1_001))
+    == "A cue can set at most 1,000 lights."
 }

@@ -1,0 +1,73 @@
+// The routes for a show's cue list.
+import error
+import format { Flat }
+import json { Json }
+import server/http { Created, Reply, Request, Response, SignedIn }
+import server/verbs { Verbs }
+import ./access { Viewer }
+import ./cue_list { CueTag }
+import ./level_list { LevelList, LightLevel }
+import ./paging { Wanted }
+import ./state { CueNumber, database, Label, NumberedCue, State }
+import ./tracking { Cue }
+
+pub fn add_routes(edit router: http.Router<Text>) {
+  router.write("POST /shows/:show/cues", insert_cue)
+  router.read("GET /shows/:show/cues", list_cues)
+  router.read("GET /shows/:show/cues/:cue/look", show_look)
+}
+
+data NewCue is Json { number: CueNumber, label: Label = "", scene: Text, levels: LevelList = [] }
+data CueReply is Json { tag: Flat<CueTag>, levels: List<LightLevel> }
+data CuesReply is Json { cues: List<CueReply>, next: Text? }
+
+fn cue_reply(id: Str, numbered: NumberedCue) -> CueReply {
+  CueReply {
+    tag: Flat(cue_list.tag(id, numbered)),
+    levels: level_list.from_levels(numbered.cue.levels),
+  }
+}
+
+fn insert_cue(caller: SignedIn<Text>, request: Request, show: Str, new: NewCue) -> Response {
+  database.write(request, caller, (state, tx) => {
+    designer = access.designer_for(state, tx, show)
+    id = tx.new_id()
+    cue = Cue { scene: new.scene, levels: level_list.to_levels(new.levels) }
+    numbered = NumberedCue { number: new.number, label: new.label, cue }
+    save(edit state, designer, id, numbered)
+    Created(cue_reply(id, numbered)).respond()
+  })
+}
+
+fn save(edit state: State, designer: Viewer, id: Str, numbered: NumberedCue) {
+  if not state.scenes.has(designer.key(numbered.cue.scene)) {
+    fail error.bad_request("This show has no such scene.", code: "unknown_scene")
+  }
+
+  stored = designer.seal(numbered)
+  if state.cues.has_conflict(designer.key(id), stored) {
+    fail error.conflict("Another cue has that number.", code: "number_taken")
+  }
+
+  state.cues.put(designer.key(id), stored)
+}
+
+fn list_cues(caller: SignedIn<Text>, request: Request, show: Str, wanted: Wanted) -> CuesReply {
+  database.read(request, state => {
+    viewer = access.viewer_for(state, caller, show)
+    rows = state.cues.all_by(it => it.number).under(show)
+    page =
+      rows.page(wanted.from, wanted.limit, ((_, id), stored) => cue_reply(id, viewer.open(stored)))
+    CuesReply { cues: page.items, next: page.next }
+  })
+}
+
+data LookReply is Json { cue: CueTag, levels: List<LightLevel> }
+
+fn show_look(caller: SignedIn<Text>, request: Request, show: Str, cue: Str) -> LookReply {
+  database.read(request, state => {
+    list = cue_list.load(state, access.viewer_for(state, caller, show))
+    at = error.found(list.position(cue))
+    LookReply { cue: list.tags[at], levels: level_list.from_levels(tracking.look(list.cues, at)) }
+  })
+}
