@@ -15,6 +15,9 @@ pub fn add_routes(edit router: http.Router<Text>) {
   router.write("POST /shows/:show/cues", insert_cue)
   router.read("GET /shows/:show/cues", list_cues)
   router.read("GET /shows/:show/cues/:cue/look", show_look)
+  router.write("PATCH /shows/:show/cues/:cue", edit_cue)
+  router.write("DELETE /shows/:show/cues/:cue", cut_cue)
+  router.write("POST /shows/:show/renumber", renumber)
 }
 
 data NewCue is Json { number: CueNumber, label: Label = "", scene: Text, levels: LevelList = [] }
@@ -69,5 +72,55 @@ fn show_look(caller: SignedIn<Text>, request: Request, show: Str, cue: Str) -> L
     list = cue_list.load(state, access.viewer_for(state, caller, show))
     at = error.found(list.position(cue))
     LookReply { cue: list.tags[at], levels: level_list.from_levels(tracking.look(list.cues, at)) }
+  })
+}
+
+// A field that's left out stays as it is. `levels` replaces all that the cue sets.
+data CueEdit { number: CueNumber?, label: Label?, scene: Text?, levels: LevelList? }
+CueEdit is Json { null_is_none = false }
+
+fn edit_cue(
+  caller: SignedIn<Text>,
+  request: Request,
+  show: Str,
+  cue: Str,
+  changes: CueEdit,
+) -> Response {
+  database.write(request, caller, (state, tx) => {
+    designer = access.designer_for(state, tx, show)
+    var numbered = designer.open(error.found(state.cues.get(designer.key(cue))))
+    if changes.number is some(number) { numbered.number = number }
+    if changes.label is some(label) { numbered.label = label }
+    if changes.scene is some(scene) { numbered.cue.scene = scene }
+    if changes.levels is some(levels) { numbered.cue.levels = level_list.to_levels(levels) }
+    save(edit state, designer, cue, numbered)
+    http.json_of(200, cue_reply(cue, numbered))
+  })
+}
+
+fn cut_cue(caller: SignedIn<Text>, request: Request, show: Str, cue: Str) -> Response {
+  database.write(request, caller, (state, tx) => {
+    key = access.designer_for(state, tx, show).key(cue)
+    if not state.cues.has(key) { fail error.not_found() }
+    state.cues.remove(key)
+    http.empty(204)
+  })
+}
+
+data Numbering is Json { first: CueNumber, step: CueNumber }
+
+// Gives every cue a new number, in the same order.
+fn renumber(caller: SignedIn<Text>, request: Request, show: Str, numbering: Numbering) -> Response {
+  database.write(request, caller, (state, tx) => {
+    designer = access.designer_for(state, tx, show)
+    for at, (key, stored) in state.cues.all_by(it => it.number).under(show).to_list() {
+      number = CueNumber.of(numbering.first + numbering.step * at) else fail error.bad_request(
+        "Cue numbers have to stay under 100000.",
+        code: "number_too_large",
+      )
+      state.cues.put(key, designer.seal(NumberedCue { ..designer.open(stored), number }))
+    }
+
+    http.empty(204)
   })
 }

@@ -33,3 +33,50 @@ test "a cue needs a designer, a free number, one of the show's scenes and sensib
     expect lear.ann.get(path).int_at("cues.size") == 5
   })
 }
+
+test "an edit changes only the fields that it names, and a cut cue's levels go with it" {
+  with_server(() => {
+    lear = rehearse()
+    path = "{lear.path}/cues/{lear.cues[2]}"
+    expect lear.ann.patch(path, `{"label":"Thunder"}`).json_at("levels") == levels([(2, 80)])
+    expect lear.ann.patch(path, `{"levels":[{"light":3,"level":5}]}`).text_at("label") == "Thunder"
+    expect lear.look(lear.cues[3]) == levels([(1, 30), (3, 5)])
+    expect lear.bo.patch(path, `{"label":"Mine"}`).status() == 403
+    expect lear.bo.delete(path).status() == 403
+
+    expect lear.ann.delete(path).status() == 204
+    expect lear.ann.delete(path).status() == 404
+    expect lear.look(lear.cues[3]) == levels([(1, 30)])
+  })
+}
+
+test "a cue's new number can't take it past a neighbor" {
+  with_server(() => {
+    lear = rehearse()
+    path = "{lear.path}/cues/{lear.cues[2]}"
+    for (number, status) in [
+      ("1.5", 409),
+      ("2", 409),
+      ("4", 409),
+      ("6", 409),
+      ("2.001", 200),
+      ("3.999", 200),
+    ] {
+      expect lear.ann.patch(path, "\{\"number\":{number}}").status() == status
+    }
+  })
+}
+
+test "renumbering keeps every cue in its place, or else changes nothing" {
+  with_server(() => {
+    lear = rehearse()
+    expect lear.ann.post("{lear.path}/renumber", `{"first":2,"step":1}`).status() == 204
+    expect lear.ann.post("{lear.path}/renumber", `{"first":99996,"step":1}`).status() == 400
+    expect lear.ann.post("{lear.path}/renumber", `{"first":1,"step":0}`).status() == 400
+    cues = lear.bo.get("{lear.path}/cues")
+    for at, id in lear.cues {
+      expect cues.text_at("cues.{at}.id") == id
+        and cues.json_at("cues.{at}.number") == "{at + 2}.000"
+    }
+  })
+}

@@ -24,7 +24,9 @@ fn set_up_customer(name: Str) -> Customer {
   expect designer.put("{show}/company/{name}-spare", `{"role":"designer"}`).status() == 200
   (first, second) =
     (add_scene(designer, show, "{name} one"), add_scene(designer, show, "{name} two"))
-  _ = designer.post("{show}/cues", cue_json("1", first, [(1, 30)])).text_at("id")
+  cue = designer.post("{show}/cues", cue_json("1", first, [])).text_at("id")
+  expect designer.patch("{show}/cues/{cue}", cue_json("1", first, [(1, 30), (2, 80)])).status()
+    == 200
   _ = designer.post("{show}/cues", cue_json("2", second, [])).text_at("id")
   Customer {
     people: [designer, staff],

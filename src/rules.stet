@@ -63,6 +63,19 @@ fn guard_cues(before: State, after: State, edit tx: Tx) {
 
   tx.guard_rule("a cue is in one of its show's scenes", has_scene)
 
+  // Moving a cue would change what tracks into it and out of it, so a new number mustn't do that.
+  is_in_order = cues.all_changes(before.cues, ((show, _), old_cue, new_cue) => {
+    (old_number, new_number) =
+      (row_of(old_cue else return true).number, row_of(new_cue else return true).number)
+    stays_between_neighbors(before, after, show, old_number, new_number)
+  })
+
+  tx.guard_rule(
+    "renumbering keeps the cues in order",
+    is_in_order,
+    message: "A cue's new number has to keep it between the same two cues.",
+  )
+
   tx.guard_rule(
     "a show has at most 2,000 cues",
     cues.all_changes(before.cues, ((show, _), _, _) => cues.count_under(show) <= 2_000),
@@ -73,6 +86,22 @@ fn guard_cues(before: State, after: State, edit tx: Tx) {
     cues.all_new_values(before.cues, row => row_of(row).cue.levels.size, size => size <= 1_000),
     message: "A cue can set at most 1,000 lights.",
   )
+}
+
+// Whether a cue's new number still lies between those of the two cues that were beside it.
+fn stays_between_neighbors(
+  before: State,
+  after: State,
+  show: Str,
+  old_number: CueNumber,
+  new_number: CueNumber,
+) -> Bool {
+  place = (Text(show), old_number.units)
+  previous =
+    before.cues.all_by(it => it.number).under(show).before(place).reversed().limit(1).keys()
+  next = before.cues.all_by(it => it.number).under(show).after(place).limit(1).keys()
+  previous.all(key => row_of(after.cues.get(key) else return true).number < new_number)
+    and next.all(key => new_number < row_of(after.cues.get(key) else return true).number)
 }
 
 fn State.is_designer(self, show: Str, member: Str) -> Bool {
