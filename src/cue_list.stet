@@ -1,7 +1,8 @@
 // A show's stored cues, read into the form that the calculations take.
 import json
 import ./access { Viewer }
-import ./state { CueNumber, NumberedCue, State }
+import ./proposals { Change, Effect, Proposal }
+import ./state { CueNumber, Note, NumberedCue, State }
 import ./tracking { Cue }
 
 // What a reply says to identify a cue.
@@ -27,3 +28,25 @@ pub fn tag(id: Str, numbered: NumberedCue) -> CueTag {
 }
 
 pub fn CueList.position(self, id: Str) -> Size? { @tags.find_where(it => it.id == id) }
+
+// What an open note proposes, at wherever its cue is now.
+pub fn CueList.proposal(self, note: Note) -> Proposal {
+  claim result.at < @tags.size and @tags[result.at].id == note.cue
+
+  at = @position(note.cue) else panic("an open note's cue can't be cut")
+  Proposal { at, levels: note.levels }
+}
+
+pub data AffectedCue is json.Json { cue: CueTag, changes: List<Change> }
+
+// The cues in which an effect changes something.
+pub fn CueList.affected(self, effect: Effect) -> List<AffectedCue> {
+  require effect.size == @tags.size
+
+  var affected = List<AffectedCue>()
+  for at, changes in effect {
+    if not changes.is_empty() { affected.push(AffectedCue { cue: @tags[at], changes }) }
+  }
+
+  affected
+}

@@ -102,6 +102,10 @@ fn cut_cue(caller: SignedIn<Text>, request: Request, show: Str, cue: Str) -> Res
   database.write(request, caller, (state, tx) => {
     key = access.designer_for(state, tx, show).key(cue)
     if not state.cues.has(key) { fail error.not_found() }
+    if state.notes.count_by(it => it.open_on_cue, key) > 0 {
+      fail error.conflict("Close the notes on that cue first.", code: "has_open_notes")
+    }
+
     state.cues.remove(key)
     http.empty(204)
   })

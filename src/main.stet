@@ -14,6 +14,7 @@ import ./access
 import ./accounts
 import ./scenes
 import ./cues
+import ./notes
 import ./shows
 import ./state { database }
 
@@ -30,6 +31,7 @@ fn add_routes(edit router: http.Router<Text>) {
   shows.add_routes(edit router)
   scenes.add_routes(edit router)
   cues.add_routes(edit router)
+  notes.add_routes(edit router)
   router.health("/healthz", () => true)
 }
 

@@ -2,7 +2,7 @@
 import server/access_test { Customer }
 import server/request_search
 import server/scenarios { kill, start }
-import ./stage { add_scene, cue_json, found_show, log_in, sign_up, with_server }
+import ./stage { add_scene, cue_json, found_show, log_in, note_json, sign_up, with_server }
 
 test "a show is founded once for each idempotency key, even across a crash" with scenarios {
   with_server(() => {
@@ -28,6 +28,7 @@ fn set_up_customer(name: Str) -> Customer {
   expect designer.patch("{show}/cues/{cue}", cue_json("1", first, [(1, 30), (2, 80)])).status()
     == 200
   _ = designer.post("{show}/cues", cue_json("2", second, [])).text_at("id")
+  _ = designer.post("{show}/notes", note_json(cue, [(1, 60), (3, 10)])).text_at("id")
   Customer {
     people: [designer, staff],
     leavers: [(spare, designer.new_request("DELETE", "{show}/company/{name}-spare", ""))],

@@ -1,10 +1,11 @@
 // What a proposal of new levels in one cue would do to the whole cue list.
+import json
 import ./tracking { Cue, Level, Levels, Light, level_at, level_in }
 
 // New levels for the cue at position `at`, whose scene is the one that they're intended for.
 pub data Proposal { at: Size, levels: Levels, is_confined: Bool = false }
 
-pub data Change { light: Light, before: Level, after: Level }
+pub data Change is json.Json { light: Light, before: Level, after: Level }
 
 // For each cue of the list, in order, the levels that would differ there.
 pub type Effect = List<List<Change>>

@@ -104,6 +104,44 @@ fn stays_between_neighbors(
     and next.all(key => new_number < row_of(after.cues.get(key) else return true).number)
 }
 
+fn guard_notes(before: State, after: State, edit tx: Tx) {
+  State { notes, cues, .. } = after
+  by_designer =
+    notes.all_changes(before.notes, ((show, _), _, _) => before.is_designer(show, tx.user_id))
+  tx.guard_rule("only a designer changes notes", by_designer)
+
+  is_kept = notes.all_changes(before.notes, (_, old_note, new_note) => {
+    may_become(row_of(old_note else return true), row_of(new_note else return false))
+  })
+
+  tx.guard_rule("a note keeps its cue and its levels, and a closed one never changes", is_kept)
+
+  // This could be broken by posting a note or by cutting a cue.
+  has_cue = notes.all_changes(
+    before.notes,
+    ((show, _), _, note) => cues.has((show, row_of(note else return true).cue)),
+  )
+    and cues.all_changes(
+      before.cues,
+      (key, _, _) => cues.has(key) or notes.count_by(it => it.open_on_cue, key) == 0,
+    )
+  tx.guard_rule("an open note's cue is in the cue list", has_cue)
+
+  is_within_quota = notes.all_changes(before.notes, ((show, _), _, _) => {
+    notes.count_under(show) <= 20_000 and notes.count_by(it => it.open_in_show, show) <= 200
+  })
+
+  tx.guard_rule(
+    "a show's notes are within their quota",
+    is_within_quota,
+    message: "A show can have at most 200 open notes, and 20,000 in all.",
+  )
+}
+
+fn may_become(note: Note, next: Note) -> Bool {
+  note == next or (note.status == :open and next == Note { ..note, status: next.status })
+}
+
 fn State.is_designer(self, show: Str, member: Str) -> Bool {
   @seats.get((show, member)) is some(stored) and row_of(stored).role == :designer
 }

@@ -1,6 +1,6 @@
 // Helpers for the tests that run the whole server on a simulated network, disk and clock.
 import json
-import server/scenarios { TestClient, anonymous, as_user }
+import server/scenarios { Reply, TestClient, anonymous, as_user }
 import ./main
 
 pub fn with_server(scenario: fn()) { scenarios.run(main.main, scenario) }
@@ -75,4 +75,27 @@ pub fn Rehearsal.insert_cue(self, number: Str, scene: Str, pairs: [(Int, Int)]) 
 
 pub fn Rehearsal.look(self, cue: Str) -> Text {
   @bo.get("{@path}/cues/{cue}/look").json_at("levels")
+}
+
+pub fn note_json(cue: Str, pairs: [(Int, Int)]) -> Text {
+  "\{\"cue\":\"{cue}\",\"text\":\"Brighter\",\"levels\":{levels(pairs)}}"
+}
+
+// Returns the new note's path.
+pub fn Rehearsal.post_note(self, cue: Str, pairs: [(Int, Int)]) -> Text {
+  "{@path}/notes/" + @ann.post("{@path}/notes", note_json(cue, pairs)).text_at("id")
+}
+
+// A reply's affected cues, each as its number and its changes, such as "2 1:30>60 2:0>10".
+pub fn summarize(reply: Reply) -> List<Text> {
+  List.filled_by(reply.int_at("affected.size"), at => {
+    var line = Text(reply.json_at("affected.{at}.cue.number").trim_suffix(".000"))
+    for i in 0..reply.int_at("affected.{at}.changes.size") {
+      change = "affected.{at}.changes.{i}"
+      (before, after) = (reply.int_at("{change}.before"), reply.int_at("{change}.after"))
+      line.add(" {reply.int_at("{change}.light")}:{before}>{after}")
+    }
+
+    line
+  })
 }

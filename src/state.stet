@@ -5,7 +5,7 @@ import unicode
 import server/private_rows { Private }
 import server/saved_state { Tx }
 import server/store
-import ./tracking { Cue }
+import ./tracking { Cue, Levels }
 
 pub type Name = Text
   where not unicode.trim(it).is_empty() and it.char_count() <= 200, "must be 1 to 200 characters"
@@ -51,6 +51,33 @@ pub CueIndexes is store.Indexes<(Text, Text), Private<NumberedCue>> {
   }
 }
 
+pub type Message = Text
+  where not unicode.trim(it).is_empty() and it.char_count() <= 4_000,
+    "must be 1 to 4,000 characters"
+
+pub type Status = open | applied | withdrawn
+
+// `cue` is an id, and `author` is a member's name.
+pub data Note {
+  cue: Text,
+  author: Text,
+  posted_at: Moment,
+  text: Message,
+  levels: Levels,
+  status: Status = :open,
+}
+
+pub data NoteIndexes { open_in_show: store.Index<Text>, open_on_cue: store.Index<(Text, Text)> }
+
+pub NoteIndexes is store.Indexes<(Text, Text), Private<Note>> {
+  fn add_keys(edit self, key: (Text, Text), stored: Private<Note>) {
+    note = stored.read_for_index(@open_on_cue)
+    if note.status != :open { return }
+    @open_in_show.add(key.0)
+    @open_on_cue.add((key.0, note.cue))
+  }
+}
+
 // Each row is private to its show, and can only be read through access.stet.
 pub type State {
   pub shows: store.Table<Text, Private<Show>, store.InMemory, ShowIndexes> = store.Table(),
@@ -60,6 +87,7 @@ pub type State {
   pub scenes: store.Table<(Text, Text), Private<Scene>> = store.Table(),
   pub cues: store.Table<(Text, Text), Private<NumberedCue>, store.InMemory, CueIndexes> =
     store.Table(),
+  pub notes: store.Table<(Text, Text), Private<Note>, store.InMemory, NoteIndexes> = store.Table(),
 }
 
 pub State is store.Tables
@@ -71,9 +99,10 @@ pub State is saved_state.Stored {
 
   fn rules(before: State, after: State, edit tx: Tx) {
     // A new table won't compile until it's listed here. Give it its rules in rules.stet.
-    State { shows: _, seats: _, scenes: _, cues: _ } = after
+    State { shows: _, seats: _, scenes: _, cues: _, notes: _ } = after
     guard_company(before, after, edit tx)
     guard_scenes(before, after, edit tx)
     guard_cues(before, after, edit tx)
+    guard_notes(before, after, edit tx)
   }
 }

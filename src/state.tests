@@ -9,7 +9,23 @@ fn sample() -> State {
   seat(edit state, "bo", :staff)
   add_scene(edit state, "heath")
   put_cue(edit state, "storm", 1)
+  put_note(edit state, "open", sample_note())
+  put_note(edit state, "closed", Note { ..sample_note(), status: :withdrawn })
   state
+}
+
+fn sample_note() -> Note {
+  Note {
+    cue: "storm",
+    author: "ann",
+    posted_at: Moment.epoch(),
+    text: "Brighter",
+    levels: Map.of_pairs([(1, 60)]),
+  }
+}
+
+fn put_note(edit state: State, id: Str, note: Note) {
+  state.notes.put(("lear", id), Private("lear", note))
 }
 
 fn put_cue(edit state: State, id: Str, number: Int, scene: Str = "heath", lights: Int = 0) {
@@ -94,4 +110,40 @@ test "a show has at most 2,000 cues, which each set at most 1,000 lights" {
   expect refusal("ann", state => put_cue(edit state, "calm", 2, lights: 1_000)) is none
   expect refusal("ann", state => put_cue(edit state, "calm", 2, lights: 1_001))
     == "A cue can set at most 1,000 lights."
+}
+
+test "only a designer changes notes" {
+  expect refusal("bo", state => put_note(edit state, "new", sample_note()))
+    == "only a designer changes notes"
+}
+
+test "a note keeps its cue and its levels, and a closed one never changes" {
+  rule = "a note keeps its cue and its levels, and a closed one never changes"
+  expect refusal("ann", state => put_note(edit state, "open", Note {
+    ..sample_note(),
+    cue: "calm",
+  })) == rule
+
+  expect refusal("ann", state => put_note(edit state, "open", Note {
+    ..sample_note(),
+    levels: Map(),
+  })) == rule
+
+  expect refusal("ann", state => put_note(edit state, "closed", sample_note())) == rule
+  expect refusal("ann", state => state.notes.remove(("lear", "closed"))) == rule
+}
+
+test "an open note's cue is in the cue list" {
+  rule = "an open note's cue is in the cue list"
+  expect refusal("ann", state => put_note(edit state, "new", Note { ..sample_note(), cue: "calm" }))
+    == rule
+  expect refusal("ann", state => state.cues.remove(("lear", "storm"))) == rule
+}
+
+test "a show has at most 200 open notes, and 20,000 in all" {
+  (status, limit) = each((Status.open, 200 - 1), (Status.withdrawn, 20_000 - 2))
+  note = Note { ..sample_note(), status }
+  expect refusal("ann", state => for i in 0..limit { put_note(edit state, "{i}", note) }) is none
+  expect refusal("ann", state => for i in 0..=limit { put_note(edit state, "{i}", note) })
+    == "A show can have at most 200 open notes, and 20,000 in all."
 }

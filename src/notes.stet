@@ -1,0 +1,121 @@
+// The routes for notes. What a note would affect is never stored. It's worked out from the cue list
+// each time that it's asked for, so it can't go stale.
+import error
+import json { Json }
+import server/http { Created, Reply, Request, Response, SignedIn }
+import server/verbs { Verbs }
+import ./access { Viewer }
+import ./cue_list { AffectedCue, CueTag }
+import ./level_list { LevelList, LightLevel }
+import ./paging { Wanted }
+import ./state { database, Message, Note, State, Status }
+
+pub fn add_routes(edit router: http.Router<Text>) {
+  router.write("POST /shows/:show/notes", post_note)
+  router.read("GET /shows/:show/notes", list_notes)
+  router.read("GET /shows/:show/notes/:note", show_note)
+  router.write("POST /shows/:show/notes/:note/withdraw", withdraw)
+}
+
+// `cue` is none for a closed note whose cue has since been cut.
+pub data NoteReply is Json {
+  id: Text,
+  cue: CueTag?,
+  author: Text,
+  posted_at: Moment,
+  text: Text,
+  levels: List<LightLevel>,
+  status: Status,
+}
+
+pub fn note_reply(state: State, viewer: Viewer, id: Str, note: Note) -> NoteReply {
+  NoteReply {
+    id,
+    cue: state.cues.get(viewer.key(note.cue))
+      .map(stored => cue_list.tag(note.cue, viewer.open(stored))),
+    author: note.author,
+    posted_at: note.posted_at,
+    text: note.text,
+    levels: level_list.from_levels(note.levels),
+    status: note.status,
+  }
+}
+
+pub fn find(state: State, viewer: Viewer, id: Str) -> Note {
+  viewer.open(error.found(state.notes.get(viewer.key(id))))
+}
+
+pub fn find_open(state: State, viewer: Viewer, id: Str) -> Note {
+  note = find(state, viewer, id)
+  if note.status != :open {
+    fail error.conflict("That note is closed.", code: "note_closed")
+  }
+
+  note
+}
+
+fn save(edit state: State, designer: Viewer, id: Str, note: Note) -> NoteReply {
+  state.notes.put(designer.key(id), designer.seal(note))
+  note_reply(state, designer, id, note)
+}
+
+type ProposedLevels = LevelList where 1 <= it.size <= 200, "must have 1 to 200 lights"
+data NewNote is Json { cue: Text, text: Message, levels: ProposedLevels }
+
+fn post_note(caller: SignedIn<Text>, request: Request, show: Str, new: NewNote) -> Response {
+  database.write(request, caller, (state, tx) => {
+    designer = access.designer_for(state, tx, show)
+    if not state.cues.has(designer.key(new.cue)) {
+      fail error.bad_request("This show has no such cue.", code: "unknown_cue")
+    }
+
+    note = Note {
+      cue: new.cue,
+      author: designer.name,
+      posted_at: tx.now,
+      text: new.text,
+      levels: level_list.to_levels(new.levels),
+    }
+
+    Created(save(edit state, designer, tx.new_id(), note)).respond()
+  })
+}
+
+data NotesReply is Json { notes: List<NoteReply>, next: Text? }
+
+fn list_notes(caller: SignedIn<Text>, request: Request, show: Str, wanted: Wanted) -> NotesReply {
+  database.read(request, state => {
+    viewer = access.viewer_for(state, caller, show)
+    newest_first = state.notes.all().under(show).reversed()
+    page = newest_first.page(
+      wanted.from,
+      wanted.limit,
+      ((_, id), stored) => note_reply(state, viewer, id, viewer.open(stored)),
+    )
+    NotesReply { notes: page.items, next: page.next }
+  })
+}
+
+// A closed note affects nothing.
+data EffectReply is Json { note: NoteReply, affected: List<AffectedCue> = [] }
+
+fn show_note(caller: SignedIn<Text>, request: Request, show: Str, note: Str) -> EffectReply {
+  database.read(request, state => {
+    viewer = access.viewer_for(state, caller, show)
+    found = find(state, viewer, note)
+    reply = note_reply(state, viewer, note, found)
+    if found.status != :open { return EffectReply { note: reply } }
+
+    list = cue_list.load(state, viewer)
+    effect = list.proposal(found).effect(list.cues)
+    EffectReply { note: reply, affected: list.affected(effect) }
+  })
+}
+
+fn withdraw(caller: SignedIn<Text>, request: Request, show: Str, note: Str) -> Response {
+  database.write(request, caller, (state, tx) => {
+    designer = access.designer_for(state, tx, show)
+    withdrawn = Note { ..find_open(state, designer, note), status: :withdrawn }
+    http.json_of(200, save(edit state, designer, note, withdrawn))
+  })
+}
