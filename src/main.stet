@@ -15,6 +15,7 @@ import ./accounts
 import ./scenes
 import ./cues
 import ./notes
+import ./inbox
 import ./shows
 import ./state { database }
 
@@ -32,6 +33,7 @@ fn add_routes(edit router: http.Router<Text>) {
   scenes.add_routes(edit router)
   cues.add_routes(edit router)
   notes.add_routes(edit router)
+  inbox.add_routes(edit router)
   router.health("/healthz", () => true)
 }
 

@@ -29,6 +29,11 @@ fn set_up_customer(name: Str) -> Customer {
     == 200
   _ = designer.post("{show}/cues", cue_json("2", second, [])).text_at("id")
   _ = designer.post("{show}/notes", note_json(cue, [(1, 60), (3, 10)])).text_at("id")
+  for member in [designer, staff, spare] {
+    expect member.put("{show}/follows", "\{\"scenes\":[\"{second}\"],\"lights\":[1]}").status()
+      == 200
+  }
+
   Customer {
     people: [designer, staff],
     leavers: [(spare, designer.new_request("DELETE", "{show}/company/{name}-spare", ""))],

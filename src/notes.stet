@@ -8,7 +8,9 @@ import ./access { Viewer }
 import ./cue_list { AffectedCue, CueTag }
 import ./level_list { LevelList, LightLevel }
 import ./paging { Wanted }
+import ./proposals { Effect }
 import ./state { database, Message, Note, State, Status }
+import ./tracking { Cue }
 
 pub fn add_routes(edit router: http.Router<Text>) {
   router.write("POST /shows/:show/notes", post_note)
@@ -96,8 +98,12 @@ fn list_notes(caller: SignedIn<Text>, request: Request, show: Str, wanted: Wante
   })
 }
 
-// A closed note affects nothing.
-data EffectReply is Json { note: NoteReply, affected: List<AffectedCue> = [] }
+// `audience` has the names of those who are notified. A closed note affects nothing.
+data EffectReply is Json {
+  note: NoteReply,
+  affected: List<AffectedCue> = [],
+  audience: List<Text> = [],
+}
 
 fn show_note(caller: SignedIn<Text>, request: Request, show: Str, note: Str) -> EffectReply {
   database.read(request, state => {
@@ -108,8 +114,24 @@ fn show_note(caller: SignedIn<Text>, request: Request, show: Str, note: Str) -> 
 
     list = cue_list.load(state, viewer)
     effect = list.proposal(found).effect(list.cues)
-    EffectReply { note: reply, affected: list.affected(effect) }
+    EffectReply {
+      note: reply,
+      affected: list.affected(effect),
+      audience: audience(state, viewer, list.cues, effect),
+    }
   })
+}
+
+fn audience(state: State, viewer: Viewer, cues: [Cue], effect: Effect) -> List<Text> {
+  var names = List<Text>()
+  for row in state.follows.all().under(viewer.show()) {
+    if not viewer.open(row.value()).is_notified(cues, effect) { continue }
+    names.push(
+      viewer.open(state.seats.get(row.key()) else panic("a follower is in the company")).name
+    )
+  }
+
+  names.sorted()
 }
 
 fn withdraw(caller: SignedIn<Text>, request: Request, show: Str, note: Str) -> Response {

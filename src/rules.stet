@@ -142,6 +142,18 @@ fn may_become(note: Note, next: Note) -> Bool {
   note == next or (note.status == :open and next == Note { ..note, status: next.status })
 }
 
+fn guard_follows(before: State, after: State, edit tx: Tx) {
+  State { follows, seats, .. } = after
+  is_own = follows.all_changes(before.follows, (key, _, row) => if seats.has(key) {
+    key.1 == tx.user_id
+  } else {
+    row is none
+  })
+
+  are_ended = seats.all_changes(before.seats, (key, _, _) => seats.has(key) or not follows.has(key))
+  tx.guard_rule("a member's follows are their own, and end when they leave", is_own and are_ended)
+}
+
 fn State.is_designer(self, show: Str, member: Str) -> Bool {
   @seats.get((show, member)) is some(stored) and row_of(stored).role == :designer
 }

@@ -81,6 +81,7 @@ fn remove_member(caller: SignedIn<Text>, request: Request, show: Str, name: Str)
     viewer.check_may_remove(member.id)
     _ = error.found(state.seats.get(viewer.key(member.id)))
     state.seats.remove(viewer.key(member.id))
+    state.follows.remove(viewer.key(member.id))
     tx.withhold_stored_responses(member.id)
     http.empty(204)
   })

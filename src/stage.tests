@@ -86,12 +86,23 @@ pub fn Rehearsal.post_note(self, cue: Str, pairs: [(Int, Int)]) -> Text {
   "{@path}/notes/" + @ann.post("{@path}/notes", note_json(cue, pairs)).text_at("id")
 }
 
+pub fn Rehearsal.follow(self, member: TestClient, scenes: List<Text>, lights: List<Int>) {
+  body = json.object().put("scenes", scenes).put("lights", lights).finish()
+  expect member.put("{@path}/follows", body).status() == 200
+}
+
+// The summary of each notice in a member's inbox.
+pub fn Rehearsal.inbox(self, member: TestClient) -> List<List<Text>> {
+  reply = member.get("{@path}/inbox")
+  List.filled_by(reply.int_at("notices.size"), at => summarize(reply, "notices.{at}."))
+}
+
 // A reply's affected cues, each as its number and its changes, such as "2 1:30>60 2:0>10".
-pub fn summarize(reply: Reply) -> List<Text> {
-  List.filled_by(reply.int_at("affected.size"), at => {
-    var line = Text(reply.json_at("affected.{at}.cue.number").trim_suffix(".000"))
-    for i in 0..reply.int_at("affected.{at}.changes.size") {
-      change = "affected.{at}.changes.{i}"
+pub fn summarize(reply: Reply, prefix: Str = "") -> List<Text> {
+  List.filled_by(reply.int_at("{prefix}affected.size"), at => {
+    var line = Text(reply.json_at("{prefix}affected.{at}.cue.number").trim_suffix(".000"))
+    for i in 0..reply.int_at("{prefix}affected.{at}.changes.size") {
+      change = "{prefix}affected.{at}.changes.{i}"
       (before, after) = (reply.int_at("{change}.before"), reply.int_at("{change}.after"))
       line.add(" {reply.int_at("{change}.light")}:{before}>{after}")
     }

@@ -5,6 +5,7 @@ import unicode
 import server/private_rows { Private }
 import server/saved_state { Tx }
 import server/store
+import ./following { Follows }
 import ./tracking { Cue, Levels }
 
 pub type Name = Text
@@ -88,6 +89,8 @@ pub type State {
   pub cues: store.Table<(Text, Text), Private<NumberedCue>, store.InMemory, CueIndexes> =
     store.Table(),
   pub notes: store.Table<(Text, Text), Private<Note>, store.InMemory, NoteIndexes> = store.Table(),
+  // by show and member
+  pub follows: store.Table<(Text, Text), Private<Follows>> = store.Table(),
 }
 
 pub State is store.Tables
@@ -99,10 +102,11 @@ pub State is saved_state.Stored {
 
   fn rules(before: State, after: State, edit tx: Tx) {
     // A new table won't compile until it's listed here. Give it its rules in rules.stet.
-    State { shows: _, seats: _, scenes: _, cues: _, notes: _ } = after
+    State { shows: _, seats: _, scenes: _, cues: _, notes: _, follows: _ } = after
     guard_company(before, after, edit tx)
     guard_scenes(before, after, edit tx)
     guard_cues(before, after, edit tx)
     guard_notes(before, after, edit tx)
+    guard_follows(before, after, edit tx)
   }
 }

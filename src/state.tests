@@ -7,6 +7,7 @@ fn sample() -> State {
   add_show(edit state, "lear")
   seat(edit state, "ann", :designer)
   seat(edit state, "bo", :staff)
+  state.follows.put(("lear", "ann"), Private("lear", Follows { lights: Set.of([1]) }))
   add_scene(edit state, "heath")
   put_cue(edit state, "storm", 1)
   put_note(edit state, "open", sample_note())
@@ -146,4 +147,16 @@ test "a show has at most 200 open notes, and 20,000 in all" {
   expect refusal("ann", state => for i in 0..limit { put_note(edit state, "{i}", note) }) is none
   expect refusal("ann", state => for i in 0..=limit { put_note(edit state, "{i}", note) })
     == "A show can have at most 200 open notes, and 20,000 in all."
+}
+
+test "a member's follows are their own, and end when they leave" {
+  rule = "a member's follows are their own, and end when they leave"
+  nothing = Private("lear", Follows {})
+  expect refusal("bo", state => state.follows.put(("lear", "bo"), nothing)) is none
+  expect refusal("cy", state => state.follows.put(("lear", "cy"), nothing)) == rule
+  expect refusal("bo", state => state.follows.remove(("lear", "ann"))) == rule
+  expect refusal("ann", state => {
+    seat(edit state, "bo", :designer)
+    state.seats.remove(("lear", "ann"))
+  }) == rule
 }
