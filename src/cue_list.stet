@@ -32,9 +32,10 @@ pub fn CueList.position(self, id: Str) -> Size? { @tags.find_where(it => it.id =
 // What an open note proposes, at wherever its cue is now.
 pub fn CueList.proposal(self, note: Note) -> Proposal {
   claim result.at < @tags.size and @tags[result.at].id == note.cue
+  claim identical(result.levels, note.levels) and result.is_confined == note.is_confined
 
   at = @position(note.cue) else panic("an open note's cue can't be cut")
-  Proposal { at, levels: note.levels }
+  Proposal { at, levels: note.levels, is_confined: note.is_confined }
 }
 
 pub data AffectedCue is json.Json { cue: CueTag, changes: List<Change> }

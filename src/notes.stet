@@ -5,11 +5,12 @@ import json { Json }
 import server/http { Created, Reply, Request, Response, SignedIn }
 import server/verbs { Verbs }
 import ./access { Viewer }
+import ./confinement
 import ./cue_list { AffectedCue, CueTag }
 import ./level_list { LevelList, LightLevel }
 import ./paging { Wanted }
 import ./proposals { Effect }
-import ./state { database, Message, Note, State, Status }
+import ./state { database, Message, Note, NumberedCue, State, Status }
 import ./tracking { Cue }
 
 pub fn add_routes(edit router: http.Router<Text>) {
@@ -17,6 +18,8 @@ pub fn add_routes(edit router: http.Router<Text>) {
   router.read("GET /shows/:show/notes", list_notes)
   router.read("GET /shows/:show/notes/:note", show_note)
   router.write("POST /shows/:show/notes/:note/withdraw", withdraw)
+  router.write("POST /shows/:show/notes/:note/confine", confine)
+  router.write("POST /shows/:show/notes/:note/apply", apply)
 }
 
 // `cue` is none for a closed note whose cue has since been cut.
@@ -27,6 +30,7 @@ pub data NoteReply is Json {
   posted_at: Moment,
   text: Text,
   levels: List<LightLevel>,
+  is_confined: Bool,
   status: Status,
 }
 
@@ -39,6 +43,7 @@ pub fn note_reply(state: State, viewer: Viewer, id: Str, note: Note) -> NoteRepl
     posted_at: note.posted_at,
     text: note.text,
     levels: level_list.from_levels(note.levels),
+    is_confined: note.is_confined,
     status: note.status,
   }
 }
@@ -62,7 +67,7 @@ fn save(edit state: State, designer: Viewer, id: Str, note: Note) -> NoteReply {
 }
 
 type ProposedLevels = LevelList where 1 <= it.size <= 200, "must have 1 to 200 lights"
-data NewNote is Json { cue: Text, text: Message, levels: ProposedLevels }
+data NewNote is Json { cue: Text, text: Message, levels: ProposedLevels, is_confined: Bool = false }
 
 fn post_note(caller: SignedIn<Text>, request: Request, show: Str, new: NewNote) -> Response {
   database.write(request, caller, (state, tx) => {
@@ -77,6 +82,7 @@ fn post_note(caller: SignedIn<Text>, request: Request, show: Str, new: NewNote) 
       posted_at: tx.now,
       text: new.text,
       levels: level_list.to_levels(new.levels),
+      is_confined: new.is_confined,
     }
 
     Created(save(edit state, designer, tx.new_id(), note)).respond()
@@ -139,5 +145,33 @@ fn withdraw(caller: SignedIn<Text>, request: Request, show: Str, note: Str) -> R
     designer = access.designer_for(state, tx, show)
     withdrawn = Note { ..find_open(state, designer, note), status: :withdrawn }
     http.json_of(200, save(edit state, designer, note, withdrawn))
+  })
+}
+
+fn confine(caller: SignedIn<Text>, request: Request, show: Str, note: Str) -> Response {
+  database.write(request, caller, (state, tx) => {
+    designer = access.designer_for(state, tx, show)
+    confined = Note { ..find_open(state, designer, note), is_confined: true }
+    http.json_of(200, save(edit state, designer, note, confined))
+  })
+}
+
+// The restores are worked out in this same change, so they fit the cue list that they're written
+// into.
+fn apply(caller: SignedIn<Text>, request: Request, show: Str, note: Str) -> Response {
+  database.write(request, caller, (state, tx) => {
+    designer = access.designer_for(state, tx, show)
+    found = find_open(state, designer, note)
+    list = cue_list.load(state, designer)
+    for at, cue in confinement.apply(list.proposal(found), list.cues) {
+      if cue == list.cues[at] { continue }
+      tag = list.tags[at]
+      state.cues.put(
+        designer.key(tag.id),
+        designer.seal(NumberedCue { number: tag.number, label: tag.label, cue }),
+      )
+    }
+
+    http.json_of(200, save(edit state, designer, note, Note { ..found, status: :applied }))
   })
 }

@@ -1,6 +1,6 @@
 import tasks
 import server/scenarios
-import ./stage { rehearse, summarize, with_server }
+import ./stage { levels, rehearse, summarize, with_server }
 
 with scenarios
 
@@ -66,5 +66,66 @@ test "if a cue is cut as a note is posted on it, only one of the two succeeds" {
     }))
 
     expect statuses == [204, 400] or statuses == [409, 201]
+  })
+}
+
+test "an applied note tracks on, and becomes the before of the notes that are still open" {
+  with_server(() => {
+    lear = rehearse()
+    (note, other) =
+      (lear.post_note(lear.cues[1], [(1, 60)]), lear.post_note(lear.cues[3], [(1, 5)]))
+    expect lear.bo.post("{note}/apply", "").status() == 403
+    expect lear.ann.post("{note}/apply", "").text_at("status") == "applied"
+    expect lear.ann.post("{note}/apply", "").text_at("error") == "note_closed"
+    expect lear.look(lear.cues[3]) == levels([(1, 60), (2, 80)])
+    expect summarize(lear.bo.get(other)) == ["4 1:60>5"]
+  })
+}
+
+test "a confined note spares the other scenes, even in a cue that's inserted later" {
+  with_server(() => {
+    lear = rehearse()
+    lear.follow(lear.bo, [lear.hovel], [])
+    note = lear.post_note(lear.cues[1], [(1, 60)])
+    expect lear.bo.post("{note}/confine", "").status() == 403
+    expect lear.ann.post("{note}/confine", "").json_at("is_confined") == "true"
+    inserted = lear.insert_cue("3.5", lear.hovel, [])
+    expect summarize(lear.bo.get(note)) == ["2 1:30>60", "3 1:30>60"]
+    expect lear.inbox(lear.bo).is_empty()
+
+    expect lear.ann.post("{note}/apply", "").status() == 200
+    expect lear.look(lear.cues[2]) == levels([(1, 60), (2, 80)])
+    for cue in [inserted, lear.cues[3]] { expect lear.look(cue) == levels([(1, 30), (2, 80)]) }
+  })
+}
+
+test "a note isn't applied at all if a restore doesn't fit in its cue" {
+  with_server(() => {
+    lear = rehearse()
+    _ = lear.insert_cue("3.5", lear.hovel, List.filled_by(1_000, i => (i + 10, 50)))
+    note = lear.post_note(lear.cues[1], [(1, 60)])
+    expect lear.ann.post("{note}/confine", "").status() == 200
+    expect lear.ann.post("{note}/apply", "").status() == 409
+    expect lear.look(lear.cues[1]) == levels([(1, 30)])
+  })
+}
+
+test "whatever fails, two confined notes applied at once each take full effect or none" {
+  with_server(() => {
+    lear = rehearse()
+    notes = [lear.post_note(lear.cues[1], [(1, 60)]), lear.post_note(lear.cues[2], [(2, 10)])]
+    for note in notes { expect lear.ann.post("{note}/confine", "").status() == 200 }
+    replies = simulate(() => tasks.map_index(2, i => lear.ann.post("{notes[i]}/apply", "")))
+
+    is_applied = notes.map(note => lear.bo.get(note).text_at("note.status") == "applied")
+    for i, reply in replies {
+      if reply.end is :status(200) { expect is_applied[i] }
+    }
+
+    expect lear.look(lear.cues[2]) == levels([
+      (1, if is_applied[0] { 60 } else { 30 }),
+      (2, if is_applied[1] { 10 } else { 80 }),
+    ])
+    expect lear.look(lear.cues[3]) == levels([(1, 30), (2, 80)])
   })
 }

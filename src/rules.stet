@@ -138,8 +138,11 @@ fn guard_notes(before: State, after: State, edit tx: Tx) {
   )
 }
 
+// An open note may be closed or confined. Followers who were spared can rely on its staying
+// confined.
 fn may_become(note: Note, next: Note) -> Bool {
-  note == next or (note.status == :open and next == Note { ..note, status: next.status })
+  if note.status != :open { return next == note }
+  next == Note { ..note, status: next.status, is_confined: note.is_confined or next.is_confined }
 }
 
 fn guard_follows(before: State, after: State, edit tx: Tx) {

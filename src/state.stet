@@ -65,6 +65,7 @@ pub data Note {
   posted_at: Moment,
   text: Message,
   levels: Levels,
+  is_confined: Bool = false,
   status: Status = :open,
 }
 

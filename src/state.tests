@@ -160,3 +160,8 @@ test "a member's follows are their own, and end when they leave" {
     state.seats.remove(("lear", "ann"))
   }) == rule
 }
+
+test "a confined note stays confined" {
+  confined = Note { ..sample_note(), is_confined: true }
+  expect may_become(sample_note(), confined) and not may_become(confined, sample_note())
+}
