@@ -16,6 +16,7 @@ import ./scenes
 import ./cues
 import ./notes
 import ./inbox
+import ./threads
 import ./shows
 import ./state { database }
 
@@ -34,6 +35,7 @@ fn add_routes(edit router: http.Router<Text>) {
   cues.add_routes(edit router)
   notes.add_routes(edit router)
   inbox.add_routes(edit router)
+  threads.add_routes(edit router)
   router.health("/healthz", () => true)
 }
 

@@ -1,4 +1,5 @@
 // Tests of the whole server, which cover every route.
+import json
 import server/access_test { Customer }
 import server/request_search
 import server/scenarios { kill, start }
@@ -28,7 +29,11 @@ fn set_up_customer(name: Str) -> Customer {
   expect designer.patch("{show}/cues/{cue}", cue_json("1", first, [(1, 30), (2, 80)])).status()
     == 200
   _ = designer.post("{show}/cues", cue_json("2", second, [])).text_at("id")
-  _ = designer.post("{show}/notes", note_json(cue, [(1, 60), (3, 10)])).text_at("id")
+  note = designer.post("{show}/notes", note_json(cue, [(1, 60), (3, 10)])).text_at("id")
+  thread = "{show}/notes/{note}/thread"
+  objection = staff.post(thread, json.object().put("text", "{name} objects").finish()).text_at("id")
+  reply = json.object().put("text", "{name} replies").put("reply_to", objection).finish()
+  expect designer.post(thread, reply).status() == 201
   for member in [designer, staff, spare] {
     expect member.put("{show}/follows", "\{\"scenes\":[\"{second}\"],\"lights\":[1]}").status()
       == 200

@@ -145,6 +145,27 @@ fn may_become(note: Note, next: Note) -> Bool {
   next == Note { ..note, status: next.status, is_confined: note.is_confined or next.is_confined }
 }
 
+fn guard_posts(before: State, after: State, edit tx: Tx) {
+  State { posts, seats, .. } = after
+  is_signed = posts.all_changes(before.posts, ((show, _, _), old_post, post) => {
+    seat = seats.get((show, tx.user_id)) else return false
+    old_post is none and row_of(post else return false).author == row_of(seat).name
+  })
+
+  tx.guard_rule("a post is by the member that it names, and never changes", is_signed)
+
+  // The quota is each member's, so that nobody can use up the room for others' objections.
+  is_within_quota = posts.all_changes(before.posts, ((_, note, _), _, post) => {
+    posts.count_by(it => it.author, (note, row_of(post else return true).author)) <= 100
+  })
+
+  tx.guard_rule(
+    "a member has at most 100 posts in a thread",
+    is_within_quota,
+    message: "You can have at most 100 posts in a thread.",
+  )
+}
+
 fn guard_follows(before: State, after: State, edit tx: Tx) {
   State { follows, seats, .. } = after
   is_own = follows.all_changes(before.follows, (key, _, row) => if seats.has(key) {

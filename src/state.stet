@@ -80,6 +80,18 @@ pub NoteIndexes is store.Indexes<(Text, Text), Private<Note>> {
   }
 }
 
+// An objection to a note, or else a reply to an earlier post in its thread.
+pub data Post { reply_to: Text?, author: Text, posted_at: Moment, text: Message }
+
+pub type PostKey = (Text, Text, Text)                       // show, note and id
+pub data PostIndexes { author: store.Index<(Text, Text)> }  // note and name
+
+pub PostIndexes is store.Indexes<PostKey, Private<Post>> {
+  fn add_keys(edit self, key: PostKey, stored: Private<Post>) {
+    @author.add((key.1, stored.read_for_index(@author).author))
+  }
+}
+
 // Each row is private to its show, and can only be read through access.stet.
 pub type State {
   pub shows: store.Table<Text, Private<Show>, store.InMemory, ShowIndexes> = store.Table(),
@@ -90,6 +102,7 @@ pub type State {
   pub cues: store.Table<(Text, Text), Private<NumberedCue>, store.InMemory, CueIndexes> =
     store.Table(),
   pub notes: store.Table<(Text, Text), Private<Note>, store.InMemory, NoteIndexes> = store.Table(),
+  pub posts: store.Table<PostKey, Private<Post>, store.InMemory, PostIndexes> = store.Table(),
   // by show and member
   pub follows: store.Table<(Text, Text), Private<Follows>> = store.Table(),
 }
@@ -103,11 +116,12 @@ pub State is saved_state.Stored {
 
   fn rules(before: State, after: State, edit tx: Tx) {
     // A new table won't compile until it's listed here. Give it its rules in rules.stet.
-    State { shows: _, seats: _, scenes: _, cues: _, notes: _, follows: _ } = after
+    State { shows: _, seats: _, scenes: _, cues: _, notes: _, posts: _, follows: _ } = after
     guard_company(before, after, edit tx)
     guard_scenes(before, after, edit tx)
     guard_cues(before, after, edit tx)
     guard_notes(before, after, edit tx)
+    guard_posts(before, after, edit tx)
     guard_follows(before, after, edit tx)
   }
 }

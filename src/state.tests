@@ -11,8 +11,14 @@ fn sample() -> State {
   add_scene(edit state, "heath")
   put_cue(edit state, "storm", 1)
   put_note(edit state, "open", sample_note())
+  put_post(edit state, "first", "ann")
   put_note(edit state, "closed", Note { ..sample_note(), status: :withdrawn })
   state
+}
+
+fn put_post(edit state: State, id: Str, author: Str) {
+  post = Post { reply_to: none, author, posted_at: Moment.epoch(), text: "No." }
+  state.posts.put(("lear", "open", id), Private("lear", post))
 }
 
 fn sample_note() -> Note {
@@ -164,4 +170,18 @@ test "a member's follows are their own, and end when they leave" {
 test "a confined note stays confined" {
   confined = Note { ..sample_note(), is_confined: true }
   expect may_become(sample_note(), confined) and not may_become(confined, sample_note())
+}
+
+test "a post is by the member that it names, and never changes" {
+  rule = "a post is by the member that it names, and never changes"
+  expect refusal("bo", state => put_post(edit state, "new", "ann")) == rule
+  expect refusal("cy", state => put_post(edit state, "new", "cy")) == rule
+  expect refusal("bo", state => put_post(edit state, "first", "bo")) == rule
+  expect refusal("ann", state => state.posts.remove(("lear", "open", "first"))) == rule
+}
+
+test "a member has at most 100 posts in a thread" {
+  expect refusal("bo", state => for i in 0..100 { put_post(edit state, "{i}", "bo") }) is none
+  expect refusal("bo", state => for i in 0..101 { put_post(edit state, "{i}", "bo") })
+    == "You can have at most 100 posts in a thread."
 }

@@ -1,0 +1,106 @@
+// The routes for the thread under a note: objections, replies to them, and the restoring changes
+// that would settle them by confining the note to its scene.
+import error
+import json { Json }
+import server/http { Created, Reply, Request, Response, SignedIn }
+import server/verbs { Verbs }
+import ./access
+import ./confinement
+import ./cue_list { CueList, CueTag }
+import ./level_list { LightLevel }
+import ./notes
+import ./paging { Wanted }
+import ./state { database, Message, Note, Post }
+
+pub fn add_routes(edit router: http.Router<Text>) {
+  router.write("POST /shows/:show/notes/:note/thread", add_post)
+  router.read("GET /shows/:show/notes/:note/thread", show_thread)
+}
+
+data NewPost is Json { text: Message, reply_to: Text? }
+
+type PostKind = objection | reply
+
+data PostReply is Json {
+  id: Text,
+  kind: PostKind,
+  reply_to: Text?,
+  author: Text,
+  posted_at: Moment,
+  text: Text,
+}
+
+fn post_reply(id: Str, post: Post) -> PostReply {
+  PostReply {
+    id,
+    kind: if post.reply_to is none { :objection } else { :reply },
+    reply_to: post.reply_to,
+    author: post.author,
+    posted_at: post.posted_at,
+    text: post.text,
+  }
+}
+
+fn add_post(
+  caller: SignedIn<Text>,
+  request: Request,
+  show: Str,
+  note: Str,
+  new: NewPost,
+) -> Response {
+  database.write(request, caller, (state, tx) => {
+    viewer = access.writer_for(state, tx, show)
+    _ = notes.find_open(state, viewer, note)
+    if new.reply_to is some(parent) and not state.posts.has((show, note, parent)) {
+      fail error.bad_request("This thread has no such post.", code: "unknown_post")
+    }
+
+    id = tx.new_id()
+    post = Post { reply_to: new.reply_to, author: viewer.name, posted_at: tx.now, text: new.text }
+    state.posts.insert((show, note, id), viewer.seal(post))
+    Created(post_reply(id, post)).respond()
+  })
+}
+
+data Restore is Json { cue: CueTag, levels: List<LightLevel> }
+data ThreadReply is Json { restores: List<Restore>, posts: List<PostReply>, next: Text? }
+
+// Posts come oldest first, so a reply always follows the post that it answers.
+fn show_thread(
+  caller: SignedIn<Text>,
+  request: Request,
+  show: Str,
+  note: Str,
+  wanted: Wanted,
+) -> ThreadReply {
+  database.read(request, state => {
+    viewer = access.viewer_for(state, caller, show)
+    found = notes.find(state, viewer, note)
+    rows = state.posts.all().under((show, note))
+    page = rows.page(
+      wanted.from,
+      wanted.limit,
+      ((_, _, id), stored) => post_reply(id, viewer.open(stored)),
+    )
+    ThreadReply {
+      restores: if found.status == :open {
+        restores(cue_list.load(state, viewer), found)
+      } else {
+        []
+      },
+      posts: page.items,
+      next: page.next,
+    }
+  })
+}
+
+fn restores(list: CueList, note: Note) -> List<Restore> {
+  var found = List<Restore>()
+  for at, levels in confinement.restores(list.proposal(note), list.cues) {
+    if not levels.is_empty() {
+      found.push(Restore { cue: list.tags[at], levels: level_list.from_levels(levels) })
+    }
+  }
+
+  found
+}
