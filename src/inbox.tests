@@ -1,7 +1,16 @@
-import server/scenarios
-import ./stage { rehearse, summarize, with_server }
+import server/scenarios { Reply }
+import ./stage { Rehearsal, rehearse, summarize, with_server }
 
 with scenarios
+
+fn is_unread(lear: Rehearsal) -> Bool {
+  lear.bo.get("{lear.path}/inbox").json_at("notices.0.is_unread") == "true"
+}
+
+fn mark_as_read(lear: Rehearsal, inbox: Reply) {
+  body = json.object().put("version", inbox.text_at("notices.0.version")).finish()
+  expect lear.bo.put("{lear.path}/inbox/{inbox.text_at("notices.0.note.id")}", body).status() == 204
+}
 
 test "each follower is shown their own before and after, and nobody else is told" {
   with_server(() => {
@@ -72,5 +81,26 @@ test "only the show's own scenes can be followed, and following ends with leavin
     expect lear.ann.delete("{lear.path}/company/bo").status() == 204
     expect lear.ann.get(note).json_at("audience") == "[]"
     expect lear.bo.get("{lear.path}/inbox").status() == 404
+  })
+}
+
+test "a notice that's been read is unread again only when the follower's own changes differ" {
+  with_server(() => {
+    lear = rehearse()
+    lear.follow(lear.bo, [lear.hovel], [])
+    _ = lear.post_note(lear.cues[1], [(1, 60)])
+    expect is_unread(lear)
+    inbox = lear.bo.get("{lear.path}/inbox")
+    mark_as_read(lear, inbox)
+    expect lear.ann.post("{lear.path}/renumber", `{"first":10,"step":10}`).status() == 204
+    _ = lear.insert_cue("25", lear.heath, [])
+    expect not is_unread(lear)
+
+    _ = lear.insert_cue("45", lear.hovel, [])
+    expect is_unread(lear)
+    mark_as_read(lear, inbox)  // This copy is from before the new cue.
+    expect is_unread(lear)
+    mark_as_read(lear, lear.bo.get("{lear.path}/inbox"))
+    expect not is_unread(lear)
   })
 }

@@ -63,6 +63,12 @@ pub fn find_open(state: State, viewer: Viewer, id: Str) -> Note {
 
 fn save(edit state: State, designer: Viewer, id: Str, note: Note) -> NoteReply {
   state.notes.put(designer.key(id), designer.seal(note))
+  if note.status != :open {
+    for (show, member) in state.seats.keys_in(:under(designer.show())) {
+      state.receipts.remove((show, member, id))
+    }
+  }
+
   note_reply(state, designer, id, note)
 }
 

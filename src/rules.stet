@@ -178,6 +178,14 @@ fn guard_follows(before: State, after: State, edit tx: Tx) {
   tx.guard_rule("a member's follows are their own, and end when they leave", is_own and are_ended)
 }
 
+fn guard_receipts(before: State, after: State, edit tx: Tx) {
+  is_own = after.receipts.all_changes(before.receipts, ((show, member, _), _, receipt) => {
+    receipt is none or (member == tx.user_id and after.seats.has((show, member)))
+  })
+
+  tx.guard_rule("only a member marks their own notices as read", is_own)
+}
+
 fn State.is_designer(self, show: Str, member: Str) -> Bool {
   @seats.get((show, member)) is some(stored) and row_of(stored).role == :designer
 }

@@ -82,6 +82,7 @@ fn remove_member(caller: SignedIn<Text>, request: Request, show: Str, name: Str)
     _ = error.found(state.seats.get(viewer.key(member.id)))
     state.seats.remove(viewer.key(member.id))
     state.follows.remove(viewer.key(member.id))
+    _ = state.receipts.remove_range(:under((show, member.id)))
     tx.withhold_stored_responses(member.id)
     http.empty(204)
   })

@@ -92,6 +92,11 @@ pub PostIndexes is store.Indexes<PostKey, Private<Post>> {
   }
 }
 
+// Stands for the changes that one notice showed.
+pub type Version = Text where it.size <= 64
+
+pub data Receipt { version: Version }
+
 // Each row is private to its show, and can only be read through access.stet.
 pub type State {
   pub shows: store.Table<Text, Private<Show>, store.InMemory, ShowIndexes> = store.Table(),
@@ -105,6 +110,8 @@ pub type State {
   pub posts: store.Table<PostKey, Private<Post>, store.InMemory, PostIndexes> = store.Table(),
   // by show and member
   pub follows: store.Table<(Text, Text), Private<Follows>> = store.Table(),
+  // by show, member and open note
+  pub receipts: store.Table<(Text, Text, Text), Private<Receipt>> = store.Table(),
 }
 
 pub State is store.Tables
@@ -116,12 +123,14 @@ pub State is saved_state.Stored {
 
   fn rules(before: State, after: State, edit tx: Tx) {
     // A new table won't compile until it's listed here. Give it its rules in rules.stet.
-    State { shows: _, seats: _, scenes: _, cues: _, notes: _, posts: _, follows: _ } = after
+    State { shows: _, seats: _, scenes: _, cues: _, notes: _, posts: _, follows: _, receipts: _ } =
+      after
     guard_company(before, after, edit tx)
     guard_scenes(before, after, edit tx)
     guard_cues(before, after, edit tx)
     guard_notes(before, after, edit tx)
     guard_posts(before, after, edit tx)
     guard_follows(before, after, edit tx)
+    guard_receipts(before, after, edit tx)
   }
 }

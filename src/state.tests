@@ -185,3 +185,11 @@ test "a member has at most 100 posts in a thread" {
   expect refusal("bo", state => for i in 0..101 { put_post(edit state, "{i}", "bo") })
     == "You can have at most 100 posts in a thread."
 }
+
+test "only a member marks their own notices as read" {
+  rule = "only a member marks their own notices as read"
+  receipt = Private("lear", Receipt { version: "1" })
+  expect refusal("bo", state => state.receipts.put(("lear", "bo", "open"), receipt)) is none
+  expect refusal("ann", state => state.receipts.put(("lear", "bo", "open"), receipt)) == rule
+  expect refusal("cy", state => state.receipts.put(("lear", "cy", "open"), receipt)) == rule
+}
