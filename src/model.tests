@@ -1,0 +1,58 @@
+// A plain model of a show, written from SPEC.md. It plays the whole cue list with and without a
+// note, and calls none of the server's code.
+
+pub type SceneNumber = Int where 0 <= it < 3
+pub type LightNumber = Int where 1 <= it <= 3
+
+// `number` is in thousandths, and `sets` is pairs of a light and its level, of which the last wins.
+pub data ModelCue { id: Text, number: Int, scene: SceneNumber, sets: List<(Int, Int)> }
+pub data ModelNote { path: Text, cue: Text, sets: List<(Int, Int)>, is_confined: Bool = false }
+pub data ModelFollows { scenes: List<SceneNumber> = [], lights: List<LightNumber> = [] }
+
+// A cue's id, a light, and its levels before and after.
+pub type Difference = (Text, Int, Int, Int)
+
+// The levels of lights 1 to 3 in each cue.
+pub fn play(cues: [ModelCue]) -> List<[Int; 3]> {
+  var stage = [0; 3], looks = List<[Int; 3]>()
+  for cue in cues {
+    for (light, level) in cue.sets { stage[light - 1] = level }
+    looks.push(stage)
+  }
+
+  looks
+}
+
+pub fn write(edit cues: List<ModelCue>, id: Str, sets: [(Int, Int)]) {
+  for edit cue in cues {
+    if cue.id == id { cue.sets.extend(sets) }
+  }
+}
+
+// The looks that a note asks for.
+pub fn intended(cues: [ModelCue], note: ModelNote) -> List<[Int; 3]> {
+  var edited = copy cues
+  write(edit edited, note.cue, note.sets)
+  (before, after) = (play(cues), play(edited))
+  scene = cues.first_where(cue => cue.id == note.cue)?.scene
+  List.filled_by(cues.size, at => if note.is_confined and cues[at].scene != scene {
+    before[at]
+  } else {
+    after[at]
+  })
+}
+
+pub fn differences(cues: [ModelCue], note: ModelNote, follows: ModelFollows) -> List<Difference> {
+  (before, after) = (play(cues), intended(cues, note))
+  var found = List<Difference>()
+  for at, cue in cues {
+    for light in 1..=3 {
+      (was, would_be) = (before[at][light - 1], after[at][light - 1])
+      if was != would_be and (follows.scenes.has(cue.scene) or follows.lights.has(light)) {
+        found.push((cue.id, light, was, would_be))
+      }
+    }
+  }
+
+  found
+}
