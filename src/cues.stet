@@ -5,6 +5,7 @@ import json { Json }
 import server/http { Created, Reply, Request, Response, SignedIn }
 import server/verbs { Verbs }
 import ./access { Viewer }
+import ./budgets
 import ./cue_list { CueTag }
 import ./level_list { LevelList, LightLevel }
 import ./paging { Wanted }
@@ -14,10 +15,10 @@ import ./tracking { Cue }
 pub fn add_routes(edit router: http.Router<Text>) {
   router.write("POST /shows/:show/cues", insert_cue)
   router.read("GET /shows/:show/cues", list_cues)
-  router.read("GET /shows/:show/cues/:cue/look", show_look)
+  router.with(budgets.long_read, group => group.read("GET /shows/:show/cues/:cue/look", show_look))
   router.write("PATCH /shows/:show/cues/:cue", edit_cue)
   router.write("DELETE /shows/:show/cues/:cue", cut_cue)
-  router.write("POST /shows/:show/renumber", renumber)
+  router.with(budgets.long_write, group => group.write("POST /shows/:show/renumber", renumber))
 }
 
 data NewCue is Json { number: CueNumber, label: Label = "", scene: Text, levels: LevelList = [] }

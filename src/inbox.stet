@@ -6,6 +6,7 @@ import sha256
 import server/http { Request, Response, SignedIn }
 import server/verbs { Verbs }
 import ./access { Viewer }
+import ./budgets
 import ./cue_list { AffectedCue }
 import ./following { Follows }
 import ./notes { NoteReply }
@@ -16,7 +17,7 @@ import ./tracking { Light }
 pub fn add_routes(edit router: http.Router<Text>) {
   router.write("PUT /shows/:show/follows", set_follows)
   router.read("GET /shows/:show/follows", show_follows)
-  router.read("GET /shows/:show/inbox", list_notices)
+  router.with(budgets.long_read, group => group.read("GET /shows/:show/inbox", list_notices))
   router.write("PUT /shows/:show/inbox/:note", mark_read)
 }
 

@@ -12,13 +12,13 @@ import server/private_rows
 import server/saved_state
 import ./access
 import ./accounts
-import ./scenes
 import ./cues
-import ./notes
 import ./inbox
-import ./threads
+import ./notes
+import ./scenes
 import ./shows
 import ./state { database }
+import ./threads
 
 // A show's rows can only be read for a member of its company. That takes this claim and those in
 // access.stet. It trusts sign-in, and doesn't hide keys, counts or what's in an index.
@@ -49,7 +49,7 @@ fn main() {
   host = settings.host("HOST") else "127.0.0.1"
   port = settings.port("PORT") else 8080
 
-  http_config = http.Config { max_body: 65_536, logged_params: ["show"] }
+  http_config = http.Config { max_body: 256 << 10, logged_params: ["show"] }
 
   // Check the settings first, since opening the data may upgrade it, and that can't be undone.
   http_config.validate(host)

@@ -5,6 +5,7 @@ import json { Json }
 import server/http { Created, Reply, Request, Response, SignedIn }
 import server/verbs { Verbs }
 import ./access { Viewer }
+import ./budgets
 import ./confinement
 import ./cue_list { AffectedCue, CueTag }
 import ./level_list { LevelList, LightLevel }
@@ -16,10 +17,13 @@ import ./tracking { Cue }
 pub fn add_routes(edit router: http.Router<Text>) {
   router.write("POST /shows/:show/notes", post_note)
   router.read("GET /shows/:show/notes", list_notes)
-  router.read("GET /shows/:show/notes/:note", show_note)
+  router.with(budgets.long_read, group => group.read("GET /shows/:show/notes/:note", show_note))
   router.write("POST /shows/:show/notes/:note/withdraw", withdraw)
   router.write("POST /shows/:show/notes/:note/confine", confine)
-  router.write("POST /shows/:show/notes/:note/apply", apply)
+  router.with(
+    budgets.long_write,
+    group => group.write("POST /shows/:show/notes/:note/apply", apply),
+  )
 }
 
 // `cue` is none for a closed note whose cue has since been cut.

@@ -5,6 +5,7 @@ import json { Json }
 import server/http { Created, Reply, Request, Response, SignedIn }
 import server/verbs { Verbs }
 import ./access
+import ./budgets
 import ./confinement
 import ./cue_list { CueList, CueTag }
 import ./level_list { LightLevel }
@@ -14,7 +15,10 @@ import ./state { database, Message, Note, Post }
 
 pub fn add_routes(edit router: http.Router<Text>) {
   router.write("POST /shows/:show/notes/:note/thread", add_post)
-  router.read("GET /shows/:show/notes/:note/thread", show_thread)
+  router.with(
+    budgets.long_read,
+    group => group.read("GET /shows/:show/notes/:note/thread", show_thread),
+  )
 }
 
 data NewPost is Json { text: Message, reply_to: Text? }

@@ -1,14 +1,21 @@
-// Tries the built server on real sockets and files. It runs in an empty folder, with the program's
-// path in PROGRAM, a free port in PORT, and its address in URL.
+// Runs the largest show that the quotas allow through the built server, on real sockets and files.
+// It starts in an empty folder, with the program's path in PROGRAM, a free port in PORT, and its
+// address in URL.
 import exec
 import json { Json }
 import settings
 import unix
 import web
 
-data Login is Json { name: Text, password: Text }
-data Joined is Json { token: Text }
-data Made is Json { id: Text }
+const cue_count = 2_000
+const member_count = 200
+const note_count = 200
+
+// A note has lights 1 to 200. Each cue sets 800 others, which leaves just room for the restores.
+const note_lights = 200
+const cue_lights = 800
+
+data LightLevel is Json { light: Int, level: Int }
 
 // Starts the server, and waits until it says that it's ready.
 fn start() -> exec.Child {
@@ -19,14 +26,102 @@ fn start() -> exec.Child {
   server
 }
 
+// This fails unless the status is a 2xx.
+fn send(client: web.Client, method: Str, path: Url, body: Str = "") -> Text {
+  request = web.Request {
+    method,
+    body: if body == "" { :empty } else { :bytes("application/json", body) },
+    max_body: 64 << 20,
+  }
+
+  client.request(path, request).text()
+}
+
+fn timed(what: Str, client: web.Client, method: Str, path: Url, body: Str = "") -> Text {
+  began = Clock.monotonic()
+  reply = send(client, method, path, body)
+  Console.print("{what}: {(Clock.monotonic() - began).ms()} ms, {reply.size} bytes")
+  reply
+}
+
+fn create(client: web.Client, path: Url, body: Str) -> Text {
+  json.parse(send(client, "POST", path, body)).at("id").text()
+}
+
+fn join(url: Url, name: Str) -> web.Client {
+  guest = web.Client { site: web.site(url) }
+  login = json.object().put("name", name).put("password", "a long password").finish()
+  token = Text(json.parse(send(guest, "POST", "/join", login)).at("token").text())
+  web.Client { ..guest, auth: web.bearer_from_secret(token, url) }
+}
+
+fn levels(first: Int, count: Size, level: Int) -> List<LightLevel> {
+  List.filled_by(count, i => LightLevel { light: first + i, level })
+}
+
+fn check_count(reply: Str, part: Str, expected: Int) {
+  if reply.count(part) != expected {
+    panic("{part} came {reply.count(part)} times, not {expected}")
+  }
+}
+
 fn main() {
   url = settings.url("URL") else panic("URL isn't set")
+  var server = start()
+  ann = join(url, "ann")
+  show = create(ann, "/shows", `{"title":"King Lear"}`)
+
+  // The two scenes alternate, so a confined note needs a restore in every cue.
+  scenes =
+    [`{"name":"Heath"}`, `{"name":"Court"}`].map(body => create(ann, "/shows/{show}/scenes", body))
+  cues = List.filled_by(cue_count, at => {
+    cue = json.object()
+      .put("number", at + 1)
+      .put("scene", scenes[at % 2])
+      .put("levels", levels(1_001, cue_lights, at % 100))
+    create(ann, "/shows/{show}/cues", cue.finish())
+  })
+
+  notes = List.filled_by(note_count, _ => {
+    note = json.object()
+      .put("cue", cues[0])
+      .put("text", "é".repeat(4_000))
+      .put("levels", levels(1, note_lights, 77))
+    create(ann, "/shows/{show}/notes", note.finish())
+  })
+
+  // Ann follows everything. The staff follow as many lights as they may, and no note touches those,
+  // so their inboxes have to search every note to the end.
+  _ = send(ann, "PUT", "/shows/{show}/follows", json.object().put("scenes", scenes).finish())
+  untouched = json.object().put("lights", List.filled_by(5_000, i => 10_000 + i)).finish()
+  staff = List.filled_by(member_count - 1, i => {
+    member = join(url, "staff{i}")
+    _ = send(ann, "PUT", "/shows/{show}/company/staff{i}", `{"role":"staff"}`)
+    _ = send(member, "PUT", "/shows/{show}/follows", untouched)
+    member
+  })
+
+  every_change = cue_count * note_lights
+  check_count(timed("an empty inbox", staff[0], "GET", "/shows/{show}/inbox"), `"note"`, 0)
+  check_count(timed("a full inbox", ann, "GET", "/shows/{show}/inbox"), `"after":77`, every_change)
+  note: Url = "/shows/{show}/notes/{notes[0]}"
+  check_count(timed("a note", ann, "GET", note), `"after":77`, every_change)
+  check_count(timed("a thread", ann, "GET", "{note}/thread"), `"light"`, every_change - note_lights)
+  _ = timed("a page of notes", ann, "GET", "/shows/{show}/notes?limit=200")
+  _ = timed("a page of cues", ann, "GET", "/shows/{show}/cues?limit=200")
+  _ = timed("renumbering", ann, "POST", "/shows/{show}/renumber", `{"first":10,"step":10}`)
+  _ = send(ann, "POST", "{note}/confine")
+  _ = timed("applying", ann, "POST", "{note}/apply")
+
+  // The applied note is really on the disk, and only in its own scene.
+  _ = exec.stop(server, :kill, 0s)
   server = start()
-  var api = web.Client { site: web.site(url) }
-  login = Login { name: "ann", password: "a long password" }
-  token = api.post_json<Joined>("/join", json.encode(login)).token
-  api.auth = web.bearer_from_secret(copy token, url)
-  _ = api.post_json<Made>("/shows", `{"title":"King Lear"}`)
+  check_count(
+    timed("a look", ann, "GET", "/shows/{show}/cues/{cues[cue_count - 2]}/look"),
+    `"level":77`,
+    note_lights,
+  )
+  check_count(send(ann, "GET", "/shows/{show}/cues/{cues[cue_count - 1]}/look"), `"level":77`, 0)
 
   // On Windows, :term is a kill.
   stopped = exec.stop(server, :term, 10s)

@@ -1,0 +1,9 @@
+// Route options for the work that grows with a whole cue list. It takes milliseconds in most shows,
+// but in the largest one it's past the server's usual limits (test/run.stet times it).
+import server/http
+
+// The read goes on behind other requests, even while the server is busy.
+pub const long_read = http.Options { slow: :cut }
+
+// The change may rewrite every cue.
+pub const long_write = http.Options { cpu: 3s }
