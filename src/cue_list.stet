@@ -2,7 +2,7 @@
 import json
 import ./access { Viewer }
 import ./proposals { Change, Effect, Proposal }
-import ./state { CueNumber, Note, NumberedCue, State }
+import ./state { CueNumber, CueTable, Note, NumberedCue, State }
 import ./tracking { Cue }
 
 // What a reply says to identify a cue.
@@ -21,6 +21,22 @@ pub fn load(state: State, viewer: Viewer) -> CueList {
   }
 
   CueList { tags, cues }
+}
+
+// Writes back the cues that have been edited since `load`.
+pub fn CueList.save(self, edit rows: CueTable, designer: Viewer) {
+  claim every key: (Text, Text) {
+    key.0 == designer.show() or identical(rows.row(key), (old rows).row(key))
+  }
+
+  for at, tag in @tags {
+    invariant every key: (Text, Text) {
+      key.0 == designer.show() or identical(rows.row(key), (old rows).row(key))
+    }
+
+    row = designer.seal(NumberedCue { number: tag.number, label: tag.label, cue: @cues[at] })
+    if rows.get(designer.key(tag.id)) != row { rows.put(designer.key(tag.id), row) }
+  }
 }
 
 pub fn tag(id: Str, numbered: NumberedCue) -> CueTag {
@@ -43,11 +59,15 @@ pub data AffectedCue is json.Json { cue: CueTag, changes: List<Change> }
 // The cues in which an effect changes something.
 pub fn CueList.affected(self, effect: Effect) -> List<AffectedCue> {
   require effect.size == @tags.size
-
-  var affected = List<AffectedCue>()
-  for at, changes in effect {
-    if not changes.is_empty() { affected.push(AffectedCue { cue: @tags[at], changes }) }
+  claim every at in 0..effect.size {
+    effect[at].is_empty() or result.has(AffectedCue { cue: @tags[at], changes: effect[at] })
   }
 
-  affected
+  claim every shown in result {
+    not shown.changes.is_empty()
+      and any at in 0..effect.size { shown.cue == @tags[at] and shown.changes == effect[at] }
+  }
+
+  all = List.filled_by(effect.size, at => AffectedCue { cue: @tags[at], changes: effect[at] })
+  all.filter(it => not it.changes.is_empty())
 }

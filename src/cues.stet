@@ -118,14 +118,15 @@ data Numbering is Json { first: CueNumber, step: CueNumber }
 fn renumber(caller: SignedIn<Text>, request: Request, show: Str, numbering: Numbering) -> Response {
   database.write(request, caller, (state, tx) => {
     designer = access.designer_for(state, tx, show)
-    for at, (key, stored) in state.cues.all_by(it => it.number).under(show).to_list() {
-      number = CueNumber.of(numbering.first + numbering.step * at) else fail error.bad_request(
+    var list = cue_list.load(state, designer)
+    for at, edit tag in list.tags {
+      tag.number = CueNumber.of(numbering.first + numbering.step * at) else fail error.bad_request(
         "Cue numbers have to stay under 100000.",
         code: "number_too_large",
       )
-      state.cues.put(key, designer.seal(NumberedCue { ..designer.open(stored), number }))
     }
 
+    list.save(edit state.cues, designer)
     http.empty(204)
   })
 }

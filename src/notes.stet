@@ -7,11 +7,11 @@ import server/verbs { Verbs }
 import ./access { Viewer }
 import ./budgets
 import ./confinement
-import ./cue_list { AffectedCue, CueTag }
+import ./cue_list { AffectedCue, CueList, CueTag }
 import ./level_list { LevelList, LightLevel }
 import ./paging { Wanted }
 import ./proposals { Effect }
-import ./state { database, Message, Note, NumberedCue, State, Status }
+import ./state { database, Message, Note, State, Status }
 import ./tracking { Cue }
 
 pub fn add_routes(edit router: http.Router<Text>) {
@@ -95,7 +95,9 @@ fn post_note(caller: SignedIn<Text>, request: Request, show: Str, new: NewNote) 
       is_confined: new.is_confined,
     }
 
-    Created(save(edit state, designer, tx.new_id(), note)).respond()
+    id = tx.new_id()
+    state.notes.insert(designer.key(id), designer.seal(note))
+    Created(note_reply(state, designer, id, note)).respond()
   })
 }
 
@@ -173,15 +175,8 @@ fn apply(caller: SignedIn<Text>, request: Request, show: Str, note: Str) -> Resp
     designer = access.designer_for(state, tx, show)
     found = find_open(state, designer, note)
     list = cue_list.load(state, designer)
-    for at, cue in confinement.apply(list.proposal(found), list.cues) {
-      if cue == list.cues[at] { continue }
-      tag = list.tags[at]
-      state.cues.put(
-        designer.key(tag.id),
-        designer.seal(NumberedCue { number: tag.number, label: tag.label, cue }),
-      )
-    }
-
+    applied = confinement.apply(list.proposal(found), list.cues)
+    CueList { tags: list.tags, cues: applied }.save(edit state.cues, designer)
     http.json_of(200, save(edit state, designer, note, Note { ..found, status: :applied }))
   })
 }

@@ -51,12 +51,12 @@ fn guard_scenes(before: State, after: State, edit tx: Tx) {
   )
 }
 
+fn are_cues_changed_by_designer(before: State, after: State, user: Str) -> Bool {
+  after.cues.all_changes(before.cues, ((show, _), _, _) => before.is_designer(show, user))
+}
+
 fn guard_cues(before: State, after: State, edit tx: Tx) {
   State { cues, scenes, .. } = after
-  by_designer =
-    cues.all_changes(before.cues, ((show, _), _, _) => before.is_designer(show, tx.user_id))
-  tx.guard_rule("only a designer changes cues", by_designer)
-
   has_scene = cues.all_changes(before.cues, ((show, _), _, cue) => {
     scenes.has((show, row_of(cue else return true).cue.scene))
   })
@@ -110,12 +110,6 @@ fn guard_notes(before: State, after: State, edit tx: Tx) {
     notes.all_changes(before.notes, ((show, _), _, _) => before.is_designer(show, tx.user_id))
   tx.guard_rule("only a designer changes notes", by_designer)
 
-  is_kept = notes.all_changes(before.notes, (_, old_note, new_note) => {
-    may_become(row_of(old_note else return true), row_of(new_note else return false))
-  })
-
-  tx.guard_rule("a note keeps its cue and its levels, and a closed one never changes", is_kept)
-
   // This could be broken by posting a note or by cutting a cue.
   has_cue = notes.all_changes(
     before.notes,
@@ -136,6 +130,12 @@ fn guard_notes(before: State, after: State, edit tx: Tx) {
     is_within_quota,
     message: "A show can have at most 200 open notes, and 20,000 in all.",
   )
+}
+
+fn are_notes_kept(before: State, after: State) -> Bool {
+  after.notes.all_changes(before.notes, (_, old_note, new_note) => {
+    may_become(row_of(old_note else return true), row_of(new_note else return false))
+  })
 }
 
 // An open note may be closed or confined. Followers who were spared can rely on its staying

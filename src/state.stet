@@ -52,6 +52,8 @@ pub CueIndexes is store.Indexes<(Text, Text), Private<NumberedCue>> {
   }
 }
 
+pub type CueTable = store.Table<(Text, Text), Private<NumberedCue>, store.InMemory, CueIndexes>
+
 pub type Message = Text
   where not unicode.trim(it).is_empty() and it.char_count() <= 4_000,
     "must be 1 to 4,000 characters"
@@ -104,8 +106,7 @@ pub type State {
   pub seats: store.Table<(Text, Text), Private<Seat>, store.InMemory, SeatIndexes> = store.Table(),
   // by show and id
   pub scenes: store.Table<(Text, Text), Private<Scene>> = store.Table(),
-  pub cues: store.Table<(Text, Text), Private<NumberedCue>, store.InMemory, CueIndexes> =
-    store.Table(),
+  pub cues: CueTable = store.Table(),
   pub notes: store.Table<(Text, Text), Private<Note>, store.InMemory, NoteIndexes> = store.Table(),
   pub posts: store.Table<PostKey, Private<Post>, store.InMemory, PostIndexes> = store.Table(),
   // by show and member
@@ -125,6 +126,20 @@ pub State is saved_state.Stored {
     // A new table won't compile until it's listed here. Give it its rules in rules.stet.
     State { shows: _, seats: _, scenes: _, cues: _, notes: _, posts: _, follows: _, receipts: _ } =
       after
+
+    // These two are also proved, for every route.
+    kept_designers = tx.keeps_rule(
+      "only a designer changes cues",
+      are_cues_changed_by_designer(before, after, tx.user_id),
+    )
+    proved require kept_designers
+
+    kept_notes = tx.keeps_rule(
+      "a note keeps its cue and its levels, and a closed one never changes",
+      are_notes_kept(before, after),
+    )
+    proved require kept_notes
+
     guard_company(before, after, edit tx)
     guard_scenes(before, after, edit tx)
     guard_cues(before, after, edit tx)
