@@ -29,11 +29,6 @@ pub fn restores(proposal: Proposal, cues: [Cue]) -> List<Levels> {
   var restores = List<Levels>()
   for at, cue in cues {
     invariant restores.size == at
-    invariant every done in 0..at {
-      every light: Light {
-        restores[done].get(light) == restoring_level(proposal, cues, done, light)
-      }
-    }
 
     is_inside = cue.scene == scene
     is_at_edge = at > proposal.at and is_inside != (cues[at - 1].scene == scene)

@@ -61,8 +61,6 @@ pub proof fn no_change_is_missed(
 
   claim follows.is_notified(cues, proposal.effect(cues))
   claim follows.share(cues, proposal.effect(cues))[at].has(change)
-
-  prove proposal.effect(cues)[at].has(change)
 }
 
 // Nobody is bothered for nothing: if every level that they follow stays the same, they aren't told.

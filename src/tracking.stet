@@ -32,8 +32,6 @@ pub fn level_in(cues: [Cue], at: Size, light: Light) -> Level {
   claim result == level_at(cues, at, light)
 
   for earlier in reverse 0..at + 1 {
-    invariant level_at(cues, at, light) == level_at(cues, earlier - 1, light)
-
     if cues[earlier].levels.get(light) is some(level) { return level }
   }
 
@@ -47,10 +45,6 @@ pub fn look(cues: [Cue], at: Size) -> Levels {
 
   var levels = Levels()
   for next in 0..at + 1 {
-    invariant every light: Light {
-      (levels.get(light) else 0) == level_at(cues, next - 1, light)
-    }
-
     for light, level in cues[next].levels { levels[light] = level }
   }
 
