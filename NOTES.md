@@ -19,3 +19,43 @@ SPEC.md is a brief, so these were decided without the owner.
 4. My note stays on its cue, however the cues are renumbered.
 5. Once a cue is inserted, edited or cut, no note has a stale audience.
 6. Nobody outside my show can see or change it, and only its designers can change its cues.
+
+## Other rules
+Cues
+- A light is a channel from 1 to 99,999, a level is a whole percent, and every light starts at 0.
+- A cue's number is above 0 and under 100,000, has up to three decimal places, and is unique in its
+  show.
+- A new number can't take a cue past a neighbor. To move a cue, cut it and insert it again.
+- A cue that sets a light stops a change from tracking on, even if it sets the level that the light
+  already had. That goes for the levels and restores of an applied note too.
+- A scene is all of the cues that name it, which needn't be next to each other.
+- A cue can't be cut while a note on it is open. A closed note whose cue was cut has no `cue`.
+
+Notes
+- A note is on one cue, and its intended scene is whichever that cue is in now.
+- Each open note is measured against the cue list as it stands, and not against other open notes.
+- A confined note's restores go in the first cue after its scene. If the scene resumes later and
+  would have inherited the new level, it gets that level again, and is restored again afterward.
+- A note can't be edited, unconfined or reopened. Withdraw it, and post another.
+- Any of a show's designers may confine, apply or withdraw any of its notes.
+- A closed note has no audience, affected cues or restores. Its thread is kept, but takes no posts.
+- Anyone in the company may object, whether or not they were notified. Posts are never changed.
+
+Following
+- Following a scene covers every light in its cues, and following a light covers it in every cue.
+- A note's author is notified like anyone else, and so is someone who starts following later.
+- A notice that was read is unread again when that follower's own changes differ from the ones that
+  they read. New cue numbers and labels don't count.
+
+People
+- Anyone may sign up and found a show. A designer adds members by name, without asking them.
+- A show always keeps a designer. Someone who leaves loses their follows, but their notes and posts
+  stay.
+- Accounts, shows and scenes can't be deleted.
+
+Limits
+- These quotas get 409: 100 shows founded by a member; in a show, 200 members, 500 scenes, 2,000
+  cues, 200 open notes and 20,000 in all; 1,000 lights set by a cue, restores included; and 100
+  posts by one member in a thread.
+- These sizes get 400: 200 lights in a note, 5,000 followed lights, 200 characters in a title, a
+  scene's name or a label, and 4,000 in a note or a post. A body over 256 KiB gets 413.

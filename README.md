@@ -2,3 +2,114 @@
 
 An HTTP service that follows a proposed lighting change through later cues, and tells everyone whose
 scene would inherit it.
+
+In a cue list, a light keeps its level until a later cue changes it, so a fix in one scene can spoil
+another. Staff follow scenes or lights, and a designer posts a note that proposes new levels in a
+cue. Each follower's inbox then has their own before and after. Objections are threaded under the
+note, beside the restoring changes that would confine it to its scene.
+
+## Running it
+
+    stet build
+    tmp/main
+
+It listens on 127.0.0.1:8080 and keeps its data in data/. HOST, PORT and DATA change those, and HOSTS
+lists the names that it answers to.
+
+## An example
+Ann designs, and Bo follows the hovel scene. This needs curl and Python.
+
+```sh
+url=http://127.0.0.1:8080
+field() { python3 -c "import json, sys; print(json.load(sys.stdin)['$1'])"; }
+join() { curl -s $url/join --json "{\"name\":\"$1\",\"password\":\"a long password\"}" | field token; }
+ann_token=$(join ann) bo_token=$(join bo)
+ann() { curl -s -w '\n' -H "Authorization: Bearer $ann_token" "$@"; }
+bo() { curl -s -w '\n' -H "Authorization: Bearer $bo_token" "$@"; }
+
+show=$url/shows/$(ann $url/shows --json '{"title":"King Lear"}' | field id)
+ann -X PUT $show/company/bo --json '{"role":"staff"}'
+heath=$(ann $show/scenes --json '{"name":"Heath"}' | field id)
+hovel=$(ann $show/scenes --json '{"name":"Hovel"}' | field id)
+storm=$(ann $show/cues --json '{"number":1,"scene":"'$heath'","levels":[{"light":12,"level":30}]}' | field id)
+shelter=$(ann $show/cues --json '{"number":2,"scene":"'$hovel'"}' | field id)
+bo -X PUT $show/follows --json '{"scenes":["'$hovel'"]}'
+
+note=$show/notes/$(ann $show/notes --json '{"cue":"'$storm'","text":"Lear is too dark",
+  "levels":[{"light":12,"level":70}]}' | field id)
+bo $show/inbox               # in cue 2, light 12 would go from 30 to 70
+bo $note/thread --json '{"text":"The hovel has to stay dim"}'
+ann $note/thread             # Bo's objection, and the restore: light 12 to 30 in cue 2
+ann -X POST $note/confine
+bo $show/inbox               # empty now
+ann -X POST $note/apply
+bo $show/cues/$shelter/look  # light 12 is still at 30
+```
+
+## Routes
+Bodies are JSON, and `?` marks a field that may be left out. `levels` is a list of `{light, level}`.
+`POST /join` and `POST /login` take `{name, password}` and return a bearer `token`, which
+`POST /logout` ends. `POST /shows` with `{title}` makes you a new show's designer, and `GET /shows`
+lists yours. `GET /healthz` says whether the server is up.
+
+The rest are under `/shows/:show`. Anyone in the company may use them, apart from those marked D,
+which are for its designers.
+
+| Route | Body | | What it does |
+|-|-|-|-|
+| `GET /company` | | | Lists the members |
+| `PUT /company/:name` | `role`: `designer` or `staff` | D | Adds a member, or changes their role |
+| `DELETE /company/:name` | | D | Removes a member. Anyone may remove themselves |
+| `GET /scenes` | | | Lists the scenes |
+| `POST /scenes`, `PUT /scenes/:scene` | `name` | D | Adds or renames a scene |
+| `GET /cues` | | | Lists the cues in order, with the levels that each sets |
+| `GET /cues/:cue/look` | | | The levels on stage in a cue, including those that it inherits |
+| `POST /cues` | `number, scene, label?, levels?` | D | Inserts a cue where its number falls |
+| `PATCH /cues/:cue` | any of those | D | Edits a cue. `levels` replaces all that it sets |
+| `DELETE /cues/:cue` | | D | Cuts a cue |
+| `POST /renumber` | `first, step` | D | Renumbers every cue |
+| `GET /follows`, `PUT /follows` | `scenes?, lights?` | | Shows or replaces what you follow |
+| `GET /inbox` | | | The open notes that would change a level you follow, each with your before and after |
+| `PUT /inbox/:note` | `version` | | Marks that version of a notice as read |
+| `POST /notes` | `cue, text, levels, is_confined?` | D | Proposes new levels in a cue |
+| `GET /notes` | | | Lists the notes, newest first |
+| `GET /notes/:note` | | | A note, with every affected cue and its audience |
+| `GET /notes/:note/thread` | | | Objections and replies, oldest first, and the restores |
+| `POST /notes/:note/thread` | `text, reply_to?` | | Objects, or replies to a post |
+| `POST /notes/:note/confine` | | D | Confines the note to its cue's scene |
+| `POST /notes/:note/apply` | | D | Writes it into the cue list, with its restores if it's confined |
+| `POST /notes/:note/withdraw` | | D | Closes it, and changes no cue |
+
+Shows, cues, notes, inboxes and threads come in pages. Ask with `?limit=`, and while a reply has a
+`next`, pass that as `?from=`. A write that repeats an `Idempotency-Key` header isn't done twice. An
+error is `{error, message}`. NOTES.md has the limits and the finer rules.
+
+## What's proved, and what's tested
+**Proved,** for every cue list and every note:
+- The changes worked out for a note are exactly the levels that would differ, with the true before
+  and after.
+- A follower counts as notified exactly when a level they follow would differ, and their share of
+  the changes has all of those levels and no others.
+- Writing a note into a cue list gives exactly the levels that were worked out for it. If the note is
+  confined, every level outside its scene stays as it was.
+
+Those are proofs of the calculations. Reading the cue list from the store in order, building inboxes
+and audiences from the results, and saving an applied note are only tested.
+
+**Proved of every route,** trusting the library's sign-in and store:
+- A note is never removed or moved to another cue, and its levels never change.
+- Only a show's designers change its cues.
+- A show's stored rows are only opened for a member of its company, or by the rules that check a
+  change. That doesn't cover row counts or keys.
+
+**Checked at run time,** on every change (src/rules.stet): who may change the other rows, that
+renumbering keeps the cues in order, that an open note's cue exists, and the quotas.
+
+**Only tested:**
+- The whole server agrees with a plain model through generated insertions, edits, cuts, renumberings
+  and crashes. That's the check that audiences are recalculated.
+- Threads, unread marks and paging.
+- Crashes, disk faults and races lose no acknowledged objection, and never apply half a note.
+- No route shows one company's data to another.
+- The largest show works on the built server (test/run.stet). Its slowest request, an inbox that
+  searches 200 notes of 200 lights through 2,000 cues, takes 2 to 3 seconds.
