@@ -59,7 +59,7 @@ data Notice is Json { note: NoteReply, affected: List<AffectedCue>, version: Tex
 data InboxReply is Json { notices: List<Notice>, next: Text? }
 
 // An inbox isn't stored, so it always matches the cue list and the follows as they are now.
-fn list_notices(caller: SignedIn<Text>, request: Request, show: Str, wanted: Wanted) -> InboxReply {
+fn list_notices(caller: SignedIn<Text>, request: Request, show: Str, wanted: Wanted) -> Response {
   database.read(request, state => {
     viewer = access.viewer_for(state, caller, show)
     follows = own_follows(state, viewer)
@@ -80,7 +80,7 @@ fn list_notices(caller: SignedIn<Text>, request: Request, show: Str, wanted: Wan
       }
     })
 
-    InboxReply { notices: page.items, next: page.next }
+    http.json_of(200, InboxReply { notices: page.items, next: page.next })
   })
 }
 

@@ -123,20 +123,20 @@ data EffectReply is Json {
   audience: List<Text> = [],
 }
 
-fn show_note(caller: SignedIn<Text>, request: Request, show: Str, note: Str) -> EffectReply {
+fn show_note(caller: SignedIn<Text>, request: Request, show: Str, note: Str) -> Response {
   database.read(request, state => {
     viewer = access.viewer_for(state, caller, show)
     found = find(state, viewer, note)
     reply = note_reply(state, viewer, note, found)
-    if found.status != :open { return EffectReply { note: reply } }
+    if found.status != :open { return http.json_of(200, EffectReply { note: reply }) }
 
     list = cue_list.load(state, viewer)
     effect = list.proposal(found).effect(list.cues)
-    EffectReply {
+    http.json_of(200, EffectReply {
       note: reply,
       affected: list.affected(effect),
       audience: audience(state, viewer, list.cues, effect),
-    }
+    })
   })
 }
 

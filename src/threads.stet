@@ -76,7 +76,7 @@ fn show_thread(
   show: Str,
   note: Str,
   wanted: Wanted,
-) -> ThreadReply {
+) -> Response {
   database.read(request, state => {
     viewer = access.viewer_for(state, caller, show)
     found = notes.find(state, viewer, note)
@@ -86,7 +86,7 @@ fn show_thread(
       wanted.limit,
       ((_, _, id), stored) => post_reply(id, viewer.open(stored)),
     )
-    ThreadReply {
+    http.json_of(200, ThreadReply {
       restores: if found.status == :open {
         restores(cue_list.load(state, viewer), found)
       } else {
@@ -94,7 +94,7 @@ fn show_thread(
       },
       posts: page.items,
       next: page.next,
-    }
+    })
   })
 }
 
