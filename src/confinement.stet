@@ -79,6 +79,21 @@ pub fn apply(proposal: Proposal, cues: [Cue]) -> List<Cue> {
     }
   }
 
+  // What's written is the new levels and the restores that the thread showed, and nothing else.
+  claim is_written(proposal, cues, result)
+
+  // The harm: a later note has to track as far as it would have. So another cue keeps all that it
+  // sets, and only comes to set a light if inheriting it would give the wrong level.
+  claim every at in 0..cues.size {
+    every light: Light {
+      if at != proposal.at and result[at].levels.get(light) != cues[at].levels.get(light) {
+        proposal.is_confined
+          and not cues[at].levels.has(light)
+          and level_at(result, at - 1, light) != level_at(result, at, light)
+      }
+    }
+  }
+
   var edits = if proposal.is_confined {
     restores(proposal, cues)
   } else {
@@ -100,7 +115,7 @@ pub fn apply(proposal: Proposal, cues: [Cue]) -> List<Cue> {
 }
 
 // Whether `applied` sets what the proposal and its restores do, and otherwise what `cues` does.
-spec fn is_written(proposal: Proposal, cues: [Cue], applied: [Cue]) -> Bool {
+pub spec fn is_written(proposal: Proposal, cues: [Cue], applied: [Cue]) -> Bool {
   proposal.at < cues.size and applied.size == cues.size and every at in 0..cues.size {
     every light: Light {
       applied[at].levels.get(light)

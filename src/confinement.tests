@@ -26,3 +26,10 @@ test "a proposal that isn't confined is written into its own cue alone" {
   expect describe(apply(propose(2, [(1, 60)]), five_cues()).map(it => copy it.levels))
     == ["1@30", "", "2@80 1@60", "", "1@30"]
 }
+
+test "a later proposal tracks through the cues that only inherited an earlier one" {
+  first = Proposal { ..propose(1, [(1, 60)]), is_confined: each(false, true) }
+  applied = apply(first, five_cues())
+  expect samples.describe(propose(1, [(1, 90)]).effect(applied))
+    == ["", "1:60>90", "1:60>90", if first.is_confined { "" } else { "1:60>90" }, ""]
+}
