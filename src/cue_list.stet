@@ -12,6 +12,12 @@ pub data CueTag is json.Json { id: Text, number: CueNumber, label: Text, scene: 
 // number.
 pub data CueList { tags: List<CueTag>, cues: List<Cue> }
 
+pub spec fn CueList.is_in_order(self) -> Bool {
+  every later in 0..@tags.size {
+    every earlier in 0..later { @tags[earlier].number < @tags[later].number }
+  }
+}
+
 pub fn load(state: State, viewer: Viewer) -> CueList {
   var tags = List<CueTag>(), cues = List<Cue>()
   for row in state.cues.all_by(it => it.number).under(viewer.show()) {
@@ -56,6 +62,13 @@ pub fn CueList.proposal(self, note: Note) -> Proposal {
 
 pub data AffectedCue is json.Json { cue: CueTag, changes: List<Change> }
 
+// Whether they go up by number, so that none is listed twice.
+pub spec fn lists_each_cue_once(affected: [AffectedCue]) -> Bool {
+  every later in 0..affected.size {
+    every earlier in 0..later { affected[earlier].cue.number < affected[later].cue.number }
+  }
+}
+
 // The cues in which an effect changes something.
 pub fn CueList.affected(self, effect: Effect) -> List<AffectedCue> {
   require effect.size == @tags.size
@@ -67,6 +80,8 @@ pub fn CueList.affected(self, effect: Effect) -> List<AffectedCue> {
     not shown.changes.is_empty()
       and any at in 0..effect.size { shown.cue == @tags[at] and shown.changes == effect[at] }
   }
+
+  claim if @is_in_order() { lists_each_cue_once(result) }
 
   all = List.filled_by(effect.size, at => AffectedCue { cue: @tags[at], changes: effect[at] })
   all.filter(it => not it.changes.is_empty())

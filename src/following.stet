@@ -1,5 +1,5 @@
 // Which levels someone follows, and so whether a proposal concerns them.
-import ./proposals { Change, Effect, Proposal }
+import ./proposals { Change, Effect, Proposal, lists_each_light_once }
 import ./tracking { Cue, Light, level_at }
 
 pub data Follows { scenes: Set<Text> = Set(), lights: Set<Light> = Set() }
@@ -14,6 +14,10 @@ pub spec fn Follows.covers(self, cue: Cue, light: Light) -> Bool {
 pub fn Follows.share(self, cues: [Cue], effect: Effect) -> Effect {
   require effect.size == cues.size
   claim result.size == cues.size
+  claim every at in 0..cues.size {
+    if lists_each_light_once(effect[at]) { lists_each_light_once(result[at]) }
+  }
+
   claim every at in 0..cues.size {
     every change: Change {
       result[at].has(change) == (effect[at].has(change) and @covers(cues[at], change.light))

@@ -36,9 +36,17 @@ pub spec fn Change.leads_to(self, level: Level, cues: [Cue], at: Int) -> Bool {
   @before == level_at(cues, at, @light) and @after == level and @before != @after
 }
 
+// Whether a cue's changes go up by light, so that none is listed twice.
+pub spec fn lists_each_light_once(changes: [Change]) -> Bool {
+  every later in 0..changes.size {
+    every earlier in 0..later { changes[earlier].light < changes[later].light }
+  }
+}
+
 pub fn Proposal.effect(self, cues: [Cue]) -> Effect {
   require @at < cues.size
   claim result.size == cues.size
+  claim every changes in result { lists_each_light_once(changes) }
   claim every at in 0..cues.size {
     every change: Change {
       result[at].has(change) == change.leads_to(@level_at(cues, at, change.light), cues, at)
@@ -59,6 +67,7 @@ pub fn Proposal.effect(self, cues: [Cue]) -> Effect {
 pub fn Proposal.tracked_effect(self, cues: [Cue]) -> Effect {
   require @at < cues.size
   claim result.size == cues.size
+  claim every changes in result { lists_each_light_once(changes) }
   claim every at in 0..cues.size {
     every change: Change {
       result[at].has(change) == change.leads_to(@tracked_level(cues, at, change.light), cues, at)
@@ -68,6 +77,8 @@ pub fn Proposal.tracked_effect(self, cues: [Cue]) -> Effect {
   var effect = Effect(), inherited = List<Change>()
   for at, cue in cues {
     invariant effect.size == at
+    invariant lists_each_light_once(inherited)
+    invariant every changes in effect { lists_each_light_once(changes) }
     invariant every change: Change {
       inherited.has(change)
         == change.leads_to(@tracked_level(cues, at - 1, change.light), cues, at - 1)
@@ -101,6 +112,7 @@ pub fn Proposal.tracked_effect(self, cues: [Cue]) -> Effect {
 // The changes in the proposal's own cue.
 fn Proposal.own_changes(self, cues: [Cue]) -> List<Change> {
   require @at < cues.size
+  claim lists_each_light_once(result)
   claim every change: Change {
     result.has(change)
       == (@levels.get(change.light) == change.after
