@@ -2,7 +2,7 @@
 import json
 import ./access { Viewer }
 import ./proposals { Change, Effect, Proposal }
-import ./state { CueNumber, CueTable, Note, NumberedCue, State }
+import ./state { contents, CueNumber, CueTable, Note, NumberedCue, State }
 import ./tracking { Cue }
 
 // What a reply says to identify a cue.
@@ -18,24 +18,96 @@ pub spec fn CueList.is_in_order(self) -> Bool {
   }
 }
 
-pub fn load(state: State, viewer: Viewer) -> CueList {
-  var tags = List<CueTag>(), cues = List<Cue>()
-  for row in state.cues.all_by(it => it.number).under(viewer.show()) {
-    numbered = viewer.open(row.value())
-    tags.push(tag(row.key().1, numbered))
-    cues.push(numbered.cue)
+pub spec fn CueList.has(self, id: Text) -> Bool {
+  any tag in @tags { tag.id == id }
+}
+
+// Whether the list's cue at `at` is stored just as the list has it.
+spec fn CueList.is_stored_at(self, rows: CueTable, show: Text, at: Int) -> Bool {
+  0 <= at < @tags.size
+    and at < @cues.size
+    and rows.row((show, @tags[at].id)) is some(stored)
+    and contents(stored).number == @tags[at].number
+    and contents(stored).label == @tags[at].label
+    and contents(stored).cue.scene == @tags[at].scene
+    and contents(stored).cue == @cues[at]
+}
+
+// Whether this is the show's stored cue list: all of its cues and no others, in running order.
+pub spec fn CueList.is_stored_in(self, rows: CueTable, show: Text) -> Bool {
+  @cues.size == @tags.size
+    and @is_in_order()
+    and every at in 0..@tags.size { @is_stored_at(rows, show, at) }
+    and every id: Text {
+      if rows.row((show, id)) is not none { @has(id) }
+    }
+}
+
+// A show has only one stored cue list, so what's proved of one such list holds for the next `load`.
+pub proof fn only_one_list_is_stored(rows: CueTable, show: Text, one: CueList, other: CueList) {
+  require one.is_stored_in(rows, show), other.is_stored_in(rows, show)
+  claim one.tags == other.tags and one.cues == other.cues
+
+  prove every tag in one.tags { other.tags.has(tag) }
+  prove every tag in other.tags { one.tags.has(tag) }
+
+  same_members_sorted(one.tags, other.tags, (a, b) => a.number < b.number)
+}
+
+pub fn load(rows: CueTable, viewer: Viewer) -> CueList {
+  claim result.is_stored_in(rows, viewer.show())
+
+  var list = CueList { tags: [], cues: [] }
+  keys = rows.all_by(it => it.number).under(viewer.show()).keys()
+  prove every key in keys { key.0 == viewer.show() }
+  prove every id: Text {
+    if rows.row((viewer.show(), id)) is not none { keys.has((viewer.show(), id)) }
   }
 
-  CueList { tags, cues }
+  for done, key in keys {
+    invariant list.tags.size == done and list.cues.size == done and list.is_in_order()
+    invariant every at in 0..done { list.tags[at].id == keys[at].1 }
+    invariant every at in 0..done { list.is_stored_at(rows, viewer.show(), at) }
+
+    numbered = viewer.open(rows.get(key) else panic("an index only has stored rows"))
+    if list.tags.last() is some(previous) and previous.number >= numbered.number {
+      panic("the index has a show's cues in order, and no two share a number")
+    }
+
+    list.tags.push(tag(key.1, numbered))
+    list.cues.push(numbered.cue)
+  }
+
+  list
+}
+
+// Whether the list has each of the show's stored cues once, and is fit to be saved over them.
+pub spec fn CueList.can_replace(self, rows: CueTable, show: Text) -> Bool {
+  @cues.size == @tags.size
+    and @is_in_order()
+    and every at in 0..@tags.size { @tags[at].scene == @cues[at].scene }
+    and every later in 0..@tags.size {
+      every earlier in 0..later { @tags[earlier].id != @tags[later].id }
+    }
+    and every id: Text {
+      if rows.row((show, id)) is not none { @has(id) }
+    }
 }
 
 // Writes back the cues that have been edited since `load`.
 pub fn CueList.save(self, edit rows: CueTable, designer: Viewer) {
+  proved require @can_replace(rows, designer.show())
+  claim @is_stored_in(rows, designer.show())
   claim every key: (Text, Text) {
     key.0 == designer.show() or identical(rows.row(key), (old rows).row(key))
   }
 
   for at, tag in @tags {
+    invariant every done in 0..at { @is_stored_at(rows, designer.show(), done) }
+    invariant every id: Text {
+      if rows.row((designer.show(), id)) is not none { @has(id) }
+    }
+
     invariant every key: (Text, Text) {
       key.0 == designer.show() or identical(rows.row(key), (old rows).row(key))
     }

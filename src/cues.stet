@@ -70,7 +70,7 @@ data LookReply is Json { cue: CueTag, levels: List<LightLevel> }
 
 fn show_look(caller: SignedIn<Text>, request: Request, show: Str, cue: Str) -> LookReply {
   database.read(request, state => {
-    list = cue_list.load(state, access.viewer_for(state, caller, show))
+    list = cue_list.load(state.cues, access.viewer_for(state, caller, show))
     at = error.found(list.position(cue))
     LookReply { cue: list.tags[at], levels: level_list.from_levels(tracking.look(list.cues, at)) }
   })
@@ -118,7 +118,7 @@ data Numbering is Json { first: CueNumber, step: CueNumber }
 fn renumber(caller: SignedIn<Text>, request: Request, show: Str, numbering: Numbering) -> Response {
   database.write(request, caller, (state, tx) => {
     designer = access.designer_for(state, tx, show)
-    var list = cue_list.load(state, designer)
+    var list = cue_list.load(state.cues, designer)
     for at, edit tag in list.tags {
       tag.number = CueNumber.of(numbering.first + numbering.step * at) else fail error.bad_request(
         "Cue numbers have to stay under 100000.",

@@ -63,7 +63,7 @@ fn list_notices(caller: SignedIn<Text>, request: Request, show: Str, wanted: Wan
   database.read(request, state => {
     viewer = access.viewer_for(state, caller, show)
     follows = own_follows(state, viewer)
-    list = cue_list.load(state, viewer)
+    list = cue_list.load(state.cues, viewer)
     newest_first = state.notes.all_with_key(it => it.open_in_show, show).reversed()
     page = newest_first.page(wanted.from, wanted.limit, ((_, id), stored) => {
       note = viewer.open(stored)

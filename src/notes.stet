@@ -130,7 +130,7 @@ fn show_note(caller: SignedIn<Text>, request: Request, show: Str, note: Str) -> 
     reply = note_reply(state, viewer, note, found)
     if found.status != :open { return http.json_of(200, EffectReply { note: reply }) }
 
-    list = cue_list.load(state, viewer)
+    list = cue_list.load(state.cues, viewer)
     effect = list.proposal(found).effect(list.cues)
     http.json_of(200, EffectReply {
       note: reply,
@@ -174,7 +174,7 @@ fn apply(caller: SignedIn<Text>, request: Request, show: Str, note: Str) -> Resp
   database.write(request, caller, (state, tx) => {
     designer = access.designer_for(state, tx, show)
     found = find_open(state, designer, note)
-    list = cue_list.load(state, designer)
+    list = cue_list.load(state.cues, designer)
     applied = confinement.apply(list.proposal(found), list.cues)
     CueList { tags: list.tags, cues: applied }.save(edit state.cues, designer)
     http.json_of(200, save(edit state, designer, note, Note { ..found, status: :applied }))

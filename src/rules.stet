@@ -194,3 +194,6 @@ fn State.is_designer(self, show: Str, member: Str) -> Bool {
 fn row_of<T: Copy>(stored: Private<T>) -> T {
   stored.read(private_rows.read_as(stored.owner)) else panic("its owner can read it")
 }
+
+// What a claim means by a stored row. It never runs, so it shows nobody anything.
+pub spec fn contents<T: Copy>(stored: Private<T>) -> T { row_of(stored) }

@@ -88,7 +88,7 @@ fn show_thread(
     )
     http.json_of(200, ThreadReply {
       restores: if found.status == :open {
-        restores(cue_list.load(state, viewer), found)
+        restores(cue_list.load(state.cues, viewer), found)
       } else {
         []
       },
