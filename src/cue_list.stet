@@ -123,10 +123,17 @@ pub fn tag(id: Str, numbered: NumberedCue) -> CueTag {
 
 pub fn CueList.position(self, id: Str) -> Size? { @tags.find_where(it => it.id == id) }
 
-// What an open note proposes, at wherever its cue is now.
+// Whether `proposal` is what the note proposes, at wherever its cue is now.
+pub spec fn CueList.is_proposed_by(self, note: Note, proposal: Proposal) -> Bool {
+  proposal.at < @tags.size
+    and @tags[proposal.at].id == note.cue
+    and identical(proposal.levels, note.levels)
+    and proposal.is_confined == note.is_confined
+}
+
+// The note has to be open.
 pub fn CueList.proposal(self, note: Note) -> Proposal {
-  claim result.at < @tags.size and @tags[result.at].id == note.cue
-  claim identical(result.levels, note.levels) and result.is_confined == note.is_confined
+  claim @is_proposed_by(note, result)
 
   at = @position(note.cue) else panic("an open note's cue can't be cut")
   Proposal { at, levels: note.levels, is_confined: note.is_confined }

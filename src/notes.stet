@@ -5,8 +5,8 @@ import json { Json }
 import server/http { Created, Reply, Request, Response, SignedIn }
 import server/verbs { Verbs }
 import ./access { Viewer }
+import ./applying
 import ./budgets
-import ./confinement
 import ./cue_list { AffectedCue, CueList, CueTag }
 import ./level_list { LevelList, LightLevel }
 import ./paging { Wanted }
@@ -168,15 +168,11 @@ fn confine(caller: SignedIn<Text>, request: Request, show: Str, note: Str) -> Re
   })
 }
 
-// The restores are worked out in this same change, so they fit the cue list that they're written
-// into.
 fn apply(caller: SignedIn<Text>, request: Request, show: Str, note: Str) -> Response {
   database.write(request, caller, (state, tx) => {
     designer = access.designer_for(state, tx, show)
     found = find_open(state, designer, note)
-    list = cue_list.load(state.cues, designer)
-    applied = confinement.apply(list.proposal(found), list.cues)
-    CueList { tags: list.tags, cues: applied }.save(edit state.cues, designer)
+    applying.write_note(edit state.cues, designer, found)
     http.json_of(200, save(edit state, designer, note, Note { ..found, status: :applied }))
   })
 }

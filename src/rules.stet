@@ -138,6 +138,17 @@ fn are_notes_kept(before: State, after: State) -> Bool {
   })
 }
 
+// A note only becomes applied in a change that writes it into the cue list.
+spec fn are_notes_applied_in_full(before: State, after: State) -> Bool {
+  every key: (Text, Text) {
+    if after.notes.row(key) is some(note) and contents(note).status == :applied {
+      before.notes.row(key) is some(old_note)
+        and (contents(old_note).status == :applied
+          or applying.is_applied(contents(old_note), key.0, before.cues, after.cues))
+    }
+  }
+}
+
 // An open note may be closed or confined. Followers who were spared can rely on its staying
 // confined.
 fn may_become(note: Note, next: Note) -> Bool {

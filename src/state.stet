@@ -5,6 +5,7 @@ import unicode
 import server/private_rows { Private }
 import server/saved_state { Tx }
 import server/store
+import ./applying
 import ./following { Follows }
 import ./tracking { Cue, Levels }
 
@@ -139,6 +140,11 @@ pub State is saved_state.Stored {
       are_notes_kept(before, after),
     )
     proved require kept_notes
+
+    // This is only proved, since checking it would take as long as applying the note.
+    if not tx.skips_proof {
+      proved require are_notes_applied_in_full(before, after)
+    }
 
     guard_company(before, after, edit tx)
     guard_scenes(before, after, edit tx)
