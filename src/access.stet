@@ -68,4 +68,11 @@ pub fn Viewer.open<T: Copy>(self, stored: Private<T>) -> T {
   stored.read(@reader) else panic("a row belongs to the show in its key")
 }
 
+// The same for one part of a large row, without copying the rest.
+pub fn Viewer.pick<T, Part: Owned>(self, stored: Private<T>, part: fn(T) -> Part) -> Part {
+  claim stored.owner == @reader.owner
+
+  part(stored.read(@reader) else panic("a row belongs to the show in its key"))
+}
+
 pub fn Viewer.seal<T>(self, take row: T) -> Private<T> { Private(@show(), row) }

@@ -9,6 +9,7 @@ import ./budgets
 import ./cue_list { CueTag }
 import ./level_list { LevelList, LightLevel }
 import ./paging { Wanted }
+import ./renumbering
 import ./state { CueNumber, database, Label, NumberedCue, State }
 import ./tracking { Cue }
 
@@ -38,22 +39,20 @@ fn insert_cue(caller: SignedIn<Text>, request: Request, show: Str, new: NewCue) 
     id = tx.new_id()
     cue = Cue { scene: new.scene, levels: level_list.to_levels(new.levels) }
     numbered = NumberedCue { number: new.number, label: new.label, cue }
-    save(edit state, designer, id, numbered)
+    check_fits(state, designer, id, numbered)
+    state.cues.insert(designer.key(id), designer.seal(numbered))
     Created(cue_reply(id, numbered)).respond()
   })
 }
 
-fn save(edit state: State, designer: Viewer, id: Str, numbered: NumberedCue) {
+fn check_fits(state: State, designer: Viewer, id: Str, numbered: NumberedCue) {
   if not state.scenes.has(designer.key(numbered.cue.scene)) {
     fail error.bad_request("This show has no such scene.", code: "unknown_scene")
   }
 
-  stored = designer.seal(numbered)
-  if state.cues.has_conflict(designer.key(id), stored) {
+  if state.cues.has_conflict(designer.key(id), designer.seal(numbered)) {
     fail error.conflict("Another cue has that number.", code: "number_taken")
   }
-
-  state.cues.put(designer.key(id), stored)
 }
 
 fn list_cues(caller: SignedIn<Text>, request: Request, show: Str, wanted: Wanted) -> CuesReply {
@@ -89,14 +88,26 @@ fn edit_cue(
 ) -> Response {
   database.write(request, caller, (state, tx) => {
     designer = access.designer_for(state, tx, show)
-    var numbered = designer.open(error.found(state.cues.get(designer.key(cue))))
-    if changes.number is some(number) { numbered.number = number }
-    if changes.label is some(label) { numbered.label = label }
-    if changes.scene is some(scene) { numbered.cue.scene = scene }
-    if changes.levels is some(levels) { numbered.cue.levels = level_list.to_levels(levels) }
-    save(edit state, designer, cue, numbered)
-    http.json_of(200, cue_reply(cue, numbered))
+    http.json_of(200, cue_reply(cue, save_edit(edit state, designer, cue, changes)))
   })
+}
+
+fn save_edit(edit state: State, designer: Viewer, id: Str, changes: CueEdit) -> NumberedCue {
+  claim renumbering.keeps_order(old state.cues, state.cues)
+  claim if changes.scene is none and changes.levels is none {
+    renumbering.has_same_cues(old state.cues, state.cues)
+  }
+
+  var numbered = designer.open(error.found(state.cues.get(designer.key(id))))
+  old_number = numbered.number
+  if changes.number is some(number) { numbered.number = number }
+  if changes.label is some(label) { numbered.label = label }
+  if changes.scene is some(scene) { numbered.cue.scene = scene }
+  if changes.levels is some(levels) { numbered.cue.levels = level_list.to_levels(levels) }
+  check_fits(state, designer, id, numbered)
+  renumbering.check_stays_in_place(state.cues, designer, old_number, numbered.number)
+  state.cues.put(designer.key(id), designer.seal(numbered))
+  numbered
 }
 
 fn cut_cue(caller: SignedIn<Text>, request: Request, show: Str, cue: Str) -> Response {
@@ -114,19 +125,10 @@ fn cut_cue(caller: SignedIn<Text>, request: Request, show: Str, cue: Str) -> Res
 
 data Numbering is Json { first: CueNumber, step: CueNumber }
 
-// Gives every cue a new number, in the same order.
 fn renumber(caller: SignedIn<Text>, request: Request, show: Str, numbering: Numbering) -> Response {
   database.write(request, caller, (state, tx) => {
     designer = access.designer_for(state, tx, show)
-    var list = cue_list.load(state.cues, designer)
-    for at, edit tag in list.tags {
-      tag.number = CueNumber.of(numbering.first + numbering.step * at) else fail error.bad_request(
-        "Cue numbers have to stay under 100000.",
-        code: "number_too_large",
-      )
-    }
-
-    list.save(edit state.cues, designer)
+    renumbering.renumber_all(edit state.cues, designer, numbering.first, numbering.step)
     http.empty(204)
   })
 }

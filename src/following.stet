@@ -10,6 +10,15 @@ pub spec fn Follows.covers(self, cue: Cue, light: Light) -> Bool {
   @scenes.has(cue.scene) or @lights.has(light)
 }
 
+// Whether a level that they follow would differ.
+pub spec fn Follows.is_affected_by(self, proposal: Proposal, cues: [Cue]) -> Bool {
+  any at in 0..cues.size {
+    any light: Light {
+      @covers(cues[at], light) and level_at(cues, at, light) != proposal.level_at(cues, at, light)
+    }
+  }
+}
+
 // The part of an effect that this follower is shown.
 pub fn Follows.share(self, cues: [Cue], effect: Effect) -> Effect {
   require effect.size == cues.size

@@ -70,11 +70,7 @@ fn guard_cues(before: State, after: State, edit tx: Tx) {
     stays_between_neighbors(before, after, show, old_number, new_number)
   })
 
-  tx.guard_rule(
-    "renumbering keeps the cues in order",
-    is_in_order,
-    message: "A cue's new number has to keep it between the same two cues.",
-  )
+  tx.guard_rule("renumbering keeps the cues in order", is_in_order)
 
   tx.guard_rule(
     "a show has at most 2,000 cues",

@@ -7,6 +7,7 @@ import server/saved_state { Tx }
 import server/store
 import ./applying
 import ./following { Follows }
+import ./renumbering
 import ./tracking { Cue, Levels }
 
 pub type Name = Text
@@ -141,9 +142,12 @@ pub State is saved_state.Stored {
     )
     proved require kept_notes
 
-    // This is only proved, since checking it would take as long as applying the note.
     if not tx.skips_proof {
+      // This is only proved, since checking it would take as long as applying the note.
       proved require are_notes_applied_in_full(before, after)
+
+      // `guard_cues` also checks this, but only against a cue's two neighbors.
+      proved require renumbering.keeps_order(before.cues, after.cues)
     }
 
     guard_company(before, after, edit tx)

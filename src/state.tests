@@ -59,7 +59,10 @@ fn add_show(edit state: State, id: Str) {
 
 // Returns the name or message of the rule that stops `user_id` from making this edit.
 fn refusal(user_id: Str, make_edit: fn(edit State)) -> Text? {
-  before = sample()
+  refusal_after(sample(), user_id, make_edit)
+}
+
+fn refusal_after(before: State, user_id: Str, make_edit: fn(edit State)) -> Text? {
   var after = copy before, tx = saved_state.fake_tx(user_id, Moment.epoch())
   make_edit(edit after)
   saved_state.run_rules(before, after, edit tx)
@@ -108,6 +111,16 @@ test "only a designer changes cues, and each is in one of its show's scenes" {
     == "only a designer changes cues"
   expect refusal("ann", state => put_cue(edit state, "calm", 2, scene: "other"))
     == "a cue is in one of its show's scenes"
+}
+
+test "renumbering keeps the cues in order" {
+  var before = sample()
+  put_cue(edit before, "calm", 10)
+  put_cue(edit before, "dawn", 20)
+  rule = "renumbering keeps the cues in order"
+  expect refusal_after(before, "ann", state => put_cue(edit state, "calm", 19)) is none
+  expect refusal_after(before, "ann", state => put_cue(edit state, "calm", 21)) == rule
+  expect refusal_after(before, "ann", state => put_cue(edit state, "dawn", 9)) == rule
 }
 
 test "a show has at most 2,000 cues, which each set at most 1,000 lights" {
