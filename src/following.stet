@@ -39,11 +39,15 @@ pub fn Follows.share(self, cues: [Cue], effect: Effect) -> Effect {
   })
 }
 
-pub fn Follows.is_notified(self, cues: [Cue], effect: Effect) -> Bool {
-  require effect.size == cues.size
-  claim result == any at in 0..cues.size {
+pub spec fn Follows.is_touched_by(self, cues: [Cue], effect: Effect) -> Bool {
+  effect.size == cues.size and any at in 0..cues.size {
     any change in effect[at] { @covers(cues[at], change.light) }
   }
+}
+
+pub fn Follows.is_notified(self, cues: [Cue], effect: Effect) -> Bool {
+  require effect.size == cues.size
+  claim result == @is_touched_by(cues, effect)
 
   for at, changes in effect {
     if changes.is_empty() { continue }
@@ -53,6 +57,29 @@ pub fn Follows.is_notified(self, cues: [Cue], effect: Effect) -> Bool {
   }
 
   false
+}
+
+// This is for proofs that already have the effect.
+pub proof fn is_notified_if_affected(
+  follows: Follows,
+  cues: [Cue],
+  proposal: Proposal,
+  effect: Effect,
+) {
+  require proposal.has_effect(cues, effect)
+  claim follows.is_touched_by(cues, effect) == follows.is_affected_by(proposal, cues)
+
+  prove every at in 0..cues.size {
+    every light: Light {
+      if level_at(cues, at, light) != proposal.level_at(cues, at, light) {
+        effect[at].has(Change {
+          light,
+          before: level_at(cues, at, light),
+          after: proposal.level_at(cues, at, light),
+        })
+      }
+    }
+  }
 }
 
 // Nobody is surprised: if a level that they follow would differ, they're told, and shown it.

@@ -6,12 +6,13 @@ import sha256
 import server/http { Request, Response, SignedIn }
 import server/verbs { Verbs }
 import ./access { Viewer }
+import ./audiences
 import ./budgets
-import ./cue_list { AffectedCue }
+import ./cue_list { AffectedCue, CueList }
 import ./following { Follows }
 import ./notes { NoteReply }
 import ./paging { Wanted }
-import ./state { database, Receipt, State, Version }
+import ./state { contents, database, Note, Receipt, State, Version }
 import ./tracking { Light }
 
 pub fn add_routes(edit router: http.Router<Text>) {
@@ -50,7 +51,14 @@ fn follows_reply(follows: Follows) -> FollowsReply {
   FollowsReply { scenes: follows.scenes.keys(), lights: follows.lights.keys() }
 }
 
+spec fn stored_follows(state: State, viewer: Viewer) -> Follows {
+  stored = state.follows.row((viewer.show(), viewer.id)) else return Follows {}
+  contents(stored)
+}
+
 fn own_follows(state: State, viewer: Viewer) -> Follows {
+  claim identical(result, stored_follows(state, viewer))
+
   viewer.open(state.follows.get(viewer.key(viewer.id)) else return Follows {})
 }
 
@@ -58,30 +66,76 @@ fn own_follows(state: State, viewer: Viewer) -> Follows {
 data Notice is Json { note: NoteReply, affected: List<AffectedCue>, version: Text, is_unread: Bool }
 data InboxReply is Json { notices: List<Notice>, next: Text? }
 
-// An inbox isn't stored, so it always matches the cue list and the follows as they are now.
 fn list_notices(caller: SignedIn<Text>, request: Request, show: Str, wanted: Wanted) -> Response {
   database.read(request, state => {
-    viewer = access.viewer_for(state, caller, show)
-    follows = own_follows(state, viewer)
-    list = cue_list.load(state.cues, viewer)
-    newest_first = state.notes.all_with_key(it => it.open_in_show, show).reversed()
-    page = newest_first.page(wanted.from, wanted.limit, ((_, id), stored) => {
-      note = viewer.open(stored)
-      effect = list.proposal(note).effect(list.cues)
-      if not follows.is_notified(list.cues, effect) { return none }
-      affected = list.affected(follows.share(list.cues, effect))
-      version = version_of(affected)
-      receipt = state.receipts.get((show, viewer.id, id)).map(it => viewer.open(it))
-      Notice {
-        note: notes.note_reply(state, viewer, id, note),
-        affected,
-        version,
-        is_unread: receipt?.version != version,
-      }
-    })
-
-    http.json_of(200, InboxReply { notices: page.items, next: page.next })
+    http.json_of(200, inbox_page(state, access.viewer_for(state, caller, show), wanted))
   })
+}
+
+// Whether it's of one of the show's open notes, and shows just what the viewer's follows cover.
+spec fn Notice.is_true(self, state: State, viewer: Viewer, list: CueList) -> Bool {
+  opaque
+  stored = state.notes.row((viewer.show(), @note.id)) else return false
+  contents(stored).status == :open
+    and audiences.is_share(@affected, list, contents(stored), stored_follows(state, viewer))
+}
+
+// An inbox isn't stored, so it always matches the cue list and the follows as they are now.
+//
+// Every notice is true. That none is missing takes the claim of `notice` and the store's paging,
+// which a proof can't follow.
+fn inbox_page(state: State, viewer: Viewer, wanted: Wanted) -> InboxReply {
+  claim any list: CueList {
+    list.is_stored_in(state.cues, viewer.show())
+      and every item in result.notices { item.is_true(state, viewer, list) }
+  }
+
+  follows = own_follows(state, viewer)
+  list = cue_list.load(state.cues, viewer)
+  newest_first = state.notes.all_with_key(it => it.open_in_show, viewer.show()).reversed()
+
+  // The pages go through just the show's open notes.
+  prove every key: (Text, Text) {
+    (newest_first.plan.rows.get(key) is not none)
+      == (key.0 == viewer.show()
+        and state.notes.row(key) is some(stored)
+        and contents(stored).status == :open)
+  }
+
+  page = newest_first.page(
+    wanted.from,
+    wanted.limit,
+    ((_, id), _) => notice(state, viewer, list, follows, id),
+  )
+  prove every item in page.items { item.is_true(state, viewer, list) }
+  InboxReply { notices: page.items, next: page.next }
+}
+
+// Returns none if the viewer isn't told of this open note.
+fn notice(state: State, viewer: Viewer, list: CueList, follows: Follows, id: Str) -> Notice? {
+  claim if result is some(found)
+      and list.is_in_order()
+      and identical(follows, stored_follows(state, viewer)) {
+    found.is_true(state, viewer, list)
+  }
+
+  claim if result is none {
+    state.notes.row((viewer.show(), id)) is some(stored)
+      and audiences.is_spared(list, contents(stored), follows)
+  }
+
+  stored = state.notes.get(viewer.key(id)) else panic("an index only has stored rows")
+  note = viewer.open(stored)
+  if note.status != :open { panic("the index only has open notes") }
+  affected = try audiences.share(list, note, follows)
+  version = version_of(affected)
+  receipt = state.receipts.get((viewer.show(), viewer.id, id)).map(it => viewer.open(it))
+  Notice {
+    note: notes.note_reply(state, viewer, id, note),
+    affected,
+    version,
+    is_unread: receipt?.version != version,
+  }
 }
 
 // This leaves out numbers and labels, so that renumbering doesn't make a notice unread.

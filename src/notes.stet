@@ -6,13 +6,12 @@ import server/http { Created, Reply, Request, Response, SignedIn }
 import server/verbs { Verbs }
 import ./access { Viewer }
 import ./applying
+import ./audiences { Reach }
 import ./budgets
 import ./cue_list { AffectedCue, CueList, CueTag }
 import ./level_list { LevelList, LightLevel }
 import ./paging { Wanted }
-import ./proposals { Effect }
-import ./state { database, Message, Note, State, Status }
-import ./tracking { Cue }
+import ./state { contents, database, Message, Note, State, Status }
 
 pub fn add_routes(edit router: http.Router<Text>) {
   router.write("POST /shows/:show/notes", post_note)
@@ -125,31 +124,29 @@ data EffectReply is Json {
 
 fn show_note(caller: SignedIn<Text>, request: Request, show: Str, note: Str) -> Response {
   database.read(request, state => {
-    viewer = access.viewer_for(state, caller, show)
-    found = find(state, viewer, note)
-    reply = note_reply(state, viewer, note, found)
-    if found.status != :open { return http.json_of(200, EffectReply { note: reply }) }
-
-    list = cue_list.load(state.cues, viewer)
-    effect = list.proposal(found).effect(list.cues)
-    http.json_of(200, EffectReply {
-      note: reply,
-      affected: list.affected(effect),
-      audience: audience(state, viewer, list.cues, effect),
-    })
+    http.json_of(200, effect_reply(state, access.viewer_for(state, caller, show), note))
   })
 }
 
-fn audience(state: State, viewer: Viewer, cues: [Cue], effect: Effect) -> List<Text> {
-  var names = List<Text>()
-  for row in state.follows.all().under(viewer.show()) {
-    if not viewer.open(row.value()).is_notified(cues, effect) { continue }
-    names.push(
-      viewer.open(state.seats.get(row.key()) else panic("a follower is in the company")).name
-    )
+fn effect_reply(state: State, viewer: Viewer, id: Str) -> EffectReply {
+  claim succeeds == (state.notes.row((viewer.show(), id)) is not none)
+  claim if succeeds and state.notes.row((viewer.show(), id)) is some(stored) {
+    if contents(stored).status == :open {
+      Reach { affected: result.affected, audience: result.audience }.is_true_of(
+        state,
+        viewer.show(),
+        contents(stored),
+      )
+    } else {
+      result.affected.is_empty() and result.audience.is_empty()
+    }
   }
 
-  names.sorted()
+  note = find(state, viewer, id)
+  reply = note_reply(state, viewer, id, note)
+  if note.status != :open { return EffectReply { note: reply } }
+  Reach { affected, audience } = audiences.reach(state, viewer, note)
+  EffectReply { note: reply, affected, audience }
 }
 
 fn withdraw(caller: SignedIn<Text>, request: Request, show: Str, note: Str) -> Response {

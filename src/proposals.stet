@@ -43,15 +43,19 @@ pub spec fn lists_each_light_once(changes: [Change]) -> Bool {
   }
 }
 
+// Whether `effect` has each level that would differ, once, and nothing else.
+pub spec fn Proposal.has_effect(self, cues: [Cue], effect: Effect) -> Bool {
+  effect.size == cues.size and every at in 0..cues.size {
+    lists_each_light_once(effect[at]) and every change: Change {
+      effect[at].has(change) == change.leads_to(@level_at(cues, at, change.light), cues, at)
+    }
+  }
+}
+
 pub fn Proposal.effect(self, cues: [Cue]) -> Effect {
   require @at < cues.size
   claim result.size == cues.size
-  claim every changes in result { lists_each_light_once(changes) }
-  claim every at in 0..cues.size {
-    every change: Change {
-      result[at].has(change) == change.leads_to(@level_at(cues, at, change.light), cues, at)
-    }
-  }
+  claim @has_effect(cues, result)
 
   var effect = @tracked_effect(cues)
   if @is_confined {
