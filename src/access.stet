@@ -16,8 +16,10 @@ pub check Viewer {
 
 // To someone outside its company, a show gets 404, as if it didn't exist.
 pub fn viewer_for(state: State, caller: http.SignedIn<Text>, show: Str) -> Viewer {
-  claim if succeeds {
-    result.reader.owner == show and state.seats.has((show, caller.id))
+  claim if state.seats.has((show, caller.id)) {
+    succeeds and result.reader.owner == show and result.id == caller.id
+  } else {
+    fails error.Error { status: 404, .. }
   }
 
   admit(state, caller.id, show)
@@ -25,8 +27,10 @@ pub fn viewer_for(state: State, caller: http.SignedIn<Text>, show: Str) -> Viewe
 
 // The same inside a change, for whoever the change is made for.
 pub fn writer_for(state: State, tx: Tx, show: Str) -> Viewer {
-  claim if succeeds {
-    result.reader.owner == show and state.seats.has((show, tx.user_id))
+  claim if state.seats.has((show, tx.user_id)) {
+    succeeds and result.reader.owner == show and result.id == tx.user_id
+  } else {
+    fails error.Error { status: 404, .. }
   }
 
   admit(state, tx.user_id, show)

@@ -4,14 +4,15 @@ import error
 import json { Json }
 import server/http { Created, Reply, Request, Response, SignedIn }
 import server/verbs { Verbs }
-import ./access
+import ./access { Viewer }
 import ./budgets
-import ./confinement
+import ./confinement { restoring_level }
 import ./cue_list { CueList, CueTag }
 import ./level_list { LightLevel }
 import ./notes
 import ./paging { Wanted }
-import ./state { database, Message, Note, Post }
+import ./proposals { Proposal }
+import ./state { CueTable, database, Message, Note, Post }
 
 pub fn add_routes(edit router: http.Router<Text>) {
   router.write("POST /shows/:show/notes/:note/thread", add_post)
@@ -87,24 +88,46 @@ fn show_thread(
       ((_, _, id), stored) => post_reply(id, viewer.open(stored)),
     )
     http.json_of(200, ThreadReply {
-      restores: if found.status == :open {
-        restores(cue_list.load(state.cues, viewer), found)
-      } else {
-        []
-      },
+      restores: if found.status == :open { restores(state.cues, viewer, found) } else { [] },
       posts: page.items,
       next: page.next,
     })
   })
 }
 
-fn restores(list: CueList, note: Note) -> List<Restore> {
-  var found = List<Restore>()
-  for at, levels in confinement.restores(list.proposal(note), list.cues) {
-    if not levels.is_empty() {
-      found.push(Restore { cue: list.tags[at], levels: level_list.from_levels(levels) })
+// Whether `shown` has the restores that applying the confined proposal would write, and no others.
+spec fn shows_restores(shown: [Restore], list: CueList, proposal: Proposal) -> Bool {
+  every restore in shown { list.tags.has(restore.cue) } and every at in 0..list.tags.size {
+    every entry: LightLevel {
+      (any restore in shown { restore.cue == list.tags[at] and restore.levels.has(entry) })
+        == (restoring_level(proposal, list.cues, at, entry.light) == entry.level)
+    }
+  }
+}
+
+fn restores(rows: CueTable, viewer: Viewer, note: Note) -> List<Restore> {
+  claim any list: CueList {
+    any proposal: Proposal {
+      list.is_stored_in(rows, viewer.show())
+        and list.is_proposed_by(note, proposal)
+        and shows_restores(result, list, proposal)
     }
   }
 
-  found
+  list = cue_list.load(rows, viewer)
+  proposal = list.proposal(note)
+  levels = confinement.restores(proposal, list.cues)
+  all = List.filled_by(levels.size, at => Restore {
+    cue: list.tags[at],
+    levels: level_list.from_levels(levels[at]),
+  })
+
+  shown = all.filter(it => not it.levels.is_empty())
+  prove every at in 0..all.size {
+    all[at].cue == list.tags[at] and level_list.lists(all[at].levels, levels[at])
+  }
+
+  prove every at in 0..all.size { all[at].levels.size == 0 or shown.has(all[at]) }
+  prove shows_restores(shown, list, proposal)
+  shown
 }
