@@ -1,7 +1,9 @@
 // Takes generated steps on both the server and the plain model, and compares them after each one.
 import json
-import server/scenarios { Reply, kill, start }
-import ./model { Difference, LightNumber, ModelCue, ModelFollows, ModelNote, SceneNumber }
+import server/scenarios { TestClient, kill, start }
+import ./model {
+  Difference, LightNumber, ModelCue, ModelFollows, ModelMember, ModelNote, SceneNumber,
+}
 import ./stage { Rehearsal, with_server }
 
 // With so few lights and levels, steps often meet, and often propose the level that a light has.
@@ -9,12 +11,18 @@ type Third = Int where 0 <= it < 3
 type Sets = List<(LightNumber, Third)> where it.size <= 3
 type Pick = Int where 0 <= it < 60  // chooses a cue or a note, modulo how many there are
 
+// These are in the order of an audience.
+type Member = ann | bo | cy
+
 type Step =
   | insert(Pick, SceneNumber, Sets)
   | rewrite(Pick, SceneNumber, Sets)
   | cut(Pick)
   | renumber(Third)
-  | follow(ModelFollows)
+  | set_number(Pick, Pick)
+  | follow(Member, ModelFollows)
+  | read(Member, Pick)
+  | leave_and_return
   | post(Pick, (LightNumber, Third), Sets)
   | confine(Pick)
   | apply(Pick)
@@ -23,12 +31,12 @@ type Step =
 
 type Steps = List<Step> where it.size <= 12
 
-// The follower is Bo, and `notes` has the open ones, oldest first.
+// `notes` has the open ones, oldest first.
 type Run {
   lear: Rehearsal,
   cues: List<ModelCue>,
   notes: List<ModelNote> = [],
-  follows: ModelFollows = ModelFollows {},
+  members: List<ModelMember> = List.filled(3, ModelMember {}),
 }
 
 fn to_pairs(sets: [(LightNumber, Third)]) -> List<(Int, Int)> {
@@ -38,6 +46,21 @@ fn to_pairs(sets: [(LightNumber, Third)]) -> List<(Int, Int)> {
 fn decimal(thousandths: Int) -> Text { "{thousandths / 1000}.{(thousandths % 1000).zero_pad(3)}" }
 
 fn Run.scene_id(self, scene: SceneNumber) -> Text { [@lear.court, @lear.heath, @lear.hovel][scene] }
+
+fn Run.client(self, member: Member) -> TestClient { [@lear.ann, @lear.bo, @lear.cy][Int(member)] }
+
+// Returns a free number, just before the cue at `at` or else after the last.
+fn Run.number_before(self, at: Int) -> Int {
+  low = @cues.get(at - 1)?.number else 0
+  (low + (@cues.get(at)?.number else (low + 200_000))) / 2
+}
+
+// The notes that the model says a member is told of, newest first, each with what they're shown.
+fn Run.notices(self, member: Member) -> List<(Text, List<Difference>)> {
+  follows = @members[Int(member)].follows
+  all = @notes.reversed().map(note => (copy note.path, model.differences(@cues, note, follows)))
+  all.filter(((_, own)) => not own.is_empty())
+}
 
 fn Run.renumber(edit self, first: Int) {
   expect @lear.ann.post("{@lear.path}/renumber", "\{\"first\":{first},\"step\":100}").status()
@@ -50,8 +73,7 @@ fn Run.take_step(edit self, step: Step) {
   match step {
     :insert(pick, scene, sets) => {
       at = pick % (@cues.size + 1)
-      low = @cues.get(at - 1)?.number else 0
-      number = (low + (@cues.get(at)?.number else (low + 200_000))) / 2
+      number = @number_before(at)
       id = @lear.insert_cue(decimal(number), @scene_id(scene), to_pairs(sets))
       @cues.insert(at, ModelCue { id, number, scene, sets: to_pairs(sets) })
     }
@@ -68,13 +90,39 @@ fn Run.take_step(edit self, step: Step) {
       if not has_note { @cues.remove(at) }
     }
     :renumber(third) => @renumber(100 + third * 100)
-    :follow(follows) => {
+    :set_number(pick, gap) => if not @cues.is_empty() {
+      (at, before) = (pick % @cues.size, gap % (@cues.size + 1))
+      number = @number_before(before)
+      stays = before == at or before == at + 1
+      body = "\{\"number\":{decimal(number)},\"label\":\"Was {@cues[at].number}\"}"
+      expect ann.patch("{path}/cues/{@cues[at].id}", body).status() == if stays { 200 } else { 409 }
+      if stays { @cues[at].number = number }
+    }
+    :follow(member, follows) => {
       @lear.follow(
-        @lear.bo,
+        @client(member),
         follows.scenes.map(scene => @scene_id(scene)),
         follows.lights.map(light => Int(light)),
       )
-      @follows = follows
+      @members[Int(member)].follows = follows
+    }
+    :read(member, pick) => {
+      notices = @notices(member)
+      if notices.is_empty() { return }
+      at = pick % notices.size
+      inbox = @client(member).get("{path}/inbox")
+      body = json.object().put("version", inbox.text_at("notices.{at}.version")).finish()
+      id = inbox.text_at("notices.{at}.note.id")
+      expect @client(member).put("{path}/inbox/{id}", body).status() == 204
+      @members[Int(member)].read[notices[at].0] = notices[at].1
+    }
+    :leave_and_return => {
+      expect @lear.bo.delete("{path}/company/bo").status() == 204
+      expect ann.put("{path}/company/bo", `{"role":"staff"}`).status() == 200
+      follows = copy @members[Int(Member.bo)].follows
+      @members[Int(Member.bo)] = ModelMember {}
+      @compare()
+      @take_step(:follow(:bo, follows))
     }
     :post(pick, first, rest) => if not @cues.is_empty() {
       (cue, sets) = (copy @cues[pick % @cues.size].id, to_pairs([first] + rest))
@@ -87,7 +135,7 @@ fn Run.take_step(edit self, step: Step) {
     }
     :apply(pick) => if not @notes.is_empty() {
       note = @notes.remove(pick % @notes.size)
-      @cues = @written(note)
+      @cues = model.applied(@cues, note)
       expect ann.post("{note.path}/apply", "").status() == 200
     }
     :withdraw(pick) => if not @notes.is_empty() {
@@ -98,19 +146,6 @@ fn Run.take_step(edit self, step: Step) {
       start([])
     }
   }
-}
-
-// The cues after writing in a note by hand, with the restores that its thread shows if it's
-// confined.
-fn Run.written(self, note: ModelNote) -> List<ModelCue> {
-  var cues = copy @cues
-  model.write(edit cues, note.cue, note.sets)
-  if not note.is_confined { return cues }
-  for restore in json.parse(@lear.bo.get("{note.path}/thread").body).at("restores").items() {
-    model.write(edit cues, restore.at("cue").at("id").text(), read_levels(restore))
-  }
-
-  cues
 }
 
 fn read_levels(holder: json.Node) -> List<(Int, Int)> {
@@ -136,28 +171,50 @@ fn Run.compare(self) {
   expect listed.at("cues").items().map(cue => (Text(cue.at("id").text()), read_levels(cue)))
     == @cues.map(cue => (copy cue.id, Map.of_pairs(cue.sets).into_list().sorted()))
 
-  var notices = List<List<Difference>>()
-  for note in reverse @notes {
-    own = model.differences(@cues, note, @follows)
-    if not own.is_empty() { notices.push(own) }
-    reply = @lear.bo.get(note.path)
-    expect reply.text_at("note.cue.id") == note.cue
-    expect reply.json_at("audience") == if own.is_empty() { "[]" } else { `["bo"]` }
-    expect read_differences(json.parse(reply.body).root())
-      == model.differences(@cues, note, ModelFollows { lights: [1, 2, 3] })
+  for note in @notes { @compare_note(note) }
+  for member in Member.all { @compare_inbox(member) }
+}
 
-    confined = ModelNote { ..note, is_confined: true }
-    expect model.play(@written(confined)) == model.intended(@cues, confined)
+fn Run.compare_note(self, note: ModelNote) {
+  reply = @lear.bo.get(note.path)
+  expect reply.text_at("note.cue.id") == note.cue
+  told = Member.all.filter(member => @notices(member).any(((path, _)) => path == note.path))
+  expect reply.json_at("audience") == json.encode(told.map(member => Text(member.name)))
+  expect read_differences(json.parse(reply.body).root())
+    == model.differences(@cues, note, ModelFollows { lights: [1, 2, 3] })
+
+  thread = json.parse(@lear.bo.get("{note.path}/thread").body)
+  expect thread.at("restores")
+      .items()
+      .map(it => (Text(it.at("cue").at("id").text()), read_levels(it)))
+    == model.restores(@cues, note)
+}
+
+// Ann reads pages of one notice, Bo of two, and Cy of three.
+fn Run.compare_inbox(self, member: Member) {
+  limit = Int(member) + 1
+  expected = @notices(member).map(((path, own)) => {
+    (copy path, copy own, @members[Int(member)].read.get(path) != own)
+  })
+
+  var from = ""
+  for page in 0..max(expected.size.ceil_div(limit), 1) {
+    inbox = json.parse(@client(member).get("{@lear.path}/inbox?limit={limit}&from={from}").body)
+    notices = inbox.at("notices").items().map(notice => {
+      path = "{@lear.path}/notes/{notice.at("note").at("id").text()}"
+      (path, read_differences(notice), notice.at("is_unread").bool())
+    })
+
+    rest = expected[page * limit..]
+    expect notices == rest.first_items(limit)
+    from = inbox.at("next").opt_text() else ""
+    expect from.is_empty() == (rest.size <= limit)
   }
-
-  inbox = json.parse(@lear.bo.get("{@lear.path}/inbox").body)
-  expect inbox.at("notices").items().map(read_differences) == notices
 }
 
 test "the server agrees with a plain model of a show" (
-  follows: ModelFollows,
-  pick: Pick,
-  first: (LightNumber, Third),
+  follows: [ModelFollows; 2],
+  notes: [(Pick, (LightNumber, Third)); 2],
   steps: Steps,
 ) with scenarios {
   set_time_limit(5m)
@@ -171,8 +228,21 @@ test "the server agrees with a plain model of a show" (
     expect lear.ann.delete("{lear.path}/cues/{lear.cues[4]}").status() == 204
     run.renumber(100)
 
-    // Every run begins with a follower and a note, so that its steps have something to disturb.
-    for step in [Step.follow(follows), :post(pick, first, [])] + steps {
+    // Every run begins with followers, notes and read marks, so that its steps have something to
+    // disturb. Ann follows every light, and is told of the last note whatever the others are.
+    opening: List<Step> = [
+      :follow(:ann, ModelFollows { lights: [1, 2, 3] }),
+      :follow(:bo, follows[0]),
+      :follow(:cy, follows[1]),
+      :post(notes[0].0, notes[0].1, []),
+      :post(notes[1].0, notes[1].1, []),
+      :post(1, (1, 2), []),
+      :read(:ann, 0),
+      :read(:bo, 0),
+    ]
+    for step in opening { run.take_step(step) }
+    run.compare()
+    for step in steps {
       run.take_step(step)
       run.compare()
     }

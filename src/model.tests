@@ -9,6 +9,12 @@ pub data ModelCue { id: Text, number: Int, scene: SceneNumber, sets: List<(Int, 
 pub data ModelNote { path: Text, cue: Text, sets: List<(Int, Int)>, is_confined: Bool = false }
 pub data ModelFollows { scenes: List<SceneNumber> = [], lights: List<LightNumber> = [] }
 
+// `read` has what they were shown of each note when they last marked it as read, by its path.
+pub data ModelMember {
+  follows: ModelFollows = ModelFollows {},
+  read: Map<Text, List<Difference>> = Map(),
+}
+
 // A cue's id, a light, and its levels before and after.
 pub type Difference = (Text, Int, Int, Int)
 
@@ -52,6 +58,33 @@ pub fn differences(cues: [ModelCue], note: ModelNote, follows: ModelFollows) -> 
         found.push((cue.id, light, was, would_be))
       }
     }
+  }
+
+  found
+}
+
+// The cues once a note is applied. After its own levels, a cue is given a level only where it would
+// otherwise look wrong.
+pub fn applied(cues: [ModelCue], note: ModelNote) -> List<ModelCue> {
+  var edited = copy cues
+  write(edit edited, note.cue, note.sets)
+  for at, look in intended(cues, note) {
+    for light in 1..=3 {
+      if play(edited)[at][light - 1] != look[light - 1] {
+        edited[at].sets.push((light, look[light - 1]))
+      }
+    }
+  }
+
+  edited
+}
+
+// Each cue's id and the levels that it gains, if the note is confined and applied.
+pub fn restores(cues: [ModelCue], note: ModelNote) -> List<(Text, List<(Int, Int)>)> {
+  var found = List<(Text, List<(Int, Int)>)>()
+  for at, cue in applied(cues, ModelNote { ..note, is_confined: true }) {
+    gained = cue.sets[cues[at].sets.size..]
+    if cue.id != note.cue and not gained.is_empty() { found.push((cue.id, copy gained)) }
   }
 
   found
