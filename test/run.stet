@@ -103,13 +103,23 @@ fn main() {
 
   every_change = cue_count * note_lights
   check_count(timed("an empty inbox", staff[0], "GET", "/shows/{show}/inbox"), `"note"`, 0)
-  check_count(timed("a full inbox", ann, "GET", "/shows/{show}/inbox"), `"after":77`, every_change)
+
+  // A notice this large ends its page early, and the next page has to go on from it.
+  var from = ""
+  for id in notes.reversed().first_items(2) {
+    page = timed("a full inbox", ann, "GET", "/shows/{show}/inbox?from={from}")
+    check_count(page, `"after":77`, every_change)
+    check_count(page, "\"id\":\"{id}\"", 1)
+    from = json.parse(page).at("next").text()
+  }
+
   note: Url = "/shows/{show}/notes/{notes[0]}"
   check_count(timed("a note", ann, "GET", note), `"after":77`, every_change)
   check_count(timed("a thread", ann, "GET", "{note}/thread"), `"light"`, every_change - note_lights)
   _ = timed("a page of notes", ann, "GET", "/shows/{show}/notes?limit=200")
   _ = timed("a page of cues", ann, "GET", "/shows/{show}/cues?limit=200")
   _ = timed("renumbering", ann, "POST", "/shows/{show}/renumber", `{"first":10,"step":10}`)
+  _ = timed("a new number", ann, "PATCH", "/shows/{show}/cues/{cues[0]}", `{"number":5}`)
   _ = send(ann, "POST", "{note}/confine")
   _ = timed("applying", ann, "POST", "{note}/apply")
 
