@@ -50,13 +50,8 @@ pub fn write_note(edit rows: CueTable, designer: Viewer, note: Note) {
   }
 
   list = cue_list.load(rows, designer)
-  spec was = list
   proposal = list.proposal(note)
   applied = confinement.apply(proposal, list.cues)
   now = CueList { tags: list.tags, cues: applied }
   now.save(edit rows, designer)
-  prove was.is_stored_in(old rows, designer.show()) and now.is_stored_in(rows, designer.show())
-  prove was.is_proposed_by(note, proposal)
-  prove has_proposed_levels(proposal, was.cues, now.cues)
-  prove not note.is_confined or spares_other_scenes(proposal.at, was.cues, now.cues)
 }

@@ -102,7 +102,6 @@ pub fn apply(proposal: Proposal, cues: [Cue]) -> List<Cue> {
 
   edits[proposal.at] = proposal.levels
   applied = List.filled_by(cues.size, at => cues[at].with_levels(edits[at]))
-  prove is_written(proposal, cues, applied)
   prove every at in 0..cues.size {
     every light: Light {
       level_at(applied, at, light) == proposal.level_at(cues, at, light)

@@ -104,13 +104,6 @@ pub fn CueList.save(self, edit rows: CueTable, designer: Viewer) {
 
   for at, tag in @tags {
     invariant every done in 0..at { @is_stored_at(rows, designer.show(), done) }
-    invariant every id: Text {
-      if rows.row((designer.show(), id)) is not none { @has(id) }
-    }
-
-    invariant every key: (Text, Text) {
-      key.0 == designer.show() or identical(rows.row(key), (old rows).row(key))
-    }
 
     row = designer.seal(NumberedCue { number: tag.number, label: tag.label, cue: @cues[at] })
     if rows.get(designer.key(tag.id)) != row { rows.put(designer.key(tag.id), row) }

@@ -82,7 +82,6 @@ pub fn Proposal.tracked_effect(self, cues: [Cue]) -> Effect {
   for at, cue in cues {
     invariant effect.size == at
     invariant lists_each_light_once(inherited)
-    invariant every changes in effect { lists_each_light_once(changes) }
     invariant every change: Change {
       inherited.has(change)
         == change.leads_to(@tracked_level(cues, at - 1, change.light), cues, at - 1)

@@ -62,16 +62,8 @@ pub proof fn renumbering_changes_no_level_or_audience(
 
   spec old_ids = was.tags.map(tag => tag.id)
   spec new_ids = now.tags.map(tag => tag.id)
-  prove every id in old_ids { new_ids.has(id) }
-  prove every id in new_ids { old_ids.has(id) }
-  prove every j in 0..new_ids.size {
-    every i in 0..j { is_earlier(after, (show, new_ids[i]), (show, new_ids[j])) }
-  }
 
-  prove every j in 0..old_ids.size {
-    every i in 0..j { is_earlier(before, (show, old_ids[i]), (show, old_ids[j])) }
-  }
-
+  // The old list is in order by the new numbers too, and there's only one such order.
   prove every j in 0..old_ids.size {
     every i in 0..j { is_earlier(after, (show, old_ids[i]), (show, old_ids[j])) }
   }

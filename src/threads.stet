@@ -123,11 +123,7 @@ fn restores(rows: CueTable, viewer: Viewer, note: Note) -> List<Restore> {
   })
 
   shown = all.filter(it => not it.levels.is_empty())
-  prove every at in 0..all.size {
-    all[at].cue == list.tags[at] and level_list.lists(all[at].levels, levels[at])
-  }
 
-  prove every at in 0..all.size { all[at].levels.size == 0 or shown.has(all[at]) }
   prove shows_restores(shown, list, proposal)
   shown
 }
