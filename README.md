@@ -85,31 +85,48 @@ Shows, cues, notes, inboxes and threads come in pages. Ask with `?limit=`, and w
 error is `{error, message}`. NOTES.md has the limits and the finer rules.
 
 ## What's proved, and what's tested
-**Proved,** for every cue list and every note:
-- The changes worked out for a note are exactly the levels that would differ, with the true before
-  and after.
-- A follower counts as notified exactly when a level they follow would differ, and their share of
-  the changes has all of those levels and no others.
-- Writing a note into a cue list gives exactly the levels that were worked out for it. If the note is
-  confined, every level outside its scene stays as it was.
+The proofs trust the library's sign-in and store. They're about calls that finish, so they don't rule
+out a 500. They also stop at the values in a reply: that each handler passes on its request and sends
+those values as JSON is only tested.
 
-Those are proofs of the calculations. Reading the cue list from the store in order, building inboxes
-and audiences from the results, and saving an applied note are only tested.
-
-**Proved of every route,** trusting the library's sign-in and store:
+**Proved of every route,** including any that's added later:
+- A note only becomes applied in a change that gives the stored cues exactly the levels that were
+  worked out for it. If it's confined, every level outside its scene stays as it was.
+- That change writes the note's levels and its restores, and no other level of that show. A cue other
+  than the note's keeps all that it sets, and only gains a level that it would otherwise inherit
+  wrongly, so later notes still track through it.
+- No cue is moved past another.
 - A note is never removed or moved to another cue, and its levels never change.
 - Only a show's designers change its cues.
 - A show's stored rows are only opened for a member of its company, or by the rules that check a
   change. That doesn't cover row counts or keys.
 
-**Checked at run time,** on every change (src/rules.stet): who may change the other rows, that
-renumbering keeps the cues in order, that an open note's cue exists, and the quotas.
+**Proved of what today's routes work out,** from any stored cues, notes and follows:
+- A cue list is loaded with all of its show's cues and no others, and is saved whole.
+- An open note's affected cues have exactly the levels that would differ, each once and in order,
+  with the true before and after. Its audience has exactly the members who follow one of those levels.
+  That it's sorted and names nobody twice is only tested.
+- Each notice in an inbox is of an open note that would change a level its reader follows. It has all
+  of those levels, each once, and no others. A note that's looked at gets no notice only if it changes
+  nothing that they follow. That the pages look at every open note, once, is only tested.
+- A thread's restores are the ones that applying the confined note would write. That they're in order
+  and not repeated is only tested.
+- Renumbering every cue, or editing just one's number or label, changes no level and no audience.
+- A member of the company is always let in, and anyone else gets 404.
+
+**Checked at run time:**
+- On every change (src/rules.stet): who may change the rows other than cues, that an open note's cue
+  exists, and the quotas. The store keeps a show's cue numbers unique.
+- On every load of a cue list: that the store gave its cues in order, with no number twice.
+- For every note that an inbox looks at: that it's open.
 
 **Only tested:**
-- The whole server agrees with a plain model through generated insertions, edits, cuts, renumberings
-  and crashes. That's the check that audiences are recalculated.
-- Threads, unread marks and paging.
+- The whole server agrees with a plain model, and so accepts valid requests, through generated
+  insertions, edits, cuts, renumberings, notes, departures and crashes. After each one, that compares
+  the cues, each note's audience and restores, and every page and unread mark of three inboxes.
+- Posts in threads, looks, a note's own text and cue as a reply shows them, and the other lists' pages.
 - Crashes, disk faults and races lose no acknowledged objection, and never apply half a note.
-- No route shows one company's data to another.
+- No route shows one company's data to another, and an outsider's replies are the same whether or not
+  a show has a cue, a note and an objection.
 - The largest show works on the built server (test/run.stet). Its slowest request, an inbox that
-  searches 200 notes of 200 lights through 2,000 cues, takes 2 to 3 seconds.
+  searches 200 notes of 200 lights through 2,000 cues, takes 2 to 5 seconds.
