@@ -35,3 +35,12 @@ test "when a show's two designers leave at once, one has to stay" {
     expect statuses.sorted() == [204, 409]
   })
 }
+
+test "an email address is refused as a name, since no designer could add it to a show" {
+  with_server(() => {
+    login = `{"name":"bo@theater.example","password":"a long password"}`
+    reply = scenarios.anonymous().post("/join", login)
+    expect reply.status() == 400 and reply.text_at("error") == "bad_name"
+    expect scenarios.anonymous().post("/login", login).status() == 401
+  })
+}
