@@ -1,3 +1,4 @@
+import json
 import tasks
 import server/scenarios
 import ./stage { found_show, sign_up, with_server }
@@ -42,5 +43,39 @@ test "an email address is refused as a name, since no designer could add it to a
     reply = scenarios.anonymous().post("/join", login)
     expect reply.status() == 400 and reply.text_at("error") == "bad_name"
     expect scenarios.anonymous().post("/login", login).status() == 401
+  })
+}
+
+// Any text, or a character that has a meaning in an address or a path.
+type NamePiece = any_text(Text) | word | at_sign | sign(Sign)
+type Sign = Char where it is '.' | '/' | '%' | '?' | '#' | '+' | ' '
+type NamePieces = List<NamePiece> where it.size <= 4
+
+fn NamePiece.spelling(self) -> Text {
+  match self {
+    :any_text(text) => text
+    :word => "Zoë"
+    :at_sign => "@"
+    :sign(sign) => "{sign}"
+  }
+}
+
+test "whoever can sign up can be added to a show, be removed and leave" (pieces: NamePieces) {
+  with_server(() => {
+    name = pieces.map(piece => piece.spelling()).join("")
+    login = json.object().put("name", name).put("password", "a long password").finish()
+    joined = scenarios.anonymous().post("/join", login)
+    is_plain = not pieces.is_empty() and pieces.all(piece => piece is :word)
+    if joined.status() == 400 and not is_plain { return }
+
+    (ann, member) = (sign_up("ann"), scenarios.as_user("member").with_login(joined))
+    company = found_show(ann, "King Lear") + "/company"
+    seat = "{company}/{name.percent_encode()}"
+    for remover in [ann, member] {
+      expect ann.put(seat, `{"role":"staff"}`).status() == 200
+      expect member.get(company).status() == 200
+      expect remover.delete(seat).status() == 204
+      expect member.get(company).status() == 404
+    }
   })
 }
