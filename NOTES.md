@@ -49,6 +49,9 @@ Following
 
 People
 - Anyone may sign up and found a show. A designer adds members by name, without asking them.
+- A new account's name can't look like an email address, which is any name with an @ after its first
+  character. An older account with such a name stays in the shows that it's in until it leaves or is
+  removed, but can't be added to another.
 - A show always keeps a designer. Someone who leaves loses their follows, but their notes and posts
   stay.
 - Accounts, shows and scenes can't be deleted.

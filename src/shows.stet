@@ -2,11 +2,13 @@
 import error
 import json { Json }
 import server/http { Created, Reply, Request, Response, SignedIn }
+import server/members { Member }
 import server/private_rows { Private }
+import server/saved_state { Tx }
 import server/verbs { Verbs }
-import ./access
+import ./access { Viewer }
 import ./paging { Wanted }
-import ./state { database, Name, Role, Seat, Show }
+import ./state { database, Name, Role, Seat, Show, State }
 
 pub fn add_routes(edit router: http.Router<Text>) {
   router.write("POST /shows", create_show)
@@ -56,6 +58,14 @@ fn list_company(caller: SignedIn<Text>, request: Request, show: Str) -> CompanyR
   })
 }
 
+// An older account may be named by an email address, which could be someone else's. So it's only
+// found in a company that it's already in.
+fn find_member(state: State, tx: Tx, viewer: Viewer, name: Str) -> Member? {
+  member = try tx.members.any_by_name(name)
+  if member.unconfirmed and not state.seats.has(viewer.key(member.id)) { return none }
+  member
+}
+
 fn seat_member(
   caller: SignedIn<Text>,
   request: Request,
@@ -65,7 +75,8 @@ fn seat_member(
 ) -> Response {
   database.write(request, caller, (state, tx) => {
     designer = access.designer_for(state, tx, show)
-    member = tx.members.by_name(name) else fail error.not_found("Nobody has that name.")
+    member =
+      find_member(state, tx, designer, name) else fail error.not_found("Nobody has that name.")
     state.seats.put(
       designer.key(member.id),
       designer.seal(Seat { name: member.name, role: new.role }),
@@ -77,7 +88,7 @@ fn seat_member(
 fn remove_member(caller: SignedIn<Text>, request: Request, show: Str, name: Str) -> Response {
   database.write(request, caller, (state, tx) => {
     viewer = access.writer_for(state, tx, show)
-    member = error.found(tx.members.by_name(name))
+    member = error.found(find_member(state, tx, viewer, name))
     viewer.check_may_remove(member.id)
     _ = error.found(state.seats.get(viewer.key(member.id)))
     state.seats.remove(viewer.key(member.id))

@@ -1,6 +1,10 @@
 import json
 import tasks
+import server/members
+import server/rules
+import server/saved_state
 import server/scenarios
+import ./main
 import ./stage { found_show, sign_up, with_server }
 
 with scenarios
@@ -44,6 +48,34 @@ test "an email address is refused as a name, since no designer could add it to a
     expect reply.status() == 400 and reply.text_at("error") == "bad_name"
     expect scenarios.anonymous().post("/login", login).status() == 401
   })
+}
+
+// Starts the server on data from when an email address was accepted as a name.
+fn serve_older_account() -> u8 {
+  with saved_state.Store = database.open() {
+    password = members.hash_password("bo@theater.example password", database)
+    database.change(rules.no_caller(), (_, tx) => {
+      _ = members.add_account(edit tx, "bo@theater.example", password, database)
+    })
+  }
+
+  main.main()
+}
+
+test "an older account that's named by an address can be demoted and removed, but not added" {
+  scenarios.run(
+    () => serve_older_account() catch e { panic("{e}") },
+    () => {
+      (ann, bo) = (sign_up("ann"), stage.log_in("bo@theater.example"))
+      show = found_show(bo, "King Lear")
+      seat = "{show}/company/bo@theater.example"
+      expect bo.put("{show}/company/ann", `{"role":"designer"}`).status() == 200
+      expect ann.put(seat, `{"role":"staff"}`).status() == 200
+      expect ann.delete(seat).status() == 204
+      expect bo.get("{show}/company").status() == 404
+      expect ann.put(seat, `{"role":"staff"}`).status() == 404
+    },
+  )
 }
 
 // Any text, or a character that has a meaning in an address or a path.
