@@ -80,3 +80,14 @@ test "renumbering keeps every cue in its place, or else changes nothing" {
     }
   })
 }
+
+test "the next page of cues goes on from the same cue after a renumbering" {
+  with_server(() => {
+    lear = rehearse()
+    from = lear.bo.get("{lear.path}/cues?limit=3").text_at("next")
+    numbering = each(`{"first":0.1,"step":0.1}`, `{"first":10,"step":10}`)
+    expect lear.ann.post("{lear.path}/renumber", numbering).status() == 204
+    rest = lear.bo.get("{lear.path}/cues?from={from}")
+    expect rest.int_at("cues.size") == 2 and rest.text_at("cues.0.id") == lear.cues[3]
+  })
+}
