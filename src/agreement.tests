@@ -1,6 +1,6 @@
 // Takes generated steps on both the server and the plain model, and compares them after each one.
 import json
-import server/scenarios { TestClient, kill, start }
+import server/scenarios { Reply, TestClient, kill, start }
 import ./model {
   Difference, LightNumber, ModelCue, ModelFollows, ModelMember, ModelNote, SceneNumber,
 }
@@ -212,6 +212,49 @@ fn Run.compare_inbox(self, member: Member) {
   }
 }
 
+// The lists that come in pages and that a step can change.
+table Listing | route: Str | field: Str {
+  cues        | "cues"     | "cues"
+  notes       | "notes"    | "notes"
+  inbox       | "inbox"    | "notices"
+}
+
+fn Run.page(self, listing: Listing, query: Str = "") -> Reply {
+  @lear.ann.get("{@lear.path}/{listing.route}?{query}")
+}
+
+fn Listing.ids_on(self, page: Reply) -> List<Text> {
+  id = if self == :inbox { "note.id" } else { "id" }
+  List.filled_by(page.int_at("{@field}.size"), at => page.text_at("{@field}.{at}.{id}"))
+}
+
+// Ann reads each list's first page before the step, and the rest after it. She has to get whatever
+// was in the list throughout, once and in order.
+fn Run.take_step_between_pages(edit self, step: Step) {
+  begun = Listing.all.map(listing => (listing, @page(listing), @page(listing, "limit=2")))
+  @take_step(step)
+  for (listing, whole, first) in begun {
+    from = Text(json.parse(first.body).at("next").opt_text() else continue)
+    (before, after) = (listing.ids_on(whole), listing.ids_on(@page(listing)))
+    rest = @page(listing, "from={from}")
+    lasting = before.filter(id => after.has(id))
+    expect (listing.ids_on(first) + listing.ids_on(rest)).filter(id => lasting.has(id)) == lasting
+  }
+}
+
+// A show with four cues, numbered 100 to 400.
+fn Run.new() -> Run {
+  lear = stage.rehearse()
+  var run = Run { lear, cues: [] }
+  for at, (scene, sets) in [(0, [(1, 30)]), (1, []), (1, [(2, 80)]), (2, [])] {
+    run.cues.push(ModelCue { id: lear.cues[at], number: 0, scene, sets })
+  }
+
+  expect lear.ann.delete("{lear.path}/cues/{lear.cues[4]}").status() == 204
+  run.renumber(100)
+  run
+}
+
 test "the server agrees with a plain model of a show" (
   follows: [ModelFollows; 2],
   notes: [(Pick, (LightNumber, Third)); 2],
@@ -219,14 +262,7 @@ test "the server agrees with a plain model of a show" (
 ) with scenarios {
   set_time_limit(5m)
   with_server(() => {
-    lear = stage.rehearse()
-    var run = Run { lear, cues: [] }
-    for at, (scene, sets) in [(0, [(1, 30)]), (1, []), (1, [(2, 80)]), (2, [])] {
-      run.cues.push(ModelCue { id: lear.cues[at], number: 0, scene, sets })
-    }
-
-    expect lear.ann.delete("{lear.path}/cues/{lear.cues[4]}").status() == 204
-    run.renumber(100)
+    var run = Run()
 
     // Every run begins with followers, notes and read marks, so that its steps have something to
     // disturb. Ann follows every light, and is told of the last note whatever the others are.
@@ -243,8 +279,31 @@ test "the server agrees with a plain model of a show" (
     for step in opening { run.take_step(step) }
     run.compare()
     for step in steps {
-      run.take_step(step)
+      run.take_step_between_pages(step)
       run.compare()
     }
+  })
+}
+
+test "no kind of change between two pages loses or repeats an item" (picks: [Pick; 6])
+    with scenarios {
+  set_time_limit(5m)
+  with_server(() => {
+    var run = Run()
+    run.take_step(:follow(:ann, ModelFollows { lights: [1, 2, 3] }))
+    for at in 0..6 { run.take_step(:post(at % 2, (at % 3 + 1, 2), [])) }
+    changes: List<Step> = [
+      :insert(picks[0], 1, [(1, 2)]),
+      :renumber(2),
+      :renumber(0),
+      :set_number(picks[1] % 5, picks[1] % 5 + 1),
+      :rewrite(picks[2], 2, [(2, 2)]),
+      :cut(picks[3]),
+      :apply(picks[4]),
+      :withdraw(picks[5]),
+      :post(0, (3, 1), []),
+      :crash,
+    ]
+    for step in changes { run.take_step_between_pages(step) }
   })
 }
