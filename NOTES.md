@@ -30,6 +30,8 @@ Cues
   already had. That goes for the levels and restores of an applied note too.
 - A scene is all of the cues that name it, which needn't be next to each other.
 - A cue can't be cut while a note on it is open. A closed note whose cue was cut has no `cue`.
+- The next page of cues goes on from the same cue, however they've been renumbered. If the cues on
+  both sides of that place have been cut, it gets 409 `stale_cursor`, and the reader starts again.
 
 Notes
 - A note is on one cue, and its intended scene is whichever that cue is in now.

@@ -58,11 +58,33 @@ fn check_fits(state: State, designer: Viewer, id: Str, numbered: NumberedCue) {
 fn list_cues(caller: SignedIn<Text>, request: Request, show: Str, wanted: Wanted) -> CuesReply {
   database.read(request, state => {
     viewer = access.viewer_for(state, caller, show)
-    rows = state.cues.all_by(it => it.number).under(show)
-    page =
-      rows.page(wanted.from, wanted.limit, ((_, id), stored) => cue_reply(id, viewer.open(stored)))
-    CuesReply { cues: page.items, next: page.next }
+    start = page_start(state, viewer, wanted.from)
+    rows = state.cues.all_by(it => it.number).under(show).from((show, start))
+    page = rows.page("", wanted.limit, ((_, id), stored) => cue_reply(id, viewer.open(stored)))
+    CuesReply { cues: page.items, next: cursor_after(state, show, page.items) }
   })
+}
+
+// The store's own cursor holds a number, which a renumbering would move. This one has the ids of
+// the cues on both sides of the page's end, so it also keeps its place if one of them is cut.
+fn cursor_after(state: State, show: Str, page: [CueReply]) -> Text? {
+  last = (try page.last()).tag.value
+  later = state.cues.all_by(it => it.number).under(show).after((show, last.number.units))
+  [(_, next)] = later.limit(1).keys() else return none
+  "{last.id}.{next}"
+}
+
+// The least number, in thousandths, that a cue on the cursor's page can have.
+fn page_start(state: State, viewer: Viewer, cursor: Str) -> Int {
+  if cursor.is_empty() { return 0 }
+  (last, next) = cursor.cut('.')
+  if number_of(state, viewer, last) is some(number) { return number.units + 1 }
+  if next is some(id) and number_of(state, viewer, id) is some(number) { return number.units }
+  fail error.conflict("That place in the cue list is gone. Start again.", code: "stale_cursor")
+}
+
+fn number_of(state: State, viewer: Viewer, id: Str) -> CueNumber? {
+  viewer.pick(try state.cues.get(viewer.key(id)), it => it.number)
 }
 
 data LookReply is Json { cue: CueTag, levels: List<LightLevel> }

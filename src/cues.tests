@@ -91,3 +91,30 @@ test "the next page of cues goes on from the same cue after a renumbering" {
     expect rest.int_at("cues.size") == 2 and rest.text_at("cues.0.id") == lear.cues[3]
   })
 }
+
+test "a page's cursor outlasts the cue on either side of it, and is refused once both are cut" {
+  with_server(() => {
+    lear = rehearse()
+    rest = "{lear.path}/cues?from=" + lear.bo.get("{lear.path}/cues?limit=2").text_at("next")
+    (one, other, resumes_at) = each((1, 2, 2), (2, 1, 3))
+    expect lear.ann.delete("{lear.path}/cues/{lear.cues[one]}").status() == 204
+    expect lear.bo.get(rest).text_at("cues.0.id") == lear.cues[resumes_at]
+    expect lear.ann.delete("{lear.path}/cues/{lear.cues[other]}").status() == 204
+    expect lear.bo.get(rest).text_at("error") == "stale_cursor"
+  })
+}
+
+test "pages of one cue tell apart numbers that are a thousandth apart" {
+  with_server(() => {
+    lear = rehearse()
+    expect lear.ann.post("{lear.path}/renumber", `{"first":0.001,"step":0.001}`).status() == 204
+    var from = ""
+    for id in lear.cues {
+      page = lear.bo.get("{lear.path}/cues?limit=1&from={from}")
+      expect page.text_at("cues.0.id") == id
+      from = if page.contains(`"next"`) { page.text_at("next") } else { "" }
+    }
+
+    expect from.is_empty()
+  })
+}
