@@ -168,8 +168,8 @@ fn confine(caller: SignedIn<Text>, request: Request, show: Str, note: Str) -> Re
 fn apply(caller: SignedIn<Text>, request: Request, show: Str, note: Str) -> Response {
   database.write(request, caller, (state, tx) => {
     designer = access.designer_for(state, tx, show)
-    found = find_open(state, designer, note)
-    applying.write_note(edit state.cues, designer, found)
-    http.json_of(200, save(edit state, designer, note, Note { ..found, status: :applied }))
+    applied = Note { ..find_open(state, designer, note), status: :applied }
+    applying.write_note(edit state.cues, designer, applied)
+    http.json_of(200, save(edit state, designer, note, applied))
   })
 }
