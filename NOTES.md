@@ -3,8 +3,26 @@
 ## Open questions
 SPEC.md is a brief, so these were decided without the owner.
 
+- **Who may sign up?** Here anyone may, and the quotas don't protect the server from them. One account
+  filled a 512 MB server with posts in 22 seconds. Other shows then get 507 for anything that they
+  add, and posts can't be deleted. Sixty inbox requests at once in a show at every quota held up
+  another show's inbox for 2 to 8 seconds, and half of the sixty timed out. If strangers can reach
+  the server, it needs invitations, or a storage allowance and a way to remove a show.
+- **Should joining a company take the member's consent?** Here it doesn't. So a stranger can put
+  shows in anyone's list, and can leave them as the last designer of one. Being removed from any show
+  also makes a retry of one's earlier writes, in every show, get 409 `already_done` in place of the
+  first reply. The alternative is an invitation that the member accepts.
+- **Should an email address work as a name?** Here it's refused, since nothing confirms whose it is.
+  Allowing it takes mail, or else the risk that a designer adds an impostor.
 - **Does a note ever change the cue list?** SPEC.md only has designers propose. Here a designer
   ends a note by applying or withdrawing it, and only an open note notifies anyone.
+- **May a note be applied before its followers have seen what it does?** Here it may. It's applied
+  to the cues as they are then, even if an edit has just widened its audience, and its notices vanish,
+  read or not. `apply` could name the version that the designer saw, and unread notices could be kept.
+- **Should confinement outlast the note?** Here restores are ordinary levels once they're applied.
+  Cutting the cue that has one, or inserting the next scene's cue ahead of it, lets the new level into
+  that scene without a word. They also stop a second note from reaching a scene that resumes. The
+  alternative is to mark restores, and move them as the cues change.
 - **Can an objection block a note?** Here it can't. The designer decides.
 - **What does "notified" mean?** Here it's an entry in an inbox that the follower fetches. Nothing
   is mailed or pushed.
@@ -15,7 +33,7 @@ SPEC.md is a brief, so these were decided without the owner.
 1. I'm told of a note exactly when a level that I follow would differ, and I'm shown the true
    before and after of those levels and no others.
 2. A note that's confined to its scene leaves every level outside that scene as it was.
-3. Applying a note does to the stage just what its followers were shown.
+3. Applying a note does to the stage just what its followers' inboxes show at that moment.
 4. My note stays on its cue, however the cues are renumbered.
 5. Once a cue is inserted, edited or cut, no note has a stale audience.
 6. Nobody outside my show can see or change it, and only its designers can change its cues.

@@ -14,7 +14,8 @@ note, beside the restoring changes that would confine it to its scene.
     tmp/main
 
 It listens on 127.0.0.1:8080 and keeps its data in data/. HOST, PORT and DATA change those, and HOSTS
-lists the names that it answers to.
+lists the names that it answers to. Anyone who can reach it can sign up and fill its storage, so keep
+it on a network that you trust.
 
 ## An example
 Ann designs, and Bo follows the hovel scene. This needs curl and Python.
@@ -49,8 +50,8 @@ bo $show/cues/$shelter/look  # light 12 is still at 30
 ## Routes
 Bodies are JSON, and `?` marks a field that may be left out. `levels` is a list of `{light, level}`.
 `POST /join` and `POST /login` take `{name, password}` and return a bearer `token`, which
-`POST /logout` ends. `POST /shows` with `{title}` makes you a new show's designer, and `GET /shows`
-lists yours. `GET /healthz` says whether the server is up.
+`POST /logout` ends. A name can't be an email address. `POST /shows` with `{title}` makes you a new
+show's designer, and `GET /shows` lists yours. `GET /healthz` says whether the server is up.
 
 The rest are under `/shows/:show`. Anyone in the company may use them, apart from those marked D,
 which are for its designers.
@@ -82,7 +83,8 @@ which are for its designers.
 
 Shows, cues, notes, inboxes and threads come in pages. Ask with `?limit=`, and while a reply has a
 `next`, pass that as `?from=`. A write that repeats an `Idempotency-Key` header isn't done twice. An
-error is `{error, message}`. NOTES.md has the limits and the finer rules.
+error is `{error, message}`. A route that takes no body ignores one, so `apply` can't be told to
+confine. NOTES.md has the limits and the finer rules.
 
 ## What's proved, and what's tested
 The proofs trust the library's sign-in and store. They're about calls that finish, so they don't rule
@@ -112,7 +114,8 @@ those values as JSON is only tested.
 - A thread's restores are the ones that applying the confined note would write. That they're in order
   and not repeated is only tested.
 - Renumbering every cue, or editing just one's number or label, changes no level and no audience.
-- A member of the company is always let in, and anyone else gets 404.
+- The check of membership always passes a member of the company, and gives anyone else 404. That a
+  designer then gets into the routes marked D is only tested.
 
 **Checked at run time:**
 - On every change (src/rules.stet): who may change the rows other than cues, that an open note's cue
@@ -125,6 +128,8 @@ those values as JSON is only tested.
   insertions, edits, cuts, renumberings, notes, departures and crashes. After each one, that compares
   the cues, each note's audience and restores, and every page and unread mark of three inboxes.
 - Posts in threads, looks, a note's own text and cue as a reply shows them, and the other lists' pages.
+- A change between two pages of cues, notes or notices loses and repeats none that stay in the list.
+- Whoever can sign up can be added to a show, be removed and leave.
 - Crashes, disk faults and races lose no acknowledged objection, and never apply half a note.
 - No route shows one company's data to another, and an outsider's replies are the same whether or not
   a show has a cue, a note and an objection.
