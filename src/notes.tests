@@ -1,6 +1,6 @@
 import tasks
 import server/scenarios
-import ./stage { levels, rehearse, summarize, with_server }
+import ./stage { levels, rehearse, rehearse_storm, summarize, with_server }
 
 with scenarios
 
@@ -127,5 +127,21 @@ test "whatever fails, two confined notes applied at once each take full effect o
       (2, if is_applied[1] { 10 } else { 80 }),
     ])
     expect lear.look(lear.cues[3]) == levels([(1, 30), (2, 80)])
+  })
+}
+
+test "a body that asks for something else is refused, and the note stays as it was" {
+  with_server(() => {
+    (lear, note) = rehearse_storm()
+    expect lear.ann.post("{note}/apply", `{"is_confined":true}`).status() == 400
+    expect lear.ann.post("{note}/apply", `{`).status() == 400
+    expect lear.ann.post("{note}/confine", `{"is_confined":false}`).status() == 400
+    expect lear.ann.post("{note}/withdraw", `{"text":"no"}`).status() == 400
+    reply = lear.ann.get(note)
+    expect reply.text_at("note.status") == "open" and reply.json_at("note.is_confined") == "false"
+    expect lear.storm_levels() == [30, 30, 50]
+
+    expect lear.ann.post("{note}/apply", `{}`).status() == 200
+    expect lear.storm_levels() == [70, 70, 50]
   })
 }

@@ -43,13 +43,8 @@ pub data Rehearsal {
   cues: List<Text> = [],
 }
 
-// Sets up this cue list:
-//   1  court  light 1 at 30
-//   2  heath
-//   3  heath  light 2 at 80
-//   4  hovel
-//   5  dover  light 1 at 30
-pub fn rehearse() -> Rehearsal {
+// The company and the scenes, with no cues yet.
+fn assemble() -> Rehearsal {
   (ann, bo, cy) = (sign_up("ann"), sign_up("bo"), sign_up("cy"))
   path = found_show(ann, "King Lear")
   for name in ["bo", "cy"] {
@@ -58,15 +53,47 @@ pub fn rehearse() -> Rehearsal {
 
   (court, heath) = (add_scene(ann, path, "Court"), add_scene(ann, path, "Heath"))
   (hovel, dover) = (add_scene(ann, path, "Hovel"), add_scene(ann, path, "Dover"))
-  lear = Rehearsal { path, ann, bo, cy, court, heath, hovel, dover }
+  Rehearsal { path, ann, bo, cy, court, heath, hovel, dover }
+}
+
+// Sets up this cue list:
+//   1  court  light 1 at 30
+//   2  heath
+//   3  heath  light 2 at 80
+//   4  hovel
+//   5  dover  light 1 at 30
+pub fn rehearse() -> Rehearsal {
+  lear = assemble()
   cues: List<Text> = [
-    lear.insert_cue("1", court, [(1, 30)]),
-    lear.insert_cue("2", heath, []),
-    lear.insert_cue("3", heath, [(2, 80)]),
-    lear.insert_cue("4", hovel, []),
-    lear.insert_cue("5", dover, [(1, 30)]),
+    lear.insert_cue("1", lear.court, [(1, 30)]),
+    lear.insert_cue("2", lear.heath, []),
+    lear.insert_cue("3", lear.heath, [(2, 80)]),
+    lear.insert_cue("4", lear.hovel, []),
+    lear.insert_cue("5", lear.dover, [(1, 30)]),
   ]
   Rehearsal { ..lear, cues }
+}
+
+// Sets up this cue list, and returns it with the path of a note that proposes 70 in cue 1:
+//   1  heath  light 12 at 30
+//   2  hovel                  Bo follows it
+//   3  dover  light 12 at 50  Cy follows it
+pub fn rehearse_storm() -> (Rehearsal, Text) {
+  var lear = assemble()
+  lear.cues = [
+    lear.insert_cue("1", lear.heath, [(12, 30)]),
+    lear.insert_cue("2", lear.hovel, []),
+    lear.insert_cue("3", lear.dover, [(12, 50)]),
+  ]
+  lear.follow(lear.bo, [lear.hovel], [])
+  lear.follow(lear.cy, [lear.dover], [])
+  note = lear.post_note(lear.cues[0], [(12, 70)])
+  (lear, note)
+}
+
+// The level of the storm's one light in each cue.
+pub fn Rehearsal.storm_levels(self) -> List<Int> {
+  @cues.map(cue => @ann.get("{@path}/cues/{cue}/look").int_at("levels.0.level"))
 }
 
 pub fn Rehearsal.insert_cue(self, number: Str, scene: Str, pairs: [(Int, Int)]) -> Text {
