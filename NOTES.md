@@ -37,6 +37,7 @@ SPEC.md is a brief, so these were decided without the owner.
 4. My note stays on its cue, however the cues are renumbered.
 5. Once a cue is inserted, edited or cut, no note has a stale audience.
 6. Nobody outside my show can see or change it, and only its designers can change its cues.
+7. A refused request changes nothing.
 
 ## Other rules
 Cues

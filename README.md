@@ -83,8 +83,8 @@ which are for its designers.
 
 Shows, cues, notes, inboxes and threads come in pages. Ask with `?limit=`, and while a reply has a
 `next`, pass that as `?from=`. A write that repeats an `Idempotency-Key` header isn't done twice. An
-error is `{error, message}`. A route that takes no body ignores one, so `apply` can't be told to
-confine. NOTES.md has the limits and the finer rules.
+error is `{error, message}`. Malformed JSON or an unknown field gets 400. A write to a show that
+has no body in the table takes none or `{}`. NOTES.md has the limits and the finer rules.
 
 ## What's proved, and what's tested
 The proofs trust the library's sign-in and store. They're about calls that finish, so they don't rule
@@ -129,6 +129,7 @@ those values as JSON is only tested.
   the cues, each note's audience and restores, and every page and unread mark of three inboxes.
 - Posts in threads, looks, a note's own text and cue as a reply shows them, and the other lists' pages.
 - A change between two pages of cues, notes or notices loses and repeats none that stay in the list.
+- Every route that changes a show refuses a malformed body or an unknown field, and changes nothing.
 - Whoever can sign up can be added to a show, be removed and leave.
 - Crashes, disk faults and races lose no acknowledged objection, and never apply half a note.
 - No route shows one company's data to another, and an outsider's replies are the same whether or not

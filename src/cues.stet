@@ -2,9 +2,10 @@
 import error
 import format { Flat }
 import json { Json }
-import server/http { Created, Reply, Request, Response, SignedIn }
+import server/http { Body, Created, Later, Reply, Request, Response, SignedIn }
 import server/verbs { Verbs }
 import ./access { Viewer }
+import ./bodies { NoFields }
 import ./budgets
 import ./cue_list { CueTag }
 import ./level_list { LevelList, LightLevel }
@@ -132,7 +133,15 @@ fn save_edit(edit state: State, designer: Viewer, id: Str, changes: CueEdit) -> 
   numbered
 }
 
-fn cut_cue(caller: SignedIn<Text>, request: Request, show: Str, cue: Str) -> Response {
+fn cut_cue(
+  caller: SignedIn<Text>,
+  request: Request,
+  show: Str,
+  cue: Str,
+  sent: Body,
+  body: Later<NoFields>,
+) -> Response {
+  bodies.check_empty(sent, body)
   database.write(request, caller, (state, tx) => {
     key = access.designer_for(state, tx, show).key(cue)
     if not state.cues.has(key) { fail error.not_found() }

@@ -2,11 +2,12 @@
 // each time that it's asked for, so it can't go stale.
 import error
 import json { Json }
-import server/http { Created, Reply, Request, Response, SignedIn }
+import server/http { Body, Created, Later, Reply, Request, Response, SignedIn }
 import server/verbs { Verbs }
 import ./access { Viewer }
 import ./applying
 import ./audiences { Reach }
+import ./bodies { NoFields }
 import ./budgets
 import ./cue_list { AffectedCue, CueList, CueTag }
 import ./level_list { LevelList, LightLevel }
@@ -149,7 +150,15 @@ fn effect_reply(state: State, viewer: Viewer, id: Str) -> EffectReply {
   EffectReply { note: reply, affected, audience }
 }
 
-fn withdraw(caller: SignedIn<Text>, request: Request, show: Str, note: Str) -> Response {
+fn withdraw(
+  caller: SignedIn<Text>,
+  request: Request,
+  show: Str,
+  note: Str,
+  sent: Body,
+  body: Later<NoFields>,
+) -> Response {
+  bodies.check_empty(sent, body)
   database.write(request, caller, (state, tx) => {
     designer = access.designer_for(state, tx, show)
     withdrawn = Note { ..find_open(state, designer, note), status: :withdrawn }
@@ -157,7 +166,15 @@ fn withdraw(caller: SignedIn<Text>, request: Request, show: Str, note: Str) -> R
   })
 }
 
-fn confine(caller: SignedIn<Text>, request: Request, show: Str, note: Str) -> Response {
+fn confine(
+  caller: SignedIn<Text>,
+  request: Request,
+  show: Str,
+  note: Str,
+  sent: Body,
+  body: Later<NoFields>,
+) -> Response {
+  bodies.check_empty(sent, body)
   database.write(request, caller, (state, tx) => {
     designer = access.designer_for(state, tx, show)
     confined = Note { ..find_open(state, designer, note), is_confined: true }
@@ -165,7 +182,15 @@ fn confine(caller: SignedIn<Text>, request: Request, show: Str, note: Str) -> Re
   })
 }
 
-fn apply(caller: SignedIn<Text>, request: Request, show: Str, note: Str) -> Response {
+fn apply(
+  caller: SignedIn<Text>,
+  request: Request,
+  show: Str,
+  note: Str,
+  sent: Body,
+  body: Later<NoFields>,
+) -> Response {
+  bodies.check_empty(sent, body)
   database.write(request, caller, (state, tx) => {
     designer = access.designer_for(state, tx, show)
     applied = Note { ..find_open(state, designer, note), status: :applied }

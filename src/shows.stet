@@ -1,12 +1,13 @@
 // The routes for shows, and for who is in their companies.
 import error
 import json { Json }
-import server/http { Created, Reply, Request, Response, SignedIn }
+import server/http { Body, Created, Later, Reply, Request, Response, SignedIn }
 import server/members { Member }
 import server/private_rows { Private }
 import server/saved_state { Tx }
 import server/verbs { Verbs }
 import ./access { Viewer }
+import ./bodies { NoFields }
 import ./paging { Wanted }
 import ./state { database, Name, Role, Seat, Show, State }
 
@@ -85,7 +86,15 @@ fn seat_member(
   })
 }
 
-fn remove_member(caller: SignedIn<Text>, request: Request, show: Str, name: Str) -> Response {
+fn remove_member(
+  caller: SignedIn<Text>,
+  request: Request,
+  show: Str,
+  name: Str,
+  sent: Body,
+  body: Later<NoFields>,
+) -> Response {
+  bodies.check_empty(sent, body)
   database.write(request, caller, (state, tx) => {
     viewer = access.writer_for(state, tx, show)
     member = error.found(find_member(state, tx, viewer, name))
