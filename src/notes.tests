@@ -1,6 +1,6 @@
 import tasks
 import server/scenarios
-import ./stage { levels, rehearse, rehearse_storm, summarize, with_server }
+import ./stage { levels, rehearse, rehearse_storm, summarize, version_json, with_server }
 
 with scenarios
 
@@ -143,5 +143,38 @@ test "a body that asks for something else is refused, and the note stays as it w
 
     expect lear.ann.post("{note}/apply", `{}`).status() == 200
     expect lear.storm_levels() == [70, 70, 50]
+  })
+}
+
+test "a version can't be applied once the note would reach further" {
+  with_server(() => {
+    (lear, note) = rehearse_storm()
+    seen = version_json(lear.ann.get(note).text_at("version"))
+    expect lear.ann.patch("{lear.path}/cues/{lear.cues[2]}", `{"levels":[]}`).status() == 200
+    refused = lear.ann.post("{note}/apply", seen)
+    expect refused.status() == 409 and refused.text_at("error") == "stale_note"
+    expect lear.storm_levels() == [30, 30, 30]
+
+    again = lear.ann.get(note)
+    expect again.text_at("note.status") == "open"
+    expect lear.ann.post("{note}/apply", version_json(again.text_at("version"))).status() == 200
+    expect lear.storm_levels() == [70, 70, 70]
+    expect lear.ann.post("{note}/apply", seen).text_at("error") == "note_closed"
+    expect not lear.ann.get(note).contains(`"version"`)
+  })
+}
+
+test "a version goes by the audience, and not by objections, numbers or labels" {
+  with_server(() => {
+    (lear, note) = rehearse_storm()
+    seen = version_json(lear.ann.get(note).text_at("version"))
+    lear.follow(lear.cy, [lear.dover], [12])
+    expect lear.ann.post("{note}/apply", seen).text_at("error") == "stale_note"
+
+    lear.follow(lear.cy, [lear.dover], [])
+    expect lear.bo.post("{note}/thread", `{"text":"Too bright"}`).status() == 201
+    expect lear.ann.post("{lear.path}/renumber", `{"first":10,"step":10}`).status() == 204
+    expect lear.ann.patch("{lear.path}/cues/{lear.cues[1]}", `{"label":"Straw"}`).status() == 200
+    expect lear.ann.post("{note}/apply", seen).status() == 200
   })
 }

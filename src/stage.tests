@@ -113,6 +113,8 @@ pub fn Rehearsal.post_note(self, cue: Str, pairs: [(Int, Int)]) -> Text {
   "{@path}/notes/" + @ann.post("{@path}/notes", note_json(cue, pairs)).text_at("id")
 }
 
+pub fn version_json(version: Str) -> Text { json.object().put("version", version).finish() }
+
 pub fn Rehearsal.follow(self, member: TestClient, scenes: List<Text>, lights: List<Int>) {
   body = json.object().put("scenes", scenes).put("lights", lights).finish()
   expect member.put("{@path}/follows", body).status() == 200
