@@ -4,7 +4,7 @@ import server/scenarios { Reply, TestClient, kill, start }
 import ./model {
   Difference, LightNumber, ModelCue, ModelFollows, ModelMember, ModelNote, SceneNumber,
 }
-import ./stage { Rehearsal, with_server }
+import ./stage { Rehearsal, version_json, with_server }
 
 // With so few lights and levels, steps often meet, and often propose the level that a light has.
 type Third = Int where 0 <= it < 3
@@ -26,17 +26,23 @@ type Step =
   | post(Pick, (LightNumber, Third), Sets)
   | confine(Pick)
   | apply(Pick)
+  | apply_version(Pick, Pick)
   | withdraw(Pick)
   | crash
 
 type Steps = List<Step> where it.size <= 12
 
-// `notes` has the open ones, oldest first.
+// What reading a note shows, apart from the cues' numbers, labels and scenes.
+data Reading { differences: List<Difference>, audience: List<Member> }
+
+// `notes` has the open ones, oldest first. `versions` has each one that a note has had, by its
+// path.
 type Run {
   lear: Rehearsal,
   cues: List<ModelCue>,
   notes: List<ModelNote> = [],
   members: List<ModelMember> = List.filled(3, ModelMember {}),
+  versions: Map<Text, List<(Text, Reading)>> = Map(),
 }
 
 fn to_pairs(sets: [(LightNumber, Third)]) -> List<(Int, Int)> {
@@ -60,6 +66,21 @@ fn Run.notices(self, member: Member) -> List<(Text, List<Difference>)> {
   follows = @members[Int(member)].follows
   all = @notes.reversed().map(note => (copy note.path, model.differences(@cues, note, follows)))
   all.filter(((_, own)) => not own.is_empty())
+}
+
+fn Run.reading(self, note: ModelNote) -> Reading {
+  Reading {
+    differences: model.differences(@cues, note, ModelFollows { lights: [1, 2, 3] }),
+    audience: Member.all.filter(member => {
+      not model.differences(@cues, note, @members[Int(member)].follows).is_empty()
+    }),
+  }
+}
+
+fn Run.apply(edit self, at: Int, body: Str) {
+  note = @notes.remove(at)
+  @cues = model.applied(@cues, note)
+  expect @lear.ann.post("{note.path}/apply", body).status() == 200
 }
 
 fn Run.renumber(edit self, first: Int) {
@@ -111,7 +132,7 @@ fn Run.take_step(edit self, step: Step) {
       if notices.is_empty() { return }
       at = pick % notices.size
       inbox = @client(member).get("{path}/inbox")
-      body = json.object().put("version", inbox.text_at("notices.{at}.version")).finish()
+      body = version_json(inbox.text_at("notices.{at}.version"))
       id = inbox.text_at("notices.{at}.note.id")
       expect @client(member).put("{path}/inbox/{id}", body).status() == 204
       @members[Int(member)].read[notices[at].0] = notices[at].1
@@ -133,10 +154,16 @@ fn Run.take_step(edit self, step: Step) {
       expect ann.post("{note.path}/confine", "").status() == 200
       note.is_confined = true
     }
-    :apply(pick) => if not @notes.is_empty() {
-      note = @notes.remove(pick % @notes.size)
-      @cues = model.applied(@cues, note)
-      expect ann.post("{note.path}/apply", "").status() == 200
+    :apply(pick) => if not @notes.is_empty() { @apply(pick % @notes.size, "") }
+    :apply_version(pick, which) => if not @notes.is_empty() {
+      note = copy @notes[pick % @notes.size]
+      versions = copy @versions[note.path]
+      (version, reading) = versions[which % versions.size]
+      if reading == @reading(note) {
+        @apply(pick % @notes.size, version_json(version))
+      } else {
+        expect ann.post("{note.path}/apply", version_json(version)).text_at("error") == "stale_note"
+      }
     }
     :withdraw(pick) => if not @notes.is_empty() {
       expect ann.post("{@notes.remove(pick % @notes.size).path}/withdraw", "").status() == 200
@@ -166,22 +193,26 @@ fn read_differences(holder: json.Node) -> List<Difference> {
   found
 }
 
-fn Run.compare(self) {
+fn Run.compare(edit self) {
   listed = json.parse(@lear.bo.get("{@lear.path}/cues").body)
   expect listed.at("cues").items().map(cue => (Text(cue.at("id").text()), read_levels(cue)))
     == @cues.map(cue => (copy cue.id, Map.of_pairs(cue.sets).into_list().sorted()))
 
-  for note in @notes { @compare_note(note) }
+  for note in copy @notes { @compare_note(note) }
   for member in Member.all { @compare_inbox(member) }
 }
 
-fn Run.compare_note(self, note: ModelNote) {
+fn Run.compare_note(edit self, note: ModelNote) {
   reply = @lear.bo.get(note.path)
   expect reply.text_at("note.cue.id") == note.cue
-  told = Member.all.filter(member => @notices(member).any(((path, _)) => path == note.path))
-  expect reply.json_at("audience") == json.encode(told.map(member => Text(member.name)))
-  expect read_differences(json.parse(reply.body).root())
-    == model.differences(@cues, note, ModelFollows { lights: [1, 2, 3] })
+  reading = @reading(note)
+  expect reply.json_at("audience") == json.encode(reading.audience.map(member => Text(member.name)))
+  expect read_differences(json.parse(reply.body).root()) == reading.differences
+
+  version = reply.text_at("version")
+  edit versions = @versions.get_or_insert(note.path, [])
+  for (earlier, shown) in versions { expect (version == earlier) == (reading == shown) }
+  versions.push_unique((version, reading))
 
   thread = json.parse(@lear.bo.get("{note.path}/thread").body)
   expect thread.at("restores")

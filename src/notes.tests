@@ -178,3 +178,43 @@ test "a version goes by the audience, and not by objections, numbers or labels" 
     expect lear.ann.post("{note}/apply", seen).status() == 200
   })
 }
+
+test "only leaving the version out skips its check" {
+  with_server(() => {
+    (lear, note) = rehearse_storm()
+    version = lear.ann.get(note).text_at("version")
+    for other in [
+      "",
+      version.repeat(9),
+      lear.bo.get("{lear.path}/inbox").text_at("notices.0.version"),
+    ] {
+      expect lear.ann.post("{note}/apply", version_json(other)).text_at("error") == "stale_note"
+    }
+
+    for body in [
+      `{"version":null}`,
+      `{"version":1}`,
+      "\{\"version\":\"{version}\",\"is_confined\":true}",
+    ] {
+      expect lear.ann.post("{note}/apply", body).status() == 400
+    }
+
+    expect lear.storm_levels() == [30, 30, 50]
+  })
+}
+
+test "if a cue is edited as a version is applied, the note does just what that version showed" {
+  with_server(() => {
+    (lear, note) = rehearse_storm()
+    seen = version_json(lear.ann.get(note).text_at("version"))
+    statuses = simulate(only: [], () => tasks.map_index(2, i => {
+      if i == 0 { return lear.ann.post("{note}/apply", seen).status() }
+      lear.ann.patch("{lear.path}/cues/{lear.cues[0]}", `{"levels":[{"light":12,"level":10}]}`)
+        .status()
+    }))
+
+    // Had the note been applied after the edit, its cues would be at 70.
+    expect statuses == [200, 200] or statuses == [409, 200]
+    expect lear.storm_levels() == [10, 10, 50]
+  })
+}
