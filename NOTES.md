@@ -38,6 +38,7 @@ SPEC.md is a brief, so these were decided without the owner.
 5. Once a cue is inserted, edited or cut, no note has a stale audience.
 6. Nobody outside my show can see or change it, and only its designers can change its cues.
 7. A refused request changes nothing.
+8. A note applied by its version does just what that version showed, to just that audience.
 
 ## Other rules
 Cues
@@ -59,7 +60,10 @@ Notes
   would have inherited the new level, it gets that level again, and is restored again afterward.
 - A note can't be edited, unconfined or reopened. Withdraw it, and post another.
 - Any of a show's designers may confine, apply or withdraw any of its notes.
-- A closed note has no audience, affected cues or restores. Its thread is kept, but takes no posts.
+- A note's version differs exactly when its audience, its affected cues or their befores and afters
+  do. Cue numbers, labels and scenes don't count. A null in its place gets 400.
+- A closed note has no audience, affected cues, restores or version, and applying it gets 409
+  `note_closed` whatever version is sent. Its thread is kept, but takes no posts.
 - Anyone in the company may object, whether or not they were notified. Posts are never changed.
 
 Following

@@ -43,7 +43,8 @@ bo $note/thread --json '{"text":"The hovel has to stay dim"}'
 ann $note/thread             # Bo's objection, and the restore: light 12 to 30 in cue 2
 ann -X POST $note/confine
 bo $show/inbox               # empty now
-ann -X POST $note/apply
+seen=$(ann $note | field version)
+ann $note/apply --json '{"version":"'$seen'"}'
 bo $show/cues/$shelter/look  # light 12 is still at 30
 ```
 
@@ -74,17 +75,22 @@ which are for its designers.
 | `PUT /inbox/:note` | `version` | | Marks that version of a notice as read |
 | `POST /notes` | `cue, text, levels, is_confined?` | D | Proposes new levels in a cue |
 | `GET /notes` | | | Lists the notes, newest first |
-| `GET /notes/:note` | | | A note, with every affected cue and its audience |
+| `GET /notes/:note` | | | A note. An open one has every affected cue, its audience and a `version` |
 | `GET /notes/:note/thread` | | | Objections and replies, oldest first, and the restores |
 | `POST /notes/:note/thread` | `text, reply_to?` | | Objects, or replies to a post |
 | `POST /notes/:note/confine` | | D | Confines the note to its cue's scene |
-| `POST /notes/:note/apply` | | D | Writes it into the cue list, with its restores if it's confined |
+| `POST /notes/:note/apply` | `version?` | D | Writes it into the cue list, with its restores if it's confined |
 | `POST /notes/:note/withdraw` | | D | Closes it, and changes no cue |
 
 Shows, cues, notes, inboxes and threads come in pages. Ask with `?limit=`, and while a reply has a
 `next`, pass that as `?from=`. A write that repeats an `Idempotency-Key` header isn't done twice. An
 error is `{error, message}`. Malformed JSON or an unknown field gets 400. A write to a show that
-has no body in the table takes none or `{}`. NOTES.md has the limits and the finer rules.
+has no body in the table takes none or `{}`, and so does `apply`.
+
+To apply only what you've read, send `apply` the note's `version`. If its audience or its changes
+differ by then, you get 409 `stale_note`, and nothing happens.
+
+NOTES.md has the limits and the finer rules.
 
 ## What's proved, and what's tested
 The proofs trust the library's sign-in and store. They're about calls that finish, so they don't rule

@@ -1,8 +1,6 @@
 // The routes for what a member follows, and for the notes that they're told of as a result.
-import codec
 import error
 import json { Json }
-import sha256
 import server/http { Request, Response, SignedIn }
 import server/verbs { Verbs }
 import ./access { Viewer }
@@ -14,6 +12,7 @@ import ./notes { NoteReply }
 import ./paging { Wanted }
 import ./state { contents, database, Note, Receipt, State, Version }
 import ./tracking { Light }
+import ./versions
 
 pub fn add_routes(edit router: http.Router<Text>) {
   router.write("PUT /shows/:show/follows", set_follows)
@@ -128,7 +127,7 @@ fn notice(state: State, viewer: Viewer, list: CueList, follows: Follows, id: Str
   note = viewer.open(stored)
   if note.status != :open { panic("the index only has open notes") }
   affected = try audiences.share(list, note, follows)
-  version = version_of(affected)
+  version = versions.of_changes(affected)
   receipt = state.receipts.get((viewer.show(), viewer.id, id)).map(it => viewer.open(it))
   Notice {
     note: notes.note_reply(state, viewer, id, note),
@@ -136,13 +135,6 @@ fn notice(state: State, viewer: Viewer, list: CueList, follows: Follows, id: Str
     version,
     is_unread: receipt?.version != version,
   }
-}
-
-// This leaves out numbers and labels, so that renumbering doesn't make a notice unread.
-fn version_of(affected: [AffectedCue]) -> Text {
-  var hash = sha256.Sha256.new()
-  for cue in affected { hash.add(json.encode((cue.cue.id, cue.changes))) }
-  codec.hex(hash.digest()[..16])
 }
 
 data NewReceipt is Json { version: Version }

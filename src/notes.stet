@@ -13,6 +13,7 @@ import ./cue_list { AffectedCue, CueList, CueTag }
 import ./level_list { LevelList, LightLevel }
 import ./paging { Wanted }
 import ./state { contents, database, Message, Note, State, Status }
+import ./versions
 
 pub fn add_routes(edit router: http.Router<Text>) {
   router.write("POST /shows/:show/notes", post_note)
@@ -116,11 +117,13 @@ fn list_notes(caller: SignedIn<Text>, request: Request, show: Str, wanted: Wante
   })
 }
 
-// `audience` has the names of those who are notified. A closed note affects nothing.
+// `audience` has the names of those who are notified. A closed note affects nothing, and has no
+// version.
 data EffectReply is Json {
   note: NoteReply,
   affected: List<AffectedCue> = [],
   audience: List<Text> = [],
+  version: Text? = none,
 }
 
 fn show_note(caller: SignedIn<Text>, request: Request, show: Str, note: Str) -> Response {
@@ -133,21 +136,20 @@ fn effect_reply(state: State, viewer: Viewer, id: Str) -> EffectReply {
   claim succeeds == (state.notes.row((viewer.show(), id)) is not none)
   claim if succeeds and state.notes.row((viewer.show(), id)) is some(stored) {
     if contents(stored).status == :open {
-      Reach { affected: result.affected, audience: result.audience }.is_true_of(
-        state,
-        viewer.show(),
-        contents(stored),
-      )
+      shown = Reach { affected: result.affected, audience: result.audience }
+      shown.is_true_of(state, viewer.show(), contents(stored))
+        and result.version == versions.of_note(shown)
     } else {
-      result.affected.is_empty() and result.audience.is_empty()
+      result.affected.is_empty() and result.audience.is_empty() and result.version is none
     }
   }
 
   note = find(state, viewer, id)
   reply = note_reply(state, viewer, id, note)
   if note.status != :open { return EffectReply { note: reply } }
-  Reach { affected, audience } = audiences.reach(state, viewer, note)
-  EffectReply { note: reply, affected, audience }
+  reach = audiences.reach(state, viewer, note)
+  version = versions.of_note(reach)
+  EffectReply { note: reply, affected: reach.affected, audience: reach.audience, version }
 }
 
 fn withdraw(
@@ -182,19 +184,37 @@ fn confine(
   })
 }
 
+// A null is refused, since it's likelier to be a version that was lost than a wish to skip the
+// check.
+data Approval { version: Text? }
+Approval is Json { null_is_none = false }
+
 fn apply(
   caller: SignedIn<Text>,
   request: Request,
   show: Str,
   note: Str,
   sent: Body,
-  body: Later<NoFields>,
+  body: Later<Approval>,
 ) -> Response {
-  bodies.check_empty(sent, body)
+  approval = bodies.read_if_sent(sent, body) else Approval { version: none }
   database.write(request, caller, (state, tx) => {
     designer = access.designer_for(state, tx, show)
-    applied = Note { ..find_open(state, designer, note), status: :applied }
+    found = find_open(state, designer, note)
+    if approval.version is some(version) { check_version(state, designer, found, version) }
+    applied = Note { ..found, status: :applied }
     applying.write_note(edit state.cues, designer, applied)
     http.json_of(200, save(edit state, designer, note, applied))
   })
+}
+
+fn check_version(state: State, viewer: Viewer, note: Note, version: Str) {
+  claim any reach: Reach {
+    reach.is_true_of(state, viewer.show(), note)
+      and succeeds == (versions.of_note(reach) == version)
+  }
+
+  if version != versions.of_note(audiences.reach(state, viewer, note)) {
+    fail error.conflict("That isn't the note's present version. Read it again.", code: "stale_note")
+  }
 }
