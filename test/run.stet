@@ -65,6 +65,37 @@ fn check_count(reply: Str, part: Str, expected: Int) {
   }
 }
 
+// Makes a show whose cues set nothing and whose members all follow a note's lights, and applies the
+// note. Returns the ids of the show and the note.
+fn apply_to_everyone(ann: web.Client, staff: [web.Client]) -> (Text, Text) {
+  show = create(ann, "/shows", `{"title":"Hamlet"}`)
+  scene = create(ann, "/shows/{show}/scenes", `{"name":"Castle"}`)
+  cues = List.filled_by(cue_count, at => {
+    create(
+      ann,
+      "/shows/{show}/cues",
+      json.object().put("number", at + 1).put("scene", scene).finish(),
+    )
+  })
+
+  follows = json.object().put("lights", List.filled_by(note_lights, i => i + 1)).finish()
+  _ = send(ann, "PUT", "/shows/{show}/follows", follows)
+  for i, member in staff {
+    _ = send(ann, "PUT", "/shows/{show}/company/staff{i}", `{"role":"staff"}`)
+    _ = send(member, "PUT", "/shows/{show}/follows", follows)
+  }
+
+  body =
+    json.object().put("cue", cues[0]).put("text", "Up").put("levels", levels(1, note_lights, 50))
+  note = create(ann, "/shows/{show}/notes", body.finish())
+  _ = timed("applying to everyone", ann, "POST", "/shows/{show}/notes/{note}/apply")
+  (show, note)
+}
+
+fn version_json(holder: json.Node) -> Text {
+  json.object().put("version", holder.at("version").text()).finish()
+}
+
 fn main() {
   url = settings.url("URL") else panic("URL isn't set")
   var server = start()
@@ -121,7 +152,9 @@ fn main() {
   _ = timed("renumbering", ann, "POST", "/shows/{show}/renumber", `{"first":10,"step":10}`)
   _ = timed("a new number", ann, "PATCH", "/shows/{show}/cues/{cues[0]}", `{"number":5}`)
   _ = send(ann, "POST", "{note}/confine")
-  _ = timed("applying", ann, "POST", "{note}/apply")
+  seen = version_json(json.parse(send(ann, "GET", note)).root())
+  _ = timed("applying", ann, "POST", "{note}/apply", seen)
+  (hamlet, applied) = apply_to_everyone(ann, staff)
 
   // The applied note is really on the disk, and only in its own scene.
   _ = exec.stop(server, :kill, 0s)
@@ -132,6 +165,15 @@ fn main() {
     note_lights,
   )
   check_count(send(ann, "GET", "/shows/{show}/cues/{cues[cue_count - 1]}/look"), `"level":77`, 0)
+
+  // So is each follower's notice, which the others' reading doesn't take away.
+  for member in [ann, staff[staff.size - 1]] {
+    inbox = timed("an applied notice", member, "GET", "/shows/{hamlet}/inbox")
+    check_count(inbox, `"before":0,"after":50`, every_change)
+    version = version_json(json.parse(inbox).at("notices").item(0))
+    _ = timed("marking it", member, "PUT", "/shows/{hamlet}/inbox/{applied}", version)
+    check_count(send(member, "GET", "/shows/{hamlet}/inbox"), `"note"`, 0)
+  }
 
   // On Windows, :term is a kill.
   stopped = exec.stop(server, :term, 10s)

@@ -1,0 +1,86 @@
+import server/scenarios { kill, start, TestClient }
+import ./stage { Rehearsal, rehearse_storm, summarize, version_json, with_server }
+
+with scenarios
+
+fn first_version(lear: Rehearsal, member: TestClient) -> Text {
+  member.get("{lear.path}/inbox").text_at("notices.0.version")
+}
+
+// Returns the status, or else the error's code.
+fn mark(member: TestClient, note: Str, version: Str) -> Text {
+  reply = member.put(note.replace("/notes/", "/inbox/"), version_json(version))
+  if reply.status() == 204 { "204" } else { "{reply.status()} {reply.text_at("error")}" }
+}
+
+test "a follower keeps an unread notice of an applied note, until they mark its new version" {
+  with_server(() => {
+    (lear, note) = rehearse_storm()
+    proposed = first_version(lear, lear.bo)
+    expect mark(lear.bo, note, proposed) == "204"
+    expect lear.ann.post("{note}/apply", "").status() == 200
+    expect lear.inbox(lear.bo) == [["2 12:30>70"]] and lear.inbox(lear.cy).is_empty()
+    inbox = lear.bo.get("{lear.path}/inbox")
+    expect inbox.text_at("notices.0.note.status") == "applied"
+    expect inbox.json_at("notices.0.is_unread") == "true"
+
+    expect mark(lear.bo, note, proposed) == "204"
+    expect lear.bo.get("{lear.path}/inbox").body == inbox.body
+    applied = first_version(lear, lear.bo)
+    expect mark(lear.cy, note, applied) == "409 note_closed"
+    expect mark(lear.bo, note, applied) == "204"
+    expect lear.inbox(lear.bo).is_empty()
+    expect mark(lear.bo, note, applied) == "409 note_closed"
+  })
+}
+
+test "a notice keeps its before and after through edits and restarts, until its cue is cut" {
+  with_server(() => {
+    (lear, note) = rehearse_storm()
+    hovel = "{lear.path}/cues/{lear.cues[1]}"
+    expect lear.ann.post("{note}/apply", "").status() == 200
+    expect lear.ann.post("{lear.path}/renumber", `{"first":10,"step":10}`).status() == 204
+    expect lear.ann.patch(hovel, `{"levels":[{"light":12,"level":40}]}`).status() == 200
+    lear.follow(lear.bo, [], [])
+    lear.follow(lear.cy, [lear.dover], [12])
+    kill()
+    start([])
+    expect lear.inbox(lear.bo) == [["20 12:30>70"]] and lear.inbox(lear.cy).is_empty()
+
+    version = first_version(lear, lear.bo)
+    expect lear.ann.delete(hovel).status() == 204
+    expect lear.inbox(lear.bo).is_empty()
+    expect mark(lear.bo, note, version) == "409 note_closed"
+  })
+}
+
+test "a confined note notifies only its own audience, and leaving drops a notice for good" {
+  with_server(() => {
+    (lear, note) = rehearse_storm()
+    lear.follow(lear.cy, [], [12])
+    expect lear.ann.post("{note}/confine", "").status() == 200
+    expect lear.ann.post("{note}/apply", "").status() == 200
+    expect lear.inbox(lear.bo).is_empty() and lear.inbox(lear.cy) == [["1 12:30>70"]]
+
+    expect lear.ann.delete("{lear.path}/company/cy").status() == 204
+    expect lear.ann.put("{lear.path}/company/cy", `{"role":"staff"}`).status() == 200
+    expect lear.inbox(lear.cy).is_empty()
+  })
+}
+
+test "applied notes are paged among the open ones, and a withdrawn one notifies nobody" {
+  with_server(() => {
+    (lear, note) = rehearse_storm()
+    expect lear.ann.post("{note}/apply", "").status() == 200
+    second = lear.post_note(lear.cues[0], [(12, 90)])
+    first_page = lear.bo.get("{lear.path}/inbox?limit=1")
+    expect first_page.text_at("notices.0.note.status") == "open"
+    expect summarize(first_page, "notices.0.") == ["2 12:70>90"]
+    last_page = lear.bo.get("{lear.path}/inbox?limit=1&from={first_page.text_at("next")}")
+    expect last_page.text_at("notices.0.note.status") == "applied"
+    expect summarize(last_page, "notices.0.") == ["2 12:30>70"]
+
+    expect lear.ann.post("{second}/withdraw", "").status() == 200
+    expect lear.inbox(lear.bo) == [["2 12:30>70"]]
+  })
+}
