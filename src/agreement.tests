@@ -22,6 +22,7 @@ type Step =
   | set_number(Pick, Pick)
   | follow(Member, ModelFollows)
   | read(Member, Pick)
+  | misread(Member, Pick)
   | leave_and_return
   | post(Pick, (LightNumber, Third), Sets)
   | confine(Pick)
@@ -35,12 +36,15 @@ type Steps = List<Step> where it.size <= 12
 // What reading a note shows, apart from the cues' numbers, labels and scenes.
 data Reading { differences: List<Difference>, audience: List<Member> }
 
-// `notes` has the open ones, oldest first. `versions` has each one that a note has had, by its
-// path.
+data ModelNotice { path: Text, status: Text, differences: List<Difference>, is_unread: Bool }
+
+// `notes` has the open notes, and `posted` has the paths of all of them, both oldest first.
+// `versions` has each one that a note has had, by its path.
 type Run {
   lear: Rehearsal,
   cues: List<ModelCue>,
   notes: List<ModelNote> = [],
+  posted: List<Text> = [],
   members: List<ModelMember> = List.filled(3, ModelMember {}),
   versions: Map<Text, List<(Text, Reading)>> = Map(),
 }
@@ -61,11 +65,27 @@ fn Run.number_before(self, at: Int) -> Int {
   (low + (@cues.get(at)?.number else (low + 200_000))) / 2
 }
 
-// The notes that the model says a member is told of, newest first, each with what they're shown.
-fn Run.notices(self, member: Member) -> List<(Text, List<Difference>)> {
-  follows = @members[Int(member)].follows
-  all = @notes.reversed().map(note => (copy note.path, model.differences(@cues, note, follows)))
-  all.filter(((_, own)) => not own.is_empty())
+// What the model says a member is told of a note.
+fn Run.notice(self, member: Member, path: Text) -> ModelNotice? {
+  ModelMember { follows, read, kept } = @members[Int(member)]
+  notice = if @notes.first_where(note => note.path == path) is some(note) {
+    differences = model.differences(@cues, note, follows)
+    is_unread = read.get(path) != differences
+    ModelNotice { path, status: "open", differences, is_unread }
+  } else {
+    differences = (try kept.get(path)).filter(it => @cues.any(cue => cue.id == it.0))
+    ModelNotice { path, status: "applied", differences, is_unread: true }
+  }
+
+  if notice.differences.is_empty() { none } else { notice }
+}
+
+fn Run.notices(self, member: Member) -> List<ModelNotice> {
+  @posted.reversed().filter_map(path => @notice(member, path))
+}
+
+fn Run.mark(self, member: Member, path: Str, version: Str) -> Int {
+  @client(member).put(path.replace("/notes/", "/inbox/"), version_json(version)).status()
 }
 
 fn Run.reading(self, note: ModelNote) -> Reading {
@@ -79,6 +99,10 @@ fn Run.reading(self, note: ModelNote) -> Reading {
 
 fn Run.apply(edit self, at: Int, body: Str) {
   note = @notes.remove(at)
+  for edit member in @members {
+    member.kept[note.path] = model.differences(@cues, note, member.follows)
+  }
+
   @cues = model.applied(@cues, note)
   expect @lear.ann.post("{note.path}/apply", body).status() == 200
 }
@@ -131,11 +155,16 @@ fn Run.take_step(edit self, step: Step) {
       notices = @notices(member)
       if notices.is_empty() { return }
       at = pick % notices.size
-      inbox = @client(member).get("{path}/inbox")
-      body = version_json(inbox.text_at("notices.{at}.version"))
-      id = inbox.text_at("notices.{at}.note.id")
-      expect @client(member).put("{path}/inbox/{id}", body).status() == 204
-      @members[Int(member)].read[notices[at].0] = notices[at].1
+      version = @client(member).get("{path}/inbox").text_at("notices.{at}.version")
+      expect @mark(member, notices[at].path, version) == 204
+      @members[Int(member)].read[notices[at].path] = notices[at].differences
+      _ = @members[Int(member)].kept.swap_remove(notices[at].path)
+    }
+    :misread(member, pick) => {
+      note = copy @posted[pick % @posted.size]
+      is_markable = @notes.any(it => it.path == note) or @notice(member, note) is not none
+      expect @mark(member, note, "another") == if is_markable { 204 } else { 409 }
+      _ = @members[Int(member)].read.swap_remove(note)
     }
     :leave_and_return => {
       expect @lear.bo.delete("{path}/company/bo").status() == 204
@@ -147,7 +176,9 @@ fn Run.take_step(edit self, step: Step) {
     }
     :post(pick, first, rest) => if not @cues.is_empty() {
       (cue, sets) = (copy @cues[pick % @cues.size].id, to_pairs([first] + rest))
-      @notes.push(ModelNote { path: @lear.post_note(cue, sets), cue, sets })
+      note = ModelNote { path: @lear.post_note(cue, sets), cue, sets }
+      @posted.push(note.path)
+      @notes.push(note)
     }
     :confine(pick) => if not @notes.is_empty() {
       edit note = @notes[pick % @notes.size]
@@ -179,6 +210,17 @@ fn read_levels(holder: json.Node) -> List<(Int, Int)> {
   holder.at("levels").items().map(entry => (entry.at("light").int(), entry.at("level").int()))
 }
 
+data Tag { id: Text, number: F64, label: Text, scene: Text }
+
+fn read_tag(cue: json.Node) -> Tag {
+  Tag {
+    id: cue.at("id").text(),
+    number: cue.at("number").float(),
+    label: cue.at("label").text(),
+    scene: cue.at("scene").text(),
+  }
+}
+
 fn read_differences(holder: json.Node) -> List<Difference> {
   var found = List<Difference>()
   for affected in holder.at("affected").items() {
@@ -199,7 +241,8 @@ fn Run.compare(edit self) {
     == @cues.map(cue => (copy cue.id, Map.of_pairs(cue.sets).into_list().sorted()))
 
   for note in copy @notes { @compare_note(note) }
-  for member in Member.all { @compare_inbox(member) }
+  tags = listed.at("cues").items().map(read_tag)
+  for member in Member.all { @compare_inbox(member, tags) }
 }
 
 fn Run.compare_note(edit self, note: ModelNote) {
@@ -221,21 +264,25 @@ fn Run.compare_note(edit self, note: ModelNote) {
     == model.restores(@cues, note)
 }
 
-// Ann reads pages of one notice, Bo of two, and Cy of three.
-fn Run.compare_inbox(self, member: Member) {
-  limit = Int(member) + 1
-  expected = @notices(member).map(((path, own)) => {
-    (copy path, copy own, @members[Int(member)].read.get(path) != own)
-  })
+// Its cues have to be among `tags`, which are those of the cue list as it is now.
+fn Run.read_notice(self, notice: json.Node, tags: [Tag]) -> ModelNotice {
+  for affected in notice.at("affected").items() { expect tags.has(read_tag(affected.at("cue"))) }
+  ModelNotice {
+    path: "{@lear.path}/notes/{notice.at("note").at("id").text()}",
+    status: notice.at("note").at("status").text(),
+    differences: read_differences(notice),
+    is_unread: notice.at("is_unread").bool(),
+  }
+}
 
+// Ann reads pages of one notice, Bo of two, and Cy of three.
+fn Run.compare_inbox(self, member: Member, tags: [Tag]) {
+  limit = Int(member) + 1
+  expected = @notices(member)
   var from = ""
   for page in 0..max(expected.size.ceil_div(limit), 1) {
     inbox = json.parse(@client(member).get("{@lear.path}/inbox?limit={limit}&from={from}").body)
-    notices = inbox.at("notices").items().map(notice => {
-      path = "{@lear.path}/notes/{notice.at("note").at("id").text()}"
-      (path, read_differences(notice), notice.at("is_unread").bool())
-    })
-
+    notices = inbox.at("notices").items().map(notice => @read_notice(notice, tags))
     rest = expected[page * limit..]
     expect notices == rest.first_items(limit)
     from = inbox.at("next").opt_text() else ""
@@ -295,13 +342,16 @@ test "the server agrees with a plain model of a show" (
   with_server(() => {
     var run = Run()
 
-    // Every run begins with followers, notes and read marks, so that its steps have something to
-    // disturb. Ann follows every light, and is told of the last note whatever the others are.
+    // Every run begins with followers, open and applied notes, and read marks, so that its steps
+    // have something to disturb. Ann follows every light, and is told of the last note whatever the
+    // others are.
     opening: List<Step> = [
       :follow(:ann, ModelFollows { lights: [1, 2, 3] }),
       :follow(:bo, follows[0]),
       :follow(:cy, follows[1]),
       :post(notes[0].0, notes[0].1, []),
+      :post(1, (3, 1), []),
+      :apply(1),
       :post(notes[1].0, notes[1].1, []),
       :post(1, (1, 2), []),
       :read(:ann, 0),

@@ -9,10 +9,12 @@ pub data ModelCue { id: Text, number: Int, scene: SceneNumber, sets: List<(Int, 
 pub data ModelNote { path: Text, cue: Text, sets: List<(Int, Int)>, is_confined: Bool = false }
 pub data ModelFollows { scenes: List<SceneNumber> = [], lights: List<LightNumber> = [] }
 
-// `read` has what they were shown of each note when they last marked it as read, by its path.
+// `read` has what they were shown of each note when they last marked it as read, and `kept` has
+// what each applied note did to the levels that they followed. Both go by the note's path.
 pub data ModelMember {
   follows: ModelFollows = ModelFollows {},
   read: Map<Text, List<Difference>> = Map(),
+  kept: Map<Text, List<Difference>> = Map(),
 }
 
 // A cue's id, a light, and its levels before and after.
