@@ -19,6 +19,10 @@ pub spec fn Follows.is_affected_by(self, proposal: Proposal, cues: [Cue]) -> Boo
   }
 }
 
+pub fn Follows.within(self, other: Follows) -> Follows {
+  Follows { scenes: @scenes.intersection(other.scenes), lights: @lights.intersection(other.lights) }
+}
+
 // The part of an effect that this follower is shown.
 pub fn Follows.share(self, cues: [Cue], effect: Effect) -> Effect {
   require effect.size == cues.size
