@@ -15,10 +15,7 @@ SPEC.md is a brief, so these were decided without the owner.
 - **Should an email address work as a name?** Here it's refused, since nothing confirms whose it is.
   Allowing it takes mail, or else the risk that a designer adds an impostor.
 - **Does a note ever change the cue list?** SPEC.md only has designers propose. Here a designer
-  ends a note by applying or withdrawing it, and only an open note notifies anyone.
-- **May a note be applied before its followers have seen what it does?** Here it may. It's applied
-  to the cues as they are then, even if an edit has just widened its audience, and its notices vanish,
-  read or not. `apply` could name the version that the designer saw, and unread notices could be kept.
+  ends a note by applying or withdrawing it.
 - **Should confinement outlast the note?** Here restores are ordinary levels once they're applied.
   Cutting the cue that has one, or inserting the next scene's cue ahead of it, lets the new level into
   that scene without a word. They also stop a second note from reaching a scene that resumes. The
@@ -30,15 +27,17 @@ SPEC.md is a brief, so these were decided without the owner.
   list is entered. It does change the audiences of the open notes.
 
 ## Rules that must always hold
-1. I'm told of a note exactly when a level that I follow would differ, and I'm shown the true
+1. I'm told of an open note exactly when a level that I follow would differ, and I'm shown the true
    before and after of those levels and no others.
 2. A note that's confined to its scene leaves every level outside that scene as it was.
 3. Applying a note does to the stage just what its followers' inboxes show at that moment.
 4. My note stays on its cue, however the cues are renumbered.
-5. Once a cue is inserted, edited or cut, no note has a stale audience.
+5. Once a cue is inserted, edited or cut, no open note has a stale audience.
 6. Nobody outside my show can see or change it, and only its designers can change its cues.
 7. A refused request changes nothing.
 8. A note applied by its version does just what that version showed, to just that audience.
+9. If an applied note changed a level that I followed then, my inbox shows its true before and after
+   until I mark it read, leave, or that cue is cut.
 
 ## Other rules
 Cues
@@ -68,17 +67,28 @@ Notes
 
 Following
 - Following a scene covers every light in its cues, and following a light covers it in every cue.
-- A note's author is notified like anyone else, and so is someone who starts following later.
-- A notice that was read is unread again when that follower's own changes differ from the ones that
-  they read. New cue numbers and labels don't count.
+- A note's author is notified like anyone else, and so is someone who starts following while it's
+  open.
+- An open note's notice that was read is unread again when that follower's own changes differ from
+  the ones that they read. New cue numbers and labels don't count.
+
+Notices of applied notes
+- Everyone in a note's audience as it's applied, and nobody else, keeps a notice of it. It's unread
+  and has a new version, even for someone who had read the proposal. That version never changes.
+- Later edits, notes and changes of follows don't alter its befores and afters.
+- Its cues have their present numbers, labels and scenes. A cut cue drops out, and a notice with no
+  cue left goes.
+- Marking its version as read removes it. Another version also gets 204, and leaves it unread.
+  Marking a closed note of which one has no notice gets 409 `note_closed`.
+- Withdrawn notes notify nobody, and nor do those that were applied before notices were kept.
 
 People
 - Anyone may sign up and found a show. A designer adds members by name, without asking them.
 - A new account's name can't look like an email address, which is any name with an @ after its first
   character. An older account with such a name stays in the shows that it's in until it leaves or is
   removed, but can't be added to another.
-- A show always keeps a designer. Someone who leaves loses their follows, but their notes and posts
-  stay.
+- A show always keeps a designer. Someone who leaves loses their follows and notices for good, but
+  their notes and posts stay.
 - Accounts, shows and scenes can't be deleted.
 
 Limits

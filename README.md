@@ -6,7 +6,8 @@ scene would inherit it.
 In a cue list, a light keeps its level until a later cue changes it, so a fix in one scene can spoil
 another. Staff follow scenes or lights, and a designer posts a note that proposes new levels in a
 cue. Each follower's inbox then has their own before and after. Objections are threaded under the
-note, beside the restoring changes that would confine it to its scene.
+note, beside the restoring changes that would confine it to its scene. Once the note is applied, its
+followers keep a notice of what it did until they mark that as read.
 
 ## Running it
 
@@ -71,8 +72,8 @@ which are for its designers.
 | `DELETE /cues/:cue` | | D | Cuts a cue |
 | `POST /renumber` | `first, step` | D | Renumbers every cue |
 | `GET /follows`, `PUT /follows` | `scenes?, lights?` | | Shows or replaces what you follow |
-| `GET /inbox` | | | The open notes that would change a level you follow, each with your before and after |
-| `PUT /inbox/:note` | `version` | | Marks that version of a notice as read |
+| `GET /inbox` | | | The open notes that would change a level you follow, and the unread applied ones that did, newest first. Each has your before and after |
+| `PUT /inbox/:note` | `version` | | Marks that version of a notice as read, which removes it if the note was applied |
 | `POST /notes` | `cue, text, levels, is_confined?` | D | Proposes new levels in a cue |
 | `GET /notes` | | | Lists the notes, newest first |
 | `GET /notes/:note` | | | A note. An open one has every affected cue, its audience and a `version` |
@@ -114,9 +115,12 @@ those values as JSON is only tested.
 - An open note's affected cues have exactly the levels that would differ, each once and in order,
   with the true before and after. Its audience has exactly the members who follow one of those levels.
   That it's sorted and names nobody twice is only tested.
-- Each notice in an inbox is of an open note that would change a level its reader follows. It has all
-  of those levels, each once, and no others. A note that's looked at gets no notice only if it changes
-  nothing that they follow. That the pages look at every open note, once, is only tested.
+- Each notice in an inbox is of an open note or an applied one. An open note would change a level its
+  reader follows, and the notice has all of those levels, each once, and no others. An applied note's
+  is unread, and has just the changes that were kept for that reader, in the cues that are left.
+- An inbox is made from every open note and every notice that's kept for its reader. One of those is
+  only left out if it has no such level to show. That the pages go through them all, once and newest
+  first, is only tested.
 - A thread's restores are the ones that applying the confined note would write. That they're in order
   and not repeated is only tested.
 - Renumbering every cue, or editing just one's number or label, changes no level and no audience.
@@ -127,7 +131,6 @@ those values as JSON is only tested.
 - On every change (src/rules.stet): who may change the rows other than cues, that an open note's cue
   exists, and the quotas. The store keeps a show's cue numbers unique.
 - On every load of a cue list: that the store gave its cues in order, with no number twice.
-- For every note that an inbox looks at: that it's open.
 
 **Only tested:**
 - The whole server agrees with a plain model, and so accepts valid requests, through generated

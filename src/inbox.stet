@@ -2,6 +2,7 @@
 import error
 import json { Json }
 import server/http { Request, Response, SignedIn }
+import server/store
 import server/verbs { Verbs }
 import ./access { Viewer }
 import ./audiences
@@ -9,6 +10,7 @@ import ./budgets
 import ./cue_list { AffectedCue, CueList }
 import ./following { Follows }
 import ./notes { NoteReply }
+import ./notices
 import ./paging { Wanted }
 import ./state { contents, database, Note, Receipt, State, Version }
 import ./tracking { Light }
@@ -71,18 +73,24 @@ fn list_notices(caller: SignedIn<Text>, request: Request, show: Str, wanted: Wan
   })
 }
 
-// Whether it's of one of the show's open notes, and shows just what the viewer's follows cover.
+// Whether it's of one of the show's open notes, and shows just what the viewer's follows cover, or
+// else of an applied one, and shows just what was kept for them.
 spec fn Notice.is_true(self, state: State, viewer: Viewer, list: CueList) -> Bool {
   opaque
   stored = state.notes.row((viewer.show(), @note.id)) else return false
-  contents(stored).status == :open
-    and audiences.is_share(@affected, list, contents(stored), stored_follows(state, viewer))
+  match contents(stored).status {
+    :open => audiences.is_share(@affected, list, contents(stored), stored_follows(state, viewer))
+    :applied => @is_unread
+      and notices.is_share(@affected, state.notices, (viewer.show(), viewer.id, @note.id), list)
+    :withdrawn => false
+  }
 }
 
-// An inbox isn't stored, so it always matches the cue list and the follows as they are now.
+// The notices of open notes aren't stored, so they match the cue list and the follows as they are
+// now.
 //
-// Every notice is true. That none is missing takes the claim of `notice` and the store's paging,
-// which a proof can't follow.
+// Every notice is true. That none is missing takes the claims of `notes_to_look_at` and `notice`,
+// and the store's paging, which a proof can't follow.
 fn inbox_page(state: State, viewer: Viewer, wanted: Wanted) -> InboxReply {
   claim any list: CueList {
     list.is_stored_in(state.cues, viewer.show())
@@ -91,26 +99,51 @@ fn inbox_page(state: State, viewer: Viewer, wanted: Wanted) -> InboxReply {
 
   follows = own_follows(state, viewer)
   list = cue_list.load(state.cues, viewer)
-  newest_first = state.notes.all_with_key(it => it.open_in_show, viewer.show()).reversed()
+  ids = notes_to_look_at(state, viewer)
+  page = ids.all()
+    .reversed()
+    .page(wanted.from, wanted.limit, (id, _) => notice(state, viewer, list, follows, id))
+  prove every item in page.items { item.is_true(state, viewer, list) }
+  InboxReply { notices: page.items, next: page.next }
+}
 
-  // The pages go through just the show's open notes.
+// The ids of the open notes, and of the applied ones that the viewer has yet to read. They're put
+// in one table so that a cursor keeps its place when a note is applied.
+fn notes_to_look_at(state: State, viewer: Viewer) -> store.Table<Text, (), store.Unsaved> {
+  claim every id: Text {
+    (result.row(id) is not none)
+      == (state.notices.unread.row((viewer.show(), viewer.id, id)) is not none
+        or (state.notes.row((viewer.show(), id)) is some(stored)
+          and contents(stored).status == :open))
+  }
+
+  open = state.notes.all_with_key(it => it.open_in_show, viewer.show()).keys()
   prove every key: (Text, Text) {
-    (newest_first.plan.rows.get(key) is not none)
+    open.has(key)
       == (key.0 == viewer.show()
         and state.notes.row(key) is some(stored)
         and contents(stored).status == :open)
   }
 
-  page = newest_first.page(
-    wanted.from,
-    wanted.limit,
-    ((_, id), _) => notice(state, viewer, list, follows, id),
-  )
-  prove every item in page.items { item.is_true(state, viewer, list) }
-  InboxReply { notices: page.items, next: page.next }
+  unread = state.notices.unread.keys_in(:under((viewer.show(), viewer.id)))
+  prove every key in open { key == (viewer.show(), key.1) }
+  prove every key in unread { key == (viewer.show(), viewer.id, key.2) }
+  all = open.map(key => copy key.1) + unread.map(key => copy key.2)
+  prove every id: Text {
+    all.has(id) == (open.has((viewer.show(), id)) or unread.has((viewer.show(), viewer.id, id)))
+  }
+
+  var ids = store.Table<Text, (), store.Unsaved>()
+  for done, next in all {
+    invariant every id: Text { (ids.row(id) is not none) == all[..done].has(id) }
+
+    ids.put(next, ())
+  }
+
+  ids
 }
 
-// Returns none if the viewer isn't told of this open note.
+// Returns none if the viewer isn't told of this note.
 fn notice(state: State, viewer: Viewer, list: CueList, follows: Follows, id: Str) -> Notice? {
   claim if result is some(found)
       and list.is_in_order()
@@ -119,22 +152,28 @@ fn notice(state: State, viewer: Viewer, list: CueList, follows: Follows, id: Str
   }
 
   claim if result is none {
-    state.notes.row((viewer.show(), id)) is some(stored)
-      and audiences.is_spared(list, contents(stored), follows)
+    state.notes.row((viewer.show(), id)) is some(stored) and match contents(stored).status {
+      :open => audiences.is_spared(list, contents(stored), follows)
+      :applied => notices.is_gone(state.notices, (viewer.show(), viewer.id, id), list)
+      :withdrawn => true
+    }
   }
 
-  stored = state.notes.get(viewer.key(id)) else panic("an index only has stored rows")
-  note = viewer.open(stored)
-  if note.status != :open { panic("the index only has open notes") }
-  affected = try audiences.share(list, note, follows)
-  version = versions.of_changes(affected)
-  receipt = state.receipts.get((viewer.show(), viewer.id, id)).map(it => viewer.open(it))
-  Notice {
-    note: notes.note_reply(state, viewer, id, note),
-    affected,
-    version,
-    is_unread: receipt?.version != version,
+  note = viewer.open(state.notes.get(viewer.key(id)) else panic("a note is never removed"))
+  (affected, version, is_unread) = match note.status {
+    :open => {
+      affected = try audiences.share(list, note, follows)
+      version = versions.of_changes(affected)
+      receipt = state.receipts.get((viewer.show(), viewer.id, id)).map(it => viewer.open(it))
+      is_unread = receipt?.version != version
+      (affected, version, is_unread)
+    }
+    :applied =>
+      (try notices.share(state.notices, viewer, list, id), versions.of_applied(id, viewer.id), true)
+    :withdrawn => return none
   }
+
+  Notice { note: notes.note_reply(state, viewer, id, note), affected, version, is_unread }
 }
 
 data NewReceipt is Json { version: Version }
@@ -150,8 +189,19 @@ fn mark_read(
 ) -> Response {
   database.write(request, caller, (state, tx) => {
     viewer = access.writer_for(state, tx, show)
-    _ = notes.find_open(state, viewer, note)
-    state.receipts.put((show, viewer.id, note), viewer.seal(Receipt { version: new.version }))
+    if not has_applied_notice(state, viewer, note) {
+      _ = notes.find_open(state, viewer, note)
+      state.receipts.put((show, viewer.id, note), viewer.seal(Receipt { version: new.version }))
+    } else if new.version == versions.of_applied(note, viewer.id) {
+      notices.remove(edit state.notices, show, viewer.id, note)
+    }
+
     http.empty(204)
   })
+}
+
+fn has_applied_notice(state: State, viewer: Viewer, id: Str) -> Bool {
+  // The first test spares an open note the loading of the cue list.
+  state.notices.unread.has((viewer.show(), viewer.id, id))
+    and notices.share(state.notices, viewer, cue_list.load(state.cues, viewer), id) is not none
 }

@@ -1,5 +1,5 @@
-// The routes for notes. What a note would affect is never stored. It's worked out from the cue list
-// each time that it's asked for, so it can't go stale.
+// The routes for notes. What an open note would affect is never stored. It's worked out from the
+// cue list each time that it's asked for, so it can't go stale.
 import error
 import json { Json }
 import server/http { Body, Created, Later, Reply, Request, Response, SignedIn }
@@ -11,6 +11,7 @@ import ./bodies { NoFields }
 import ./budgets
 import ./cue_list { AffectedCue, CueList, CueTag }
 import ./level_list { LevelList, LightLevel }
+import ./notices
 import ./paging { Wanted }
 import ./state { contents, database, Message, Note, State, Status }
 import ./versions
@@ -203,6 +204,7 @@ fn apply(
     found = find_open(state, designer, note)
     if approval.version is some(version) { check_version(state, designer, found, version) }
     applied = Note { ..found, status: :applied }
+    notices.add(edit state.notices, state.cues, state.follows, designer, note, applied)
     applying.write_note(edit state.cues, designer, applied)
     http.json_of(200, save(edit state, designer, note, applied))
   })

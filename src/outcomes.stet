@@ -11,6 +11,19 @@ pub data ChangedCue { scene: Text, changes: Size }
 // same changes share a list.
 pub data Outcome { cues: Map<Text, ChangedCue>, change_lists: List<List<Change>> }
 
+pub spec fn Outcome.has(self, id: Text, change: Change) -> Bool {
+  @cues.get(id) is some(cue)
+    and cue.changes < @change_lists.size
+    and @change_lists[cue.changes].has(change)
+}
+
+// Whether it has this change in the cue with this id, and the follows covered that level.
+pub spec fn Outcome.shows(self, follows: Follows, id: Text, change: Change) -> Bool {
+  @has(id, change)
+    and @cues.get(id) is some(cue)
+    and (follows.scenes.has(cue.scene) or follows.lights.has(change.light))
+}
+
 // The three lists are in running order.
 pub fn Outcome.of(ids: [Text], cues: [Cue], effect: Effect) -> Outcome {
   require ids.size == effect.size, cues.size == effect.size
@@ -30,6 +43,8 @@ pub fn Outcome.of(ids: [Text], cues: [Cue], effect: Effect) -> Outcome {
 
 // The changes in one cue that are shown to someone who had these follows.
 pub fn Outcome.share(self, follows: Follows, id: Str) -> List<Change> {
+  claim every change: Change { result.has(change) == @shows(follows, id, change) }
+
   cue = @cues.get(id) else return []
   follows_scene = follows.scenes.has(cue.scene)
   @change_lists[cue.changes].filter(change => follows_scene or follows.lights.has(change.light))

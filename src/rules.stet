@@ -194,6 +194,44 @@ fn guard_receipts(before: State, after: State, edit tx: Tx) {
   tx.guard_rule("only a member marks their own notices as read", is_own)
 }
 
+fn guard_notices(before: State, after: State, edit tx: Tx) {
+  Notices { unread, outcomes } = after.notices
+  are_kept = unread.all_changes(before.notices.unread, ((show, member, note), old_row, row) => {
+    is_seated = after.seats.has((show, member))
+    if row is none { return member == tx.user_id or not is_seated }
+    old_row is none
+      and is_seated
+      and not before.is_applied(show, note)
+      and after.is_applied(show, note)
+  })
+
+  are_ended = after.seats.all_changes(before.seats, (key, _, seat) => {
+    seat is not none or unread.count_under(key) == 0
+  })
+
+  tx.guard_rule(
+    "a notice is made as its note is applied, and stays until its member reads it or leaves",
+    are_kept and are_ended,
+  )
+
+  is_in_step = unread.all_changes(before.notices.unread, ((show, _, note), _, _) => {
+    after.notices.has_outcome_if_needed((show, note))
+  })
+    and outcomes.all_changes(before.notices.outcomes, (key, old_row, row) => {
+      (old_row is none or row is none) and after.notices.has_outcome_if_needed(key)
+    })
+
+  tx.guard_rule("an outcome never changes, and is kept just while it has notices", is_in_step)
+}
+
+fn Notices.has_outcome_if_needed(self, note: (Text, Text)) -> Bool {
+  @outcomes.has(note) == (@unread.count_by(it => it.note, note) > 0)
+}
+
+fn State.is_applied(self, show: Str, note: Str) -> Bool {
+  @notes.get((show, note)) is some(stored) and row_of(stored).status == :applied
+}
+
 fn State.is_designer(self, show: Str, member: Str) -> Bool {
   @seats.get((show, member)) is some(stored) and row_of(stored).role == :designer
 }

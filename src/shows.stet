@@ -8,6 +8,7 @@ import server/saved_state { Tx }
 import server/verbs { Verbs }
 import ./access { Viewer }
 import ./bodies { NoFields }
+import ./notices
 import ./paging { Wanted }
 import ./state { database, Name, Role, Seat, Show, State }
 
@@ -103,6 +104,7 @@ fn remove_member(
     state.seats.remove(viewer.key(member.id))
     state.follows.remove(viewer.key(member.id))
     _ = state.receipts.remove_range(:under((show, member.id)))
+    notices.remove_all(edit state.notices, show, member.id)
     tx.withhold_stored_responses(member.id)
     http.empty(204)
   })

@@ -7,6 +7,7 @@ import server/saved_state { Tx }
 import server/store
 import ./applying
 import ./following { Follows }
+import ./outcomes { Outcome }
 import ./renumbering
 import ./tracking { Cue, Levels }
 
@@ -96,10 +97,30 @@ pub PostIndexes is store.Indexes<PostKey, Private<Post>> {
   }
 }
 
+pub type FollowTable = store.Table<(Text, Text), Private<Follows>>
+
 // Stands for the changes that one notice showed.
 pub type Version = Text where it.size <= 64
 
 pub data Receipt { version: Version }
+
+pub type NoticeKey = (Text, Text, Text)                     // show, member and applied note
+pub data NoticeIndexes { note: store.Index<(Text, Text)> }  // show and note
+
+pub NoticeIndexes is store.Indexes<NoticeKey, Private<Follows>> {
+  fn add_keys(edit self, key: NoticeKey, _stored: Private<Follows>) { @note.add((key.0, key.2)) }
+}
+
+// A notice of an applied note is its member's follows as they were then, which pick their own
+// changes out of the note's outcome.
+pub type Notices {
+  pub unread: store.Table<NoticeKey, Private<Follows>, store.InMemory, NoticeIndexes> =
+    store.Table(),
+  // by show and note
+  pub outcomes: store.Table<(Text, Text), Private<Outcome>> = store.Table(),
+}
+
+pub Notices is store.Tables
 
 // Each row is private to its show, and can only be read through access.stet.
 pub type State {
@@ -112,9 +133,10 @@ pub type State {
   pub notes: store.Table<(Text, Text), Private<Note>, store.InMemory, NoteIndexes> = store.Table(),
   pub posts: store.Table<PostKey, Private<Post>, store.InMemory, PostIndexes> = store.Table(),
   // by show and member
-  pub follows: store.Table<(Text, Text), Private<Follows>> = store.Table(),
+  pub follows: FollowTable = store.Table(),
   // by show, member and open note
   pub receipts: store.Table<(Text, Text, Text), Private<Receipt>> = store.Table(),
+  pub notices: Notices = Notices {},
 }
 
 pub State is store.Tables
@@ -126,8 +148,17 @@ pub State is saved_state.Stored {
 
   fn rules(before: State, after: State, edit tx: Tx) {
     // A new table won't compile until it's listed here. Give it its rules in rules.stet.
-    State { shows: _, seats: _, scenes: _, cues: _, notes: _, posts: _, follows: _, receipts: _ } =
-      after
+    State {
+      shows: _,
+      seats: _,
+      scenes: _,
+      cues: _,
+      notes: _,
+      posts: _,
+      follows: _,
+      receipts: _,
+      notices: Notices { unread: _, outcomes: _ },
+    } = after
 
     // These two are also proved, for every route.
     kept_designers = tx.keeps_rule(
@@ -157,5 +188,6 @@ pub State is saved_state.Stored {
     guard_posts(before, after, edit tx)
     guard_follows(before, after, edit tx)
     guard_receipts(before, after, edit tx)
+    guard_notices(before, after, edit tx)
   }
 }

@@ -1,6 +1,8 @@
 // These tests break each rule in `State.rules` on purpose. The routes never do, so nothing else
 // would notice if a rule were weakened or removed.
 
+import ./notices
+
 // Ann has founded the show "lear", and Bo is on its staff.
 fn sample() -> State {
   var state = State {}
@@ -205,4 +207,59 @@ test "only a member marks their own notices as read" {
   expect refusal("bo", state => state.receipts.put(("lear", "bo", "open"), receipt)) is none
   expect refusal("ann", state => state.receipts.put(("lear", "bo", "open"), receipt)) == rule
   expect refusal("cy", state => state.receipts.put(("lear", "cy", "open"), receipt)) == rule
+}
+
+fn put_notice(edit state: State, member: Str, note: Str, lights: List<tracking.Light> = [1]) {
+  state.notices.unread.put(("lear", member, note), Private("lear", Follows {
+    lights: Set.of(lights),
+  }))
+}
+
+fn put_outcome(edit state: State, note: Str, lists: Size = 0) {
+  outcome = Outcome { cues: Map(), change_lists: List.filled_by(lists, _ => []) }
+  state.notices.outcomes.put(("lear", note), Private("lear", outcome))
+}
+
+fn apply_for(edit state: State, member: Str) {
+  put_note(edit state, "open", Note { ..sample_note(), status: :applied })
+  put_outcome(edit state, "open")
+  put_notice(edit state, member, "open")
+}
+
+// The note "open" has been applied, and only Bo has a notice of it.
+fn applied_sample() -> State {
+  var state = sample()
+  apply_for(edit state, "bo")
+  state
+}
+
+fn drop_notice(edit state: State) { notices.remove(edit state.notices, "lear", "bo", "open") }
+
+test "a notice is made as its note is applied, and stays until its member reads it or leaves" {
+  rule = "a notice is made as its note is applied, and stays until its member reads it or leaves"
+  expect refusal("ann", state => apply_for(edit state, "bo")) is none
+  expect refusal("ann", state => apply_for(edit state, "cy")) == rule
+  expect refusal("ann", state => put_notice(edit state, "bo", each("open", "closed"))) == rule
+
+  before = applied_sample()
+  expect refusal_after(before, "ann", state => put_notice(edit state, "ann", "open")) == rule
+  expect refusal_after(before, "bo", state => put_notice(edit state, "bo", "open", [2])) == rule
+  expect refusal_after(before, "bo", state => drop_notice(edit state)) is none
+  expect refusal_after(before, "ann", state => drop_notice(edit state)) == rule
+  expect refusal_after(before, "ann", state => state.seats.remove(("lear", "bo"))) == rule
+  expect refusal_after(before, "ann", state => {
+    state.seats.remove(("lear", "bo"))
+    drop_notice(edit state)
+  }) is none
+}
+
+test "an outcome never changes, and is kept just while it has notices" {
+  rule = "an outcome never changes, and is kept just while it has notices"
+  before = applied_sample()
+  expect refusal_after(before, "ann", state => put_outcome(edit state, "open", lists: 1)) == rule
+  expect refusal_after(before, "ann", state => put_outcome(edit state, "closed")) == rule
+  expect refusal_after(before, "ann", state => state.notices.outcomes.remove(("lear", "open")))
+    == rule
+  expect refusal_after(before, "bo", state => state.notices.unread.remove(("lear", "bo", "open")))
+    == rule
 }
