@@ -104,6 +104,8 @@ those values as JSON is only tested.
 - That change writes the note's levels and its restores, and no other level of that show. A cue other
   than the note's keeps all that it sets, and only gains a level that it would otherwise inherit
   wrongly, so later notes still track through it.
+- That change also stores a notice for each member who followed a level that it changed, and for
+  nobody else. It has the true before and after of those levels, and no others.
 - No cue is moved past another.
 - A note is never removed or moved to another cue, and its levels never change.
 - Only a show's designers change its cues.

@@ -3,6 +3,8 @@
 // for the day that a route has a bug.
 part of state
 
+import ./notices
+
 fn guard_company(before: State, after: State, edit tx: Tx) {
   State { shows, seats, .. } = after
   user = copy tx.user_id
@@ -134,14 +136,22 @@ fn are_notes_kept(before: State, after: State) -> Bool {
   })
 }
 
-// A note only becomes applied in a change that writes it into the cue list. That goes by the note
-// as it ends up, since the same change may confine it.
+// A note only becomes applied in a change that writes it into the cue list, and gives its audience
+// their notices. That goes by the note as it ends up, since the same change may confine it.
 spec fn are_notes_applied_in_full(before: State, after: State) -> Bool {
   every key: (Text, Text) {
     if after.notes.row(key) is some(note) and contents(note).status == :applied {
       before.notes.row(key) is some(old_note)
         and (contents(old_note).status == :applied
-          or applying.is_applied(contents(note), key.0, before.cues, after.cues))
+          or (applying.is_applied(contents(note), key.0, before.cues, after.cues)
+            and notices.are_given(
+              before.notices,
+              after.notices,
+              key,
+              contents(note),
+              before.cues,
+              before.follows,
+            )))
     }
   }
 }
