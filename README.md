@@ -106,6 +106,8 @@ those values as JSON is only tested.
   wrongly, so later notes still track through it.
 - That change also stores a notice for each member who followed a level that it changed, and for
   nobody else. It has the true before and after of those levels, and no others.
+- A stored notice never changes, and is only removed by its own member, or as they leave. That it
+  takes the right version to remove it is only tested.
 - No cue is moved past another.
 - A note is never removed or moved to another cue, and its levels never change.
 - Only a show's designers change its cues.
@@ -131,7 +133,8 @@ those values as JSON is only tested.
 
 **Checked at run time:**
 - On every change (src/rules.stet): who may change the rows other than cues, that an open note's cue
-  exists, and the quotas. The store keeps a show's cue numbers unique.
+  exists, that a notice is only made as its note is applied and ends when its member leaves, and the
+  quotas. The store keeps a show's cue numbers unique.
 - On every load of a cue list: that the store gave its cues in order, with no number twice.
 
 **Only tested:**

@@ -88,6 +88,15 @@ pub fn add(
   note: Note,
 ) {
   claim are_given(old notices, notices, (designer.show(), id), note, cues, followers)
+  claim every key: NoticeKey {
+    (old notices).unread.row(key) is none
+      or identical(notices.unread.row(key), (old notices).unread.row(key))
+  }
+
+  claim every key: (Text, Text) {
+    (old notices).outcomes.row(key) is none
+      or identical(notices.outcomes.row(key), (old notices).outcomes.row(key))
+  }
 
   list = cue_list.load(cues, designer)
   proposal = list.proposal(note)
@@ -177,11 +186,37 @@ pub fn share(notices: Notices, viewer: Viewer, list: CueList, id: Str) -> List<A
 
 pub fn remove(edit notices: Notices, show: Str, member: Str, id: Str) {
   notices.unread.remove((show, member, id))
-  if notices.unread.count_by(it => it.note, (show, id)) == 0 { notices.outcomes.remove((show, id)) }
+  release_outcome(edit notices, (show, id))
 }
 
 pub fn remove_all(edit notices: Notices, show: Str, member: Str) {
-  for (_, _, id) in notices.unread.keys_in(:under((show, member))) {
-    remove(edit notices, show, member, id)
+  claim every key: NoticeKey {
+    identical(
+      notices.unread.row(key),
+      if key.0 == show and key.1 == member { none } else { (old notices).unread.row(key) },
+    )
   }
+
+  claim loses_only_unused_outcomes(old notices, notices)
+
+  removed = notices.unread.remove_range(:under((show, member)))
+  spec left = notices.unread
+  for (key, _) in removed {
+    invariant identical(notices.unread, left)
+    invariant loses_only_unused_outcomes(old notices, notices)
+
+    release_outcome(edit notices, (key.0, key.2))
+  }
+}
+
+spec fn loses_only_unused_outcomes(was: Notices, now: Notices) -> Bool {
+  every key: (Text, Text) {
+    identical(now.outcomes.row(key), was.outcomes.row(key))
+      or (now.outcomes.row(key) is none and now.unread.count_by(it => it.note, key) == 0)
+  }
+}
+
+// An outcome goes with its last notice.
+fn release_outcome(edit notices: Notices, note: (Text, Text)) {
+  if notices.unread.count_by(it => it.note, note) == 0 { notices.outcomes.remove(note) }
 }

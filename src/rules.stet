@@ -204,15 +204,24 @@ fn guard_receipts(before: State, after: State, edit tx: Tx) {
   tx.guard_rule("only a member marks their own notices as read", is_own)
 }
 
+// A notice and its outcome stay as they were made, until its member removes it or leaves.
+fn are_notices_kept(before: State, after: State, user: Str) -> Bool {
+  Notices { unread, outcomes } = after.notices
+  unread.all_changes(before.notices.unread, ((show, member, _), old_row, row) => {
+    old_row is none or (row is none and (member == user or not after.seats.has((show, member))))
+  })
+    and outcomes.all_changes(before.notices.outcomes, (key, old_row, row) => {
+      old_row is none or (row is none and unread.count_by(it => it.note, key) == 0)
+    })
+}
+
 fn guard_notices(before: State, after: State, edit tx: Tx) {
   Notices { unread, outcomes } = after.notices
-  are_kept = unread.all_changes(before.notices.unread, ((show, member, note), old_row, row) => {
-    is_seated = after.seats.has((show, member))
-    if row is none { return member == tx.user_id or not is_seated }
-    old_row is none
-      and is_seated
-      and not before.is_applied(show, note)
-      and after.is_applied(show, note)
+  are_timely = unread.all_changes(before.notices.unread, ((show, member, note), _, row) => {
+    row is none
+      or (after.seats.has((show, member))
+        and not before.is_applied(show, note)
+        and after.is_applied(show, note))
   })
 
   are_ended = after.seats.all_changes(before.seats, (key, _, seat) => {
@@ -220,18 +229,19 @@ fn guard_notices(before: State, after: State, edit tx: Tx) {
   })
 
   tx.guard_rule(
-    "a notice is made as its note is applied, and stays until its member reads it or leaves",
-    are_kept and are_ended,
+    "a notice is made as its note is applied, and ends when its member leaves",
+    are_timely and are_ended,
   )
 
   is_in_step = unread.all_changes(before.notices.unread, ((show, _, note), _, _) => {
     after.notices.has_outcome_if_needed((show, note))
   })
-    and outcomes.all_changes(before.notices.outcomes, (key, old_row, row) => {
-      (old_row is none or row is none) and after.notices.has_outcome_if_needed(key)
-    })
+    and outcomes.all_changes(
+      before.notices.outcomes,
+      (key, _, _) => after.notices.has_outcome_if_needed(key),
+    )
 
-  tx.guard_rule("an outcome never changes, and is kept just while it has notices", is_in_step)
+  tx.guard_rule("a note has an outcome just while it has notices", is_in_step)
 }
 
 fn Notices.has_outcome_if_needed(self, note: (Text, Text)) -> Bool {

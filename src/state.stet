@@ -160,7 +160,7 @@ pub State is saved_state.Stored {
       notices: Notices { unread: _, outcomes: _ },
     } = after
 
-    // These two are also proved, for every route.
+    // These three are also proved, for every route.
     kept_designers = tx.keeps_rule(
       "only a designer changes cues",
       are_cues_changed_by_designer(before, after, tx.user_id),
@@ -172,6 +172,12 @@ pub State is saved_state.Stored {
       are_notes_kept(before, after),
     )
     proved require kept_notes
+
+    kept_notices = tx.keeps_rule(
+      "a notice stays as it is until its member reads it or leaves",
+      are_notices_kept(before, after, tx.user_id),
+    )
+    proved require kept_notices
 
     if not tx.skips_proof {
       // This is only proved, since checking it would take as long as applying the note.

@@ -235,31 +235,36 @@ fn applied_sample() -> State {
 
 fn drop_notice(edit state: State) { notices.remove(edit state.notices, "lear", "bo", "open") }
 
-test "a notice is made as its note is applied, and stays until its member reads it or leaves" {
-  rule = "a notice is made as its note is applied, and stays until its member reads it or leaves"
+test "a notice is made as its note is applied, and ends when its member leaves" {
+  rule = "a notice is made as its note is applied, and ends when its member leaves"
   expect refusal("ann", state => apply_for(edit state, "bo")) is none
   expect refusal("ann", state => apply_for(edit state, "cy")) == rule
   expect refusal("ann", state => put_notice(edit state, "bo", each("open", "closed"))) == rule
 
   before = applied_sample()
   expect refusal_after(before, "ann", state => put_notice(edit state, "ann", "open")) == rule
-  expect refusal_after(before, "bo", state => put_notice(edit state, "bo", "open", [2])) == rule
-  expect refusal_after(before, "bo", state => drop_notice(edit state)) is none
-  expect refusal_after(before, "ann", state => drop_notice(edit state)) == rule
   expect refusal_after(before, "ann", state => state.seats.remove(("lear", "bo"))) == rule
+}
+
+test "a notice stays as it is until its member reads it or leaves" {
+  rule = "a notice stays as it is until its member reads it or leaves"
+  before = applied_sample()
+  expect refusal_after(before, "bo", state => put_notice(edit state, "bo", "open", [2])) == rule
+  expect refusal_after(before, "ann", state => put_outcome(edit state, "open", lists: 1)) == rule
+  expect refusal_after(before, "ann", state => state.notices.outcomes.remove(("lear", "open")))
+    == rule
+  expect refusal_after(before, "ann", state => drop_notice(edit state)) == rule
+  expect refusal_after(before, "bo", state => drop_notice(edit state)) is none
   expect refusal_after(before, "ann", state => {
     state.seats.remove(("lear", "bo"))
     drop_notice(edit state)
   }) is none
 }
 
-test "an outcome never changes, and is kept just while it has notices" {
-  rule = "an outcome never changes, and is kept just while it has notices"
+test "a note has an outcome just while it has notices" {
+  rule = "a note has an outcome just while it has notices"
   before = applied_sample()
-  expect refusal_after(before, "ann", state => put_outcome(edit state, "open", lists: 1)) == rule
   expect refusal_after(before, "ann", state => put_outcome(edit state, "closed")) == rule
-  expect refusal_after(before, "ann", state => state.notices.outcomes.remove(("lear", "open")))
-    == rule
   expect refusal_after(before, "bo", state => state.notices.unread.remove(("lear", "bo", "open")))
     == rule
 }
