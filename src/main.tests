@@ -39,6 +39,10 @@ fn set_up_customer(name: Str) -> Customer {
       == 200
   }
 
+  applied = "{show}/notes/" + designer.post("{show}/notes", note_json(cue, [(1, 40)])).text_at("id")
+  seen = stage.version_json(designer.get(applied).text_at("version"))
+  expect designer.post("{applied}/apply", seen).status() == 200
+
   Customer {
     people: [designer, staff],
     leavers: [(spare, designer.new_request("DELETE", "{show}/company/{name}-spare", ""))],

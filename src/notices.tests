@@ -1,3 +1,4 @@
+import tasks
 import server/scenarios { kill, start, TestClient }
 import ./stage { Rehearsal, rehearse_storm, summarize, version_json, with_server }
 
@@ -82,5 +83,66 @@ test "applied notes are paged among the open ones, and a withdrawn one notifies 
 
     expect lear.ann.post("{second}/withdraw", "").status() == 200
     expect lear.inbox(lear.bo) == [["2 12:30>70"]]
+  })
+}
+
+test "a cut cue drops out of a notice, and one that's moved to another scene stays" {
+  with_server(() => {
+    (lear, note) = rehearse_storm()
+    lear.follow(lear.cy, [], [12])
+    expect lear.ann.post("{note}/apply", "").status() == 200
+    version = first_version(lear, lear.cy)
+    _ = lear.insert_cue("2.5", lear.hovel, [])
+    moved = stage.cue_json("2", lear.dover, [])
+    expect lear.ann.patch("{lear.path}/cues/{lear.cues[1]}", moved).status() == 200
+    expect lear.ann.delete("{lear.path}/cues/{lear.cues[0]}").status() == 204
+    for member in [lear.bo, lear.cy] {
+      expect lear.inbox(member) == [["2 12:30>70"]]
+      expect member.get("{lear.path}/inbox").text_at("notices.0.affected.0.cue.scene") == lear.dover
+    }
+
+    expect mark(lear.cy, note, version) == "204"
+    expect lear.inbox(lear.cy).is_empty() and lear.inbox(lear.bo).size == 1
+  })
+}
+
+test "marking a proposal as it's applied doesn't mark the notice of what it did" {
+  with_server(() => {
+    (lear, note) = rehearse_storm()
+    proposed = first_version(lear, lear.bo)
+    simulate(only: [], () => _ = tasks.map_index(2, i => if i == 0 {
+      expect lear.ann.post("{note}/apply", "").status() == 200
+    } else {
+      expect mark(lear.bo, note, proposed) == "204"
+    }))
+
+    expect lear.inbox(lear.bo) == [["2 12:30>70"]]
+    expect lear.bo.get("{lear.path}/inbox").json_at("notices.0.is_unread") == "true"
+  })
+}
+
+test "two followers who read and leave at once don't take a third's notice with them" {
+  with_server(() => {
+    (lear, note) = rehearse_storm()
+    for member in [lear.ann, lear.cy] { lear.follow(member, [], [12]) }
+    expect lear.ann.post("{note}/apply", "").status() == 200
+    version = first_version(lear, lear.ann)
+    simulate(only: [], () => _ = tasks.map_index(2, i => if i == 0 {
+      expect mark(lear.ann, note, version) == "204"
+    } else {
+      expect lear.cy.delete("{lear.path}/company/cy").status() == 204
+    }))
+
+    expect lear.inbox(lear.ann).is_empty() and lear.inbox(lear.bo) == [["2 12:30>70"]]
+  })
+}
+
+test "whatever fails, a follower has an applied notice just if their level has changed" {
+  with_server(() => {
+    (lear, note) = rehearse_storm()
+    _ = simulate(() => lear.ann.post("{note}/apply", ""))
+    is_applied = lear.bo.get("{lear.path}/inbox").text_at("notices.0.note.status") == "applied"
+    expect lear.inbox(lear.bo) == [["2 12:30>70"]]
+    expect lear.storm_levels() == if is_applied { [70, 70, 50] } else { [30, 30, 50] }
   })
 }
