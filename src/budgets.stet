@@ -6,5 +6,5 @@ import server/http
 // inside `database.read`, so write a large reply's JSON there too.
 pub const long_read = http.Options { slow: :cut }
 
-// The change may rewrite every cue.
+// The change may rewrite every cue, or remove a member's notice of every note.
 pub const long_write = http.Options { cpu: 3s }

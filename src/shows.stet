@@ -8,6 +8,7 @@ import server/saved_state { Tx }
 import server/verbs { Verbs }
 import ./access { Viewer }
 import ./bodies { NoFields }
+import ./budgets
 import ./notices
 import ./paging { Wanted }
 import ./state { database, Name, Role, Seat, Show, State }
@@ -17,7 +18,10 @@ pub fn add_routes(edit router: http.Router<Text>) {
   router.read("GET /shows", list_shows)
   router.read("GET /shows/:show/company", list_company)
   router.write("PUT /shows/:show/company/:name", seat_member)
-  router.write("DELETE /shows/:show/company/:name", remove_member)
+  router.with(
+    budgets.long_write,
+    group => group.write("DELETE /shows/:show/company/:name", remove_member),
+  )
 }
 
 data NewShow is Json { title: Name }
