@@ -200,13 +200,7 @@ pub fn remove_all(edit notices: Notices, show: Str, member: Str) {
   claim loses_only_unused_outcomes(old notices, notices)
 
   removed = notices.unread.remove_range(:under((show, member)))
-  spec left = notices.unread
-  for (key, _) in removed {
-    invariant identical(notices.unread, left)
-    invariant loses_only_unused_outcomes(old notices, notices)
-
-    release_outcome(edit notices, (key.0, key.2))
-  }
+  for (key, _) in removed { release_outcome(edit notices, (key.0, key.2)) }
 }
 
 spec fn loses_only_unused_outcomes(was: Notices, now: Notices) -> Bool {
