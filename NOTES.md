@@ -1,30 +1,9 @@
 # Notes
 
 ## Open questions
-SPEC.md is a brief, so these were decided without the owner.
-
-- **Who may sign up?** Here anyone may, and the quotas don't protect the server from them. One account
-  filled a 512 MB server with posts in 22 seconds. Other shows then get 507 for anything that they
-  add, and posts can't be deleted. Sixty inbox requests at once in a show at every quota held up
-  another show's inbox for 2 to 8 seconds, and half of the sixty timed out. If strangers can reach
-  the server, it needs invitations, or a storage allowance and a way to remove a show.
-- **Should joining a company take the member's consent?** Here it doesn't. So a stranger can put
-  shows in anyone's list, and can leave them as the last designer of one. Being removed from any show
-  also makes a retry of one's earlier writes, in every show, get 409 `already_done` in place of the
-  first reply. The alternative is an invitation that the member accepts.
-- **Should an email address work as a name?** Here it's refused, since nothing confirms whose it is.
-  Allowing it takes mail, or else the risk that a designer adds an impostor.
-- **Does a note ever change the cue list?** SPEC.md only has designers propose. Here a designer
-  ends a note by applying or withdrawing it.
-- **Should confinement outlast the note?** Here restores are ordinary levels once they're applied.
-  Cutting the cue that has one, or inserting the next scene's cue ahead of it, lets the new level into
-  that scene without a word. They also stop a second note from reaching a scene that resumes. The
-  alternative is to mark restores, and move them as the cues change.
-- **Can an objection block a note?** Here it can't. The designer decides.
-- **What does "notified" mean?** Here it's an entry in an inbox that the follower fetches. Nothing
-  is mailed or pushed.
-- **Should a direct edit of the cue list notify anyone?** Here it doesn't, since that's how the
-  list is entered. It does change the audiences of the open notes.
+- **Should moving an affected cue to another scene change a note's version?** Here it doesn't, unless
+  the audience or a before or after changes with it. So a designer can apply a version in which a cue
+  was shown under its earlier scene. The alternative is to count each cue's scene.
 
 ## Rules that must always hold
 1. I'm told of an open note exactly when a level that I follow would differ, and I'm shown the true
@@ -48,6 +27,7 @@ Cues
 - A cue that sets a light stops a change from tracking on, even if it sets the level that the light
   already had. That goes for the levels and restores of an applied note too.
 - A scene is all of the cues that name it, which needn't be next to each other.
+- A direct edit of the cue list notifies nobody, though it changes the audiences of the open notes.
 - A cue can't be cut while a note on it is open. A closed note whose cue was cut has no `cue`.
 - The next page of cues goes on from the same cue, however they've been renumbered. If the cues on
   both sides of that place have been cut, it gets 409 `stale_cursor`, and the reader starts again.
@@ -57,6 +37,9 @@ Notes
 - Each open note is measured against the cue list as it stands, and not against other open notes.
 - A confined note's restores go in the first cue after its scene. If the scene resumes later and
   would have inherited the new level, it gets that level again, and is restored again afterward.
+- Once they're applied, restores are ordinary levels, which don't move as the cues change. They also
+  stop a second note from reaching a scene that resumes.
+- Applying a note doesn't wait for its followers to read it, and an objection doesn't block it.
 - A note can't be edited, unconfined or reopened. Withdraw it, and post another.
 - Any of a show's designers may confine, apply or withdraw any of its notes.
 - A note's version differs exactly when its audience, its affected cues or their befores and afters
@@ -66,6 +49,7 @@ Notes
 - Anyone in the company may object, whether or not they were notified. Posts are never changed.
 
 Following
+- To be notified is to have an entry in an inbox that one fetches. Nothing is mailed or pushed.
 - Following a scene covers every light in its cues, and following a light covers it in every cue.
 - A note's author is notified like anyone else, and so is someone who starts following while it's
   open.
@@ -83,7 +67,9 @@ Notices of applied notes
 - Withdrawn notes notify nobody, and nor do those that were applied before notices were kept.
 
 People
-- Anyone may sign up and found a show. A designer adds members by name, without asking them.
+- Anyone may sign up and found a show. A designer adds members by name, without their consent.
+- After someone is removed from any show, a retry of their earlier writes, in every show, may get 409
+  `already_done` in place of the first reply. Nothing is done twice.
 - A new account's name can't look like an email address, which is any name with an @ after its first
   character. An older account with such a name stays in the shows that it's in until it leaves or is
   removed, but can't be added to another.
@@ -97,3 +83,9 @@ Limits
   posts by one member in a thread.
 - These sizes get 400: 200 lights in a note, 5,000 followed lights, 200 characters in a title, a
   scene's name or a label, and 4,000 in a note or a post. A body over 256 KiB gets 413.
+- The server is for a trusted network only. Sign-up is open, and the quotas don't stop one account
+  from filling the storage, after which every show gets 507 for anything that it adds.
+- An inbox in a show at every quota takes seconds. Dozens of those at once hold up other shows, and
+  some time out.
+- An applied note's notices take room until they're all read or their members leave, even if their
+  cues have been cut. That's 10 to 20 MB for a note that reaches 200 members who each follow 500 scenes.

@@ -91,6 +91,9 @@ has no body in the table takes none or `{}`, and so does `apply`.
 To apply only what you've read, send `apply` the note's `version`. If its audience or its changes
 differ by then, you get 409 `stale_note`, and nothing happens.
 
+**Once a confined note is applied, its restores are ordinary levels.** Cutting the cue that has one,
+or inserting a cue ahead of it, can let the new level through into another scene, and nobody is told.
+
 NOTES.md has the limits and the finer rules.
 
 ## What's proved, and what's tested
