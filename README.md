@@ -125,9 +125,13 @@ those values as JSON is only tested.
 - Each notice in an inbox is of an open note or an applied one. An open note would change a level its
   reader follows, and the notice has all of those levels, each once, and no others. An applied note's
   is unread, and has just the changes that were kept for that reader, in the cues that are left.
+  That it lists each of their lights once is only tested.
 - An inbox is made from every open note and every notice that's kept for its reader. One of those is
   only left out if it has no such level to show. That the pages go through them all, once and newest
   first, is only tested.
+- A note's version is a hash of those true changes and that audience, and the check of a version passes
+  just that one. That `apply` makes the check, and that the hash differs exactly when they do, is only
+  tested.
 - A thread's restores are the ones that applying the confined note would write. That they're in order
   and not repeated is only tested.
 - Renumbering every cue, or editing just one's number or label, changes no level and no audience.
@@ -143,13 +147,16 @@ those values as JSON is only tested.
 **Only tested:**
 - The whole server agrees with a plain model, and so accepts valid requests, through generated
   insertions, edits, cuts, renumberings, notes, departures and crashes. After each one, that compares
-  the cues, each note's audience and restores, and every page and unread mark of three inboxes.
+  the cues, each open note's audience, restores and version, and every page and unread mark of three
+  inboxes, with their notices of applied notes.
 - Posts in threads, looks, a note's own text and cue as a reply shows them, and the other lists' pages.
 - A change between two pages of cues, notes or notices loses and repeats none that stay in the list.
 - Every route that changes a show refuses a malformed body or an unknown field, and changes nothing.
 - Whoever can sign up can be added to a show, be removed and leave.
-- Crashes, disk faults and races lose no acknowledged objection, and never apply half a note.
+- Crashes, disk faults and races lose no acknowledged objection, and never apply half a note or
+  apply one without its notices.
 - No route shows one company's data to another, and an outsider's replies are the same whether or not
   a show has a cue, a note and an objection.
-- The largest show works on the built server (test/run.stet). Its slowest request, an inbox that
-  searches 200 notes of 200 lights through 2,000 cues, takes 2 to 5 seconds.
+- The largest show works on the built server (test/run.stet), and so does applying a note that changes
+  200 lights in 2,000 cues for all 200 members. The slowest request, an inbox that searches 200 such
+  notes, takes 2 to 5 seconds.
