@@ -1,9 +1,7 @@
 # Notes
 
 ## Open questions
-- **Should moving an affected cue to another scene change a note's version?** Here it doesn't, unless
-  the audience or a before or after changes with it. So a designer can apply a version in which a cue
-  was shown under its earlier scene. The alternative is to count each cue's scene.
+None.
 
 ## Rules that must always hold
 1. I'm told of an open note exactly when a level that I follow would differ, and I'm shown the true
@@ -15,8 +13,10 @@
 6. Nobody outside my show can see or change it, and only its designers can change its cues.
 7. A refused request changes nothing.
 8. A note applied by its version does just what that version showed, to just that audience.
-9. If an applied note changed a level that I followed then, my inbox shows its true before and after
-   until I mark it read, leave, or that cue is cut.
+9. However a level that I follow is changed, my inbox shows its true before and after until I mark
+   it read, leave, or that cue is cut.
+10. A confined edit leaves every level outside its scene as it was.
+11. Every edit and applied note is entered in the history once, with just what it did.
 
 ## Other rules
 Cues
@@ -27,10 +27,29 @@ Cues
 - A cue that sets a light stops a change from tracking on, even if it sets the level that the light
   already had. That goes for the levels and restores of an applied note too.
 - A scene is all of the cues that name it, which needn't be next to each other.
-- A direct edit of the cue list notifies nobody, though it changes the audiences of the open notes.
 - A cue can't be cut while a note on it is open. A closed note whose cue was cut has no `cue`.
 - The next page of cues goes on from the same cue, however they've been renumbered. If the cues on
   both sides of that place have been cut, it gets 409 `stale_cursor`, and the reader starts again.
+
+Edits
+- An edit is inserting a cue, cutting one, or changing what one sets. Changing only numbers, labels
+  or scenes isn't one, and nor is sending a cue the levels that it already sets, in any order.
+- Its changes are the levels on stage that differ, in the cues that remain. A new cue's before is what
+  it would have inherited.
+- Its cue's scene and number are those that the request leaves it with, or that it was cut with.
+- A confined edit leaves its own scene, even where it resumes, as the unconfined one would. It writes
+  only the restores that are needed, as a note does, and gets 409 if one would overfill a cue.
+- `is_confined` does nothing on a request that's no edit. A null in its place gets 400.
+
+History
+- It has an entry for each edit, even one that changed nothing on stage, and for each note as it's
+  applied. It has nothing from before it was kept.
+- A note's entry has an id of its own, and its author is whoever applied the note.
+- An entry's changes and audience are as they were then, so it still names someone who has left. Its
+  cues have their present numbers, labels and scenes, and cut ones drop out.
+- `?cue=` and `?light=` go by an entry's affected cues, so a light that only changed in cues that
+  have since been cut doesn't match. A blank filter gets 400.
+- A show keeps its newest 1,000 entries, and an older one gets 404.
 
 Notes
 - A note is on one cue, and its intended scene is whichever that cue is in now.
@@ -56,14 +75,17 @@ Following
 - An open note's notice that was read is unread again when that follower's own changes differ from
   the ones that they read. New cue numbers and labels don't count.
 
-Notices of applied notes
-- Everyone in a note's audience as it's applied, and nobody else, keeps a notice of it. It's unread
-  and has a new version, even for someone who had read the proposal. That version never changes.
+Notices of edits and applied notes
+- Everyone who follows a level as an edit or a note changes it, and nobody else, keeps a notice of
+  that. It's unread and has a new version, even for its author or for someone who had read the
+  proposal. That version never changes.
+- An inbox goes by when each note was posted or each edit made, and not by when a note was applied.
+- An edit's notice is marked by its history entry's id, and outlasts that entry, whole.
 - Later edits, notes and changes of follows don't alter its befores and afters.
 - Its cues have their present numbers, labels and scenes. A cut cue drops out, and a notice with no
   cue left goes.
 - Marking its version as read removes it. Another version also gets 204, and leaves it unread.
-  Marking a closed note of which one has no notice gets 409 `note_closed`.
+  If one has no notice of it, marking a closed note gets 409 `note_closed`, and an edit gets 404.
 - Withdrawn notes notify nobody, and nor do those that were applied before notices were kept.
 
 People
@@ -81,6 +103,7 @@ Limits
 - These quotas get 409: 100 shows founded by a member; in a show, 200 members, 500 scenes, 2,000
   cues, 200 open notes and 20,000 in all; 1,000 lights set by a cue, restores included; and 100
   posts by one member in a thread.
+- No number of history entries or notices makes a quota refuse an edit.
 - These sizes get 400: 200 lights in a note, 5,000 followed lights, 200 characters in a title, a
   scene's name or a label, and 4,000 in a note or a post. A body over 256 KiB gets 413.
 - The server is for a trusted network only. Sign-up is open, and the quotas don't stop one account
