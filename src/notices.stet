@@ -101,7 +101,7 @@ pub fn add(
   list = cue_list.load(cues, designer)
   proposal = list.proposal(note)
   effect = proposal.effect(list.cues)
-  outcome = Outcome.of(list.tags.map(tag => copy tag.id), list.cues, effect)
+  outcome = Outcome.of(list.tags.map(tag => copy tag.id), list.cues, proposal)
   footprint = outcome.footprint()
   var is_needed = false
   keys = followers.keys_in(:under(designer.show()))

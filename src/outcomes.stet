@@ -1,20 +1,20 @@
 // What a note did as it was applied. Later edits would change what the cue list says about that, so
 // it's stored, once for all of the note's followers.
+import server/store
 import ./following { Follows }
-import ./proposals { Change, Effect }
+import ./proposals { Change, Proposal, Span }
 import ./tracking { Cue }
 
-// `scene` is the one that the cue was in then, and `changes` is a position in `change_lists`.
-pub data ChangedCue { scene: Text, changes: Size }
+// The cue's scene and its position in the cue list, as they were then.
+pub data ChangedCue { scene: Text, position: Size }
 
-// `cues` is by id. A change tracks through many cues, so those that follow one another with the
-// same changes share a list.
-pub data Outcome { cues: Map<Text, ChangedCue>, change_lists: List<List<Change>> }
+// `cues` is by id, and each has the changes whose spans reach it. So this grows with the cues plus
+// the lights, and not with the cues times the lights.
+pub data Outcome { cues: Map<Text, ChangedCue>, spans: List<Span> }
 
 pub spec fn Outcome.has(self, id: Text, change: Change) -> Bool {
   @cues.get(id) is some(cue)
-    and cue.changes < @change_lists.size
-    and @change_lists[cue.changes].has(change)
+    and any span in @spans { span.change == change and cue.position < span.until }
 }
 
 // Whether it has this change in the cue with this id, and the follows covered that level.
@@ -24,17 +24,9 @@ pub spec fn Outcome.shows(self, follows: Follows, id: Text, change: Change) -> B
     and (follows.scenes.has(cue.scene) or follows.lights.has(change.light))
 }
 
-// Whether it has just these changes for the cue with this id.
-pub spec fn Outcome.records(self, id: Text, cue: Cue, changes: [Change]) -> Bool {
-  changed = @cues.get(id) else return changes.is_empty()
-  changed.scene == cue.scene
-    and changed.changes < @change_lists.size
-    and @change_lists[changed.changes] == changes
-}
-
-// The three lists are in running order.
-pub fn Outcome.of(ids: [Text], cues: [Cue], effect: Effect) -> Outcome {
-  require ids.size == effect.size, cues.size == effect.size
+// Both lists are in running order.
+pub fn Outcome.of(ids: [Text], cues: [Cue], proposal: Proposal) -> Outcome {
+  require ids.size == cues.size, proposal.at < cues.size
   proved require every later in 0..ids.size {
     every earlier in 0..later { ids[earlier] != ids[later] }
   }
@@ -43,25 +35,27 @@ pub fn Outcome.of(ids: [Text], cues: [Cue], effect: Effect) -> Outcome {
     if result.cues.has(id) { ids.has(id) }
   }
 
-  claim every at in 0..ids.size { result.records(ids[at], cues[at], effect[at]) }
+  claim every at in 0..ids.size {
+    if result.cues.get(ids[at]) is some(cue) { cue.scene == cues[at].scene }
+  }
 
-  var outcome = Outcome { cues: Map(), change_lists: [] }
-  for at, changes in effect {
-    invariant every id: Text {
-      if outcome.cues.has(id) { ids[..at].has(id) }
-    }
-
-    invariant every done in 0..at { outcome.records(ids[done], cues[done], effect[done]) }
-
-    if changes.is_empty() { continue }
-    if outcome.change_lists.last() != changes { outcome.change_lists.push(changes) }
-    outcome.cues[ids[at]] = ChangedCue {
-      scene: cues[at].scene,
-      changes: outcome.change_lists.size - 1,
+  claim every at in 0..ids.size {
+    every change: Change {
+      result.has(ids[at], change)
+        == change.leads_to(proposal.level_at(cues, at, change.light), cues, at)
     }
   }
 
-  outcome
+  spans = proposal.spans(cues)
+  var changed = Map<Text, ChangedCue>()
+  for at, cue in cues {
+    is_spared = at < proposal.at or (proposal.is_confined and cue.scene != cues[proposal.at].scene)
+    if not is_spared and spans.any(span => at < span.until) {
+      changed[ids[at]] = ChangedCue { scene: cue.scene, position: at }
+    }
+  }
+
+  Outcome { cues: changed, spans }
 }
 
 // The changes in one cue that are shown to someone who had these follows.
@@ -70,21 +64,43 @@ pub fn Outcome.share(self, follows: Follows, id: Str) -> List<Change> {
 
   cue = @cues.get(id) else return []
   follows_scene = follows.scenes.has(cue.scene)
-  @change_lists[cue.changes].filter(change => follows_scene or follows.lights.has(change.light))
+  @spans
+    .filter(
+      it => cue.position < it.until and (follows_scene or follows.lights.has(it.change.light))
+    )
+    .map(it => it.change)
 }
 
 // Every scene and light that it changed. No other part of someone's follows has to be kept.
 pub fn Outcome.footprint(self) -> Follows {
   claim every _, cue in @cues { result.scenes.has(cue.scene) }
-  claim every changes in @change_lists {
-    every change in changes { result.lights.has(change.light) }
-  }
+  claim every span in @spans { result.lights.has(span.change.light) }
 
-  var touched = Follows {}
-  for _, cue in @cues { touched.scenes.add(cue.scene) }
-  for changes in @change_lists {
-    for change in changes { touched.lights.add(change.light) }
+  Follows {
+    scenes: Set.of(@cues.map((_, cue) => copy cue.scene)),
+    lights: Set.of(@spans.map(span => span.change.light)),
   }
+}
 
-  touched
+// Version 1 had a list of changes for each run of cues, and `changes` was a position among those.
+data ChangedCueV1 { scene: Text, changes: Size }
+data OutcomeV1 { cues: Map<Text, ChangedCueV1>, change_lists: List<List<Change>> }
+pub OutcomeV1 is store.Row
+
+pub Outcome is store.Row {
+  version = 2
+
+  // Each list was a part of the one before it, since a change that has stopped never resumes.
+  fn upgrade(take old: OutcomeV1) -> Outcome {
+    var cues = Map<Text, ChangedCue>(), ends = Map<Change, Size>()
+    for id, cue in old.cues {
+      cues[id] = ChangedCue { scene: cue.scene, position: cue.changes }
+    }
+
+    for at, changes in old.change_lists {
+      for change in changes { ends[change] = at + 1 }
+    }
+
+    Outcome { cues, spans: ends.map((change, until) => Span { change, until }) }
+  }
 }

@@ -4,9 +4,7 @@ import ./tracking { Light }
 const ids: List<Text> = ["a", "b", "c", "d", "e"]
 
 // Light 1 goes from 30 to 60 on the heath and in the hovel, and light 2 from 0 to 10 in one cue.
-fn sample() -> Outcome {
-  Outcome.of(ids, five_cues(), propose(1, [(1, 60), (2, 10)]).effect(five_cues()))
-}
+fn sample() -> Outcome { Outcome.of(ids, five_cues(), propose(1, [(1, 60), (2, 10)])) }
 
 fn follow(scenes: List<Text>, lights: List<Light>) -> Follows {
   Follows { scenes: Set.of(scenes), lights: Set.of(lights) }
@@ -18,10 +16,27 @@ test "an outcome shows a follower their scenes' changes and their lights'" {
   expect sample().share(follow(["heath"], [1]), "inserted later").is_empty()
 }
 
-test "cues with the same changes share a list" {
-  expect describe(sample().change_lists) == ["1:30>60 2:0>10", "1:30>60"]
+test "a change is kept once, however many cues inherit it" {
+  expect sample().spans.map(span => (span.change.light, span.until)) == [(1, 4), (2, 2)]
 }
 
 test "only the scenes and lights that changed are worth keeping" {
   expect follow(["court", "hovel"], [2, 3]).within(sample().footprint()) == follow(["hovel"], [2])
+}
+
+test "an outcome that the last release saved shows what it did then" {
+  (first, second) =
+    (Change { light: 1, before: 30, after: 60 }, Change { light: 2, before: 0, after: 10 })
+  saved = OutcomeV1 {
+    cues: Map.of_pairs([
+      ("b", ChangedCueV1 { scene: "heath", changes: 0 }),
+      ("c", ChangedCueV1 { scene: "heath", changes: 1 }),
+      ("d", ChangedCueV1 { scene: "hovel", changes: 1 }),
+    ]),
+    change_lists: [[first, second], [first]],
+  }
+
+  upgraded = Outcome.upgrade(saved)
+  follows = each(follow(["hovel"], [2]), follow([], [1, 2]))
+  expect ids.all(id => upgraded.share(follows, id) == sample().share(follows, id))
 }

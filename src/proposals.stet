@@ -10,6 +10,9 @@ pub data Change is json.Json { light: Light, before: Level, after: Level }
 // For each cue of the list, in order, the levels that would differ there.
 pub type Effect = List<List<Change>>
 
+// A change that tracks from a proposal's cue up to the cue at `until`, which doesn't have it.
+pub data Span { change: Change, until: Size }
+
 // The level that a light would have, if the new levels were written into their cue and left to
 // track.
 pub spec fn Proposal.tracked_level(self, cues: [Cue], at: Int, light: Light) -> Level {
@@ -110,6 +113,33 @@ pub fn Proposal.tracked_effect(self, cues: [Cue]) -> Effect {
   }
 
   effect
+}
+
+// The same as `tracked_effect`, with each change given once however many cues inherit it.
+pub fn Proposal.spans(self, cues: [Cue]) -> List<Span> {
+  require @at < cues.size
+  claim every at in @at..cues.size {
+    every change: Change {
+      (any span in result { span.change == change and at < span.until })
+        == change.leads_to(@tracked_level(cues, at, change.light), cues, at)
+    }
+  }
+
+  @own_changes(cues).map(change => Span { change, until: next_setting(cues, @at, change.light) })
+}
+
+// The position of the first cue after `at` that sets the light, or else the end of the list.
+fn next_setting(cues: [Cue], at: Size, light: Light) -> Size {
+  require at < cues.size
+  claim at < result <= cues.size
+  claim every between in at + 1..result { not cues[between].levels.has(light) }
+  claim result == cues.size or cues[result].levels.has(light)
+
+  for later in at + 1..cues.size {
+    if cues[later].levels.has(light) { return later }
+  }
+
+  cues.size
 }
 
 // The changes in the proposal's own cue.

@@ -2,6 +2,7 @@
 // would notice if a rule were weakened or removed.
 
 import ./notices
+import ./proposals { Change, Span }
 
 // Ann has founded the show "lear", and Bo is on its staff.
 fn sample() -> State {
@@ -215,8 +216,9 @@ fn put_notice(edit state: State, member: Str, note: Str, lights: List<tracking.L
   }))
 }
 
-fn put_outcome(edit state: State, note: Str, lists: Size = 0) {
-  outcome = Outcome { cues: Map(), change_lists: List.filled_by(lists, _ => []) }
+fn put_outcome(edit state: State, note: Str, spans: Size = 0) {
+  span = Span { change: Change { light: 1, before: 0, after: 60 }, until: 1 }
+  outcome = Outcome { cues: Map(), spans: List.filled(spans, span) }
   state.notices.outcomes.put(("lear", note), Private("lear", outcome))
 }
 
@@ -250,7 +252,7 @@ test "a notice stays as it is until its member reads it or leaves" {
   rule = "a notice stays as it is until its member reads it or leaves"
   before = applied_sample()
   expect refusal_after(before, "bo", state => put_notice(edit state, "bo", "open", [2])) == rule
-  expect refusal_after(before, "ann", state => put_outcome(edit state, "open", lists: 1)) == rule
+  expect refusal_after(before, "ann", state => put_outcome(edit state, "open", spans: 1)) == rule
   expect refusal_after(before, "ann", state => state.notices.outcomes.remove(("lear", "open")))
     == rule
   expect refusal_after(before, "ann", state => drop_notice(edit state)) == rule
