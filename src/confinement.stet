@@ -101,7 +101,8 @@ pub fn apply(proposal: Proposal, cues: [Cue]) -> List<Cue> {
   }
 
   edits[proposal.at] = proposal.levels
-  applied = List.filled_by(cues.size, at => cues[at].with_levels(edits[at]))
+  var applied = List.filled_by(cues.size, at => cues[at].with_levels(edits[at]))
+  if proposal.replaces { applied[proposal.at].levels = proposal.levels }
   prove every at in 0..cues.size {
     every light: Light {
       level_at(applied, at, light) == proposal.level_at(cues, at, light)
@@ -117,8 +118,8 @@ pub fn apply(proposal: Proposal, cues: [Cue]) -> List<Cue> {
 pub spec fn is_written(proposal: Proposal, cues: [Cue], applied: [Cue]) -> Bool {
   proposal.at < cues.size and applied.size == cues.size and every at in 0..cues.size {
     every light: Light {
-      applied[at].levels.get(light)
-        == (written_level(proposal, cues, at, light) else cues[at].levels.get(light))
+      kept = if at == proposal.at and proposal.replaces { none } else { cues[at].levels.get(light) }
+      applied[at].levels.get(light) == (written_level(proposal, cues, at, light) else kept)
     }
   }
 }

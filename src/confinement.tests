@@ -33,3 +33,9 @@ test "a later proposal tracks through the cues that only inherited an earlier on
   expect samples.describe(propose(1, [(1, 90)]).effect(applied))
     == ["", "1:60>90", "1:60>90", if first.is_confined { "" } else { "1:60>90" }, ""]
 }
+
+test "a light that a replaced cue no longer sets is restored like any other" {
+  proposal = Proposal { ..propose(2, [(3, 5)]), is_confined: true, replaces: true }
+  expect describe(apply(proposal, five_cues()).map(it => copy it.levels))
+    == ["1@30", "", "3@5", "2@80 3@0", "1@30"]
+}

@@ -122,6 +122,7 @@ pub spec fn CueList.is_proposed_by(self, note: Note, proposal: Proposal) -> Bool
     and @tags[proposal.at].id == note.cue
     and identical(proposal.levels, note.levels)
     and proposal.is_confined == note.is_confined
+    and not proposal.replaces
 }
 
 // The note has to be open.

@@ -1,9 +1,10 @@
 // What a proposal of new levels in one cue would do to the whole cue list.
 import json
-import ./tracking { Cue, Level, Levels, Light, level_at, level_in }
+import ./tracking { Cue, Level, Levels, Light, inherited_level, level_at, level_in }
 
-// New levels for the cue at position `at`, whose scene is the one that they're intended for.
-pub data Proposal { at: Size, levels: Levels, is_confined: Bool = false }
+// New levels for the cue at position `at`, whose scene is the one that they're intended for. A
+// note adds its levels to those that the cue sets, and an edit replaces them.
+pub data Proposal { at: Size, levels: Levels, is_confined: Bool = false, replaces: Bool = false }
 
 pub data Change is json.Json { light: Light, before: Level, after: Level }
 
@@ -18,6 +19,7 @@ pub data Span { change: Change, until: Size }
 pub spec fn Proposal.tracked_level(self, cues: [Cue], at: Int, light: Light) -> Level {
   if not 0 <= at < cues.size { return 0 }
   if at == @at and @levels.get(light) is some(level) { return level }
+  if at == @at and @replaces { return @tracked_level(cues, at - 1, light) }
   cues[at].levels.get(light) else @tracked_level(cues, at - 1, light)
 }
 
@@ -147,13 +149,16 @@ fn Proposal.own_changes(self, cues: [Cue]) -> List<Change> {
   require @at < cues.size
   claim lists_each_light_once(result)
   claim every change: Change {
-    result.has(change)
-      == (@levels.get(change.light) == change.after
-        and change.before == level_at(cues, @at, change.light)
-        and change.before != change.after)
+    result.has(change) == change.leads_to(@tracked_level(cues, @at, change.light), cues, @at)
   }
 
-  wanted =
-    @levels.map((light, after) => Change { light, before: level_in(cues, @at, light), after })
+  var levels = copy @levels
+  if @replaces {
+    for light, _ in cues[@at].levels {
+      if not @levels.has(light) { levels[light] = inherited_level(cues, @at, light) }
+    }
+  }
+
+  wanted = levels.map((light, after) => Change { light, before: level_in(cues, @at, light), after })
   wanted.filter(change => change.before != change.after).sorted_by(change => change.light)
 }

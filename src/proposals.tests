@@ -18,3 +18,12 @@ test "a confined proposal changes only its own scene" {
   confined = Proposal { ..propose(1, [(1, 60)]), is_confined: true }
   expect describe(confined.effect(five_cues())) == ["", "1:30>60", "1:30>60", "", ""]
 }
+
+test "a light that a replaced cue no longer sets goes to the level that the cue inherits" {
+  expect describe(Proposal { ..propose(0, [(3, 5)]), replaces: true }.effect(five_cues()))
+    == ["1:30>0 3:0>5", "1:30>0 3:0>5", "1:30>0 3:0>5", "1:30>0 3:0>5", "3:0>5"]
+
+  // The last cue sets the level that it would inherit.
+  emptied = Proposal { ..propose(4, []), replaces: true }
+  expect emptied.effect(five_cues()).all(changes => changes.is_empty())
+}

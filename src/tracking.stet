@@ -38,6 +38,14 @@ pub fn level_in(cues: [Cue], at: Size, light: Light) -> Level {
   0
 }
 
+// The level that a light has in a cue that doesn't set it.
+pub fn inherited_level(cues: [Cue], at: Size, light: Light) -> Level {
+  require at < cues.size
+  claim result == level_at(cues, at - 1, light)
+
+  if at == 0 { 0 } else { level_in(cues, at - 1, light) }
+}
+
 // What's on stage in a cue: the level of each light that it or an earlier cue has set.
 pub fn look(cues: [Cue], at: Size) -> Levels {
   require at < cues.size
