@@ -3,9 +3,10 @@
 import ./access { Viewer }
 import ./confinement { is_written }
 import ./cue_list { CueList }
-import ./proposals { Proposal }
-import ./state { CueTable, Note }
-import ./tracking { Cue, Light, level_at }
+import ./outcomes { Outcome }
+import ./proposals { Change, Proposal }
+import ./state { CueNumber, CueTable, Note }
+import ./tracking { Cue, Levels, Light, level_at }
 
 // Whether the show's stored cues went from `before` to `after` by applying the note.
 pub spec fn is_applied(note: Note, show: Text, before: CueTable, after: CueTable) -> Bool {
@@ -42,16 +43,59 @@ spec fn spares_other_scenes(noted_at: Int, was: [Cue], now: [Cue]) -> Bool {
   }
 }
 
-// The restores are worked out here, so they fit the cue list that they're written into.
-pub fn write_note(edit rows: CueTable, designer: Viewer, note: Note) {
+// What writing a proposal did. `cue` is an id, and `old_levels` is all that it set before.
+pub data Written {
+  cue: Text,
+  number: CueNumber,
+  is_confined: Bool,
+  old_levels: Levels,
+  outcome: Outcome,
+}
+
+// Whether it has just what happened to the show's stored cues between `before` and `after`.
+pub spec fn Written.is_true_of(self, show: Text, before: CueTable, after: CueTable) -> Bool {
+  opaque
+  any was: CueList {
+    any now: CueList {
+      was.is_stored_in(before, show)
+        and now.is_stored_in(after, show)
+        and now.tags == was.tags
+        and every id: Text {
+          if @outcome.cues.has(id) { now.has(id) }
+        }
+        and every at, tag in now.tags {
+          (@outcome.cues.get(tag.id)?.scene else tag.scene) == tag.scene and every change: Change {
+            @outcome.has(tag.id, change)
+              == change.leads_to(level_at(now.cues, at, change.light), was.cues, at)
+          }
+        }
+    }
+  }
+}
+
+pub fn write_note(edit rows: CueTable, designer: Viewer, note: Note) -> Written {
   claim is_applied(note, designer.show(), old rows, rows)
+  claim result.is_true_of(designer.show(), old rows, rows)
   claim every key: (Text, Text) {
     key.0 == designer.show() or identical(rows.row(key), (old rows).row(key))
   }
 
   list = cue_list.load(rows, designer)
-  proposal = list.proposal(note)
-  applied = confinement.apply(proposal, list.cues)
-  now = CueList { tags: list.tags, cues: applied }
+  write(edit rows, designer, list, list.proposal(note))
+}
+
+// The restores are worked out here, so they fit the cue list that they're written into.
+fn write(edit rows: CueTable, designer: Viewer, list: CueList, proposal: Proposal) -> Written {
+  proved require list.is_stored_in(rows, designer.show())
+  require proposal.at < list.tags.size
+
+  now = CueList { tags: list.tags, cues: confinement.apply(proposal, list.cues) }
   now.save(edit rows, designer)
+  Written {
+    cue: list.tags[proposal.at].id,
+    number: list.tags[proposal.at].number,
+    is_confined: proposal.is_confined,
+    old_levels: list.cues[proposal.at].levels,
+    outcome: Outcome.of(list.tags.map(tag => copy tag.id), list.cues, proposal),
+  }
 }

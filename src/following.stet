@@ -23,6 +23,8 @@ pub fn Follows.within(self, other: Follows) -> Follows {
   Follows { scenes: @scenes.intersection(other.scenes), lights: @lights.intersection(other.lights) }
 }
 
+pub fn Follows.is_empty(self) -> Bool { @scenes.is_empty() and @lights.is_empty() }
+
 // The part of an effect that this follower is shown.
 pub fn Follows.share(self, cues: [Cue], effect: Effect) -> Effect {
   require effect.size == cues.size

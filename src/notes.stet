@@ -204,8 +204,8 @@ fn apply(
     found = find_open(state, designer, note)
     if approval.version is some(version) { check_version(state, designer, found, version) }
     applied = Note { ..found, status: :applied }
-    notices.add(edit state.notices, state.cues, state.follows, designer, note, applied)
-    applying.write_note(edit state.cues, designer, applied)
+    written = applying.write_note(edit state.cues, designer, applied)
+    notices.add(edit state.notices, state.follows, designer, note, written.outcome)
     http.json_of(200, save(edit state, designer, note, applied))
   })
 }

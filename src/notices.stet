@@ -13,26 +13,18 @@ spec fn has_change(notices: Notices, key: NoticeKey, cue: Text, change: Change) 
     and contents(outcome).shows(contents(follows), cue, change)
 }
 
-// Whether `now` has a true notice for each member who followed a level that the note changed in
-// `cues`, and no new one for anyone else. `State.rules` has every route prove this of any note that
-// it marks as applied.
+// Whether `now` has a notice for each member who followed a level that the outcome changed, and no
+// new one for anyone else.
 pub spec fn are_given(
   was: Notices,
   now: Notices,
   key: (Text, Text),
-  note: Note,
-  cues: CueTable,
+  outcome: Outcome,
   followers: FollowTable,
 ) -> Bool {
   opaque
-  any list: CueList {
-    any proposal: Proposal {
-      list.is_stored_in(cues, key.0)
-        and list.is_proposed_by(note, proposal)
-        and every member: Text {
-          is_given(was, now, (key.0, member, key.1), followers, list, proposal)
-        }
-    }
+  every member: Text {
+    is_given(was, now, (key.0, member, key.1), outcome, followers)
   }
 }
 
@@ -40,54 +32,37 @@ spec fn is_given(
   was: Notices,
   now: Notices,
   key: NoticeKey,
+  outcome: Outcome,
   followers: FollowTable,
-  list: CueList,
-  proposal: Proposal,
 ) -> Bool {
-  if followers.row((key.0, key.1)) is some(follows)
-      and contents(follows).is_affected_by(proposal, list.cues) {
+  if followers.row((key.0, key.1)) is some(follows) and outcome.concerns(contents(follows)) {
     now.unread.row(key) is some(kept)
-      and now.outcomes.row((key.0, key.2)) is some(outcome)
-      and is_true(contents(outcome), contents(kept), contents(follows), list, proposal)
+      and now.outcomes.row((key.0, key.2)) is some(stored)
+      and identical(contents(stored), outcome)
+      and shows_the_same(outcome, contents(kept), contents(follows))
   } else {
     identical(now.unread.row(key), was.unread.row(key))
   }
 }
 
-// Whether the outcome and `kept` show the true before and after of each level that `follows` covers
-// and the proposal changes, and nothing else.
-spec fn is_true(
-  outcome: Outcome,
-  kept: Follows,
-  follows: Follows,
-  list: CueList,
-  proposal: Proposal,
-) -> Bool {
+spec fn shows_the_same(outcome: Outcome, kept: Follows, follows: Follows) -> Bool {
   opaque
   every id: Text {
-    if outcome.cues.has(id) { list.has(id) }
-  }
-    and every at in 0..list.tags.size {
-      every change: Change {
-        outcome.shows(kept, list.tags[at].id, change)
-          == (at < list.cues.size
-            and follows.covers(list.cues[at], change.light)
-            and change.leads_to(proposal.level_at(list.cues, at, change.light), list.cues, at))
-      }
+    every change: Change {
+      outcome.shows(kept, id, change) == outcome.shows(follows, id, change)
     }
+  }
 }
 
-// Gives a notice to everyone in the note's audience. Call it before the note is written into
-// `cues`.
+// Gives a notice to everyone who follows a level that the outcome changed.
 pub fn add(
   edit notices: Notices,
-  cues: CueTable,
   followers: FollowTable,
   designer: Viewer,
   id: Str,
-  note: Note,
+  outcome: Outcome,
 ) {
-  claim are_given(old notices, notices, (designer.show(), id), note, cues, followers)
+  claim are_given(old notices, notices, (designer.show(), id), outcome, followers)
   claim every key: NoticeKey {
     (old notices).unread.row(key) is none
       or identical(notices.unread.row(key), (old notices).unread.row(key))
@@ -98,47 +73,18 @@ pub fn add(
       or identical(notices.outcomes.row(key), (old notices).outcomes.row(key))
   }
 
-  list = cue_list.load(cues, designer)
-  proposal = list.proposal(note)
-  effect = proposal.effect(list.cues)
-  outcome = Outcome.of(list.tags.map(tag => copy tag.id), list.cues, proposal)
   footprint = outcome.footprint()
   var is_needed = false
-  keys = followers.keys_in(:under(designer.show()))
-  prove every key in keys { key == (designer.show(), key.1) }
-  for done, key in keys {
-    invariant every member: Text {
-      notice = (Text(designer.show()), member, Text(id))
-      if keys[..done].has((designer.show(), member))
-          and followers.row((designer.show(), member)) is some(theirs)
-          and contents(theirs).is_affected_by(proposal, list.cues) {
-        is_needed
-          and notices.unread.row(notice) is some(kept)
-          and is_true(outcome, contents(kept), contents(theirs), list, proposal)
-      } else {
-        identical(notices.unread.row(notice), (old notices).unread.row(notice))
-      }
-    }
-
+  for key in followers.keys_in(:under(designer.show())) {
     follows = designer.open(followers.get(key) else panic("its key was just listed"))
-    proof following.is_notified_if_affected(follows, list.cues, proposal, effect)
-    if not follows.is_notified(list.cues, effect) { continue }
     relevant = follows.within(footprint)
-    prove is_true(outcome, relevant, follows, list, proposal)
+    if relevant.is_empty() { continue }
     notices.unread.insert((key.0, key.1, id), designer.seal(relevant))
     is_needed = true
   }
 
   if is_needed {
     notices.outcomes.insert(designer.key(id), designer.seal(outcome))
-  }
-
-  prove every member: Text {
-    keys.has((designer.show(), member)) == (followers.row((designer.show(), member)) is not none)
-  }
-
-  prove every member: Text {
-    is_given(old notices, notices, (designer.show(), member, id), followers, list, proposal)
   }
 }
 

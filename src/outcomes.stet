@@ -3,7 +3,7 @@
 import server/store
 import ./following { Follows }
 import ./proposals { Change, Proposal, Span }
-import ./tracking { Cue }
+import ./tracking { Cue, Light }
 
 // The cue's scene and its position in the cue list, as they were then.
 pub data ChangedCue { scene: Text, position: Size }
@@ -22,6 +22,13 @@ pub spec fn Outcome.shows(self, follows: Follows, id: Text, change: Change) -> B
   @has(id, change)
     and @cues.get(id) is some(cue)
     and (follows.scenes.has(cue.scene) or follows.lights.has(change.light))
+}
+
+// Whether it changed a level that they followed.
+pub spec fn Outcome.concerns(self, follows: Follows) -> Bool {
+  any id: Text {
+    any change: Change { @shows(follows, id, change) }
+  }
 }
 
 // Both lists are in running order.
@@ -71,15 +78,30 @@ pub fn Outcome.share(self, follows: Follows, id: Str) -> List<Change> {
     .map(it => it.change)
 }
 
-// Every scene and light that it changed. No other part of someone's follows has to be kept.
+// Just the scenes and lights that it changed. No other part of someone's follows has to be kept.
 pub fn Outcome.footprint(self) -> Follows {
-  claim every _, cue in @cues { result.scenes.has(cue.scene) }
-  claim every span in @spans { result.lights.has(span.change.light) }
-
-  Follows {
-    scenes: Set.of(@cues.map((_, cue) => copy cue.scene)),
-    lights: Set.of(@spans.map(span => span.change.light)),
+  claim every scene: Text {
+    result.scenes.has(scene) == any id: Text {
+      @cues.get(id)?.scene == scene and any change: Change { @has(id, change) }
+    }
   }
+
+  claim every light: Light {
+    result.lights.has(light) == any id: Text {
+      any change: Change { change.light == light and @has(id, change) }
+    }
+  }
+
+  var touched = Follows {}
+  for _, cue in @cues {
+    if @spans.any(span => cue.position < span.until) { touched.scenes.add(cue.scene) }
+  }
+
+  for span in @spans {
+    if @cues.any((_, cue) => cue.position < span.until) { touched.lights.add(span.change.light) }
+  }
+
+  touched
 }
 
 // Version 1 had a list of changes for each run of cues, and `changes` was a position among those.

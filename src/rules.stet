@@ -144,14 +144,12 @@ spec fn are_notes_applied_in_full(before: State, after: State) -> Bool {
       before.notes.row(key) is some(old_note)
         and (contents(old_note).status == :applied
           or (applying.is_applied(contents(note), key.0, before.cues, after.cues)
-            and notices.are_given(
-              before.notices,
-              after.notices,
-              key,
-              contents(note),
-              before.cues,
-              before.follows,
-            )))
+            and any written: applying.Written {
+              written.is_true_of(key.0, before.cues, after.cues)
+                and notices.are_given(
+                  before.notices, after.notices, key, written.outcome, before.follows,
+                )
+            }))
     }
   }
 }
