@@ -114,6 +114,11 @@ pub fn tag(id: Str, numbered: NumberedCue) -> CueTag {
   CueTag { id, number: numbered.number, label: numbered.label, scene: numbered.cue.scene }
 }
 
+// Returns none if the cue has been cut.
+pub fn find_tag(rows: CueTable, viewer: Viewer, id: Str) -> CueTag? {
+  viewer.pick(try rows.get(viewer.key(id)), numbered => tag(id, numbered))
+}
+
 pub fn CueList.position(self, id: Str) -> Size? { @tags.find_where(it => it.id == id) }
 
 // Whether `proposal` is what the note proposes, at wherever its cue is now.

@@ -13,6 +13,7 @@ import server/saved_state
 import ./access
 import ./accounts
 import ./cues
+import ./history
 import ./inbox
 import ./notes
 import ./scenes
@@ -36,6 +37,7 @@ fn add_routes(edit router: http.Router<Text>) {
   notes.add_routes(edit router)
   inbox.add_routes(edit router)
   threads.add_routes(edit router)
+  history.add_routes(edit router)
   router.health("/healthz", () => true)
 }
 

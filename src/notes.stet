@@ -11,8 +11,8 @@ import ./bodies { NoFields }
 import ./budgets
 import ./cue_list { AffectedCue, CueList, CueTag }
 import ./level_list { LevelList, LightLevel }
-import ./notices
 import ./paging { Wanted }
+import ./recording
 import ./state { contents, database, Message, Note, State, Status }
 import ./versions
 
@@ -43,8 +43,7 @@ pub data NoteReply is Json {
 pub fn note_reply(state: State, viewer: Viewer, id: Str, note: Note) -> NoteReply {
   NoteReply {
     id,
-    cue: state.cues.get(viewer.key(note.cue))
-      .map(stored => cue_list.tag(note.cue, viewer.open(stored))),
+    cue: cue_list.find_tag(state.cues, viewer, note.cue),
     author: note.author,
     posted_at: note.posted_at,
     text: note.text,
@@ -205,7 +204,7 @@ fn apply(
     if approval.version is some(version) { check_version(state, designer, found, version) }
     applied = Note { ..found, status: :applied }
     written = applying.write_note(edit state.cues, designer, applied)
-    notices.add(edit state.notices, state.follows, designer, note, written.outcome)
+    recording.enter(edit state, edit tx, designer, :note, written, note)
     http.json_of(200, save(edit state, designer, note, applied))
   })
 }

@@ -54,14 +54,14 @@ spec fn shows_the_same(outcome: Outcome, kept: Follows, follows: Follows) -> Boo
   }
 }
 
-// Gives a notice to everyone who follows a level that the outcome changed.
+// Gives a notice to everyone who follows a level that the outcome changed, and returns their ids.
 pub fn add(
   edit notices: Notices,
   followers: FollowTable,
   designer: Viewer,
   id: Str,
   outcome: Outcome,
-) {
+) -> List<Text> {
   claim are_given(old notices, notices, (designer.show(), id), outcome, followers)
   claim every key: NoticeKey {
     (old notices).unread.row(key) is none
@@ -74,18 +74,20 @@ pub fn add(
   }
 
   footprint = outcome.footprint()
-  var is_needed = false
+  var told = List<Text>()
   for key in followers.keys_in(:under(designer.show())) {
     follows = designer.open(followers.get(key) else panic("its key was just listed"))
     relevant = follows.within(footprint)
     if relevant.is_empty() { continue }
     notices.unread.insert((key.0, key.1, id), designer.seal(relevant))
-    is_needed = true
+    told.push(key.1)
   }
 
-  if is_needed {
+  if not told.is_empty() {
     notices.outcomes.insert(designer.key(id), designer.seal(outcome))
   }
+
+  told
 }
 
 // Whether `affected` has just the notice's changes in the cues that are left, and there are some.

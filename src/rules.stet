@@ -246,6 +246,24 @@ fn Notices.has_outcome_if_needed(self, note: (Text, Text)) -> Bool {
   @outcomes.has(note) == (@unread.count_by(it => it.note, note) > 0)
 }
 
+fn guard_history(before: State, after: State, edit tx: Tx) {
+  State { history, seats, .. } = after
+
+  // Only one entry can be the newest, so nothing is entered twice.
+  is_appended = history.all_changes(before.history, (key, old_row, row) => {
+    seat = seats.get((key.0, tx.user_id)) else return false
+    old_row is none
+      and before.is_designer(key.0, tx.user_id)
+      and row_of(row else return false).entry.author == row_of(seat).name
+      and history.all().under(key.0).after(key).count() == 0
+  })
+
+  tx.guard_rule(
+    "an entry goes last, is by the designer that it names, and never changes",
+    is_appended,
+  )
+}
+
 fn State.is_applied(self, show: Str, note: Str) -> Bool {
   @notes.get((show, note)) is some(stored) and row_of(stored).status == :applied
 }

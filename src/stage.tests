@@ -126,6 +126,26 @@ pub fn Rehearsal.inbox(self, member: TestClient) -> List<List<Text>> {
   List.filled_by(reply.int_at("notices.size"), at => summarize(reply, "notices.{at}."))
 }
 
+pub fn Rehearsal.add_designer(self, name: Str) -> TestClient {
+  member = sign_up(name)
+  expect @ann.put("{@path}/company/{name}", `{"role":"designer"}`).status() == 200
+  member
+}
+
+// The first page of the history, with each entry as its kind, number and author.
+pub fn Rehearsal.history(self, query: Str = "") -> List<Text> {
+  reply = @cy.get("{@path}/history?{query}")
+  List.filled_by(reply.int_at("entries.size"), at => {
+    number = reply.json_at("entries.{at}.number").trim_suffix(".000")
+    "{reply.text_at("entries.{at}.kind")} {number} {reply.text_at("entries.{at}.author")}"
+  })
+}
+
+// Returns its path.
+pub fn Rehearsal.newest_entry(self) -> Text {
+  "{@path}/history/" + @ann.get("{@path}/history").text_at("entries.0.id")
+}
+
 // A reply's affected cues, each as its number and its changes, such as "2 1:30>60 2:0>10".
 pub fn summarize(reply: Reply, prefix: Str = "") -> List<Text> {
   List.filled_by(reply.int_at("{prefix}affected.size"), at => {

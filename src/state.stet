@@ -104,6 +104,25 @@ pub type Version = Text where it.size <= 64
 
 pub data Receipt { version: Version }
 
+pub type Kind = insert | change | cut | note
+
+// An edit, or the applying of a note. `note` and `cue` are ids, `author` is a member's name, and
+// `number` is the one that the cue had then.
+pub data Entry {
+  kind: Kind,
+  author: Text,
+  made_at: Moment,
+  is_confined: Bool,
+  note: Text?,
+  cue: Text,
+  number: CueNumber,
+}
+
+// An entry in the history, with what it did. `audience` has the names of those who were told.
+pub data Record { entry: Entry, old_levels: Levels, outcome: Outcome, audience: List<Text> }
+
+pub type HistoryTable = store.Table<(Text, Text), Private<Record>>
+
 pub type NoticeKey = (Text, Text, Text)                     // show, member and applied note
 pub data NoticeIndexes { note: store.Index<(Text, Text)> }  // show and note
 
@@ -137,6 +156,8 @@ pub type State {
   // by show, member and open note
   pub receipts: store.Table<(Text, Text, Text), Private<Receipt>> = store.Table(),
   pub notices: Notices = Notices {},
+  // by show and id, so oldest first
+  pub history: HistoryTable = store.Table(),
 }
 
 pub State is store.Tables
@@ -158,6 +179,7 @@ pub State is saved_state.Stored {
       follows: _,
       receipts: _,
       notices: Notices { unread: _, outcomes: _ },
+      history: _,
     } = after
 
     // These three are also proved, for every route.
@@ -195,5 +217,6 @@ pub State is saved_state.Stored {
     guard_follows(before, after, edit tx)
     guard_receipts(before, after, edit tx)
     guard_notices(before, after, edit tx)
+    guard_history(before, after, edit tx)
   }
 }

@@ -270,3 +270,33 @@ test "a note has an outcome just while it has notices" {
   expect refusal_after(before, "bo", state => state.notices.unread.remove(("lear", "bo", "open")))
     == rule
 }
+
+fn sample_entry(author: Str) -> Entry {
+  Entry {
+    kind: :change,
+    author,
+    made_at: Moment.epoch(),
+    is_confined: false,
+    note: none,
+    cue: "storm",
+    number: 1,
+  }
+}
+
+fn put_entry(edit state: State, id: Int, author: Str = "ann") {
+  outcome = Outcome { cues: Map(), spans: [] }
+  record = Record { entry: sample_entry(author), old_levels: Map(), outcome, audience: [] }
+  state.history.put(("lear", id.zero_pad(4)), Private("lear", record))
+}
+
+test "an entry goes last, is by the designer that it names, and never changes" {
+  rule = "an entry goes last, is by the designer that it names, and never changes"
+  var before = sample()
+  put_entry(edit before, 1, "di")
+  expect refusal_after(before, "ann", state => put_entry(edit state, 2)) is none
+  expect refusal_after(before, "ann", state => put_entry(edit state, each(0, 1))) == rule
+  expect refusal_after(before, "ann", state => for id in 2..4 { put_entry(edit state, id) }) == rule
+  expect refusal_after(before, "ann", state => put_entry(edit state, 2, "bo")) == rule
+  expect refusal_after(before, "bo", state => put_entry(edit state, 2, "bo")) == rule
+  expect refusal_after(before, "ann", state => state.history.remove(("lear", "0001"))) == rule
+}

@@ -1,0 +1,89 @@
+// The routes for a show's history.
+import error
+import format { Flat }
+import json { Json }
+import server/http { Request, Response, SignedIn }
+import server/verbs { Verbs }
+import ./access { Viewer }
+import ./budgets
+import ./cue_list { AffectedCue, CueTag }
+import ./level_list { LightLevel }
+import ./paging { Wanted }
+import ./state { CueNumber, database, Entry, Kind, State }
+
+pub fn add_routes(edit router: http.Router<Text>) {
+  router.with(budgets.long_read, group => {
+    group.read("GET /shows/:show/history", list_entries)
+    group.read("GET /shows/:show/history/:entry", show_entry)
+  })
+}
+
+// `cue` is as it is now, and is none once it's cut. `number` is the one that it had then.
+pub data EntryReply is Json {
+  id: Text,
+  kind: Kind,
+  author: Text,
+  made_at: Moment,
+  is_confined: Bool,
+  note: Text?,
+  cue: CueTag?,
+  number: CueNumber,
+}
+
+pub fn entry_reply(state: State, viewer: Viewer, id: Str, entry: Entry) -> EntryReply {
+  EntryReply {
+    id,
+    kind: entry.kind,
+    author: entry.author,
+    made_at: entry.made_at,
+    is_confined: entry.is_confined,
+    note: entry.note,
+    cue: cue_list.find_tag(state.cues, viewer, entry.cue),
+    number: entry.number,
+  }
+}
+
+data HistoryReply is Json { entries: List<EntryReply>, next: Text? }
+
+fn list_entries(
+  caller: SignedIn<Text>,
+  request: Request,
+  show: Str,
+  wanted: Wanted,
+) -> HistoryReply {
+  database.read(request, state => {
+    viewer = access.viewer_for(state, caller, show)
+    newest_first = state.history.all().under(show).reversed()
+    page = newest_first.page(
+      wanted.from,
+      wanted.limit,
+      ((_, id), stored) => entry_reply(state, viewer, id, viewer.pick(stored, it => copy it.entry)),
+    )
+    HistoryReply { entries: page.items, next: page.next }
+  })
+}
+
+data RecordReply is Json {
+  entry: Flat<EntryReply>,
+  old_levels: List<LightLevel>,
+  affected: List<AffectedCue>,
+  audience: List<Text>,
+}
+
+fn show_entry(caller: SignedIn<Text>, request: Request, show: Str, entry: Str) -> Response {
+  database.read(request, state => {
+    http.json_of(200, record_reply(state, access.viewer_for(state, caller, show), entry))
+  })
+}
+
+fn record_reply(state: State, viewer: Viewer, id: Str) -> RecordReply {
+  record = viewer.open(error.found(state.history.get(viewer.key(id))))
+  list = cue_list.load(state.cues, viewer)
+  everything = record.outcome.footprint()
+  RecordReply {
+    entry: Flat(entry_reply(state, viewer, id, record.entry)),
+    old_levels: level_list.from_levels(record.old_levels),
+    affected: list.affected(list.tags.map(tag => record.outcome.share(everything, tag.id))),
+    audience: record.audience,
+  }
+}

@@ -1,0 +1,28 @@
+// Entering what was done to a show's cues in its history, and telling the followers.
+import server/saved_state { Tx }
+import ./access { Viewer }
+import ./applying { Written }
+import ./notices
+import ./state { Entry, Kind, Record, State }
+
+// `note` is the id of the note that was applied.
+pub fn enter(
+  edit state: State,
+  edit tx: Tx,
+  designer: Viewer,
+  kind: Kind,
+  take written: Written,
+  note: Str,
+) {
+  id = tx.new_id()
+  Written { cue, number, is_confined, old_levels, outcome } = take written
+  entry = Entry { kind, author: designer.name, made_at: tx.now, is_confined, note, cue, number }
+  told = notices.add(edit state.notices, state.follows, designer, note, outcome)
+  audience = told.map(member => name_of(state, designer, member)).sorted()
+  record = Record { entry, old_levels, outcome, audience }
+  state.history.insert(designer.key(id), designer.seal(record))
+}
+
+fn name_of(state: State, viewer: Viewer, member: Str) -> Text {
+  viewer.open(state.seats.get(viewer.key(member)) else panic("a follower is in the company")).name
+}
