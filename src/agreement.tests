@@ -38,7 +38,7 @@ data Reading { differences: List<Difference>, audience: List<Member> }
 
 data ModelNotice { path: Text, status: Text, differences: List<Difference>, is_unread: Bool }
 
-// `notes` has the open notes, and `posted` has the paths of all of them, both oldest first.
+// `notes` has the open notes, and `posted` has the paths of all notes and edits, both oldest first.
 // `versions` has each one that a note has had, by its path.
 type Run {
   lear: Rehearsal,
@@ -55,6 +55,9 @@ fn to_pairs(sets: [(LightNumber, Third)]) -> List<(Int, Int)> {
 
 fn decimal(thousandths: Int) -> Text { "{thousandths / 1000}.{(thousandths % 1000).zero_pad(3)}" }
 
+fn is_edit(path: Str) -> Bool { path.contains("/history/") }
+fn id_in(path: Str) -> Text { path.cut_last('/').1 else panic("a path has a slash") }
+
 fn Run.scene_id(self, scene: SceneNumber) -> Text { [@lear.court, @lear.heath, @lear.hovel][scene] }
 
 fn Run.client(self, member: Member) -> TestClient { [@lear.ann, @lear.bo, @lear.cy][Int(member)] }
@@ -65,7 +68,7 @@ fn Run.number_before(self, at: Int) -> Int {
   (low + (@cues.get(at)?.number else (low + 200_000))) / 2
 }
 
-// What the model says a member is told of a note.
+// What the model says a member is told of a note or an edit.
 fn Run.notice(self, member: Member, path: Text) -> ModelNotice? {
   ModelMember { follows, read, kept } = @members[Int(member)]
   notice = if @notes.first_where(note => note.path == path) is some(note) {
@@ -74,7 +77,12 @@ fn Run.notice(self, member: Member, path: Text) -> ModelNotice? {
     ModelNotice { path, status: "open", differences, is_unread }
   } else {
     differences = (try kept.get(path)).filter(it => @cues.any(cue => cue.id == it.0))
-    ModelNotice { path, status: "applied", differences, is_unread: true }
+    ModelNotice {
+      path,
+      status: if is_edit(path) { "edit" } else { "applied" },
+      differences,
+      is_unread: true,
+    }
   }
 
   if notice.differences.is_empty() { none } else { notice }
@@ -85,7 +93,7 @@ fn Run.notices(self, member: Member) -> List<ModelNotice> {
 }
 
 fn Run.mark(self, member: Member, path: Str, version: Str) -> Int {
-  @client(member).put(path.replace("/notes/", "/inbox/"), version_json(version)).status()
+  @client(member).put("{@lear.path}/inbox/{id_in(path)}", version_json(version)).status()
 }
 
 fn Run.reading(self, note: ModelNote) -> Reading {
@@ -107,6 +115,17 @@ fn Run.apply(edit self, at: Int, body: Str) {
   expect @lear.ann.post("{note.path}/apply", body).status() == 200
 }
 
+// Call it once the server has made the edit, with the cues that the edit leads to.
+fn Run.take_edit(edit self, take edited: List<ModelCue>) {
+  path = @lear.newest_entry()
+  @posted.push(path)
+  for edit member in @members {
+    member.kept[path] = model.edit_differences(@cues, edited, member.follows)
+  }
+
+  @cues = edited
+}
+
 fn Run.renumber(edit self, first: Int) {
   expect @lear.ann.post("{@lear.path}/renumber", "\{\"first\":{first},\"step\":100}").status()
     == 204
@@ -120,19 +139,22 @@ fn Run.take_step(edit self, step: Step) {
       at = pick % (@cues.size + 1)
       number = @number_before(at)
       id = @lear.insert_cue(decimal(number), @scene_id(scene), to_pairs(sets))
-      @cues.insert(at, ModelCue { id, number, scene, sets: to_pairs(sets) })
+      @take_edit(@cues[..at] + [ModelCue { id, number, scene, sets: to_pairs(sets) }] + @cues[at..])
     }
     :rewrite(pick, scene, sets) => if not @cues.is_empty() {
       at = pick % @cues.size
-      @cues[at] = ModelCue { ..@cues[at], scene, sets: to_pairs(sets) }
+      var edited = copy @cues
+      edited[at] = ModelCue { ..@cues[at], scene, sets: to_pairs(sets) }
       body = stage.cue_json(decimal(@cues[at].number), @scene_id(scene), to_pairs(sets))
       expect ann.patch("{path}/cues/{@cues[at].id}", body).status() == 200
+      is_same = Map.of_pairs(edited[at].sets) == Map.of_pairs(@cues[at].sets)
+      if is_same { @cues = edited } else { @take_edit(edited) }
     }
     :cut(pick) => if not @cues.is_empty() {
       at = pick % @cues.size
       has_note = @notes.any(note => note.cue == @cues[at].id)
       expect ann.delete("{path}/cues/{@cues[at].id}").status() == if has_note { 409 } else { 204 }
-      if not has_note { @cues.remove(at) }
+      if not has_note { @take_edit(@cues[..at] + @cues[at + 1..]) }
     }
     :renumber(third) => @renumber(100 + third * 100)
     :set_number(pick, gap) => if not @cues.is_empty() {
@@ -163,7 +185,8 @@ fn Run.take_step(edit self, step: Step) {
     :misread(member, pick) => {
       note = copy @posted[pick % @posted.size]
       is_markable = @notes.any(it => it.path == note) or @notice(member, note) is not none
-      expect @mark(member, note, "another") == if is_markable { 204 } else { 409 }
+      refusal = if is_edit(note) { 404 } else { 409 }
+      expect @mark(member, note, "another") == if is_markable { 204 } else { refusal }
       _ = @members[Int(member)].read.swap_remove(note)
     }
     :leave_and_return => {
@@ -267,9 +290,15 @@ fn Run.compare_note(edit self, note: ModelNote) {
 // Its cues have to be among `tags`, which are those of the cue list as it is now.
 fn Run.read_notice(self, notice: json.Node, tags: [Tag]) -> ModelNotice {
   for affected in notice.at("affected").items() { expect tags.has(read_tag(affected.at("cue"))) }
+  (note, entry) = (notice.at("note"), notice.at("edit"))
+  expect note.has_value() != entry.has_value()
   ModelNotice {
-    path: "{@lear.path}/notes/{notice.at("note").at("id").text()}",
-    status: notice.at("note").at("status").text(),
+    path: if note.has_value() {
+      "{@lear.path}/notes/{note.at("id").text()}"
+    } else {
+      "{@lear.path}/history/{entry.at("id").text()}"
+    },
+    status: if note.has_value() { note.at("status").text() } else { "edit" },
     differences: read_differences(notice),
     is_unread: notice.at("is_unread").bool(),
   }
@@ -295,6 +324,7 @@ table Listing | route: Str | field: Str {
   cues        | "cues"     | "cues"
   notes       | "notes"    | "notes"
   inbox       | "inbox"    | "notices"
+  history     | "history"  | "entries"
 }
 
 fn Run.page(self, listing: Listing, query: Str = "") -> Reply {
@@ -302,8 +332,10 @@ fn Run.page(self, listing: Listing, query: Str = "") -> Reply {
 }
 
 fn Listing.ids_on(self, page: Reply) -> List<Text> {
-  id = if self == :inbox { "note.id" } else { "id" }
-  List.filled_by(page.int_at("{@field}.size"), at => page.text_at("{@field}.{at}.{id}"))
+  json.parse(page.body).at(@field).items().map(item => {
+    if self != :inbox { return Text(item.at("id").text()) }
+    Text(item.at(if item.at("note").has_value() { "note" } else { "edit" }).at("id").text())
+  })
 }
 
 // Ann reads each list's first page before the step, and the rest after it. She has to get whatever

@@ -1,5 +1,5 @@
-// Writing a note into a show's stored cues. `State.rules` has every route prove `is_applied` of any
-// note that it marks as applied.
+// Writing a note, or an edit's levels, into a show's stored cues. `State.rules` has every route
+// prove `is_applied` of any note that it marks as applied.
 import ./access { Viewer }
 import ./confinement { is_written }
 import ./cue_list { CueList }
@@ -82,6 +82,13 @@ pub fn write_note(edit rows: CueTable, designer: Viewer, note: Note) -> Written 
 
   list = cue_list.load(rows, designer)
   write(edit rows, designer, list, list.proposal(note))
+}
+
+// Replaces all that the cue with this id sets.
+pub fn write_levels(edit rows: CueTable, designer: Viewer, id: Str, levels: Levels) -> Written {
+  list = cue_list.load(rows, designer)
+  at = list.position(id) else panic("the caller has found the cue")
+  write(edit rows, designer, list, Proposal { at, levels, replaces: true })
 }
 
 // The restores are worked out here, so they fit the cue list that they're written into.

@@ -24,7 +24,7 @@ fn samples(lear: Rehearsal, note: Str) -> List<Sample> {
     sample("DELETE /shows/:show/cues/:cue", cue),
     sample("POST /shows/:show/renumber", "{show}/renumber", `{"first":10,"step":10}`),
     sample("PUT /shows/:show/follows", "{show}/follows", `{"lights":[12]}`),
-    sample("PUT /shows/:show/inbox/:note", "{show}/inbox/{id}", `{"version":"1"}`),
+    sample("PUT /shows/:show/inbox/:subject", "{show}/inbox/{id}", `{"version":"1"}`),
     sample("POST /shows/:show/notes", "{show}/notes", note_json(lear.cues[1], [(12, 5)])),
     sample("POST /shows/:show/notes/:note/thread", "{note}/thread", `{"text":"No"}`),
     sample("POST /shows/:show/notes/:note/confine", "{note}/confine"),
@@ -50,7 +50,9 @@ fn spoiled(body: Str) -> List<Text> {
 }
 
 fn everything(lear: Rehearsal, note: Str) -> List<Text> {
-  lists = ["company", "scenes", "cues", "follows", "inbox", "notes"].map(it => "{lear.path}/{it}")
+  lists = ["company", "scenes", "cues", "follows", "inbox", "notes", "history"].map(
+    it => "{lear.path}/{it}"
+  )
   (lists + ["/shows", "{note}/thread"]).map(path => copy lear.ann.get(path).body)
 }
 

@@ -3,13 +3,16 @@ import error
 import format { Flat }
 import json { Json }
 import server/http { Body, Created, Later, Reply, Request, Response, SignedIn }
+import server/saved_state { Tx }
 import server/verbs { Verbs }
 import ./access { Viewer }
 import ./bodies { NoFields }
 import ./budgets
 import ./cue_list { CueTag }
+import ./editing
 import ./level_list { LevelList, LightLevel }
 import ./paging { Wanted }
+import ./recording
 import ./renumbering
 import ./state { CueNumber, database, Label, NumberedCue, State }
 import ./tracking { Cue }
@@ -41,7 +44,8 @@ fn insert_cue(caller: SignedIn<Text>, request: Request, show: Str, new: NewCue) 
     cue = Cue { scene: new.scene, levels: level_list.to_levels(new.levels) }
     numbered = NumberedCue { number: new.number, label: new.label, cue }
     check_fits(state, designer, id, numbered)
-    state.cues.insert(designer.key(id), designer.seal(numbered))
+    written = editing.insert(edit state.cues, designer, id, numbered)
+    recording.enter(edit state, edit tx, designer, :insert, written)
     Created(cue_reply(id, numbered)).respond()
   })
 }
@@ -111,11 +115,17 @@ fn edit_cue(
 ) -> Response {
   database.write(request, caller, (state, tx) => {
     designer = access.designer_for(state, tx, show)
-    http.json_of(200, cue_reply(cue, save_edit(edit state, designer, cue, changes)))
+    http.json_of(200, cue_reply(cue, save_edit(edit state, edit tx, designer, cue, changes)))
   })
 }
 
-fn save_edit(edit state: State, designer: Viewer, id: Str, changes: CueEdit) -> NumberedCue {
+fn save_edit(
+  edit state: State,
+  edit tx: Tx,
+  designer: Viewer,
+  id: Str,
+  changes: CueEdit,
+) -> NumberedCue {
   claim renumbering.keeps_order(old state.cues, state.cues)
   claim if changes.scene is none and changes.levels is none {
     renumbering.has_same_cues(old state.cues, state.cues)
@@ -129,7 +139,10 @@ fn save_edit(edit state: State, designer: Viewer, id: Str, changes: CueEdit) -> 
   if changes.levels is some(levels) { numbered.cue.levels = level_list.to_levels(levels) }
   check_fits(state, designer, id, numbered)
   renumbering.check_stays_in_place(state.cues, designer, old_number, numbered.number)
-  state.cues.put(designer.key(id), designer.seal(numbered))
+  if editing.change(edit state.cues, designer, id, numbered) is some(written) {
+    recording.enter(edit state, edit tx, designer, :change, written)
+  }
+
   numbered
 }
 
@@ -143,13 +156,15 @@ fn cut_cue(
 ) -> Response {
   bodies.check_empty(sent, body)
   database.write(request, caller, (state, tx) => {
-    key = access.designer_for(state, tx, show).key(cue)
+    designer = access.designer_for(state, tx, show)
+    key = designer.key(cue)
     if not state.cues.has(key) { fail error.not_found() }
     if state.notes.count_by(it => it.open_on_cue, key) > 0 {
       fail error.conflict("Close the notes on that cue first.", code: "has_open_notes")
     }
 
-    state.cues.remove(key)
+    written = editing.cut(edit state.cues, designer, cue)
+    recording.enter(edit state, edit tx, designer, :cut, written)
     http.empty(204)
   })
 }

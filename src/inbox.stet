@@ -1,4 +1,5 @@
-// The routes for what a member follows, and for the notes that they're told of as a result.
+// The routes for what a member follows, and for the notes and edits that they're told of as a
+// result.
 import error
 import json { Json }
 import server/http { Request, Response, SignedIn }
@@ -9,6 +10,7 @@ import ./audiences
 import ./budgets
 import ./cue_list { AffectedCue, CueList }
 import ./following { Follows }
+import ./history { EntryReply }
 import ./notes { NoteReply }
 import ./notices
 import ./paging { Wanted }
@@ -20,7 +22,7 @@ pub fn add_routes(edit router: http.Router<Text>) {
   router.write("PUT /shows/:show/follows", set_follows)
   router.read("GET /shows/:show/follows", show_follows)
   router.with(budgets.long_read, group => group.read("GET /shows/:show/inbox", list_notices))
-  router.write("PUT /shows/:show/inbox/:note", mark_read)
+  router.write("PUT /shows/:show/inbox/:subject", mark_read)
 }
 
 type FollowedLights = List<Light> where it.size <= 5_000, "can have at most 5,000 lights"
@@ -63,8 +65,17 @@ fn own_follows(state: State, viewer: Viewer) -> Follows {
   viewer.open(state.follows.get(viewer.key(viewer.id)) else return Follows {})
 }
 
-// `affected` has only the levels that this member follows.
-data Notice is Json { note: NoteReply, affected: List<AffectedCue>, version: Text, is_unread: Bool }
+// It has either a note or an edit's entry. `affected` has only the levels that this member follows.
+data Notice {
+  note: NoteReply? = none,
+  entry: EntryReply? = none,
+  affected: List<AffectedCue>,
+  version: Text,
+  is_unread: Bool,
+}
+
+Notice is Json { entry as "edit" }
+
 data InboxReply is Json { notices: List<Notice>, next: Text? }
 
 fn list_notices(caller: SignedIn<Text>, request: Request, show: Str, wanted: Wanted) -> Response {
@@ -74,23 +85,32 @@ fn list_notices(caller: SignedIn<Text>, request: Request, show: Str, wanted: Wan
 }
 
 // Whether it's of one of the show's open notes, and shows just what the viewer's follows cover, or
-// else of an applied one, and shows just what was kept for them.
+// else of an edit or an applied note, and shows just what was kept for them.
 spec fn Notice.is_true(self, state: State, viewer: Viewer, list: CueList) -> Bool {
   opaque
-  stored = state.notes.row((viewer.show(), @note.id)) else return false
+  if @entry is some(entry) {
+    return @note is none and @is_kept(state, viewer, list, entry.id)
+  }
+
+  note = @note else return false
+  stored = state.notes.row((viewer.show(), note.id)) else return false
   match contents(stored).status {
     :open => audiences.is_share(@affected, list, contents(stored), stored_follows(state, viewer))
-    :applied => @is_unread
-      and notices.is_share(@affected, state.notices, (viewer.show(), viewer.id, @note.id), list)
+    :applied => @is_kept(state, viewer, list, note.id)
     :withdrawn => false
   }
+}
+
+spec fn Notice.is_kept(self, state: State, viewer: Viewer, list: CueList, subject: Text) -> Bool {
+  @is_unread
+    and notices.is_share(@affected, state.notices, (viewer.show(), viewer.id, subject), list)
 }
 
 // The notices of open notes aren't stored, so they match the cue list and the follows as they are
 // now.
 //
-// Every notice is true. That none is missing takes the claims of `notes_to_look_at` and `notice`,
-// and the store's paging, which a proof can't follow.
+// Every notice is true. That none is missing takes the claims of `subjects_to_look_at` and
+// `notice`, and the store's paging, which a proof can't follow.
 fn inbox_page(state: State, viewer: Viewer, wanted: Wanted) -> InboxReply {
   claim any list: CueList {
     list.is_stored_in(state.cues, viewer.show())
@@ -99,7 +119,7 @@ fn inbox_page(state: State, viewer: Viewer, wanted: Wanted) -> InboxReply {
 
   follows = own_follows(state, viewer)
   list = cue_list.load(state.cues, viewer)
-  ids = notes_to_look_at(state, viewer)
+  ids = subjects_to_look_at(state, viewer)
   page = ids.all()
     .reversed()
     .page(wanted.from, wanted.limit, (id, _) => notice(state, viewer, list, follows, id))
@@ -107,9 +127,10 @@ fn inbox_page(state: State, viewer: Viewer, wanted: Wanted) -> InboxReply {
   InboxReply { notices: page.items, next: page.next }
 }
 
-// The ids of the open notes, and of the applied ones that the viewer has yet to read. They're put
-// in one table so that a cursor keeps its place when a note is applied.
-fn notes_to_look_at(state: State, viewer: Viewer) -> store.Table<Text, (), store.Unsaved> {
+// The ids of the open notes, and of the edits and applied notes that the viewer has yet to read.
+// Ids go up with time. They're put in one table so that a cursor keeps its place when a note is
+// applied.
+fn subjects_to_look_at(state: State, viewer: Viewer) -> store.Table<Text, (), store.Unsaved> {
   claim every id: Text {
     (result.row(id) is not none)
       == (state.notices.unread.row((viewer.show(), viewer.id, id)) is not none
@@ -143,7 +164,7 @@ fn notes_to_look_at(state: State, viewer: Viewer) -> store.Table<Text, (), store
   ids
 }
 
-// Returns none if the viewer isn't told of this note.
+// Returns none if the viewer isn't told of this note or edit.
 fn notice(state: State, viewer: Viewer, list: CueList, follows: Follows, id: Str) -> Notice? {
   claim if result is some(found)
       and list.is_in_order()
@@ -152,10 +173,24 @@ fn notice(state: State, viewer: Viewer, list: CueList, follows: Follows, id: Str
   }
 
   claim if result is none {
-    state.notes.row((viewer.show(), id)) is some(stored) and match contents(stored).status {
-      :open => audiences.is_spared(list, contents(stored), follows)
-      :applied => notices.is_gone(state.notices, (viewer.show(), viewer.id, id), list)
-      :withdrawn => true
+    is_gone = notices.is_gone(state.notices, (viewer.show(), viewer.id, id), list)
+    if state.notices.edits.row((viewer.show(), id)) is not none {
+      is_gone
+    } else {
+      state.notes.row((viewer.show(), id)) is some(stored) and match contents(stored).status {
+        :open => audiences.is_spared(list, contents(stored), follows)
+        :applied => is_gone
+        :withdrawn => true
+      }
+    }
+  }
+
+  if state.notices.edits.get(viewer.key(id)) is some(stored) {
+    return Notice {
+      affected: try notices.share(state.notices, viewer, list, id),
+      entry: history.entry_reply(state, viewer, id, viewer.open(stored)),
+      version: versions.of_kept(id, viewer.id),
+      is_unread: true,
     }
   }
 
@@ -169,7 +204,7 @@ fn notice(state: State, viewer: Viewer, list: CueList, follows: Follows, id: Str
       (affected, version, is_unread)
     }
     :applied =>
-      (try notices.share(state.notices, viewer, list, id), versions.of_applied(id, viewer.id), true)
+      (try notices.share(state.notices, viewer, list, id), versions.of_kept(id, viewer.id), true)
     :withdrawn => return none
   }
 
@@ -184,23 +219,23 @@ fn mark_read(
   caller: SignedIn<Text>,
   request: Request,
   show: Str,
-  note: Str,
+  subject: Str,
   new: NewReceipt,
 ) -> Response {
   database.write(request, caller, (state, tx) => {
     viewer = access.writer_for(state, tx, show)
-    if not has_applied_notice(state, viewer, note) {
-      _ = notes.find_open(state, viewer, note)
-      state.receipts.put((show, viewer.id, note), viewer.seal(Receipt { version: new.version }))
-    } else if new.version == versions.of_applied(note, viewer.id) {
-      notices.remove(edit state.notices, show, viewer.id, note)
+    if not has_kept_notice(state, viewer, subject) {
+      _ = notes.find_open(state, viewer, subject)
+      state.receipts.put((show, viewer.id, subject), viewer.seal(Receipt { version: new.version }))
+    } else if new.version == versions.of_kept(subject, viewer.id) {
+      notices.remove(edit state.notices, show, viewer.id, subject)
     }
 
     http.empty(204)
   })
 }
 
-fn has_applied_notice(state: State, viewer: Viewer, id: Str) -> Bool {
+fn has_kept_notice(state: State, viewer: Viewer, id: Str) -> Bool {
   // The first test spares an open note the loading of the cue list.
   state.notices.unread.has((viewer.show(), viewer.id, id))
     and notices.share(state.notices, viewer, cue_list.load(state.cues, viewer), id) is not none

@@ -42,7 +42,7 @@ test "inserting a cue can take someone out of a note's audience, or bring them i
     expect lear.ann.get(note).json_at("audience") == `["bo","cy"]`
 
     _ = lear.insert_cue("3.5", lear.heath, [(1, 0)])
-    expect lear.inbox(lear.bo).is_empty() and lear.inbox(lear.cy).is_empty()
+    expect lear.inbox(lear.bo) == [["4 1:30>0"]] and lear.inbox(lear.cy) == [["4.500 1:30>0"]]
     expect lear.ann.get(note).json_at("audience") == "[]"
   })
 }
@@ -54,7 +54,7 @@ test "a cue inserted before a note's can give it an effect that it didn't have" 
     _ = lear.post_note(lear.cues[1], [(1, 30)])
     expect lear.inbox(lear.bo).is_empty()
     _ = lear.insert_cue("1.5", lear.court, [(1, 10)])
-    expect lear.inbox(lear.bo) == [["4 1:10>30"]]
+    expect lear.inbox(lear.bo) == [["4 1:30>10"], ["4 1:10>30"]]
   })
 }
 

@@ -1,5 +1,5 @@
 // A plain model of a show, written from SPEC.md. It plays the whole cue list with and without a
-// note, and calls none of the server's code.
+// note or an edit, and calls none of the server's code.
 
 pub type SceneNumber = Int where 0 <= it < 3
 pub type LightNumber = Int where 1 <= it <= 3
@@ -10,7 +10,8 @@ pub data ModelNote { path: Text, cue: Text, sets: List<(Int, Int)>, is_confined:
 pub data ModelFollows { scenes: List<SceneNumber> = [], lights: List<LightNumber> = [] }
 
 // `read` has what they were shown of each note when they last marked it as read, and `kept` has
-// what each applied note did to the levels that they followed. Both go by the note's path.
+// what each edit or applied note did to the levels that they followed. Both go by the path of the
+// note, or of the edit's entry.
 pub data ModelMember {
   follows: ModelFollows = ModelFollows {},
   read: Map<Text, List<Difference>> = Map(),
@@ -51,7 +52,15 @@ pub fn intended(cues: [ModelCue], note: ModelNote) -> List<[Int; 3]> {
 }
 
 pub fn differences(cues: [ModelCue], note: ModelNote, follows: ModelFollows) -> List<Difference> {
-  (before, after) = (play(cues), intended(cues, note))
+  compare(cues, play(cues), intended(cues, note), follows)
+}
+
+fn compare(
+  cues: [ModelCue],
+  before: [[Int; 3]],
+  after: [[Int; 3]],
+  follows: ModelFollows,
+) -> List<Difference> {
   var found = List<Difference>()
   for at, cue in cues {
     for light in 1..=3 {
@@ -63,6 +72,27 @@ pub fn differences(cues: [ModelCue], note: ModelNote, follows: ModelFollows) -> 
   }
 
   found
+}
+
+// The looks that the cues in `now` had in `was`. A new cue has the one that it would have
+// inherited.
+fn earlier_looks(was: [ModelCue], now: [ModelCue]) -> List<[Int; 3]> {
+  var look = [0; 3], looks = List<[Int; 3]>()
+  for cue in now {
+    if was.find_where(it => it.id == cue.id) is some(at) { look = play(was)[at] }
+    looks.push(look)
+  }
+
+  looks
+}
+
+// What an edit did to the levels that someone follows, in the cues that remain.
+pub fn edit_differences(
+  was: [ModelCue],
+  now: [ModelCue],
+  follows: ModelFollows,
+) -> List<Difference> {
+  compare(now, earlier_looks(was, now), play(now), follows)
 }
 
 // The cues once a note is applied. After its own levels, a cue is given a level only where it would

@@ -159,7 +159,7 @@ test "a version can't be applied once the note would reach further" {
     expect again.text_at("note.status") == "open"
     expect lear.ann.post("{note}/apply", version_json(again.text_at("version"))).status() == 200
     expect lear.storm_levels() == [70, 70, 70]
-    expect lear.inbox(lear.cy) == [["3 12:30>70"]]
+    expect lear.inbox(lear.cy) == [["3 12:50>30"], ["3 12:30>70"]]
     expect lear.ann.post("{note}/apply", seen).text_at("error") == "note_closed"
     expect not lear.ann.get(note).contains(`"version"`)
   })

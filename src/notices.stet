@@ -1,4 +1,4 @@
-// The notices that followers keep of applied notes. Those of open notes aren't stored.
+// The notices that followers keep of edits and applied notes. Those of open notes aren't stored.
 import ./access { Viewer }
 import ./cue_list { AffectedCue, CueList, lists_each_cue_once }
 import ./following { Follows }
@@ -116,8 +116,8 @@ pub spec fn is_gone(notices: Notices, key: NoticeKey, list: CueList) -> Bool {
   }
 }
 
-// What the viewer is shown of an applied note, or none if they have no notice of it. Cutting a cue
-// doesn't edit the stored rows, so this is what ends a notice that has no cue left.
+// What the viewer is shown of an edit or an applied note, or none if they have no notice of it.
+// Cutting a cue doesn't edit the stored rows, so this is what ends a notice that has no cue left.
 pub fn share(notices: Notices, viewer: Viewer, list: CueList, id: Str) -> List<AffectedCue>? {
   claim if list.is_in_order() and result is some(affected) {
     is_share(affected, notices, (viewer.show(), viewer.id, id), list)
@@ -154,11 +154,13 @@ pub fn remove_all(edit notices: Notices, show: Str, member: Str) {
 spec fn loses_only_unused_outcomes(was: Notices, now: Notices) -> Bool {
   every key: (Text, Text) {
     identical(now.outcomes.row(key), was.outcomes.row(key))
-      or (now.outcomes.row(key) is none and now.unread.count_by(it => it.note, key) == 0)
+      or (now.outcomes.row(key) is none and now.unread.count_by(it => it.subject, key) == 0)
   }
 }
 
-// An outcome goes with its last notice.
-fn release_outcome(edit notices: Notices, note: (Text, Text)) {
-  if notices.unread.count_by(it => it.note, note) == 0 { notices.outcomes.remove(note) }
+// An outcome and an edit's entry go with their last notice.
+fn release_outcome(edit notices: Notices, subject: (Text, Text)) {
+  if notices.unread.count_by(it => it.subject, subject) > 0 { return }
+  notices.outcomes.remove(subject)
+  notices.edits.remove(subject)
 }

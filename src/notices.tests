@@ -46,9 +46,10 @@ test "a notice keeps its before and after through edits and restarts, until its 
     lear.follow(lear.cy, [lear.dover], [12])
     kill()
     start([])
-    expect lear.inbox(lear.bo) == [["20 12:30>70"]] and lear.inbox(lear.cy).is_empty()
+    expect lear.inbox(lear.bo) == [["20 12:70>40"], ["20 12:30>70"]]
+    expect lear.inbox(lear.cy).is_empty()
 
-    version = first_version(lear, lear.bo)
+    version = lear.bo.get("{lear.path}/inbox").text_at("notices.1.version")
     expect lear.ann.delete(hovel).status() == 204
     expect lear.inbox(lear.bo).is_empty()
     expect mark(lear.bo, note, version) == "409 note_closed"
@@ -96,13 +97,14 @@ test "a cut cue drops out of a notice, and one that's moved to another scene sta
     moved = stage.cue_json("2", lear.dover, [])
     expect lear.ann.patch("{lear.path}/cues/{lear.cues[1]}", moved).status() == 200
     expect lear.ann.delete("{lear.path}/cues/{lear.cues[0]}").status() == 204
+    expect lear.inbox(lear.bo) == [["2.500 12:70>0"], ["2 12:30>70"]]
+    expect lear.inbox(lear.cy) == [["2 12:70>0", "2.500 12:70>0"], ["2 12:30>70"]]
     for member in [lear.bo, lear.cy] {
-      expect lear.inbox(member) == [["2 12:30>70"]]
-      expect member.get("{lear.path}/inbox").text_at("notices.0.affected.0.cue.scene") == lear.dover
+      expect member.get("{lear.path}/inbox").text_at("notices.1.affected.0.cue.scene") == lear.dover
     }
 
     expect mark(lear.cy, note, version) == "204"
-    expect lear.inbox(lear.cy).is_empty() and lear.inbox(lear.bo).size == 1
+    expect lear.inbox(lear.cy) == [["2 12:70>0", "2.500 12:70>0"]] and lear.inbox(lear.bo).size == 2
   })
 }
 

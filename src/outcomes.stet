@@ -1,5 +1,5 @@
-// What a note did as it was applied. Later edits would change what the cue list says about that, so
-// it's stored, once for all of the note's followers.
+// What an edit or an applied note did. Later edits would change what the cue list says about that,
+// so it's stored, once for all of its followers.
 import server/store
 import ./following { Follows }
 import ./proposals { Change, Proposal, Span }

@@ -5,19 +5,23 @@ import ./applying { Written }
 import ./notices
 import ./state { Entry, Kind, Record, State }
 
-// `note` is the id of the note that was applied.
+// If a note was applied, `note` is its id.
 pub fn enter(
   edit state: State,
   edit tx: Tx,
   designer: Viewer,
   kind: Kind,
   take written: Written,
-  note: Str,
+  note: Text? = none,
 ) {
   id = tx.new_id()
   Written { cue, number, is_confined, old_levels, outcome } = take written
   entry = Entry { kind, author: designer.name, made_at: tx.now, is_confined, note, cue, number }
-  told = notices.add(edit state.notices, state.follows, designer, note, outcome)
+  told = notices.add(edit state.notices, state.follows, designer, note else id, outcome)
+  if note is none and not told.is_empty() {
+    state.notices.edits.insert(designer.key(id), designer.seal(entry))
+  }
+
   audience = told.map(member => name_of(state, designer, member)).sorted()
   record = Record { entry, old_levels, outcome, audience }
   state.history.insert(designer.key(id), designer.seal(record))

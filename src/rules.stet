@@ -202,24 +202,27 @@ fn guard_receipts(before: State, after: State, edit tx: Tx) {
   tx.guard_rule("only a member marks their own notices as read", is_own)
 }
 
-// A notice and its outcome stay as they were made, until its member removes it or leaves.
+// A notice and what it refers to stay as they were made, until its member removes it or leaves.
 fn are_notices_kept(before: State, after: State, user: Str) -> Bool {
-  Notices { unread, outcomes } = after.notices
+  Notices { unread, outcomes, edits } = after.notices
   unread.all_changes(before.notices.unread, ((show, member, _), old_row, row) => {
     old_row is none or (row is none and (member == user or not after.seats.has((show, member))))
   })
     and outcomes.all_changes(before.notices.outcomes, (key, old_row, row) => {
-      old_row is none or (row is none and unread.count_by(it => it.note, key) == 0)
+      old_row is none or (row is none and unread.count_by(it => it.subject, key) == 0)
+    })
+    and edits.all_changes(before.notices.edits, (key, old_row, row) => {
+      old_row is none or (row is none and unread.count_by(it => it.subject, key) == 0)
     })
 }
 
 fn guard_notices(before: State, after: State, edit tx: Tx) {
-  Notices { unread, outcomes } = after.notices
-  are_timely = unread.all_changes(before.notices.unread, ((show, member, note), _, row) => {
+  Notices { unread, outcomes, edits } = after.notices
+  are_timely = unread.all_changes(before.notices.unread, ((show, member, subject), _, row) => {
     row is none
       or (after.seats.has((show, member))
-        and not before.is_applied(show, note)
-        and after.is_applied(show, note))
+        and not before.is_done(show, subject)
+        and after.is_done(show, subject))
   })
 
   are_ended = after.seats.all_changes(before.seats, (key, _, seat) => {
@@ -227,23 +230,32 @@ fn guard_notices(before: State, after: State, edit tx: Tx) {
   })
 
   tx.guard_rule(
-    "a notice is made as its note is applied, and ends when its member leaves",
+    "a notice is made with its edit or as its note is applied, and ends when its member leaves",
     are_timely and are_ended,
   )
 
-  is_in_step = unread.all_changes(before.notices.unread, ((show, _, note), _, _) => {
-    after.notices.has_outcome_if_needed((show, note))
+  is_in_step = unread.all_changes(before.notices.unread, ((show, _, subject), _, _) => {
+    after.has_just_what_notices_need((show, subject))
   })
     and outcomes.all_changes(
       before.notices.outcomes,
-      (key, _, _) => after.notices.has_outcome_if_needed(key),
+      (key, _, _) => after.has_just_what_notices_need(key),
+    )
+    and edits.all_changes(
+      before.notices.edits,
+      (key, _, _) => after.has_just_what_notices_need(key),
     )
 
-  tx.guard_rule("a note has an outcome just while it has notices", is_in_step)
+  tx.guard_rule(
+    "an outcome, and an edit's entry, are kept just while they have notices",
+    is_in_step,
+  )
 }
 
-fn Notices.has_outcome_if_needed(self, note: (Text, Text)) -> Bool {
-  @outcomes.has(note) == (@unread.count_by(it => it.note, note) > 0)
+fn State.has_just_what_notices_need(self, subject: (Text, Text)) -> Bool {
+  has_notices = @notices.unread.count_by(it => it.subject, subject) > 0
+  @notices.outcomes.has(subject) == has_notices
+    and @notices.edits.has(subject) == (has_notices and not @notes.has(subject))
 }
 
 fn guard_history(before: State, after: State, edit tx: Tx) {
@@ -264,8 +276,10 @@ fn guard_history(before: State, after: State, edit tx: Tx) {
   )
 }
 
-fn State.is_applied(self, show: Str, note: Str) -> Bool {
-  @notes.get((show, note)) is some(stored) and row_of(stored).status == :applied
+// Whether a notice's subject is in the history, or is an applied note.
+fn State.is_done(self, show: Str, subject: Str) -> Bool {
+  @history.has((show, subject))
+    or (@notes.get((show, subject)) is some(stored) and row_of(stored).status == :applied)
 }
 
 fn State.is_designer(self, show: Str, member: Str) -> Bool {

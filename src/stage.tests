@@ -91,6 +91,26 @@ pub fn rehearse_storm() -> (Rehearsal, Text) {
   (lear, note)
 }
 
+// Sets up this cue list:
+//   1  heath  light 12 at 30
+//   2  hovel                  Bo follows it
+//   3  hovel
+//   4  heath
+//   5  dover  light 12 at 50  Cy follows it
+pub fn rehearse_heath() -> Rehearsal {
+  var lear = assemble()
+  lear.cues = [
+    lear.insert_cue("1", lear.heath, [(12, 30)]),
+    lear.insert_cue("2", lear.hovel, []),
+    lear.insert_cue("3", lear.hovel, []),
+    lear.insert_cue("4", lear.heath, []),
+    lear.insert_cue("5", lear.dover, [(12, 50)]),
+  ]
+  lear.follow(lear.bo, [lear.hovel], [])
+  lear.follow(lear.cy, [lear.dover], [])
+  lear
+}
+
 // The level of the storm's one light in each cue.
 pub fn Rehearsal.storm_levels(self) -> List<Int> {
   @cues.map(cue => @ann.get("{@path}/cues/{cue}/look").int_at("levels.0.level"))
@@ -98,6 +118,13 @@ pub fn Rehearsal.storm_levels(self) -> List<Int> {
 
 pub fn Rehearsal.insert_cue(self, number: Str, scene: Str, pairs: [(Int, Int)]) -> Text {
   @ann.post("{@path}/cues", cue_json(number, scene, pairs)).text_at("id")
+}
+
+pub fn Rehearsal.cue_path(self, at: Size) -> Text { "{@path}/cues/{@cues[at]}" }
+
+// Returns the status.
+pub fn Rehearsal.set_levels(self, at: Size, pairs: [(Int, Int)]) -> Int {
+  @ann.patch(@cue_path(at), "\{\"levels\":{levels(pairs)}}").status()
 }
 
 pub fn Rehearsal.look(self, cue: Str) -> Text {

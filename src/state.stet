@@ -123,20 +123,22 @@ pub data Record { entry: Entry, old_levels: Levels, outcome: Outcome, audience: 
 
 pub type HistoryTable = store.Table<(Text, Text), Private<Record>>
 
-pub type NoticeKey = (Text, Text, Text)                     // show, member and applied note
-pub data NoticeIndexes { note: store.Index<(Text, Text)> }  // show and note
+// A notice's subject is the id of an applied note, or else of an edit's entry.
+pub type NoticeKey = (Text, Text, Text)                        // show, member and subject
+pub data NoticeIndexes { subject: store.Index<(Text, Text)> }  // show and subject
 
 pub NoticeIndexes is store.Indexes<NoticeKey, Private<Follows>> {
-  fn add_keys(edit self, key: NoticeKey, _stored: Private<Follows>) { @note.add((key.0, key.2)) }
+  fn add_keys(edit self, key: NoticeKey, _stored: Private<Follows>) { @subject.add((key.0, key.2)) }
 }
 
-// A notice of an applied note is its member's follows as they were then, which pick their own
-// changes out of the note's outcome.
+// A notice is its member's follows as they were then, which pick their own changes out of its
+// subject's outcome. It doesn't use the history, which it may outlast.
 pub type Notices {
   pub unread: store.Table<NoticeKey, Private<Follows>, store.InMemory, NoticeIndexes> =
     store.Table(),
-  // by show and note
+  // both by show and subject
   pub outcomes: store.Table<(Text, Text), Private<Outcome>> = store.Table(),
+  pub edits: store.Table<(Text, Text), Private<Entry>> = store.Table(),
 }
 
 pub Notices is store.Tables
@@ -178,7 +180,7 @@ pub State is saved_state.Stored {
       posts: _,
       follows: _,
       receipts: _,
-      notices: Notices { unread: _, outcomes: _ },
+      notices: Notices { unread: _, outcomes: _, edits: _ },
       history: _,
     } = after
 

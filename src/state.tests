@@ -237,8 +237,8 @@ fn applied_sample() -> State {
 
 fn drop_notice(edit state: State) { notices.remove(edit state.notices, "lear", "bo", "open") }
 
-test "a notice is made as its note is applied, and ends when its member leaves" {
-  rule = "a notice is made as its note is applied, and ends when its member leaves"
+test "a notice is made with its edit or as its note is applied, and ends when its member leaves" {
+  rule = "a notice is made with its edit or as its note is applied, and ends when its member leaves"
   expect refusal("ann", state => apply_for(edit state, "bo")) is none
   expect refusal("ann", state => apply_for(edit state, "cy")) == rule
   expect refusal("ann", state => put_notice(edit state, "bo", each("open", "closed"))) == rule
@@ -263,8 +263,8 @@ test "a notice stays as it is until its member reads it or leaves" {
   }) is none
 }
 
-test "a note has an outcome just while it has notices" {
-  rule = "a note has an outcome just while it has notices"
+test "an outcome, and an edit's entry, are kept just while they have notices" {
+  rule = "an outcome, and an edit's entry, are kept just while they have notices"
   before = applied_sample()
   expect refusal_after(before, "ann", state => put_outcome(edit state, "closed")) == rule
   expect refusal_after(before, "bo", state => state.notices.unread.remove(("lear", "bo", "open")))
@@ -299,4 +299,35 @@ test "an entry goes last, is by the designer that it names, and never changes" {
   expect refusal_after(before, "ann", state => put_entry(edit state, 2, "bo")) == rule
   expect refusal_after(before, "bo", state => put_entry(edit state, 2, "bo")) == rule
   expect refusal_after(before, "ann", state => state.history.remove(("lear", "0001"))) == rule
+}
+
+fn put_edit(edit state: State, author: Str = "ann") {
+  state.notices.edits.put(("lear", "0001"), Private("lear", sample_entry(author)))
+}
+
+fn notify_of_edit(edit state: State) {
+  put_outcome(edit state, "0001")
+  put_edit(edit state)
+  put_notice(edit state, "bo", "0001")
+}
+
+test "the rules about notices cover those of edits" {
+  var entered = sample()
+  put_entry(edit entered, 1)
+  var told = copy entered
+  notify_of_edit(edit told)
+  expect refusal("ann", state => state = copy told) is none
+  expect refusal_after(each(sample(), entered), "ann", state => notify_of_edit(edit state))
+    == "a notice is made with its edit or as its note is applied, and ends when its member leaves"
+
+  kept = "a notice stays as it is until its member reads it or leaves"
+  expect refusal_after(told, "ann", state => put_edit(edit state, "di")) == kept
+  expect refusal_after(told, "ann", state => state.notices.edits.remove(("lear", "0001"))) == kept
+  expect refusal("ann", state => put_edit(edit state))
+    == "an outcome, and an edit's entry, are kept just while they have notices"
+  expect refusal_after(
+    told,
+    "bo",
+    state => notices.remove(edit state.notices, "lear", "bo", "0001"),
+  ) is none
 }

@@ -17,8 +17,8 @@ pub fn of_note(reach: Reach) -> Text {
   digest(of_changes(reach.affected) + json.encode(reach.audience))
 }
 
-// A notice of an applied note keeps one version. It can only lose cues, so whoever has read it has
-// seen all that it will ever show.
-pub fn of_applied(note: Str, member: Str) -> Text { digest("applied {note} {member}") }
+// A notice of an edit or an applied note keeps one version. It can only lose cues, so whoever has
+// read it has seen all that it will ever show.
+pub fn of_kept(subject: Str, member: Str) -> Text { digest("applied {subject} {member}") }
 
 fn digest(text: Str) -> Text { codec.hex(sha256.sha256(text)[..16]) }

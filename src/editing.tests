@@ -1,0 +1,115 @@
+import json
+import server/scenarios { kill, start }
+import ./stage { Rehearsal, levels, rehearse_heath, summarize, version_json, with_server }
+
+with scenarios
+
+fn mark(lear: Rehearsal, entry: Str, version: Str) -> Int {
+  lear.bo.put(entry.replace("/history/", "/inbox/"), version_json(version)).status()
+}
+
+test "a change is entered in the history, and its followers keep a notice until they mark it" {
+  with_server(() => {
+    lear = rehearse_heath()
+    expect lear.history() == [5, 4, 3, 2, 1].map(number => "insert {number} ann")
+    expect lear.set_levels(0, [(12, 70)]) == 200
+    expect lear.inbox(lear.bo) == [["2 12:30>70", "3 12:30>70"]] and lear.inbox(lear.cy).is_empty()
+    inbox = lear.bo.get("{lear.path}/inbox")
+    expect inbox.json_at("notices.0.edit")
+      == lear.bo.get("{lear.path}/history").json_at("entries.0")
+    expect inbox.json_at("notices.0.is_unread") == "true" and not inbox.contains(`"note"`)
+
+    expect lear.history().size == 6 and lear.history()[0] == "change 1 ann"
+    path = lear.newest_entry()
+    entry = lear.cy.get(path)
+    expect entry.json_at("old_levels") == levels([(12, 30)])
+    expect summarize(entry) == [1, 2, 3, 4].map(number => "{number} 12:30>70")
+    expect entry.json_at("audience") == `["bo"]`
+
+    version = inbox.text_at("notices.0.version")
+    expect mark(lear, path, "another") == 204 and lear.inbox(lear.bo).size == 1
+    expect mark(lear, path, version) == 204 and lear.inbox(lear.bo).is_empty()
+    expect mark(lear, path, version) == 404
+    kill()
+    start([])
+    expect lear.cy.get(path).body == entry.body
+  })
+}
+
+test "a new cue's before is what it would have inherited" {
+  with_server(() => {
+    lear = rehearse_heath()
+    _ = lear.insert_cue("1.5", lear.heath, [(7, 20), (12, 0)])
+    expect lear.inbox(lear.bo) == [["2 7:0>20 12:30>0", "3 7:0>20 12:30>0"]]
+    expect lear.inbox(lear.cy) == [["5 7:0>20"]]
+    entry = lear.cy.get(lear.newest_entry())
+    expect entry.json_at("old_levels") == "[]"
+    expect summarize(entry)
+      == ["1.500", "2", "3", "4"].map(number => "{number} 7:0>20 12:30>0") + ["5 7:0>20"]
+  })
+}
+
+test "a cut's changes are those in the cues that remain" {
+  with_server(() => {
+    lear = rehearse_heath()
+    expect lear.ann.delete(lear.cue_path(0)).status() == 204
+    expect lear.inbox(lear.bo) == [["2 12:30>0", "3 12:30>0"]] and lear.history()[0] == "cut 1 ann"
+    entry = lear.cy.get(lear.newest_entry())
+    expect not json.parse(entry.body).at("cue").has_value()
+    expect entry.json_at("old_levels") == levels([(12, 30)])
+    expect summarize(entry) == ["2 12:30>0", "3 12:30>0", "4 12:30>0"]
+
+    // No cue inherits from the last one, so its scene's and its light's followers aren't told.
+    lear.follow(lear.ann, [], [12])
+    expect lear.ann.delete(lear.cue_path(4)).status() == 204
+    expect lear.history()[0] == "cut 5 ann"
+    expect lear.cy.get(lear.newest_entry()).json_at("audience") == "[]"
+  })
+}
+
+test "an edit goes by the scene and the number that it leaves its cue with" {
+  with_server(() => {
+    lear = rehearse_heath()
+    moved = stage.cue_json("6", lear.hovel, [(12, 60)])
+    expect lear.ann.patch(lear.cue_path(4), moved).status() == 200
+    expect lear.inbox(lear.bo) == [["6 12:50>60"]] and lear.inbox(lear.cy).is_empty()
+    expect lear.history()[0] == "change 6 ann"
+  })
+}
+
+test "a new scene, or the same levels in another order, is no edit" {
+  with_server(() => {
+    lear = rehearse_heath()
+    expect lear.set_levels(0, [(7, 0), (12, 30)]) == 200
+    expect lear.history().size == 6 and summarize(lear.cy.get(lear.newest_entry())).is_empty()
+    same = stage.cue_json("0.5", lear.hovel, [(12, 30), (7, 0)])
+    expect lear.ann.patch(lear.cue_path(0), same).text_at("scene") == lear.hovel
+    expect lear.history().size == 6 and lear.inbox(lear.bo).is_empty()
+  })
+}
+
+test "edits are paged among the notes, and a refused edit isn't entered" {
+  with_server(() => {
+    lear = rehearse_heath()
+    _ = lear.post_note(lear.cues[0], [(12, 90)])
+    expect lear.set_levels(0, [(12, 40)]) == 200
+    _ = lear.post_note(lear.cues[2], [(12, 10)])
+    var from = ""
+    for (field, changes) in [
+      ("note", "3 12:40>10"),
+      ("edit", "2 12:30>40, 3 12:30>40"),
+      ("note", "2 12:40>90, 3 12:40>90"),
+    ] {
+      page = lear.bo.get("{lear.path}/inbox?limit=1&from={from}")
+      expect page.text_at("notices.0.{field}.author") == "ann"
+      expect summarize(page, "notices.0.").join(", ") == changes
+      from = json.parse(page.body).at("next").opt_text() else ""
+    }
+
+    expect from.is_empty()
+    expect lear.ann.delete(lear.cue_path(0)).text_at("error") == "has_open_notes"
+    expect lear.bo.patch(lear.cue_path(1), `{"levels":[{"light":12,"level":5}]}`).status() == 403
+    expect lear.ann.call("DELETE", lear.cue_path(1), `{"text":"no"}`).status() == 400
+    expect lear.history().size == 6
+  })
+}
