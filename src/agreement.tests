@@ -14,10 +14,11 @@ type Pick = Int where 0 <= it < 60  // chooses a cue or a note, modulo how many 
 // These are in the order of an audience.
 type Member = ann | bo | cy
 
+// An edit's Bool says whether it's confined.
 type Step =
-  | insert(Pick, SceneNumber, Sets)
-  | rewrite(Pick, SceneNumber, Sets)
-  | cut(Pick)
+  | insert(Pick, SceneNumber, Sets, Bool)
+  | rewrite(Pick, SceneNumber, Sets, Bool)
+  | cut(Pick, Bool)
   | renumber(Third)
   | set_number(Pick, Pick)
   | follow(Member, ModelFollows)
@@ -115,8 +116,10 @@ fn Run.apply(edit self, at: Int, body: Str) {
   expect @lear.ann.post("{note.path}/apply", body).status() == 200
 }
 
-// Call it once the server has made the edit, with the cues that the edit leads to.
-fn Run.take_edit(edit self, take edited: List<ModelCue>) {
+// Call it once the server has made the edit, with the cues that the edit leads to unless it's
+// confined. `cue` is the one that was edited.
+fn Run.take_edit(edit self, cue: ModelCue, unconfined: [ModelCue], is_confined: Bool) {
+  edited = if is_confined { model.confined(@cues, unconfined, cue.scene) } else { copy unconfined }
   path = @lear.newest_entry()
   @posted.push(path)
   for edit member in @members {
@@ -135,26 +138,34 @@ fn Run.renumber(edit self, first: Int) {
 fn Run.take_step(edit self, step: Step) {
   (ann, path) = (copy @lear.ann, copy @lear.path)
   match step {
-    :insert(pick, scene, sets) => {
+    :insert(pick, scene, sets, is_confined) => {
       at = pick % (@cues.size + 1)
       number = @number_before(at)
-      id = @lear.insert_cue(decimal(number), @scene_id(scene), to_pairs(sets))
-      @take_edit(@cues[..at] + [ModelCue { id, number, scene, sets: to_pairs(sets) }] + @cues[at..])
+      body = stage.cue_json(decimal(number), @scene_id(scene), to_pairs(sets))
+      id = ann.post("{path}/cues", stage.confined(body, is_confined)).text_at("id")
+      cue = ModelCue { id, number, scene, sets: to_pairs(sets) }
+      @take_edit(cue, @cues[..at] + [cue] + @cues[at..], is_confined)
     }
-    :rewrite(pick, scene, sets) => if not @cues.is_empty() {
+    :rewrite(pick, scene, sets, is_confined) => if not @cues.is_empty() {
       at = pick % @cues.size
-      var edited = copy @cues
-      edited[at] = ModelCue { ..@cues[at], scene, sets: to_pairs(sets) }
-      body = stage.cue_json(decimal(@cues[at].number), @scene_id(scene), to_pairs(sets))
-      expect ann.patch("{path}/cues/{@cues[at].id}", body).status() == 200
-      is_same = Map.of_pairs(edited[at].sets) == Map.of_pairs(@cues[at].sets)
-      if is_same { @cues = edited } else { @take_edit(edited) }
+      cue = ModelCue { ..@cues[at], scene, sets: to_pairs(sets) }
+      body = stage.cue_json(decimal(cue.number), @scene_id(scene), cue.sets)
+      expect ann.patch("{path}/cues/{cue.id}", stage.confined(body, is_confined)).status() == 200
+      if Map.of_pairs(cue.sets) == Map.of_pairs(@cues[at].sets) {
+        @cues[at] = cue
+      } else {
+        @take_edit(cue, @cues[..at] + [cue] + @cues[at + 1..], is_confined)
+      }
     }
-    :cut(pick) => if not @cues.is_empty() {
+    :cut(pick, is_confined) => if not @cues.is_empty() {
       at = pick % @cues.size
       has_note = @notes.any(note => note.cue == @cues[at].id)
-      expect ann.delete("{path}/cues/{@cues[at].id}").status() == if has_note { 409 } else { 204 }
-      if not has_note { @take_edit(@cues[..at] + @cues[at + 1..]) }
+      body = if is_confined { `{"is_confined":true}` } else { "" }
+      expect ann.call("DELETE", "{path}/cues/{@cues[at].id}", body).status()
+        == if has_note { 409 } else { 204 }
+      if not has_note {
+        @take_edit(@cues[at], @cues[..at] + @cues[at + 1..], is_confined)
+      }
     }
     :renumber(third) => @renumber(100 + third * 100)
     :set_number(pick, gap) => if not @cues.is_empty() {
@@ -406,12 +417,12 @@ test "no kind of change between two pages loses or repeats an item" (picks: [Pic
     run.take_step(:follow(:ann, ModelFollows { lights: [1, 2, 3] }))
     for at in 0..6 { run.take_step(:post(at % 2, (at % 3 + 1, 2), [])) }
     changes: List<Step> = [
-      :insert(picks[0], 1, [(1, 2)]),
+      :insert(picks[0], 1, [(1, 2)], false),
       :renumber(2),
       :renumber(0),
       :set_number(picks[1] % 5, picks[1] % 5 + 1),
-      :rewrite(picks[2], 2, [(2, 2)]),
-      :cut(picks[3]),
+      :rewrite(picks[2], 2, [(2, 2)], true),
+      :cut(picks[3], false),
       :apply(picks[4]),
       :withdraw(picks[5]),
       :post(0, (3, 1), []),

@@ -85,10 +85,16 @@ pub fn write_note(edit rows: CueTable, designer: Viewer, note: Note) -> Written 
 }
 
 // Replaces all that the cue with this id sets.
-pub fn write_levels(edit rows: CueTable, designer: Viewer, id: Str, levels: Levels) -> Written {
+pub fn write_levels(
+  edit rows: CueTable,
+  designer: Viewer,
+  id: Str,
+  levels: Levels,
+  is_confined: Bool,
+) -> Written {
   list = cue_list.load(rows, designer)
   at = list.position(id) else panic("the caller has found the cue")
-  write(edit rows, designer, list, Proposal { at, levels, replaces: true })
+  write(edit rows, designer, list, Proposal { at, levels, is_confined, replaces: true })
 }
 
 // The restores are worked out here, so they fit the cue list that they're written into.

@@ -6,7 +6,7 @@ import server/http { Body, Created, Later, Reply, Request, Response, SignedIn }
 import server/saved_state { Tx }
 import server/verbs { Verbs }
 import ./access { Viewer }
-import ./bodies { NoFields }
+import ./bodies
 import ./budgets
 import ./cue_list { CueTag }
 import ./editing
@@ -26,7 +26,14 @@ pub fn add_routes(edit router: http.Router<Text>) {
   router.with(budgets.long_write, group => group.write("POST /shows/:show/renumber", renumber))
 }
 
-data NewCue is Json { number: CueNumber, label: Label = "", scene: Text, levels: LevelList = [] }
+data NewCue is Json {
+  number: CueNumber,
+  label: Label = "",
+  scene: Text,
+  levels: LevelList = [],
+  is_confined: Bool = false,
+}
+
 data CueReply is Json { tag: Flat<CueTag>, levels: List<LightLevel> }
 data CuesReply is Json { cues: List<CueReply>, next: Text? }
 
@@ -44,7 +51,7 @@ fn insert_cue(caller: SignedIn<Text>, request: Request, show: Str, new: NewCue) 
     cue = Cue { scene: new.scene, levels: level_list.to_levels(new.levels) }
     numbered = NumberedCue { number: new.number, label: new.label, cue }
     check_fits(state, designer, id, numbered)
-    written = editing.insert(edit state.cues, designer, id, numbered)
+    written = editing.insert(edit state.cues, designer, id, numbered, new.is_confined)
     recording.enter(edit state, edit tx, designer, :insert, written)
     Created(cue_reply(id, numbered)).respond()
   })
@@ -103,7 +110,14 @@ fn show_look(caller: SignedIn<Text>, request: Request, show: Str, cue: Str) -> L
 }
 
 // A field that's left out stays as it is. `levels` replaces all that the cue sets.
-data CueEdit { number: CueNumber?, label: Label?, scene: Text?, levels: LevelList? }
+data CueEdit {
+  number: CueNumber?,
+  label: Label?,
+  scene: Text?,
+  levels: LevelList?,
+  is_confined: Bool = false,
+}
+
 CueEdit is Json { null_is_none = false }
 
 fn edit_cue(
@@ -139,12 +153,14 @@ fn save_edit(
   if changes.levels is some(levels) { numbered.cue.levels = level_list.to_levels(levels) }
   check_fits(state, designer, id, numbered)
   renumbering.check_stays_in_place(state.cues, designer, old_number, numbered.number)
-  if editing.change(edit state.cues, designer, id, numbered) is some(written) {
+  if editing.change(edit state.cues, designer, id, numbered, changes.is_confined) is some(written) {
     recording.enter(edit state, edit tx, designer, :change, written)
   }
 
   numbered
 }
+
+data Cut is Json { is_confined: Bool = false }
 
 fn cut_cue(
   caller: SignedIn<Text>,
@@ -152,9 +168,9 @@ fn cut_cue(
   show: Str,
   cue: Str,
   sent: Body,
-  body: Later<NoFields>,
+  body: Later<Cut>,
 ) -> Response {
-  bodies.check_empty(sent, body)
+  cut = bodies.read_if_sent(sent, body) else Cut {}
   database.write(request, caller, (state, tx) => {
     designer = access.designer_for(state, tx, show)
     key = designer.key(cue)
@@ -163,7 +179,7 @@ fn cut_cue(
       fail error.conflict("Close the notes on that cue first.", code: "has_open_notes")
     }
 
-    written = editing.cut(edit state.cues, designer, cue)
+    written = editing.cut(edit state.cues, designer, cue, cut.is_confined)
     recording.enter(edit state, edit tx, designer, :cut, written)
     http.empty(204)
   })

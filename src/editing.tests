@@ -1,11 +1,19 @@
 import json
-import server/scenarios { kill, start }
-import ./stage { Rehearsal, levels, rehearse_heath, summarize, version_json, with_server }
+import server/scenarios { kill, Reply, start }
+import ./stage { Rehearsal, confined, levels, rehearse_heath, summarize, version_json, with_server }
 
 with scenarios
 
 fn mark(lear: Rehearsal, entry: Str, version: Str) -> Int {
   lear.bo.put(entry.replace("/history/", "/inbox/"), version_json(version)).status()
+}
+
+fn cut_confined(lear: Rehearsal, at: Size) -> Reply {
+  lear.ann.call("DELETE", lear.cue_path(at), `{"is_confined":true}`)
+}
+
+fn is_nobody_told(lear: Rehearsal) -> Bool {
+  lear.inbox(lear.bo).is_empty() and lear.inbox(lear.cy).is_empty()
 }
 
 test "a change is entered in the history, and its followers keep a notice until they mark it" {
@@ -107,9 +115,82 @@ test "edits are paged among the notes, and a refused edit isn't entered" {
     }
 
     expect from.is_empty()
-    expect lear.ann.delete(lear.cue_path(0)).text_at("error") == "has_open_notes"
+    expect cut_confined(lear, 0).text_at("error") == "has_open_notes"
     expect lear.bo.patch(lear.cue_path(1), `{"levels":[{"light":12,"level":5}]}`).status() == 403
     expect lear.ann.call("DELETE", lear.cue_path(1), `{"text":"no"}`).status() == 400
     expect lear.history().size == 6
+  })
+}
+
+test "a confined change stays in its scene, even where that resumes" {
+  with_server(() => {
+    lear = rehearse_heath()
+    body = confined(`{"levels":[{"light":12,"level":70}]}`)
+    expect lear.ann.patch(lear.cue_path(0), body).status() == 200
+    expect lear.storm_levels() == [70, 30, 30, 70, 50] and is_nobody_told(lear)
+    expect lear.settings() == ["12@70", "12@30", "", "12@70", "12@50"]
+    entry = lear.cy.get(lear.newest_entry())
+    expect entry.json_at("is_confined") == "true" and entry.json_at("audience") == "[]"
+    expect summarize(entry) == ["1 12:30>70", "4 12:30>70"]
+
+    expect lear.ann.patch(lear.cue_path(2), confined(`{"label":"Straw"}`)).status() == 200
+    expect lear.set_levels(4, [(12, 50)]) == 200
+    expect lear.ann.post("{lear.path}/renumber", `{"first":10,"step":10}`).status() == 204
+    expect lear.history().size == 6 and lear.history()[0] == "change 1 ann"
+    expect lear.cy.get(lear.newest_entry()).json_at("cue.number") == "10.000"
+  })
+}
+
+test "a confined insertion has its restores written with it" {
+  with_server(() => {
+    lear = rehearse_heath()
+    body = confined(stage.cue_json("1.5", lear.heath, [(7, 20), (12, 0)]))
+    expect lear.ann.post("{lear.path}/cues", body).json_at("levels") == levels([(7, 20), (12, 0)])
+    expect lear.settings() == ["12@30", "7@20 12@0", "7@0 12@30", "", "7@20 12@0", "7@0 12@50"]
+    expect is_nobody_told(lear)
+  })
+}
+
+test "a confined cut changes only the rest of its scene" {
+  with_server(() => {
+    lear = rehearse_heath()
+    expect cut_confined(lear, 0).status() == 204
+    expect lear.settings() == ["12@30", "", "12@0", "12@50"] and is_nobody_told(lear)
+    expect summarize(lear.cy.get(lear.newest_entry())) == ["4 12:30>0"]
+  })
+}
+
+test "a change that moves its cue is confined to the new scene" {
+  with_server(() => {
+    lear = rehearse_heath()
+    body = confined(stage.cue_json("1", lear.hovel, [(12, 70)]))
+    expect lear.ann.patch(lear.cue_path(0), body).status() == 200
+    expect lear.storm_levels() == [70, 70, 70, 30, 50]
+  })
+}
+
+test "a confined edit isn't made at all if a restore doesn't fit in its cue" {
+  with_server(() => {
+    lear = rehearse_heath()
+    expect lear.set_levels(3, List.filled_by(1_000, i => (i + 100, 0))) == 200
+    before = (lear.settings(), lear.history())
+    body = confined(stage.cue_json("0.5", lear.heath, [(7, 20)]))
+    expect lear.ann.post("{lear.path}/cues", body).status() == 409
+    expect lear.ann.patch(lear.cue_path(0), body).status() == 409
+    expect cut_confined(lear, 0).status() == 409
+    expect (lear.settings(), lear.history()) == before and is_nobody_told(lear)
+  })
+}
+
+test "is_confined has to be true or false" {
+  with_server(() => {
+    lear = rehearse_heath()
+    for field in [`"is_confined":null`, `"is_confined":"true"`] {
+      new = "\{\"number\":9,\"scene\":\"{lear.heath}\",{field}}"
+      expect lear.ann.post("{lear.path}/cues", new).status() == 400
+      for method in ["PATCH", "DELETE"] {
+        expect lear.ann.call(method, lear.cue_path(0), "\{{field}}").status() == 400
+      }
+    }
   })
 }

@@ -28,7 +28,7 @@ fn set_up_customer(name: Str) -> Customer {
   cue = designer.post("{show}/cues", cue_json("1", first, [])).text_at("id")
   expect designer.patch("{show}/cues/{cue}", cue_json("1", first, [(1, 30), (2, 80)])).status()
     == 200
-  _ = designer.post("{show}/cues", cue_json("2", second, [])).text_at("id")
+  _ = designer.post("{show}/cues", stage.confined(cue_json("2", second, []))).text_at("id")
   note = designer.post("{show}/notes", note_json(cue, [(1, 60), (3, 10)])).text_at("id")
   thread = "{show}/notes/{note}/thread"
   objection = staff.post(thread, json.object().put("text", "{name} objects").finish()).text_at("id")

@@ -95,12 +95,27 @@ pub fn edit_differences(
   compare(now, earlier_looks(was, now), play(now), follows)
 }
 
-// The cues once a note is applied. After its own levels, a cue is given a level only where it would
-// otherwise look wrong.
+// The cues once an edit that led from `was` to `now` is confined to a scene.
+pub fn confined(was: [ModelCue], now: [ModelCue], scene: SceneNumber) -> List<ModelCue> {
+  (before, after) = (earlier_looks(was, now), play(now))
+  restored(now, List.filled_by(now.size, at => if now[at].scene == scene {
+    after[at]
+  } else {
+    before[at]
+  }))
+}
+
+// The cues once a note is applied.
 pub fn applied(cues: [ModelCue], note: ModelNote) -> List<ModelCue> {
   var edited = copy cues
   write(edit edited, note.cue, note.sets)
-  for at, look in intended(cues, note) {
+  restored(edited, intended(cues, note))
+}
+
+// A cue is given a level only where it would otherwise look wrong.
+fn restored(cues: [ModelCue], looks: [[Int; 3]]) -> List<ModelCue> {
+  var edited = copy cues
+  for at, look in looks {
     for light in 1..=3 {
       if play(edited)[at][light - 1] != look[light - 1] {
         edited[at].sets.push((light, look[light - 1]))

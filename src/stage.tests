@@ -30,6 +30,11 @@ pub fn cue_json(number: Str, scene: Str, pairs: [(Int, Int)]) -> Text {
   "\{\"number\":{number},\"scene\":\"{scene}\",\"levels\":{levels(pairs)}}"
 }
 
+// The same JSON object, with `is_confined`.
+pub fn confined(body: Str, is_confined: Bool = true) -> Text {
+  "{body.trim_suffix("}")},\"is_confined\":{is_confined}}"
+}
+
 // A show that Ann designs, with Bo and Cy on its staff. The scenes and cues are ids.
 pub data Rehearsal {
   path: Text,
@@ -125,6 +130,13 @@ pub fn Rehearsal.cue_path(self, at: Size) -> Text { "{@path}/cues/{@cues[at]}" }
 // Returns the status.
 pub fn Rehearsal.set_levels(self, at: Size, pairs: [(Int, Int)]) -> Int {
   @ann.patch(@cue_path(at), "\{\"levels\":{levels(pairs)}}").status()
+}
+
+// What each cue sets, as in "7@20 12@0".
+pub fn Rehearsal.settings(self) -> List<Text> {
+  json.parse(@ann.get("{@path}/cues").body).at("cues").items().map(cue => {
+    cue.at("levels").items().map(it => "{it.at("light").int()}@{it.at("level").int()}").join(" ")
+  })
 }
 
 pub fn Rehearsal.look(self, cue: Str) -> Text {
