@@ -1,4 +1,5 @@
 // A show's stored cues, read into the form that the calculations take.
+import error
 import json
 import ./access { Viewer }
 import ./proposals { Change, Effect, Proposal }
@@ -112,6 +113,13 @@ pub fn CueList.save(self, edit rows: CueTable, designer: Viewer) {
 
 pub fn tag(id: Str, numbered: NumberedCue) -> CueTag {
   CueTag { id, number: numbered.number, label: numbered.label, scene: numbered.cue.scene }
+}
+
+// For a cue that a body or a query names.
+pub fn check_has(rows: CueTable, viewer: Viewer, id: Str) {
+  if not rows.has(viewer.key(id)) {
+    fail error.bad_request("This show has no such cue.", code: "unknown_cue")
+  }
 }
 
 // Returns none if the cue has been cut.

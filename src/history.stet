@@ -10,6 +10,7 @@ import ./cue_list { AffectedCue, CueTag }
 import ./level_list { LightLevel }
 import ./paging { Wanted }
 import ./state { CueNumber, database, Entry, Kind, State }
+import ./tracking { Light }
 
 pub fn add_routes(edit router: http.Router<Text>) {
   router.with(budgets.long_read, group => {
@@ -43,6 +44,11 @@ pub fn entry_reply(state: State, viewer: Viewer, id: Str, entry: Entry) -> Entry
   }
 }
 
+// Keeps the entries that affected this cue, this light, or this light in this cue. A blank one is
+// refused, and isn't taken for no filter.
+data Filter { cue: Text?, light: Light? }
+Filter is http.Query { null_is_none = false }
+
 data HistoryReply is Json { entries: List<EntryReply>, next: Text? }
 
 fn list_entries(
@@ -50,17 +56,33 @@ fn list_entries(
   request: Request,
   show: Str,
   wanted: Wanted,
+  filter: Filter,
 ) -> HistoryReply {
   database.read(request, state => {
     viewer = access.viewer_for(state, caller, show)
+    cues = cues_to_search(state, viewer, filter)
     newest_first = state.history.all().under(show).reversed()
-    page = newest_first.page(
-      wanted.from,
-      wanted.limit,
-      ((_, id), stored) => entry_reply(state, viewer, id, viewer.pick(stored, it => copy it.entry)),
-    )
+    page = newest_first.page(wanted.from, wanted.limit, ((_, id), stored) => {
+      viewer.pick(stored, record => {
+        if cues is some(ids) and not record.outcome.has_any(ids, filter.light) { return none }
+        some(entry_reply(state, viewer, id, record.entry))
+      })
+    })
+
     HistoryReply { entries: page.items, next: page.next }
   })
+}
+
+// Returns none if there's no filter. A cut cue has dropped out of every entry, so it isn't
+// searched.
+fn cues_to_search(state: State, viewer: Viewer, filter: Filter) -> List<Text>? {
+  if filter.cue is some(id) {
+    cue_list.check_has(state.cues, viewer, id)
+    return [id]
+  }
+
+  if filter.light is none { return none }
+  state.cues.keys_in(:under(viewer.show())).map(key => copy key.1)
 }
 
 data RecordReply is Json {

@@ -1,5 +1,5 @@
 import server/scenarios { kill, start }
-import ./stage { levels, rehearse_storm, sign_up, summarize, with_server }
+import ./stage { levels, rehearse_heath, rehearse_storm, sign_up, summarize, with_server }
 
 with scenarios
 
@@ -48,5 +48,45 @@ test "someone outside the company gets 404 for the history and for an entry" {
     expect outsider.get("{lear.path}/history").status() == 404
     expect outsider.get(lear.newest_entry()).status() == 404
     expect lear.bo.get("{lear.path}/history/other").status() == 404
+  })
+}
+
+test "the history can be asked what affected a cue, a light, or a light in a cue" {
+  with_server(() => {
+    lear = rehearse_heath()
+    body = stage.confined(stage.note_json(lear.cues[0], [(12, 70)]))
+    note = "{lear.path}/notes/" + lear.ann.post("{lear.path}/notes", body).text_at("id")
+    expect lear.add_designer("di").post("{note}/apply", "").status() == 200
+    expect lear.ann.delete(lear.cue_path(1)).status() == 204
+    expect lear.inbox(lear.bo) == [["3 12:30>70"]]
+
+    expect lear.history()[..2] == ["cut 2 ann", "note 1 di"]
+    expect lear.history("cue={lear.cues[2]}") == ["cut 2 ann"]
+    expect lear.history("cue={lear.cues[3]}&light=12") == ["note 1 di"]
+    expect lear.history("light=12") == ["cut 2 ann", "note 1 di", "insert 5 ann", "insert 1 ann"]
+    expect lear.history("light=7").is_empty()
+    refused = lear.cy.get("{lear.path}/history?cue={lear.cues[1]}")
+    expect refused.status() == 400 and refused.text_at("error") == "unknown_cue"
+  })
+}
+
+test "a light doesn't match through a cue that's been cut, or a cue that it didn't reach" {
+  with_server(() => {
+    lear = rehearse_heath()
+    expect lear.set_levels(3, [(7, 20), (12, 40)]) == 200
+    expect lear.history("cue={lear.cues[4]}&light=12") == ["insert 5 ann"]
+    expect lear.history("light=12")[0] == "change 4 ann"
+    expect lear.ann.delete(lear.cue_path(3)).status() == 204
+    expect lear.history("light=12") == ["insert 5 ann", "insert 1 ann"]
+    expect lear.history("light=7") == ["cut 4 ann", "change 4 ann"]
+  })
+}
+
+test "an impossible light or a blank filter gets 400" {
+  with_server(() => {
+    lear = rehearse_heath()
+    for query in ["light=0", "light=100000", "light=1.5", "light=red", "light=", "cue="] {
+      expect lear.cy.get("{lear.path}/history?{query}").status() == 400
+    }
   })
 }

@@ -83,10 +83,7 @@ data NewNote is Json { cue: Text, text: Message, levels: ProposedLevels, is_conf
 fn post_note(caller: SignedIn<Text>, request: Request, show: Str, new: NewNote) -> Response {
   database.write(request, caller, (state, tx) => {
     designer = access.designer_for(state, tx, show)
-    if not state.cues.has(designer.key(new.cue)) {
-      fail error.bad_request("This show has no such cue.", code: "unknown_cue")
-    }
-
+    cue_list.check_has(state.cues, designer, new.cue)
     note = Note {
       cue: new.cue,
       author: designer.name,

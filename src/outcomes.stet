@@ -78,6 +78,19 @@ pub fn Outcome.share(self, follows: Follows, id: Str) -> List<Change> {
     .map(it => it.change)
 }
 
+// Whether it has a change in one of the cues with these ids. If there's a light, that's of the
+// light.
+pub fn Outcome.has_any(self, ids: [Text], light: Light?) -> Bool {
+  claim result == any id in ids {
+    any change: Change {
+      @has(id, change) and (light is none or light == change.light)
+    }
+  }
+
+  spans = @spans.filter(span => light is none or light == span.change.light)
+  ids.any(id => @cues.get(id) is some(cue) and spans.any(span => cue.position < span.until))
+}
+
 // Just the scenes and lights that it changed. No other part of someone's follows has to be kept.
 pub fn Outcome.footprint(self) -> Follows {
   claim every scene: Text {
