@@ -1,4 +1,4 @@
-import server/scenarios { kill, start }
+import server/scenarios { kill, start, TestClient }
 import ./stage { levels, rehearse_heath, rehearse_storm, sign_up, summarize, with_server }
 
 with scenarios
@@ -88,5 +88,39 @@ test "an impossible light or a blank filter gets 400" {
     for query in ["light=0", "light=100000", "light=1.5", "light=red", "light=", "cue="] {
       expect lear.cy.get("{lear.path}/history?{query}").status() == 400
     }
+  })
+}
+
+// How many items a list has over all of its pages.
+fn count_all(member: TestClient, path: Str, field: Str) -> Int {
+  var count = 0, from = ""
+  loop {
+    page = json.parse(member.get("{path}?limit=200&from={from}").body)
+    count += page.at(field).items().count()
+    from = page.at("next").opt_text() else return count
+  }
+}
+
+test "a show keeps its newest 1,000 entries, and an unread notice outlasts its entry" {
+  set_time_limit(5m)
+  with_server(() => {
+    lear = rehearse_heath()
+    expect lear.set_levels(0, [(12, 70)]) == 200
+    (entry, inbox) = (lear.newest_entry(), lear.bo.get("{lear.path}/inbox"))
+    for i in 0..999 { expect lear.set_levels(4, [(12, 51 - i % 2)]) == 200 }
+    expect lear.bo.get(entry).status() == 200
+    expect lear.set_levels(4, [(12, 50)]) == 200
+    expect lear.bo.get(entry).status() == 404
+    expect count_all(lear.bo, "{lear.path}/history", "entries") == 1_000
+
+    kill()
+    start([])
+    expect count_all(lear.cy, "{lear.path}/inbox", "notices") == 1_000
+    expect lear.bo.get("{lear.path}/inbox").body == inbox.body
+    expect inbox.text_at("notices.0.edit.author") == "ann"
+    expect lear.inbox(lear.bo) == [["2 12:30>70", "3 12:30>70"]]
+    version = stage.version_json(inbox.text_at("notices.0.version"))
+    expect lear.bo.put(entry.replace("/history/", "/inbox/"), version).status() == 204
+    expect lear.inbox(lear.bo).is_empty()
   })
 }

@@ -3,7 +3,7 @@ import server/saved_state { Tx }
 import ./access { Viewer }
 import ./applying { Written }
 import ./notices
-import ./state { Entry, Kind, Record, State }
+import ./state { Entry, HistoryTable, Kind, max_entries, Record, State }
 
 // If a note was applied, `note` is its id.
 pub fn enter(
@@ -24,7 +24,15 @@ pub fn enter(
 
   audience = told.map(member => name_of(state, designer, member)).sorted()
   record = Record { entry, old_levels, outcome, audience }
-  state.history.insert(designer.key(id), designer.seal(record))
+  append(edit state.history, designer, id, record)
+}
+
+// In a full history, it takes the place of the oldest entry.
+fn append(edit history: HistoryTable, designer: Viewer, id: Str, take record: Record) {
+  is_full = history.count_under(designer.show()) >= max_entries
+  oldest = history.all().under(designer.show()).limit(1).keys()
+  history.insert(designer.key(id), designer.seal(record))
+  if is_full { history.remove(oldest[0]) }
 }
 
 fn name_of(state: State, viewer: Viewer, member: Str) -> Text {

@@ -263,10 +263,11 @@ fn guard_history(before: State, after: State, edit tx: Tx) {
 
   // Only one entry can be the newest, so nothing is entered twice.
   is_appended = history.all_changes(before.history, (key, old_row, row) => {
+    record = row else return true
     seat = seats.get((key.0, tx.user_id)) else return false
     old_row is none
       and before.is_designer(key.0, tx.user_id)
-      and row_of(row else return false).entry.author == row_of(seat).name
+      and row_of(record).entry.author == row_of(seat).name
       and history.all().under(key.0).after(key).count() == 0
   })
 
@@ -274,6 +275,14 @@ fn guard_history(before: State, after: State, edit tx: Tx) {
     "an entry goes last, is by the designer that it names, and never changes",
     is_appended,
   )
+
+  keeps_newest = history.all_changes(before.history, (key, _, row) => {
+    count = history.count_under(key.0)
+    if row is not none { return count <= max_entries }
+    count == max_entries and history.all().under(key.0).before(key).count() == 0
+  })
+
+  tx.guard_rule("a show keeps its newest 1,000 entries", keeps_newest)
 }
 
 // Whether a notice's subject is in the history, or is an applied note.

@@ -121,6 +121,8 @@ pub data Entry {
 // An entry in the history, with what it did. `audience` has the names of those who were told.
 pub data Record { entry: Entry, old_levels: Levels, outcome: Outcome, audience: List<Text> }
 
+pub const max_entries = 1_000  // in a show
+
 pub type HistoryTable = store.Table<(Text, Text), Private<Record>>
 
 // A notice's subject is the id of an applied note, or else of an edit's entry.

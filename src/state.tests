@@ -298,7 +298,20 @@ test "an entry goes last, is by the designer that it names, and never changes" {
   expect refusal_after(before, "ann", state => for id in 2..4 { put_entry(edit state, id) }) == rule
   expect refusal_after(before, "ann", state => put_entry(edit state, 2, "bo")) == rule
   expect refusal_after(before, "bo", state => put_entry(edit state, 2, "bo")) == rule
-  expect refusal_after(before, "ann", state => state.history.remove(("lear", "0001"))) == rule
+}
+
+test "a show keeps its newest 1,000 entries" {
+  rule = "a show keeps its newest 1,000 entries"
+  var full = sample()
+  for id in 1..=1_000 { put_entry(edit full, id) }
+  for (dropped, expected) in [("0001", none), ("0002", some(rule)), ("none", some(rule))] {
+    expect refusal_after(full, "ann", state => {
+      put_entry(edit state, 1_001)
+      state.history.remove(("lear", dropped))
+    }) == expected
+  }
+
+  expect refusal_after(full, "ann", state => state.history.remove(("lear", "0001"))) == rule
 }
 
 fn put_edit(edit state: State, author: Str = "ann") {
