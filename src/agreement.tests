@@ -39,13 +39,26 @@ data Reading { differences: List<Difference>, audience: List<Member> }
 
 data ModelNotice { path: Text, status: Text, differences: List<Difference>, is_unread: Bool }
 
-// `notes` has the open notes, and `posted` has the paths of all notes and edits, both oldest first.
-// `versions` has each one that a note has had, by its path.
+// `number` is in thousandths. `cue` is none once it's cut.
+data ModelEntry {
+  path: Text,
+  kind: Text,
+  is_confined: Bool,
+  note: Text?,
+  cue: Text?,
+  number: Int,
+  old_levels: List<(Int, Int)>,
+  reading: Reading,
+}
+
+// `notes` has the open notes, and `posted` has the paths of all notes and edits. Those and
+// `entries` are oldest first. `versions` has each one that a note has had, by its path.
 type Run {
   lear: Rehearsal,
   cues: List<ModelCue>,
   notes: List<ModelNote> = [],
   posted: List<Text> = [],
+  entries: List<ModelEntry> = [],
   members: List<ModelMember> = List.filled(3, ModelMember {}),
   versions: Map<Text, List<(Text, Reading)>> = Map(),
 }
@@ -97,12 +110,38 @@ fn Run.mark(self, member: Member, path: Str, version: Str) -> Int {
   @client(member).put("{@lear.path}/inbox/{id_in(path)}", version_json(version)).status()
 }
 
-fn Run.reading(self, note: ModelNote) -> Reading {
+fn Run.reading_by(self, differences: fn(ModelFollows) -> List<Difference>) -> Reading {
   Reading {
-    differences: model.differences(@cues, note, ModelFollows { lights: [1, 2, 3] }),
-    audience: Member.all.filter(member => {
-      not model.differences(@cues, note, @members[Int(member)].follows).is_empty()
-    }),
+    differences: differences(ModelFollows { lights: [1, 2, 3] }),
+    audience: Member.all.filter(
+      member => not differences(@members[Int(member)].follows).is_empty()
+    ),
+  }
+}
+
+fn Run.reading(self, note: ModelNote) -> Reading {
+  @reading_by(follows => model.differences(@cues, note, follows))
+}
+
+fn levels_of(cue: ModelCue) -> List<(Int, Int)> { Map.of_pairs(cue.sets).into_list().sorted() }
+
+// Call it before the model's cues are changed.
+fn Run.new_entry(
+  self,
+  kind: Str,
+  cue: ModelCue,
+  is_confined: Bool,
+  reading: Reading,
+) -> ModelEntry {
+  ModelEntry {
+    path: @lear.newest_entry(),
+    kind,
+    is_confined,
+    note: none,
+    cue: cue.id,
+    number: cue.number,
+    old_levels: @cues.first_where(it => it.id == cue.id).map(it => levels_of(it)) else [],
+    reading,
   }
 }
 
@@ -112,20 +151,25 @@ fn Run.apply(edit self, at: Int, body: Str) {
     member.kept[note.path] = model.differences(@cues, note, member.follows)
   }
 
-  @cues = model.applied(@cues, note)
   expect @lear.ann.post("{note.path}/apply", body).status() == 200
+  cue = @cues.first_where(it => it.id == note.cue) else panic("an open note has a cue")
+  entry = @new_entry("note", cue, note.is_confined, @reading(note))
+  @entries.push(ModelEntry { ..entry, note: id_in(note.path) })
+  @cues = model.applied(@cues, note)
 }
 
 // Call it once the server has made the edit, with the cues that the edit leads to unless it's
 // confined. `cue` is the one that was edited.
-fn Run.take_edit(edit self, cue: ModelCue, unconfined: [ModelCue], is_confined: Bool) {
+fn Run.take_edit(edit self, kind: Str, cue: ModelCue, unconfined: [ModelCue], is_confined: Bool) {
   edited = if is_confined { model.confined(@cues, unconfined, cue.scene) } else { copy unconfined }
-  path = @lear.newest_entry()
-  @posted.push(path)
+  reading = @reading_by(follows => model.edit_differences(@cues, edited, follows))
+  entry = @new_entry(kind, cue, is_confined, reading)
   for edit member in @members {
-    member.kept[path] = model.edit_differences(@cues, edited, member.follows)
+    member.kept[entry.path] = model.edit_differences(@cues, edited, member.follows)
   }
 
+  @posted.push(entry.path)
+  @entries.push(entry)
   @cues = edited
 }
 
@@ -144,7 +188,7 @@ fn Run.take_step(edit self, step: Step) {
       body = stage.cue_json(decimal(number), @scene_id(scene), to_pairs(sets))
       id = ann.post("{path}/cues", stage.confined(body, is_confined)).text_at("id")
       cue = ModelCue { id, number, scene, sets: to_pairs(sets) }
-      @take_edit(cue, @cues[..at] + [cue] + @cues[at..], is_confined)
+      @take_edit("insert", cue, @cues[..at] + [cue] + @cues[at..], is_confined)
     }
     :rewrite(pick, scene, sets, is_confined) => if not @cues.is_empty() {
       at = pick % @cues.size
@@ -154,7 +198,7 @@ fn Run.take_step(edit self, step: Step) {
       if Map.of_pairs(cue.sets) == Map.of_pairs(@cues[at].sets) {
         @cues[at] = cue
       } else {
-        @take_edit(cue, @cues[..at] + [cue] + @cues[at + 1..], is_confined)
+        @take_edit("change", cue, @cues[..at] + [cue] + @cues[at + 1..], is_confined)
       }
     }
     :cut(pick, is_confined) => if not @cues.is_empty() {
@@ -164,7 +208,7 @@ fn Run.take_step(edit self, step: Step) {
       expect ann.call("DELETE", "{path}/cues/{@cues[at].id}", body).status()
         == if has_note { 409 } else { 204 }
       if not has_note {
-        @take_edit(@cues[at], @cues[..at] + @cues[at + 1..], is_confined)
+        @take_edit("cut", @cues[at], @cues[..at] + @cues[at + 1..], is_confined)
       }
     }
     :renumber(third) => @renumber(100 + third * 100)
@@ -240,8 +284,8 @@ fn Run.take_step(edit self, step: Step) {
   }
 }
 
-fn read_levels(holder: json.Node) -> List<(Int, Int)> {
-  holder.at("levels").items().map(entry => (entry.at("light").int(), entry.at("level").int()))
+fn read_levels(holder: json.Node, field: Str = "levels") -> List<(Int, Int)> {
+  holder.at(field).items().map(entry => (entry.at("light").int(), entry.at("level").int()))
 }
 
 data Tag { id: Text, number: F64, label: Text, scene: Text }
@@ -272,11 +316,12 @@ fn read_differences(holder: json.Node) -> List<Difference> {
 fn Run.compare(edit self) {
   listed = json.parse(@lear.bo.get("{@lear.path}/cues").body)
   expect listed.at("cues").items().map(cue => (Text(cue.at("id").text()), read_levels(cue)))
-    == @cues.map(cue => (copy cue.id, Map.of_pairs(cue.sets).into_list().sorted()))
+    == @cues.map(cue => (copy cue.id, levels_of(cue)))
 
   for note in copy @notes { @compare_note(note) }
   tags = listed.at("cues").items().map(read_tag)
   for member in Member.all { @compare_inbox(member, tags) }
+  @compare_history(tags)
 }
 
 fn Run.compare_note(edit self, note: ModelNote) {
@@ -330,6 +375,60 @@ fn Run.compare_inbox(self, member: Member, tags: [Tag]) {
   }
 }
 
+fn Run.read_entry(self, id: Str, tags: [Tag]) -> ModelEntry {
+  path = "{@lear.path}/history/{id}"
+  entry = json.parse(@lear.bo.get(path).body)
+  for affected in entry.at("affected").items() { expect tags.has(read_tag(affected.at("cue"))) }
+  if entry.at("cue").has_value() { expect tags.has(read_tag(entry.at("cue"))) }
+  ModelEntry {
+    path,
+    kind: entry.at("kind").text(),
+    is_confined: entry.at("is_confined").bool(),
+    note: entry.at("note").opt_text(),
+    cue: entry.at("cue").at("id").opt_text(),
+    number: (entry.at("number").float() * 1000.0).round().to_int() else panic("it's under 100,000"),
+    old_levels: read_levels(entry.root(), "old_levels"),
+    reading: Reading {
+      differences: read_differences(entry.root()),
+      audience: entry.at("audience")
+        .items()
+        .map(it => Member.from_name(it.text()) else panic("a stranger")),
+    },
+  }
+}
+
+fn Run.compare_history(self, tags: [Tag]) {
+  ids = @cues.map(cue => copy cue.id)
+  var expected = @entries.reversed()
+  for edit entry in expected {
+    if entry.cue is some(id) and not ids.has(id) { entry.cue = none }
+    entry.reading.differences.retain(it => ids.has(it.0))
+  }
+
+  expect Listing.history.ids_on(@page(:history)).map(id => @read_entry(id, tags)) == expected
+  for light in 1..=3 {
+    @compare_filter("light={light}", expected, it => it.1 == light)
+  }
+
+  for at, id in ids {
+    light = at % 3 + 1
+    @compare_filter("cue={id}", expected, it => it.0 == id)
+    @compare_filter("cue={id}&light={light}", expected, it => it.0 == id and it.1 == light)
+  }
+}
+
+// This reads a page of two entries, and then the rest.
+fn Run.compare_filter(self, query: Str, entries: [ModelEntry], is_wanted: fn(Difference) -> Bool) {
+  first = @page(:history, "{query}&limit=2")
+  var found = Listing.history.ids_on(first)
+  if json.parse(first.body).at("next").opt_text() is some(from) {
+    found += Listing.history.ids_on(@page(:history, "{query}&from={from}"))
+  }
+
+  expect found
+    == entries.filter(entry => entry.reading.differences.any(is_wanted)).map(it => id_in(it.path))
+}
+
 // The lists that come in pages and that a step can change.
 table Listing | route: Str | field: Str {
   cues        | "cues"     | "cues"
@@ -365,13 +464,14 @@ fn Run.take_step_between_pages(edit self, step: Step) {
 
 // A show with four cues, numbered 100 to 400.
 fn Run.new() -> Run {
-  lear = stage.rehearse()
-  var run = Run { lear, cues: [] }
-  for at, (scene, sets) in [(0, [(1, 30)]), (1, []), (1, [(2, 80)]), (2, [])] {
-    run.cues.push(ModelCue { id: lear.cues[at], number: 0, scene, sets })
-  }
-
-  expect lear.ann.delete("{lear.path}/cues/{lear.cues[4]}").status() == 204
+  var run = Run { lear: stage.assemble(), cues: [] }
+  insertions: List<Step> = [
+    :insert(0, 0, [(1, 1)], false),
+    :insert(1, 1, [], false),
+    :insert(2, 1, [(2, 2)], false),
+    :insert(3, 2, [], false),
+  ]
+  for step in insertions { run.take_step(step) }
   run.renumber(100)
   run
 }

@@ -1,4 +1,5 @@
 import json
+import tasks
 import server/scenarios { kill, Reply, start }
 import ./stage { Rehearsal, confined, levels, rehearse_heath, summarize, version_json, with_server }
 
@@ -192,5 +193,32 @@ test "is_confined has to be true or false" {
         expect lear.ann.call(method, lear.cue_path(0), "\{{field}}").status() == 400
       }
     }
+  })
+}
+
+test "two changes at once are entered in turn, each with the before that the other left" {
+  with_server(() => {
+    lear = rehearse_heath()
+    statuses = simulate(only: [], () => tasks.map_index(2, i => lear.set_levels(0, [(12, 60 + i)])))
+    expect statuses == [200, 200] and lear.history().size == 7
+    last = lear.storm_levels()[0]
+    first = 60 + 61 - last
+    expect lear.inbox(lear.bo).map(it => copy it[0]) == ["2 12:{first}>{last}", "2 12:30>{first}"]
+  })
+}
+
+test "whatever fails, an edit comes with its restores, entry and notices, and a retry adds none" {
+  with_server(() => {
+    lear = rehearse_heath()
+    lear.follow(lear.bo, [lear.heath], [])
+    ann = lear.ann.with_header("idempotency-key", "k")
+    body = confined(stage.cue_json("1.5", lear.heath, [(12, 70)]))
+    reply = simulate(() => ann.post("{lear.path}/cues", body))
+
+    seen = (lear.settings().join(","), lear.history().size, lear.inbox(lear.bo).size)
+    done = ("12@30,12@70,12@30,,12@70,12@50", 6, 1)
+    expect seen == done or (seen == ("12@30,,,,12@50", 5, 0) and reply.end is not :status(201))
+    expect ann.post("{lear.path}/cues", body).status() == 201
+    expect (lear.settings().join(","), lear.history().size, lear.inbox(lear.bo).size) == done
   })
 }

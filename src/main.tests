@@ -43,6 +43,17 @@ fn set_up_customer(name: Str) -> Customer {
   seen = stage.version_json(designer.get(applied).text_at("version"))
   expect designer.post("{applied}/apply", seen).status() == 200
 
+  third = stage.confined(cue_json("3", second, [(1, 20)]), false)
+  expect designer.post("{show}/cues", third).status() == 201
+  entry = staff.get("{show}/inbox").text_at("notices.0.edit.id")
+  for subject in [entry, note] {
+    expect staff.put("{show}/inbox/{subject}", stage.version_json("another")).status() == 204
+  }
+
+  from = staff.get("{show}/cues?limit=1").text_at("next")
+  expect staff.get("{show}/cues?from={from}").status() == 200
+  expect staff.get("{show}/history?cue={cue}&light=1").int_at("entries.size") == 2
+
   Customer {
     people: [designer, staff],
     leavers: [(spare, designer.new_request("DELETE", "{show}/company/{name}-spare", ""))],

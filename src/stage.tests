@@ -49,7 +49,7 @@ pub data Rehearsal {
 }
 
 // The company and the scenes, with no cues yet.
-fn assemble() -> Rehearsal {
+pub fn assemble() -> Rehearsal {
   (ann, bo, cy) = (sign_up("ann"), sign_up("bo"), sign_up("cy"))
   path = found_show(ann, "King Lear")
   for name in ["bo", "cy"] {
