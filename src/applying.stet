@@ -81,7 +81,8 @@ pub fn write_note(edit rows: CueTable, designer: Viewer, note: Note) -> Written 
   }
 
   list = cue_list.load(rows, designer)
-  write(edit rows, designer, list, list.proposal(note))
+  proposal = list.proposal(note)
+  write(edit rows, designer, list, proposal)
 }
 
 // Replaces all that the cue with this id sets.
@@ -98,17 +99,21 @@ pub fn write_levels(
 }
 
 // The restores are worked out here, so they fit the cue list that they're written into.
-fn write(edit rows: CueTable, designer: Viewer, list: CueList, proposal: Proposal) -> Written {
+fn write(edit rows: CueTable, designer: Viewer, take list: CueList, proposal: Proposal) -> Written {
   proved require list.is_stored_in(rows, designer.show())
   require proposal.at < list.tags.size
 
-  now = CueList { tags: list.tags, cues: confinement.apply(proposal, list.cues) }
-  now.save(edit rows, designer)
-  Written {
+  written = Written {
     cue: list.tags[proposal.at].id,
     number: list.tags[proposal.at].number,
     is_confined: proposal.is_confined,
     old_levels: list.cues[proposal.at].levels,
     outcome: Outcome.of(list.tags.map(tag => copy tag.id), list.cues, proposal),
   }
+
+  CueList { tags, cues } = take list
+  until = if proposal.is_confined { tags.size } else { proposal.at + 1 }
+  now = CueList { tags, cues: confinement.apply(proposal, cues) }
+  now.save(edit rows, designer, proposal.at, until)
+  written
 }

@@ -60,7 +60,7 @@ pub fn restores(proposal: Proposal, cues: [Cue]) -> List<Levels> {
 }
 
 // Returns the cue list with the proposal written into it, and its restores too if it's confined.
-pub fn apply(proposal: Proposal, cues: [Cue]) -> List<Cue> {
+pub fn apply(proposal: Proposal, take cues: List<Cue>) -> List<Cue> {
   require proposal.at < cues.size
   claim result.size == cues.size
   claim every at in 0..cues.size { result[at].scene == cues[at].scene }
@@ -101,14 +101,19 @@ pub fn apply(proposal: Proposal, cues: [Cue]) -> List<Cue> {
   }
 
   edits[proposal.at] = proposal.levels
-  var applied = List.filled_by(cues.size, at => cues[at].with_levels(edits[at]))
-  if proposal.replaces { applied[proposal.at].levels = proposal.levels }
-  prove every at in 0..cues.size {
+  spec was = cues
+  var applied = take cues
+  if proposal.replaces { applied[proposal.at].levels = Levels() }
+  for at, levels in edits {
+    if not levels.is_empty() { applied[at] = applied[at].with_levels(levels) }
+  }
+
+  prove every at in 0..was.size {
     every light: Light {
-      level_at(applied, at, light) == proposal.level_at(cues, at, light)
+      level_at(applied, at, light) == proposal.level_at(was, at, light)
     }
   } by {
-    tracks_as_proposed(proposal, cues, applied, at, light)
+    tracks_as_proposed(proposal, was, applied, at, light)
   }
 
   applied

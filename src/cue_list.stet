@@ -70,7 +70,8 @@ pub fn load(rows: CueTable, viewer: Viewer) -> CueList {
     invariant every at in 0..done { list.tags[at].id == keys[at].1 }
     invariant every at in 0..done { list.is_stored_at(rows, viewer.show(), at) }
 
-    numbered = viewer.open(rows.get(key) else panic("an index only has stored rows"))
+    numbered =
+      rows.read(key, stored => viewer.open(stored)) else panic("an index only has stored rows")
     if list.tags.last() is some(previous) and previous.number >= numbered.number {
       panic("the index has a show's cues in order, and no two share a number")
     }
@@ -95,17 +96,25 @@ pub spec fn CueList.can_replace(self, rows: CueTable, show: Text) -> Bool {
     }
 }
 
-// Writes back the cues that have been edited since `load`.
-pub fn CueList.save(self, edit rows: CueTable, designer: Viewer) {
+// Writes back the cues that have been edited since `load`, which all have to be in `from..until`.
+pub fn CueList.save(self, edit rows: CueTable, designer: Viewer, from: Size, until: Size) {
+  require from <= until <= @tags.size
   proved require @can_replace(rows, designer.show())
+  proved require every at in 0..@tags.size {
+    from <= at < until or @is_stored_at(rows, designer.show(), at)
+  }
+
   claim @is_stored_in(rows, designer.show())
   claim every key: (Text, Text) {
     key.0 == designer.show() or identical(rows.row(key), (old rows).row(key))
   }
 
-  for at, tag in @tags {
-    invariant every done in 0..at { @is_stored_at(rows, designer.show(), done) }
+  for at in from..until {
+    invariant every done in 0..@tags.size {
+      at <= done < until or @is_stored_at(rows, designer.show(), done)
+    }
 
+    tag = @tags[at]
     row = designer.seal(NumberedCue { number: tag.number, label: tag.label, cue: @cues[at] })
     if rows.get(designer.key(tag.id)) != row { rows.put(designer.key(tag.id), row) }
   }

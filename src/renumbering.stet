@@ -137,7 +137,7 @@ pub fn renumber_all(edit rows: CueTable, designer: Viewer, first: CueNumber, ste
   }
 
   prove list.is_in_order()
-  list.save(edit rows, designer)
+  list.save(edit rows, designer, 0, list.tags.size)
 }
 
 // Whether a cue would reach or pass the one that's numbered `other`, in going from `old_number`.
