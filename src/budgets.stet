@@ -2,9 +2,16 @@
 // but in the largest one it's past the server's usual limits (test/run.stet times it).
 import server/http
 
+// One edit can change 2,000 lights in each of 2,000 cues. A reply has to list all of that, and so
+// may the restores that confine it.
+const memory = 1 << 30
+
 // The read goes on behind other requests, even while the server is busy. That only covers the work
 // inside `database.read`, so write a large reply's JSON there too.
-pub const long_read = http.Options { slow: :cut }
+pub const long_read = http.Options { slow: :cut, memory }
 
-// The change may rewrite every cue, or remove a member's notice of every note.
-pub const long_write = http.Options { cpu: 3s }
+// The change may rewrite every cue.
+pub const long_write = http.Options { cpu: 3s, memory }
+
+// A member's notices go with them, and no quota limits how many they have.
+pub const removal = http.Options { cpu: 30s, memory }

@@ -14,16 +14,18 @@ import ./level_list { LevelList, LightLevel }
 import ./paging { Wanted }
 import ./recording
 import ./renumbering
-import ./state { CueNumber, database, Label, NumberedCue, State }
+import ./state { CueNumber, database, Label, max_lights, NumberedCue, State }
 import ./tracking { Cue }
 
 pub fn add_routes(edit router: http.Router<Text>) {
-  router.write("POST /shows/:show/cues", insert_cue)
   router.read("GET /shows/:show/cues", list_cues)
   router.with(budgets.long_read, group => group.read("GET /shows/:show/cues/:cue/look", show_look))
-  router.write("PATCH /shows/:show/cues/:cue", edit_cue)
-  router.write("DELETE /shows/:show/cues/:cue", cut_cue)
-  router.with(budgets.long_write, group => group.write("POST /shows/:show/renumber", renumber))
+  router.with(budgets.long_write, group => {
+    group.write("POST /shows/:show/cues", insert_cue)
+    group.write("PATCH /shows/:show/cues/:cue", edit_cue)
+    group.write("DELETE /shows/:show/cues/:cue", cut_cue)
+    group.write("POST /shows/:show/renumber", renumber)
+  })
 }
 
 data NewCue is Json {
@@ -64,6 +66,11 @@ fn check_fits(state: State, designer: Viewer, id: Str, numbered: NumberedCue) {
 
   if state.cues.has_conflict(designer.key(id), designer.seal(numbered)) {
     fail error.conflict("Another cue has that number.", code: "number_taken")
+  }
+
+  // `State.rules` would refuse it too, but only once every one of its lights had been restored.
+  if numbered.cue.levels.size > max_lights {
+    fail error.conflict("A cue can set at most 1,000 lights.")
   }
 }
 

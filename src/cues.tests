@@ -34,6 +34,15 @@ test "a cue needs a designer, a free number, one of the show's scenes and sensib
   })
 }
 
+test "a cue can set 1,000 lights and no more" {
+  with_server(() => {
+    lear = rehearse()
+    for (count, status) in [(1_001, 409), (1_000, 200)] {
+      expect lear.set_levels(0, List.filled_by(count, i => (i + 1, 50))) == status
+    }
+  })
+}
+
 test "an edit changes only the fields that it names, and a cut cue's levels go with it" {
   with_server(() => {
     lear = rehearse()

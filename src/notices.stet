@@ -132,6 +132,18 @@ pub fn share(notices: Notices, viewer: Viewer, list: CueList, id: Str) -> List<A
   list.affected(effect)
 }
 
+// Whether `share` would show anything, without working all of it out.
+pub fn is_shown(notices: Notices, viewer: Viewer, list: CueList, id: Str) -> Bool {
+  claim result == not is_gone(notices, (viewer.show(), viewer.id, id), list)
+
+  follows = viewer.open(notices.unread.get((viewer.show(), viewer.id, id)) else return false)
+  stored = notices.outcomes.get(viewer.key(id)) else panic("an outcome outlasts its notices")
+  viewer.pick(
+    stored,
+    outcome => list.tags.any(tag => not outcome.share(follows, tag.id).is_empty()),
+  )
+}
+
 pub fn remove(edit notices: Notices, show: Str, member: Str, id: Str) {
   notices.unread.remove((show, member, id))
   release_outcome(edit notices, (show, id))

@@ -81,7 +81,11 @@ fn guard_cues(before: State, after: State, edit tx: Tx) {
   )
   tx.guard_rule(
     "a cue sets at most 1,000 lights",
-    cues.all_new_values(before.cues, row => row_of(row).cue.levels.size, size => size <= 1_000),
+    cues.all_new_values(
+      before.cues,
+      row => row_of(row).cue.levels.size,
+      size => size <= max_lights,
+    ),
     message: "A cue can set at most 1,000 lights.",
   )
 }

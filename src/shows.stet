@@ -19,7 +19,7 @@ pub fn add_routes(edit router: http.Router<Text>) {
   router.read("GET /shows/:show/company", list_company)
   router.write("PUT /shows/:show/company/:name", seat_member)
   router.with(
-    budgets.long_write,
+    budgets.removal,
     group => group.write("DELETE /shows/:show/company/:name", remove_member),
   )
 }

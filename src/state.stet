@@ -47,6 +47,8 @@ pub type Label = Text where it.char_count() <= 200
 // A number only says where its cue comes in the list. Everything else refers to a cue by its id.
 pub data NumberedCue { number: CueNumber, label: Label, cue: Cue }
 
+pub const max_lights = 1_000  // set by one cue
+
 pub data CueIndexes { number: store.Index<(Text, Int)> }
 
 pub CueIndexes is store.Indexes<(Text, Text), Private<NumberedCue>> {

@@ -31,7 +31,7 @@ fn send(client: web.Client, method: Str, path: Url, body: Str = "") -> Text {
   request = web.Request {
     method,
     body: if body == "" { :empty } else { :bytes("application/json", body) },
-    max_body: 64 << 20,
+    max_body: 256 << 20,
   }
 
   client.request(path, request).text()
@@ -65,6 +65,16 @@ fn check_count(reply: Str, part: Str, expected: Int) {
   }
 }
 
+// Adds the staff to the show, and has everyone follow a note's lights.
+fn follow_first_lights(ann: web.Client, staff: [web.Client], show: Str) {
+  follows = json.object().put("lights", List.filled_by(note_lights, i => i + 1)).finish()
+  _ = send(ann, "PUT", "/shows/{show}/follows", follows)
+  for i, member in staff {
+    _ = send(ann, "PUT", "/shows/{show}/company/staff{i}", `{"role":"staff"}`)
+    _ = send(member, "PUT", "/shows/{show}/follows", follows)
+  }
+}
+
 // Makes a show whose cues set nothing and whose members all follow a note's lights, and applies the
 // note. Returns the ids of the show and the note.
 fn apply_to_everyone(ann: web.Client, staff: [web.Client]) -> (Text, Text) {
@@ -78,18 +88,58 @@ fn apply_to_everyone(ann: web.Client, staff: [web.Client]) -> (Text, Text) {
     )
   })
 
-  follows = json.object().put("lights", List.filled_by(note_lights, i => i + 1)).finish()
-  _ = send(ann, "PUT", "/shows/{show}/follows", follows)
-  for i, member in staff {
-    _ = send(ann, "PUT", "/shows/{show}/company/staff{i}", `{"role":"staff"}`)
-    _ = send(member, "PUT", "/shows/{show}/follows", follows)
-  }
-
+  follow_first_lights(ann, staff, show)
   body =
     json.object().put("cue", cues[0]).put("text", "Up").put("levels", levels(1, note_lights, 50))
   note = create(ann, "/shows/{show}/notes", body.finish())
   _ = timed("applying to everyone", ann, "POST", "/shows/{show}/notes/{note}/apply")
   (show, note)
+}
+
+// Makes a show whose cues each set 15 of lights 201 to 600, and then has its first cue set the
+// lights that all of its members follow. Returns the show's id.
+fn edit_for_everyone(ann: web.Client, staff: [web.Client]) -> Text {
+  show = create(ann, "/shows", `{"title":"Macbeth"}`)
+  scene = create(ann, "/shows/{show}/scenes", `{"name":"Heath"}`)
+  began = Clock.monotonic()
+  cues = List.filled_by(cue_count, at => {
+    sets = levels(201 + at * 15 % 386, 15, at % 100)
+    cue = json.object().put("number", at + 1).put("scene", scene).put("levels", sets)
+    create(ann, "/shows/{show}/cues", cue.finish())
+  })
+
+  if Clock.monotonic() - began > 1m { panic("inserting the cues took over a minute") }
+  follow_first_lights(ann, staff, show)
+  body = json.object().put("levels", levels(1, note_lights, 50) + levels(201, 15, 0)).finish()
+  _ = timed("editing for everyone", ann, "PATCH", "/shows/{show}/cues/{cues[0]}", body)
+  show
+}
+
+fn full_cue(first: Int, is_confined: Bool = false) -> Text {
+  json.object().put("levels", levels(first, 1_000, 99)).put("is_confined", is_confined).finish()
+}
+
+// The first cue trades 1,000 lights that no other cue sets for 1,000 more. Ann follows every scene.
+fn make_largest_edit(ann: web.Client, show: Str, first_cue: Str) {
+  cue: Url = "/shows/{show}/cues/{first_cue}"
+  for first in [20_001, 21_001, 20_001] { _ = timed("an edit", ann, "PATCH", cue, full_cue(first)) }
+  found = timed("a search of the history", ann, "GET", "/shows/{show}/history?light=21001")
+  check_count(found, `"kind"`, 2)
+  id = Text(json.parse(found).at("entries").item(0).at("id").text())
+  entry = timed("its entry", ann, "GET", "/shows/{show}/history/{id}")
+  check_count(entry, `"after"`, 2_000 * cue_count)
+  inbox = timed("its notice", ann, "GET", "/shows/{show}/inbox")
+  check_count(inbox, `"after"`, 2_000 * cue_count)
+  version = version_json(json.parse(inbox).at("notices").item(0))
+  _ = timed("marking it", ann, "PUT", "/shows/{show}/inbox/{id}", version)
+
+  // Confining it would take 2,000 restores in every cue.
+  request = web.Request {
+    method: "PATCH",
+    body: :bytes("application/json", full_cue(21_001, true)),
+  }
+
+  if ann.send(cue, request).status() != 409 { panic("restores that don't fit weren't refused") }
 }
 
 fn version_json(holder: json.Node) -> Text {
@@ -155,6 +205,7 @@ fn main() {
   seen = version_json(json.parse(send(ann, "GET", note)).root())
   _ = timed("applying", ann, "POST", "{note}/apply", seen)
   (hamlet, applied) = apply_to_everyone(ann, staff)
+  macbeth = edit_for_everyone(ann, staff)
 
   // The applied note is really on the disk, and only in its own scene.
   _ = exec.stop(server, :kill, 0s)
@@ -167,13 +218,18 @@ fn main() {
   check_count(send(ann, "GET", "/shows/{show}/cues/{cues[cue_count - 1]}/look"), `"level":77`, 0)
 
   // So is each follower's notice, which the others' reading doesn't take away.
-  for member in [ann, staff[staff.size - 1]] {
+  for member in [copy ann, staff[staff.size - 1]] {
     inbox = timed("an applied notice", member, "GET", "/shows/{hamlet}/inbox")
     check_count(inbox, `"before":0,"after":50`, every_change)
     version = version_json(json.parse(inbox).at("notices").item(0))
     _ = timed("marking it", member, "PUT", "/shows/{hamlet}/inbox/{applied}", version)
     check_count(send(member, "GET", "/shows/{hamlet}/inbox"), `"note"`, 0)
+    edited = timed("an edit's notice", member, "GET", "/shows/{macbeth}/inbox")
+    check_count(edited, `"before":0,"after":50`, every_change)
+    check_count(edited, `"after"`, every_change)
   }
+
+  make_largest_edit(ann, show, cues[0])
 
   // On Windows, :term is a kill.
   stopped = exec.stop(server, :term, 10s)
