@@ -103,7 +103,7 @@ pub fn apply(proposal: Proposal, take cues: List<Cue>) -> List<Cue> {
   edits[proposal.at] = proposal.levels
   spec was = cues
   var applied = take cues
-  if proposal.replaces { applied[proposal.at].levels = Levels() }
+  if proposal.replaces { applied[proposal.at].levels = Frozen.of(Levels()) }
   for at, levels in edits {
     if not levels.is_empty() { applied[at] = applied[at].with_levels(levels) }
   }

@@ -50,7 +50,7 @@ fn insert_cue(caller: SignedIn<Text>, request: Request, show: Str, new: NewCue) 
   database.write(request, caller, (state, tx) => {
     designer = access.designer_for(state, tx, show)
     id = tx.new_id()
-    cue = Cue { scene: new.scene, levels: level_list.to_levels(new.levels) }
+    cue = Cue { scene: new.scene, levels: Frozen.of(level_list.to_levels(new.levels)) }
     numbered = NumberedCue { number: new.number, label: new.label, cue }
     check_fits(state, designer, id, numbered)
     written = editing.insert(edit state.cues, designer, id, numbered, new.is_confined)
@@ -157,7 +157,10 @@ fn save_edit(
   if changes.number is some(number) { numbered.number = number }
   if changes.label is some(label) { numbered.label = label }
   if changes.scene is some(scene) { numbered.cue.scene = scene }
-  if changes.levels is some(levels) { numbered.cue.levels = level_list.to_levels(levels) }
+  if changes.levels is some(levels) {
+    numbered.cue.levels = Frozen.of(level_list.to_levels(levels))
+  }
+
   check_fits(state, designer, id, numbered)
   renumbering.check_stays_in_place(state.cues, designer, old_number, numbered.number)
   if editing.change(edit state.cues, designer, id, numbered, changes.is_confined) is some(written) {

@@ -41,5 +41,5 @@ pub fn cut(edit rows: CueTable, designer: Viewer, id: Str, is_confined: Bool) ->
 }
 
 fn with_levels(numbered: NumberedCue, levels: Levels) -> NumberedCue {
-  NumberedCue { ..numbered, cue: Cue { scene: numbered.cue.scene, levels } }
+  NumberedCue { ..numbered, cue: Cue { scene: numbered.cue.scene, levels: Frozen.of(levels) } }
 }

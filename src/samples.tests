@@ -3,7 +3,7 @@ import ./proposals { Effect, Proposal }
 import ./tracking { Cue, Level, Light }
 
 pub fn cue(scene: Str, take levels: List<(Light, Level)>) -> Cue {
-  Cue { scene, levels: Map.of_pairs(levels) }
+  Cue { scene, levels: Frozen.of(Map.of_pairs(levels)) }
 }
 
 pub fn propose(at: Size, take levels: List<(Light, Level)>) -> Proposal {

@@ -39,8 +39,9 @@ fn put_note(edit state: State, id: Str, note: Note) {
 }
 
 fn put_cue(edit state: State, id: Str, number: Int, scene: Str = "heath", lights: Int = 0) {
-  var cue = Cue { scene, levels: Map() }
-  for light in 1..=lights { cue.levels[light] = 50 }
+  var levels = Levels()
+  for light in 1..=lights { levels[light] = 50 }
+  cue = Cue { scene, levels: Frozen.of(levels) }
   state.cues.put(("lear", id), Private("lear", NumberedCue {
     number: CueNumber(number),
     label: "",

@@ -7,8 +7,9 @@ pub type Level = Int where 0 <= it <= 100     // percent
 
 pub type Levels = Map<Light, Level>
 
-// `levels` has only the lights that this cue sets. The others are inherited.
-pub data Cue { scene: Text, levels: Levels }
+// `levels` has only the lights that this cue sets. The others are inherited. Every edit loads the
+// whole cue list, so they're shared with the stored row and not copied.
+pub data Cue { scene: Text, levels: Frozen<Levels> }
 
 pub fn Cue.with_levels(self, levels: Levels) -> Cue {
   claim result.scene == @scene
@@ -16,9 +17,9 @@ pub fn Cue.with_levels(self, levels: Levels) -> Cue {
     result.levels.get(light) == (levels.get(light) else @levels.get(light))
   }
 
-  var cue = copy self
-  for light, level in levels { cue.levels[light] = level }
-  cue
+  var merged = copy @levels.value
+  for light, level in levels { merged[light] = level }
+  Cue { scene: @scene, levels: Frozen.of(merged) }
 }
 
 // What "the level of a light in a cue" means in every claim. A show starts in the dark.

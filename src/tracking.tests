@@ -1,9 +1,9 @@
 fn sample() -> List<Cue> {
   [
-    Cue { scene: "heath", levels: Map.of_pairs([(1, 30)]) },
-    Cue { scene: "heath", levels: Map.of_pairs([(2, 80)]) },
-    Cue { scene: "hovel", levels: Map.of_pairs([(1, 0)]) },
-    Cue { scene: "hovel", levels: Map() },
+    Cue { scene: "heath", levels: Frozen.of(Map.of_pairs([(1, 30)])) },
+    Cue { scene: "heath", levels: Frozen.of(Map.of_pairs([(2, 80)])) },
+    Cue { scene: "hovel", levels: Frozen.of(Map.of_pairs([(1, 0)])) },
+    Cue { scene: "hovel", levels: Frozen.of(Map()) },
   ]
 }
 
