@@ -2,10 +2,10 @@
 // prove `is_applied` of any note that it marks as applied.
 import ./access { Viewer }
 import ./confinement { is_written }
-import ./cue_list { CueList }
+import ./cue_list { CueList, CueTag }
 import ./outcomes { Outcome }
 import ./proposals { Change, Proposal }
-import ./state { CueNumber, CueTable, Note }
+import ./state { contents, CueNumber, CueTable, Kind, Note }
 import ./tracking { Cue, Levels, Light, level_at }
 
 // Whether the show's stored cues went from `before` to `after` by applying the note.
@@ -53,36 +53,110 @@ pub data Written {
 }
 
 // Whether it has just what happened to the show's stored cues between `before` and `after`.
-pub spec fn Written.is_true_of(self, show: Text, before: CueTable, after: CueTable) -> Bool {
+pub spec fn Written.is_true_of(
+  self,
+  kind: Kind,
+  show: Text,
+  before: CueTable,
+  after: CueTable,
+) -> Bool {
   opaque
   any was: CueList {
     any now: CueList {
-      was.is_stored_in(before, show)
-        and now.is_stored_in(after, show)
-        and now.tags == was.tags
-        and every id: Text {
-          if @outcome.cues.has(id) { now.has(id) }
+      any edited: Size {
+        was.is_stored_in(before, show)
+          and now.is_stored_in(after, show)
+          and @is_true_in(kind, was, now, edited)
+      }
+    }
+  }
+}
+
+// The same for two cue lists. `edited` is its cue's position, in `was` for a cut and else in `now`.
+pub spec fn Written.is_true_in(self, kind: Kind, was: CueList, now: CueList, edited: Size) -> Bool {
+  tag = (if kind == :cut { was.tags.get(edited) } else { now.tags.get(edited) }) else return false
+  tag.id == @cue
+    and tag.number == @number
+    and lines_up(kind, was, now, edited)
+    and if kind == :insert {
+      @old_levels.is_empty()
+    } else {
+      edited < was.cues.size and @old_levels == was.cues[edited].levels.value
+    }
+    and every id: Text {
+      if @outcome.cues.has(id) { now.has(id) }
+    }
+    and every at in 0..now.tags.size {
+      @has_true_changes(now.tags[at], now.cues, at, was.cues, old_position(kind, edited, at))
+    }
+    // The harm: what's confined never spoils another scene.
+    and every at in 0..now.tags.size {
+      if @is_confined and now.tags[at].scene != tag.scene {
+        every light: Light {
+          level_at(now.cues, at, light) == level_at(was.cues, old_position(kind, edited, at), light)
         }
-        and every at, tag in now.tags {
-          (@outcome.cues.get(tag.id)?.scene else tag.scene) == tag.scene and every change: Change {
-            @outcome.has(tag.id, change)
-              == change.leads_to(level_at(now.cues, at, change.light), was.cues, at)
-          }
-        }
+      }
+    }
+}
+
+// Where the cue that's now at `at` was before. For a new cue, that's the one that it inherits from.
+pub spec fn old_position(kind: Kind, edited: Int, at: Int) -> Int {
+  if at < edited { return at }
+  match kind {
+    :insert => at - 1
+    :cut => at + 1
+    :change | :note => at
+  }
+}
+
+// Whether no cue came, went or moved, apart from the one that was inserted or cut.
+spec fn lines_up(kind: Kind, was: CueList, now: CueList, edited: Size) -> Bool {
+  was.tags.size == old_position(kind, edited, now.tags.size) and every at in 0..now.tags.size {
+    (kind == :insert and at == edited)
+      or was.tags.get(old_position(kind, edited, at))?.id == now.tags[at].id
+  }
+}
+
+// Whether the outcome has just the levels that differ in one cue, under that cue's scene.
+spec fn Written.has_true_changes(
+  self,
+  tag: CueTag,
+  now: [Cue],
+  at: Int,
+  was: [Cue],
+  was_at: Int,
+) -> Bool {
+  (@outcome.cues.get(tag.id)?.scene else tag.scene) == tag.scene and every change: Change {
+    @outcome.has(tag.id, change) == change.leads_to(level_at(now, at, change.light), was, was_at)
+  }
+}
+
+// Whether the tables differ only in what this show's cues set.
+pub spec fn has_same_tags(show: Text, before: CueTable, after: CueTable) -> Bool {
+  every key: (Text, Text) {
+    match (before.row(key), after.row(key)) {
+      (some(was), some(now)) => contents(was).number == contents(now).number
+        and contents(was).label == contents(now).label
+        and contents(was).cue.scene == contents(now).cue.scene
+        and (key.0 == show or identical(was, now))
+      (none, none) => true
+      else => false
     }
   }
 }
 
 pub fn write_note(edit rows: CueTable, designer: Viewer, note: Note) -> Written {
   claim is_applied(note, designer.show(), old rows, rows)
-  claim result.is_true_of(designer.show(), old rows, rows)
-  claim every key: (Text, Text) {
-    key.0 == designer.show() or identical(rows.row(key), (old rows).row(key))
-  }
+  claim result.is_true_of(:note, designer.show(), old rows, rows)
+  claim result.cue == note.cue and result.is_confined == note.is_confined
+  claim has_same_tags(designer.show(), old rows, rows)
 
-  list = cue_list.load(rows, designer)
+  var list = cue_list.load(rows, designer)
+  spec was = list
   proposal = list.proposal(note)
-  write(edit rows, designer, list, proposal)
+  written = write(edit rows, designer, edit list, proposal)
+  prove written.is_true_in(:note, was, list, proposal.at)
+  written
 }
 
 // Replaces all that the cue with this id sets.
@@ -93,15 +167,28 @@ pub fn write_levels(
   levels: Levels,
   is_confined: Bool,
 ) -> Written {
-  list = cue_list.load(rows, designer)
+  claim result.is_true_of(:change, designer.show(), old rows, rows)
+  claim result.cue == id and result.is_confined == is_confined
+  claim has_same_tags(designer.show(), old rows, rows)
+  claim rows.row((designer.show(), id)) is some(stored)
+    and contents(stored).cue.levels.value == levels
+
+  var list = cue_list.load(rows, designer)
   at = list.position(id) else panic("the caller has found the cue")
-  write(edit rows, designer, list, Proposal { at, levels, is_confined, replaces: true })
+  write(edit rows, designer, edit list, Proposal { at, levels, is_confined, replaces: true })
 }
 
 // The restores are worked out here, so they fit the cue list that they're written into.
-fn write(edit rows: CueTable, designer: Viewer, take list: CueList, proposal: Proposal) -> Written {
+fn write(edit rows: CueTable, designer: Viewer, edit list: CueList, proposal: Proposal) -> Written {
   proved require list.is_stored_in(rows, designer.show())
   require proposal.at < list.tags.size
+  claim list.is_stored_in(rows, designer.show()) and list.tags == (old list).tags
+  claim has_same_tags(designer.show(), old rows, rows)
+  claim is_written(proposal, (old list).cues, list.cues)
+  claim has_proposed_levels(proposal, (old list).cues, list.cues)
+  claim not proposal.is_confined or spares_other_scenes(proposal.at, (old list).cues, list.cues)
+  claim result.is_true_in(:change, old list, list, proposal.at)
+  claim result.is_confined == proposal.is_confined
 
   written = Written {
     cue: list.tags[proposal.at].id,
@@ -111,9 +198,8 @@ fn write(edit rows: CueTable, designer: Viewer, take list: CueList, proposal: Pr
     outcome: Outcome.of(list.tags.map(tag => copy tag.id), list.cues, proposal),
   }
 
-  CueList { tags, cues } = take list
-  until = if proposal.is_confined { tags.size } else { proposal.at + 1 }
-  now = CueList { tags, cues: confinement.apply(proposal, cues) }
-  now.save(edit rows, designer, proposal.at, until)
+  list.cues = confinement.apply(proposal, replace(edit list.cues, []))
+  until = if proposal.is_confined { list.tags.size } else { proposal.at + 1 }
+  list.save(edit rows, designer, proposal.at, until)
   written
 }

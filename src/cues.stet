@@ -3,9 +3,9 @@ import error
 import format { Flat }
 import json { Json }
 import server/http { Body, Created, Later, Reply, Request, Response, SignedIn }
-import server/saved_state { Tx }
 import server/verbs { Verbs }
 import ./access { Viewer }
+import ./applying { Written }
 import ./bodies
 import ./budgets
 import ./cue_list { CueTag }
@@ -136,24 +136,36 @@ fn edit_cue(
 ) -> Response {
   database.write(request, caller, (state, tx) => {
     designer = access.designer_for(state, tx, show)
-    http.json_of(200, cue_reply(cue, save_edit(edit state, edit tx, designer, cue, changes)))
+    (numbered, written) = save_edit(edit state, designer, cue, changes)
+    if written is some(done) {
+      recording.enter(edit state, edit tx, designer, :change, done)
+    }
+
+    http.json_of(200, cue_reply(cue, numbered))
   })
 }
 
+// Returns the cue as it is now, and what was written if this was an edit.
 fn save_edit(
   edit state: State,
-  edit tx: Tx,
   designer: Viewer,
   id: Str,
   changes: CueEdit,
-) -> NumberedCue {
+) -> (NumberedCue, Written?) {
+  claim editing.leaves_other_shows(designer.show(), old state.cues, state.cues)
+  claim if succeeds {
+    match result.1 {
+      some(written) => written.is_true_of(:change, designer.show(), old state.cues, state.cues)
+      none => every key: (Text, Text) { recording.sets_the_same(old state.cues, state.cues, key) }
+    }
+  }
+
   claim renumbering.keeps_order(old state.cues, state.cues)
   claim if changes.scene is none and changes.levels is none {
     renumbering.has_same_cues(old state.cues, state.cues)
   }
 
   var numbered = designer.open(error.found(state.cues.get(designer.key(id))))
-  old_number = numbered.number
   if changes.number is some(number) { numbered.number = number }
   if changes.label is some(label) { numbered.label = label }
   if changes.scene is some(scene) { numbered.cue.scene = scene }
@@ -162,12 +174,8 @@ fn save_edit(
   }
 
   check_fits(state, designer, id, numbered)
-  renumbering.check_stays_in_place(state.cues, designer, old_number, numbered.number)
-  if editing.change(edit state.cues, designer, id, numbered, changes.is_confined) is some(written) {
-    recording.enter(edit state, edit tx, designer, :change, written)
-  }
-
-  numbered
+  written = editing.change(edit state.cues, designer, id, numbered, changes.is_confined)
+  (numbered, written)
 }
 
 data Cut is Json { is_confined: Bool = false }

@@ -1,9 +1,16 @@
 // Inserting, changing and cutting a stored cue. A cue that sets nothing changes no level, so each
 // of these comes down to replacing what one cue sets.
+part proofs/editing
+
 import ./access { Viewer }
 import ./applying { Written }
-import ./state { CueTable, NumberedCue }
+import ./renumbering { keeps_order }
+import ./state { contents, CueTable, NumberedCue }
 import ./tracking { Cue, Levels }
+
+pub spec fn leaves_other_shows(show: Text, before: CueTable, after: CueTable) -> Bool {
+  every key: (Text, Text) { key.0 == show or identical(after.row(key), before.row(key)) }
+}
 
 pub fn insert(
   edit rows: CueTable,
@@ -12,8 +19,15 @@ pub fn insert(
   numbered: NumberedCue,
   is_confined: Bool,
 ) -> Written {
+  claim result.is_true_of(:insert, designer.show(), old rows, rows)
+  claim result.cue == id and result.is_confined == is_confined
+  claim keeps_order(old rows, rows) and leaves_other_shows(designer.show(), old rows, rows)
+
   rows.insert(designer.key(id), designer.seal(with_levels(numbered, Levels())))
-  applying.write_levels(edit rows, designer, id, numbered.cue.levels, is_confined)
+  spec staged = rows
+  written = applying.write_levels(edit rows, designer, id, numbered.cue.levels, is_confined)
+  proof insertion_is_true(written, designer.show(), old rows, staged, rows)
+  written
 }
 
 // Returns none if the cue sets what it did before, since that's no edit.
@@ -24,19 +38,67 @@ pub fn change(
   numbered: NumberedCue,
   is_confined: Bool,
 ) -> Written? {
-  stored = rows.get(designer.key(id)) else panic("the caller has found the cue")
-  old_levels = designer.pick(stored, it => copy it.cue.levels)
-  rows.put(designer.key(id), designer.seal(with_levels(numbered, old_levels)))
-  if numbered.cue.levels == old_levels { return none }
-  applying.write_levels(edit rows, designer, id, numbered.cue.levels, is_confined)
+  claim if succeeds and result is some(written) {
+    written.is_true_of(:change, designer.show(), old rows, rows)
+      and written.cue == id
+      and written.is_confined == is_confined
+  }
+
+  claim if succeeds {
+    (old rows).row((designer.show(), id)) is some(was)
+      and (result is none) == (contents(was).cue.levels == numbered.cue.levels)
+  }
+
+  claim if succeeds and result is none {
+    rows.differs_only_at(old rows, (designer.show(), id))
+      and rows.row((designer.show(), id)) is some(now)
+      and contents(now) == numbered
+  }
+
+  claim if fails { identical(rows, old rows) }
+  claim keeps_order(old rows, rows) and leaves_other_shows(designer.show(), old rows, rows)
+
+  was = designer.open(rows.get(designer.key(id)) else panic("the caller has found the cue"))
+  if rows.count_by(it => it.number, (designer.show(), was.number.units)) > 1 {
+    panic("no two cues share a number")
+  }
+
+  prove every other: Text {
+    if rows.row((designer.show(), other)) is some(stored) and other != id {
+      contents(stored).number != was.number
+    }
+  }
+
+  renumbering.check_stays_in_place(rows, designer, was.number, numbered.number)
+  rows.put(designer.key(id), designer.seal(with_levels(numbered, was.cue.levels)))
+  spec staged = rows
+  proof renumbering.staying_in_place_keeps_order(
+    old rows,
+    staged,
+    (designer.show(), id),
+    was.number,
+    numbered.number,
+  )
+
+  if numbered.cue.levels == was.cue.levels { return none }
+  written = applying.write_levels(edit rows, designer, id, numbered.cue.levels, is_confined)
+  proof change_is_true(written, designer.show(), old rows, staged, rows)
+  written
 }
 
 pub fn cut(edit rows: CueTable, designer: Viewer, id: Str, is_confined: Bool) -> Written {
+  claim result.is_true_of(:cut, designer.show(), old rows, rows)
+  claim result.cue == id and result.is_confined == is_confined
+  claim keeps_order(old rows, rows) and leaves_other_shows(designer.show(), old rows, rows)
+
   var written = applying.write_levels(edit rows, designer, id, Levels(), is_confined)
+  spec staged = rows
+  spec emptying = written
   rows.remove(designer.key(id))
 
   // Nobody is told of the levels in the cut cue itself.
   _ = written.outcome.cues.swap_remove(id)
+  proof cut_is_true(emptying, written, designer.show(), old rows, staged, rows)
   written
 }
 

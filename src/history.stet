@@ -6,9 +6,11 @@ import server/http { Request, Response, SignedIn }
 import server/verbs { Verbs }
 import ./access { Viewer }
 import ./budgets
-import ./cue_list { AffectedCue, CueTag }
+import ./cue_list { AffectedCue, CueList, CueTag, lists_each_cue_once }
 import ./level_list { LightLevel }
+import ./outcomes { Outcome }
 import ./paging { Wanted }
+import ./proposals { Change }
 import ./state { CueNumber, database, Entry, Kind, State }
 import ./tracking { Light }
 
@@ -100,12 +102,32 @@ fn show_entry(caller: SignedIn<Text>, request: Request, show: Str, entry: Str) -
 
 fn record_reply(state: State, viewer: Viewer, id: Str) -> RecordReply {
   record = viewer.open(error.found(state.history.get(viewer.key(id))))
-  list = cue_list.load(state.cues, viewer)
-  everything = record.outcome.footprint()
   RecordReply {
     entry: Flat(entry_reply(state, viewer, id, record.entry)),
     old_levels: level_list.from_levels(record.old_levels),
-    affected: list.affected(list.tags.map(tag => record.outcome.share(everything, tag.id))),
+    affected: affected(record.outcome, cue_list.load(state.cues, viewer)),
     audience: record.audience,
   }
+}
+
+// All of the outcome's changes in the cues that are left, and no others.
+fn affected(outcome: Outcome, list: CueList) -> List<AffectedCue> {
+  proved require list.is_in_order()
+  claim lists_each_cue_once(result)
+  claim every shown in result { list.tags.has(shown.cue) and shown.changes.size > 0 }
+  claim every tag in list.tags {
+    every change: Change {
+      (any shown in result { shown.cue == tag and shown.changes.has(change) })
+        == outcome.has(tag.id, change)
+    }
+  }
+
+  everything = outcome.footprint()
+  prove every id: Text {
+    every change: Change {
+      outcome.shows(everything, id, change) == outcome.has(id, change)
+    }
+  }
+
+  list.affected(list.tags.map(tag => outcome.share(everything, tag.id)))
 }

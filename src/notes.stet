@@ -67,6 +67,9 @@ pub fn find_open(state: State, viewer: Viewer, id: Str) -> Note {
 }
 
 fn save(edit state: State, designer: Viewer, id: Str, note: Note) -> NoteReply {
+  claim state.notes.differs_only_at(old state.notes, (designer.show(), id))
+  claim state.notes.row((designer.show(), id)) is some(stored) and identical(contents(stored), note)
+
   state.notes.put(designer.key(id), designer.seal(note))
   if note.status != :open {
     for (show, member) in state.seats.keys_in(:under(designer.show())) {

@@ -4,7 +4,8 @@ import ./cue_list { AffectedCue, CueList, lists_each_cue_once }
 import ./following { Follows }
 import ./outcomes { Outcome }
 import ./proposals { Change, Proposal }
-import ./state { contents, CueTable, FollowTable, Note, NoticeKey, Notices }
+import ./state { Entry, contents, CueTable, FollowTable, Note, NoticeKey, Notices }
+import ./tracking { Light }
 
 // Whether there's such a notice, and it has this change in the cue with this id.
 spec fn has_change(notices: Notices, key: NoticeKey, cue: Text, change: Change) -> Bool {
@@ -54,30 +55,84 @@ spec fn shows_the_same(outcome: Outcome, kept: Follows, follows: Follows) -> Boo
   }
 }
 
+// Whether the member with this key follows a level that the outcome changed.
+pub spec fn is_told(followers: FollowTable, key: (Text, Text), outcome: Outcome) -> Bool {
+  followers.row(key) is some(follows) and outcome.concerns(contents(follows))
+}
+
+proof fn footprint_is_enough(
+  outcome: Outcome,
+  footprint: Follows,
+  follows: Follows,
+  kept: Follows,
+) {
+  require outcome.has_footprint(footprint)
+  require every scene: Text {
+    kept.scenes.has(scene) == (follows.scenes.has(scene) and footprint.scenes.has(scene))
+  }
+
+  require every light: Light {
+    kept.lights.has(light) == (follows.lights.has(light) and footprint.lights.has(light))
+  }
+
+  claim shows_the_same(outcome, kept, follows)
+  claim outcome.concerns(follows) == not kept.is_empty()
+}
+
+pub spec fn only_adds(was: Notices, now: Notices) -> Bool {
+  every key: NoticeKey {
+    was.unread.row(key) is none or identical(now.unread.row(key), was.unread.row(key))
+  }
+    and every key: (Text, Text) {
+      was.outcomes.row(key) is none or identical(now.outcomes.row(key), was.outcomes.row(key))
+    }
+    and every key: (Text, Text) {
+      was.edits.row(key) is none or identical(now.edits.row(key), was.edits.row(key))
+    }
+}
+
 // Gives a notice to everyone who follows a level that the outcome changed, and returns their ids.
+// An edit's notices also need its entry.
 pub fn add(
   edit notices: Notices,
   followers: FollowTable,
   designer: Viewer,
   id: Str,
   outcome: Outcome,
+  entry: Entry?,
 ) -> List<Text> {
   claim are_given(old notices, notices, (designer.show(), id), outcome, followers)
-  claim every key: NoticeKey {
-    (old notices).unread.row(key) is none
-      or identical(notices.unread.row(key), (old notices).unread.row(key))
+  claim every member: Text {
+    result.has(member) == is_told(followers, (designer.show(), member), outcome)
   }
 
-  claim every key: (Text, Text) {
-    (old notices).outcomes.row(key) is none
-      or identical(notices.outcomes.row(key), (old notices).outcomes.row(key))
-  }
+  claim only_adds(old notices, notices)
 
   footprint = outcome.footprint()
   var told = List<Text>()
-  for key in followers.keys_in(:under(designer.show())) {
+  keys = followers.keys_in(:under(designer.show()))
+  prove every key in keys { key == (designer.show(), key.1) }
+  for done, key in keys {
+    invariant every member: Text {
+      told.has(member)
+        == (keys[..done].has((designer.show(), member))
+          and is_told(followers, (designer.show(), member), outcome))
+    }
+
+    invariant every member: Text {
+      notice = (Text(designer.show()), member, Text(id))
+      if told.has(member) {
+        notices.unread.row(notice) is some(kept)
+          and followers.row((designer.show(), member)) is some(theirs)
+          and shows_the_same(outcome, contents(kept), contents(theirs))
+      } else {
+        identical(notices.unread.row(notice), (old notices).unread.row(notice))
+      }
+    }
+
     follows = designer.open(followers.get(key) else panic("its key was just listed"))
     relevant = follows.within(footprint)
+    proof footprint_is_enough(outcome, footprint, follows, relevant)
     if relevant.is_empty() { continue }
     notices.unread.insert((key.0, key.1, id), designer.seal(relevant))
     told.push(key.1)
@@ -85,6 +140,15 @@ pub fn add(
 
   if not told.is_empty() {
     notices.outcomes.insert(designer.key(id), designer.seal(outcome))
+    if entry is some(made) { notices.edits.insert(designer.key(id), designer.seal(made)) }
+  }
+
+  prove every member: Text {
+    keys.has((designer.show(), member)) == (followers.row((designer.show(), member)) is not none)
+  }
+
+  prove every member: Text {
+    is_given(old notices, notices, (designer.show(), member, id), outcome, followers)
   }
 
   told
@@ -165,8 +229,11 @@ pub fn remove_all(edit notices: Notices, show: Str, member: Str) {
 
 spec fn loses_only_unused_outcomes(was: Notices, now: Notices) -> Bool {
   every key: (Text, Text) {
-    identical(now.outcomes.row(key), was.outcomes.row(key))
-      or (now.outcomes.row(key) is none and now.unread.count_by(it => it.subject, key) == 0)
+    (identical(now.outcomes.row(key), was.outcomes.row(key))
+        and identical(now.edits.row(key), was.edits.row(key)))
+      or (now.outcomes.row(key) is none
+        and now.edits.row(key) is none
+        and now.unread.count_by(it => it.subject, key) == 0)
   }
 }
 

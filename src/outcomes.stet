@@ -3,7 +3,7 @@
 import server/store
 import ./following { Follows }
 import ./proposals { Change, Proposal, Span }
-import ./tracking { Cue, Light }
+import ./tracking { Cue, level_at, Light }
 
 // The cue's scene and its position in the cue list, as they were then.
 pub data ChangedCue { scene: Text, position: Size }
@@ -26,6 +26,7 @@ pub spec fn Outcome.shows(self, follows: Follows, id: Text, change: Change) -> B
 
 // Whether it changed a level that they followed.
 pub spec fn Outcome.concerns(self, follows: Follows) -> Bool {
+  opaque
   any id: Text {
     any change: Change { @shows(follows, id, change) }
   }
@@ -56,13 +57,41 @@ pub fn Outcome.of(ids: [Text], cues: [Cue], proposal: Proposal) -> Outcome {
   spans = proposal.spans(cues)
   var changed = Map<Text, ChangedCue>()
   for at, cue in cues {
-    is_spared = at < proposal.at or (proposal.is_confined and cue.scene != cues[proposal.at].scene)
-    if not is_spared and spans.any(span => at < span.until) {
+    invariant every id: Text {
+      if changed.has(id) { ids[..at].has(id) }
+    }
+
+    invariant every done in 0..at {
+      changed.get(ids[done])
+        == if is_reached(cues, proposal, spans, done) {
+          some(ChangedCue { scene: cues[done].scene, position: done })
+        } else {
+          none
+        }
+    }
+
+    if is_reached(cues, proposal, spans, at) {
       changed[ids[at]] = ChangedCue { scene: cue.scene, position: at }
     }
   }
 
+  prove every at in 0..proposal.at {
+    every light: Light {
+      proposal.tracked_level(cues, at, light) == level_at(cues, at, light)
+    }
+  } by {
+    proposals.leaves_earlier_cues(proposal, cues, at, light)
+  }
+
   Outcome { cues: changed, spans }
+}
+
+fn is_reached(cues: [Cue], proposal: Proposal, spans: [Span], at: Size) -> Bool {
+  require at < cues.size, proposal.at < cues.size
+
+  at >= proposal.at
+    and (not proposal.is_confined or cues[at].scene == cues[proposal.at].scene)
+    and spans.any(span => at < span.until)
 }
 
 // The changes in one cue that are shown to someone who had these follows.
@@ -91,30 +120,34 @@ pub fn Outcome.has_any(self, ids: [Text], light: Light?) -> Bool {
   ids.any(id => @cues.get(id) is some(cue) and spans.any(span => cue.position < span.until))
 }
 
-// Just the scenes and lights that it changed. No other part of someone's follows has to be kept.
-pub fn Outcome.footprint(self) -> Follows {
-  claim every scene: Text {
-    result.scenes.has(scene) == any id: Text {
+// Whether `touched` has just the scenes and the lights that it changed.
+pub spec fn Outcome.has_footprint(self, touched: Follows) -> Bool {
+  every scene: Text {
+    touched.scenes.has(scene) == any id: Text {
       @cues.get(id)?.scene == scene and any change: Change { @has(id, change) }
     }
   }
-
-  claim every light: Light {
-    result.lights.has(light) == any id: Text {
-      any change: Change { change.light == light and @has(id, change) }
+    and every light: Light {
+      touched.lights.has(light) == any id: Text {
+        any change: Change { change.light == light and @has(id, change) }
+      }
     }
+}
+
+// No other part of someone's follows has to be kept.
+pub fn Outcome.footprint(self) -> Follows {
+  claim @has_footprint(result)
+
+  cues = @cues.filter((_, cue) => @spans.any(span => cue.position < span.until))
+  spans = @spans.filter(span => @cues.any((_, cue) => cue.position < span.until))
+  prove every id, cue in @cues {
+    every span in @spans { cue.position >= span.until or @has(id, span.change) }
   }
 
-  var touched = Follows {}
-  for _, cue in @cues {
-    if @spans.any(span => cue.position < span.until) { touched.scenes.add(cue.scene) }
+  Follows {
+    scenes: Set.of(cues.map((_, cue) => copy cue.scene)),
+    lights: Set.of(spans.map(span => span.change.light)),
   }
-
-  for span in @spans {
-    if @cues.any((_, cue) => cue.position < span.until) { touched.lights.add(span.change.light) }
-  }
-
-  touched
 }
 
 // Version 1 had a list of changes for each run of cues, and `changes` was a position among those.

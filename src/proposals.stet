@@ -152,6 +152,19 @@ fn Proposal.own_changes(self, cues: [Cue]) -> List<Change> {
     result.has(change) == change.leads_to(@tracked_level(cues, @at, change.light), cues, @at)
   }
 
+  wanted = @own_levels(cues)
+    .map((light, after) => { Change { light, before: level_in(cues, @at, light), after } })
+
+  wanted.filter(change => change.before != change.after).sorted_by(change => change.light)
+}
+
+// The level in its own cue of each light that the proposal sets, or stops that cue from setting.
+fn Proposal.own_levels(self, cues: [Cue]) -> Levels {
+  require @at < cues.size
+  claim every light: Light {
+    (result.get(light) else level_at(cues, @at, light)) == @tracked_level(cues, @at, light)
+  }
+
   var levels = copy @levels
   if @replaces {
     for light, _ in cues[@at].levels {
@@ -159,6 +172,18 @@ fn Proposal.own_changes(self, cues: [Cue]) -> List<Change> {
     }
   }
 
-  wanted = levels.map((light, after) => Change { light, before: level_in(cues, @at, light), after })
-  wanted.filter(change => change.before != change.after).sorted_by(change => change.light)
+  prove every light: Light {
+    @tracked_level(cues, @at - 1, light) == level_at(cues, @at - 1, light)
+  } by {
+    leaves_earlier_cues(self, cues, @at - 1, light)
+  }
+
+  levels
+}
+
+pub proof fn leaves_earlier_cues(proposal: Proposal, cues: [Cue], at: Int, light: Light) {
+  require at < proposal.at
+  claim proposal.tracked_level(cues, at, light) == level_at(cues, at, light)
+
+  if at >= 0 { leaves_earlier_cues(proposal, cues, at - 1, light) }
 }

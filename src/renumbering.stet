@@ -165,3 +165,33 @@ pub fn check_stays_in_place(
     }
   }
 }
+
+// A cue that passes no other, and had a number of its own, leaves the order just as it was.
+pub proof fn staying_in_place_keeps_order(
+  before: CueTable,
+  after: CueTable,
+  key: (Text, Text),
+  old_number: CueNumber,
+  number: CueNumber,
+) {
+  require after.differs_only_at(before, key)
+  require before.row(key) is some(was) and contents(was).number == old_number
+  require after.row(key) is some(now) and contents(now).number == number
+  require every id: Text {
+    if id != key.1 and before.row((key.0, id)) is some(other) {
+      contents(other).number != old_number
+        and not passes(old_number, number, contents(other).number)
+    }
+  }
+
+  claim keeps_order(before, after) and keeps_order(after, before)
+
+  prove every other: (Text, Text) {
+    if other.0 == key.0 {
+      is_earlier(before, key, other) == is_earlier(after, key, other)
+        and is_earlier(before, other, key) == is_earlier(after, other, key)
+    }
+  } by {
+    prove other == (key.0, other.1)
+  }
+}

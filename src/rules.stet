@@ -3,7 +3,7 @@
 // for the day that a route has a bug.
 part of state
 
-import ./notices
+import ./recording { new_record }
 
 fn guard_company(before: State, after: State, edit tx: Tx) {
   State { shows, seats, .. } = after
@@ -140,20 +140,34 @@ fn are_notes_kept(before: State, after: State) -> Bool {
   })
 }
 
-// A note only becomes applied in a change that writes it into the cue list, and gives its audience
-// their notices. That goes by the note as it ends up, since the same change may confine it.
+// A note only becomes applied in a change that writes it into the cue list, and enters it in the
+// history. That goes by the note as it ends up, since the same change may confine it.
 spec fn are_notes_applied_in_full(before: State, after: State) -> Bool {
   every key: (Text, Text) {
     if after.notes.row(key) is some(note) and contents(note).status == :applied {
       before.notes.row(key) is some(old_note)
         and (contents(old_note).status == :applied
           or (applying.is_applied(contents(note), key.0, before.cues, after.cues)
-            and any written: applying.Written {
-              written.is_true_of(key.0, before.cues, after.cues)
-                and notices.are_given(
-                  before.notices, after.notices, key, written.outcome, before.follows,
-                )
-            }))
+            and recording.has_new_entry(before.history, after.history, key.0, key.1)))
+    }
+  }
+}
+
+// No cue comes, goes or sets something else, without a new entry in its show's history.
+spec fn are_edits_entered(before: State, after: State) -> Bool {
+  every key: (Text, Text) {
+    recording.sets_the_same(before.cues, after.cues, key) or any id: Text {
+      new_record(before.history, after.history, (key.0, id)) is not none
+    }
+  }
+}
+
+// A new entry has just what the change did to its show's cues, and its followers have notices.
+spec fn are_new_entries_true(before: State, after: State) -> Bool {
+  every key: (Text, Text) {
+    if new_record(before.history, after.history, key) is some(record) {
+      recording.written_by(record).is_true_of(record.entry.kind, key.0, before.cues, after.cues)
+        and recording.is_announced(record, key, before, after.notices)
     }
   }
 }

@@ -38,6 +38,8 @@ pub SeatIndexes is store.Indexes<(Text, Text), Private<Seat>> {
   }
 }
 
+pub type SeatTable = store.Table<(Text, Text), Private<Seat>, store.InMemory, SeatIndexes>
+
 pub data Scene { name: Name }
 
 pub type Thousandths = Decimal(3)
@@ -151,7 +153,7 @@ pub Notices is store.Tables
 pub type State {
   pub shows: store.Table<Text, Private<Show>, store.InMemory, ShowIndexes> = store.Table(),
   // by show and member
-  pub seats: store.Table<(Text, Text), Private<Seat>, store.InMemory, SeatIndexes> = store.Table(),
+  pub seats: SeatTable = store.Table(),
   // by show and id
   pub scenes: store.Table<(Text, Text), Private<Scene>> = store.Table(),
   pub cues: CueTable = store.Table(),
@@ -208,8 +210,10 @@ pub State is saved_state.Stored {
     proved require kept_notices
 
     if not tx.skips_proof {
-      // This is only proved, since checking it would take as long as applying the note.
+      // These are only proved, since checking them would take as long as the change itself.
       proved require are_notes_applied_in_full(before, after)
+      proved require are_edits_entered(before, after)
+      proved require are_new_entries_true(before, after)
 
       // `guard_cues` also checks this, but only against a cue's two neighbors.
       proved require renumbering.keeps_order(before.cues, after.cues)
