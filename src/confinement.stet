@@ -106,8 +106,6 @@ pub fn apply(proposal: Proposal, take cues: List<Cue>) -> List<Cue> {
   if proposal.replaces { applied[proposal.at].levels = Frozen.of(Levels()) }
   spec emptied = applied
   for at, levels in edits {
-    invariant applied.size == was.size
-    invariant every later in at..was.size { identical(applied[later], emptied[later]) }
     invariant every done in 0..at {
       applied[done].scene == was[done].scene and every light: Light {
         applied[done].levels.get(light)

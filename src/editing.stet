@@ -59,6 +59,8 @@ pub fn change(
   claim keeps_order(old rows, rows) and leaves_other_shows(designer.show(), old rows, rows)
 
   was = designer.open(rows.get(designer.key(id)) else panic("the caller has found the cue"))
+
+  // The store sees to this, but a proof starts from any rows at all.
   if rows.count_by(it => it.number, (designer.show(), was.number.units)) > 1 {
     panic("no two cues share a number")
   }

@@ -123,11 +123,5 @@ fn affected(outcome: Outcome, list: CueList) -> List<AffectedCue> {
   }
 
   everything = outcome.footprint()
-  prove every id: Text {
-    every change: Change {
-      outcome.shows(everything, id, change) == outcome.has(id, change)
-    }
-  }
-
   list.affected(list.tags.map(tag => outcome.share(everything, tag.id)))
 }

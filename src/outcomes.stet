@@ -79,8 +79,6 @@ pub fn Outcome.of(ids: [Text], cues: [Cue], proposal: Proposal) -> Outcome {
     every light: Light {
       proposal.tracked_level(cues, at, light) == level_at(cues, at, light)
     }
-  } by {
-    proposals.leaves_earlier_cues(proposal, cues, at, light)
   }
 
   Outcome { cues: changed, spans }

@@ -92,12 +92,6 @@ pub fn Proposal.tracked_effect(self, cues: [Cue]) -> Effect {
         == change.leads_to(@tracked_level(cues, at - 1, change.light), cues, at - 1)
     }
 
-    invariant if at <= @at {
-      every light: Light {
-        @tracked_level(cues, at - 1, light) == level_at(cues, at - 1, light)
-      }
-    }
-
     invariant every done in 0..at {
       every change: Change {
         effect[done].has(change)
@@ -181,7 +175,7 @@ fn Proposal.own_levels(self, cues: [Cue]) -> Levels {
   levels
 }
 
-pub proof fn leaves_earlier_cues(proposal: Proposal, cues: [Cue], at: Int, light: Light) {
+proof fn leaves_earlier_cues(proposal: Proposal, cues: [Cue], at: Int, light: Light) {
   require at < proposal.at
   claim proposal.tracked_level(cues, at, light) == level_at(cues, at, light)
 

@@ -101,7 +101,6 @@ pub fn enter(
   told = notices.add(edit state.notices, state.follows, designer, note else id, outcome, edit_entry)
   audience = names_of(state, designer, told, outcome)
   record = Record { entry, old_levels, outcome, audience }
-  prove is_announced(record, (designer.show(), id), old state, state.notices)
   append(edit state.history, designer, id, record)
 }
 

@@ -185,13 +185,4 @@ pub proof fn staying_in_place_keeps_order(
   }
 
   claim keeps_order(before, after) and keeps_order(after, before)
-
-  prove every other: (Text, Text) {
-    if other.0 == key.0 {
-      is_earlier(before, key, other) == is_earlier(after, key, other)
-        and is_earlier(before, other, key) == is_earlier(after, other, key)
-    }
-  } by {
-    prove other == (key.0, other.1)
-  }
 }

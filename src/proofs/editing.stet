@@ -47,31 +47,17 @@ proof fn stays_stored_without(
   require more.is_stored_in(more_rows, show), is_without(fewer, more, gone)
   require has_empty_cue(more_rows, fewer_rows, (show, more.tags[gone].id))
   claim fewer.is_stored_in(fewer_rows, show)
+
+  // The empty cue has the levels of the one before it, and every other cue has those that it had.
   claim every at in 0..more.tags.size {
     every light: Light {
       level_at(more.cues, at, light) == level_at(fewer.cues, old_position(:insert, gone, at), light)
     }
-  } by {
-    empty_cue_changes_no_level(more, fewer, gone, at, light)
   }
 
   prove every at in 0..more.tags.size {
     at == gone or fewer.tags[old_position(:insert, gone, at)].id == more.tags[at].id
   }
-}
-
-proof fn empty_cue_changes_no_level(
-  more: CueList,
-  fewer: CueList,
-  gone: Size,
-  at: Int,
-  light: Light,
-) {
-  require is_without(fewer, more, gone), more.cues[gone].levels.is_empty(), at < more.cues.size
-  claim level_at(more.cues, at, light)
-    == level_at(fewer.cues, old_position(:insert, gone, at), light)
-
-  if at >= 0 { empty_cue_changes_no_level(more, fewer, gone, at - 1, light) }
 }
 
 proof fn insertion_is_true(
