@@ -34,8 +34,8 @@ Cues
 Edits
 - An edit is inserting a cue, cutting one, or changing what one sets. Changing only numbers, labels
   or scenes isn't one, and nor is sending a cue the levels that it already sets, in any order.
-- Its changes are the levels on stage that differ, in the cues that remain. A new cue's before is what
-  it would have inherited.
+- Its changes are the levels on stage that differ, in the cues that remain. A new cue's before is
+  what it would have inherited.
 - Its cue's scene and number are those that the request leaves it with, or that it was cut with.
 - A confined edit leaves its own scene, even where it resumes, as the unconfined one would. It writes
   only the restores that are needed, as a note does, and gets 409 if one would overfill a cue.
@@ -110,5 +110,12 @@ Limits
   from filling the storage, after which every show gets 507 for anything that it adds.
 - An inbox in a show at every quota takes seconds. Dozens of those at once hold up other shows, and
   some time out.
-- An applied note's notices take room until they're all read or their members leave, even if their
-  cues have been cut. That's 10 to 20 MB for a note that reaches 200 members who each follow 500 scenes.
+- A history entry takes about 1 KB of memory, and up to 450 KB if it changed 2,000 lights in 2,000
+  cues. So a show's history takes from 1 MB to 450 MB, and about half of that on disk.
+- The notices of an edit or an applied note take as much again as its entry, until they're all read
+  or their members leave, even if their cues have been cut. Each follower adds a few hundred bytes,
+  and up to 140 KB if they follow every scene and light of the largest edit, which is 27 MB for 200
+  of them.
+- The largest entry or notice is a reply of 150 MB, and reading it may take up to 1 GB of memory.
+- Removing a member holds up other writes for about 6 seconds if they have 100,000 unread notices.
+  With 400,000 it gets 503, until they've read some.

@@ -9,6 +9,9 @@ cue. Each follower's inbox then has their own before and after. Objections are t
 note, beside the restoring changes that would confine it to its scene. Once the note is applied, its
 followers keep a notice of what it did until they mark that as read.
 
+A designer can also edit the cues directly. An edit can be confined like a note, and its followers
+keep a notice too. The show's history says who made each edit or applied each note, and what it did.
+
 ## Running it
 
     stet build
@@ -47,6 +50,10 @@ bo $show/inbox               # empty now
 seen=$(ann $note | field version)
 ann $note/apply --json '{"version":"'$seen'"}'
 bo $show/cues/$shelter/look  # light 12 is still at 30
+
+ann -X PATCH $show/cues/$shelter --json '{"levels":[]}'
+bo $show/inbox               # Ann's edit: in cue 2, light 12 went from 30 to 70
+bo "$show/history?light=12"  # that edit, the note, and the insertion of cue 1
 ```
 
 ## Routes
@@ -67,13 +74,13 @@ which are for its designers.
 | `POST /scenes`, `PUT /scenes/:scene` | `name` | D | Adds or renames a scene |
 | `GET /cues` | | | Lists the cues in order, with the levels that each sets |
 | `GET /cues/:cue/look` | | | The levels on stage in a cue, including those that it inherits |
-| `POST /cues` | `number, scene, label?, levels?` | D | Inserts a cue where its number falls |
+| `POST /cues` | `number, scene, label?, levels?, is_confined?` | D | Inserts a cue where its number falls |
 | `PATCH /cues/:cue` | any of those | D | Edits a cue. `levels` replaces all that it sets |
-| `DELETE /cues/:cue` | | D | Cuts a cue |
+| `DELETE /cues/:cue` | `is_confined?` | D | Cuts a cue |
 | `POST /renumber` | `first, step` | D | Renumbers every cue |
 | `GET /follows`, `PUT /follows` | `scenes?, lights?` | | Shows or replaces what you follow |
-| `GET /inbox` | | | The open notes that would change a level you follow, and the unread applied ones that did, newest first. Each has your before and after |
-| `PUT /inbox/:note` | `version` | | Marks that version of a notice as read, which removes it if the note was applied |
+| `GET /inbox` | | | The open notes that would change a level you follow, and the unread edits and applied notes that did, newest first. Each has your before and after, and a `note` or else an `edit`, which is its history entry |
+| `PUT /inbox/:subject` | `version` | | Marks that version of a notice as read, by the id of its `note` or `edit`. That removes it unless the note is open |
 | `POST /notes` | `cue, text, levels, is_confined?` | D | Proposes new levels in a cue |
 | `GET /notes` | | | Lists the notes, newest first |
 | `GET /notes/:note` | | | A note. An open one has every affected cue, its audience and a `version` |
@@ -82,17 +89,25 @@ which are for its designers.
 | `POST /notes/:note/confine` | | D | Confines the note to its cue's scene |
 | `POST /notes/:note/apply` | `version?` | D | Writes it into the cue list, with its restores if it's confined |
 | `POST /notes/:note/withdraw` | | D | Closes it, and changes no cue |
+| `GET /history` | | | The newest 1,000 edits and applied notes, newest first. `?cue=` and `?light=` keep those that affected that cue, that light, or that light in that cue |
+| `GET /history/:entry` | | | An entry, with its `old_levels`, `affected` and `audience` |
 
-Shows, cues, notes, inboxes and threads come in pages. Ask with `?limit=`, and while a reply has a
-`next`, pass that as `?from=`. A write that repeats an `Idempotency-Key` header isn't done twice. An
-error is `{error, message}`. Malformed JSON or an unknown field gets 400. A write to a show that
-has no body in the table takes none or `{}`, and so does `apply`.
+An entry has `id`, `kind` (`insert`, `change`, `cut` or `note`), `author`, `made_at`, `is_confined`,
+`note?`, `cue?` and `number`. Its `cue` is as it is now, and its `number` is the one that it had then.
+With `is_confined`, an edit leaves every level outside its cue's scene as it was.
+
+Shows, cues, notes, inboxes, threads and the history (as `entries`) come in pages. Ask with
+`?limit=`, and while a reply has a `next`, pass that as `?from=`. A write that repeats an
+`Idempotency-Key` header isn't done twice. An error is `{error, message}`. Malformed JSON or an
+unknown field gets 400. A write to a show that has no body in the table takes none or `{}`, and so do
+`apply` and a cut.
 
 To apply only what you've read, send `apply` the note's `version`. If its audience or its changes
 differ by then, you get 409 `stale_note`, and nothing happens.
 
-**Once a confined note is applied, its restores are ordinary levels.** Cutting the cue that has one,
-or inserting a cue ahead of it, can let the new level through into another scene, and nobody is told.
+**Once they're written, the restores of a note or an edit are ordinary levels.** Cutting the cue that
+has one can let the new level through into another scene, whose followers are told. An empty cue
+that's inserted ahead of a restore inherits the new level, and nobody is told, since no level changed.
 
 NOTES.md has the limits and the finer rules.
 
@@ -107,10 +122,17 @@ those values as JSON is only tested.
 - That change writes the note's levels and its restores, and no other level of that show. A cue other
   than the note's keeps all that it sets, and only gains a level that it would otherwise inherit
   wrongly, so later notes still track through it.
-- That change also stores a notice for each member who followed a level that it changed, and for
-  nobody else. It has the true before and after of those levels, and no others.
-- A stored notice never changes, and is only removed by its own member, or as they leave. That it
-  takes the right version to remove it is only tested.
+- No cue is inserted, cut or made to set something else, and no note is applied, without a new entry
+  in that show's history.
+- A new entry has just the levels that differ in the cues that remain, with their true before and
+  after, and its cue's number and old levels. If it's confined, every level outside its cue's scene
+  is as it was. That it's confined just when that was asked for is only tested.
+- The same change stores a notice for each member who followed one of those levels, and for nobody
+  else. It has the true before and after of the levels that they followed, and no others. The entry's
+  audience names just those members.
+- A stored notice never changes, and is only removed by its own member, or as they leave. That holds
+  whatever becomes of its entry in the history. That it takes the right version to remove it is only
+  tested.
 - No cue is moved past another.
 - A note is never removed or moved to another cue, and its levels never change.
 - Only a show's designers change its cues.
@@ -120,18 +142,25 @@ those values as JSON is only tested.
 **Proved of what today's routes work out,** from any stored cues, notes and follows:
 - A cue list is loaded with all of its show's cues and no others, and is saved whole.
 - An open note's affected cues have exactly the levels that would differ, each once and in order,
-  with the true before and after. Its audience has exactly the members who follow one of those levels.
-  That it's sorted and names nobody twice is only tested.
-- Each notice in an inbox is of an open note or an applied one. An open note would change a level its
-  reader follows, and the notice has all of those levels, each once, and no others. An applied note's
-  is unread, and has just the changes that were kept for that reader, in the cues that are left.
-  That it lists each of their lights once is only tested.
+  with the true before and after. Its audience has exactly the members who follow one of those
+  levels. That it's sorted and names nobody twice is only tested.
+- Replacing what a cue sets writes those levels, and if it's confined, only the restores that are
+  needed. Inside the scene, levels are as the unconfined edit would leave them. That inserting,
+  changing and cutting ask for the right levels is only tested.
+- Changing a cue is an edit exactly when it sets something else.
+- Each notice in an inbox is of an open note, an applied one or an edit. An open note would change a
+  level its reader follows, and the notice has all of those levels, each once, and no others. Any
+  other is unread, and has just the changes that were kept for that reader, in the cues that are
+  left. That it lists each of their lights once is only tested.
+- An entry's affected cues have just its stored changes, in the cues that are left. A filter's test
+  passes just the entries that changed its light in the cues that it's given. Choosing those cues,
+  and the pages, are only tested.
 - An inbox is made from every open note and every notice that's kept for its reader. One of those is
   only left out if it has no such level to show. That the pages go through them all, once and newest
   first, is only tested.
-- A note's version is a hash of those true changes and that audience, and the check of a version passes
-  just that one. That `apply` makes the check, and that the hash differs exactly when they do, is only
-  tested.
+- A note's version is a hash of those true changes and that audience, and the check of a version
+  passes just that one. That `apply` makes the check, and that the hash differs exactly when they
+  do, is only tested.
 - A thread's restores are the ones that applying the confined note would write. That they're in order
   and not repeated is only tested.
 - Renumbering every cue, or editing just one's number or label, changes no level and no audience.
@@ -140,23 +169,29 @@ those values as JSON is only tested.
 
 **Checked at run time:**
 - On every change (src/rules.stet): who may change the rows other than cues, that an open note's cue
-  exists, that a notice is only made as its note is applied and ends when its member leaves, and the
-  quotas. The store keeps a show's cue numbers unique.
+  exists, that a notice is only made with its edit or as its note is applied and ends when its member
+  leaves, and the quotas. The store keeps a show's cue numbers unique.
+- Also on every change: that it adds at most one entry to a show's history, under the name of the
+  designer who made it, that no entry changes, and that only the oldest of more than 1,000 is
+  removed.
 - On every load of a cue list: that the store gave its cues in order, with no number twice.
 
 **Only tested:**
-- The whole server agrees with a plain model, and so accepts valid requests, through generated
-  insertions, edits, cuts, renumberings, notes, departures and crashes. After each one, that compares
-  the cues, each open note's audience, restores and version, and every page and unread mark of three
-  inboxes, with their notices of applied notes.
-- Posts in threads, looks, a note's own text and cue as a reply shows them, and the other lists' pages.
-- A change between two pages of cues, notes or notices loses and repeats none that stay in the list.
+- The whole server agrees with a plain model, and so accepts valid requests, through generated edits
+  (confined or not), renumberings, notes, departures and crashes. After each one, that compares the
+  cues, each open note's audience, restores and version, every page and unread mark of three inboxes,
+  every entry in the history, and its filters.
+- Posts in threads, looks, a note's own text and cue as a reply shows them, and the other lists'
+  pages.
+- A change between two pages of cues, notes, notices or entries loses and repeats none that stay in
+  the list.
 - Every route that changes a show refuses a malformed body or an unknown field, and changes nothing.
 - Whoever can sign up can be added to a show, be removed and leave.
 - Crashes, disk faults and races lose no acknowledged objection, and never apply half a note or
-  apply one without its notices.
+  make half an edit, or do either without its notices. A retried edit is entered once.
 - No route shows one company's data to another, and an outsider's replies are the same whether or not
   a show has a cue, a note and an objection.
-- The largest show works on the built server (test/run.stet), and so does applying a note that changes
-  200 lights in 2,000 cues for all 200 members. The slowest request, an inbox that searches 200 such
-  notes, takes 2 to 5 seconds.
+- The largest show works on the built server (test/run.stet), and so does a note or an edit that
+  changes 200 lights in 2,000 cues for all 200 members. The slowest request, an inbox that searches
+  200 such notes, takes 2 to 5 seconds. The largest edit, of 2,000 lights in 2,000 cues, takes 0.3
+  seconds.
