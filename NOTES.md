@@ -1,15 +1,16 @@
 # Notes
 
 ## Open questions
-None.
+- Should a move be in the history? Its ticket mentions neither that nor followers. A move past another
+  cue changes levels, so rule 9 has it notify, and a notice names its entry. So it's taken as an edit.
 
 ## Rules that must always hold
 1. I'm told of an open note exactly when a level that I follow would differ, and I'm shown the true
    before and after of those levels and no others.
 2. A note that's confined to its scene leaves every level outside that scene as it was.
 3. Applying a note does to the stage just what its followers' inboxes show at that moment.
-4. My note stays on its cue, however the cues are renumbered.
-5. Once a cue is inserted, edited or cut, no open note has a stale audience.
+4. My note stays on its cue, however the cues are renumbered or moved.
+5. Once a cue is inserted, edited, moved or cut, no open note has a stale audience.
 6. Nobody outside my show can see or change it, and only its designers can change its cues.
 7. A refused request changes nothing.
 8. A note applied by its version does just what that version showed, to just that audience.
@@ -17,28 +18,34 @@ None.
    it read, leave, or that cue is cut.
 10. A confined edit leaves every level outside its scene as it was.
 11. Every edit and applied note is entered in the history once, with just what it did.
+12. A move changes one cue's number. Every cue keeps its id, label, scene and the levels that it
+    sets.
 
 ## Other rules
 Cues
 - A light is a channel from 1 to 99,999, a level is a whole percent, and every light starts at 0.
 - A cue's number is above 0 and under 100,000, has up to three decimal places, and is unique in its
   show.
-- A new number can't take a cue past a neighbor. To move a cue, cut it and insert it again.
+- Editing a cue's number can't take it past a neighbor. Only a move can, and open notes don't prevent
+  one. A move that passes no cue just gives it a new number.
 - A cue that sets a light stops a change from tracking on, even if it sets the level that the light
   already had. That goes for the levels and restores of an applied note too.
 - A scene is all of the cues that name it, which needn't be next to each other.
 - A cue can't be cut while a note on it is open. A closed note whose cue was cut has no `cue`.
-- The next page of cues goes on from the same cue, however they've been renumbered. If the cues on
-  both sides of that place have been cut, it gets 409 `stale_cursor`, and the reader starts again.
+- The next page of cues goes on from the same cue, however they've been renumbered. A reader may
+  miss a cue that's moved meanwhile, or see it again, but no other. If the cues on both sides of that
+  place have since been cut or moved, it gets 409 `stale_cursor`, and the reader starts again.
 
 Edits
-- An edit is inserting a cue, cutting one, or changing what one sets. Changing only numbers, labels
-  or scenes isn't one, and nor is sending a cue the levels that it already sets, in any order.
+- An edit is inserting a cue, cutting one, moving one past another, or changing what one sets.
+  Changing only numbers, labels or scenes, with the order kept, isn't one. Nor is sending a cue the
+  levels that it already sets, in any order.
 - Its changes are the levels on stage that differ, in the cues that remain. A new cue's before is
-  what it would have inherited.
+  what it would have inherited, and a moved cue's is the look that it had in its old place.
 - Its cue's scene and number are those that the request leaves it with, or that it was cut with.
 - A confined edit leaves its own scene, even where it resumes, as the unconfined one would. It writes
   only the restores that are needed, as a note does, and gets 409 if one would overfill a cue.
+- A move can't be confined. Restores are ordinary levels, so they go with a cue that's moved.
 - `is_confined` does nothing on a request that's no edit. A null in its place gets 400.
 
 History
@@ -46,7 +53,7 @@ History
   applied. It has nothing from before it was kept.
 - A note's entry has an id of its own, and its author is whoever applied the note.
 - An entry's changes and audience are as they were then, so it still names someone who has left. Its
-  cues have their present numbers, labels and scenes, and cut ones drop out.
+  cues have their present numbers, order, labels and scenes, and cut ones drop out.
 - `?cue=` and `?light=` go by an entry's affected cues, so a light that only changed in cues that
   have since been cut doesn't match. A blank filter gets 400.
 - A show keeps its newest 1,000 entries, and an older one gets 404.
@@ -62,7 +69,7 @@ Notes
 - A note can't be edited, unconfined or reopened. Withdraw it, and post another.
 - Any of a show's designers may confine, apply or withdraw any of its notes.
 - A note's version differs exactly when its audience, its affected cues or their befores and afters
-  do. Cue numbers, labels and scenes don't count. A null in its place gets 400.
+  do. The cues' numbers, order, labels and scenes don't count. A null in its place gets 400.
 - A closed note has no audience, affected cues, restores or version, and applying it gets 409
   `note_closed` whatever version is sent. Its thread is kept, but takes no posts.
 - Anyone in the company may object, whether or not they were notified. Posts are never changed.
@@ -73,7 +80,7 @@ Following
 - A note's author is notified like anyone else, and so is someone who starts following while it's
   open.
 - An open note's notice that was read is unread again when that follower's own changes differ from
-  the ones that they read. New cue numbers and labels don't count.
+  the ones that they read. The cues' numbers, order and labels don't count.
 
 Notices of edits and applied notes
 - Everyone who follows a level as an edit or a note changes it, and nobody else, keeps a notice of
@@ -82,8 +89,8 @@ Notices of edits and applied notes
 - An inbox goes by when each note was posted or each edit made, and not by when a note was applied.
 - An edit's notice is marked by its history entry's id, and outlasts that entry, whole.
 - Later edits, notes and changes of follows don't alter its befores and afters.
-- Its cues have their present numbers, labels and scenes. A cut cue drops out, and a notice with no
-  cue left goes.
+- Its cues have their present numbers, order, labels and scenes. A cut cue drops out, and a notice
+  with no cue left goes.
 - Marking its version as read removes it. Another version also gets 204, and leaves it unread.
   If one has no notice of it, marking a closed note gets 409 `note_closed`, and an edit gets 404.
 - Withdrawn notes notify nobody, and nor do those that were applied before notices were kept.
