@@ -14,7 +14,7 @@ pub data Outcome { cues: Map<Text, ChangedCue>, spans: List<Span> }
 
 pub spec fn Outcome.has(self, id: Text, change: Change) -> Bool {
   @cues.get(id) is some(cue)
-    and any span in @spans { span.change == change and cue.position < span.until }
+    and any span in @spans { span.change == change and span.reaches(cue.position) }
 }
 
 // Whether it has this change in the cue with this id, and the follows covered that level.
@@ -89,7 +89,7 @@ fn is_reached(cues: [Cue], proposal: Proposal, spans: [Span], at: Size) -> Bool 
 
   at >= proposal.at
     and (not proposal.is_confined or cues[at].scene == cues[proposal.at].scene)
-    and spans.any(span => at < span.until)
+    and spans.any(span => span.reaches(at))
 }
 
 // The changes in one cue that are shown to someone who had these follows.
@@ -100,7 +100,7 @@ pub fn Outcome.share(self, follows: Follows, id: Str) -> List<Change> {
   follows_scene = follows.scenes.has(cue.scene)
   @spans
     .filter(
-      it => cue.position < it.until and (follows_scene or follows.lights.has(it.change.light))
+      it => it.reaches(cue.position) and (follows_scene or follows.lights.has(it.change.light))
     )
     .map(it => it.change)
 }
@@ -115,7 +115,7 @@ pub fn Outcome.has_any(self, ids: [Text], light: Light?) -> Bool {
   }
 
   spans = @spans.filter(span => light is none or light == span.change.light)
-  ids.any(id => @cues.get(id) is some(cue) and spans.any(span => cue.position < span.until))
+  ids.any(id => @cues.get(id) is some(cue) and spans.any(span => span.reaches(cue.position)))
 }
 
 // Whether `touched` has just the scenes and the lights that it changed.
@@ -136,10 +136,10 @@ pub spec fn Outcome.has_footprint(self, touched: Follows) -> Bool {
 pub fn Outcome.footprint(self) -> Follows {
   claim @has_footprint(result)
 
-  cues = @cues.filter((_, cue) => @spans.any(span => cue.position < span.until))
-  spans = @spans.filter(span => @cues.any((_, cue) => cue.position < span.until))
+  cues = @cues.filter((_, cue) => @spans.any(span => span.reaches(cue.position)))
+  spans = @spans.filter(span => @cues.any((_, cue) => span.reaches(cue.position)))
   prove every id, cue in @cues {
-    every span in @spans { cue.position >= span.until or @has(id, span.change) }
+    every span in @spans { not span.reaches(cue.position) or @has(id, span.change) }
   }
 
   Follows {

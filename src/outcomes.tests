@@ -20,6 +20,15 @@ test "a change is kept once, however many cues inherit it" {
   expect sample().spans.map(span => (span.change.light, span.until)) == [(1, 4), (2, 2)]
 }
 
+test "a change isn't shown, found or kept in a cue that comes before its span" {
+  var outcome = sample()
+  outcome.spans[0].from = 3
+  expect describe(ids.map(id => outcome.share(follow([], [1]), id))) == ["", "", "", "1:30>60", ""]
+  expect not outcome.has_any(["b", "c"], 1) and outcome.has_any(["d"], 1)
+  _ = outcome.cues.swap_remove("d")
+  expect outcome.footprint() == follow(["heath"], [2])
+}
+
 test "only the scenes and lights that changed are worth keeping" {
   expect follow(["court", "hovel"], [2, 3]).within(sample().footprint()) == follow(["hovel"], [2])
 }

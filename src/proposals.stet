@@ -11,8 +11,11 @@ pub data Change is json.Json { light: Light, before: Level, after: Level }
 // For each cue of the list, in order, the levels that would differ there.
 pub type Effect = List<List<Change>>
 
-// A change that tracks from a proposal's cue up to the cue at `until`, which doesn't have it.
-pub data Span { change: Change, until: Size }
+// A change that tracks up to the cue at `until`, which doesn't have it, and isn't in any before
+// `from`. A proposal's spans all start at its own cue, so they needn't give that.
+pub data Span { change: Change, from: Size = 0, until: Size }
+
+pub fn Span.reaches(self, at: Int) -> Bool { @from <= at < @until }
 
 // The level that a light would have, if the new levels were written into their cue and left to
 // track.
@@ -116,7 +119,7 @@ pub fn Proposal.spans(self, cues: [Cue]) -> List<Span> {
   require @at < cues.size
   claim every at in @at..cues.size {
     every change: Change {
-      (any span in result { span.change == change and at < span.until })
+      (any span in result { span.change == change and span.reaches(at) })
         == change.leads_to(@tracked_level(cues, at, change.light), cues, at)
     }
   }
