@@ -3,6 +3,7 @@
 import server/store
 import ./following { Follows }
 import ./proposals { Change, Proposal, Span }
+import ./reordering { Move }
 import ./tracking { Cue, level_at, Light }
 
 // The cue's scene and its position in the cue list, as they were then.
@@ -90,6 +91,22 @@ fn is_reached(cues: [Cue], proposal: Proposal, spans: [Span], at: Size) -> Bool 
   at >= proposal.at
     and (not proposal.is_confined or cues[at].scene == cues[proposal.at].scene)
     and spans.any(span => span.reaches(at))
+}
+
+// `ids` is in the new running order, and `was` is in the old one.
+pub fn Outcome.of_move(ids: [Text], was: [Cue], move: Move) -> Outcome {
+  require ids.size == was.size, move.origin < was.size, move.target < was.size
+
+  now = move.reorder(was)
+  spans = move.spans(was, now)
+  var changed = Map<Text, ChangedCue>()
+  for at, cue in now {
+    if spans.any(span => span.reaches(at)) {
+      changed[ids[at]] = ChangedCue { scene: cue.scene, position: at }
+    }
+  }
+
+  Outcome { cues: changed, spans }
 }
 
 // The changes in one cue that are shown to someone who had these follows.

@@ -128,7 +128,7 @@ pub fn Proposal.spans(self, cues: [Cue]) -> List<Span> {
 }
 
 // The position of the first cue after `at` that sets the light, or else the end of the list.
-fn next_setting(cues: [Cue], at: Size, light: Light) -> Size {
+pub fn next_setting(cues: [Cue], at: Size, light: Light) -> Size {
   require at < cues.size
   claim at < result <= cues.size
   claim every between in at + 1..result { not cues[between].levels.has(light) }
