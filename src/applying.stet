@@ -105,7 +105,7 @@ pub spec fn old_position(kind: Kind, edited: Int, at: Int) -> Int {
   match kind {
     :insert => at - 1
     :cut => at + 1
-    :change | :note => at
+    :change | :note | :move => at
   }
 }
 

@@ -21,6 +21,7 @@ fn samples(lear: Rehearsal, note: Str) -> List<Sample> {
     sample("PUT /shows/:show/scenes/:scene", "{show}/scenes/{lear.court}", `{"name":"Palace"}`),
     sample("POST /shows/:show/cues", "{show}/cues", cue_json("4", lear.dover, [])),
     sample("PATCH /shows/:show/cues/:cue", cue, `{"label":"Cliff"}`),
+    sample("POST /shows/:show/cues/:cue/move", "{cue}/move", `{"number":0.5}`),
     sample("DELETE /shows/:show/cues/:cue", cue),
     sample("POST /shows/:show/renumber", "{show}/renumber", `{"first":10,"step":10}`),
     sample("PUT /shows/:show/follows", "{show}/follows", `{"lights":[12]}`),

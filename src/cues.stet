@@ -11,6 +11,7 @@ import ./budgets
 import ./cue_list { CueTag }
 import ./editing
 import ./level_list { LevelList, LightLevel }
+import ./moving
 import ./paging { Wanted }
 import ./recording
 import ./renumbering
@@ -23,6 +24,7 @@ pub fn add_routes(edit router: http.Router<Text>) {
   router.with(budgets.long_write, group => {
     group.write("POST /shows/:show/cues", insert_cue)
     group.write("PATCH /shows/:show/cues/:cue", edit_cue)
+    group.write("POST /shows/:show/cues/:cue/move", move_cue)
     group.write("DELETE /shows/:show/cues/:cue", cut_cue)
     group.write("POST /shows/:show/renumber", renumber)
   })
@@ -176,6 +178,28 @@ fn save_edit(
   check_fits(state, designer, id, numbered)
   written = editing.change(edit state.cues, designer, id, numbered, changes.is_confined)
   (numbered, written)
+}
+
+data Destination is Json { number: CueNumber }
+
+fn move_cue(
+  caller: SignedIn<Text>,
+  request: Request,
+  show: Str,
+  cue: Str,
+  to: Destination,
+) -> Response {
+  database.write(request, caller, (state, tx) => {
+    designer = access.designer_for(state, tx, show)
+    found = designer.open(error.found(state.cues.get(designer.key(cue))))
+    numbered = NumberedCue { ..found, number: to.number }
+    check_fits(state, designer, cue, numbered)
+    if moving.move(edit state.cues, edit state.moves, designer, cue, to.number) is some(written) {
+      recording.enter(edit state, edit tx, designer, :move, written)
+    }
+
+    http.json_of(200, cue_reply(cue, numbered))
+  })
 }
 
 data Cut is Json { is_confined: Bool = false }

@@ -53,6 +53,7 @@ fn set_up_customer(name: Str) -> Customer {
   from = staff.get("{show}/cues?limit=1").text_at("next")
   expect staff.get("{show}/cues?from={from}").status() == 200
   expect staff.get("{show}/history?cue={cue}&light=1").int_at("entries.size") == 2
+  expect designer.post("{show}/cues/{cue}/move", `{"number":2.5}`).status() == 200
 
   Customer {
     people: [designer, staff],

@@ -65,11 +65,12 @@ fn guard_cues(before: State, after: State, edit tx: Tx) {
 
   tx.guard_rule("a cue is in one of its show's scenes", has_scene)
 
-  // Moving a cue would change what tracks into it and out of it, so a new number mustn't do that.
-  is_in_order = cues.all_changes(before.cues, ((show, _), old_cue, new_cue) => {
+  // Passing another cue changes what tracks into it and out of it, so only a move may do that.
+  is_in_order = cues.all_changes(before.cues, ((show, id), old_cue, new_cue) => {
     (old_number, new_number) =
       (row_of(old_cue else return true).number, row_of(new_cue else return true).number)
     stays_between_neighbors(before, after, show, old_number, new_number)
+      or moves_in(after.moves, show).count(id) > moves_in(before.moves, show).count(id)
   })
 
   tx.guard_rule("renumbering keeps the cues in order", is_in_order)
@@ -104,6 +105,18 @@ fn stays_between_neighbors(
   next = before.cues.all_by(it => it.number).under(show).after(place).limit(1).keys()
   previous.all(key => row_of(after.cues.get(key) else return true).number < new_number)
     and next.all(key => new_number < row_of(after.cues.get(key) else return true).number)
+}
+
+fn moves_in(moves: MoveTable, show: Str) -> Moves { row_of(moves.get(show) else return Moves {}) }
+
+fn guard_moves(before: State, after: State, edit tx: Tx) {
+  are_kept = after.moves.all_changes(before.moves, (show, _, _) => {
+    (was, now) = (moves_in(before.moves, show), moves_in(after.moves, show))
+    before.is_designer(show, tx.user_id)
+      and was.counts.all((id, count) => now.count(id) >= count or not after.cues.has((show, id)))
+  })
+
+  tx.guard_rule("only a designer moves cues, and a cue's count of moves never falls", are_kept)
 }
 
 fn guard_notes(before: State, after: State, edit tx: Tx) {

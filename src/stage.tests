@@ -132,6 +132,10 @@ pub fn Rehearsal.set_levels(self, at: Size, pairs: [(Int, Int)]) -> Int {
   @ann.patch(@cue_path(at), "\{\"levels\":{levels(pairs)}}").status()
 }
 
+pub fn Rehearsal.move(self, at: Size, number: Str) -> Reply {
+  @ann.post("{@cue_path(at)}/move", "\{\"number\":{number}}")
+}
+
 // What each cue sets, as in "7@20 12@0".
 pub fn Rehearsal.settings(self) -> List<Text> {
   json.parse(@ann.get("{@path}/cues").body).at("cues").items().map(cue => {

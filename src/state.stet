@@ -61,6 +61,14 @@ pub CueIndexes is store.Indexes<(Text, Text), Private<NumberedCue>> {
 
 pub type CueTable = store.Table<(Text, Text), Private<NumberedCue>, store.InMemory, CueIndexes>
 
+// `counts` has how many times each of a show's cues has been moved past another, by its id. A
+// number can't tell that, since renumbering changes it too.
+pub data Moves { counts: Map<Text, Int> = Map() }
+
+pub fn Moves.count(self, id: Str) -> Int { @counts.get(id) else 0 }
+
+pub type MoveTable = store.Table<Text, Private<Moves>>
+
 pub type Message = Text
   where not unicode.trim(it).is_empty() and it.char_count() <= 4_000,
     "must be 1 to 4,000 characters"
@@ -108,7 +116,7 @@ pub type Version = Text where it.size <= 64
 
 pub data Receipt { version: Version }
 
-pub type Kind = insert | change | cut | note
+pub type Kind = insert | change | cut | note | move
 
 // An edit, or the applying of a note. `note` and `cue` are ids, `author` is a member's name, and
 // `number` is the one that the cue had then.
@@ -166,6 +174,8 @@ pub type State {
   pub notices: Notices = Notices {},
   // by show and id, so oldest first
   pub history: HistoryTable = store.Table(),
+  // by show
+  pub moves: MoveTable = store.Table(),
 }
 
 pub State is store.Tables
@@ -188,6 +198,7 @@ pub State is saved_state.Stored {
       receipts: _,
       notices: Notices { unread: _, outcomes: _, edits: _ },
       history: _,
+      moves: _,
     } = after
 
     // These three are also proved, for every route.
@@ -222,6 +233,7 @@ pub State is saved_state.Stored {
     guard_company(before, after, edit tx)
     guard_scenes(before, after, edit tx)
     guard_cues(before, after, edit tx)
+    guard_moves(before, after, edit tx)
     guard_notes(before, after, edit tx)
     guard_posts(before, after, edit tx)
     guard_follows(before, after, edit tx)

@@ -127,6 +127,38 @@ test "renumbering keeps the cues in order" {
   expect refusal_after(before, "ann", state => put_cue(edit state, "dawn", 9)) == rule
 }
 
+fn put_count(edit state: State, id: Str, count: Int) {
+  state.moves.put("lear", Private("lear", Moves { counts: Map.of_pairs([(Text(id), count)]) }))
+}
+
+test "a cue only passes another if its own move is counted" {
+  var before = sample()
+  put_cue(edit before, "calm", 10)
+  for (counted, expected) in [
+    ("storm", none),
+    ("calm", some("renumbering keeps the cues in order")),
+  ] {
+    expect refusal_after(before, "ann", state => {
+      put_cue(edit state, "storm", 11)
+      put_count(edit state, counted, 1)
+    }) == expected
+  }
+}
+
+test "only a designer moves cues, and a cue's count of moves never falls" {
+  rule = "only a designer moves cues, and a cue's count of moves never falls"
+  var before = sample()
+  put_cue(edit before, "calm", 10)
+  put_count(edit before, "calm", 2)
+  expect refusal_after(before, "bo", state => put_count(edit state, "calm", 3)) == rule
+  expect refusal_after(before, "ann", state => put_count(edit state, "calm", 1)) == rule
+  expect refusal_after(before, "ann", state => state.moves.remove("lear")) == rule
+  expect refusal_after(before, "ann", state => {
+    state.cues.remove(("lear", "calm"))
+    put_count(edit state, "storm", 1)
+  }) is none
+}
+
 test "a show has at most 2,000 cues, which each set at most 1,000 lights" {
   expect refusal("ann", state => for i in 2..=2_000 { put_cue(edit state, "{i}", i) }) is none
   expect refusal("ann", state => for i in 2..=2_001 { put_cue(edit state, "{i}", i) })

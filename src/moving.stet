@@ -1,0 +1,45 @@
+// Moving a stored cue to wherever a new number falls.
+import ./access { Viewer }
+import ./applying { Written }
+import ./cue_list
+import ./outcomes { Outcome }
+import ./reordering { Move }
+import ./state { CueNumber, CueTable, Moves, MoveTable, NumberedCue }
+
+// No other cue may have the number. Returns none if the cue passes no other, since that's no edit.
+pub fn move(
+  edit rows: CueTable,
+  edit moves: MoveTable,
+  designer: Viewer,
+  id: Str,
+  number: CueNumber,
+) -> Written? {
+  was = cue_list.load(rows, designer)
+  origin = was.position(id) else panic("the caller has found the cue")
+  numbered = NumberedCue { number, label: was.tags[origin].label, cue: was.cues[origin] }
+  rows.put(designer.key(id), designer.seal(numbered))
+  now = cue_list.load(rows, designer)
+  target = now.position(id) else panic("the cue was just stored")
+  if target == origin { return none }
+
+  count_move(edit moves, rows, designer, id)
+  Written {
+    cue: id,
+    number,
+    is_confined: false,
+    old_levels: numbered.cue.levels,
+    outcome: Outcome.of_move(now.tags.map(tag => copy tag.id), was.cues, Move { origin, target }),
+  }
+}
+
+// This also forgets the cues that have been cut, so the row grows no larger than the cue list.
+fn count_move(edit moves: MoveTable, rows: CueTable, designer: Viewer, id: Str) {
+  var made = load(moves, designer)
+  made.counts.retain((cue, _) => rows.has(designer.key(cue)))
+  made.counts[id] = made.count(id) + 1
+  moves.put(designer.show(), designer.seal(made))
+}
+
+pub fn load(moves: MoveTable, viewer: Viewer) -> Moves {
+  viewer.open(moves.get(viewer.show()) else return Moves {})
+}
