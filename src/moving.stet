@@ -40,6 +40,11 @@ fn count_move(edit moves: MoveTable, rows: CueTable, designer: Viewer, id: Str) 
   moves.put(designer.show(), designer.seal(made))
 }
 
-pub fn load(moves: MoveTable, viewer: Viewer) -> Moves {
+// How many times the cue has been moved past another.
+pub fn count(moves: MoveTable, viewer: Viewer, id: Str) -> Int {
+  viewer.pick(moves.get(viewer.show()) else return 0, made => made.count(id))
+}
+
+fn load(moves: MoveTable, viewer: Viewer) -> Moves {
   viewer.open(moves.get(viewer.show()) else return Moves {})
 }
