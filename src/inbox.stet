@@ -11,6 +11,7 @@ import ./budgets
 import ./cue_list { AffectedCue, CueList }
 import ./following { Follows }
 import ./history { EntryReply }
+import ./moving
 import ./notes { NoteReply }
 import ./notices
 import ./paging { Wanted }
@@ -198,7 +199,7 @@ fn notice(state: State, viewer: Viewer, list: CueList, follows: Follows, id: Str
   (affected, version, is_unread) = match note.status {
     :open => {
       affected = try audiences.share(list, note, follows)
-      version = versions.of_changes(affected)
+      version = versions.of_changes(affected, moving.load(state.moves, viewer))
       receipt = state.receipts.get((viewer.show(), viewer.id, id)).map(it => viewer.open(it))
       is_unread = receipt?.version != version
       (affected, version, is_unread)

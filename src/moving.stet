@@ -1,7 +1,7 @@
 // Moving a stored cue to wherever a new number falls.
 import ./access { Viewer }
 import ./applying { Written }
-import ./cue_list
+import ./cue_list { CueList }
 import ./outcomes { Outcome }
 import ./reordering { Move }
 import ./state { CueNumber, CueTable, Moves, MoveTable, NumberedCue }
@@ -22,7 +22,7 @@ pub fn move(
   target = now.position(id) else panic("the cue was just stored")
   if target == origin { return none }
 
-  count_move(edit moves, rows, designer, id)
+  count_move(edit moves, rows, designer, id, was)
   Written {
     cue: id,
     number,
@@ -32,9 +32,13 @@ pub fn move(
   }
 }
 
-// This also forgets the cues that have been cut, so the row grows no larger than the cue list.
-fn count_move(edit moves: MoveTable, rows: CueTable, designer: Viewer, id: Str) {
+// This also forgets the cues that have been cut, so there are no more counts than cues.
+fn count_move(edit moves: MoveTable, rows: CueTable, designer: Viewer, id: Str, was: CueList) {
   var made = load(moves, designer)
+  if made.first_order.is_empty() {
+    for at, tag in was.tags { made.first_order[tag.id] = at }
+  }
+
   made.counts.retain((cue, _) => rows.has(designer.key(cue)))
   made.counts[id] = made.count(id) + 1
   moves.put(designer.show(), designer.seal(made))
@@ -45,6 +49,6 @@ pub fn count(moves: MoveTable, viewer: Viewer, id: Str) -> Int {
   viewer.pick(moves.get(viewer.show()) else return 0, made => made.count(id))
 }
 
-fn load(moves: MoveTable, viewer: Viewer) -> Moves {
+pub fn load(moves: MoveTable, viewer: Viewer) -> Moves {
   viewer.open(moves.get(viewer.show()) else return Moves {})
 }

@@ -102,6 +102,31 @@ test "a move that passes no cue changes just the number, and is no edit" {
   })
 }
 
+test "a move that only reorders a note's affected cues keeps its version, and its notice read" {
+  with_server(() => {
+    lear = rehearse()
+    lear.follow(lear.bo, [], [9])
+    note = lear.post_note(lear.cues[0], [(9, 40)])
+
+    // In the second round, there's a cue from after the show's first move.
+    for (inserted, stops) in [("1.5", ["6", "1.2"]), ("2.5", ["7", "2.2"])] {
+      _ = lear.insert_cue(inserted, lear.heath, [])
+      version = lear.ann.get(note).text_at("version")
+      seen = lear.bo.get("{lear.path}/inbox").text_at("notices.0.version")
+      expect lear.bo.put(note.replace("/notes/", "/inbox/"), version_json(seen)).status() == 204
+      for number in stops {
+        expect lear.move(2, number).status() == 200
+        expect lear.ann.get(note).text_at("version") == version
+        expect lear.bo.get("{lear.path}/inbox").json_at("notices.0.is_unread") == "false"
+      }
+    }
+
+    approved = version_json(lear.ann.get(note).text_at("version"))
+    expect lear.move(3, "8").status() == 200
+    expect lear.ann.post("{note}/apply", approved).status() == 200
+  })
+}
+
 test "a move needs a designer, one of the show's cues, and a free number and nothing else" {
   with_server(() => {
     lear = rehearse()

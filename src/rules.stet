@@ -117,6 +117,12 @@ fn guard_moves(before: State, after: State, edit tx: Tx) {
   })
 
   tx.guard_rule("only a designer moves cues, and a cue's count of moves never falls", are_kept)
+  tx.guard_rule(
+    "the order before a show's first move is kept",
+    after.moves.all_changes(before.moves, (show, old_row, _) => {
+      row_of(old_row else return true).first_order == moves_in(after.moves, show).first_order
+    }),
+  )
 }
 
 fn guard_notes(before: State, after: State, edit tx: Tx) {

@@ -63,7 +63,10 @@ pub type CueTable = store.Table<(Text, Text), Private<NumberedCue>, store.InMemo
 
 // `counts` has how many times each of a show's cues has been moved past another, by its id. A
 // number can't tell that, since renumbering changes it too.
-pub data Moves { counts: Map<Text, Int> = Map() }
+//
+// `first_order` has each cue's position just before the show's first move, and never changes.
+// Versions take the cues in that order.
+pub data Moves { counts: Map<Text, Int> = Map(), first_order: Map<Text, Size> = Map() }
 
 pub fn Moves.count(self, id: Str) -> Int { @counts.get(id) else 0 }
 

@@ -159,6 +159,13 @@ test "only a designer moves cues, and a cue's count of moves never falls" {
   }) is none
 }
 
+test "the order before a show's first move is kept" {
+  var before = sample()
+  before.moves.put("lear", Private("lear", Moves { first_order: Map.of_pairs([("storm", 0)]) }))
+  expect refusal_after(before, "ann", state => put_count(edit state, "storm", 1))
+    == "the order before a show's first move is kept"
+}
+
 test "a show has at most 2,000 cues, which each set at most 1,000 lights" {
   expect refusal("ann", state => for i in 2..=2_000 { put_cue(edit state, "{i}", i) }) is none
   expect refusal("ann", state => for i in 2..=2_001 { put_cue(edit state, "{i}", i) })
