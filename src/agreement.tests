@@ -21,6 +21,7 @@ type Step =
   | cut(Pick, Bool)
   | renumber(Third)
   | set_number(Pick, Pick)
+  | move(Pick, Pick)
   | follow(Member, ModelFollows)
   | read(Member, Pick)
   | misread(Member, Pick)
@@ -36,6 +37,9 @@ type Steps = List<Step> where it.size <= 12
 
 // What reading a note shows, apart from the cues' numbers, labels and scenes.
 data Reading { differences: List<Difference>, audience: List<Member> }
+
+// What a version stands for, in which the order of the cues doesn't count.
+fn Reading.unordered(self) -> Reading { Reading { ..self, differences: @differences.sorted() } }
 
 data ModelNotice { path: Text, status: Text, differences: List<Difference>, is_unread: Bool }
 
@@ -82,15 +86,20 @@ fn Run.number_before(self, at: Int) -> Int {
   (low + (@cues.get(at)?.number else (low + 200_000))) / 2
 }
 
+// Those in the cues that are left, in the order that the cues have now.
+fn Run.remaining(self, differences: [Difference]) -> List<Difference> {
+  @cues.flat_map(cue => differences.filter(it => it.0 == cue.id))
+}
+
 // What the model says a member is told of a note or an edit.
 fn Run.notice(self, member: Member, path: Text) -> ModelNotice? {
   ModelMember { follows, read, kept } = @members[Int(member)]
   notice = if @notes.first_where(note => note.path == path) is some(note) {
     differences = model.differences(@cues, note, follows)
-    is_unread = read.get(path) != differences
+    is_unread = read.get(path) != differences.sorted()
     ModelNotice { path, status: "open", differences, is_unread }
   } else {
-    differences = (try kept.get(path)).filter(it => @cues.any(cue => cue.id == it.0))
+    differences = @remaining(try kept.get(path))
     ModelNotice {
       path,
       status: if is_edit(path) { "edit" } else { "applied" },
@@ -220,6 +229,14 @@ fn Run.take_step(edit self, step: Step) {
       expect ann.patch("{path}/cues/{@cues[at].id}", body).status() == if stays { 200 } else { 409 }
       if stays { @cues[at].number = number }
     }
+    :move(pick, gap) => if not @cues.is_empty() {
+      at = pick % @cues.size
+      cue = ModelCue { ..@cues[at], number: @number_before(gap % (@cues.size + 1)) }
+      body = "\{\"number\":{decimal(cue.number)}}"
+      expect ann.post("{path}/cues/{cue.id}/move", body).status() == 200
+      moved = (@cues[..at] + [cue] + @cues[at + 1..]).sorted_by(it => it.number)
+      if moved[at].id == cue.id { @cues = moved } else { @take_edit("move", cue, moved, false) }
+    }
     :follow(member, follows) => {
       @lear.follow(
         @client(member),
@@ -234,7 +251,7 @@ fn Run.take_step(edit self, step: Step) {
       at = pick % notices.size
       version = @client(member).get("{path}/inbox").text_at("notices.{at}.version")
       expect @mark(member, notices[at].path, version) == 204
-      @members[Int(member)].read[notices[at].path] = notices[at].differences
+      @members[Int(member)].read[notices[at].path] = notices[at].differences.sorted()
       _ = @members[Int(member)].kept.swap_remove(notices[at].path)
     }
     :misread(member, pick) => {
@@ -268,7 +285,7 @@ fn Run.take_step(edit self, step: Step) {
       note = copy @notes[pick % @notes.size]
       versions = copy @versions[note.path]
       (version, reading) = versions[which % versions.size]
-      if reading == @reading(note) {
+      if reading == @reading(note).unordered() {
         @apply(pick % @notes.size, version_json(version))
       } else {
         expect ann.post("{note.path}/apply", version_json(version)).text_at("error") == "stale_note"
@@ -333,8 +350,11 @@ fn Run.compare_note(edit self, note: ModelNote) {
 
   version = reply.text_at("version")
   edit versions = @versions.get_or_insert(note.path, [])
-  for (earlier, shown) in versions { expect (version == earlier) == (reading == shown) }
-  versions.push_unique((version, reading))
+  for (earlier, shown) in versions {
+    expect (version == earlier) == (reading.unordered() == shown)
+  }
+
+  versions.push_unique((version, reading.unordered()))
 
   thread = json.parse(@lear.bo.get("{note.path}/thread").body)
   expect thread.at("restores")
@@ -402,7 +422,7 @@ fn Run.compare_history(self, tags: [Tag]) {
   var expected = @entries.reversed()
   for edit entry in expected {
     if entry.cue is some(id) and not ids.has(id) { entry.cue = none }
-    entry.reading.differences.retain(it => ids.has(it.0))
+    entry.reading.differences = @remaining(entry.reading.differences)
   }
 
   expect Listing.history.ids_on(@page(:history)).map(id => @read_entry(id, tags)) == expected
@@ -449,15 +469,21 @@ fn Listing.ids_on(self, page: Reply) -> List<Text> {
 }
 
 // Ann reads each list's first page before the step, and the rest after it. She has to get whatever
-// was in the list throughout, once and in order.
+// was in the list throughout, once and in order, apart from a cue that the step moves.
 fn Run.take_step_between_pages(edit self, step: Step) {
   begun = Listing.all.map(listing => (listing, @page(listing), @page(listing, "limit=2")))
+  moved = if step is :move(pick, _) and not @cues.is_empty() {
+    some(copy @cues[pick % @cues.size].id)
+  } else {
+    none
+  }
+
   @take_step(step)
   for (listing, whole, first) in begun {
     from = Text(json.parse(first.body).at("next").opt_text() else continue)
     (before, after) = (listing.ids_on(whole), listing.ids_on(@page(listing)))
     rest = @page(listing, "from={from}")
-    lasting = before.filter(id => after.has(id))
+    lasting = before.filter(id => after.has(id) and moved != id)
     expect (listing.ids_on(first) + listing.ids_on(rest)).filter(id => lasting.has(id)) == lasting
   }
 }
@@ -509,6 +535,33 @@ test "the server agrees with a plain model of a show" (
   })
 }
 
+test "the server agrees with the model through a run of moves" (
+  follows: ModelFollows,
+  sets: [Sets; 3],
+  moves: [(Pick, Pick); 4],
+) with scenarios {
+  set_time_limit(5m)
+  with_server(() => {
+    var run = Run()
+    for at, levels in sets { run.take_step(:insert(2 * at + 1, at, levels, false)) }
+    opening: List<Step> = [
+      :follow(:ann, ModelFollows { lights: [1, 2, 3] }),
+      :follow(:bo, follows),
+      :post(0, (3, 1), []),
+      :post(2, (1, 2), []),
+      :confine(1),
+      :read(:ann, 0),
+      :read(:ann, 1),
+    ]
+    for step in opening { run.take_step(step) }
+    run.compare()
+    for (pick, gap) in moves {
+      run.take_step_between_pages(:move(pick, gap))
+      run.compare()
+    }
+  })
+}
+
 test "no kind of change between two pages loses or repeats an item" (picks: [Pick; 6])
     with scenarios {
   set_time_limit(5m)
@@ -521,6 +574,7 @@ test "no kind of change between two pages loses or repeats an item" (picks: [Pic
       :renumber(2),
       :renumber(0),
       :set_number(picks[1] % 5, picks[1] % 5 + 1),
+      :move(picks[0], picks[1]),
       :rewrite(picks[2], 2, [(2, 2)], true),
       :cut(picks[3], false),
       :apply(picks[4]),

@@ -74,8 +74,8 @@ fn compare(
   found
 }
 
-// The looks that the cues in `now` had in `was`. A new cue has the one that it would have
-// inherited.
+// The looks that the cues in `now` had in `was`. A moved cue has the one from its old place, and
+// a new cue has the one that it would have inherited.
 fn earlier_looks(was: [ModelCue], now: [ModelCue]) -> List<[Int; 3]> {
   var look = [0; 3], looks = List<[Int; 3]>()
   for cue in now {
