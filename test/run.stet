@@ -96,8 +96,32 @@ fn apply_to_everyone(ann: web.Client, staff: [web.Client]) -> (Text, Text) {
   (show, note)
 }
 
-// Makes a show whose cues each set 15 of lights 201 to 600, and then has its first cue set the
-// lights that all of its members follow. Returns the show's id.
+// Every page of the cue list, and then the look of each cue.
+fn read_cues(ann: web.Client, show: Str, cues: [Text]) -> List<Text> {
+  var pages = List<Text>(), from = ""
+  loop {
+    page = send(ann, "GET", "/shows/{show}/cues?limit=200&from={from}")
+    pages.push(page.cut_text(`"next"`).0)  // A move changes its cue's cursors.
+    from = json.parse(page).at("next").opt_text() else break
+  }
+
+  pages + cues.map(cue => send(ann, "GET", "/shows/{show}/cues/{cue}/look"))
+}
+
+fn move_there_and_back(ann: web.Client, show: Str, cues: [Text]) {
+  before = read_cues(ann, show, cues)
+  for number in [cue_count + 1, 1] {
+    began = Clock.monotonic()
+    body = json.object().put("number", number).finish()
+    _ = timed("a move", ann, "POST", "/shows/{show}/cues/{cues[0]}/move", body)
+    if Clock.monotonic() - began > 3s { panic("a move took over 3 seconds") }
+  }
+
+  if read_cues(ann, show, cues) != before { panic("moving a cue back didn't undo its move") }
+}
+
+// Makes a show whose cues each set 15 of lights 201 to 600, and moves its first cue to the end and
+// back. That cue then sets the lights that all of its members follow. Returns the show's id.
 fn edit_for_everyone(ann: web.Client, staff: [web.Client]) -> Text {
   show = create(ann, "/shows", `{"title":"Macbeth"}`)
   scene = create(ann, "/shows/{show}/scenes", `{"name":"Heath"}`)
@@ -109,6 +133,7 @@ fn edit_for_everyone(ann: web.Client, staff: [web.Client]) -> Text {
   })
 
   if Clock.monotonic() - began > 1m { panic("inserting the cues took over a minute") }
+  move_there_and_back(ann, show, cues)
   follow_first_lights(ann, staff, show)
   body = json.object().put("levels", levels(1, note_lights, 50) + levels(201, 15, 0)).finish()
   _ = timed("editing for everyone", ann, "PATCH", "/shows/{show}/cues/{cues[0]}", body)
@@ -140,6 +165,25 @@ fn make_largest_edit(ann: web.Client, show: Str, first_cue: Str) {
   }
 
   if ann.send(cue, request).status() != 409 { panic("restores that don't fit weren't refused") }
+}
+
+// The first 100 cues come to set every light there is, and the first goes to the end. So it takes
+// 1,000 lights from every other cue, and inherits all the rest.
+fn make_largest_move(ann: web.Client, follower: web.Client, show: Str) {
+  page = json.parse(send(ann, "GET", "/shows/{show}/cues?limit=100"))
+  cues = page.at("cues").items().map(cue => Text(cue.at("id").text()))
+  for at, cue in cues {
+    _ = send(ann, "PATCH", "/shows/{show}/cues/{cue}", full_cue(min(1 + at * 1_000, 99_000)))
+  }
+
+  _ = timed("the largest move", ann, "POST", "/shows/{show}/cues/{cues[0]}/move", `{"number":9999}`)
+  history = json.parse(send(ann, "GET", "/shows/{show}/history?limit=1"))
+  id = Text(history.at("entries").item(0).at("id").text())
+  entry = timed("its entry", ann, "GET", "/shows/{show}/history/{id}")
+  check_count(entry, `"before":99,"after":0`, 1_000 * (cue_count - 1))
+  check_count(entry, `"before":0,"after":99`, 99_999 - 1_000)
+  inbox = timed("its notice", follower, "GET", "/shows/{show}/inbox?limit=1")
+  check_count(inbox, `"before":99,"after":0`, note_lights * (cue_count - 1))
 }
 
 fn version_json(holder: json.Node) -> Text {
@@ -230,6 +274,7 @@ fn main() {
   }
 
   make_largest_edit(ann, show, cues[0])
+  make_largest_move(ann, staff[0], hamlet)
 
   // On Windows, :term is a kill.
   stopped = exec.stop(server, :term, 10s)
