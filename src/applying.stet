@@ -5,7 +5,7 @@ import ./confinement { is_written }
 import ./cue_list { CueList, CueTag }
 import ./outcomes { Outcome }
 import ./proposals { Change, Proposal }
-import ./state { contents, CueNumber, CueTable, Kind, Note }
+import ./state { contents, CueNumber, CueTable, Kind, Note, NumberedCue }
 import ./tracking { Cue, Levels, Light, level_at }
 
 // Whether the show's stored cues went from `before` to `after` by applying the note.
@@ -61,6 +61,7 @@ pub spec fn Written.is_true_of(
   after: CueTable,
 ) -> Bool {
   opaque
+  if kind == :move { return @is_true_of_move(show, before, after) }
   any was: CueList {
     any now: CueList {
       any edited: Size {
@@ -72,7 +73,49 @@ pub spec fn Written.is_true_of(
   }
 }
 
-// The same for two cue lists. `edited` is its cue's position, in `was` for a cut and else in `now`.
+// Only its cue's number changed, and each cue's before is the look that the same cue had.
+pub spec fn Written.is_true_of_move(self, show: Text, before: CueTable, after: CueTable) -> Bool {
+  changes_only_number(before, after, (show, @cue), @number)
+    and before.row((show, @cue)) is some(stored)
+    and @old_levels == contents(stored).cue.levels.value
+    and not @is_confined
+    and any was: CueList {
+      any now: CueList {
+        was.is_stored_in(before, show)
+          and now.is_stored_in(after, show)
+          and @compares_by_id(was, now)
+      }
+    }
+}
+
+pub spec fn Written.compares_by_id(self, was: CueList, now: CueList) -> Bool {
+  every id: Text {
+    if @outcome.cues.has(id) { now.has(id) }
+  }
+    and every at in 0..now.tags.size {
+      every was_at in 0..was.tags.size {
+        if was.tags[was_at].id == now.tags[at].id {
+          @has_true_changes(now.tags[at], now.cues, at, was.cues, was_at)
+        }
+      }
+    }
+}
+
+// Whether one cue now has this number, and all else about every cue is as it was.
+pub spec fn changes_only_number(
+  before: CueTable,
+  after: CueTable,
+  key: (Text, Text),
+  number: CueNumber,
+) -> Bool {
+  after.differs_only_at(before, key)
+    and before.row(key) is some(was)
+    and after.row(key) is some(now)
+    and contents(now) == NumberedCue { ..contents(was), number }
+}
+
+// `is_true_of` for two cue lists, and any kind but a move.
+// `edited` is its cue's position, in `was` for a cut and else in `now`.
 pub spec fn Written.is_true_in(self, kind: Kind, was: CueList, now: CueList, edited: Size) -> Bool {
   tag = (if kind == :cut { was.tags.get(edited) } else { now.tags.get(edited) }) else return false
   tag.id == @cue

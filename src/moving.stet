@@ -1,8 +1,11 @@
 // Moving a stored cue to wherever a new number falls.
+part proofs/moving
+
 import ./access { Viewer }
 import ./applying { Written }
 import ./cue_list { CueList }
 import ./outcomes { Outcome }
+import ./renumbering { keeps_order }
 import ./reordering { Move }
 import ./state { CueNumber, CueTable, Moves, MoveTable, NumberedCue }
 
@@ -14,22 +17,36 @@ pub fn move(
   id: Str,
   number: CueNumber,
 ) -> Written? {
+  claim applying.changes_only_number(old rows, rows, (designer.show(), id), number)
+  claim (result is none) == keeps_order(old rows, rows)
+  claim if result is some(written) {
+    written.cue == id and written.is_true_of(:move, designer.show(), old rows, rows)
+  }
+
   was = cue_list.load(rows, designer)
   origin = was.position(id) else panic("the caller has found the cue")
   numbered = NumberedCue { number, label: was.tags[origin].label, cue: was.cues[origin] }
   rows.put(designer.key(id), designer.seal(numbered))
   now = cue_list.load(rows, designer)
   target = now.position(id) else panic("the cue was just stored")
+  moved = Move { origin, target }
+  proof others_keep_their_order(old rows, rows, designer.show(), was, now, moved)
+  proof levels_go_with_their_cues(old rows, rows, designer.show(), was, now, moved)
+  proof order_is_kept_in_place(old rows, rows, designer.show(), was, now, moved)
   if target == origin { return none }
 
   count_move(edit moves, rows, designer, id, was)
-  Written {
+  written = Written {
     cue: id,
     number,
     is_confined: false,
     old_levels: numbered.cue.levels,
-    outcome: Outcome.of_move(now.tags.map(tag => copy tag.id), was.cues, Move { origin, target }),
+    outcome: Outcome.of_move(now.tags.map(tag => copy tag.id), was.cues, now.cues, moved),
   }
+
+  prove written.compares_by_id(was, now)
+  prove written.is_true_of_move(designer.show(), old rows, rows)
+  written
 }
 
 // This also forgets the cues that have been cut, so there are no more counts than cues.

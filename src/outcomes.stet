@@ -93,14 +93,45 @@ fn is_reached(cues: [Cue], proposal: Proposal, spans: [Span], at: Size) -> Bool 
     and spans.any(span => span.reaches(at))
 }
 
-// `ids` is in the new running order, and `was` is in the old one.
-pub fn Outcome.of_move(ids: [Text], was: [Cue], move: Move) -> Outcome {
-  require ids.size == was.size, move.origin < was.size, move.target < was.size
+// `ids` is in the new running order, like `now`.
+pub fn Outcome.of_move(ids: [Text], was: [Cue], now: [Cue], move: Move) -> Outcome {
+  require ids.size == now.size
+  proved require move.reorders(was, now)
+  proved require every later in 0..ids.size {
+    every earlier in 0..later { ids[earlier] != ids[later] }
+  }
 
-  now = move.reorder(was)
+  claim every id: Text {
+    if result.cues.has(id) { ids.has(id) }
+  }
+
+  claim every at in 0..ids.size {
+    if result.cues.get(ids[at]) is some(cue) { cue.scene == now[at].scene }
+  }
+
+  claim every at in 0..ids.size {
+    every change: Change {
+      result.has(ids[at], change)
+        == change.leads_to(level_at(now, at, change.light), was, move.old_position(at))
+    }
+  }
+
   spans = move.spans(was, now)
   var changed = Map<Text, ChangedCue>()
   for at, cue in now {
+    invariant every id: Text {
+      if changed.has(id) { ids[..at].has(id) }
+    }
+
+    invariant every done in 0..at {
+      changed.get(ids[done])
+        == if spans.any(span => span.reaches(done)) {
+          some(ChangedCue { scene: now[done].scene, position: done })
+        } else {
+          none
+        }
+    }
+
     if spans.any(span => span.reaches(at)) {
       changed[ids[at]] = ChangedCue { scene: cue.scene, position: at }
     }

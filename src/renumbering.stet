@@ -1,5 +1,5 @@
 // Giving cues new numbers, which changes no level and no audience. `State.rules` has every route
-// prove `keeps_order`.
+// prove `keeps_order`, unless it enters a move.
 import error
 import ./access { Viewer }
 import ./cue_list { CueList }

@@ -2,16 +2,20 @@ import ./following { Follows }
 import ./outcomes { Outcome }
 import ./samples { cue, describe, five_cues }
 
+fn reorder<T: Copy>(items: [T], move: Move) -> List<T> {
+  List.filled_by(items.size, at => copy items[move.old_position(at)])
+}
+
 // The changes in each cue, in the new order.
 fn changes(was: [Cue], move: Move) -> List<List<Change>> {
   ids = List.filled_by(was.size, at => "{at}")
-  outcome = Outcome.of_move(ids, was, move)
+  outcome = Outcome.of_move(ids, was, reorder(was, move), move)
   ids.map(id => outcome.share(Follows { lights: Set.of([1, 2, 3]) }, id))
 }
 
 test "the other cues close up, and make room" {
-  expect Move { origin: 1, target: 3 }.reorder([0, 1, 2, 3, 4]) == [0, 2, 3, 1, 4]
-  expect Move { origin: 3, target: 0 }.reorder([0, 1, 2, 3, 4]) == [3, 0, 1, 2, 4]
+  expect reorder([0, 1, 2, 3, 4], Move { origin: 1, target: 3 }) == [0, 2, 3, 1, 4]
+  expect reorder([0, 1, 2, 3, 4], Move { origin: 3, target: 0 }) == [3, 0, 1, 2, 4]
 }
 
 test "the cues that are passed lose or gain what the moved cue sets" {

@@ -181,6 +181,21 @@ spec fn are_edits_entered(before: State, after: State) -> Bool {
   }
 }
 
+// Whether the change has a new entry for a move, and changes nothing in any cue but that one's
+// number.
+spec fn is_one_move(before: State, after: State) -> Bool {
+  any key: (Text, Text) {
+    new_record(before.history, after.history, key) is some(record)
+      and record.entry.kind == :move
+      and applying.changes_only_number(
+        before.cues,
+        after.cues,
+        (key.0, record.entry.cue),
+        record.entry.number,
+      )
+  }
+}
+
 // A new entry has just what the change did to its show's cues, and its followers have notices.
 spec fn are_new_entries_true(before: State, after: State) -> Bool {
   every key: (Text, Text) {

@@ -230,7 +230,7 @@ pub State is saved_state.Stored {
       proved require are_new_entries_true(before, after)
 
       // `guard_cues` also checks this, but only against a cue's two neighbors.
-      proved require renumbering.keeps_order(before.cues, after.cues)
+      proved require renumbering.keeps_order(before.cues, after.cues) or is_one_move(before, after)
     }
 
     guard_company(before, after, edit tx)
