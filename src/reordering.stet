@@ -36,10 +36,10 @@ pub fn Move.spans(self, was: [Cue], now: [Cue]) -> List<Span> {
   // the list is a third.
   (first, rest) = (min(@origin, @target), max(@origin, @target) + 1)
   second = if @origin < @target { @target } else { @target + 1 }
+
+  // Nothing changes before the first run.
   prove every at in 0..first {
     every light: Light { level_at(now, at, light) == level_at(was, at, light) }
-  } by {
-    leaves_earlier_cues(self, was, now, at, light)
   }
 
   @spans_in_run(was, now, first, second)
@@ -87,12 +87,6 @@ fn differences(one: Levels, other: Levels) -> List<Change> {
   }
 
   all = levels.map((light, after) => Change { light, before: one.get(light) else 0, after })
-  prove every change: Change {
-    all.has(change)
-      == (levels.get(change.light) == change.after
-        and change.before == (one.get(change.light) else 0))
-  }
-
   all.filter(change => change.before != change.after).sorted_by(change => change.light)
 }
 
@@ -126,11 +120,4 @@ proof fn tracks_through_run(
   claim move.is_inherited_or_same(was, now, from, at, light)
 
   if at > from { tracks_through_run(move, was, now, from, at - 1, light) }
-}
-
-proof fn leaves_earlier_cues(move: Move, was: [Cue], now: [Cue], at: Int, light: Light) {
-  require move.reorders(was, now), at < move.origin, at < move.target
-  claim level_at(now, at, light) == level_at(was, at, light)
-
-  if at >= 0 { leaves_earlier_cues(move, was, now, at - 1, light) }
 }

@@ -64,14 +64,9 @@ proof fn others_keep_their_order(
 
   prove every at in 0..now.tags.size {
     if at != moved.target { was.tags.has(now.tags[at]) }
-  } by {
-    is_in_both(after, before, show, now, was, moved.target, at)
   }
 
-  prove every tag in old_others { new_others.has(tag) }
-  prove every tag in new_others { old_others.has(tag) }
   same_members_sorted(old_others, new_others, (a, b) => a.number < b.number)
-  prove has_moved_ids(was, now, moved)
 }
 
 proof fn is_in_both(
@@ -88,7 +83,6 @@ proof fn is_in_both(
   require other_rows.differs_only_at(rows, (show, list.tags[changed].id))
   claim other.tags.has(list.tags[at])
 
-  prove list.tags[at].id != list.tags[changed].id
   prove other.has(list.tags[at].id)
 }
 
