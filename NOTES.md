@@ -119,10 +119,12 @@ Limits
   some time out.
 - A history entry takes about 1 KB of memory, and up to 450 KB if it changed 2,000 lights in 2,000
   cues. So a show's history takes from 1 MB to 450 MB, and about half of that on disk.
+- A move's entry also has each level that differs in the moved cue. If that's all 99,999 lights, it
+  takes 4.5 MB, so a history of nothing else takes 4.5 GB, and nearly as much on disk.
 - The notices of an edit or an applied note take as much again as its entry, until they're all read
   or their members leave, even if their cues have been cut. Each follower adds a few hundred bytes,
   and up to 140 KB if they follow every scene and light of the largest edit, which is 27 MB for 200
-  of them.
+  of them. For the largest move that's about 45 MB.
 - The largest entry or notice is a reply of 150 MB, and reading it may take up to 1 GB of memory.
 - Removing a member holds up other writes for about 6 seconds if they have 100,000 unread notices.
   With 400,000 it gets 503, until they've read some.

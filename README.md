@@ -12,6 +12,9 @@ followers keep a notice of what it did until they mark that as read.
 A designer can also edit the cues directly. An edit can be confined like a note, and its followers
 keep a notice too. The show's history says who made each edit or applied each note, and what it did.
 
+A cue can be moved earlier or later, and takes its notes with it. Lights then track in the new order,
+so a move past another cue is an edit too.
+
 ## Running it
 
     stet build
@@ -75,7 +78,8 @@ which are for its designers.
 | `GET /cues` | | | Lists the cues in order, with the levels that each sets |
 | `GET /cues/:cue/look` | | | The levels on stage in a cue, including those that it inherits |
 | `POST /cues` | `number, scene, label?, levels?, is_confined?` | D | Inserts a cue where its number falls |
-| `PATCH /cues/:cue` | any of those | D | Edits a cue. `levels` replaces all that it sets |
+| `PATCH /cues/:cue` | any of those | D | Edits a cue. `levels` replaces all that it sets, and `number` can't take it past a neighbor |
+| `POST /cues/:cue/move` | `number` | D | Moves a cue to where that number falls, past any others |
 | `DELETE /cues/:cue` | `is_confined?` | D | Cuts a cue |
 | `POST /renumber` | `first, step` | D | Renumbers every cue |
 | `GET /follows`, `PUT /follows` | `scenes?, lights?` | | Shows or replaces what you follow |
@@ -92,9 +96,10 @@ which are for its designers.
 | `GET /history` | | | The newest 1,000 edits and applied notes, newest first. `?cue=` and `?light=` keep those that affected that cue, that light, or that light in that cue |
 | `GET /history/:entry` | | | An entry, with its `old_levels`, `affected` and `audience` |
 
-An entry has `id`, `kind` (`insert`, `change`, `cut` or `note`), `author`, `made_at`, `is_confined`,
-`note?`, `cue?` and `number`. Its `cue` is as it is now, and its `number` is the one that it had then.
-With `is_confined`, an edit leaves every level outside its cue's scene as it was.
+An entry has `id`, `kind` (`insert`, `change`, `move`, `cut` or `note`), `author`, `made_at`,
+`is_confined`, `note?`, `cue?` and `number`. Its `cue` is as it is now, and its `number` is the one
+that it had then, which for a move is the new one. With `is_confined`, an edit leaves every level
+outside its cue's scene as it was. A move can't be confined.
 
 Shows, cues, notes, inboxes, threads and the history (as `entries`) come in pages. Ask with
 `?limit=`, and while a reply has a `next`, pass that as `?from=`. A write that repeats an
@@ -105,9 +110,10 @@ unknown field gets 400. A write to a show that has no body in the table takes no
 To apply only what you've read, send `apply` the note's `version`. If its audience or its changes
 differ by then, you get 409 `stale_note`, and nothing happens.
 
-**Once they're written, the restores of a note or an edit are ordinary levels.** Cutting the cue that
-has one can let the new level through into another scene, whose followers are told. An empty cue
-that's inserted ahead of a restore inherits the new level, and nobody is told, since no level changed.
+**Once they're written, the restores of a note or an edit are ordinary levels.** Cutting or moving
+the cue that has one can let the new level through into another scene, whose followers are told. An
+empty cue that's inserted ahead of a restore inherits the new level, and nobody is told, since no
+level changed.
 
 NOTES.md has the limits and the finer rules.
 
@@ -133,7 +139,8 @@ those values as JSON is only tested.
 - A stored notice never changes, and is only removed by its own member, or as they leave. That holds
   whatever becomes of its entry in the history. That it takes the right version to remove it is only
   tested.
-- No cue is moved past another.
+- A cue only passes another in a change that enters a move in the history. That changes one cue's
+  number, and every cue keeps its id, label, scene and the levels that it sets.
 - A note is never removed or moved to another cue, and its levels never change.
 - Only a show's designers change its cues.
 - A show's stored rows are only opened for a member of its company, or by the rules that check a
@@ -147,7 +154,9 @@ those values as JSON is only tested.
 - Replacing what a cue sets writes those levels, and if it's confined, only the restores that are
   needed. Inside the scene, levels are as the unconfined edit would leave them. That inserting,
   changing and cutting ask for the right levels is only tested.
-- Changing a cue is an edit exactly when it sets something else.
+- Changing a cue is an edit exactly when it sets something else, and never takes it past another.
+- Moving a cue gives it the number that's asked for, and changes nothing else in any cue. It's an edit
+  exactly when it passes another. That any free number is accepted is only tested.
 - Each notice in an inbox is of an open note, an applied one or an edit. An open note would change a
   level its reader follows, and the notice has all of those levels, each once, and no others. Any
   other is unread, and has just the changes that were kept for that reader, in the cues that are
@@ -163,7 +172,8 @@ those values as JSON is only tested.
   do, is only tested.
 - A thread's restores are the ones that applying the confined note would write. That they're in order
   and not repeated is only tested.
-- Renumbering every cue, or editing just one's number or label, changes no level and no audience.
+- Renumbering every cue, editing just one's number or label, or moving one without passing another,
+  changes no level and no audience.
 - The check of membership always passes a member of the company, and gives anyone else 404. That a
   designer then gets into the routes marked D is only tested.
 
@@ -174,17 +184,19 @@ those values as JSON is only tested.
 - Also on every change: that it adds at most one entry to a show's history, under the name of the
   designer who made it, that no entry changes, and that only the oldest of more than 1,000 is
   removed.
+- Also on every change: that a cue which passes another has its move counted, which is how a page's
+  cursor knows of it.
 - On every load of a cue list: that the store gave its cues in order, with no number twice.
 
 **Only tested:**
 - The whole server agrees with a plain model, and so accepts valid requests, through generated edits
-  (confined or not), renumberings, notes, departures and crashes. After each one, that compares the
-  cues, each open note's audience, restores and version, every page and unread mark of three inboxes,
-  every entry in the history, and its filters.
+  (confined or not), moves, renumberings, notes, departures and crashes. After each one, that
+  compares the cues, each open note's audience, restores and version, every page and unread mark of
+  three inboxes, every entry in the history, and its filters.
 - Posts in threads, looks, a note's own text and cue as a reply shows them, and the other lists'
   pages.
 - A change between two pages of cues, notes, notices or entries loses and repeats none that stay in
-  the list.
+  the list, apart from a cue that it moves.
 - Every route that changes a show refuses a malformed body or an unknown field, and changes nothing.
 - Whoever can sign up can be added to a show, be removed and leave.
 - Crashes, disk faults and races lose no acknowledged objection, and never apply half a note or
@@ -194,4 +206,4 @@ those values as JSON is only tested.
 - The largest show works on the built server (test/run.stet), and so does a note or an edit that
   changes 200 lights in 2,000 cues for all 200 members. The slowest request, an inbox that searches
   200 such notes, takes 2 to 5 seconds. The largest edit, of 2,000 lights in 2,000 cues, takes 0.3
-  seconds.
+  seconds. The largest move, of 1,000 lights past 1,999 cues that set all the rest, takes 0.4.

@@ -143,6 +143,7 @@ pub spec fn Written.is_true_in(self, kind: Kind, was: CueList, now: CueList, edi
 }
 
 // Where the cue that's now at `at` was before. For a new cue, that's the one that it inherits from.
+// A move's claims go by ids, and don't use this.
 pub spec fn old_position(kind: Kind, edited: Int, at: Int) -> Int {
   if at < edited { return at }
   match kind {
