@@ -126,5 +126,6 @@ Limits
   and up to 140 KB if they follow every scene and light of the largest edit, which is 27 MB for 200
   of them. For the largest move that's about 45 MB.
 - The largest entry or notice is a reply of 150 MB, and reading it may take up to 1 GB of memory.
+  If working out so large a reply takes just under 2 seconds, it can get 500, and can be tried again.
 - Removing a member holds up other writes for about 6 seconds if they have 100,000 unread notices.
   With 400,000 it gets 503, until they've read some.

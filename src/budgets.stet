@@ -10,6 +10,11 @@ const memory = 1 << 30
 // inside `database.read`, so write a large reply's JSON there too.
 pub const long_read = http.Options { slow: :cut, memory }
 
+// A reply is copied once its read has ended, and a request that reaches its CPU limit just then
+// gets 500. The largest entry or notice would reach the usual limit there, so this one is well past
+// it.
+pub const largest_reply = http.Options { ..long_read, cpu: 2s }
+
 // The change may rewrite every cue.
 pub const long_write = http.Options { cpu: 3s, memory }
 

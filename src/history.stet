@@ -15,10 +15,11 @@ import ./state { CueNumber, database, Entry, Kind, State }
 import ./tracking { Light }
 
 pub fn add_routes(edit router: http.Router<Text>) {
-  router.with(budgets.long_read, group => {
-    group.read("GET /shows/:show/history", list_entries)
-    group.read("GET /shows/:show/history/:entry", show_entry)
-  })
+  router.with(budgets.long_read, group => group.read("GET /shows/:show/history", list_entries))
+  router.with(
+    budgets.largest_reply,
+    group => group.read("GET /shows/:show/history/:entry", show_entry),
+  )
 }
 
 // `cue` is as it is now, and is none once it's cut. `number` is the one that it had then.

@@ -22,7 +22,7 @@ import ./versions
 pub fn add_routes(edit router: http.Router<Text>) {
   router.write("PUT /shows/:show/follows", set_follows)
   router.read("GET /shows/:show/follows", show_follows)
-  router.with(budgets.long_read, group => group.read("GET /shows/:show/inbox", list_notices))
+  router.with(budgets.largest_reply, group => group.read("GET /shows/:show/inbox", list_notices))
   router.write("PUT /shows/:show/inbox/:subject", mark_read)
 }
 
