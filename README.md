@@ -118,33 +118,34 @@ level changed.
 NOTES.md has the limits and the finer rules.
 
 ## What's proved, and what's tested
-The proofs trust the library's sign-in and store. They're about calls that finish, so they don't rule
-out a 500. They also stop at the values in a reply: that each handler passes on its request and sends
-those values as JSON is only tested.
+The proofs trust the library's sign-in and store. They're about calls that finish, so a request can
+still fail or time out, as an inbox and a removal do in REVIEWS.md. That each route uses just what you
+sent, and replies with just what was worked out, is only tested. So is paging: that a list's pages
+have all of its items, once and in order.
 
 **Proved of every route,** including any that's added later:
-- A note only becomes applied in a change that gives the stored cues exactly the levels that were
-  worked out for it. If it's confined, every level outside its scene stays as it was.
-- That change writes the note's levels and its restores, and no other level of that show. A cue other
-  than the note's keeps all that it sets, and only gains a level that it would otherwise inherit
-  wrongly, so later notes still track through it.
+- Applying a note gives the cues exactly the levels that it proposes. If it's confined, every level
+  outside its scene stays as it was.
+- Applying writes the note's levels and its restores, and no other level of that show. Every other
+  cue keeps all that it sets, and only gains a level that it would otherwise inherit wrongly.
 - No cue is inserted, cut or made to set something else, and no note is applied, without a new entry
   in that show's history.
 - A new entry has just the levels that differ in the cues that remain, with their true before and
   after, and its cue's number and old levels. If it's confined, every level outside its cue's scene
   is as it was. That it's confined just when that was asked for is only tested.
-- The same change stores a notice for each member who followed one of those levels, and for nobody
+- With each entry, a notice is stored for each member who followed one of its levels, and for nobody
   else. It has the true before and after of the levels that they followed, and no others. The entry's
   audience names just those members.
 - A stored notice never changes, and is only removed by its own member, or as they leave. That holds
   whatever becomes of its entry in the history. That it takes the right version to remove it is only
   tested.
-- A cue only passes another in a change that enters a move in the history. That changes one cue's
-  number, and every cue keeps its id, label, scene and the levels that it sets.
+- A cue only passes another by a move that's entered in the history. A move changes one cue's number,
+  and every cue keeps its id, label, scene and the levels that it sets.
 - A note is never removed or moved to another cue, and its levels never change.
 - Only a show's designers change its cues.
-- A show's stored rows are only opened for a member of its company, or by the rules that check a
-  change. That doesn't cover row counts or keys.
+- A show's stored rows are only read for a member of its company, or by the rules that check a change.
+  That doesn't cover their ids, how many there are, or what they're looked up by, such as cue numbers
+  and the names of those who posted. That outsiders don't learn those is only tested.
 
 **Proved of what today's routes work out,** from any stored cues, notes and follows:
 - A cue list is loaded with all of its show's cues and no others, and is saved whole.
@@ -157,19 +158,19 @@ those values as JSON is only tested.
 - Changing a cue is an edit exactly when it sets something else, and never takes it past another.
 - Moving a cue gives it the number that's asked for, and changes nothing else in any cue. It's an edit
   exactly when it passes another. That any free number is accepted is only tested.
-- Each notice in an inbox is of an open note, an applied one or an edit. An open note would change a
-  level its reader follows, and the notice has all of those levels, each once, and no others. Any
-  other is unread, and has just the changes that were kept for that reader, in the cues that are
-  left. That it lists each of their lights once is only tested.
-- An entry's affected cues have just its stored changes, in the cues that are left. A filter's test
-  passes just the entries that changed its light in the cues that it's given. Choosing those cues,
-  and the pages, are only tested.
-- An inbox is made from every open note and every notice that's kept for its reader. One of those is
-  only left out if it has no such level to show. That the pages go through them all, once and newest
-  first, is only tested.
-- A note's version is a hash of those true changes and that audience, and the check of a version
-  passes just that one. That `apply` makes the check, and that the hash differs exactly when they
-  do, is only tested.
+- An open note in your inbox would change a level that you follow. Its notice has all such levels,
+  each once, and no others. Whether it's marked unread is only tested.
+- An edit or an applied note in your inbox is unread, and has just the changes that were stored for
+  you, in the cues that are left. That it lists no light twice is only tested.
+- Your inbox misses nothing. It's proved that every open note and stored notice is listed to be looked
+  at, and that one is only passed over if it has no level to show you. That the rest all reach a page
+  is only tested.
+- An entry's affected cues have just its stored changes, in the cues that are left.
+- The history's filters keep just the matching entries. Whether an entry changed a given light in
+  given cues is proved. Turning `?cue=` and `?light=` into that question is only tested.
+- The version that a note shows, and the one that yours is checked against, are worked out in the same
+  way from its true changes and audience. That a version differs exactly when those do, and that
+  `apply` checks yours, is only tested.
 - A thread's restores are the ones that applying the confined note would write. That they're in order
   and not repeated is only tested.
 - Renumbering every cue, editing just one's number or label, or moving one without passing another,
@@ -198,7 +199,7 @@ those values as JSON is only tested.
 - A change between two pages of cues, notes, notices or entries loses and repeats none that stay in
   the list, apart from a cue that it moves.
 - Every route that changes a show refuses a malformed body or an unknown field, and changes nothing.
-- Whoever can sign up can be added to a show, be removed and leave.
+- Any name that can sign up can be added to a show, be removed and leave.
 - Crashes, disk faults and races lose no acknowledged objection, and never apply half a note or
   make half an edit, or do either without its notices. A retried edit is entered once.
 - No route shows one company's data to another, and an outsider's replies are the same whether or not
