@@ -56,3 +56,50 @@ level, lost write or leak between shows was found.
   didn't come in 24 reads.
 - README.md's example, and its warning about an empty cue ahead of a restore, which the owner has
   already accepted.
+
+## 2027-01-09, a second review, of 79043b6
+No new bug. The code is as it was for the review above, so its two bugs are still open, and weren't
+tried again.
+
+### For the owner to decide
+The first four start from this show. Cue 1 (Heath) sets light 12 to 30, cue 2 (Hovel) sets nothing,
+and cue 3 (Dover) sets it to 50. Bo follows Hovel.
+- Should changing a cue's scene tell anyone, or be in the history? Ann put cue 2 in Heath, made a
+  confined change of cue 1 to 70, and put cue 2 back in Hovel. So Bo's cue went from 30 to 70, his
+  inbox was empty, and the history had nothing of the two changes of scene. Each step is as NOTES.md
+  says, but together they get around its rule 9.
+- Should a scene's followers be told when one of its cues is cut? Ann set light 12 to 80 in cue 2,
+  and then cut it. Bo's unread notice went, and he got no other, though his scene had lost its only
+  cue. That's as NOTES.md says, since only the cues that remain count.
+- Should an edit be able to name what its designer last saw, as `apply` can? After a confined note
+  for 70 in cue 1 was applied, a `PATCH` of cue 2 with just light 7 got 200, and wiped out the restore.
+  A designer who had read cue 2 before the note would send just that. Hovel went to 70, and Bo was
+  told.
+- Should a late mark undo a newer one? Bo marked an open note's present version, and then an earlier
+  one, as a second device might. The notice was unread again, though he had read those changes.
+- Should unread notices have a limit? Bo followed one light in a show of 2,000 cues and read nothing,
+  while Ann kept changing just that light in the first cue. 624 edits filled a server with
+  `STET_MEMORY=512M`, and 4,194 filled one with 2G. The next got 507, until Bo was removed. So an
+  entry or a notice of one light takes about 300 KB there, where NOTES.md only gives 450 KB for 2,000
+  lights.
+
+### What was tried, and held
+- Six designers at once in each of 12 shows: 10,000 requests that edit, move, renumber, post and
+  apply by version, retried by key through 12 kills and 12 shutdowns. Replaying the 3,757 entries gave
+  the looks of the cues that were there throughout, and two followers' notices. Each applied note did
+  what its version had shown.
+- Eight callers racing for the last three places under the quotas of shows, members, scenes, cues,
+  open notes and posts, and then the 20,000th note. Two designers who remove each other, both leave or
+  both step down at once. Restores that would overfill a cue.
+- Full memory: reading, marking, logging in, removing a member and restarting all still worked. A
+  journal that couldn't grow: edits got 507 and left nothing behind, and worked once it could.
+- A long run: 2,000 cues entered out of order, 20,000 edits, 200 open notes and 60 followers. All 60
+  inboxes came at once in 0.4 seconds, and one follower paged through and marked 20,421 notices.
+- The largest moves with every cue full and 199 members each following 5,000 lights, most of them all
+  500 scenes too: under a second each. Their notices could be read and marked.
+- 935 reads of a note of 200 lights in 2,000 cues, taking from well under its CPU limit to over it:
+  none got 500. When 199 members read it at once, the server library held off 109 with 429.
+- Every list's cursor across a kill. Repeated fields, other content types, odd numbers and names
+  that look alike. A retry after leaving or being demoted.
+- Data written by 6d6d215, before notices were kept: it reads the same, a read mark outlasts the first
+  move, and members named by an email address can be removed or leave.
