@@ -1,6 +1,8 @@
-// No route that changes a show may act on a body that it only partly understands.
+// No route that changes a show may act on a request that it only partly understands.
 import server/scenarios { served_routes }
-import ./stage { Rehearsal, cue_json, note_json, rehearse_storm, with_server }
+import ./stage {
+  Rehearsal, cue_json, note_json, plot_storm, rehearse_storm, version_json, with_server,
+}
 
 with scenarios
 
@@ -80,5 +82,33 @@ test "every route that changes a show refuses a body with anything wrong, and ch
     }
 
     expect careless == []
+  })
+}
+
+test "an edit that's confined in its query is refused, and not made unconfined" {
+  with_server(() => {
+    lear = plot_storm()
+    path = "{lear.cue_path(0)}?is_confined=true"
+    expect lear.ann.delete(path).status() == 400
+    expect lear.ann.patch(path, `{"levels":[{"light":12,"level":70}]}`).status() == 400
+    expect lear.settings() == ["12@30", "", "12@50"]
+    expect lear.history() == ["insert 3 ann", "insert 2 ann", "insert 1 ann"]
+    expect lear.inbox(lear.bo).is_empty()
+
+    expect lear.ann.call("DELETE", lear.cue_path(0), `{"is_confined":true}`).status() == 204
+    expect lear.settings() == ["12@30", "12@50"] and lear.inbox(lear.bo).is_empty()
+  })
+}
+
+test "a note isn't applied with its version in the query, though a read ignores its query" {
+  with_server(() => {
+    (lear, note) = rehearse_storm()
+    version = lear.ann.get(note).text_at("version")
+    _ = lear.insert_cue("2.5", lear.dover, [])
+    expect lear.ann.post("{note}/apply?version={version}", "").status() == 400
+    stale = lear.ann.post("{note}/apply", version_json(version))
+    expect stale.status() == 409 and stale.text_at("error") == "stale_note"
+    expect lear.ann.get(note).text_at("note.status") == "open"
+    expect lear.ann.get("{lear.path}/cues?x=1").status() == 200
   })
 }

@@ -79,11 +79,11 @@ pub fn rehearse() -> Rehearsal {
   Rehearsal { ..lear, cues }
 }
 
-// Sets up this cue list, and returns it with the path of a note that proposes 70 in cue 1:
+// Sets up this cue list:
 //   1  heath  light 12 at 30
 //   2  hovel                  Bo follows it
 //   3  dover  light 12 at 50  Cy follows it
-pub fn rehearse_storm() -> (Rehearsal, Text) {
+pub fn plot_storm() -> Rehearsal {
   var lear = assemble()
   lear.cues = [
     lear.insert_cue("1", lear.heath, [(12, 30)]),
@@ -92,6 +92,12 @@ pub fn rehearse_storm() -> (Rehearsal, Text) {
   ]
   lear.follow(lear.bo, [lear.hovel], [])
   lear.follow(lear.cy, [lear.dover], [])
+  lear
+}
+
+// The same, with the path of a note that proposes 70 in cue 1.
+pub fn rehearse_storm() -> (Rehearsal, Text) {
+  lear = plot_storm()
   note = lear.post_note(lear.cues[0], [(12, 70)])
   (lear, note)
 }
