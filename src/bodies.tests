@@ -59,7 +59,9 @@ fn everything(lear: Rehearsal, note: Str) -> List<Text> {
   (lists + ["/shows", "{note}/thread"]).map(path => copy lear.ann.get(path).body)
 }
 
-test "every route that changes a show refuses a body with anything wrong, and changes nothing" {
+// `spoil` returns wrong forms of a request. Each has to get 400 and change nothing, and the request
+// itself then has to work.
+fn check_every_write(spoil: fn(Sample) -> List<Sample>) {
   with_server(() => {
     (lear, note) = rehearse_storm()
     requests = samples(lear, note)
@@ -72,8 +74,7 @@ test "every route that changes a show refuses a body with anything wrong, and ch
     for request in requests {
       method = request.route.cut(' ').0
       before = everything(lear, note)
-      statuses =
-        spoiled(request.body).map(body => lear.ann.call(method, request.path, body).status())
+      statuses = spoil(request).map(it => lear.ann.call(method, it.path, it.body).status())
       if statuses.any(status => status != 400) or everything(lear, note) != before {
         careless.push(request.route)
       } else {
@@ -83,6 +84,27 @@ test "every route that changes a show refuses a body with anything wrong, and ch
 
     expect careless == []
   })
+}
+
+test "every route that changes a show refuses a body with anything wrong, and changes nothing" {
+  check_every_write(request => spoiled(request.body).map(body => Sample { ..request, body }))
+}
+
+type ParameterName = Text where 1 <= it.size <= 20
+type ParameterValue = Text where it.size <= 20
+
+test "every route that changes a show refuses any query parameter, and changes nothing" (
+  name: ParameterName,
+  value: ParameterValue,
+) {
+  (key, setting) = (name.percent_encode(), value.percent_encode())
+
+  // The last two are known to the reads.
+  queries: List<Text> = [key, "{key}={setting}", "&{key}=", "={key}", "limit=1", "from="]
+  check_every_write(request => queries.flat_map(query => {
+    paths: List<Text> = [request.path, request.path.replace("/shows", "/%73hows")]
+    paths.map(path => Sample { ..request, path: "{path}?{query}" })
+  }))
 }
 
 test "an edit that's confined in its query is refused, and not made unconfined" {
