@@ -20,6 +20,7 @@
 11. Every edit and applied note is entered in the history once, with just what it did.
 12. A move changes one cue's number. Every cue keeps its id, label, scene and the levels that it
     sets.
+13. A write to my show never goes ahead with my query ignored.
 
 ## Other rules
 Cues

@@ -104,8 +104,8 @@ outside its cue's scene as it was. A move can't be confined.
 Shows, cues, notes, inboxes, threads and the history (as `entries`) come in pages. Ask with
 `?limit=`, and while a reply has a `next`, pass that as `?from=`. A write that repeats an
 `Idempotency-Key` header isn't done twice. An error is `{error, message}`. Malformed JSON or an
-unknown field gets 400. A write to a show that has no body in the table takes none or `{}`, and so do
-`apply` and a cut.
+unknown field gets 400, and so does any query parameter on a write to `/shows` or below it. A write to
+a show that has no body in the table takes none or `{}`, and so do `apply` and a cut.
 
 To apply only what you've read, send `apply` the note's `version`. If its audience or its changes
 differ by then, you get 409 `stale_note`, and nothing happens.
@@ -198,7 +198,8 @@ have all of its items, once and in order.
   pages.
 - A change between two pages of cues, notes, notices or entries loses and repeats none that stay in
   the list, apart from a cue that it moves.
-- Every route that changes a show refuses a malformed body or an unknown field, and changes nothing.
+- Every route that changes a show refuses a malformed body, an unknown field or a query parameter, and
+  changes nothing.
 - Any name that can sign up can be added to a show, be removed and leave.
 - Crashes, disk faults and races lose no acknowledged objection, and never apply half a note or
   make half an edit, or do either without its notices. A retried edit is entered once.

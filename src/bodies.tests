@@ -134,3 +134,19 @@ test "a note isn't applied with its version in the query, though a read ignores 
     expect lear.ann.get("{lear.path}/cues?x=1").status() == 200
   })
 }
+
+test "a query is refused where an unknown field is, and an empty one has nothing to refuse" {
+  with_server(() => {
+    lear = plot_storm()
+    (path, body) = ("{lear.path}/scenes", `{"name":"Camp"}`)
+    for client in [lear.bo, stage.sign_up("ed"), scenarios.anonymous()] {
+      (by_query, by_field) =
+        (client.post("{path}?x=1", body), client.post(path, `{"name":"Camp","x":1}`))
+      expect by_query.status() == by_field.status()
+      expect by_query.text_at("error") == by_field.text_at("error")
+    }
+
+    expect lear.ann.post("{path}?", body).status() == 201
+    expect lear.ann.post("/logout?x=1", "").status() == 204
+  })
+}

@@ -16,6 +16,7 @@ import ./cues
 import ./history
 import ./inbox
 import ./notes
+import ./queries
 import ./scenes
 import ./shows
 import ./state { database }
@@ -67,6 +68,7 @@ fn main() {
         http.coded_errors,
         add_routes,
         store: database.upkeep(),
+        order: queries.RefusedOnWrites {},
       )
     })
   }
