@@ -1,11 +1,10 @@
 // Runs the largest show that the quotas allow through the built server, on real sockets and files.
-// It starts in an empty folder, with the program's path in PROGRAM, a free port in PORT, and its
-// address in URL.
 import exec
-import json { Json }
+import json
 import settings
 import unix
 import web
+import ./driving { check_count, create, join, levels, send, start, timed }
 
 const cue_count = 2_000
 const member_count = 200
@@ -14,56 +13,6 @@ const note_count = 200
 // A note has lights 1 to 200. Each cue sets 800 others, which leaves just room for the restores.
 const note_lights = 200
 const cue_lights = 800
-
-data LightLevel is Json { light: Int, level: Int }
-
-// Starts the server, and waits until it says that it's ready.
-fn start() -> exec.Child {
-  program = settings.program("PROGRAM") else panic("PROGRAM isn't set")
-  options = exec.Start { output: :pipe, error: :inherit, overrides: exec.any_environment() }
-  :started(server) = exec.start(program, options) else panic("the server didn't start")
-  if Exec.stream(server, :output)?.next() is none { panic("the server didn't start") }
-  server
-}
-
-// This fails unless the status is a 2xx.
-fn send(client: web.Client, method: Str, path: Url, body: Str = "") -> Text {
-  request = web.Request {
-    method,
-    body: if body == "" { :empty } else { :bytes("application/json", body) },
-    max_body: 256 << 20,
-  }
-
-  client.request(path, request).text()
-}
-
-fn timed(what: Str, client: web.Client, method: Str, path: Url, body: Str = "") -> Text {
-  began = Clock.monotonic()
-  reply = send(client, method, path, body)
-  Console.print("{what}: {(Clock.monotonic() - began).ms()} ms, {reply.size} bytes")
-  reply
-}
-
-fn create(client: web.Client, path: Url, body: Str) -> Text {
-  json.parse(send(client, "POST", path, body)).at("id").text()
-}
-
-fn join(url: Url, name: Str) -> web.Client {
-  guest = web.Client { site: web.site(url) }
-  login = json.object().put("name", name).put("password", "a long password").finish()
-  token = Text(json.parse(send(guest, "POST", "/join", login)).at("token").text())
-  web.Client { ..guest, auth: web.bearer_from_secret(token, url) }
-}
-
-fn levels(first: Int, count: Size, level: Int) -> List<LightLevel> {
-  List.filled_by(count, i => LightLevel { light: first + i, level })
-}
-
-fn check_count(reply: Str, part: Str, expected: Int) {
-  if reply.count(part) != expected {
-    panic("{part} came {reply.count(part)} times, not {expected}")
-  }
-}
 
 // Adds the staff to the show, and has everyone follow a note's lights.
 fn follow_first_lights(ann: web.Client, staff: [web.Client], show: Str) {

@@ -1,0 +1,56 @@
+// Helpers for the scripts that drive the built server. A script starts in an empty folder, with the
+// program's path in PROGRAM, a free port in PORT, and its address in URL.
+import exec
+import json { Json }
+import settings
+import web
+
+pub data LightLevel is Json { light: Int, level: Int }
+
+// Starts the server, and waits until it says that it's ready.
+pub fn start() -> exec.Child {
+  program = settings.program("PROGRAM") else panic("PROGRAM isn't set")
+  options = exec.Start { output: :pipe, error: :inherit, overrides: exec.any_environment() }
+  :started(server) = exec.start(program, options) else panic("the server didn't start")
+  if Exec.stream(server, :output)?.next() is none { panic("the server didn't start") }
+  server
+}
+
+// This fails unless the status is a 2xx.
+pub fn send(client: web.Client, method: Str, path: Url, body: Str = "") -> Text {
+  request = web.Request {
+    method,
+    body: if body == "" { :empty } else { :bytes("application/json", body) },
+    max_body: 256 << 20,
+  }
+
+  client.request(path, request).text()
+}
+
+pub fn timed(what: Str, client: web.Client, method: Str, path: Url, body: Str = "") -> Text {
+  began = Clock.monotonic()
+  reply = send(client, method, path, body)
+  Console.print("{what}: {(Clock.monotonic() - began).ms()} ms, {reply.size} bytes")
+  reply
+}
+
+pub fn create(client: web.Client, path: Url, body: Str) -> Text {
+  json.parse(send(client, "POST", path, body)).at("id").text()
+}
+
+pub fn join(url: Url, name: Str) -> web.Client {
+  guest = web.Client { site: web.site(url) }
+  login = json.object().put("name", name).put("password", "a long password").finish()
+  token = Text(json.parse(send(guest, "POST", "/join", login)).at("token").text())
+  web.Client { ..guest, auth: web.bearer_from_secret(token, url) }
+}
+
+pub fn levels(first: Int, count: Size, level: Int) -> List<LightLevel> {
+  List.filled_by(count, i => LightLevel { light: first + i, level })
+}
+
+pub fn check_count(reply: Str, part: Str, expected: Int) {
+  if reply.count(part) != expected {
+    panic("{part} came {reply.count(part)} times, not {expected}")
+  }
+}
