@@ -34,6 +34,13 @@ pub fn timed(what: Str, client: web.Client, method: Str, path: Url, body: Str = 
   reply
 }
 
+pub fn within(limit: Duration, what: Str, client: web.Client, method: Str, path: Url) -> Text {
+  began = Clock.monotonic()
+  reply = timed(what, client, method, path)
+  if Clock.monotonic() - began > limit { panic("{what} took over {limit}") }
+  reply
+}
+
 pub fn create(client: web.Client, path: Url, body: Str) -> Text {
   json.parse(send(client, "POST", path, body)).at("id").text()
 }
