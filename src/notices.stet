@@ -80,9 +80,10 @@ proof fn footprint_is_enough(
 }
 
 pub spec fn only_adds(was: Notices, now: Notices) -> Bool {
-  every key: NoticeKey {
-    was.unread.row(key) is none or identical(now.unread.row(key), was.unread.row(key))
-  }
+  now.unread.size() >= was.unread.size()
+    and every key: NoticeKey {
+      was.unread.row(key) is none or identical(now.unread.row(key), was.unread.row(key))
+    }
     and every key: (Text, Text) {
       was.outcomes.row(key) is none or identical(now.outcomes.row(key), was.outcomes.row(key))
     }

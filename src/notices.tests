@@ -1,6 +1,7 @@
 import tasks
-import server/scenarios { kill, start, TestClient }
+import server/scenarios { becomes_true, kill, start, stored_rows, TestClient }
 import ./stage { Rehearsal, rehearse_storm, summarize, version_json, with_server }
+import ./state { max_removed_notices }
 
 with scenarios
 
@@ -146,5 +147,48 @@ test "whatever fails, a follower has an applied notice just if their level has c
     is_applied = lear.bo.get("{lear.path}/inbox").text_at("notices.0.note.status") == "applied"
     expect lear.inbox(lear.bo) == [["2 12:30>70"]]
     expect lear.storm_levels() == if is_applied { [70, 70, 50] } else { [30, 30, 50] }
+  })
+}
+
+// Bo is told of each.
+fn edit_storm(lear: Rehearsal, times: Int) {
+  for done in 0..times { expect lear.set_levels(0, [(12, 31 + done % 2)]) == 200 }
+}
+
+// `extra` is how many he has beyond what two changes may remove.
+type Extra = Int where 0 <= it <= 3
+
+test "whatever is in an inbox, its member can go, and its notices never come back" (
+  extra: Extra,
+  is_leaving: Bool,
+  is_cut: Bool,
+  is_killed: Bool,
+) {
+  set_time_limit(5m)
+  with_server(() => {
+    (lear, note) = rehearse_storm()
+    edit_storm(lear, 2 * max_removed_notices + extra)
+    if is_cut { expect lear.ann.delete(lear.cue_path(1)).status() == 204 }
+    remover = if is_leaving { lear.bo } else { lear.ann }
+    expect remover.delete("{lear.path}/company/bo").status() == 204
+    expect lear.bo.get("{lear.path}/cues").status() == 404
+    expect lear.ann.put("{lear.path}/company/bo", `{"role":"staff"}`).status() == 200
+    expect lear.bo.get("{lear.path}/follows").body == `{"scenes":[],"lights":[]}`
+    if is_killed {
+      kill()
+      start([])
+    }
+
+    expect lear.inbox(lear.bo).is_empty()
+
+    // This note is older than all of his old notices, but he's told of it as it's applied.
+    lear.follow(lear.bo, [], [12])
+    expect lear.ann.post("{note}/apply", "").status() == 200
+    told = lear.inbox(lear.bo)
+    expect told.size == 1
+
+    expect becomes_true(1m, () => stored_rows("notices.unread").size == 1)
+    expect stored_rows("notices.outcomes").size == 1 and stored_rows("notices.edits").is_empty()
+    expect lear.inbox(lear.bo) == told
   })
 }

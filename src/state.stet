@@ -148,6 +148,9 @@ pub NoticeIndexes is store.Indexes<NoticeKey, Private<Follows>> {
   fn add_keys(edit self, key: NoticeKey, _stored: Private<Follows>) { @subject.add((key.0, key.2)) }
 }
 
+// No quota limits someone's notices, and every other writer waits for a change that removes them.
+pub const max_removed_notices = 200  // by one change
+
 // A notice is its member's follows as they were then, which pick their own changes out of its
 // subject's outcome. It doesn't use the history, which it may outlast.
 pub type Notices {
@@ -204,7 +207,7 @@ pub State is saved_state.Stored {
       moves: _,
     } = after
 
-    // These three are also proved, for every route.
+    // These four are also proved, for every route.
     kept_designers = tx.keeps_rule(
       "only a designer changes cues",
       are_cues_changed_by_designer(before, after, tx.user_id),
@@ -222,6 +225,12 @@ pub State is saved_state.Stored {
       are_notices_kept(before, after, tx.user_id),
     )
     proved require kept_notices
+
+    kept_short = tx.keeps_rule(
+      "a change removes only a few notices",
+      after.notices.unread.size() >= before.notices.unread.size() - max_removed_notices,
+    )
+    proved require kept_short
 
     if not tx.skips_proof {
       // These are only proved, since checking them would take as long as the change itself.

@@ -384,3 +384,17 @@ test "the rules about notices cover those of edits" {
     state => notices.remove(edit state.notices, "lear", "bo", "0001"),
   ) is none
 }
+
+fn drop_first(edit state: State, count: Int) {
+  for id in 0..count {
+    notices.remove(edit state.notices, "lear", "bo", id.zero_pad(4))
+  }
+}
+
+test "a change removes only a few notices" {
+  var before = sample()
+  for id in 0..300 { put_notice(edit before, "bo", id.zero_pad(4)) }
+  expect refusal_after(before, "bo", state => drop_first(edit state, 200)) is none
+  expect refusal_after(before, "bo", state => drop_first(edit state, 201))
+    == "a change removes only a few notices"
+}
