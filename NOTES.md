@@ -21,6 +21,8 @@
 12. A move changes one cue's number. Every cue keeps its id, label, scene and the levels that it
     sets.
 13. A write to my show never goes ahead with my query ignored.
+14. Whatever is in someone's inbox, they can be removed or leave, and their old notices never come
+    back.
 
 ## Other rules
 Cues
@@ -104,7 +106,7 @@ People
   character. An older account with such a name stays in the shows that it's in until it leaves or is
   removed, but can't be added to another.
 - A show always keeps a designer. Someone who leaves loses their follows and notices for good, but
-  their notes and posts stay.
+  their notes and posts stay. The room that their notices took comes back by itself soon afterward.
 - Accounts, shows and scenes can't be deleted.
 
 Limits
@@ -128,5 +130,3 @@ Limits
   of them. For the largest move that's about 45 MB.
 - The largest entry or notice is a reply of 150 MB, and reading it may take up to 1 GB of memory.
   If working out so large a reply takes just under 2 seconds, it can get 500, and can be tried again.
-- Removing a member holds up other writes for about 6 seconds if they have 100,000 unread notices.
-  With 400,000 it gets 503, until they've read some.

@@ -119,7 +119,7 @@ NOTES.md has the limits and the finer rules.
 
 ## What's proved, and what's tested
 The proofs trust the library's sign-in and store. They're about calls that finish, so a request can
-still fail or time out, as an inbox and a removal do in REVIEWS.md. That each route uses just what you
+still fail or time out, as an inbox does in REVIEWS.md. That each route uses just what you
 sent, and replies with just what was worked out, is only tested. So is paging: that a list's pages
 have all of its items, once and in order.
 
@@ -136,16 +136,18 @@ have all of its items, once and in order.
 - With each entry, a notice is stored for each member who followed one of its levels, and for nobody
   else. It has the true before and after of the levels that they followed, and no others. The entry's
   audience names just those members.
-- A stored notice never changes, and is only removed by its own member, or as they leave. That holds
-  whatever becomes of its entry in the history. That it takes the right version to remove it is only
-  tested.
+- A stored notice never changes, and is only removed by its own member, or once they've left. That
+  holds whatever becomes of its entry in the history. That it takes the right version to remove it is
+  only tested.
+- No change leaves more than 200 fewer stored notices than it found, so a removal doesn't take all of
+  a member's at once. That it's quick is only tested.
 - A cue only passes another by a move that's entered in the history. A move changes one cue's number,
   and every cue keeps its id, label, scene and the levels that it sets.
 - A note is never removed or moved to another cue, and its levels never change.
 - Only a show's designers change its cues.
 - A show's stored rows are only read for a member of its company, or by the rules that check a change.
   That doesn't cover their ids, how many there are, or what they're looked up by, such as cue numbers
-  and the names of those who posted. That outsiders don't learn those is only tested.
+  and the names of those who posted. Nor does it cover the ids that mark a past member's notices. That outsiders don't learn those is only tested.
 
 **Proved of what today's routes work out,** from any stored cues, notes and follows:
 - A cue list is loaded with all of its show's cues and no others, and is saved whole.
@@ -182,6 +184,8 @@ have all of its items, once and in order.
 - On every change (src/rules.stet): who may change the rows other than cues, that an open note's cue
   exists, that a notice is only made with its edit or as its note is applied and ends when its member
   leaves, and the quotas. The store keeps a show's cue numbers unique.
+- Also on every change: that the notices of someone who has left stay dropped until they're removed,
+  and that no new notice is taken for one of those.
 - Also on every change: that it adds at most one entry to a show's history, under the name of the
   designer who made it, that no entry changes, and that only the oldest of more than 1,000 is
   removed.

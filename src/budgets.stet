@@ -17,6 +17,3 @@ pub const largest_reply = http.Options { ..long_read, cpu: 2s }
 
 // The change may rewrite every cue.
 pub const long_write = http.Options { cpu: 3s, memory }
-
-// A member's notices go with them, and no quota limits how many they have.
-pub const removal = http.Options { cpu: 30s, memory }

@@ -13,6 +13,7 @@ import server/saved_state
 import ./access
 import ./accounts
 import ./cues
+import ./departures
 import ./history
 import ./inbox
 import ./notes
@@ -39,6 +40,7 @@ fn add_routes(edit router: http.Router<Text>) {
   inbox.add_routes(edit router)
   threads.add_routes(edit router)
   history.add_routes(edit router)
+  departures.add_sweep(edit router)
   router.health("/healthz", () => true)
 }
 

@@ -10,6 +10,7 @@ import ./tracking { Light }
 // Whether there's such a notice, and it has this change in the cue with this id.
 spec fn has_change(notices: Notices, key: NoticeKey, cue: Text, change: Change) -> Bool {
   notices.unread.row(key) is some(follows)
+    and not notices.is_dropped(key)
     and notices.outcomes.row((key.0, key.2)) is some(outcome)
     and contents(outcome).shows(contents(follows), cue, change)
 }
@@ -190,7 +191,7 @@ pub fn share(notices: Notices, viewer: Viewer, list: CueList, id: Str) -> List<A
 
   claim if result is none { is_gone(notices, (viewer.show(), viewer.id, id), list) }
 
-  follows = viewer.open(try notices.unread.get((viewer.show(), viewer.id, id)))
+  follows = try kept_follows(notices, viewer, id)
   stored = notices.outcomes.get(viewer.key(id)) else panic("an outcome outlasts its notices")
   effect = viewer.pick(stored, outcome => list.tags.map(tag => outcome.share(follows, tag.id)))
   if effect.all(changes => changes.is_empty()) { return none }
@@ -201,7 +202,7 @@ pub fn share(notices: Notices, viewer: Viewer, list: CueList, id: Str) -> List<A
 pub fn is_shown(notices: Notices, viewer: Viewer, list: CueList, id: Str) -> Bool {
   claim result == not is_gone(notices, (viewer.show(), viewer.id, id), list)
 
-  follows = viewer.open(notices.unread.get((viewer.show(), viewer.id, id)) else return false)
+  follows = kept_follows(notices, viewer, id) else return false
   stored = notices.outcomes.get(viewer.key(id)) else panic("an outcome outlasts its notices")
   viewer.pick(
     stored,
@@ -209,23 +210,36 @@ pub fn is_shown(notices: Notices, viewer: Viewer, list: CueList, id: Str) -> Boo
   )
 }
 
+// What the viewer followed at the time, or none if they have no such notice.
+fn kept_follows(notices: Notices, viewer: Viewer, id: Str) -> Follows? {
+  key: NoticeKey = (viewer.show(), viewer.id, id)
+  if notices.is_dropped(key) { return none }
+  viewer.open(try notices.unread.get(key))
+}
+
 pub fn remove(edit notices: Notices, show: Str, member: Str, id: Str) {
   notices.unread.remove((show, member, id))
   release_outcome(edit notices, (show, id))
 }
 
-pub fn remove_all(edit notices: Notices, show: Str, member: Str) {
+pub fn remove_all(edit notices: Notices, keys: [NoticeKey]) {
   claim every key: NoticeKey {
     identical(
       notices.unread.row(key),
-      if key.0 == show and key.1 == member { none } else { (old notices).unread.row(key) },
+      if keys.has(key) { none } else { (old notices).unread.row(key) },
     )
   }
 
+  claim notices.unread.size() >= (old notices).unread.size() - keys.size
   claim loses_only_unused_outcomes(old notices, notices)
 
-  removed = notices.unread.remove_range(:under((show, member)))
-  for (key, _) in removed { release_outcome(edit notices, (key.0, key.2)) }
+  for done, key in keys {
+    invariant notices.unread.size() >= (old notices).unread.size() - done
+
+    notices.unread.remove(key)
+  }
+
+  for key in keys { release_outcome(edit notices, (key.0, key.2)) }
 }
 
 spec fn loses_only_unused_outcomes(was: Notices, now: Notices) -> Bool {

@@ -190,5 +190,35 @@ test "whatever is in an inbox, its member can go, and its notices never come bac
     expect becomes_true(1m, () => stored_rows("notices.unread").size == 1)
     expect stored_rows("notices.outcomes").size == 1 and stored_rows("notices.edits").is_empty()
     expect lear.inbox(lear.bo) == told
+    expect becomes_true(1m, () => stored_rows("notices.departures").is_empty())
+  })
+}
+
+test "someone who is added again can't mark an old notice, and others keep theirs" {
+  with_server(() => {
+    lear = stage.plot_storm()
+    lear.follow(lear.cy, [], [12])
+    edit_storm(lear, 3)
+    (old, others) = (lear.bo.get("{lear.path}/inbox"), lear.inbox(lear.cy))
+    expect lear.ann.delete("{lear.path}/company/bo").status() == 204
+    expect lear.ann.put("{lear.path}/company/bo", `{"role":"staff"}`).status() == 200
+    subject = "{lear.path}/inbox/{old.text_at("notices.0.edit.id")}"
+    expect mark(lear.bo, subject, old.text_at("notices.0.version")) == "404 not_found"
+    expect becomes_true(1m, () => stored_rows("notices.unread").size == 3)
+    expect lear.inbox(lear.cy) == others
+  })
+}
+
+test "whatever fails, a member has their seat and their notices or neither" {
+  with_server(() => {
+    lear = stage.plot_storm()
+    edit_storm(lear, 2)
+    reply = simulate(() => lear.ann.delete("{lear.path}/company/bo"))
+    has_left = lear.bo.get("{lear.path}/cues").status() == 404
+    expect has_left or reply.end is not :status(204)
+    expect lear.ann.put("{lear.path}/company/bo", `{"role":"staff"}`).status() == 200
+    left = if has_left { 0 } else { 2 }
+    expect lear.inbox(lear.bo).size == left
+    expect becomes_true(5m, () => stored_rows("notices.unread").size == left)
   })
 }

@@ -256,10 +256,15 @@ fn guard_receipts(before: State, after: State, edit tx: Tx) {
 
 // A notice and what it refers to stay as they were made, until its member removes it or leaves.
 fn are_notices_kept(before: State, after: State, user: Str) -> Bool {
-  Notices { unread, outcomes, edits } = after.notices
-  unread.all_changes(before.notices.unread, ((show, member, _), old_row, row) => {
-    old_row is none or (row is none and (member == user or not after.seats.has((show, member))))
+  Notices { unread, outcomes, edits, departures } = after.notices
+  unread.all_changes(before.notices.unread, (key, old_row, row) => {
+    has_left = not after.seats.has((key.0, key.1)) or before.notices.is_dropped(key)
+    old_row is none or (row is none and (key.1 == user or has_left))
   })
+    and departures.all_changes(before.notices.departures, (key, old_row, row) => {
+      departure = row else return true
+      not after.seats.has(key) or (old_row is some(was) and drop_the_same(was, departure))
+    })
     and outcomes.all_changes(before.notices.outcomes, (key, old_row, row) => {
       old_row is none or (row is none and unread.count_by(it => it.subject, key) == 0)
     })
@@ -268,17 +273,22 @@ fn are_notices_kept(before: State, after: State, user: Str) -> Bool {
     })
 }
 
+fn drop_the_same(one: Departure, other: Departure) -> Bool {
+  one.last == other.last and one.open_notes == other.open_notes
+}
+
 fn guard_notices(before: State, after: State, edit tx: Tx) {
-  Notices { unread, outcomes, edits } = after.notices
+  Notices { unread, outcomes, edits, .. } = after.notices
   are_timely = unread.all_changes(before.notices.unread, ((show, member, subject), _, row) => {
     row is none
       or (after.seats.has((show, member))
         and not before.is_done(show, subject)
-        and after.is_done(show, subject))
+        and after.is_done(show, subject)
+        and not after.notices.is_dropped((show, member, subject)))
   })
 
   are_ended = after.seats.all_changes(before.seats, (key, _, seat) => {
-    seat is not none or unread.count_under(key) == 0
+    seat is not none or after.notices.are_all_dropped(key)
   })
 
   tx.guard_rule(
@@ -304,10 +314,29 @@ fn guard_notices(before: State, after: State, edit tx: Tx) {
   )
 }
 
+fn Notices.are_all_dropped(self, key: (Text, Text)) -> Bool {
+  departure = @departures.get(key) else return @unread.count_under(key) == 0
+  @unread.all().under(key).after((key.0, key.1, departure.last)).limit(1).count() == 0
+    and not departure.open_notes.any(note => @unread.has((key.0, key.1, note)))
+}
+
 fn State.has_just_what_notices_need(self, subject: (Text, Text)) -> Bool {
   has_notices = @notices.unread.count_by(it => it.subject, subject) > 0
   @notices.outcomes.has(subject) == has_notices
     and @notices.edits.has(subject) == (has_notices and not @notes.has(subject))
+}
+
+fn guard_departures(before: State, after: State, edit tx: Tx) {
+  stay_dropped = after.notices.departures.all_changes(
+    before.notices.departures,
+    (key, old_row, row) => {
+      was = old_row else return true
+      departure = row else return after.notices.first_dropped(key, was, 1).is_empty()
+      drop_the_same(was, departure) or after.notices.are_all_dropped(key)
+    },
+  )
+
+  tx.guard_rule("the notices of someone who has left never come back", stay_dropped)
 }
 
 fn guard_history(before: State, after: State, edit tx: Tx) {

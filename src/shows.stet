@@ -8,8 +8,7 @@ import server/saved_state { Tx }
 import server/verbs { Verbs }
 import ./access { Viewer }
 import ./bodies { NoFields }
-import ./budgets
-import ./notices
+import ./departures
 import ./paging { Wanted }
 import ./state { database, Name, Role, Seat, Show, State }
 
@@ -18,10 +17,7 @@ pub fn add_routes(edit router: http.Router<Text>) {
   router.read("GET /shows", list_shows)
   router.read("GET /shows/:show/company", list_company)
   router.write("PUT /shows/:show/company/:name", seat_member)
-  router.with(
-    budgets.removal,
-    group => group.write("DELETE /shows/:show/company/:name", remove_member),
-  )
+  router.write("DELETE /shows/:show/company/:name", remove_member)
 }
 
 data NewShow is Json { title: Name }
@@ -108,8 +104,9 @@ fn remove_member(
     state.seats.remove(viewer.key(member.id))
     state.follows.remove(viewer.key(member.id))
     _ = state.receipts.remove_range(:under((show, member.id)))
-    notices.remove_all(edit state.notices, show, member.id)
+    departures.drop_notices(edit state, tx.now, show, member.id)
     tx.withhold_stored_responses(member.id)
+    tx.allow_when_full()
     http.empty(204)
   })
 }

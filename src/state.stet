@@ -151,6 +151,25 @@ pub NoticeIndexes is store.Indexes<NoticeKey, Private<Follows>> {
 // No quota limits someone's notices, and every other writer waits for a change that removes them.
 pub const max_removed_notices = 200  // by one change
 
+// Stands for the notices that a member had when they left, until those have all been removed.
+// `last` is the newest of their subjects. Any subject that comes later sorts after it, apart from
+// the notes that were still open.
+//
+// It holds only ids, which no row hides, so it can be read with no caller.
+pub data Departure { last: Text, open_notes: Set<Text>, sweep_at: Moment }
+
+pub fn Departure.drops(self, subject: Str) -> Bool {
+  subject <= @last and not @open_notes.has(subject)
+}
+
+pub data DepartureIndexes { sweep: store.Due }
+
+pub DepartureIndexes is store.Indexes<(Text, Text), Departure> {
+  fn add_keys(edit self, _key: (Text, Text), departure: Departure) {
+    @sweep.add(departure.sweep_at)
+  }
+}
+
 // A notice is its member's follows as they were then, which pick their own changes out of its
 // subject's outcome. It doesn't use the history, which it may outlast.
 pub type Notices {
@@ -159,11 +178,36 @@ pub type Notices {
   // both by show and subject
   pub outcomes: store.Table<(Text, Text), Private<Outcome>> = store.Table(),
   pub edits: store.Table<(Text, Text), Private<Entry>> = store.Table(),
+  // by show and member
+  pub departures: store.Table<(Text, Text), Departure, store.InMemory, DepartureIndexes> =
+    store.Table(),
 }
 
 pub Notices is store.Tables
 
-// Each row is private to its show, and can only be read through access.stet.
+// A dropped notice may still be in `unread`, but it's no longer its member's, even if they've been
+// added again.
+pub fn Notices.is_dropped(self, key: NoticeKey) -> Bool {
+  @departures.read((key.0, key.1), departure => departure.drops(key.2)) else false
+}
+
+// The oldest `limit` of the notices that a member's departure drops.
+pub fn Notices.first_dropped(
+  self,
+  key: (Text, Text),
+  departure: Departure,
+  limit: Size,
+) -> List<NoticeKey> {
+  claim result.size <= limit
+  claim every it in result { (it.0, it.1) == key and departure.drops(it.2) }
+
+  oldest = @unread.all().under(key).limit(limit + departure.open_notes.size).keys()
+  var dropped = oldest.filter(it => departure.drops(it.2))
+  dropped.truncate(limit)
+  dropped
+}
+
+// Each row but a departure is private to its show, and can only be read through access.stet.
 pub type State {
   pub shows: store.Table<Text, Private<Show>, store.InMemory, ShowIndexes> = store.Table(),
   // by show and member
@@ -202,7 +246,7 @@ pub State is saved_state.Stored {
       posts: _,
       follows: _,
       receipts: _,
-      notices: Notices { unread: _, outcomes: _, edits: _ },
+      notices: Notices { unread: _, outcomes: _, edits: _, departures: _ },
       history: _,
       moves: _,
     } = after
@@ -251,6 +295,7 @@ pub State is saved_state.Stored {
     guard_follows(before, after, edit tx)
     guard_receipts(before, after, edit tx)
     guard_notices(before, after, edit tx)
+    guard_departures(before, after, edit tx)
     guard_history(before, after, edit tx)
   }
 }

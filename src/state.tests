@@ -398,3 +398,44 @@ test "a change removes only a few notices" {
   expect refusal_after(before, "bo", state => drop_first(edit state, 201))
     == "a change removes only a few notices"
 }
+
+fn put_departure(edit state: State, last: Str, open_notes: List<Text> = []) {
+  departure = Departure { last, open_notes: Set.of(open_notes), sweep_at: Moment.epoch() }
+  state.notices.departures.put(("lear", "bo"), departure)
+}
+
+test "all of a member's notices are dropped as they leave, and none at any other time" {
+  ended =
+    "a notice is made with its edit or as its note is applied, and ends when its member leaves"
+  for (last, spared, expected) in [
+    ("open", "other", none),
+    ("older", "other", some(ended)),
+    ("open", "open", some(ended)),
+  ] {
+    expect refusal_after(applied_sample(), "ann", state => {
+      state.seats.remove(("lear", "bo"))
+      put_departure(edit state, last, [spared])
+    }) == expected
+  }
+
+  expect refusal_after(applied_sample(), "ann", state => put_departure(edit state, "open"))
+    == "a notice stays as it is until its member reads it or leaves"
+
+  var returned = sample()
+  put_departure(edit returned, "open")
+  expect refusal_after(returned, "ann", state => apply_for(edit state, "bo")) == ended
+}
+
+test "the notices of someone who has left never come back" {
+  rule = "the notices of someone who has left never come back"
+  var before = applied_sample()
+  put_departure(edit before, "open")
+  expect refusal_after(before, "", state => state.notices.departures.remove(("lear", "bo"))) == rule
+  expect refusal_after(before, "", state => {
+    drop_notice(edit state)
+    state.notices.departures.remove(("lear", "bo"))
+  }) is none
+
+  before.seats.remove(("lear", "bo"))
+  expect refusal_after(before, "", state => put_departure(edit state, "older")) == rule
+}
