@@ -4,21 +4,14 @@ import json
 import settings
 import tasks
 import web
-import ../test/driving { check_count, create, join, levels, send, start, timed, within }
+import ../test/driving {
+  check_count, create, follow, join, levels, seat, send, start, timed, within,
+}
 
 const cue_count = 8
 const edits_per_cue = 50_000
 
 data Show { id: Text, scene: Text, cues: List<Text> }
-
-fn follow(member: web.Client, show: Str, scenes: List<Text>, lights: List<Int>) {
-  body = json.object().put("scenes", scenes).put("lights", lights).finish()
-  _ = send(member, "PUT", "/shows/{show}/follows", body)
-}
-
-fn seat(ann: web.Client, show: Str, name: Str) {
-  _ = send(ann, "PUT", "/shows/{show}/company/{name}", `{"role":"staff"}`)
-}
 
 fn set_level(ann: web.Client, show: Show, at: Size, level: Int) {
   body = json.object().put("levels", levels(at + 1, 1, level)).finish()

@@ -61,3 +61,44 @@ pub fn check_count(reply: Str, part: Str, expected: Int) {
     panic("{part} came {reply.count(part)} times, not {expected}")
   }
 }
+
+pub fn follow(member: web.Client, show: Str, scenes: List<Text>, lights: List<Int>) {
+  body = json.object().put("scenes", scenes).put("lights", lights).finish()
+  _ = send(member, "PUT", "/shows/{show}/follows", body)
+}
+
+pub fn seat(ann: web.Client, show: Str, name: Str) {
+  _ = send(ann, "PUT", "/shows/{show}/company/{name}", `{"role":"staff"}`)
+}
+
+// Inserts cues 1 to 2,000, and returns their ids. Each of the first 100 sets 1,000 lights of its
+// own to 99, so together they set every light there is.
+pub fn plot_every_light(
+  ann: web.Client,
+  show: Str,
+  first_scene: Str,
+  other_scene: Str,
+) -> List<Text> {
+  List.filled_by(2_000, at => {
+    first = 1 + at * 1_000
+    cue = json.object()
+      .put("number", at + 1)
+      .put("scene", if at == 0 { first_scene } else { other_scene })
+      .put("levels", levels(first, (100_000 - first).clamp(0, 1_000), 99))
+    create(ann, "/shows/{show}/cues", cue.finish())
+  })
+}
+
+// Moves cue 1 to the end and back, so many times each way.
+pub fn move_to_and_fro(ann: web.Client, show: Str, cue: Str, times: Int) {
+  for _ in 0..times {
+    for body in [`{"number":9999}`, `{"number":1}`] {
+      _ = send(ann, "POST", "/shows/{show}/cues/{cue}/move", body)
+    }
+  }
+}
+
+pub fn post_note(ann: web.Client, show: Str, cue: Str, light: Int, level: Int) -> Text {
+  note = json.object().put("cue", cue).put("text", "Down").put("levels", levels(light, 1, level))
+  create(ann, "/shows/{show}/notes", note.finish())
+}
