@@ -5,7 +5,8 @@ import settings
 import tasks
 import web
 import ../test/driving {
-  check_count, create, follow, join, levels, seat, send, start, timed, within,
+  check_count, create, follow, join, levels, plot_every_light, post_note, seat, send, start, timed,
+  within,
 }
 
 const cue_count = 8
@@ -69,6 +70,17 @@ fn beside_other_writes<E>(di: web.Client, duration: Duration, work: concurrent f
   })
 }
 
+// However long the cue list is now, they take little time to pass over.
+fn check_sees_past_gone_notices(ann: web.Client, bo: web.Client, show: Show) {
+  follow(bo, show.id, [], [])
+  cues = plot_every_light(ann, show.id, show.scene, show.scene)
+  follow(bo, show.id, [], [1])
+  note = post_note(ann, show.id, cues[1_999], 1, 50)
+  inbox = within(5s, "an inbox of notices that have gone", bo, "GET", "/shows/{show.id}/inbox")
+  check_count(inbox, "\"id\":\"{note}\"", 1)
+  check_count(inbox, `"version"`, 1)
+}
+
 fn check_is_outsider(member: web.Client, show: Str) {
   if member.send("/shows/{show}/cues", web.Request {}).status() != 404 {
     panic("someone who has left can still read the cues")
@@ -104,6 +116,7 @@ fn main() {
 
   emptied = edit_very_often(ann, bo, cy)
   for cue in emptied.cues { _ = send(ann, "DELETE", "/shows/{emptied.id}/cues/{cue}") }
+  check_sees_past_gone_notices(ann, bo, emptied)
   beside_other_writes(di, 5s, () => {
     _ = within(2s, "Bo's leaving", bo, "DELETE", "/shows/{emptied.id}/company/bo")
     check_is_outsider(bo, emptied.id)
