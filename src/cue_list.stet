@@ -136,6 +136,12 @@ pub fn find_tag(rows: CueTable, viewer: Viewer, id: Str) -> CueTag? {
   viewer.pick(try rows.get(viewer.key(id)), numbered => tag(id, numbered))
 }
 
+pub fn CueList.ids(self) -> Set<Text> {
+  claim every id: Text { result.has(id) == @has(id) }
+
+  Set.of(@tags.map(tag => copy tag.id))
+}
+
 pub fn CueList.position(self, id: Str) -> Size? { @tags.find_where(it => it.id == id) }
 
 // Whether `proposal` is what the note proposes, at wherever its cue is now.

@@ -239,5 +239,5 @@ fn mark_read(
 fn has_kept_notice(state: State, viewer: Viewer, id: Str) -> Bool {
   // The first test spares an open note the loading of the cue list.
   state.notices.unread.has((viewer.show(), viewer.id, id))
-    and notices.is_shown(state.notices, viewer, cue_list.load(state.cues, viewer), id)
+    and notices.is_shown(state.notices, viewer, cue_list.load(state.cues, viewer).ids(), id)
 }

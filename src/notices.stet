@@ -182,6 +182,12 @@ pub spec fn is_gone(notices: Notices, key: NoticeKey, list: CueList) -> Bool {
   }
 }
 
+pub spec fn is_shown_in(notices: Notices, key: NoticeKey, cues: Set<Text>) -> Bool {
+  any cue: Text {
+    cues.has(cue) and any change: Change { has_change(notices, key, cue, change) }
+  }
+}
+
 // What the viewer is shown of an edit or an applied note, or none if they have no notice of it.
 // Cutting a cue doesn't edit the stored rows, so this is what ends a notice that has no cue left.
 pub fn share(notices: Notices, viewer: Viewer, list: CueList, id: Str) -> List<AffectedCue>? {
@@ -193,21 +199,23 @@ pub fn share(notices: Notices, viewer: Viewer, list: CueList, id: Str) -> List<A
 
   follows = try kept_follows(notices, viewer, id)
   stored = notices.outcomes.get(viewer.key(id)) else panic("an outcome outlasts its notices")
-  effect = viewer.pick(stored, outcome => list.tags.map(tag => outcome.share(follows, tag.id)))
+  effect = viewer.pick(stored, outcome => {
+    shown = outcome.shown_cues(follows)
+    list.tags.map(tag => if shown.has(tag.id) { outcome.share(follows, tag.id) } else { [] })
+  })
+
   if effect.all(changes => changes.is_empty()) { return none }
   list.affected(effect)
 }
 
-// Whether `share` would show anything, without working all of it out.
-pub fn is_shown(notices: Notices, viewer: Viewer, list: CueList, id: Str) -> Bool {
-  claim result == not is_gone(notices, (viewer.show(), viewer.id, id), list)
+// Whether `share` would show anything in the cues with these ids. Its time doesn't grow with their
+// number, since an inbox may ask it of very many notices.
+pub fn is_shown(notices: Notices, viewer: Viewer, cues: Set<Text>, id: Str) -> Bool {
+  claim result == is_shown_in(notices, (viewer.show(), viewer.id, id), cues)
 
   follows = kept_follows(notices, viewer, id) else return false
   stored = notices.outcomes.get(viewer.key(id)) else panic("an outcome outlasts its notices")
-  viewer.pick(
-    stored,
-    outcome => list.tags.any(tag => not outcome.share(follows, tag.id).is_empty()),
-  )
+  viewer.pick(stored, outcome => outcome.shown_cues(follows).any(cue => cues.has(cue)))
 }
 
 // What the viewer followed at the time, or none if they have no such notice.

@@ -153,6 +153,46 @@ pub fn Outcome.share(self, follows: Follows, id: Str) -> List<Change> {
     .map(it => it.change)
 }
 
+// The ids of the cues in which `share` has something. A move may have 100,000 spans and 2,000 cues,
+// so this doesn't try each with each.
+pub fn Outcome.shown_cues(self, follows: Follows) -> Set<Text> {
+  claim every id: Text {
+    result.has(id) == any change: Change { @shows(follows, id, change) }
+  }
+
+  of_scenes = longest(@spans, _ => true)
+  of_lights = longest(@spans, span => follows.lights.has(span.change.light))
+  shown = @cues.filter((_, cue) => {
+    of_lights.any(span => span.reaches(cue.position))
+      or (follows.scenes.has(cue.scene) and of_scenes.any(span => span.reaches(cue.position)))
+  })
+
+  Set.of(shown.map((id, _) => copy id))
+}
+
+// The wanted spans that lie within no other. Those start at different cues, and an outcome's spans
+// have at most three starts.
+fn longest(spans: [Span], is_wanted: pure fn(Span) -> Bool) -> List<Span> {
+  claim every span in result { spans.has(span) and is_wanted(span) }
+  claim every span in spans {
+    not is_wanted(span) or any other in result { span.is_within(other) }
+  }
+
+  var kept = List<Span>()
+  for done, span in spans {
+    invariant every it in kept { spans.has(it) and is_wanted(it) }
+    invariant every it in spans[..done] {
+      not is_wanted(it) or any other in kept { it.is_within(other) }
+    }
+
+    if kept.any(other => span.is_within(other)) or not is_wanted(span) { continue }
+    kept.retain(other => not other.is_within(span))
+    kept.push(span)
+  }
+
+  kept
+}
+
 // Whether it has a change in one of the cues with these ids. If there's a light, that's of the
 // light.
 pub fn Outcome.has_any(self, ids: [Text], light: Light?) -> Bool {

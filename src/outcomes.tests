@@ -29,6 +29,11 @@ test "a change isn't shown, found or kept in a cue that comes before its span" {
   expect outcome.footprint() == follow(["heath"], [2])
 }
 
+test "the cues that a follower is shown are found without their changes" {
+  expect sample().shown_cues(follow(["hovel"], [2])) == Set.of(["b", "d"])
+  expect sample().shown_cues(follow(["court"], [3])).is_empty()
+}
+
 test "only the scenes and lights that changed are worth keeping" {
   expect follow(["court", "hovel"], [2, 3]).within(sample().footprint()) == follow(["hovel"], [2])
 }

@@ -16,6 +16,7 @@ pub type Effect = List<List<Change>>
 pub data Span { change: Change, from: Size = 0, until: Size }
 
 pub fn Span.reaches(self, at: Int) -> Bool { @from <= at < @until }
+pub fn Span.is_within(self, other: Span) -> Bool { other.from <= @from and @until <= other.until }
 
 // The level that a light would have, if the new levels were written into their cue and left to
 // track.
