@@ -94,6 +94,8 @@ Notices of edits and applied notes
 - Later edits, notes and changes of follows don't alter its befores and afters.
 - Its cues have their present numbers, order, labels and scenes. A cut cue drops out, and a notice
   with no cue left goes.
+- Notices that have gone never keep anyone from the rest of their inbox. A page that has passed over a
+  million of them ends there with a `next`, even if it's empty.
 - Marking its version as read removes it. Another version also gets 204, and leaves it unread.
   If one has no notice of it, marking a closed note gets 409 `note_closed`, and an edit gets 404.
 - Withdrawn notes notify nobody, and nor do those that were applied before notices were kept.

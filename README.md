@@ -102,7 +102,7 @@ that it had then, which for a move is the new one. With `is_confined`, an edit l
 outside its cue's scene as it was. A move can't be confined.
 
 Shows, cues, notes, inboxes, threads and the history (as `entries`) come in pages. Ask with
-`?limit=`, and while a reply has a `next`, pass that as `?from=`. A write that repeats an
+`?limit=`, and while a reply has a `next`, pass that as `?from=`, even if its page is short or empty. A write that repeats an
 `Idempotency-Key` header isn't done twice. An error is `{error, message}`. Malformed JSON or an
 unknown field gets 400, and so does any query parameter on a write to `/shows` or below it. A write to
 a show that has no body in the table takes none or `{}`, and so do `apply` and a cut.
@@ -119,7 +119,7 @@ NOTES.md has the limits and the finer rules.
 
 ## What's proved, and what's tested
 The proofs trust the library's sign-in and store. They're about calls that finish, so a request can
-still fail or time out, as an inbox does in REVIEWS.md. That each route uses just what you
+still fail or time out. That each route uses just what you
 sent, and replies with just what was worked out, is only tested. So is paging: that a list's pages
 have all of its items, once and in order.
 
@@ -164,9 +164,10 @@ have all of its items, once and in order.
   each once, and no others. Whether it's marked unread is only tested.
 - An edit or an applied note in your inbox is unread, and has just the changes that were stored for
   you, in the cues that are left. That it lists no light twice is only tested.
-- Your inbox misses nothing. It's proved that every open note and stored notice is listed to be looked
-  at, and that one is only passed over if it has no level to show you. That the rest all reach a page
-  is only tested.
+- Your inbox misses nothing. Each page searches back from its cursor. It's proved that every open note
+  and stored notice in the stretch that it searches is looked at, and is only passed over if it has
+  no level to show you. That the rest all reach a page, and that the stretches join up, is only
+  tested.
 - An entry's affected cues have just its stored changes, in the cues that are left.
 - The history's filters keep just the matching entries. Whether an entry changed a given light in
   given cues is proved. Turning `?cue=` and `?light=` into that question is only tested.

@@ -1,5 +1,6 @@
 // The routes for what a member follows, and for the notes and edits that they're told of as a
 // result.
+import codec
 import error
 import json { Json }
 import server/http { Request, Response, SignedIn }
@@ -13,7 +14,7 @@ import ./following { Follows }
 import ./history { EntryReply }
 import ./moving
 import ./notes { NoteReply }
-import ./notices
+import ./notices { Found }
 import ./paging { Wanted }
 import ./state { contents, database, Note, Receipt, State, Version }
 import ./tracking { Light }
@@ -110,9 +111,14 @@ spec fn Notice.is_kept(self, state: State, viewer: Viewer, list: CueList, subjec
 // The notices of open notes aren't stored, so they match the cue list and the follows as they are
 // now.
 //
-// Every notice is true. That none is missing takes the claims of `subjects_to_look_at` and
-// `notice`, and the store's paging, which a proof can't follow.
-fn inbox_page(state: State, viewer: Viewer, wanted: Wanted) -> InboxReply {
+// Every notice is true. That none is missing takes the claims of `notices.find`,
+// `subjects_to_look_at` and `notice`, and the store's paging, which a proof can't follow.
+fn inbox_page(
+  state: State,
+  viewer: Viewer,
+  wanted: Wanted,
+  max_passed: Size = 1_000_000,
+) -> InboxReply {
   claim any list: CueList {
     list.is_stored_in(state.cues, viewer.show())
       and every item in result.notices { item.is_true(state, viewer, list) }
@@ -120,22 +126,51 @@ fn inbox_page(state: State, viewer: Viewer, wanted: Wanted) -> InboxReply {
 
   follows = own_follows(state, viewer)
   list = cue_list.load(state.cues, viewer)
-  ids = subjects_to_look_at(state, viewer)
-  page = ids.all()
-    .reversed()
-    .page(wanted.from, wanted.limit, (id, _) => notice(state, viewer, list, follows, id))
+
+  // One more than fits tells whether there's another page. Passing over `max_passed` notices that
+  // have gone takes a few seconds, so the page ends there, and the next goes on.
+  until = read_cursor(wanted.from)
+  found = notices.find(state.notices, viewer, list.ids(), until, wanted.limit + 1, max_passed)
+  ids = subjects_to_look_at(state, viewer, found, until)
+  page =
+    ids.all().reversed().page("", wanted.limit, (id, _) => notice(state, viewer, list, follows, id))
   prove every item in page.items { item.is_true(state, viewer, list) }
-  InboxReply { notices: page.items, next: page.next }
+  next = if page.next is none {
+    found.stopped_at
+  } else {
+    page.items.last().map(it => it.subject())
+  }
+
+  InboxReply { notices: page.items, next }
 }
 
-// The ids of the open notes, and of the edits and applied notes that the viewer has yet to read.
-// Ids go up with time. They're put in one table so that a cursor keeps its place when a note is
-// applied.
-fn subjects_to_look_at(state: State, viewer: Viewer) -> store.Table<Text, (), store.Unsaved> {
+// A cursor is the id that its page ended at. Anything else gets the first page, as in other lists.
+fn read_cursor(from: Str) -> Text? {
+  if from.size == 32 and codec.from_hex(from) is not none { from } else { none }
+}
+
+fn Notice.subject(self) -> Text {
+  @note?.id else (@entry?.id else panic("it has one or the other"))
+}
+
+// Whether a search from `until` covered this id. Ids go up with time.
+fn is_in_stretch(found: Found, until: Text?, id: Str) -> Bool {
+  found.goes_back_to(id) and not (until is some(end) and id >= end)
+}
+
+// The ids of the notices that were found, and of the open notes in the same stretch. They're put in
+// one table so that a cursor keeps its place when a note is applied.
+fn subjects_to_look_at(
+  state: State,
+  viewer: Viewer,
+  found: Found,
+  until: Text?,
+) -> store.Table<Text, (), store.Unsaved> {
   claim every id: Text {
     (result.row(id) is not none)
-      == (state.notices.unread.row((viewer.show(), viewer.id, id)) is not none
-        or (state.notes.row((viewer.show(), id)) is some(stored)
+      == (found.ids.has(id)
+        or (is_in_stretch(found, until, id)
+          and state.notes.row((viewer.show(), id)) is some(stored)
           and contents(stored).status == :open))
   }
 
@@ -147,12 +182,11 @@ fn subjects_to_look_at(state: State, viewer: Viewer) -> store.Table<Text, (), st
         and contents(stored).status == :open)
   }
 
-  unread = state.notices.unread.keys_in(:under((viewer.show(), viewer.id)))
   prove every key in open { key == (viewer.show(), key.1) }
-  prove every key in unread { key == (viewer.show(), viewer.id, key.2) }
-  all = open.map(key => copy key.1) + unread.map(key => copy key.2)
+  all = open.map(key => copy key.1).filter(id => is_in_stretch(found, until, id)) + found.ids
   prove every id: Text {
-    all.has(id) == (open.has((viewer.show(), id)) or unread.has((viewer.show(), viewer.id, id)))
+    all.has(id)
+      == ((open.has((viewer.show(), id)) and is_in_stretch(found, until, id)) or found.ids.has(id))
   }
 
   var ids = store.Table<Text, (), store.Unsaved>()

@@ -1,4 +1,10 @@
+import server/private_rows { Private }
+import server/saved_state
 import server/scenarios { Reply }
+import ./outcomes { ChangedCue, Outcome }
+import ./proposals { Change, Span }
+import ./samples
+import ./state { Entry, NumberedCue, Seat }
 import ./stage { Rehearsal, rehearse, summarize, with_server }
 
 with scenarios
@@ -103,4 +109,100 @@ test "a notice that's been read is unread again only when the follower's own cha
     mark_as_read(lear, lear.bo.get("{lear.path}/inbox"))
     expect not is_unread(lear)
   })
+}
+
+test "a cursor that the server didn't give gets the first page" {
+  with_server(() => {
+    (lear, _) = stage.rehearse_storm()
+    first = lear.bo.get("{lear.path}/inbox").body
+    for from in ["0", "x".repeat(32)] {
+      expect lear.bo.get("{lear.path}/inbox?from={from}").body == first
+    }
+  })
+}
+
+// `gone` is an edit whose one cue has been cut.
+type Subject = open_note | kept | gone
+type Few = Int where 1 <= it <= 4
+
+fn subject_id(at: Int) -> Text { at.zero_pad(32) }
+
+// A show with one cue, in which Bo follows light 1. The subjects are oldest first.
+fn state_with(subjects: [Subject]) -> State {
+  var state = State {}
+  follows = Private("lear", Follows { lights: Set.of([1]) })
+  state.seats.put(("lear", "bo"), Private("lear", Seat { name: "bo", role: :staff }))
+  state.follows.put(("lear", "bo"), follows)
+  state.cues.put(("lear", "storm"), Private("lear", NumberedCue {
+    number: 1,
+    label: "",
+    cue: samples.cue("heath", []),
+  }))
+
+  for at, subject in subjects {
+    (id, now) = (subject_id(at), Moment.epoch())
+    if subject == :open_note {
+      note = Note {
+        cue: "storm",
+        author: "ann",
+        posted_at: now,
+        text: "Up",
+        levels: Map.of_pairs([(1, 60)]),
+      }
+
+      state.notes.put(("lear", id), Private("lear", note))
+      continue
+    }
+
+    cue: Text = if subject == :kept { "storm" } else { "cut" }
+    entry = Entry {
+      kind: :change,
+      author: "ann",
+      made_at: now,
+      is_confined: false,
+      note: none,
+      cue,
+      number: 1,
+    }
+
+    outcome = Outcome {
+      cues: Map.of_pairs([(cue, ChangedCue { scene: "heath", position: 0 })]),
+      spans: [Span { change: Change { light: 1, before: 60, after: 0 }, until: 1 }],
+    }
+
+    state.notices.unread.put(("lear", "bo", id), follows)
+    state.notices.outcomes.put(("lear", id), Private("lear", outcome))
+    state.notices.edits.put(("lear", id), Private("lear", entry))
+  }
+
+  state
+}
+
+test "pages that end early at notices that have gone still have all the rest, once and in order" (
+  subjects: List<Subject>,
+  limit: Few,
+  max_passed: Few,
+) {
+  state = state_with(subjects)
+  viewer = access.writer_for(state, saved_state.fake_tx("bo", Moment.epoch()), "lear")
+  var shown = List<Text>(), from = "", pages = 0
+  loop {
+    page = inbox_page(state, viewer, Wanted { from, limit }, max_passed)
+    pages += 1
+    expect page.notices.size <= limit and pages <= subjects.size + 1
+    shown += page.notices.map(notice => notice.subject())
+    from = page.next else break
+  }
+
+  left = List.filled_by(subjects.size, at => at).filter(at => subjects[at] != :gone)
+  expect shown == left.reversed().map(subject_id)
+}
+
+test "no page passes over more than its share of notices that have gone" {
+  state = state_with([Subject.open_note] + List.filled(3, Subject.gone))
+  viewer = access.writer_for(state, saved_state.fake_tx("bo", Moment.epoch()), "lear")
+  early = inbox_page(state, viewer, Wanted {}, max_passed: 2)
+  expect early.notices.is_empty() and early.next == subject_id(2)
+  whole = inbox_page(state, viewer, Wanted {})
+  expect whole.notices.size == 1 and whole.next is none
 }

@@ -1,4 +1,5 @@
 // The notices that followers keep of edits and applied notes. Those of open notes aren't stored.
+import server/store
 import ./access { Viewer }
 import ./cue_list { AffectedCue, CueList, lists_each_cue_once }
 import ./following { Follows }
@@ -216,6 +217,65 @@ pub fn is_shown(notices: Notices, viewer: Viewer, cues: Set<Text>, id: Str) -> B
   follows = kept_follows(notices, viewer, id) else return false
   stored = notices.outcomes.get(viewer.key(id)) else panic("an outcome outlasts its notices")
   viewer.pick(stored, outcome => outcome.shown_cues(follows).any(cue => cues.has(cue)))
+}
+
+// `ids` has notices' subjects. `stopped_at` is the oldest that was looked at, or none if the search
+// came to the end.
+pub data Found { ids: List<Text>, stopped_at: Text? }
+
+pub fn Found.goes_back_to(self, id: Str) -> Bool {
+  not (@stopped_at is some(oldest) and id < oldest)
+}
+
+// What the store's `before` means. The prover can't relate that to `<` for a key of three parts.
+spec fn is_before(key: NoticeKey, until: Text?) -> Bool {
+  id = until else return true
+  end: store.Prefix<NoticeKey> = (key.0, key.1, id)
+  end.follows(key)
+}
+
+// Searches the viewer's notices that are older than `until`, newest first, for those that show
+// something in the cues with these ids. It stops once it has found `count`, or has passed over
+// `max_passed` others.
+pub fn find(
+  notices: Notices,
+  viewer: Viewer,
+  cues: Set<Text>,
+  until: Text?,
+  count: Size,
+  max_passed: Size,
+) -> Found {
+  claim every id: Text {
+    key = (Text(viewer.show()), viewer.id, id)
+    result.ids.has(id)
+      == (is_before(key, until) and result.goes_back_to(id) and is_shown_in(notices, key, cues))
+  }
+
+  var older = notices.unread.all().under((viewer.show(), viewer.id))
+  if until is some(id) { older = older.before((viewer.show(), viewer.id, id)) }
+  var ids = List<Text>(), passed = 0
+  for row in older.reversed() {
+    invariant every id: Text {
+      key = (Text(viewer.show()), viewer.id, id)
+      ids.has(id)
+        == (is_before(key, until)
+          and _rest.rows_left().get(key) is none
+          and is_shown_in(notices, key, cues))
+    }
+
+    invariant every found in ids {
+      every id: Text {
+        _rest.rows_left().get((viewer.show(), viewer.id, id)) is none or id < found
+      }
+    }
+
+    id = row.key().2
+    prove row.key() == (viewer.show(), viewer.id, id)
+    if is_shown(notices, viewer, cues, id) { ids.push(id) } else { passed += 1 }
+    if ids.size >= count or passed >= max_passed { return Found { ids, stopped_at: id } }
+  }
+
+  Found { ids, stopped_at: none }
 }
 
 // What the viewer followed at the time, or none if they have no such notice.
