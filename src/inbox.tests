@@ -206,3 +206,22 @@ test "no page passes over more than its share of notices that have gone" {
   whole = inbox_page(state, viewer, Wanted {})
   expect whole.notices.size == 1 and whole.next is none
 }
+
+test "a late mark of another version leaves a notice read, or unread, as it was" {
+  with_server(() => {
+    (lear, note) = stage.rehearse_storm()
+    (inbox, subject) = ("{lear.path}/inbox", note.replace("/notes/", "/inbox/"))
+    first = lear.bo.get(inbox).text_at("notices.0.version")
+    _ = lear.insert_cue("2.5", lear.hovel, [])
+    second = lear.bo.get(inbox).text_at("notices.0.version")
+    for version in [second, first, "x"] {
+      expect lear.bo.put(subject, stage.version_json(version)).status() == 204
+      expect not is_unread(lear)
+    }
+
+    _ = lear.insert_cue("2.7", lear.hovel, [])
+    expect is_unread(lear)
+    expect lear.bo.put(subject, stage.version_json(second)).status() == 204
+    expect is_unread(lear)
+  })
+}
