@@ -25,6 +25,7 @@ type Step =
   | follow(Member, ModelFollows)
   | read(Member, Pick)
   | misread(Member, Pick)
+  | read_late(Member, Pick)
   | leave_and_return
   | post(Pick, (LightNumber, Third), Sets)
   | confine(Pick)
@@ -42,6 +43,10 @@ data Reading { differences: List<Difference>, audience: List<Member> }
 fn Reading.unordered(self) -> Reading { Reading { ..self, differences: @differences.sorted() } }
 
 data ModelNotice { path: Text, status: Text, differences: List<Difference>, is_unread: Bool }
+
+// A notice as a member was once shown it, which they may mark at any time afterward. `differences`
+// is sorted.
+data Sighting { member: Member, path: Text, version: Text, differences: List<Difference> }
 
 // `number` is in thousandths. `cue` is none once it's cut.
 data ModelEntry {
@@ -65,6 +70,7 @@ type Run {
   entries: List<ModelEntry> = [],
   members: List<ModelMember> = List.filled(3, ModelMember {}),
   versions: Map<Text, List<(Text, Reading)>> = Map(),
+  sightings: List<Sighting> = [],
 }
 
 fn to_pairs(sets: [(LightNumber, Third)]) -> List<(Int, Int)> {
@@ -259,7 +265,16 @@ fn Run.take_step(edit self, step: Step) {
       is_markable = @notes.any(it => it.path == note) or @notice(member, note) is not none
       refusal = if is_edit(note) { 404 } else { 409 }
       expect @mark(member, note, "another") == if is_markable { 204 } else { refusal }
-      _ = @members[Int(member)].read.swap_remove(note)
+    }
+    :read_late(member, pick) => {
+      seen =
+        @sightings.filter(it => it.member == member and @notes.any(note => note.path == it.path))
+      if seen.is_empty() { return }
+      Sighting { path: note, version, differences, .. } = seen[pick % seen.size]
+      expect @mark(member, note, version) == 204
+      if @notice(member, note)?.differences.sorted() == differences {
+        @members[Int(member)].read[note] = differences
+      }
     }
     :leave_and_return => {
       expect @lear.bo.delete("{path}/company/bo").status() == 204
@@ -381,7 +396,7 @@ fn Run.read_notice(self, notice: json.Node, tags: [Tag]) -> ModelNotice {
 }
 
 // Ann reads pages of one notice, Bo of two, and Cy of three.
-fn Run.compare_inbox(self, member: Member, tags: [Tag]) {
+fn Run.compare_inbox(edit self, member: Member, tags: [Tag]) {
   limit = Int(member) + 1
   expected = @notices(member)
   var from = ""
@@ -390,6 +405,16 @@ fn Run.compare_inbox(self, member: Member, tags: [Tag]) {
     notices = inbox.at("notices").items().map(notice => @read_notice(notice, tags))
     rest = expected[page * limit..]
     expect notices == rest.first_items(limit)
+    for at, notice in notices {
+      version = Text(inbox.at("notices").item(at).at("version").text())
+      @sightings.push_unique(Sighting {
+        member,
+        path: notice.path,
+        version,
+        differences: notice.differences.sorted(),
+      })
+    }
+
     from = inbox.at("next").opt_text() else ""
     expect from.is_empty() == (rest.size <= limit)
   }
@@ -558,6 +583,31 @@ test "the server agrees with the model through a run of moves" (
     for (pick, gap) in moves {
       run.take_step_between_pages(:move(pick, gap))
       run.compare()
+    }
+  })
+}
+
+test "the server agrees with the model whichever versions are marked, as a notice comes and goes" (
+  picks: [Pick; 4],
+) with scenarios {
+  set_time_limit(5m)
+  with_server(() => {
+    var run = Run()
+    run.take_step(:post(0, (3, 1), []))
+
+    // Bo is shown one part of the note, then another, then none, and then the first again.
+    follows: List<List<SceneNumber>> = [[0], [1], [], [0]]
+    for at, scenes in follows {
+      steps: List<Step> = [
+        :follow(:bo, ModelFollows { scenes }),
+        :read_late(:bo, picks[at]),
+        :misread(:bo, 4),
+        :read_late(:bo, picks[3 - at]),
+      ]
+      for step in steps {
+        run.take_step(step)
+        run.compare()
+      }
     }
   })
 }
