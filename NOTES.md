@@ -23,6 +23,7 @@
 13. A write to my show never goes ahead with my query ignored.
 14. Whatever is in someone's inbox, they can be removed or leave, and their old notices never come
     back.
+15. A notice that I've read is only unread again when its changes differ or its note is applied.
 
 ## Other rules
 Cues
@@ -84,6 +85,8 @@ Following
   open.
 - An open note's notice that was read is unread again when that follower's own changes differ from
   the ones that they read. The cues' numbers, order and labels don't count.
+- Marking any version of an open note but the notice's present one gets 204, and changes nothing. So
+  does marking one that the member isn't told of.
 
 Notices of edits and applied notes
 - Everyone who follows a level as an edit or a note changes it, and nobody else, keeps a notice of

@@ -84,7 +84,7 @@ which are for its designers.
 | `POST /renumber` | `first, step` | D | Renumbers every cue |
 | `GET /follows`, `PUT /follows` | `scenes?, lights?` | | Shows or replaces what you follow |
 | `GET /inbox` | | | The open notes that would change a level you follow, and the unread edits and applied notes that did, newest first. Each has your before and after, and a `note` or else an `edit`, which is its history entry |
-| `PUT /inbox/:subject` | `version` | | Marks that version of a notice as read, by the id of its `note` or `edit`. That removes it unless the note is open |
+| `PUT /inbox/:subject` | `version` | | Marks that version of a notice as read, by the id of its `note` or `edit`. That removes it unless the note is open. Any version but its present one changes nothing |
 | `POST /notes` | `cue, text, levels, is_confined?` | D | Proposes new levels in a cue |
 | `GET /notes` | | | Lists the notes, newest first |
 | `GET /notes/:note` | | | A note. An open one has every affected cue, its audience and a `version` |

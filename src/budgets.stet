@@ -15,5 +15,5 @@ pub const long_read = http.Options { slow: :cut, memory }
 // it.
 pub const largest_reply = http.Options { ..long_read, cpu: 2s }
 
-// The change may rewrite every cue.
+// The change may rewrite every cue, or work out what a note does to each.
 pub const long_write = http.Options { cpu: 3s, memory }

@@ -24,7 +24,10 @@ pub fn add_routes(edit router: http.Router<Text>) {
   router.write("PUT /shows/:show/follows", set_follows)
   router.read("GET /shows/:show/follows", show_follows)
   router.with(budgets.largest_reply, group => group.read("GET /shows/:show/inbox", list_notices))
-  router.write("PUT /shows/:show/inbox/:subject", mark_read)
+  router.with(
+    budgets.long_write,
+    group => group.write("PUT /shows/:show/inbox/:subject", mark_read),
+  )
 }
 
 type FollowedLights = List<Light> where it.size <= 5_000, "can have at most 5,000 lights"
@@ -249,7 +252,7 @@ fn notice(state: State, viewer: Viewer, list: CueList, follows: Follows, id: Str
 data NewReceipt is Json { version: Version }
 
 // The member names the version that they read, so a change that came after it still shows as
-// unread.
+// unread. Any other version does nothing, so a late mark can't undo a newer one.
 fn mark_read(
   caller: SignedIn<Text>,
   request: Request,
@@ -261,7 +264,11 @@ fn mark_read(
     viewer = access.writer_for(state, tx, show)
     if not has_kept_notice(state, viewer, subject) {
       _ = notes.find_open(state, viewer, subject)
-      state.receipts.put((show, viewer.id, subject), viewer.seal(Receipt { version: new.version }))
+      if present_version(state, viewer, subject) == new.version {
+        state.receipts.put((show, viewer.id, subject), viewer.seal(Receipt {
+          version: new.version,
+        }))
+      }
     } else if new.version == versions.of_kept(subject, viewer.id) {
       notices.remove(edit state.notices, show, viewer.id, subject)
     }
@@ -270,8 +277,14 @@ fn mark_read(
   })
 }
 
+// Returns none if the viewer isn't told of the note.
+fn present_version(state: State, viewer: Viewer, note: Str) -> Text? {
+  list = cue_list.load(state.cues, viewer)
+  notice(state, viewer, list, own_follows(state, viewer), note)?.version
+}
+
 fn has_kept_notice(state: State, viewer: Viewer, id: Str) -> Bool {
-  // The first test spares an open note the loading of the cue list.
+  // The first test saves loading the cue list twice for an open note.
   state.notices.unread.has((viewer.show(), viewer.id, id))
     and notices.is_shown(state.notices, viewer, cue_list.load(state.cues, viewer).ids(), id)
 }

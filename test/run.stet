@@ -184,7 +184,11 @@ fn main() {
     page = timed("a full inbox", ann, "GET", "/shows/{show}/inbox?from={from}")
     check_count(page, `"after":77`, every_change)
     check_count(page, "\"id\":\"{id}\"", 1)
-    from = json.parse(page).at("next").text()
+    parsed = json.parse(page)
+    version = version_json(parsed.at("notices").item(0))
+    _ = timed("marking an open note", ann, "PUT", "/shows/{show}/inbox/{id}", version)
+    check_count(send(ann, "GET", "/shows/{show}/inbox?from={from}"), `"is_unread":false`, 1)
+    from = parsed.at("next").text()
   }
 
   note: Url = "/shows/{show}/notes/{notes[0]}"
