@@ -207,3 +207,30 @@ test "whatever fails, a move comes with its entry and notices, and a retry adds 
     expect (lear.settings().join(","), lear.history().size, lear.inbox(lear.bo).size) == done
   })
 }
+
+test "a move's entry says where its cue came from, wherever it's shown, and no other entry does" {
+  with_server(() => {
+    lear = stage.plot_storm()
+    expect lear.move(0, "2.5").status() == 200
+    expect lear.inbox(lear.bo) == [["2 12:30>0"]]
+    if each(false, true) {
+      expect lear.ann.post("{lear.path}/renumber", `{"first":10,"step":10}`).status() == 204
+      kill()
+      start([])
+    }
+
+    history = lear.bo.get("{lear.path}/history")
+    for (reply, prefix) in [
+      (history, "entries.0."),
+      (lear.bo.get(lear.newest_entry()), ""),
+      (lear.bo.get("{lear.path}/inbox"), "notices.0.edit."),
+    ] {
+      expect reply.json_at("{prefix}number") == "2.500"
+      expect reply.json_at("{prefix}old_number") == "1.000"
+    }
+
+    for at in 1..=3 {
+      expect not history.json_at("entries.{at}").contains("old_number")
+    }
+  })
+}
