@@ -48,7 +48,7 @@ data ModelNotice { path: Text, status: Text, differences: List<Difference>, is_u
 // is sorted.
 data Sighting { member: Member, path: Text, version: Text, differences: List<Difference> }
 
-// `number` is in thousandths. `cue` is none once it's cut.
+// The numbers are in thousandths. `cue` is none once it's cut.
 data ModelEntry {
   path: Text,
   kind: Text,
@@ -56,6 +56,7 @@ data ModelEntry {
   note: Text?,
   cue: Text?,
   number: Int,
+  old_number: Int?,
   old_levels: List<(Int, Int)>,
   reading: Reading,
 }
@@ -148,6 +149,7 @@ fn Run.new_entry(
   is_confined: Bool,
   reading: Reading,
 ) -> ModelEntry {
+  was = @cues.first_where(it => it.id == cue.id)
   ModelEntry {
     path: @lear.newest_entry(),
     kind,
@@ -155,7 +157,8 @@ fn Run.new_entry(
     note: none,
     cue: cue.id,
     number: cue.number,
-    old_levels: @cues.first_where(it => it.id == cue.id).map(it => levels_of(it)) else [],
+    old_number: if kind == "move" { was?.number } else { none },
+    old_levels: was.map(it => levels_of(it)) else [],
     reading,
   }
 }
@@ -420,6 +423,10 @@ fn Run.compare_inbox(edit self, member: Member, tags: [Tag]) {
   }
 }
 
+fn in_thousandths(number: F64) -> Int {
+  (number * 1000.0).round().to_int() else panic("it's under 100,000")
+}
+
 fn Run.read_entry(self, id: Str, tags: [Tag]) -> ModelEntry {
   path = "{@lear.path}/history/{id}"
   entry = json.parse(@lear.bo.get(path).body)
@@ -431,7 +438,8 @@ fn Run.read_entry(self, id: Str, tags: [Tag]) -> ModelEntry {
     is_confined: entry.at("is_confined").bool(),
     note: entry.at("note").opt_text(),
     cue: entry.at("cue").at("id").opt_text(),
-    number: (entry.at("number").float() * 1000.0).round().to_int() else panic("it's under 100,000"),
+    number: in_thousandths(entry.at("number").float()),
+    old_number: entry.at("old_number").opt_float().map(in_thousandths),
     old_levels: read_levels(entry.root(), "old_levels"),
     reading: Reading {
       differences: read_differences(entry.root()),
