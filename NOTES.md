@@ -55,6 +55,7 @@ Edits
 History
 - It has an entry for each edit, even one that changed nothing on stage, and for each note as it's
   applied. It has nothing from before it was kept.
+- A move's `old_number` never changes. Moves that were entered before it was kept have none.
 - A note's entry has an id of its own, and its author is whoever applied the note.
 - An entry's changes and audience are as they were then, so it still names someone who has left. Its
   cues have their present numbers, order, labels and scenes, and cut ones drop out.

@@ -97,9 +97,10 @@ which are for its designers.
 | `GET /history/:entry` | | | An entry, with its `old_levels`, `affected` and `audience` |
 
 An entry has `id`, `kind` (`insert`, `change`, `move`, `cut` or `note`), `author`, `made_at`,
-`is_confined`, `note?`, `cue?` and `number`. Its `cue` is as it is now, and its `number` is the one
-that it had then, which for a move is the new one. With `is_confined`, an edit leaves every level
-outside its cue's scene as it was. A move can't be confined.
+`is_confined`, `note?`, `cue?`, `number` and `old_number?`. Its `cue` is as it is now, and its `number`
+is the one that it had then. For a move that's the new one, and `old_number` is the one that it had
+just before. With `is_confined`, an edit leaves every level outside its cue's scene as it was. A move
+can't be confined.
 
 Shows, cues, notes, inboxes, threads and the history (as `entries`) come in pages. Ask with
 `?limit=`, and while a reply has a `next`, pass that as `?from=`, even if its page is short or empty. A write that repeats an
@@ -131,8 +132,9 @@ have all of its items, once and in order.
 - No cue is inserted, cut or made to set something else, and no note is applied, without a new entry
   in that show's history.
 - A new entry has just the levels that differ in the cues that remain, with their true before and
-  after, and its cue's number and old levels. If it's confined, every level outside its cue's scene
-  is as it was. That it's confined just when that was asked for is only tested.
+  after, and its cue's number and old levels. A move's also has its cue's old number, and no other
+  does. If it's confined, every level outside its cue's scene is as it was. That it's confined just
+  when that was asked for is only tested, and so is the copy of an entry that its notices show.
 - With each entry, a notice is stored for each member who followed one of its levels, and for nobody
   else. It has the true before and after of the levels that they followed, and no others. The entry's
   audience names just those members.

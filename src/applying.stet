@@ -43,10 +43,12 @@ spec fn spares_other_scenes(noted_at: Int, was: [Cue], now: [Cue]) -> Bool {
   }
 }
 
-// What writing a proposal did. `cue` is an id, and `old_levels` is all that it set before.
+// What writing a proposal did. `cue` is an id, and `old_levels` is all that it set before. Only a
+// move has an `old_number`.
 pub data Written {
   cue: Text,
   number: CueNumber,
+  old_number: CueNumber? = none,
   is_confined: Bool,
   old_levels: Levels,
   outcome: Outcome,
@@ -77,6 +79,7 @@ pub spec fn Written.is_true_of(
 pub spec fn Written.is_true_of_move(self, show: Text, before: CueTable, after: CueTable) -> Bool {
   changes_only_number(before, after, (show, @cue), @number)
     and before.row((show, @cue)) is some(stored)
+    and @old_number == contents(stored).number
     and @old_levels == contents(stored).cue.levels.value
     and not @is_confined
     and any was: CueList {
@@ -120,6 +123,7 @@ pub spec fn Written.is_true_in(self, kind: Kind, was: CueList, now: CueList, edi
   tag = (if kind == :cut { was.tags.get(edited) } else { now.tags.get(edited) }) else return false
   tag.id == @cue
     and tag.number == @number
+    and @old_number is none
     and lines_up(kind, was, now, edited)
     and if kind == :insert {
       @old_levels.is_empty()

@@ -32,6 +32,7 @@ pub data EntryReply is Json {
   note: Text?,
   cue: CueTag?,
   number: CueNumber,
+  old_number: CueNumber?,
 }
 
 pub fn entry_reply(state: State, viewer: Viewer, id: Str, entry: Entry) -> EntryReply {
@@ -44,6 +45,7 @@ pub fn entry_reply(state: State, viewer: Viewer, id: Str, entry: Entry) -> Entry
     note: entry.note,
     cue: cue_list.find_tag(state.cues, viewer, entry.cue),
     number: entry.number,
+    old_number: entry.old_number,
   }
 }
 

@@ -39,6 +39,7 @@ pub fn move(
   written = Written {
     cue: id,
     number,
+    old_number: was.tags[origin].number,
     is_confined: false,
     old_levels: numbered.cue.levels,
     outcome: Outcome.of_move(now.tags.map(tag => copy tag.id), was.cues, now.cues, moved),

@@ -43,6 +43,7 @@ pub spec fn written_by(record: Record) -> Written {
   Written {
     cue: record.entry.cue,
     number: record.entry.number,
+    old_number: record.entry.old_number,
     is_confined: record.entry.is_confined,
     old_levels: record.old_levels,
     outcome: record.outcome,
@@ -95,8 +96,18 @@ pub fn enter(
   claim notices.only_adds((old state).notices, state.notices)
 
   id = tx.new_id()
-  Written { cue, number, is_confined, old_levels, outcome } = take written
-  entry = Entry { kind, author: designer.name, made_at: tx.now, is_confined, note, cue, number }
+  Written { cue, number, old_number, is_confined, old_levels, outcome } = take written
+  entry = Entry {
+    kind,
+    author: designer.name,
+    made_at: tx.now,
+    is_confined,
+    note,
+    cue,
+    number,
+    old_number,
+  }
+
   edit_entry = if note is none { some(entry) } else { none }
   told = notices.add(edit state.notices, state.follows, designer, note else id, outcome, edit_entry)
   audience = names_of(state, designer, told, outcome)

@@ -122,7 +122,8 @@ pub data Receipt { version: Version }
 pub type Kind = insert | change | cut | note | move
 
 // An edit, or the applying of a note. `note` and `cue` are ids, `author` is a member's name, and
-// `number` is the one that the cue had then.
+// `number` is the one that the cue had then. `old_number` is the one that it had just before a
+// move. Other kinds have none, and nor do the moves from before it was kept.
 pub data Entry {
   kind: Kind,
   author: Text,
@@ -131,6 +132,7 @@ pub data Entry {
   note: Text?,
   cue: Text,
   number: CueNumber,
+  old_number: CueNumber? = none,
 }
 
 // An entry in the history, with what it did. `audience` has the names of those who were told.
