@@ -10,8 +10,8 @@ import ../test/driving {
 }
 
 fn check_has_just_note(bo: web.Client, show: Str, note: Str) {
-  for limit in ["1", ""] {
-    inbox = within(5s, "his inbox after the cut", bo, "GET", "/shows/{show}/inbox?limit={limit}")
+  for query in ["limit=1", ""] {
+    inbox = within(5s, "his inbox after the cut", bo, "GET", "/shows/{show}/inbox?{query}")
     for part in [
       "\"id\":\"{note}\"",
       `"version"`,
