@@ -1,8 +1,7 @@
 # Notes
 
 ## Open questions
-- Should a move be in the history? Its ticket mentions neither that nor followers. A move past another
-  cue changes levels, so rule 9 has it notify, and a notice names its entry. So it's taken as an edit.
+None.
 
 ## Rules that must always hold
 1. I'm told of an open note exactly when a level that I follow would differ, and I'm shown the true
@@ -44,6 +43,10 @@ Edits
 - An edit is inserting a cue, cutting one, moving one past another, or changing what one sets.
   Changing only numbers, labels or scenes, with the order kept, isn't one. Nor is sending a cue the
   levels that it already sets, in any order.
+- Every edit is in the history, so a move past another cue is. Changing a cue's scene isn't, and
+  tells nobody.
+- Cutting a cue tells only those whose levels differ in the cues that remain.
+- An edit takes no version, so `levels` that are sent from an old reading can wipe out a restore.
 - Its changes are the levels on stage that differ, in the cues that remain. A new cue's before is
   what it would have inherited, and a moved cue's is the look that it had in its old place.
 - Its cue's scene and number are those that the request leaves it with, or that it was cut with.
@@ -126,13 +129,19 @@ Limits
   from filling the storage, after which every show gets 507 for anything that it adds.
 - An inbox in a show at every quota takes seconds. Dozens of those at once hold up other shows, and
   some time out.
-- A history entry takes about 1 KB of memory, and up to 450 KB if it changed 2,000 lights in 2,000
-  cues. So a show's history takes from 1 MB to 450 MB, and about half of that on disk.
+- Unread notices and moves have no limit, so a follower who reads nothing can fill the server. It's
+  full at three quarters of its memory limit. Members can still be removed or leave then.
+- A history entry takes about 1 KB of memory, and 150 bytes for each cue and 70 for each light that it
+  changed. So one light through 2,000 cues takes 300 KB, and 2,000 lights take 450 KB. Without moves,
+  a show's history takes from 1 MB to 450 MB.
 - A move's entry also has each level that differs in the moved cue. If that's all 99,999 lights, it
-  takes 4.5 MB, so a history of nothing else takes 4.5 GB, and nearly as much on disk.
+  takes 4.5 MB, so a history of nothing else takes 4.5 GB.
 - The notices of an edit or an applied note take as much again as its entry, until they're all read
-  or their members leave, even if their cues have been cut. Each follower adds a few hundred bytes,
-  and up to 140 KB if they follow every scene and light of the largest edit, which is 27 MB for 200
-  of them. For the largest move that's about 45 MB.
+  or their members leave, even if their cues have been cut. So with one follower who reads nothing,
+  about 625 edits of one light through 2,000 cues fill a server that has 512 MB.
+- Each follower adds about 400 bytes to that, and up to 140 KB if they follow every scene and light of
+  the largest edit, which is 27 MB for 200 of them. For the largest move that's about 50 MB.
+- The data takes a little over half as much on disk, and two or three times that while the store
+  rewrites its log.
 - The largest entry or notice is a reply of 150 MB, and reading it may take up to 1 GB of memory.
   If working out so large a reply takes just under 2 seconds, it can get 500, and can be tried again.

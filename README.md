@@ -116,6 +116,15 @@ the cue that has one can let the new level through into another scene, whose fol
 empty cue that's inserted ahead of a restore inherits the new level, and nobody is told, since no
 level changed.
 
+**Three things can change a scene in ways that you may not expect:**
+- Changing a cue's scene is no edit, so it isn't in the history and nobody is told. If you take a cue
+  out of a scene, edit, and put it back, that scene's followers don't hear of its new level, even if
+  the edit was confined.
+- Cutting a cue tells only those whose levels differ in the cues that remain. So a scene can lose a
+  cue, even its only one, with nothing in its followers' inboxes.
+- An edit takes no version. `levels` replaces all that a cue sets, so if it's sent from an old reading,
+  it can wipe out a restore that was written since. Followers are told, but read the cue again first.
+
 NOTES.md has the limits and the finer rules.
 
 ## What's proved, and what's tested
@@ -207,6 +216,7 @@ have all of its items, once and in order.
   the list, apart from a cue that it moves.
 - Every route that changes a show refuses a malformed body, an unknown field or a query parameter, and
   changes nothing.
+- Marking any version but a notice's present one changes nothing.
 - Any name that can sign up can be added to a show, be removed and leave.
 - Crashes, disk faults and races lose no acknowledged objection, and never apply half a note or
   make half an edit, or do either without its notices. A retried edit is entered once.
@@ -216,3 +226,7 @@ have all of its items, once and in order.
   changes 200 lights in 2,000 cues for all 200 members. The slowest request, an inbox that searches
   200 such notes, takes 2 to 5 seconds. The largest edit, of 2,000 lights in 2,000 cues, takes 0.3
   seconds. The largest move, of 1,000 lights past 1,999 cues that set all the rest, takes 0.4.
+- An inbox of the largest moves comes in time, before and after their cue is cut (test/inboxes.stet).
+  The scripts in slow/ take minutes, so run them by hand with slow/run.sh. In those, an inbox with 400
+  such moves, or with 400,000 notices that have gone, comes within 5 seconds. Removing a member with
+  400,000 notices takes under 2, and holds up no other write for that long.
