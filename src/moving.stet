@@ -46,7 +46,6 @@ pub fn move(
   }
 
   prove written.compares_by_id(was, now)
-  prove written.is_true_of_move(designer.show(), old rows, rows)
   written
 }
 

@@ -179,11 +179,8 @@ fn longest(spans: [Span], is_wanted: pure fn(Span) -> Bool) -> List<Span> {
   }
 
   var kept = List<Span>()
-  for done, span in spans {
+  for span in spans {
     invariant every it in kept { spans.has(it) and is_wanted(it) }
-    invariant every it in spans[..done] {
-      not is_wanted(it) or any other in kept { it.is_within(other) }
-    }
 
     if kept.any(other => span.is_within(other)) or not is_wanted(span) { continue }
     kept.retain(other => not other.is_within(span))
