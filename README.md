@@ -102,11 +102,11 @@ is the one that it had then. For a move that's the new one, and `old_number` is 
 just before. With `is_confined`, an edit leaves every level outside its cue's scene as it was. A move
 can't be confined.
 
-Shows, cues, notes, inboxes, threads and the history (as `entries`) come in pages. Ask with
-`?limit=`, and while a reply has a `next`, pass that as `?from=`, even if its page is short or empty. A write that repeats an
-`Idempotency-Key` header isn't done twice. An error is `{error, message}`. Malformed JSON or an
-unknown field gets 400, and so does any query parameter on a write to `/shows` or below it. A write to
-a show that has no body in the table takes none or `{}`, and so do `apply` and a cut.
+Shows, cues, notes, inboxes, threads and the history (as `entries`) come in pages. Ask with `?limit=`,
+and while a reply has a `next`, pass that as `?from=`, even if its page is short or empty. A write
+that repeats an `Idempotency-Key` header isn't done twice. An error is `{error, message}`. Malformed
+JSON or an unknown field gets 400, and so does any query parameter on a write to `/shows` or below it.
+A write to a show that has no body in the table takes none or `{}`, and so do `apply` and a cut.
 
 To apply only what you've read, send `apply` the note's `version`. If its audience or its changes
 differ by then, you get 409 `stale_note`, and nothing happens.
@@ -158,7 +158,8 @@ have all of its items, once and in order.
 - Only a show's designers change its cues.
 - A show's stored rows are only read for a member of its company, or by the rules that check a change.
   That doesn't cover their ids, how many there are, or what they're looked up by, such as cue numbers
-  and the names of those who posted. Nor does it cover the ids that mark a past member's notices. That outsiders don't learn those is only tested.
+  and the names of those who posted. Nor does it cover the ids that mark a past member's notices. That
+  outsiders don't learn those is only tested.
 
 **Proved of what today's routes work out,** from any stored cues, notes and follows:
 - A cue list is loaded with all of its show's cues and no others, and is saved whole.
