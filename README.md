@@ -9,11 +9,10 @@ cue. Each follower's inbox then has their own before and after. Objections are t
 note, beside the restoring changes that would confine it to its scene. Once the note is applied, its
 followers keep a notice of what it did until they mark that as read.
 
-A designer can also edit the cues directly. An edit can be confined like a note, and its followers
-keep a notice too. The show's history says who made each edit or applied each note, and what it did.
-
-A cue can be moved earlier or later, and takes its notes with it. Lights then track in the new order,
-so a move past another cue is an edit too.
+A designer can also edit the cues directly. An edit is inserting a cue, cutting one, changing what
+one sets, or moving one past another. A moved cue takes its notes with it, even open ones, and lights
+then track in the new order. An edit's followers keep a notice too, and the show's history says who
+made each edit or applied each note, and what it did.
 
 ## Running it
 
@@ -111,10 +110,11 @@ A write to a show that has no body in the table takes none or `{}`, and so do `a
 To apply only what you've read, send `apply` the note's `version`. If its audience or its changes
 differ by then, you get 409 `stale_note`, and nothing happens.
 
-**Once they're written, the restores of a note or an edit are ordinary levels.** Cutting or moving
-the cue that has one can let the new level through into another scene, whose followers are told. An
-empty cue that's inserted ahead of a restore inherits the new level, and nobody is told, since no
-level changed.
+**Once they're written, the restores of a note or an edit are ordinary levels.** They stay in their
+cues, so cutting or moving the cue that has one can let the new level through into another scene,
+whose followers are told. An empty cue that's inserted ahead of a restore inherits the new level, and
+nobody is told, since no level changed. A restore also stops a later note from reaching a scene that
+resumes.
 
 **Three things can change a scene in ways that you may not expect:**
 - Changing a cue's scene is no edit, so it isn't in the history and nobody is told. If you take a cue
