@@ -4,7 +4,7 @@ import server/scenarios { Reply, TestClient, kill, start }
 import ./model {
   Difference, LightNumber, ModelCue, ModelFollows, ModelMember, ModelNote, SceneNumber,
 }
-import ./stage { Rehearsal, version_json, with_server }
+import ./stage { id_in, Rehearsal, version_json, with_server }
 
 // With so few lights and levels, steps often meet, and often propose the level that a light has.
 type Third = Int where 0 <= it < 3
@@ -81,7 +81,6 @@ fn to_pairs(sets: [(LightNumber, Third)]) -> List<(Int, Int)> {
 fn decimal(thousandths: Int) -> Text { "{thousandths / 1000}.{(thousandths % 1000).zero_pad(3)}" }
 
 fn is_edit(path: Str) -> Bool { path.contains("/history/") }
-fn id_in(path: Str) -> Text { path.cut_last('/').1 else panic("a path has a slash") }
 
 fn Run.scene_id(self, scene: SceneNumber) -> Text { [@lear.court, @lear.heath, @lear.hovel][scene] }
 
@@ -120,10 +119,6 @@ fn Run.notice(self, member: Member, path: Text) -> ModelNotice? {
 
 fn Run.notices(self, member: Member) -> List<ModelNotice> {
   @posted.reversed().filter_map(path => @notice(member, path))
-}
-
-fn Run.mark(self, member: Member, path: Str, version: Str) -> Int {
-  @client(member).put("{@lear.path}/inbox/{id_in(path)}", version_json(version)).status()
 }
 
 fn Run.reading_by(self, differences: fn(ModelFollows) -> List<Difference>) -> Reading {
@@ -259,22 +254,23 @@ fn Run.take_step(edit self, step: Step) {
       if notices.is_empty() { return }
       at = pick % notices.size
       version = @client(member).get("{path}/inbox").text_at("notices.{at}.version")
-      expect @mark(member, notices[at].path, version) == 204
+      expect @lear.mark(@client(member), notices[at].path, version) == "204"
       @members[Int(member)].read[notices[at].path] = notices[at].differences.sorted()
       _ = @members[Int(member)].kept.swap_remove(notices[at].path)
     }
     :misread(member, pick) => {
       note = copy @posted[pick % @posted.size]
       is_markable = @notes.any(it => it.path == note) or @notice(member, note) is not none
-      refusal = if is_edit(note) { 404 } else { 409 }
-      expect @mark(member, note, "another") == if is_markable { 204 } else { refusal }
+      refusal = if is_edit(note) { "404 not_found" } else { "409 note_closed" }
+      expect @lear.mark(@client(member), note, "another")
+        == if is_markable { "204" } else { refusal }
     }
     :read_late(member, pick) => {
       seen =
         @sightings.filter(it => it.member == member and @notes.any(note => note.path == it.path))
       if seen.is_empty() { return }
       Sighting { path: note, version, differences, .. } = seen[pick % seen.size]
-      expect @mark(member, note, version) == 204
+      expect @lear.mark(@client(member), note, version) == "204"
       if @notice(member, note)?.differences.sorted() == differences {
         @members[Int(member)].read[note] = differences
       }

@@ -14,7 +14,7 @@ fn sample(route: Str, path: Str, body: Str = `{}`) -> Sample { Sample { route, p
 // A request for each route, in an order in which they all succeed.
 fn samples(lear: Rehearsal, note: Str) -> List<Sample> {
   (show, cue) = (lear.path, "{lear.path}/cues/{lear.cues[2]}")
-  (other, id) = (lear.post_note(lear.cues[0], [(12, 90)]), note.trim_prefix("{show}/notes/"))
+  (other, id) = (lear.post_note(lear.cues[0], [(12, 90)]), stage.id_in(note))
   [
     sample("POST /shows", "/shows", `{"title":"Hamlet"}`),
     sample("PUT /shows/:show/company/:name", "{show}/company/cy", `{"role":"designer"}`),

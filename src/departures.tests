@@ -2,7 +2,7 @@
 // sweep's steps by hand.
 import server/private_rows { Private }
 import ./following { Follows }
-import ./state { Note }
+import ./samples
 
 type Count = Int where 1 <= it <= 300
 type Step = edits(Count) | post(Count) | apply(Count) | leave | sweep
@@ -26,15 +26,7 @@ fn Run.take_step(edit self, step: Step) {
     :edits(count) => for _ in 0..count { @tell(@new_id()) }
     :post(count) => for _ in 0..count {
       id = @new_id()
-      note = Note {
-        cue: "storm",
-        author: "ann",
-        posted_at: Moment.epoch(),
-        text: "Up",
-        levels: Map(),
-      }
-
-      @state.notes.insert(("lear", id), Private("lear", note))
+      @state.notes.insert(("lear", id), Private("lear", samples.note()))
       @open.push(id)
     }
     :apply(count) => for _ in 0..count {

@@ -5,10 +5,6 @@ import ./stage { Rehearsal, confined, levels, rehearse_heath, summarize, version
 
 with scenarios
 
-fn mark(lear: Rehearsal, entry: Str, version: Str) -> Int {
-  lear.bo.put(entry.replace("/history/", "/inbox/"), version_json(version)).status()
-}
-
 fn cut_confined(lear: Rehearsal, at: Size) -> Reply {
   lear.ann.call("DELETE", lear.cue_path(at), `{"is_confined":true}`)
 }
@@ -36,9 +32,9 @@ test "a change is entered in the history, and its followers keep a notice until 
     expect entry.json_at("audience") == `["bo"]`
 
     version = inbox.text_at("notices.0.version")
-    expect mark(lear, path, "another") == 204 and lear.inbox(lear.bo).size == 1
-    expect mark(lear, path, version) == 204 and lear.inbox(lear.bo).is_empty()
-    expect mark(lear, path, version) == 404
+    expect lear.mark(lear.bo, path, "another") == "204" and lear.inbox(lear.bo).size == 1
+    expect lear.mark(lear.bo, path, version) == "204" and lear.inbox(lear.bo).is_empty()
+    expect lear.mark(lear.bo, path, version) == "404 not_found"
     kill()
     start([])
     expect lear.cy.get(path).body == entry.body

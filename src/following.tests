@@ -1,11 +1,7 @@
-import ./samples { describe, five_cues, propose }
+import ./samples { describe, five_cues, follow, propose }
 
 // Light 1 goes from 30 to 60 on the heath and in the hovel, and light 2 from 0 to 10 in one cue.
 fn sample_effect() -> Effect { propose(1, [(1, 60), (2, 10)]).effect(five_cues()) }
-
-fn follow(scenes: List<Text>, lights: List<Light>) -> Follows {
-  Follows { scenes: Set.of(scenes), lights: Set.of(lights) }
-}
 
 test "a follower is shown their scenes' changes and their lights'" {
   expect describe(follow(["hovel"], []).share(five_cues(), sample_effect()))

@@ -119,8 +119,7 @@ test "a show keeps its newest 1,000 entries, and an unread notice outlasts its e
     expect lear.bo.get("{lear.path}/inbox").body == inbox.body
     expect inbox.text_at("notices.0.edit.author") == "ann"
     expect lear.inbox(lear.bo) == [["2 12:30>70", "3 12:30>70"]]
-    version = stage.version_json(inbox.text_at("notices.0.version"))
-    expect lear.bo.put(entry.replace("/history/", "/inbox/"), version).status() == 204
+    expect lear.mark(lear.bo, entry, inbox.text_at("notices.0.version")) == "204"
     expect lear.inbox(lear.bo).is_empty()
   })
 }

@@ -9,15 +9,6 @@ import ./stage { Rehearsal, rehearse, summarize, with_server }
 
 with scenarios
 
-fn is_unread(lear: Rehearsal) -> Bool {
-  lear.bo.get("{lear.path}/inbox").json_at("notices.0.is_unread") == "true"
-}
-
-fn mark_as_read(lear: Rehearsal, inbox: Reply) {
-  body = json.object().put("version", inbox.text_at("notices.0.version")).finish()
-  expect lear.bo.put("{lear.path}/inbox/{inbox.text_at("notices.0.note.id")}", body).status() == 204
-}
-
 test "each follower is shown their own before and after, and nobody else is told" {
   with_server(() => {
     lear = rehearse()
@@ -94,20 +85,20 @@ test "a notice that's been read is unread again only when the follower's own cha
   with_server(() => {
     lear = rehearse()
     lear.follow(lear.bo, [lear.hovel], [])
-    _ = lear.post_note(lear.cues[1], [(1, 60)])
-    expect is_unread(lear)
-    inbox = lear.bo.get("{lear.path}/inbox")
-    mark_as_read(lear, inbox)
+    note = lear.post_note(lear.cues[1], [(1, 60)])
+    expect lear.is_unread(lear.bo)
+    first = lear.newest_version(lear.bo)
+    expect lear.mark(lear.bo, note, first) == "204"
     expect lear.ann.post("{lear.path}/renumber", `{"first":10,"step":10}`).status() == 204
     _ = lear.insert_cue("25", lear.heath, [])
-    expect not is_unread(lear)
+    expect not lear.is_unread(lear.bo)
 
     _ = lear.insert_cue("45", lear.hovel, [])
-    expect is_unread(lear)
-    mark_as_read(lear, inbox)  // This copy is from before the new cue.
-    expect is_unread(lear)
-    mark_as_read(lear, lear.bo.get("{lear.path}/inbox"))
-    expect not is_unread(lear)
+    expect lear.is_unread(lear.bo)
+    expect lear.mark(lear.bo, note, first) == "204"  // This version is from before the new cue.
+    expect lear.is_unread(lear.bo)
+    expect lear.mark(lear.bo, note, lear.newest_version(lear.bo)) == "204"
+    expect not lear.is_unread(lear.bo)
   })
 }
 
@@ -140,31 +131,14 @@ fn state_with(subjects: [Subject]) -> State {
   }))
 
   for at, subject in subjects {
-    (id, now) = (subject_id(at), Moment.epoch())
+    id = subject_id(at)
     if subject == :open_note {
-      note = Note {
-        cue: "storm",
-        author: "ann",
-        posted_at: now,
-        text: "Up",
-        levels: Map.of_pairs([(1, 60)]),
-      }
-
-      state.notes.put(("lear", id), Private("lear", note))
+      state.notes.put(("lear", id), Private("lear", samples.note()))
       continue
     }
 
     cue: Text = if subject == :kept { "storm" } else { "cut" }
-    entry = Entry {
-      kind: :change,
-      author: "ann",
-      made_at: now,
-      is_confined: false,
-      note: none,
-      cue,
-      number: 1,
-    }
-
+    entry = Entry { ..samples.entry(), cue }
     outcome = Outcome {
       cues: Map.of_pairs([(cue, ChangedCue { scene: "heath", position: 0 })]),
       spans: [Span { change: Change { light: 1, before: 60, after: 0 }, until: 1 }],
@@ -210,18 +184,17 @@ test "no page passes over more than its share of notices that have gone" {
 test "a late mark of another version leaves a notice read, or unread, as it was" {
   with_server(() => {
     (lear, note) = stage.rehearse_storm()
-    (inbox, subject) = ("{lear.path}/inbox", note.replace("/notes/", "/inbox/"))
-    first = lear.bo.get(inbox).text_at("notices.0.version")
+    first = lear.newest_version(lear.bo)
     _ = lear.insert_cue("2.5", lear.hovel, [])
-    second = lear.bo.get(inbox).text_at("notices.0.version")
+    second = lear.newest_version(lear.bo)
     for version in [second, first, "x"] {
-      expect lear.bo.put(subject, stage.version_json(version)).status() == 204
-      expect not is_unread(lear)
+      expect lear.mark(lear.bo, note, version) == "204"
+      expect not lear.is_unread(lear.bo)
     }
 
     _ = lear.insert_cue("2.7", lear.hovel, [])
-    expect is_unread(lear)
-    expect lear.bo.put(subject, stage.version_json(second)).status() == 204
-    expect is_unread(lear)
+    expect lear.is_unread(lear.bo)
+    expect lear.mark(lear.bo, note, second) == "204"
+    expect lear.is_unread(lear.bo)
   })
 }

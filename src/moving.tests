@@ -112,12 +112,11 @@ test "a move that only reorders a note's affected cues keeps its version, and it
     for (inserted, stops) in [("1.5", ["6", "1.2"]), ("2.5", ["7", "2.2"])] {
       _ = lear.insert_cue(inserted, lear.heath, [])
       version = lear.ann.get(note).text_at("version")
-      seen = lear.bo.get("{lear.path}/inbox").text_at("notices.0.version")
-      expect lear.bo.put(note.replace("/notes/", "/inbox/"), version_json(seen)).status() == 204
+      expect lear.mark(lear.bo, note, lear.newest_version(lear.bo)) == "204"
       for number in stops {
         expect lear.move(2, number).status() == 200
         expect lear.ann.get(note).text_at("version") == version
-        expect lear.bo.get("{lear.path}/inbox").json_at("notices.0.is_unread") == "false"
+        expect not lear.is_unread(lear.bo)
       }
     }
 

@@ -184,11 +184,7 @@ test "only leaving the version out skips its check" {
   with_server(() => {
     (lear, note) = rehearse_storm()
     version = lear.ann.get(note).text_at("version")
-    for other in [
-      "",
-      version.repeat(9),
-      lear.bo.get("{lear.path}/inbox").text_at("notices.0.version"),
-    ] {
+    for other in ["", version.repeat(9), lear.newest_version(lear.bo)] {
       expect lear.ann.post("{note}/apply", version_json(other)).text_at("error") == "stale_note"
     }
 

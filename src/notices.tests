@@ -5,34 +5,24 @@ import ./state { max_removed_notices }
 
 with scenarios
 
-fn first_version(lear: Rehearsal, member: TestClient) -> Text {
-  member.get("{lear.path}/inbox").text_at("notices.0.version")
-}
-
-// Returns the status, or else the error's code.
-fn mark(member: TestClient, note: Str, version: Str) -> Text {
-  reply = member.put(note.replace("/notes/", "/inbox/"), version_json(version))
-  if reply.status() == 204 { "204" } else { "{reply.status()} {reply.text_at("error")}" }
-}
-
 test "a follower keeps an unread notice of an applied note, until they mark its new version" {
   with_server(() => {
     (lear, note) = rehearse_storm()
-    proposed = first_version(lear, lear.bo)
-    expect mark(lear.bo, note, proposed) == "204"
+    proposed = lear.newest_version(lear.bo)
+    expect lear.mark(lear.bo, note, proposed) == "204"
     expect lear.ann.post("{note}/apply", "").status() == 200
     expect lear.inbox(lear.bo) == [["2 12:30>70"]] and lear.inbox(lear.cy).is_empty()
     inbox = lear.bo.get("{lear.path}/inbox")
     expect inbox.text_at("notices.0.note.status") == "applied"
     expect inbox.json_at("notices.0.is_unread") == "true"
 
-    expect mark(lear.bo, note, proposed) == "204"
+    expect lear.mark(lear.bo, note, proposed) == "204"
     expect lear.bo.get("{lear.path}/inbox").body == inbox.body
-    applied = first_version(lear, lear.bo)
-    expect mark(lear.cy, note, applied) == "409 note_closed"
-    expect mark(lear.bo, note, applied) == "204"
+    applied = lear.newest_version(lear.bo)
+    expect lear.mark(lear.cy, note, applied) == "409 note_closed"
+    expect lear.mark(lear.bo, note, applied) == "204"
     expect lear.inbox(lear.bo).is_empty()
-    expect mark(lear.bo, note, applied) == "409 note_closed"
+    expect lear.mark(lear.bo, note, applied) == "409 note_closed"
   })
 }
 
@@ -53,7 +43,7 @@ test "a notice keeps its before and after through edits and restarts, until its 
     version = lear.bo.get("{lear.path}/inbox").text_at("notices.1.version")
     expect lear.ann.delete(hovel).status() == 204
     expect lear.inbox(lear.bo).is_empty()
-    expect mark(lear.bo, note, version) == "409 note_closed"
+    expect lear.mark(lear.bo, note, version) == "409 note_closed"
   })
 }
 
@@ -93,7 +83,7 @@ test "a cut cue drops out of a notice, and one that's moved to another scene sta
     (lear, note) = rehearse_storm()
     lear.follow(lear.cy, [], [12])
     expect lear.ann.post("{note}/apply", "").status() == 200
-    version = first_version(lear, lear.cy)
+    version = lear.newest_version(lear.cy)
     _ = lear.insert_cue("2.5", lear.hovel, [])
     moved = stage.cue_json("2", lear.dover, [])
     expect lear.ann.patch("{lear.path}/cues/{lear.cues[1]}", moved).status() == 200
@@ -104,7 +94,7 @@ test "a cut cue drops out of a notice, and one that's moved to another scene sta
       expect member.get("{lear.path}/inbox").text_at("notices.1.affected.0.cue.scene") == lear.dover
     }
 
-    expect mark(lear.cy, note, version) == "204"
+    expect lear.mark(lear.cy, note, version) == "204"
     expect lear.inbox(lear.cy) == [["2 12:70>0", "2.500 12:70>0"]] and lear.inbox(lear.bo).size == 2
   })
 }
@@ -112,15 +102,15 @@ test "a cut cue drops out of a notice, and one that's moved to another scene sta
 test "marking a proposal as it's applied doesn't mark the notice of what it did" {
   with_server(() => {
     (lear, note) = rehearse_storm()
-    proposed = first_version(lear, lear.bo)
+    proposed = lear.newest_version(lear.bo)
     simulate(only: [], () => _ = tasks.map_index(2, i => if i == 0 {
       expect lear.ann.post("{note}/apply", "").status() == 200
     } else {
-      expect mark(lear.bo, note, proposed) == "204"
+      expect lear.mark(lear.bo, note, proposed) == "204"
     }))
 
     expect lear.inbox(lear.bo) == [["2 12:30>70"]]
-    expect lear.bo.get("{lear.path}/inbox").json_at("notices.0.is_unread") == "true"
+    expect lear.is_unread(lear.bo)
   })
 }
 
@@ -129,9 +119,9 @@ test "two followers who read and leave at once don't take a third's notice with 
     (lear, note) = rehearse_storm()
     for member in [lear.ann, lear.cy] { lear.follow(member, [], [12]) }
     expect lear.ann.post("{note}/apply", "").status() == 200
-    version = first_version(lear, lear.ann)
+    version = lear.newest_version(lear.ann)
     simulate(only: [], () => _ = tasks.map_index(2, i => if i == 0 {
-      expect mark(lear.ann, note, version) == "204"
+      expect lear.mark(lear.ann, note, version) == "204"
     } else {
       expect lear.cy.delete("{lear.path}/company/cy").status() == 204
     }))
@@ -202,8 +192,8 @@ test "someone who is added again can't mark an old notice, and others keep their
     (old, others) = (lear.bo.get("{lear.path}/inbox"), lear.inbox(lear.cy))
     expect lear.ann.delete("{lear.path}/company/bo").status() == 204
     expect lear.ann.put("{lear.path}/company/bo", `{"role":"staff"}`).status() == 200
-    subject = "{lear.path}/inbox/{old.text_at("notices.0.edit.id")}"
-    expect mark(lear.bo, subject, old.text_at("notices.0.version")) == "404 not_found"
+    subject = "{lear.path}/history/{old.text_at("notices.0.edit.id")}"
+    expect lear.mark(lear.bo, subject, old.text_at("notices.0.version")) == "404 not_found"
     expect becomes_true(1m, () => stored_rows("notices.unread").size == 3)
     expect lear.inbox(lear.cy) == others
   })

@@ -1,14 +1,9 @@
-import ./samples { describe, five_cues, propose }
-import ./tracking { Light }
+import ./samples { describe, five_cues, follow, propose }
 
 const ids: List<Text> = ["a", "b", "c", "d", "e"]
 
 // Light 1 goes from 30 to 60 on the heath and in the hovel, and light 2 from 0 to 10 in one cue.
 fn sample() -> Outcome { Outcome.of(ids, five_cues(), propose(1, [(1, 60), (2, 10)])) }
-
-fn follow(scenes: List<Text>, lights: List<Light>) -> Follows {
-  Follows { scenes: Set.of(scenes), lights: Set.of(lights) }
-}
 
 test "an outcome shows a follower their scenes' changes and their lights'" {
   expect describe(ids.map(id => sample().share(follow(["hovel"], [2]), id)))

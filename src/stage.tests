@@ -21,6 +21,8 @@ pub fn add_scene(designer: TestClient, show: Str, name: Str) -> Text {
   designer.post("{show}/scenes", json.object().put("name", name).finish()).text_at("id")
 }
 
+pub fn id_in(path: Str) -> Text { path.cut_last('/').1 else panic("a path has a slash") }
+
 // The JSON for pairs of a light and its level.
 pub fn levels(pairs: [(Int, Int)]) -> Text {
   "[" + pairs.map(((light, level)) => "\{\"light\":{light},\"level\":{level}}").join(",") + "]"
@@ -173,6 +175,23 @@ pub fn Rehearsal.follow(self, member: TestClient, scenes: List<Text>, lights: Li
 pub fn Rehearsal.inbox(self, member: TestClient) -> List<List<Text>> {
   reply = member.get("{@path}/inbox")
   List.filled_by(reply.int_at("notices.size"), at => summarize(reply, "notices.{at}."))
+}
+
+// The version of the newest notice in a member's inbox.
+pub fn Rehearsal.newest_version(self, member: TestClient) -> Text {
+  member.get("{@path}/inbox").text_at("notices.0.version")
+}
+
+// Whether the newest notice in a member's inbox is unread.
+pub fn Rehearsal.is_unread(self, member: TestClient) -> Bool {
+  json.parse(member.get("{@path}/inbox").body).at("notices").item(0).at("is_unread").bool()
+}
+
+// Marks a version of a notice as read. `subject` is the path of its note or its edit's entry.
+// Returns the status, and any error's code, as in "204" or "409 note_closed".
+pub fn Rehearsal.mark(self, member: TestClient, subject: Str, version: Str) -> Text {
+  reply = member.put("{@path}/inbox/{id_in(subject)}", version_json(version))
+  if reply.status() == 204 { "204" } else { "{reply.status()} {reply.text_at("error")}" }
 }
 
 pub fn Rehearsal.add_designer(self, name: Str) -> TestClient {

@@ -3,6 +3,7 @@
 
 import ./notices
 import ./proposals { Change, Span }
+import ./samples
 
 // Ann has founded the show "lear", and Bo is on its staff.
 fn sample() -> State {
@@ -13,25 +14,15 @@ fn sample() -> State {
   state.follows.put(("lear", "ann"), Private("lear", Follows { lights: Set.of([1]) }))
   add_scene(edit state, "heath")
   put_cue(edit state, "storm", 1)
-  put_note(edit state, "open", sample_note())
+  put_note(edit state, "open", samples.note())
   put_post(edit state, "first", "ann")
-  put_note(edit state, "closed", Note { ..sample_note(), status: :withdrawn })
+  put_note(edit state, "closed", Note { ..samples.note(), status: :withdrawn })
   state
 }
 
 fn put_post(edit state: State, id: Str, author: Str) {
   post = Post { reply_to: none, author, posted_at: Moment.epoch(), text: "No." }
   state.posts.put(("lear", "open", id), Private("lear", post))
-}
-
-fn sample_note() -> Note {
-  Note {
-    cue: "storm",
-    author: "ann",
-    posted_at: Moment.epoch(),
-    text: "Brighter",
-    levels: Map.of_pairs([(1, 60)]),
-  }
 }
 
 fn put_note(edit state: State, id: Str, note: Note) {
@@ -176,36 +167,39 @@ test "a show has at most 2,000 cues, which each set at most 1,000 lights" {
 }
 
 test "only a designer changes notes" {
-  expect refusal("bo", state => put_note(edit state, "new", sample_note()))
+  expect refusal("bo", state => put_note(edit state, "new", samples.note()))
     == "only a designer changes notes"
 }
 
 test "a note keeps its cue and its levels, and a closed one never changes" {
   rule = "a note keeps its cue and its levels, and a closed one never changes"
   expect refusal("ann", state => put_note(edit state, "open", Note {
-    ..sample_note(),
+    ..samples.note(),
     cue: "calm",
   })) == rule
 
   expect refusal("ann", state => put_note(edit state, "open", Note {
-    ..sample_note(),
+    ..samples.note(),
     levels: Map(),
   })) == rule
 
-  expect refusal("ann", state => put_note(edit state, "closed", sample_note())) == rule
+  expect refusal("ann", state => put_note(edit state, "closed", samples.note())) == rule
   expect refusal("ann", state => state.notes.remove(("lear", "closed"))) == rule
 }
 
 test "an open note's cue is in the cue list" {
   rule = "an open note's cue is in the cue list"
-  expect refusal("ann", state => put_note(edit state, "new", Note { ..sample_note(), cue: "calm" }))
-    == rule
+  expect refusal("ann", state => put_note(edit state, "new", Note {
+    ..samples.note(),
+    cue: "calm",
+  })) == rule
+
   expect refusal("ann", state => state.cues.remove(("lear", "storm"))) == rule
 }
 
 test "a show has at most 200 open notes, and 20,000 in all" {
   (status, limit) = each((Status.open, 200 - 1), (Status.withdrawn, 20_000 - 2))
-  note = Note { ..sample_note(), status }
+  note = Note { ..samples.note(), status }
   expect refusal("ann", state => for i in 0..limit { put_note(edit state, "{i}", note) }) is none
   expect refusal("ann", state => for i in 0..=limit { put_note(edit state, "{i}", note) })
     == "A show can have at most 200 open notes, and 20,000 in all."
@@ -224,8 +218,8 @@ test "a member's follows are their own, and end when they leave" {
 }
 
 test "a confined note stays confined" {
-  confined = Note { ..sample_note(), is_confined: true }
-  expect may_become(sample_note(), confined) and not may_become(confined, sample_note())
+  confined = Note { ..samples.note(), is_confined: true }
+  expect may_become(samples.note(), confined) and not may_become(confined, samples.note())
 }
 
 test "a post is by the member that it names, and never changes" {
@@ -263,7 +257,7 @@ fn put_outcome(edit state: State, note: Str, spans: Size = 0) {
 }
 
 fn apply_for(edit state: State, member: Str) {
-  put_note(edit state, "open", Note { ..sample_note(), status: :applied })
+  put_note(edit state, "open", Note { ..samples.note(), status: :applied })
   put_outcome(edit state, "open")
   put_notice(edit state, member, "open")
 }
@@ -311,21 +305,9 @@ test "an outcome, and an edit's entry, are kept just while they have notices" {
     == rule
 }
 
-fn sample_entry(author: Str) -> Entry {
-  Entry {
-    kind: :change,
-    author,
-    made_at: Moment.epoch(),
-    is_confined: false,
-    note: none,
-    cue: "storm",
-    number: 1,
-  }
-}
-
 fn put_entry(edit state: State, id: Int, author: Str = "ann") {
   outcome = Outcome { cues: Map(), spans: [] }
-  record = Record { entry: sample_entry(author), old_levels: Map(), outcome, audience: [] }
+  record = Record { entry: samples.entry(author), old_levels: Map(), outcome, audience: [] }
   state.history.put(("lear", id.zero_pad(4)), Private("lear", record))
 }
 
@@ -355,7 +337,7 @@ test "a show keeps its newest 1,000 entries" {
 }
 
 fn put_edit(edit state: State, author: Str = "ann") {
-  state.notices.edits.put(("lear", "0001"), Private("lear", sample_entry(author)))
+  state.notices.edits.put(("lear", "0001"), Private("lear", samples.entry(author)))
 }
 
 fn notify_of_edit(edit state: State) {
