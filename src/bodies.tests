@@ -1,7 +1,8 @@
 // No route that changes a show may act on a request that it only partly understands.
 import server/scenarios { served_routes }
 import ./stage {
-  Rehearsal, cue_json, note_json, plot_storm, rehearse_storm, version_json, with_server,
+  Rehearsal, cue_json, note_json, show_of_three_cues, show_with_open_note, version_json,
+  with_server,
 }
 
 with scenarios
@@ -63,7 +64,7 @@ fn everything(lear: Rehearsal, note: Str) -> List<Text> {
 // itself then has to work.
 fn check_every_write(spoil: fn(Sample) -> List<Sample>) {
   with_server(() => {
-    (lear, note) = rehearse_storm()
+    (lear, note) = show_with_open_note()
     requests = samples(lear, note)
     writes =
       served_routes().filter(((method, path)) => method != "GET" and path.starts_with("/shows"))
@@ -109,7 +110,7 @@ test "every route that changes a show refuses any query parameter, and changes n
 
 test "an edit that's confined in its query is refused, and not made unconfined" {
   with_server(() => {
-    lear = plot_storm()
+    lear = show_of_three_cues()
     path = "{lear.cue_path(0)}?is_confined=true"
     expect lear.ann.delete(path).status() == 400
     expect lear.ann.patch(path, `{"levels":[{"light":12,"level":70}]}`).status() == 400
@@ -124,7 +125,7 @@ test "an edit that's confined in its query is refused, and not made unconfined" 
 
 test "a note isn't applied with its version in the query, though a read ignores its query" {
   with_server(() => {
-    (lear, note) = rehearse_storm()
+    (lear, note) = show_with_open_note()
     version = lear.ann.get(note).text_at("version")
     _ = lear.insert_cue("2.5", lear.dover, [])
     expect lear.ann.post("{note}/apply?version={version}", "").status() == 400
@@ -137,7 +138,7 @@ test "a note isn't applied with its version in the query, though a read ignores 
 
 test "a query is refused where an unknown field is, and an empty one has nothing to refuse" {
   with_server(() => {
-    lear = plot_storm()
+    lear = show_of_three_cues()
     (path, body) = ("{lear.path}/scenes", `{"name":"Camp"}`)
     for client in [lear.bo, stage.sign_up("ed"), scenarios.anonymous()] {
       (by_query, by_field) =

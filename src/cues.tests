@@ -1,12 +1,12 @@
 import json
 import server/scenarios { kill, start }
-import ./stage { levels, rehearse, with_server }
+import ./stage { levels, show_of_two_lights, with_server }
 
 with scenarios
 
 test "cues run in the order of their numbers, and a look has what a cue inherits" {
   with_server(() => {
-    lear = rehearse()
+    lear = show_of_two_lights()
     inserted = lear.insert_cue("2.5", lear.heath, [(7, 15)])
     cues = lear.bo.get("{lear.path}/cues?limit=3")
     expect cues.text_at("cues.2.id") == inserted and cues.json_at("cues.2.number") == "2.500"
@@ -17,7 +17,7 @@ test "cues run in the order of their numbers, and a look has what a cue inherits
 
 test "a cue needs a designer, a free number, one of the show's scenes and sensible levels" {
   with_server(() => {
-    lear = rehearse()
+    lear = show_of_two_lights()
     path = "{lear.path}/cues"
     expect lear.bo.post(path, stage.cue_json("9", lear.heath, [])).status() == 403
     expect lear.ann.post(path, stage.cue_json("2.0", lear.heath, [])).text_at("error")
@@ -37,7 +37,7 @@ test "a cue needs a designer, a free number, one of the show's scenes and sensib
 
 test "a cue can set 1,000 lights and no more" {
   with_server(() => {
-    lear = rehearse()
+    lear = show_of_two_lights()
     for (count, status) in [(1_001, 409), (1_000, 200)] {
       expect lear.set_levels(0, List.filled_by(count, i => (i + 1, 50))) == status
     }
@@ -46,7 +46,7 @@ test "a cue can set 1,000 lights and no more" {
 
 test "an edit changes only the fields that it names, and a cut cue's levels go with it" {
   with_server(() => {
-    lear = rehearse()
+    lear = show_of_two_lights()
     path = "{lear.path}/cues/{lear.cues[2]}"
     expect lear.ann.patch(path, `{"label":"Thunder"}`).json_at("levels") == levels([(2, 80)])
     expect lear.ann.patch(path, `{"levels":[{"light":3,"level":5}]}`).text_at("label") == "Thunder"
@@ -62,7 +62,7 @@ test "an edit changes only the fields that it names, and a cut cue's levels go w
 
 test "a cue's new number can't take it past a neighbor" {
   with_server(() => {
-    lear = rehearse()
+    lear = show_of_two_lights()
     path = "{lear.path}/cues/{lear.cues[2]}"
     for (number, status) in [
       ("1.5", 409),
@@ -79,7 +79,7 @@ test "a cue's new number can't take it past a neighbor" {
 
 test "renumbering keeps every cue in its place, or else changes nothing" {
   with_server(() => {
-    lear = rehearse()
+    lear = show_of_two_lights()
     expect lear.ann.post("{lear.path}/renumber", `{"first":2,"step":1}`).status() == 204
     expect lear.ann.post("{lear.path}/renumber", `{"first":99996,"step":1}`).status() == 400
     expect lear.ann.post("{lear.path}/renumber", `{"first":1,"step":0}`).status() == 400
@@ -93,7 +93,7 @@ test "renumbering keeps every cue in its place, or else changes nothing" {
 
 test "the next page of cues goes on from the same cue after a renumbering" {
   with_server(() => {
-    lear = rehearse()
+    lear = show_of_two_lights()
     from = lear.bo.get("{lear.path}/cues?limit=3").text_at("next")
     numbering = each(`{"first":0.1,"step":0.1}`, `{"first":10,"step":10}`)
     expect lear.ann.post("{lear.path}/renumber", numbering).status() == 204
@@ -104,7 +104,7 @@ test "the next page of cues goes on from the same cue after a renumbering" {
 
 test "a page's cursor outlasts the cue on either side of it, and is refused once both are cut" {
   with_server(() => {
-    lear = rehearse()
+    lear = show_of_two_lights()
     rest = "{lear.path}/cues?from=" + lear.bo.get("{lear.path}/cues?limit=2").text_at("next")
     (one, other, resumes_at) = each((1, 2, 2), (2, 1, 3))
     expect lear.ann.delete("{lear.path}/cues/{lear.cues[one]}").status() == 204
@@ -116,7 +116,7 @@ test "a page's cursor outlasts the cue on either side of it, and is refused once
 
 test "pages of one cue tell apart numbers that are a thousandth apart" {
   with_server(() => {
-    lear = rehearse()
+    lear = show_of_two_lights()
     expect lear.ann.post("{lear.path}/renumber", `{"first":0.001,"step":0.001}`).status() == 204
     var from = ""
     for id in lear.cues {
@@ -135,7 +135,7 @@ fn ids_on(page: scenarios.Reply) -> List<Text> {
 
 test "a move between two pages loses and repeats no other cue, even with a renumbering" {
   with_server(() => {
-    lear = rehearse()
+    lear = show_of_two_lights()
     first = lear.bo.get("{lear.path}/cues?limit=2")
     at = each(0..5)
     expect lear.move(at, each("0.5", "1.5", "2.5", "3.5", "4.5", "5.5")).status() == 200
@@ -147,7 +147,7 @@ test "a move between two pages loses and repeats no other cue, even with a renum
 
 test "a page's cursor is refused once the cues on both sides of it are moved or cut" {
   with_server(() => {
-    lear = rehearse()
+    lear = show_of_two_lights()
     rest = "{lear.path}/cues?from=" + lear.bo.get("{lear.path}/cues?limit=2").text_at("next")
     (one, other) = each((1, 2), (2, 1))
     expect lear.move(one, "6").status() == 200
@@ -165,7 +165,7 @@ test "a page's cursor is refused once the cues on both sides of it are moved or 
 
 test "a cursor goes by the moves since it was given, and not by earlier ones or new numbers" {
   with_server(() => {
-    lear = rehearse()
+    lear = show_of_two_lights()
     for (at, number) in [(1, "3.5"), (2, "3.7")] { expect lear.move(at, number).status() == 200 }
     rest = "{lear.path}/cues?from=" + lear.bo.get("{lear.path}/cues?limit=2").text_at("next")
     for (at, number) in [(1, "2"), (2, "3")] { expect lear.move(at, number).status() == 200 }

@@ -1,7 +1,9 @@
 import json
 import tasks
 import server/scenarios { kill, Reply, start }
-import ./stage { Rehearsal, confined, levels, rehearse_heath, summarize, version_json, with_server }
+import ./stage {
+  Rehearsal, confined, levels, show_whose_scene_resumes, summarize, version_json, with_server,
+}
 
 with scenarios
 
@@ -15,7 +17,7 @@ fn is_nobody_told(lear: Rehearsal) -> Bool {
 
 test "a change is entered in the history, and its followers keep a notice until they mark it" {
   with_server(() => {
-    lear = rehearse_heath()
+    lear = show_whose_scene_resumes()
     expect lear.history() == [5, 4, 3, 2, 1].map(number => "insert {number} ann")
     expect lear.set_levels(0, [(12, 70)]) == 200
     expect lear.inbox(lear.bo) == [["2 12:30>70", "3 12:30>70"]] and lear.inbox(lear.cy).is_empty()
@@ -43,7 +45,7 @@ test "a change is entered in the history, and its followers keep a notice until 
 
 test "a new cue's before is what it would have inherited" {
   with_server(() => {
-    lear = rehearse_heath()
+    lear = show_whose_scene_resumes()
     _ = lear.insert_cue("1.5", lear.heath, [(7, 20), (12, 0)])
     expect lear.inbox(lear.bo) == [["2 7:0>20 12:30>0", "3 7:0>20 12:30>0"]]
     expect lear.inbox(lear.cy) == [["5 7:0>20"]]
@@ -56,7 +58,7 @@ test "a new cue's before is what it would have inherited" {
 
 test "a cut's changes are those in the cues that remain" {
   with_server(() => {
-    lear = rehearse_heath()
+    lear = show_whose_scene_resumes()
     expect lear.ann.delete(lear.cue_path(0)).status() == 204
     expect lear.inbox(lear.bo) == [["2 12:30>0", "3 12:30>0"]] and lear.history()[0] == "cut 1 ann"
     entry = lear.cy.get(lear.newest_entry())
@@ -74,9 +76,9 @@ test "a cut's changes are those in the cues that remain" {
 
 test "an edit goes by the scene and the number that it leaves its cue with" {
   with_server(() => {
-    lear = rehearse_heath()
-    moved = stage.cue_json("6", lear.hovel, [(12, 60)])
-    expect lear.ann.patch(lear.cue_path(4), moved).status() == 200
+    lear = show_whose_scene_resumes()
+    in_hovel = stage.cue_json("6", lear.hovel, [(12, 60)])
+    expect lear.ann.patch(lear.cue_path(4), in_hovel).status() == 200
     expect lear.inbox(lear.bo) == [["6 12:50>60"]] and lear.inbox(lear.cy).is_empty()
     expect lear.history()[0] == "change 6 ann"
   })
@@ -84,7 +86,7 @@ test "an edit goes by the scene and the number that it leaves its cue with" {
 
 test "a new scene, or the same levels in another order, is no edit" {
   with_server(() => {
-    lear = rehearse_heath()
+    lear = show_whose_scene_resumes()
     expect lear.set_levels(0, [(7, 0), (12, 30)]) == 200
     expect lear.history().size == 6 and summarize(lear.cy.get(lear.newest_entry())).is_empty()
     same = stage.cue_json("0.5", lear.hovel, [(12, 30), (7, 0)])
@@ -95,7 +97,7 @@ test "a new scene, or the same levels in another order, is no edit" {
 
 test "edits are paged among the notes, and a refused edit isn't entered" {
   with_server(() => {
-    lear = rehearse_heath()
+    lear = show_whose_scene_resumes()
     _ = lear.post_note(lear.cues[0], [(12, 90)])
     expect lear.set_levels(0, [(12, 40)]) == 200
     _ = lear.post_note(lear.cues[2], [(12, 10)])
@@ -121,10 +123,10 @@ test "edits are paged among the notes, and a refused edit isn't entered" {
 
 test "a confined change stays in its scene, even where that resumes" {
   with_server(() => {
-    lear = rehearse_heath()
+    lear = show_whose_scene_resumes()
     body = confined(`{"levels":[{"light":12,"level":70}]}`)
     expect lear.ann.patch(lear.cue_path(0), body).status() == 200
-    expect lear.storm_levels() == [70, 30, 30, 70, 50] and is_nobody_told(lear)
+    expect lear.levels_of_light_12() == [70, 30, 30, 70, 50] and is_nobody_told(lear)
     expect lear.settings() == ["12@70", "12@30", "", "12@70", "12@50"]
     entry = lear.cy.get(lear.newest_entry())
     expect entry.json_at("is_confined") == "true" and entry.json_at("audience") == "[]"
@@ -140,7 +142,7 @@ test "a confined change stays in its scene, even where that resumes" {
 
 test "a confined insertion has its restores written with it" {
   with_server(() => {
-    lear = rehearse_heath()
+    lear = show_whose_scene_resumes()
     body = confined(stage.cue_json("1.5", lear.heath, [(7, 20), (12, 0)]))
     expect lear.ann.post("{lear.path}/cues", body).json_at("levels") == levels([(7, 20), (12, 0)])
     expect lear.settings() == ["12@30", "7@20 12@0", "7@0 12@30", "", "7@20 12@0", "7@0 12@50"]
@@ -150,25 +152,25 @@ test "a confined insertion has its restores written with it" {
 
 test "a confined cut changes only the rest of its scene" {
   with_server(() => {
-    lear = rehearse_heath()
+    lear = show_whose_scene_resumes()
     expect cut_confined(lear, 0).status() == 204
     expect lear.settings() == ["12@30", "", "12@0", "12@50"] and is_nobody_told(lear)
     expect summarize(lear.cy.get(lear.newest_entry())) == ["4 12:30>0"]
   })
 }
 
-test "a change that moves its cue is confined to the new scene" {
+test "a change that puts its cue in another scene is confined to that one" {
   with_server(() => {
-    lear = rehearse_heath()
+    lear = show_whose_scene_resumes()
     body = confined(stage.cue_json("1", lear.hovel, [(12, 70)]))
     expect lear.ann.patch(lear.cue_path(0), body).status() == 200
-    expect lear.storm_levels() == [70, 70, 70, 30, 50]
+    expect lear.levels_of_light_12() == [70, 70, 70, 30, 50]
   })
 }
 
 test "a confined edit isn't made at all if a restore doesn't fit in its cue" {
   with_server(() => {
-    lear = rehearse_heath()
+    lear = show_whose_scene_resumes()
     expect lear.set_levels(3, List.filled_by(1_000, i => (i + 100, 0))) == 200
     before = (lear.settings(), lear.history())
     body = confined(stage.cue_json("0.5", lear.heath, [(7, 20)]))
@@ -181,7 +183,7 @@ test "a confined edit isn't made at all if a restore doesn't fit in its cue" {
 
 test "is_confined has to be true or false" {
   with_server(() => {
-    lear = rehearse_heath()
+    lear = show_whose_scene_resumes()
     for field in [`"is_confined":null`, `"is_confined":"true"`] {
       new = "\{\"number\":9,\"scene\":\"{lear.heath}\",{field}}"
       expect lear.ann.post("{lear.path}/cues", new).status() == 400
@@ -194,10 +196,10 @@ test "is_confined has to be true or false" {
 
 test "two changes at once are entered in turn, each with the before that the other left" {
   with_server(() => {
-    lear = rehearse_heath()
+    lear = show_whose_scene_resumes()
     statuses = simulate(only: [], () => tasks.map_index(2, i => lear.set_levels(0, [(12, 60 + i)])))
     expect statuses == [200, 200] and lear.history().size == 7
-    last = lear.storm_levels()[0]
+    last = lear.levels_of_light_12()[0]
     first = 60 + 61 - last
     expect lear.inbox(lear.bo).map(it => copy it[0]) == ["2 12:{first}>{last}", "2 12:30>{first}"]
   })
@@ -205,7 +207,7 @@ test "two changes at once are entered in turn, each with the before that the oth
 
 test "whatever fails, an edit comes with its restores, entry and notices, and a retry adds none" {
   with_server(() => {
-    lear = rehearse_heath()
+    lear = show_whose_scene_resumes()
     lear.follow(lear.bo, [lear.heath], [])
     ann = lear.ann.with_header("idempotency-key", "k")
     body = confined(stage.cue_json("1.5", lear.heath, [(12, 70)]))

@@ -1,11 +1,13 @@
 import server/scenarios { kill, start, TestClient }
-import ./stage { levels, rehearse_heath, rehearse_storm, sign_up, summarize, with_server }
+import ./stage {
+  levels, show_whose_scene_resumes, show_with_open_note, sign_up, summarize, with_server,
+}
 
 with scenarios
 
 test "a note is entered as it's applied, under the name of whoever applied it" {
   with_server(() => {
-    (lear, note) = rehearse_storm()
+    (lear, note) = show_with_open_note()
     di = lear.add_designer("di")
     before = lear.history()
     other = lear.post_note(lear.cues[0], [(12, 90)])
@@ -24,7 +26,7 @@ test "a note is entered as it's applied, under the name of whoever applied it" {
 
 test "an entry keeps its changes and its audience, and shows its cues as they are now" {
   with_server(() => {
-    (lear, note) = rehearse_storm()
+    (lear, note) = show_with_open_note()
     expect lear.ann.post("{note}/apply", "").status() == 200
     path = lear.newest_entry()
     expect lear.ann.delete("{lear.path}/company/bo").status() == 204
@@ -42,7 +44,7 @@ test "an entry keeps its changes and its audience, and shows its cues as they ar
 
 test "someone outside the company gets 404 for the history and for an entry" {
   with_server(() => {
-    (lear, note) = rehearse_storm()
+    (lear, note) = show_with_open_note()
     expect lear.ann.post("{note}/apply", "").status() == 200
     outsider = sign_up("ed")
     expect outsider.get("{lear.path}/history").status() == 404
@@ -53,7 +55,7 @@ test "someone outside the company gets 404 for the history and for an entry" {
 
 test "the history can be asked what affected a cue, a light, or a light in a cue" {
   with_server(() => {
-    lear = rehearse_heath()
+    lear = show_whose_scene_resumes()
     body = stage.confined(stage.note_json(lear.cues[0], [(12, 70)]))
     note = "{lear.path}/notes/" + lear.ann.post("{lear.path}/notes", body).text_at("id")
     expect lear.add_designer("di").post("{note}/apply", "").status() == 200
@@ -72,7 +74,7 @@ test "the history can be asked what affected a cue, a light, or a light in a cue
 
 test "a light doesn't match through a cue that's been cut, or a cue that it didn't reach" {
   with_server(() => {
-    lear = rehearse_heath()
+    lear = show_whose_scene_resumes()
     expect lear.set_levels(3, [(7, 20), (12, 40)]) == 200
     expect lear.history("cue={lear.cues[4]}&light=12") == ["insert 5 ann"]
     expect lear.history("light=12")[0] == "change 4 ann"
@@ -84,7 +86,7 @@ test "a light doesn't match through a cue that's been cut, or a cue that it didn
 
 test "an impossible light or a blank filter gets 400" {
   with_server(() => {
-    lear = rehearse_heath()
+    lear = show_whose_scene_resumes()
     for query in ["light=0", "light=100000", "light=1.5", "light=red", "light=", "cue="] {
       expect lear.cy.get("{lear.path}/history?{query}").status() == 400
     }
@@ -104,7 +106,7 @@ fn count_all(member: TestClient, path: Str, field: Str) -> Int {
 test "a show keeps its newest 1,000 entries, and an unread notice outlasts its entry" {
   set_time_limit(5m)
   with_server(() => {
-    lear = rehearse_heath()
+    lear = show_whose_scene_resumes()
     expect lear.set_levels(0, [(12, 70)]) == 200
     (entry, inbox) = (lear.newest_entry(), lear.bo.get("{lear.path}/inbox"))
     for i in 0..999 { expect lear.set_levels(4, [(12, 51 - i % 2)]) == 200 }

@@ -5,13 +5,13 @@ import ./outcomes { ChangedCue, Outcome }
 import ./proposals { Change, Span }
 import ./samples
 import ./state { Entry, NumberedCue, Seat }
-import ./stage { Rehearsal, rehearse, summarize, with_server }
+import ./stage { Rehearsal, show_of_two_lights, summarize, with_server }
 
 with scenarios
 
 test "each follower is shown their own before and after, and nobody else is told" {
   with_server(() => {
-    lear = rehearse()
+    lear = show_of_two_lights()
     lear.follow(lear.ann, [lear.court, lear.dover], [3])
     lear.follow(lear.bo, [lear.hovel], [])
     lear.follow(lear.cy, [], [2])
@@ -28,7 +28,7 @@ test "each follower is shown their own before and after, and nobody else is told
 
 test "inserting a cue can take someone out of a note's audience, or bring them in" {
   with_server(() => {
-    lear = rehearse()
+    lear = show_of_two_lights()
     lear.follow(lear.bo, [lear.hovel], [])
     lear.follow(lear.cy, [lear.dover], [])
     note = lear.post_note(lear.cues[1], [(1, 60)])
@@ -46,7 +46,7 @@ test "inserting a cue can take someone out of a note's audience, or bring them i
 
 test "a cue inserted before a note's can give it an effect that it didn't have" {
   with_server(() => {
-    lear = rehearse()
+    lear = show_of_two_lights()
     lear.follow(lear.bo, [lear.hovel], [])
     _ = lear.post_note(lear.cues[1], [(1, 30)])
     expect lear.inbox(lear.bo).is_empty()
@@ -57,7 +57,7 @@ test "a cue inserted before a note's can give it an effect that it didn't have" 
 
 test "an inbox comes in pages, newest first, past the notes that don't concern its owner" {
   with_server(() => {
-    lear = rehearse()
+    lear = show_of_two_lights()
     lear.follow(lear.bo, [], [1])
     for change in [(1, 10), (2, 10), (1, 20)] { _ = lear.post_note(lear.cues[3], [change]) }
     first = lear.bo.get("{lear.path}/inbox?limit=1")
@@ -69,7 +69,7 @@ test "an inbox comes in pages, newest first, past the notes that don't concern i
 
 test "only the show's own scenes can be followed, and following ends with leaving" {
   with_server(() => {
-    lear = rehearse()
+    lear = show_of_two_lights()
     expect lear.bo.put("{lear.path}/follows", `{"scenes":["other"]}`).status() == 400
     lear.follow(lear.bo, [], [1, 1])
     expect lear.bo.get("{lear.path}/follows").body == `{"scenes":[],"lights":[1]}`
@@ -83,7 +83,7 @@ test "only the show's own scenes can be followed, and following ends with leavin
 
 test "a notice that's been read is unread again only when the follower's own changes differ" {
   with_server(() => {
-    lear = rehearse()
+    lear = show_of_two_lights()
     lear.follow(lear.bo, [lear.hovel], [])
     note = lear.post_note(lear.cues[1], [(1, 60)])
     expect lear.is_unread(lear.bo)
@@ -104,7 +104,7 @@ test "a notice that's been read is unread again only when the follower's own cha
 
 test "a cursor that the server didn't give gets the first page" {
   with_server(() => {
-    (lear, _) = stage.rehearse_storm()
+    (lear, _) = stage.show_with_open_note()
     first = lear.bo.get("{lear.path}/inbox").body
     for from in ["0", "x".repeat(32)] {
       expect lear.bo.get("{lear.path}/inbox?from={from}").body == first
@@ -183,7 +183,7 @@ test "no page passes over more than its share of notices that have gone" {
 
 test "a late mark of another version leaves a notice read, or unread, as it was" {
   with_server(() => {
-    (lear, note) = stage.rehearse_storm()
+    (lear, note) = stage.show_with_open_note()
     first = lear.newest_version(lear.bo)
     _ = lear.insert_cue("2.5", lear.hovel, [])
     second = lear.newest_version(lear.bo)

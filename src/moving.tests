@@ -5,13 +5,13 @@ import ./stage { Rehearsal, levels, sign_up, summarize, version_json, with_serve
 
 with scenarios
 
-// Sets up this cue list, which nobody follows:
+// The cue "Lantern" sets a light that no other does, so moving it shows. Nobody follows these:
 //   1  heath             light 12 at 30
 //   2  hovel  "Lantern"  light 7 at 20
 //   3  hovel
 //   4  hovel
 //   5  dover             light 12 at 50
-fn rehearse() -> Rehearsal {
+fn show_with_lantern() -> Rehearsal {
   var lear = stage.assemble()
   lear.cues = [
     lear.insert_cue("1", lear.heath, [(12, 30)]),
@@ -41,7 +41,7 @@ fn track(lear: Rehearsal, light: Int) -> List<Int> {
 
 test "a cue moves later with all that it has, and lights track in the new order" {
   with_server(() => {
-    lear = rehearse()
+    lear = show_with_lantern()
     moved = lear.move(1, "4.5")
     expect moved.status() == 200 and moved.text_at("id") == lear.cues[1]
     expect moved.text_at("label") == "Lantern" and moved.text_at("scene") == lear.hovel
@@ -59,7 +59,7 @@ test "a cue moves later with all that it has, and lights track in the new order"
 
 test "a cue moves earlier, and stays in its scene" {
   with_server(() => {
-    lear = rehearse()
+    lear = show_with_lantern()
     expect lear.move(4, "0.5").status() == 200
     expect numbers(lear) == [0.5, 1.0, 2.0, 3.0, 4.0]
     expect lear.bo.get("{lear.path}/cues").text_at("cues.0.scene") == lear.dover
@@ -69,7 +69,7 @@ test "a cue moves earlier, and stays in its scene" {
 
 test "an open note goes with its cue, and so does its thread" {
   with_server(() => {
-    lear = rehearse()
+    lear = show_with_lantern()
     note = lear.post_note(lear.cues[2], [(9, 40)])
     before = lear.ann.get(note)
     expect summarize(before) == ["3 9:0>40", "4 9:0>40", "5 9:0>40"]
@@ -90,7 +90,7 @@ test "an open note goes with its cue, and so does its thread" {
 
 test "a move that passes no cue changes just the number, and is no edit" {
   with_server(() => {
-    lear = rehearse()
+    lear = show_with_lantern()
     note = lear.post_note(lear.cues[2], [(9, 40)])
     (looks, history) = (lear.cues.map(cue => lear.look(cue)), lear.history())
     version = lear.ann.get(note).text_at("version")
@@ -104,7 +104,7 @@ test "a move that passes no cue changes just the number, and is no edit" {
 
 test "a move that only reorders a note's affected cues keeps its version, and its notice read" {
   with_server(() => {
-    lear = rehearse()
+    lear = show_with_lantern()
     lear.follow(lear.bo, [], [9])
     note = lear.post_note(lear.cues[0], [(9, 40)])
 
@@ -128,7 +128,7 @@ test "a move that only reorders a note's affected cues keeps its version, and it
 
 test "a move needs a designer, one of the show's cues, and a free number and nothing else" {
   with_server(() => {
-    lear = rehearse()
+    lear = show_with_lantern()
     before = (listed(lear), lear.history())
     taken = lear.move(1, "5")
     expect taken.status() == 409 and taken.text_at("error") == "number_taken"
@@ -152,7 +152,7 @@ test "a move needs a designer, one of the show's cues, and a free number and not
 
 test "a move is entered in the history, and its followers keep their own before and after" {
   with_server(() => {
-    lear = rehearse()
+    lear = show_with_lantern()
     lear.follow(lear.ann, [lear.heath], [])
     lear.follow(lear.bo, [lear.hovel], [])
     lear.follow(lear.cy, [], [12])
@@ -174,7 +174,7 @@ test "a move is entered in the history, and its followers keep their own before 
 
 test "a move past a cue is entered even if it changes no level, and then nobody is told" {
   with_server(() => {
-    lear = rehearse()
+    lear = show_with_lantern()
     lear.follow(lear.bo, [lear.hovel], [7, 12])
     expect lear.move(2, "4.5").status() == 200
     expect lear.history()[0] == "move 4.500 ann" and lear.inbox(lear.bo).is_empty()
@@ -184,7 +184,7 @@ test "a move past a cue is entered even if it changes no level, and then nobody 
 
 test "of two cues that are moved to one number at once, just one gets it" {
   with_server(() => {
-    lear = rehearse()
+    lear = show_with_lantern()
     statuses = simulate(only: [], () => tasks.map_index(2, at => lear.move(at, "6").status()))
     expect statuses.sorted() == [200, 409] and lear.history().size == 6
     expect lear.bo.get("{lear.path}/cues").text_at("cues.4.id")
@@ -194,7 +194,7 @@ test "of two cues that are moved to one number at once, just one gets it" {
 
 test "whatever fails, a move comes with its entry and notices, and a retry adds none" {
   with_server(() => {
-    lear = rehearse()
+    lear = show_with_lantern()
     lear.follow(lear.bo, [lear.hovel], [])
     (ann, path) = (lear.ann.with_header("idempotency-key", "k"), "{lear.cue_path(1)}/move")
     reply = simulate(() => ann.post(path, `{"number":4.5}`))
@@ -209,7 +209,7 @@ test "whatever fails, a move comes with its entry and notices, and a retry adds 
 
 test "a move's entry says where its cue came from, wherever it's shown, and no other entry does" {
   with_server(() => {
-    lear = stage.plot_storm()
+    lear = stage.show_of_three_cues()
     expect lear.move(0, "2.5").status() == 200
     expect lear.inbox(lear.bo) == [["2 12:30>0"]]
     if each(false, true) {

@@ -1,12 +1,14 @@
 import tasks
 import server/scenarios
-import ./stage { levels, rehearse, rehearse_storm, summarize, version_json, with_server }
+import ./stage {
+  levels, show_of_two_lights, show_with_open_note, summarize, version_json, with_server,
+}
 
 with scenarios
 
 test "a note shows every cue that would inherit its levels, until it's withdrawn" {
   with_server(() => {
-    lear = rehearse()
+    lear = show_of_two_lights()
     note = lear.post_note(lear.cues[1], [(1, 60), (2, 10)])
     expect summarize(lear.bo.get(note)) == ["2 1:30>60 2:0>10", "3 1:30>60", "4 1:30>60"]
     expect lear.bo.get("{lear.path}/notes").text_at("notes.0.author") == "ann"
@@ -20,7 +22,7 @@ test "a note shows every cue that would inherit its levels, until it's withdrawn
 
 test "a note needs a designer, one of the show's cues and 1 to 200 levels" {
   with_server(() => {
-    lear = rehearse()
+    lear = show_of_two_lights()
     path = "{lear.path}/notes"
     expect lear.bo.post(path, stage.note_json(lear.cues[0], [(1, 60)])).status() == 403
     expect lear.ann.post(path, stage.note_json("other", [(1, 60)])).text_at("error")
@@ -34,7 +36,7 @@ test "a note needs a designer, one of the show's cues and 1 to 200 levels" {
 
 test "a note stays on its cue when another cue takes that number" {
   with_server(() => {
-    lear = rehearse()
+    lear = show_of_two_lights()
     note = lear.post_note(lear.cues[1], [(1, 60)])
     expect lear.ann.post("{lear.path}/renumber", `{"first":2,"step":1}`).status() == 204
     expect lear.bo.get(note).text_at("note.cue.id") == lear.cues[1]
@@ -44,7 +46,7 @@ test "a note stays on its cue when another cue takes that number" {
 
 test "a cue can't be cut while a note on it is open" {
   with_server(() => {
-    lear = rehearse()
+    lear = show_of_two_lights()
     note = lear.post_note(lear.cues[1], [(1, 60)])
     cue = "{lear.path}/cues/{lear.cues[1]}"
     expect lear.ann.delete(cue).text_at("error") == "has_open_notes"
@@ -56,7 +58,7 @@ test "a cue can't be cut while a note on it is open" {
 
 test "if a cue is cut as a note is posted on it, only one of the two succeeds" {
   with_server(() => {
-    lear = rehearse()
+    lear = show_of_two_lights()
     statuses = simulate(only: [], () => tasks.map_index(2, i => {
       if i == 0 {
         return lear.ann.delete("{lear.path}/cues/{lear.cues[1]}").status()
@@ -71,7 +73,7 @@ test "if a cue is cut as a note is posted on it, only one of the two succeeds" {
 
 test "an applied note tracks on, and becomes the before of the notes that are still open" {
   with_server(() => {
-    lear = rehearse()
+    lear = show_of_two_lights()
     (note, other) =
       (lear.post_note(lear.cues[1], [(1, 60)]), lear.post_note(lear.cues[3], [(1, 5)]))
     expect lear.bo.post("{note}/apply", "").status() == 403
@@ -84,7 +86,7 @@ test "an applied note tracks on, and becomes the before of the notes that are st
 
 test "a confined note spares the other scenes, even in a cue that's inserted later" {
   with_server(() => {
-    lear = rehearse()
+    lear = show_of_two_lights()
     lear.follow(lear.bo, [lear.hovel], [])
     note = lear.post_note(lear.cues[1], [(1, 60)])
     expect lear.bo.post("{note}/confine", "").status() == 403
@@ -101,7 +103,7 @@ test "a confined note spares the other scenes, even in a cue that's inserted lat
 
 test "a note isn't applied at all if a restore doesn't fit in its cue" {
   with_server(() => {
-    lear = rehearse()
+    lear = show_of_two_lights()
     _ = lear.insert_cue("3.5", lear.hovel, List.filled_by(1_000, i => (i + 10, 50)))
     note = lear.post_note(lear.cues[1], [(1, 60)])
     expect lear.ann.post("{note}/confine", "").status() == 200
@@ -112,7 +114,7 @@ test "a note isn't applied at all if a restore doesn't fit in its cue" {
 
 test "whatever fails, two confined notes applied at once each take full effect or none" {
   with_server(() => {
-    lear = rehearse()
+    lear = show_of_two_lights()
     notes = [lear.post_note(lear.cues[1], [(1, 60)]), lear.post_note(lear.cues[2], [(2, 10)])]
     for note in notes { expect lear.ann.post("{note}/confine", "").status() == 200 }
     replies = simulate(() => tasks.map_index(2, i => lear.ann.post("{notes[i]}/apply", "")))
@@ -132,33 +134,33 @@ test "whatever fails, two confined notes applied at once each take full effect o
 
 test "a body that asks for something else is refused, and the note stays as it was" {
   with_server(() => {
-    (lear, note) = rehearse_storm()
+    (lear, note) = show_with_open_note()
     expect lear.ann.post("{note}/apply", `{"is_confined":true}`).status() == 400
     expect lear.ann.post("{note}/apply", `{`).status() == 400
     expect lear.ann.post("{note}/confine", `{"is_confined":false}`).status() == 400
     expect lear.ann.post("{note}/withdraw", `{"text":"no"}`).status() == 400
     reply = lear.ann.get(note)
     expect reply.text_at("note.status") == "open" and reply.json_at("note.is_confined") == "false"
-    expect lear.storm_levels() == [30, 30, 50]
+    expect lear.levels_of_light_12() == [30, 30, 50]
 
     expect lear.ann.post("{note}/apply", `{}`).status() == 200
-    expect lear.storm_levels() == [70, 70, 50]
+    expect lear.levels_of_light_12() == [70, 70, 50]
   })
 }
 
 test "a version can't be applied once the note would reach further" {
   with_server(() => {
-    (lear, note) = rehearse_storm()
+    (lear, note) = show_with_open_note()
     seen = version_json(lear.ann.get(note).text_at("version"))
     expect lear.ann.patch("{lear.path}/cues/{lear.cues[2]}", `{"levels":[]}`).status() == 200
     refused = lear.ann.post("{note}/apply", seen)
     expect refused.status() == 409 and refused.text_at("error") == "stale_note"
-    expect lear.storm_levels() == [30, 30, 30]
+    expect lear.levels_of_light_12() == [30, 30, 30]
 
     again = lear.ann.get(note)
     expect again.text_at("note.status") == "open"
     expect lear.ann.post("{note}/apply", version_json(again.text_at("version"))).status() == 200
-    expect lear.storm_levels() == [70, 70, 70]
+    expect lear.levels_of_light_12() == [70, 70, 70]
     expect lear.inbox(lear.cy) == [["3 12:50>30"], ["3 12:30>70"]]
     expect lear.ann.post("{note}/apply", seen).text_at("error") == "note_closed"
     expect not lear.ann.get(note).contains(`"version"`)
@@ -167,7 +169,7 @@ test "a version can't be applied once the note would reach further" {
 
 test "a version goes by the audience, and not by objections, numbers or labels" {
   with_server(() => {
-    (lear, note) = rehearse_storm()
+    (lear, note) = show_with_open_note()
     seen = version_json(lear.ann.get(note).text_at("version"))
     lear.follow(lear.cy, [lear.dover], [12])
     expect lear.ann.post("{note}/apply", seen).text_at("error") == "stale_note"
@@ -182,7 +184,7 @@ test "a version goes by the audience, and not by objections, numbers or labels" 
 
 test "only leaving the version out skips its check" {
   with_server(() => {
-    (lear, note) = rehearse_storm()
+    (lear, note) = show_with_open_note()
     version = lear.ann.get(note).text_at("version")
     for other in ["", version.repeat(9), lear.newest_version(lear.bo)] {
       expect lear.ann.post("{note}/apply", version_json(other)).text_at("error") == "stale_note"
@@ -196,13 +198,13 @@ test "only leaving the version out skips its check" {
       expect lear.ann.post("{note}/apply", body).status() == 400
     }
 
-    expect lear.storm_levels() == [30, 30, 50]
+    expect lear.levels_of_light_12() == [30, 30, 50]
   })
 }
 
 test "if a cue is edited as a version is applied, the note does just what that version showed" {
   with_server(() => {
-    (lear, note) = rehearse_storm()
+    (lear, note) = show_with_open_note()
     seen = version_json(lear.ann.get(note).text_at("version"))
     statuses = simulate(only: [], () => tasks.map_index(2, i => {
       if i == 0 { return lear.ann.post("{note}/apply", seen).status() }
@@ -212,6 +214,6 @@ test "if a cue is edited as a version is applied, the note does just what that v
 
     // Had the note been applied after the edit, its cues would be at 70.
     expect statuses == [200, 200] or statuses == [409, 200]
-    expect lear.storm_levels() == [10, 10, 50]
+    expect lear.levels_of_light_12() == [10, 10, 50]
   })
 }

@@ -1,13 +1,13 @@
 import tasks
 import server/scenarios { becomes_true, kill, start, stored_rows, TestClient }
-import ./stage { Rehearsal, rehearse_storm, summarize, version_json, with_server }
+import ./stage { Rehearsal, show_with_open_note, summarize, version_json, with_server }
 import ./state { max_removed_notices }
 
 with scenarios
 
 test "a follower keeps an unread notice of an applied note, until they mark its new version" {
   with_server(() => {
-    (lear, note) = rehearse_storm()
+    (lear, note) = show_with_open_note()
     proposed = lear.newest_version(lear.bo)
     expect lear.mark(lear.bo, note, proposed) == "204"
     expect lear.ann.post("{note}/apply", "").status() == 200
@@ -28,7 +28,7 @@ test "a follower keeps an unread notice of an applied note, until they mark its 
 
 test "a notice keeps its before and after through edits and restarts, until its cue is cut" {
   with_server(() => {
-    (lear, note) = rehearse_storm()
+    (lear, note) = show_with_open_note()
     hovel = "{lear.path}/cues/{lear.cues[1]}"
     expect lear.ann.post("{note}/apply", "").status() == 200
     expect lear.ann.post("{lear.path}/renumber", `{"first":10,"step":10}`).status() == 204
@@ -49,7 +49,7 @@ test "a notice keeps its before and after through edits and restarts, until its 
 
 test "a confined note notifies only its own audience, and leaving drops a notice for good" {
   with_server(() => {
-    (lear, note) = rehearse_storm()
+    (lear, note) = show_with_open_note()
     lear.follow(lear.cy, [], [12])
     expect lear.ann.post("{note}/confine", "").status() == 200
     expect lear.ann.post("{note}/apply", "").status() == 200
@@ -63,7 +63,7 @@ test "a confined note notifies only its own audience, and leaving drops a notice
 
 test "applied notes are paged among the open ones, and a withdrawn one notifies nobody" {
   with_server(() => {
-    (lear, note) = rehearse_storm()
+    (lear, note) = show_with_open_note()
     expect lear.ann.post("{note}/apply", "").status() == 200
     second = lear.post_note(lear.cues[0], [(12, 90)])
     first_page = lear.bo.get("{lear.path}/inbox?limit=1")
@@ -78,15 +78,15 @@ test "applied notes are paged among the open ones, and a withdrawn one notifies 
   })
 }
 
-test "a cut cue drops out of a notice, and one that's moved to another scene stays" {
+test "a cut cue drops out of a notice, and one that's put in another scene stays" {
   with_server(() => {
-    (lear, note) = rehearse_storm()
+    (lear, note) = show_with_open_note()
     lear.follow(lear.cy, [], [12])
     expect lear.ann.post("{note}/apply", "").status() == 200
     version = lear.newest_version(lear.cy)
     _ = lear.insert_cue("2.5", lear.hovel, [])
-    moved = stage.cue_json("2", lear.dover, [])
-    expect lear.ann.patch("{lear.path}/cues/{lear.cues[1]}", moved).status() == 200
+    in_dover = stage.cue_json("2", lear.dover, [])
+    expect lear.ann.patch("{lear.path}/cues/{lear.cues[1]}", in_dover).status() == 200
     expect lear.ann.delete("{lear.path}/cues/{lear.cues[0]}").status() == 204
     expect lear.inbox(lear.bo) == [["2.500 12:70>0"], ["2 12:30>70"]]
     expect lear.inbox(lear.cy) == [["2 12:70>0", "2.500 12:70>0"], ["2 12:30>70"]]
@@ -101,7 +101,7 @@ test "a cut cue drops out of a notice, and one that's moved to another scene sta
 
 test "marking a proposal as it's applied doesn't mark the notice of what it did" {
   with_server(() => {
-    (lear, note) = rehearse_storm()
+    (lear, note) = show_with_open_note()
     proposed = lear.newest_version(lear.bo)
     simulate(only: [], () => _ = tasks.map_index(2, i => if i == 0 {
       expect lear.ann.post("{note}/apply", "").status() == 200
@@ -116,7 +116,7 @@ test "marking a proposal as it's applied doesn't mark the notice of what it did"
 
 test "two followers who read and leave at once don't take a third's notice with them" {
   with_server(() => {
-    (lear, note) = rehearse_storm()
+    (lear, note) = show_with_open_note()
     for member in [lear.ann, lear.cy] { lear.follow(member, [], [12]) }
     expect lear.ann.post("{note}/apply", "").status() == 200
     version = lear.newest_version(lear.ann)
@@ -132,11 +132,11 @@ test "two followers who read and leave at once don't take a third's notice with 
 
 test "whatever fails, a follower has an applied notice just if their level has changed" {
   with_server(() => {
-    (lear, note) = rehearse_storm()
+    (lear, note) = show_with_open_note()
     _ = simulate(() => lear.ann.post("{note}/apply", ""))
     is_applied = lear.bo.get("{lear.path}/inbox").text_at("notices.0.note.status") == "applied"
     expect lear.inbox(lear.bo) == [["2 12:30>70"]]
-    expect lear.storm_levels() == if is_applied { [70, 70, 50] } else { [30, 30, 50] }
+    expect lear.levels_of_light_12() == if is_applied { [70, 70, 50] } else { [30, 30, 50] }
   })
 }
 
@@ -156,7 +156,7 @@ test "whatever is in an inbox, its member can go, and its notices never come bac
 ) {
   set_time_limit(5m)
   with_server(() => {
-    (lear, note) = rehearse_storm()
+    (lear, note) = show_with_open_note()
     edit_storm(lear, 2 * max_removed_notices + extra)
     if is_cut { expect lear.ann.delete(lear.cue_path(1)).status() == 204 }
     remover = if is_leaving { lear.bo } else { lear.ann }
@@ -186,7 +186,7 @@ test "whatever is in an inbox, its member can go, and its notices never come bac
 
 test "someone who is added again can't mark an old notice, and others keep theirs" {
   with_server(() => {
-    lear = stage.plot_storm()
+    lear = stage.show_of_three_cues()
     lear.follow(lear.cy, [], [12])
     edit_storm(lear, 3)
     (old, others) = (lear.bo.get("{lear.path}/inbox"), lear.inbox(lear.cy))
@@ -201,7 +201,7 @@ test "someone who is added again can't mark an old notice, and others keep their
 
 test "whatever fails, a member has their seat and their notices or neither" {
   with_server(() => {
-    lear = stage.plot_storm()
+    lear = stage.show_of_three_cues()
     edit_storm(lear, 2)
     reply = simulate(() => lear.ann.delete("{lear.path}/company/bo"))
     has_left = lear.bo.get("{lear.path}/cues").status() == 404

@@ -33,7 +33,7 @@ test "only the scenes and lights that changed are worth keeping" {
   expect follow(["court", "hovel"], [2, 3]).within(sample().footprint()) == follow(["hovel"], [2])
 }
 
-test "an outcome that the last release saved shows what it did then" {
+test "an outcome that was saved as version 1 shows what it did then" {
   (first, second) =
     (Change { light: 1, before: 30, after: 60 }, Change { light: 2, before: 0, after: 10 })
   saved = OutcomeV1 {

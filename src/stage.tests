@@ -63,13 +63,13 @@ pub fn assemble() -> Rehearsal {
   Rehearsal { path, ann, bo, cy, court, heath, hovel, dover }
 }
 
-// Sets up this cue list:
+// The cues of `samples.five_cues`, which nobody follows:
 //   1  court  light 1 at 30
 //   2  heath
 //   3  heath  light 2 at 80
 //   4  hovel
 //   5  dover  light 1 at 30
-pub fn rehearse() -> Rehearsal {
+pub fn show_of_two_lights() -> Rehearsal {
   lear = assemble()
   cues: List<Text> = [
     lear.insert_cue("1", lear.court, [(1, 30)]),
@@ -81,11 +81,11 @@ pub fn rehearse() -> Rehearsal {
   Rehearsal { ..lear, cues }
 }
 
-// Sets up this cue list:
+// One light, and one cue in each scene:
 //   1  heath  light 12 at 30
 //   2  hovel                  Bo follows it
 //   3  dover  light 12 at 50  Cy follows it
-pub fn plot_storm() -> Rehearsal {
+pub fn show_of_three_cues() -> Rehearsal {
   var lear = assemble()
   lear.cues = [
     lear.insert_cue("1", lear.heath, [(12, 30)]),
@@ -97,20 +97,20 @@ pub fn plot_storm() -> Rehearsal {
   lear
 }
 
-// The same, with the path of a note that proposes 70 in cue 1.
-pub fn rehearse_storm() -> (Rehearsal, Text) {
-  lear = plot_storm()
+// `show_of_three_cues`, with the path of a note that proposes 70 in cue 1.
+pub fn show_with_open_note() -> (Rehearsal, Text) {
+  lear = show_of_three_cues()
   note = lear.post_note(lear.cues[0], [(12, 70)])
   (lear, note)
 }
 
-// Sets up this cue list:
+// One light, and a scene that resumes after another:
 //   1  heath  light 12 at 30
 //   2  hovel                  Bo follows it
 //   3  hovel
 //   4  heath
 //   5  dover  light 12 at 50  Cy follows it
-pub fn rehearse_heath() -> Rehearsal {
+pub fn show_whose_scene_resumes() -> Rehearsal {
   var lear = assemble()
   lear.cues = [
     lear.insert_cue("1", lear.heath, [(12, 30)]),
@@ -124,8 +124,8 @@ pub fn rehearse_heath() -> Rehearsal {
   lear
 }
 
-// The level of the storm's one light in each cue.
-pub fn Rehearsal.storm_levels(self) -> List<Int> {
+// The level in each cue, for the shows that have only light 12.
+pub fn Rehearsal.levels_of_light_12(self) -> List<Int> {
   @cues.map(cue => @ann.get("{@path}/cues/{cue}/look").int_at("levels.0.level"))
 }
 

@@ -1,6 +1,6 @@
 import tasks
 import server/scenarios
-import ./stage { levels, rehearse, with_server }
+import ./stage { levels, show_of_two_lights, with_server }
 
 with scenarios
 
@@ -10,7 +10,7 @@ fn reply_json(parent: Str) -> Text {
 
 test "an objection and its reply are threaded under the note, with the restores" {
   with_server(() => {
-    lear = rehearse()
+    lear = show_of_two_lights()
     note = lear.post_note(lear.cues[1], [(1, 60), (2, 10)])
     objection = lear.bo.post("{note}/thread", `{"text":"The hovel has to stay dim."}`).text_at("id")
     expect lear.ann.post("{note}/thread", reply_json(objection)).status() == 201
@@ -26,9 +26,9 @@ test "an objection and its reply are threaded under the note, with the restores"
   })
 }
 
-test "the restores move to a cue that's inserted right after the scene" {
+test "the restores go in a cue that's inserted right after the scene" {
   with_server(() => {
-    lear = rehearse()
+    lear = show_of_two_lights()
     note = lear.post_note(lear.cues[1], [(1, 60)])
     inserted = lear.insert_cue("3.5", lear.hovel, [])
     thread = lear.bo.get("{note}/thread")
@@ -38,7 +38,7 @@ test "the restores move to a cue that's inserted right after the scene" {
 
 test "a reply stays in its own thread, and a closed note's thread is kept but takes no more" {
   with_server(() => {
-    lear = rehearse()
+    lear = show_of_two_lights()
     (note, other) =
       (lear.post_note(lear.cues[1], [(1, 60)]), lear.post_note(lear.cues[1], [(2, 5)]))
     objection = lear.bo.post("{note}/thread", `{"text":"No."}`).text_at("id")
@@ -53,7 +53,7 @@ test "a reply stays in its own thread, and a closed note's thread is kept but ta
 
 test "whatever fails, an acknowledged objection is kept and a retry doesn't repeat it" {
   with_server(() => {
-    lear = rehearse()
+    lear = show_of_two_lights()
     path = lear.post_note(lear.cues[1], [(1, 60)]) + "/thread"
     objectors = [lear.bo, lear.cy].map(member => member.with_header("idempotency-key", "k"))
     replies = simulate(() => tasks.map_index(2, i => objectors[i].post(path, `{"text":"No."}`)))
