@@ -1,9 +1,117 @@
-// A running server's sweep is too quick for a test to act in the middle of it, so this takes the
-// sweep's steps by hand.
+import tasks
 import server/private_rows { Private }
+import server/scenarios { becomes_true, kill, start, stored_rows }
 import ./following { Follows }
 import ./samples
+import ./stage { Rehearsal, show_with_open_note, with_server }
 
+test "a confined note notifies only its own audience, and leaving drops a notice for good"
+    with scenarios {
+  with_server(() => {
+    (lear, note) = show_with_open_note()
+    lear.follow(lear.cy, [], [12])
+    expect lear.ann.post("{note}/confine", "").status() == 200
+    expect lear.ann.post("{note}/apply", "").status() == 200
+    expect lear.inbox(lear.bo).is_empty() and lear.inbox(lear.cy) == [["1 12:30>70"]]
+
+    expect lear.ann.delete("{lear.path}/company/cy").status() == 204
+    expect lear.ann.put("{lear.path}/company/cy", `{"role":"staff"}`).status() == 200
+    expect lear.inbox(lear.cy).is_empty()
+  })
+}
+
+test "two followers who read and leave at once don't take a third's notice with them"
+    with scenarios {
+  with_server(() => {
+    (lear, note) = show_with_open_note()
+    for member in [lear.ann, lear.cy] { lear.follow(member, [], [12]) }
+    expect lear.ann.post("{note}/apply", "").status() == 200
+    version = lear.newest_version(lear.ann)
+    simulate(only: [], () => _ = tasks.map_index(2, i => if i == 0 {
+      expect lear.mark(lear.ann, note, version) == "204"
+    } else {
+      expect lear.cy.delete("{lear.path}/company/cy").status() == 204
+    }))
+
+    expect lear.inbox(lear.ann).is_empty() and lear.inbox(lear.bo) == [["2 12:30>70"]]
+  })
+}
+
+// Bo is told of each.
+fn edit_storm(lear: Rehearsal, times: Int) {
+  for done in 0..times { expect lear.set_levels(0, [(12, 31 + done % 2)]) == 200 }
+}
+
+// `extra` is how many he has beyond what two changes may remove.
+type Extra = Int where 0 <= it <= 3
+
+test "whatever is in an inbox, its member can go, and its notices never come back" (
+  extra: Extra,
+  is_leaving: Bool,
+  is_cut: Bool,
+  is_killed: Bool,
+) with scenarios {
+  set_time_limit(5m)
+  with_server(() => {
+    (lear, note) = show_with_open_note()
+    edit_storm(lear, 2 * max_removed_notices + extra)
+    if is_cut { expect lear.ann.delete(lear.cue_path(1)).status() == 204 }
+    remover = if is_leaving { lear.bo } else { lear.ann }
+    expect remover.delete("{lear.path}/company/bo").status() == 204
+    expect lear.bo.get("{lear.path}/cues").status() == 404
+    expect lear.ann.put("{lear.path}/company/bo", `{"role":"staff"}`).status() == 200
+    expect lear.bo.get("{lear.path}/follows").body == `{"scenes":[],"lights":[]}`
+    if is_killed {
+      kill()
+      start([])
+    }
+
+    expect lear.inbox(lear.bo).is_empty()
+
+    // This note is older than all of his old notices, but he's told of it as it's applied.
+    lear.follow(lear.bo, [], [12])
+    expect lear.ann.post("{note}/apply", "").status() == 200
+    told = lear.inbox(lear.bo)
+    expect told.size == 1
+
+    expect becomes_true(1m, () => stored_rows("notices.unread").size == 1)
+    expect stored_rows("notices.outcomes").size == 1 and stored_rows("notices.edits").is_empty()
+    expect lear.inbox(lear.bo) == told
+    expect becomes_true(1m, () => stored_rows("notices.departures").is_empty())
+  })
+}
+
+test "someone who is added again can't mark an old notice, and others keep theirs" with scenarios {
+  with_server(() => {
+    lear = stage.show_of_three_cues()
+    lear.follow(lear.cy, [], [12])
+    edit_storm(lear, 3)
+    (old, others) = (lear.bo.get("{lear.path}/inbox"), lear.inbox(lear.cy))
+    expect lear.ann.delete("{lear.path}/company/bo").status() == 204
+    expect lear.ann.put("{lear.path}/company/bo", `{"role":"staff"}`).status() == 200
+    subject = "{lear.path}/history/{old.text_at("notices.0.edit.id")}"
+    expect lear.mark(lear.bo, subject, old.text_at("notices.0.version")) == "404 not_found"
+    expect becomes_true(1m, () => stored_rows("notices.unread").size == 3)
+    expect lear.inbox(lear.cy) == others
+  })
+}
+
+test "whatever fails, a member has their seat and their notices or neither" with scenarios {
+  with_server(() => {
+    lear = stage.show_of_three_cues()
+    edit_storm(lear, 2)
+    reply = simulate(() => lear.ann.delete("{lear.path}/company/bo"))
+    has_left = lear.bo.get("{lear.path}/cues").status() == 404
+    expect has_left or reply.end is not :status(204)
+    expect lear.ann.put("{lear.path}/company/bo", `{"role":"staff"}`).status() == 200
+    left = if has_left { 0 } else { 2 }
+    expect lear.inbox(lear.bo).size == left
+    expect becomes_true(5m, () => stored_rows("notices.unread").size == left)
+  })
+}
+
+// A running server's sweep is too quick for a test to act in the middle of it, so the next test
+// takes the sweep's steps by hand.
 type Count = Int where 1 <= it <= 300
 type Step = edits(Count) | post(Count) | apply(Count) | leave | sweep
 type Steps = List<Step> where it.size <= 12

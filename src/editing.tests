@@ -95,25 +95,11 @@ test "a new scene, or the same levels in another order, is no edit" {
   })
 }
 
-test "edits are paged among the notes, and a refused edit isn't entered" {
+test "a refused edit isn't entered" {
   with_server(() => {
     lear = show_whose_scene_resumes()
     _ = lear.post_note(lear.cues[0], [(12, 90)])
     expect lear.set_levels(0, [(12, 40)]) == 200
-    _ = lear.post_note(lear.cues[2], [(12, 10)])
-    var from = ""
-    for (field, changes) in [
-      ("note", "3 12:40>10"),
-      ("edit", "2 12:30>40, 3 12:30>40"),
-      ("note", "2 12:40>90, 3 12:40>90"),
-    ] {
-      page = lear.bo.get("{lear.path}/inbox?limit=1&from={from}")
-      expect page.text_at("notices.0.{field}.author") == "ann"
-      expect summarize(page, "notices.0.").join(", ") == changes
-      from = json.parse(page.body).at("next").opt_text() else ""
-    }
-
-    expect from.is_empty()
     expect cut_confined(lear, 0).text_at("error") == "has_open_notes"
     expect lear.bo.patch(lear.cue_path(1), `{"levels":[{"light":12,"level":5}]}`).status() == 403
     expect lear.ann.call("DELETE", lear.cue_path(1), `{"text":"no"}`).status() == 400

@@ -5,7 +5,9 @@ import ./outcomes { ChangedCue, Outcome }
 import ./proposals { Change, Span }
 import ./samples
 import ./state { Entry, NumberedCue, Seat }
-import ./stage { Rehearsal, show_of_two_lights, summarize, with_server }
+import ./stage {
+  show_of_two_lights, show_whose_scene_resumes, show_with_open_note, summarize, with_server,
+}
 
 with scenarios
 
@@ -104,7 +106,7 @@ test "a notice that's been read is unread again only when the follower's own cha
 
 test "a cursor that the server didn't give gets the first page" {
   with_server(() => {
-    (lear, _) = stage.show_with_open_note()
+    (lear, _) = show_with_open_note()
     first = lear.bo.get("{lear.path}/inbox").body
     for from in ["0", "x".repeat(32)] {
       expect lear.bo.get("{lear.path}/inbox?from={from}").body == first
@@ -183,7 +185,7 @@ test "no page passes over more than its share of notices that have gone" {
 
 test "a late mark of another version leaves a notice read, or unread, as it was" {
   with_server(() => {
-    (lear, note) = stage.show_with_open_note()
+    (lear, note) = show_with_open_note()
     first = lear.newest_version(lear.bo)
     _ = lear.insert_cue("2.5", lear.hovel, [])
     second = lear.newest_version(lear.bo)
@@ -196,5 +198,44 @@ test "a late mark of another version leaves a notice read, or unread, as it was"
     expect lear.is_unread(lear.bo)
     expect lear.mark(lear.bo, note, second) == "204"
     expect lear.is_unread(lear.bo)
+  })
+}
+
+test "applied notes are paged among the open ones, and a withdrawn one notifies nobody" {
+  with_server(() => {
+    (lear, note) = show_with_open_note()
+    expect lear.ann.post("{note}/apply", "").status() == 200
+    second = lear.post_note(lear.cues[0], [(12, 90)])
+    first_page = lear.bo.get("{lear.path}/inbox?limit=1")
+    expect first_page.text_at("notices.0.note.status") == "open"
+    expect summarize(first_page, "notices.0.") == ["2 12:70>90"]
+    last_page = lear.bo.get("{lear.path}/inbox?limit=1&from={first_page.text_at("next")}")
+    expect last_page.text_at("notices.0.note.status") == "applied"
+    expect summarize(last_page, "notices.0.") == ["2 12:30>70"]
+
+    expect lear.ann.post("{second}/withdraw", "").status() == 200
+    expect lear.inbox(lear.bo) == [["2 12:30>70"]]
+  })
+}
+
+test "edits are paged among the notes" {
+  with_server(() => {
+    lear = show_whose_scene_resumes()
+    _ = lear.post_note(lear.cues[0], [(12, 90)])
+    expect lear.set_levels(0, [(12, 40)]) == 200
+    _ = lear.post_note(lear.cues[2], [(12, 10)])
+    var from = ""
+    for (field, changes) in [
+      ("note", "3 12:40>10"),
+      ("edit", "2 12:30>40, 3 12:30>40"),
+      ("note", "2 12:40>90, 3 12:40>90"),
+    ] {
+      page = lear.bo.get("{lear.path}/inbox?limit=1&from={from}")
+      expect page.text_at("notices.0.{field}.author") == "ann"
+      expect summarize(page, "notices.0.").join(", ") == changes
+      from = json.parse(page.body).at("next").opt_text() else ""
+    }
+
+    expect from.is_empty()
   })
 }

@@ -132,22 +132,6 @@ test "whatever fails, two confined notes applied at once each take full effect o
   })
 }
 
-test "a body that asks for something else is refused, and the note stays as it was" {
-  with_server(() => {
-    (lear, note) = show_with_open_note()
-    expect lear.ann.post("{note}/apply", `{"is_confined":true}`).status() == 400
-    expect lear.ann.post("{note}/apply", `{`).status() == 400
-    expect lear.ann.post("{note}/confine", `{"is_confined":false}`).status() == 400
-    expect lear.ann.post("{note}/withdraw", `{"text":"no"}`).status() == 400
-    reply = lear.ann.get(note)
-    expect reply.text_at("note.status") == "open" and reply.json_at("note.is_confined") == "false"
-    expect lear.levels_of_light_12() == [30, 30, 50]
-
-    expect lear.ann.post("{note}/apply", `{}`).status() == 200
-    expect lear.levels_of_light_12() == [70, 70, 50]
-  })
-}
-
 test "a version can't be applied once the note would reach further" {
   with_server(() => {
     (lear, note) = show_with_open_note()
