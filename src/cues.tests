@@ -44,6 +44,16 @@ test "a cue can set 1,000 lights and no more" {
   })
 }
 
+test "a label can have 200 characters and no more, however many bytes they take" {
+  with_server(() => {
+    lear = show_of_two_lights()
+    for (count, status) in [(200, 200), (201, 400)] {
+      body = json.object().put("label", "é".repeat(count)).finish()
+      expect lear.ann.patch(lear.cue_path(0), body).status() == status
+    }
+  })
+}
+
 test "an edit changes only the fields that it names, and a cut cue's levels go with it" {
   with_server(() => {
     lear = show_of_two_lights()

@@ -110,6 +110,36 @@ test "whatever fails, a member has their seat and their notices or neither" with
   })
 }
 
+test "someone who is removed from one show keeps their notices in another" with scenarios {
+  with_server(() => {
+    lear = stage.show_of_three_cues()
+    other = stage.with_three_cues(stage.assemble_with(lear.ann, lear.bo, lear.cy))
+    for show in [lear, other] { expect show.set_levels(0, [(12, 40)]) == 200 }
+    expect lear.ann.delete("{lear.path}/company/bo").status() == 204
+    expect lear.bo.get("{lear.path}/inbox").status() == 404
+    expect other.inbox(lear.bo) == [["2 12:30>40"]]
+    kill()
+    start([])
+    expect other.inbox(lear.bo) == [["2 12:30>40"]]
+  })
+}
+
+test "a notice stays read through a change of follows, but not through leaving" with scenarios {
+  with_server(() => {
+    (lear, note) = show_with_open_note()
+    expect lear.mark(lear.bo, note, lear.newest_version(lear.bo)) == "204"
+    lear.follow(lear.bo, [], [])
+    expect lear.inbox(lear.bo).is_empty()
+    lear.follow(lear.bo, [lear.hovel], [])
+    expect lear.inbox(lear.bo) == [["2 12:30>70"]] and not lear.is_unread(lear.bo)
+
+    expect lear.bo.delete("{lear.path}/company/bo").status() == 204
+    expect lear.ann.put("{lear.path}/company/bo", `{"role":"staff"}`).status() == 200
+    lear.follow(lear.bo, [lear.hovel], [])
+    expect lear.inbox(lear.bo) == [["2 12:30>70"]] and lear.is_unread(lear.bo)
+  })
+}
+
 // A running server's sweep is too quick for a test to act in the middle of it, so the next test
 // takes the sweep's steps by hand.
 type Count = Int where 1 <= it <= 300

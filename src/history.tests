@@ -125,3 +125,17 @@ test "a show keeps its newest 1,000 entries, and an unread notice outlasts its e
     expect lear.inbox(lear.bo).is_empty()
   })
 }
+
+test "a note that changes no level is entered, tells nobody, and stops a later change" {
+  with_server(() => {
+    lear = stage.show_of_three_cues()
+    note = lear.post_note(lear.cues[1], [(12, 30)])
+    expect lear.ann.post("{note}/apply", "").status() == 200
+    entry = lear.cy.get(lear.newest_entry())
+    expect entry.text_at("kind") == "note" and lear.inbox(lear.bo).is_empty()
+    for field in ["old_levels", "affected", "audience"] { expect entry.json_at(field) == "[]" }
+
+    expect lear.set_levels(0, [(12, 70)]) == 200
+    expect lear.look(lear.cues[1]) == levels([(12, 30)]) and lear.inbox(lear.bo).is_empty()
+  })
+}

@@ -239,3 +239,31 @@ test "edits are paged among the notes" {
     expect from.is_empty()
   })
 }
+
+test "a cursor outlasts the notice that its page ended at" {
+  with_server(() => {
+    lear = stage.show_of_three_cues()
+    for level in [40, 60, 80] { expect lear.set_levels(0, [(12, level)]) == 200 }
+    first = lear.bo.get("{lear.path}/inbox?limit=1")
+    expect first.int_at("notices.size") == 1 and summarize(first, "notices.0.") == ["2 12:60>80"]
+    expect lear.mark(lear.bo, lear.newest_entry(), first.text_at("notices.0.version")) == "204"
+    expect lear.set_levels(0, [(12, 90)]) == 200
+
+    rest = lear.bo.get("{lear.path}/inbox?from={first.text_at("next")}")
+    expect rest.int_at("notices.size") == 2 and not rest.contains(`"next"`)
+    expect summarize(rest, "notices.0.") == ["2 12:40>60"]
+    expect summarize(rest, "notices.1.") == ["2 12:30>40"]
+  })
+}
+
+test "a member can follow 5,000 lights and no more" {
+  with_server(() => {
+    lear = stage.show_of_three_cues()
+    path = "{lear.path}/follows"
+    for (count, status) in [(5_000, 200), (5_001, 400)] {
+      body = json.object().put("lights", List.filled_by(count, i => i + 1)).finish()
+      expect lear.bo.put(path, body).status() == status
+      expect lear.bo.get(path).int_at("lights.size") == 5_000
+    }
+  })
+}

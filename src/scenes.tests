@@ -14,3 +14,15 @@ test "a designer adds and renames scenes, and staff can only read them" with sce
     expect bo.get("{show}/scenes").json_at("scenes") == "[\{\"id\":\"{id}\",\"name\":\"Storm\"}]"
   })
 }
+
+test "renaming a scene is no edit, and changes no notice or version" with scenarios {
+  with_server(() => {
+    (lear, note) = stage.show_with_open_note()
+    seen = stage.version_json(lear.ann.get(note).text_at("version"))
+    expect lear.mark(lear.bo, note, lear.newest_version(lear.bo)) == "204"
+    expect lear.ann.put("{lear.path}/scenes/{lear.hovel}", `{"name":"Hut"}`).status() == 200
+    expect lear.inbox(lear.bo) == [["2 12:30>70"]] and not lear.is_unread(lear.bo)
+    expect lear.history() == ["insert 3 ann", "insert 2 ann", "insert 1 ann"]
+    expect lear.ann.post("{note}/apply", seen).status() == 200
+  })
+}

@@ -111,3 +111,21 @@ test "whoever can sign up can be added to a show, be removed and leave" (pieces:
     }
   })
 }
+
+test "a new role leaves a member's follows and inbox as they were" {
+  with_server(() => {
+    lear = stage.show_of_three_cues()
+    expect lear.set_levels(0, [(12, 40)]) == 200
+    note = lear.post_note(lear.cues[0], [(12, 70)])
+    expect lear.mark(lear.bo, note, lear.newest_version(lear.bo)) == "204"
+    expect lear.inbox(lear.bo) == [["2 12:40>70"], ["2 12:30>40"]]
+    (follows, inbox) = (lear.bo.get("{lear.path}/follows"), lear.bo.get("{lear.path}/inbox"))
+    expect inbox.json_at("notices.0.is_unread") == "false"
+    expect inbox.json_at("notices.1.is_unread") == "true"
+    for role in [`{"role":"designer"}`, `{"role":"staff"}`] {
+      expect lear.ann.put("{lear.path}/company/bo", role).status() == 200
+      expect lear.bo.get("{lear.path}/follows").body == follows.body
+      expect lear.bo.get("{lear.path}/inbox").body == inbox.body
+    }
+  })
+}

@@ -51,8 +51,9 @@ pub data Rehearsal {
 }
 
 // The company and the scenes, with no cues yet.
-pub fn assemble() -> Rehearsal {
-  (ann, bo, cy) = (sign_up("ann"), sign_up("bo"), sign_up("cy"))
+pub fn assemble() -> Rehearsal { assemble_with(sign_up("ann"), sign_up("bo"), sign_up("cy")) }
+
+pub fn assemble_with(ann: TestClient, bo: TestClient, cy: TestClient) -> Rehearsal {
   path = found_show(ann, "King Lear")
   for name in ["bo", "cy"] {
     expect ann.put("{path}/company/{name}", `{"role":"staff"}`).status() == 200
@@ -85,8 +86,9 @@ pub fn show_of_two_lights() -> Rehearsal {
 //   1  heath  light 12 at 30
 //   2  hovel                  Bo follows it
 //   3  dover  light 12 at 50  Cy follows it
-pub fn show_of_three_cues() -> Rehearsal {
-  var lear = assemble()
+pub fn show_of_three_cues() -> Rehearsal { with_three_cues(assemble()) }
+
+pub fn with_three_cues(take lear: Rehearsal) -> Rehearsal {
   lear.cues = [
     lear.insert_cue("1", lear.heath, [(12, 30)]),
     lear.insert_cue("2", lear.hovel, []),

@@ -21,3 +21,7 @@ test "the order of cues that came after the first move doesn't count either" {
   expect of_changes(affected(["d", "c", "b"]), moves)
     == of_changes(affected(["c", "b", "d"]), moves)
 }
+
+test "a kept notice has the version that it had in every earlier release" {
+  expect of_kept("storm", "bo") == "f21ad98cbbd8c33382297dec43082491"
+}
