@@ -4,7 +4,7 @@ import json
 import settings
 import unix
 import web
-import ./driving { check_count, create, join, levels, send, start, timed }
+import ./driving { check_count, create, follow, join, levels, seat, send, start, timed }
 
 const cue_count = 2_000
 const member_count = 200
@@ -13,15 +13,24 @@ const note_count = 200
 // A note has lights 1 to 200. Each cue sets 800 others, which leaves just room for the restores.
 const note_lights = 200
 const cue_lights = 800
+const every_change = cue_count * note_lights
+
+// The ids of a show and of what's in it, oldest first.
+data Show { id: Text, cues: List<Text>, notes: List<Text> }
+
+// Each of them follows these lights.
+fn add_staff(ann: web.Client, staff: [web.Client], show: Str, lights: List<Int>) {
+  for i, member in staff {
+    seat(ann, show, "staff{i}")
+    follow(member, show, [], lights)
+  }
+}
 
 // Adds the staff to the show, and has everyone follow a note's lights.
 fn follow_first_lights(ann: web.Client, staff: [web.Client], show: Str) {
-  follows = json.object().put("lights", List.filled_by(note_lights, i => i + 1)).finish()
-  _ = send(ann, "PUT", "/shows/{show}/follows", follows)
-  for i, member in staff {
-    _ = send(ann, "PUT", "/shows/{show}/company/staff{i}", `{"role":"staff"}`)
-    _ = send(member, "PUT", "/shows/{show}/follows", follows)
-  }
+  lights = List.filled_by(note_lights, i => i + 1)
+  follow(ann, show, [], lights)
+  add_staff(ann, staff, show, lights)
 }
 
 // Makes a show whose cues set nothing and whose members all follow a note's lights, and applies the
@@ -139,21 +148,19 @@ fn version_json(holder: json.Node) -> Text {
   json.object().put("version", holder.at("version").text()).finish()
 }
 
-fn main() {
-  url = settings.url("URL") else panic("URL isn't set")
-  var server = start()
-  ann = join(url, "ann")
-  show = create(ann, "/shows", `{"title":"King Lear"}`)
+// Makes a show that's at its quotas of cues, open notes and members.
+fn fill_show(ann: web.Client, staff: [web.Client]) -> Show {
+  id = create(ann, "/shows", `{"title":"King Lear"}`)
 
   // The two scenes alternate, so a confined note needs a restore in every cue.
   scenes =
-    [`{"name":"Heath"}`, `{"name":"Court"}`].map(body => create(ann, "/shows/{show}/scenes", body))
+    [`{"name":"Heath"}`, `{"name":"Court"}`].map(body => create(ann, "/shows/{id}/scenes", body))
   cues = List.filled_by(cue_count, at => {
     cue = json.object()
       .put("number", at + 1)
       .put("scene", scenes[at % 2])
       .put("levels", levels(1_001, cue_lights, at % 100))
-    create(ann, "/shows/{show}/cues", cue.finish())
+    create(ann, "/shows/{id}/cues", cue.finish())
   })
 
   notes = List.filled_by(note_count, _ => {
@@ -161,72 +168,98 @@ fn main() {
       .put("cue", cues[0])
       .put("text", "é".repeat(4_000))
       .put("levels", levels(1, note_lights, 77))
-    create(ann, "/shows/{show}/notes", note.finish())
+    create(ann, "/shows/{id}/notes", note.finish())
   })
 
   // Ann follows everything. The staff follow as many lights as they may, and no note touches those,
   // so their inboxes have to search every note to the end.
-  _ = send(ann, "PUT", "/shows/{show}/follows", json.object().put("scenes", scenes).finish())
-  untouched = json.object().put("lights", List.filled_by(5_000, i => 10_000 + i)).finish()
-  staff = List.filled_by(member_count - 1, i => {
-    member = join(url, "staff{i}")
-    _ = send(ann, "PUT", "/shows/{show}/company/staff{i}", `{"role":"staff"}`)
-    _ = send(member, "PUT", "/shows/{show}/follows", untouched)
-    member
-  })
+  follow(ann, id, scenes, [])
+  add_staff(ann, staff, id, List.filled_by(5_000, i => 10_000 + i))
+  Show { id, cues, notes }
+}
 
-  every_change = cue_count * note_lights
-  check_count(timed("an empty inbox", staff[0], "GET", "/shows/{show}/inbox"), `"note"`, 0)
+fn read_open_notices(ann: web.Client, staff_member: web.Client, show: Show) {
+  inbox: Url = "/shows/{show.id}/inbox"
+  check_count(timed("an empty inbox", staff_member, "GET", inbox), `"note"`, 0)
 
   // A notice this large ends its page early, and the next page has to go on from it.
   var from = ""
-  for id in notes.reversed().first_items(2) {
-    page = timed("a full inbox", ann, "GET", "/shows/{show}/inbox?from={from}")
+  for id in show.notes.reversed().first_items(2) {
+    page = timed("a full inbox", ann, "GET", "{inbox}?from={from}")
     check_count(page, `"after":77`, every_change)
     check_count(page, "\"id\":\"{id}\"", 1)
     parsed = json.parse(page)
     version = version_json(parsed.at("notices").item(0))
-    _ = timed("marking an open note", ann, "PUT", "/shows/{show}/inbox/{id}", version)
-    check_count(send(ann, "GET", "/shows/{show}/inbox?from={from}"), `"is_unread":false`, 1)
+    _ = timed("marking an open note", ann, "PUT", "{inbox}/{id}", version)
+    check_count(send(ann, "GET", "{inbox}?from={from}"), `"is_unread":false`, 1)
     from = parsed.at("next").text()
   }
+}
 
-  note: Url = "/shows/{show}/notes/{notes[0]}"
+fn read_and_renumber(ann: web.Client, show: Show) {
+  path: Url = "/shows/{show.id}"
+  note: Url = "{path}/notes/{show.notes[0]}"
   check_count(timed("a note", ann, "GET", note), `"after":77`, every_change)
   check_count(timed("a thread", ann, "GET", "{note}/thread"), `"light"`, every_change - note_lights)
-  _ = timed("a page of notes", ann, "GET", "/shows/{show}/notes?limit=200")
-  _ = timed("a page of cues", ann, "GET", "/shows/{show}/cues?limit=200")
-  _ = timed("renumbering", ann, "POST", "/shows/{show}/renumber", `{"first":10,"step":10}`)
-  _ = timed("a new number", ann, "PATCH", "/shows/{show}/cues/{cues[0]}", `{"number":5}`)
+  _ = timed("a page of notes", ann, "GET", "{path}/notes?limit=200")
+  _ = timed("a page of cues", ann, "GET", "{path}/cues?limit=200")
+  _ = timed("renumbering", ann, "POST", "{path}/renumber", `{"first":10,"step":10}`)
+  _ = timed("a new number", ann, "PATCH", "{path}/cues/{show.cues[0]}", `{"number":5}`)
+}
+
+fn apply_confined_note(ann: web.Client, show: Show) {
+  note: Url = "/shows/{show.id}/notes/{show.notes[0]}"
   _ = send(ann, "POST", "{note}/confine")
   seen = version_json(json.parse(send(ann, "GET", note)).root())
   _ = timed("applying", ann, "POST", "{note}/apply", seen)
+}
+
+// Its levels are in the last cue of its own scene, and not in the other scene's.
+fn check_confined_note(ann: web.Client, show: Show) {
+  (inside, outside) = (show.cues[cue_count - 2], show.cues[cue_count - 1])
+  look = timed("a look", ann, "GET", "/shows/{show.id}/cues/{inside}/look")
+  check_count(look, `"level":77`, note_lights)
+  check_count(send(ann, "GET", "/shows/{show.id}/cues/{outside}/look"), `"level":77`, 0)
+}
+
+// This also marks the notice, which mustn't take away another member's.
+fn read_applied_notice(member: web.Client, show: Str, note: Str) {
+  inbox = timed("an applied notice", member, "GET", "/shows/{show}/inbox")
+  check_count(inbox, `"before":0,"after":50`, every_change)
+  version = version_json(json.parse(inbox).at("notices").item(0))
+  _ = timed("marking it", member, "PUT", "/shows/{show}/inbox/{note}", version)
+  check_count(send(member, "GET", "/shows/{show}/inbox"), `"note"`, 0)
+}
+
+fn read_edit_notice(member: web.Client, show: Str) {
+  inbox = timed("an edit's notice", member, "GET", "/shows/{show}/inbox")
+  check_count(inbox, `"before":0,"after":50`, every_change)
+  check_count(inbox, `"after"`, every_change)
+}
+
+fn main() {
+  url = settings.url("URL") else panic("URL isn't set")
+  var server = start()
+  ann = join(url, "ann")
+  staff = List.filled_by(member_count - 1, i => join(url, "staff{i}"))
+
+  lear = fill_show(ann, staff)
+  read_open_notices(ann, staff[0], lear)
+  read_and_renumber(ann, lear)
+  apply_confined_note(ann, lear)
   (hamlet, applied) = apply_to_everyone(ann, staff)
   macbeth = edit_for_everyone(ann, staff)
 
-  // The applied note is really on the disk, and only in its own scene.
+  // The applied note and the notices are really on the disk.
   _ = exec.stop(server, :kill, 0s)
   server = start()
-  check_count(
-    timed("a look", ann, "GET", "/shows/{show}/cues/{cues[cue_count - 2]}/look"),
-    `"level":77`,
-    note_lights,
-  )
-  check_count(send(ann, "GET", "/shows/{show}/cues/{cues[cue_count - 1]}/look"), `"level":77`, 0)
-
-  // So is each follower's notice, which the others' reading doesn't take away.
+  check_confined_note(ann, lear)
   for member in [copy ann, staff[staff.size - 1]] {
-    inbox = timed("an applied notice", member, "GET", "/shows/{hamlet}/inbox")
-    check_count(inbox, `"before":0,"after":50`, every_change)
-    version = version_json(json.parse(inbox).at("notices").item(0))
-    _ = timed("marking it", member, "PUT", "/shows/{hamlet}/inbox/{applied}", version)
-    check_count(send(member, "GET", "/shows/{hamlet}/inbox"), `"note"`, 0)
-    edited = timed("an edit's notice", member, "GET", "/shows/{macbeth}/inbox")
-    check_count(edited, `"before":0,"after":50`, every_change)
-    check_count(edited, `"after"`, every_change)
+    read_applied_notice(member, hamlet, applied)
+    read_edit_notice(member, macbeth)
   }
 
-  make_largest_edit(ann, show, cues[0])
+  make_largest_edit(ann, lear.id, lear.cues[0])
   make_largest_move(ann, staff[0], hamlet)
 
   // On Windows, :term is a kill.
