@@ -4,6 +4,7 @@ import error
 import server/http
 import server/private_rows { Private, Reader }
 import server/saved_state { Tx }
+import ./row_keys { ShowId }
 import ./state { Role, State }
 
 // A member of one show's company. They may read all of that show's rows.
@@ -62,8 +63,8 @@ pub fn Viewer.check_may_remove(self, member: Str) {
 
 pub fn Viewer.show(self) -> Str { @reader.owner }
 
-// The key of one of the show's rows.
-pub fn Viewer.key(self, id: Str) -> (Text, Text) { (@show(), id) }
+// The key of one of the show's rows, in any table whose keys are a show and an id.
+pub fn Viewer.key(self, id: Str) -> (ShowId, Text) { (@show(), id) }
 
 // Looks inside a row that was found under the viewer's show.
 pub fn Viewer.open<T: Copy>(self, stored: Private<T>) -> T {

@@ -5,6 +5,7 @@ import ./confinement { is_written }
 import ./cue_list { CueList, CueTag }
 import ./outcomes { Outcome }
 import ./proposals { Change, Proposal }
+import ./row_keys { CueKey }
 import ./state { contents, CueNumber, CueTable, Kind, Note, NumberedCue }
 import ./tracking { Cue, Levels, Light, level_at }
 
@@ -108,7 +109,7 @@ pub spec fn Written.compares_by_id(self, was: CueList, now: CueList) -> Bool {
 pub spec fn changes_only_number(
   before: CueTable,
   after: CueTable,
-  key: (Text, Text),
+  key: CueKey,
   number: CueNumber,
 ) -> Bool {
   after.differs_only_at(before, key)
@@ -181,7 +182,7 @@ spec fn Written.has_true_changes(
 
 // Whether the tables differ only in what this show's cues set.
 pub spec fn has_same_tags(show: Text, before: CueTable, after: CueTable) -> Bool {
-  every key: (Text, Text) {
+  every key: CueKey {
     match (before.row(key), after.row(key)) {
       (some(was), some(now)) => contents(was).number == contents(now).number
         and contents(was).label == contents(now).label

@@ -3,6 +3,7 @@ import error
 import json
 import ./access { Viewer }
 import ./proposals { Change, Effect, Proposal }
+import ./row_keys { CueKey }
 import ./state { contents, CueNumber, CueTable, Note, NumberedCue, State }
 import ./tracking { Cue }
 
@@ -105,7 +106,7 @@ pub fn CueList.save(self, edit rows: CueTable, designer: Viewer, from: Size, unt
   }
 
   claim @is_stored_in(rows, designer.show())
-  claim every key: (Text, Text) {
+  claim every key: CueKey {
     key.0 == designer.show() or identical(rows.row(key), (old rows).row(key))
   }
 

@@ -15,6 +15,7 @@ import ./moving
 import ./paging { Wanted }
 import ./recording
 import ./renumbering
+import ./row_keys { CueKey }
 import ./state { CueNumber, database, Label, max_lights, NumberedCue, State }
 import ./tracking { Cue }
 
@@ -168,7 +169,7 @@ fn save_edit(
   claim if succeeds {
     match result.1 {
       some(written) => written.is_true_of(:change, designer.show(), old state.cues, state.cues)
-      none => every key: (Text, Text) { recording.sets_the_same(old state.cues, state.cues, key) }
+      none => every key: CueKey { recording.sets_the_same(old state.cues, state.cues, key) }
     }
   }
 

@@ -4,6 +4,7 @@ import server/http
 import server/jobs
 import server/saved_state { Tx }
 import ./notices
+import ./row_keys { MemberKey }
 import ./state { database, Departure, max_removed_notices, State }
 
 pub fn add_sweep(edit router: http.Router<Text>) {
@@ -18,11 +19,11 @@ pub fn drop_notices(edit state: State, now: Moment, show: Str, member: Str) {
   newest = state.notices.unread.all().under((show, member)).reversed().limit(1).keys()
   [(_, _, last)] = newest else return
   open = state.notes.all_with_key(it => it.open_in_show, show).keys()
-  open_notes = Set.of(open.map(key => copy key.1))
+  open_notes = Set.of(open.map(((_, note)) => copy note))
   state.notices.departures.put((show, member), Departure { last, open_notes, sweep_at: now })
 }
 
-fn sweep(edit state: State, edit tx: Tx, key: (Text, Text)) {
+fn sweep(edit state: State, edit tx: Tx, key: MemberKey) {
   tx.allow_when_full()
   departure = state.notices.departures.get(key) else panic("a row that's due is there")
   dropped = state.notices.first_dropped(key, departure, max_removed_notices)

@@ -194,7 +194,7 @@ test "a member has just the notices from since they last left, at every point of
     run.take_step(step)
     kept =
       run.state.notices.unread.keys_in(:all).filter(key => not run.state.notices.is_dropped(key))
-    expect kept.map(key => copy key.2) == run.told.sorted()
+    expect kept.map(((_, _, subject)) => copy subject) == run.told.sorted()
   }
 
   for _ in 0..=run.ids.ceil_div(max_removed_notices) { run.take_step(:sweep) }

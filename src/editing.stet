@@ -5,11 +5,12 @@ part proofs/editing
 import ./access { Viewer }
 import ./applying { Written }
 import ./renumbering { keeps_order }
+import ./row_keys { CueKey }
 import ./state { contents, CueTable, NumberedCue }
 import ./tracking { Cue, Levels }
 
 pub spec fn leaves_other_shows(show: Text, before: CueTable, after: CueTable) -> Bool {
-  every key: (Text, Text) { key.0 == show or identical(after.row(key), before.row(key)) }
+  every key: CueKey { key.0 == show or identical(after.row(key), before.row(key)) }
 }
 
 pub fn insert(

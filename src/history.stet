@@ -87,7 +87,7 @@ fn cues_to_search(state: State, viewer: Viewer, filter: Filter) -> List<Text>? {
   }
 
   if filter.light is none { return none }
-  state.cues.keys_in(:under(viewer.show())).map(key => copy key.1)
+  state.cues.keys_in(:under(viewer.show())).map(((_, cue)) => copy cue)
 }
 
 data RecordReply is Json {

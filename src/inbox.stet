@@ -16,6 +16,7 @@ import ./moving
 import ./notes { NoteReply }
 import ./notices { Found }
 import ./paging { Wanted }
+import ./row_keys { NoteKey }
 import ./state { contents, database, Note, Receipt, State, Version }
 import ./tracking { Light }
 import ./versions
@@ -178,7 +179,7 @@ fn subjects_to_look_at(
   }
 
   open = state.notes.all_with_key(it => it.open_in_show, viewer.show()).keys()
-  prove every key: (Text, Text) {
+  prove every key: NoteKey {
     open.has(key)
       == (key.0 == viewer.show()
         and state.notes.row(key) is some(stored)

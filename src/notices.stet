@@ -5,14 +5,16 @@ import ./cue_list { AffectedCue, CueList, lists_each_cue_once }
 import ./following { Follows }
 import ./outcomes { Outcome }
 import ./proposals { Change, Proposal }
-import ./state { Entry, contents, CueTable, FollowTable, Note, NoticeKey, Notices }
+import ./row_keys { MemberId, MemberKey, NoticeKey, SubjectKey }
+import ./state { Entry, contents, CueTable, FollowTable, Notices }
 import ./tracking { Light }
 
 // Whether there's such a notice, and it has this change in the cue with this id.
 spec fn has_change(notices: Notices, key: NoticeKey, cue: Text, change: Change) -> Bool {
+  (show, _, subject) = key
   notices.unread.row(key) is some(follows)
     and not notices.is_dropped(key)
-    and notices.outcomes.row((key.0, key.2)) is some(outcome)
+    and notices.outcomes.row((show, subject)) is some(outcome)
     and contents(outcome).shows(contents(follows), cue, change)
 }
 
@@ -21,13 +23,14 @@ spec fn has_change(notices: Notices, key: NoticeKey, cue: Text, change: Change) 
 pub spec fn are_given(
   was: Notices,
   now: Notices,
-  key: (Text, Text),
+  key: SubjectKey,
   outcome: Outcome,
   followers: FollowTable,
 ) -> Bool {
   opaque
-  every member: Text {
-    is_given(was, now, (key.0, member, key.1), outcome, followers)
+  (show, subject) = key
+  every member: MemberId {
+    is_given(was, now, (show, member, subject), outcome, followers)
   }
 }
 
@@ -38,9 +41,10 @@ spec fn is_given(
   outcome: Outcome,
   followers: FollowTable,
 ) -> Bool {
-  if followers.row((key.0, key.1)) is some(follows) and outcome.concerns(contents(follows)) {
+  (show, member, subject) = key
+  if followers.row((show, member)) is some(follows) and outcome.concerns(contents(follows)) {
     now.unread.row(key) is some(kept)
-      and now.outcomes.row((key.0, key.2)) is some(stored)
+      and now.outcomes.row((show, subject)) is some(stored)
       and identical(contents(stored), outcome)
       and shows_the_same(outcome, contents(kept), contents(follows))
   } else {
@@ -58,7 +62,7 @@ spec fn shows_the_same(outcome: Outcome, kept: Follows, follows: Follows) -> Boo
 }
 
 // Whether the member with this key follows a level that the outcome changed.
-pub spec fn is_told(followers: FollowTable, key: (Text, Text), outcome: Outcome) -> Bool {
+pub spec fn is_told(followers: FollowTable, key: MemberKey, outcome: Outcome) -> Bool {
   followers.row(key) is some(follows) and outcome.concerns(contents(follows))
 }
 
@@ -86,10 +90,10 @@ pub spec fn only_adds(was: Notices, now: Notices) -> Bool {
     and every key: NoticeKey {
       was.unread.row(key) is none or identical(now.unread.row(key), was.unread.row(key))
     }
-    and every key: (Text, Text) {
+    and every key: SubjectKey {
       was.outcomes.row(key) is none or identical(now.outcomes.row(key), was.outcomes.row(key))
     }
-    and every key: (Text, Text) {
+    and every key: SubjectKey {
       was.edits.row(key) is none or identical(now.edits.row(key), was.edits.row(key))
     }
 }
@@ -137,8 +141,9 @@ pub fn add(
     relevant = follows.within(footprint)
     proof footprint_is_enough(outcome, footprint, follows, relevant)
     if relevant.is_empty() { continue }
-    notices.unread.insert((key.0, key.1, id), designer.seal(relevant))
-    told.push(key.1)
+    (show, member) = key
+    notices.unread.insert((show, member, id), designer.seal(relevant))
+    told.push(member)
   }
 
   if not told.is_empty() {
@@ -230,7 +235,8 @@ pub fn Found.goes_back_to(self, id: Str) -> Bool {
 // What the store's `before` means. The prover can't relate that to `<` for a key of three parts.
 spec fn is_before(key: NoticeKey, until: Text?) -> Bool {
   id = until else return true
-  end: store.Prefix<NoticeKey> = (key.0, key.1, id)
+  (show, member, _) = key
+  end: store.Prefix<NoticeKey> = (show, member, id)
   end.follows(key)
 }
 
@@ -269,7 +275,7 @@ pub fn find(
       }
     }
 
-    id = row.key().2
+    (_, _, id) = row.key()
     prove row.key() == (viewer.show(), viewer.id, id)
     if is_shown(notices, viewer, cues, id) { ids.push(id) } else { passed += 1 }
     if ids.size >= count or passed >= max_passed { return Found { ids, stopped_at: id } }
@@ -307,11 +313,11 @@ pub fn remove_all(edit notices: Notices, keys: [NoticeKey]) {
     notices.unread.remove(key)
   }
 
-  for key in keys { release_outcome(edit notices, (key.0, key.2)) }
+  for (show, _, subject) in keys { release_outcome(edit notices, (show, subject)) }
 }
 
 spec fn loses_only_unused_outcomes(was: Notices, now: Notices) -> Bool {
-  every key: (Text, Text) {
+  every key: SubjectKey {
     (identical(now.outcomes.row(key), was.outcomes.row(key))
         and identical(now.edits.row(key), was.edits.row(key)))
       or (now.outcomes.row(key) is none
@@ -321,7 +327,7 @@ spec fn loses_only_unused_outcomes(was: Notices, now: Notices) -> Bool {
 }
 
 // An outcome and an edit's entry go with their last notice.
-fn release_outcome(edit notices: Notices, subject: (Text, Text)) {
+fn release_outcome(edit notices: Notices, subject: SubjectKey) {
   if notices.unread.count_by(it => it.subject, subject) > 0 { return }
   notices.outcomes.remove(subject)
   notices.edits.remove(subject)

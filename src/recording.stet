@@ -4,13 +4,14 @@ import ./access { Viewer }
 import ./applying { Written }
 import ./notices
 import ./outcomes { Outcome }
+import ./row_keys { CueKey, EntryKey, MemberKey, SubjectKey }
 import ./state {
   contents, CueTable, Entry, FollowTable, HistoryTable, Kind, max_entries, Notices, Record,
   SeatTable, State,
 }
 
 // Whether a cue is in neither table, or sets the same levels in both.
-pub spec fn sets_the_same(before: CueTable, after: CueTable, key: (Text, Text)) -> Bool {
+pub spec fn sets_the_same(before: CueTable, after: CueTable, key: CueKey) -> Bool {
   match (before.row(key), after.row(key)) {
     (some(was), some(now)) => contents(was).cue.levels == contents(now).cue.levels
     (none, none) => true
@@ -19,7 +20,7 @@ pub spec fn sets_the_same(before: CueTable, after: CueTable, key: (Text, Text)) 
 }
 
 // The record with this key, if `after` has one and `before` doesn't.
-pub spec fn new_record(before: HistoryTable, after: HistoryTable, key: (Text, Text)) -> Record? {
+pub spec fn new_record(before: HistoryTable, after: HistoryTable, key: EntryKey) -> Record? {
   if before.row(key) is not none { return none }
   stored = after.row(key) else return none
   contents(stored)
@@ -52,11 +53,12 @@ pub spec fn written_by(record: Record) -> Written {
 
 // Whether the followers of a new record's changes, and nobody else, got notices and are its
 // audience.
-pub spec fn is_announced(record: Record, key: (Text, Text), before: State, now: Notices) -> Bool {
+pub spec fn is_announced(record: Record, key: EntryKey, before: State, now: Notices) -> Bool {
   opaque
-  subject = (key.0, record.entry.note else key.1)
+  (show, entry) = key
+  subject: SubjectKey = (show, record.entry.note else entry)
   notices.are_given(before.notices, now, subject, record.outcome, before.follows)
-    and is_audience(record.audience, before.seats, before.follows, key.0, record.outcome)
+    and is_audience(record.audience, before.seats, before.follows, show, record.outcome)
 }
 
 spec fn is_audience(
@@ -84,7 +86,7 @@ pub fn enter(
   note: Text? = none,
 ) {
   claim has_new_entry((old state).history, state.history, designer.show(), note)
-  claim every key: (Text, Text) {
+  claim every key: EntryKey {
     if new_record((old state).history, state.history, key) is some(record) {
       key.0 == designer.show()
         and record.entry.kind == kind
@@ -118,7 +120,7 @@ pub fn enter(
 // In a full history, it takes the place of the oldest entry.
 fn append(edit history: HistoryTable, designer: Viewer, id: Str, take record: Record) {
   claim identical(new_record(old history, history, (designer.show(), id)), some(record))
-  claim every key: (Text, Text) {
+  claim every key: EntryKey {
     key == (designer.show(), id) or new_record(old history, history, key) is none
   }
 
@@ -149,6 +151,6 @@ fn names_of(state: State, viewer: Viewer, members: [Text], outcome: Outcome) -> 
   names.sorted()
 }
 
-spec fn has_name(seats: SeatTable, key: (Text, Text), name: Text) -> Bool {
+spec fn has_name(seats: SeatTable, key: MemberKey, name: Text) -> Bool {
   seats.row(key) is some(seat) and contents(seat).name == name
 }

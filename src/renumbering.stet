@@ -5,13 +5,14 @@ import ./access { Viewer }
 import ./cue_list { CueList }
 import ./following { Follows }
 import ./proposals { Proposal }
+import ./row_keys { CueKey }
 import ./state { contents, CueNumber, CueTable }
 import ./tracking { Cue, Light, level_at }
 
 // Whether any two cues of a show that are in both tables come in the same order in both.
 pub spec fn keeps_order(before: CueTable, after: CueTable) -> Bool {
-  every first: (Text, Text) {
-    every second: (Text, Text) {
+  every first: CueKey {
+    every second: CueKey {
       if first.0 == second.0 and is_earlier(before, first, second) {
         after.row(first) is none or after.row(second) is none or is_earlier(after, first, second)
       }
@@ -19,7 +20,7 @@ pub spec fn keeps_order(before: CueTable, after: CueTable) -> Bool {
   }
 }
 
-spec fn is_earlier(rows: CueTable, first: (Text, Text), second: (Text, Text)) -> Bool {
+spec fn is_earlier(rows: CueTable, first: CueKey, second: CueKey) -> Bool {
   rows.row(first) is some(one)
     and rows.row(second) is some(other)
     and contents(one).number < contents(other).number
@@ -27,7 +28,7 @@ spec fn is_earlier(rows: CueTable, first: (Text, Text), second: (Text, Text)) ->
 
 // Whether both tables have the same cues, each in the same scene and setting the same levels.
 pub spec fn has_same_cues(before: CueTable, after: CueTable) -> Bool {
-  every key: (Text, Text) {
+  every key: CueKey {
     match (before.row(key), after.row(key)) {
       (some(was), some(now)) => contents(was).cue == contents(now).cue
       (none, none) => true
@@ -107,7 +108,7 @@ proof fn equal_cues_track_alike(
 // Gives every cue of the show a new number, in the same order.
 pub fn renumber_all(edit rows: CueTable, designer: Viewer, first: CueNumber, step: CueNumber) {
   claim keeps_order(old rows, rows) and has_same_cues(old rows, rows)
-  claim every key: (Text, Text) {
+  claim every key: CueKey {
     key.0 == designer.show() or identical(rows.row(key), (old rows).row(key))
   }
 
@@ -170,7 +171,7 @@ pub fn check_stays_in_place(
 pub proof fn staying_in_place_keeps_order(
   before: CueTable,
   after: CueTable,
-  key: (Text, Text),
+  key: CueKey,
   old_number: CueNumber,
   number: CueNumber,
 ) {

@@ -162,21 +162,23 @@ fn are_notes_kept(before: State, after: State) -> Bool {
 // A note only becomes applied in a change that writes it into the cue list, and enters it in the
 // history. That goes by the note as it ends up, since the same change may confine it.
 spec fn are_notes_applied_in_full(before: State, after: State) -> Bool {
-  every key: (Text, Text) {
+  every key: NoteKey {
+    (show, id) = key
     if after.notes.row(key) is some(note) and contents(note).status == :applied {
       before.notes.row(key) is some(old_note)
         and (contents(old_note).status == :applied
-          or (applying.is_applied(contents(note), key.0, before.cues, after.cues)
-            and recording.has_new_entry(before.history, after.history, key.0, key.1)))
+          or (applying.is_applied(contents(note), show, before.cues, after.cues)
+            and recording.has_new_entry(before.history, after.history, show, id)))
     }
   }
 }
 
 // No cue comes, goes or sets something else, without a new entry in its show's history.
 spec fn are_edits_entered(before: State, after: State) -> Bool {
-  every key: (Text, Text) {
-    recording.sets_the_same(before.cues, after.cues, key) or any id: Text {
-      new_record(before.history, after.history, (key.0, id)) is not none
+  every key: CueKey {
+    (show, _) = key
+    recording.sets_the_same(before.cues, after.cues, key) or any id: EntryId {
+      new_record(before.history, after.history, (show, id)) is not none
     }
   }
 }
@@ -184,13 +186,14 @@ spec fn are_edits_entered(before: State, after: State) -> Bool {
 // Whether the change has a new entry for a move, and changes nothing in any cue but that one's
 // number.
 spec fn is_one_move(before: State, after: State) -> Bool {
-  any key: (Text, Text) {
+  any key: EntryKey {
+    (show, _) = key
     new_record(before.history, after.history, key) is some(record)
       and record.entry.kind == :move
       and applying.changes_only_number(
         before.cues,
         after.cues,
-        (key.0, record.entry.cue),
+        (show, record.entry.cue),
         record.entry.number,
       )
   }
@@ -198,9 +201,10 @@ spec fn is_one_move(before: State, after: State) -> Bool {
 
 // A new entry has just what the change did to its show's cues, and its followers have notices.
 spec fn are_new_entries_true(before: State, after: State) -> Bool {
-  every key: (Text, Text) {
+  every key: EntryKey {
+    (show, _) = key
     if new_record(before.history, after.history, key) is some(record) {
-      recording.written_by(record).is_true_of(record.entry.kind, key.0, before.cues, after.cues)
+      recording.written_by(record).is_true_of(record.entry.kind, show, before.cues, after.cues)
         and recording.is_announced(record, key, before, after.notices)
     }
   }
@@ -236,10 +240,8 @@ fn guard_posts(before: State, after: State, edit tx: Tx) {
 
 fn guard_follows(before: State, after: State, edit tx: Tx) {
   State { follows, seats, .. } = after
-  is_own = follows.all_changes(before.follows, (key, _, row) => if seats.has(key) {
-    key.1 == tx.user_id
-  } else {
-    row is none
+  is_own = follows.all_changes(before.follows, ((show, member), _, row) => {
+    if seats.has((show, member)) { member == tx.user_id } else { row is none }
   })
 
   are_ended = seats.all_changes(before.seats, (key, _, _) => seats.has(key) or not follows.has(key))
@@ -258,8 +260,9 @@ fn guard_receipts(before: State, after: State, edit tx: Tx) {
 fn are_notices_kept(before: State, after: State, user: Str) -> Bool {
   Notices { unread, outcomes, edits, departures } = after.notices
   unread.all_changes(before.notices.unread, (key, old_row, row) => {
-    has_left = not after.seats.has((key.0, key.1)) or before.notices.is_dropped(key)
-    old_row is none or (row is none and (key.1 == user or has_left))
+    (show, member, _) = key
+    has_left = not after.seats.has((show, member)) or before.notices.is_dropped(key)
+    old_row is none or (row is none and (member == user or has_left))
   })
     and departures.all_changes(before.notices.departures, (key, old_row, row) => {
       departure = row else return true
@@ -314,13 +317,14 @@ fn guard_notices(before: State, after: State, edit tx: Tx) {
   )
 }
 
-fn Notices.are_all_dropped(self, key: (Text, Text)) -> Bool {
+fn Notices.are_all_dropped(self, key: MemberKey) -> Bool {
+  (show, member) = key
   departure = @departures.get(key) else return @unread.count_under(key) == 0
-  @unread.all().under(key).after((key.0, key.1, departure.last)).limit(1).count() == 0
-    and not departure.open_notes.any(note => @unread.has((key.0, key.1, note)))
+  @unread.all().under(key).after((show, member, departure.last)).limit(1).count() == 0
+    and not departure.open_notes.any(note => @unread.has((show, member, note)))
 }
 
-fn State.has_just_what_notices_need(self, subject: (Text, Text)) -> Bool {
+fn State.has_just_what_notices_need(self, subject: SubjectKey) -> Bool {
   has_notices = @notices.unread.count_by(it => it.subject, subject) > 0
   @notices.outcomes.has(subject) == has_notices
     and @notices.edits.has(subject) == (has_notices and not @notes.has(subject))
@@ -344,12 +348,13 @@ fn guard_history(before: State, after: State, edit tx: Tx) {
 
   // Only one entry can be the newest, so nothing is entered twice.
   is_appended = history.all_changes(before.history, (key, old_row, row) => {
+    (show, _) = key
     record = row else return true
-    seat = seats.get((key.0, tx.user_id)) else return false
+    seat = seats.get((show, tx.user_id)) else return false
     old_row is none
-      and before.is_designer(key.0, tx.user_id)
+      and before.is_designer(show, tx.user_id)
       and row_of(record).entry.author == row_of(seat).name
-      and history.all().under(key.0).after(key).count() == 0
+      and history.all().under(show).after(key).count() == 0
   })
 
   tx.guard_rule(
@@ -358,9 +363,10 @@ fn guard_history(before: State, after: State, edit tx: Tx) {
   )
 
   keeps_newest = history.all_changes(before.history, (key, _, row) => {
-    count = history.count_under(key.0)
+    (show, _) = key
+    count = history.count_under(show)
     if row is not none { return count <= max_entries }
-    count == max_entries and history.all().under(key.0).before(key).count() == 0
+    count == max_entries and history.all().under(show).before(key).count() == 0
   })
 
   tx.guard_rule("a show keeps its newest 1,000 entries", keeps_newest)

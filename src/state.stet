@@ -9,17 +9,21 @@ import ./applying
 import ./following { Follows }
 import ./outcomes { Outcome }
 import ./renumbering
+import ./row_keys {
+  CueId, CueKey, EntryId, EntryKey, MemberId, MemberKey, NoteId, NoteKey, NoticeKey, PostKey,
+  ReceiptKey, SceneKey, ShowId, SubjectId, SubjectKey,
+}
 import ./tracking { Cue, Levels }
 
 pub type Name = Text
   where not unicode.trim(it).is_empty() and it.char_count() <= 200, "must be 1 to 200 characters"
 
-pub data Show { title: Name, founder: Text }
+pub data Show { title: Name, founder: MemberId }
 
-pub data ShowIndexes { founder: store.Index<Text> }
+pub data ShowIndexes { founder: store.Index<MemberId> }
 
-pub ShowIndexes is store.Indexes<Text, Private<Show>> {
-  fn add_keys(edit self, _id: Text, stored: Private<Show>) {
+pub ShowIndexes is store.Indexes<ShowId, Private<Show>> {
+  fn add_keys(edit self, _id: ShowId, stored: Private<Show>) {
     @founder.add(stored.read_for_index(@founder).founder)
   }
 }
@@ -29,16 +33,17 @@ pub type Role = designer | staff
 // A member's place in a show's company. `name` is their account's, which never changes.
 pub data Seat { name: Text, role: Role }
 
-pub data SeatIndexes { member: store.Index<Text>, designers: store.Index<Text> }
+pub data SeatIndexes { member: store.Index<MemberId>, designers: store.Index<ShowId> }
 
-pub SeatIndexes is store.Indexes<(Text, Text), Private<Seat>> {
-  fn add_keys(edit self, key: (Text, Text), stored: Private<Seat>) {
-    @member.add(key.1)
-    if stored.read_for_index(@designers).role == :designer { @designers.add(key.0) }
+pub SeatIndexes is store.Indexes<MemberKey, Private<Seat>> {
+  fn add_keys(edit self, key: MemberKey, stored: Private<Seat>) {
+    (show, member) = key
+    @member.add(member)
+    if stored.read_for_index(@designers).role == :designer { @designers.add(show) }
   }
 }
 
-pub type SeatTable = store.Table<(Text, Text), Private<Seat>, store.InMemory, SeatIndexes>
+pub type SeatTable = store.Table<MemberKey, Private<Seat>, store.InMemory, SeatIndexes>
 
 pub data Scene { name: Name }
 
@@ -51,26 +56,27 @@ pub data NumberedCue { number: CueNumber, label: Label, cue: Cue }
 
 pub const max_lights = 1_000  // set by one cue
 
-pub data CueIndexes { number: store.Index<(Text, Int)> }
+pub data CueIndexes { number: store.Index<(ShowId, Int)> }  // in thousandths
 
-pub CueIndexes is store.Indexes<(Text, Text), Private<NumberedCue>> {
-  fn add_keys(edit self, key: (Text, Text), stored: Private<NumberedCue>) {
-    @number.add_unique((key.0, stored.read_for_index(@number).number.units))
+pub CueIndexes is store.Indexes<CueKey, Private<NumberedCue>> {
+  fn add_keys(edit self, key: CueKey, stored: Private<NumberedCue>) {
+    (show, _) = key
+    @number.add_unique((show, stored.read_for_index(@number).number.units))
   }
 }
 
-pub type CueTable = store.Table<(Text, Text), Private<NumberedCue>, store.InMemory, CueIndexes>
+pub type CueTable = store.Table<CueKey, Private<NumberedCue>, store.InMemory, CueIndexes>
 
 // `counts` has how many times each of a show's cues has been moved past another, by its id. A
 // number can't tell that, since renumbering changes it too.
 //
 // `first_order` has each cue's position just before the show's first move, and never changes.
 // Versions take the cues in that order.
-pub data Moves { counts: Map<Text, Int> = Map(), first_order: Map<Text, Size> = Map() }
+pub data Moves { counts: Map<CueId, Int> = Map(), first_order: Map<CueId, Size> = Map() }
 
 pub fn Moves.count(self, id: Str) -> Int { @counts.get(id) else 0 }
 
-pub type MoveTable = store.Table<Text, Private<Moves>>
+pub type MoveTable = store.Table<ShowId, Private<Moves>>
 
 pub type Message = Text
   where not unicode.trim(it).is_empty() and it.char_count() <= 4_000,
@@ -78,9 +84,9 @@ pub type Message = Text
 
 pub type Status = open | applied | withdrawn
 
-// `cue` is an id, and `author` is a member's name.
+// `author` is a member's name.
 pub data Note {
-  cue: Text,
+  cue: CueId,
   author: Text,
   posted_at: Moment,
   text: Message,
@@ -89,48 +95,51 @@ pub data Note {
   status: Status = :open,
 }
 
-pub data NoteIndexes { open_in_show: store.Index<Text>, open_on_cue: store.Index<(Text, Text)> }
+pub data NoteIndexes { open_in_show: store.Index<ShowId>, open_on_cue: store.Index<CueKey> }
 
-pub NoteIndexes is store.Indexes<(Text, Text), Private<Note>> {
-  fn add_keys(edit self, key: (Text, Text), stored: Private<Note>) {
+pub NoteIndexes is store.Indexes<NoteKey, Private<Note>> {
+  fn add_keys(edit self, key: NoteKey, stored: Private<Note>) {
+    (show, _) = key
     note = stored.read_for_index(@open_on_cue)
     if note.status != :open { return }
-    @open_in_show.add(key.0)
-    @open_on_cue.add((key.0, note.cue))
+    @open_in_show.add(show)
+    @open_on_cue.add((show, note.cue))
   }
 }
 
 // An objection to a note, or else a reply to an earlier post in its thread.
 pub data Post { reply_to: Text?, author: Text, posted_at: Moment, text: Message }
 
-pub type PostKey = (Text, Text, Text)                       // show, note and id
-pub data PostIndexes { author: store.Index<(Text, Text)> }  // note and name
+pub type AuthorInThread = (NoteId, Text)  // with a member's name
+pub data PostIndexes { author: store.Index<AuthorInThread> }
 
 pub PostIndexes is store.Indexes<PostKey, Private<Post>> {
   fn add_keys(edit self, key: PostKey, stored: Private<Post>) {
-    @author.add((key.1, stored.read_for_index(@author).author))
+    (_, note, _) = key
+    @author.add((note, stored.read_for_index(@author).author))
   }
 }
 
-pub type FollowTable = store.Table<(Text, Text), Private<Follows>>
+pub type FollowTable = store.Table<MemberKey, Private<Follows>>
 
 // Stands for the changes that one notice showed.
 pub type Version = Text where it.size <= 64
 
+// The version of an open note's notice that a member has read.
 pub data Receipt { version: Version }
 
 pub type Kind = insert | change | cut | note | move
 
-// An edit, or the applying of a note. `note` and `cue` are ids, `author` is a member's name, and
-// `number` is the one that the cue had then. `old_number` is the one that it had just before a
-// move. Other kinds have none, and nor do the moves from before it was kept.
+// An edit, or the applying of a note. `author` is a member's name, and `number` is the one that the
+// cue had then. `old_number` is the one that it had just before a move. Other kinds have none, and
+// nor do the moves from before it was kept.
 pub data Entry {
   kind: Kind,
   author: Text,
   made_at: Moment,
   is_confined: Bool,
-  note: Text?,
-  cue: Text,
+  note: NoteId?,
+  cue: CueId,
   number: CueNumber,
   old_number: CueNumber? = none,
 }
@@ -140,14 +149,15 @@ pub data Record { entry: Entry, old_levels: Levels, outcome: Outcome, audience: 
 
 pub const max_entries = 1_000  // in a show
 
-pub type HistoryTable = store.Table<(Text, Text), Private<Record>>
+pub type HistoryTable = store.Table<EntryKey, Private<Record>>
 
-// A notice's subject is the id of an applied note, or else of an edit's entry.
-pub type NoticeKey = (Text, Text, Text)                        // show, member and subject
-pub data NoticeIndexes { subject: store.Index<(Text, Text)> }  // show and subject
+pub data NoticeIndexes { subject: store.Index<SubjectKey> }
 
 pub NoticeIndexes is store.Indexes<NoticeKey, Private<Follows>> {
-  fn add_keys(edit self, key: NoticeKey, _stored: Private<Follows>) { @subject.add((key.0, key.2)) }
+  fn add_keys(edit self, key: NoticeKey, _stored: Private<Follows>) {
+    (show, _, subject) = key
+    @subject.add((show, subject))
+  }
 }
 
 // No quota limits someone's notices, and every other writer waits for a change that removes them.
@@ -158,7 +168,7 @@ pub const max_removed_notices = 200  // by one change
 // the notes that were still open.
 //
 // It holds only ids, which no row hides, so it can be read with no caller.
-pub data Departure { last: Text, open_notes: Set<Text>, sweep_at: Moment }
+pub data Departure { last: SubjectId, open_notes: Set<NoteId>, sweep_at: Moment }
 
 pub fn Departure.drops(self, subject: Str) -> Bool {
   subject <= @last and not @open_notes.has(subject)
@@ -166,10 +176,8 @@ pub fn Departure.drops(self, subject: Str) -> Bool {
 
 pub data DepartureIndexes { sweep: store.Due }
 
-pub DepartureIndexes is store.Indexes<(Text, Text), Departure> {
-  fn add_keys(edit self, _key: (Text, Text), departure: Departure) {
-    @sweep.add(departure.sweep_at)
-  }
+pub DepartureIndexes is store.Indexes<MemberKey, Departure> {
+  fn add_keys(edit self, _key: MemberKey, departure: Departure) { @sweep.add(departure.sweep_at) }
 }
 
 // A notice is its member's follows as they were then, which pick their own changes out of its
@@ -177,11 +185,9 @@ pub DepartureIndexes is store.Indexes<(Text, Text), Departure> {
 pub type Notices {
   pub unread: store.Table<NoticeKey, Private<Follows>, store.InMemory, NoticeIndexes> =
     store.Table(),
-  // both by show and subject
-  pub outcomes: store.Table<(Text, Text), Private<Outcome>> = store.Table(),
-  pub edits: store.Table<(Text, Text), Private<Entry>> = store.Table(),
-  // by show and member
-  pub departures: store.Table<(Text, Text), Departure, store.InMemory, DepartureIndexes> =
+  pub outcomes: store.Table<SubjectKey, Private<Outcome>> = store.Table(),
+  pub edits: store.Table<SubjectKey, Private<Entry>> = store.Table(),
+  pub departures: store.Table<MemberKey, Departure, store.InMemory, DepartureIndexes> =
     store.Table(),
 }
 
@@ -190,43 +196,38 @@ pub Notices is store.Tables
 // A dropped notice may still be in `unread`, but it's no longer its member's, even if they've been
 // added again.
 pub fn Notices.is_dropped(self, key: NoticeKey) -> Bool {
-  @departures.read((key.0, key.1), departure => departure.drops(key.2)) else false
+  (show, member, subject) = key
+  @departures.read((show, member), departure => departure.drops(subject)) else false
 }
 
 // The oldest `limit` of the notices that a member's departure drops.
 pub fn Notices.first_dropped(
   self,
-  key: (Text, Text),
+  key: MemberKey,
   departure: Departure,
   limit: Size,
 ) -> List<NoticeKey> {
   claim result.size <= limit
-  claim every it in result { (it.0, it.1) == key and departure.drops(it.2) }
+  claim result.all(((show, member, subject)) => (show, member) == key and departure.drops(subject))
 
   oldest = @unread.all().under(key).limit(limit + departure.open_notes.size).keys()
-  var dropped = oldest.filter(it => departure.drops(it.2))
+  var dropped = oldest.filter(((_, _, subject)) => departure.drops(subject))
   dropped.truncate(limit)
   dropped
 }
 
 // Each row but a departure is private to its show, and can only be read through access.stet.
 pub type State {
-  pub shows: store.Table<Text, Private<Show>, store.InMemory, ShowIndexes> = store.Table(),
-  // by show and member
+  pub shows: store.Table<ShowId, Private<Show>, store.InMemory, ShowIndexes> = store.Table(),
   pub seats: SeatTable = store.Table(),
-  // by show and id
-  pub scenes: store.Table<(Text, Text), Private<Scene>> = store.Table(),
+  pub scenes: store.Table<SceneKey, Private<Scene>> = store.Table(),
   pub cues: CueTable = store.Table(),
-  pub notes: store.Table<(Text, Text), Private<Note>, store.InMemory, NoteIndexes> = store.Table(),
+  pub notes: store.Table<NoteKey, Private<Note>, store.InMemory, NoteIndexes> = store.Table(),
   pub posts: store.Table<PostKey, Private<Post>, store.InMemory, PostIndexes> = store.Table(),
-  // by show and member
   pub follows: FollowTable = store.Table(),
-  // by show, member and open note
-  pub receipts: store.Table<(Text, Text, Text), Private<Receipt>> = store.Table(),
+  pub receipts: store.Table<ReceiptKey, Private<Receipt>> = store.Table(),
   pub notices: Notices = Notices {},
-  // by show and id, so oldest first
   pub history: HistoryTable = store.Table(),
-  // by show
   pub moves: MoveTable = store.Table(),
 }
 

@@ -7,7 +7,7 @@ import ../cue_list { CueList }
 import ../tracking { level_at, Light }
 
 // Whether `more` is `fewer` with a cue that sets nothing.
-spec fn has_empty_cue(more: CueTable, fewer: CueTable, key: (Text, Text)) -> Bool {
+spec fn has_empty_cue(more: CueTable, fewer: CueTable, key: CueKey) -> Bool {
   more.differs_only_at(fewer, key)
     and fewer.row(key) is none
     and more.row(key) is some(stored)
