@@ -13,10 +13,11 @@ import ./editing
 import ./level_list { LevelList, LightLevel }
 import ./moving
 import ./paging { Wanted }
+import ./quotas { Quota }
 import ./recording
 import ./renumbering
 import ./row_keys { CueKey }
-import ./state { CueNumber, database, Label, max_lights, NumberedCue, State }
+import ./state { CueNumber, database, Label, NumberedCue, State }
 import ./tracking { Cue }
 
 pub fn add_routes(edit router: http.Router<Text>) {
@@ -72,8 +73,8 @@ fn check_fits(state: State, designer: Viewer, id: Str, numbered: NumberedCue) {
   }
 
   // `State.rules` would refuse it too, but only once every one of its lights had been restored.
-  if numbered.cue.levels.size > max_lights {
-    fail error.conflict("A cue can set at most 1,000 lights.")
+  if not Quota.lights_in_cue.allows(numbered.cue.levels.size) {
+    fail error.conflict("{Quota.lights_in_cue.message}")
   }
 }
 

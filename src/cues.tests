@@ -41,6 +41,10 @@ test "a cue can set 1,000 lights and no more" {
     for (count, status) in [(1_001, 409), (1_000, 200)] {
       expect lear.set_levels(0, List.filled_by(count, i => (i + 1, 50))) == status
     }
+
+    body = stage.cue_json("9", lear.heath, List.filled_by(1_001, i => (i + 1, 50)))
+    expect lear.ann.post("{lear.path}/cues", body).text_at("message")
+      == "A cue can set at most 1,000 lights."
   })
 }
 

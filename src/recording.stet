@@ -4,10 +4,10 @@ import ./access { Viewer }
 import ./applying { Written }
 import ./notices
 import ./outcomes { Outcome }
+import ./quotas { max_entries }
 import ./row_keys { CueKey, EntryKey, MemberKey, SubjectKey }
 import ./state {
-  contents, CueTable, Entry, FollowTable, HistoryTable, Kind, max_entries, Notices, Record,
-  SeatTable, State,
+  contents, CueTable, Entry, FollowTable, HistoryTable, Kind, Notices, Record, SeatTable, State,
 }
 
 // Whether a cue is in neither table, or sets the same levels in both.

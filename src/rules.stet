@@ -3,6 +3,7 @@
 // for the day that a route has a bug.
 part of state
 
+import ./quotas { max_entries, Quota }
 import ./recording { new_record }
 
 fn guard_company(before: State, after: State, edit tx: Tx) {
@@ -11,9 +12,9 @@ fn guard_company(before: State, after: State, edit tx: Tx) {
 
   tx.guard_rule("a show is never changed or removed", shows.all_old_rows(before.shows, _ => false))
   tx.guard_rule(
-    "a member founds at most 100 shows",
-    shows.count_by(it => it.founder, user) <= 100,
-    message: "You can found at most 100 shows.",
+    "a member's shows are within their quota",
+    Quota.founded_shows.allows(shows.count_by(it => it.founder, user)),
+    message: Quota.founded_shows.message,
   )
 
   seated_by_designer = seats.all_changes(before.seats, ((show, member), _, seat) => {
@@ -31,9 +32,12 @@ fn guard_company(before: State, after: State, edit tx: Tx) {
     message: "A show needs at least one designer.",
   )
   tx.guard_rule(
-    "a company has at most 200 members",
-    seats.all_changes(before.seats, ((show, _), _, _) => seats.count_under(show) <= 200),
-    message: "A company can have at most 200 members.",
+    "a show's members are within their quota",
+    seats.all_changes(
+      before.seats,
+      ((show, _), _, _) => Quota.members.allows(seats.count_under(show)),
+    ),
+    message: Quota.members.message,
   )
 }
 
@@ -47,9 +51,12 @@ fn guard_scenes(before: State, after: State, edit tx: Tx) {
     ),
   )
   tx.guard_rule(
-    "a show has at most 500 scenes",
-    scenes.all_changes(before.scenes, ((show, _), _, _) => scenes.count_under(show) <= 500),
-    message: "A show can have at most 500 scenes.",
+    "a show's scenes are within their quota",
+    scenes.all_changes(
+      before.scenes,
+      ((show, _), _, _) => Quota.scenes.allows(scenes.count_under(show)),
+    ),
+    message: Quota.scenes.message,
   )
 }
 
@@ -73,21 +80,21 @@ fn guard_cues(before: State, after: State, edit tx: Tx) {
       or moves_in(after.moves, show).count(id) > moves_in(before.moves, show).count(id)
   })
 
-  tx.guard_rule("renumbering keeps the cues in order", is_in_order)
+  tx.guard_rule("a cue only passes another by a move that's counted", is_in_order)
 
   tx.guard_rule(
-    "a show has at most 2,000 cues",
-    cues.all_changes(before.cues, ((show, _), _, _) => cues.count_under(show) <= 2_000),
-    message: "A show can have at most 2,000 cues.",
+    "a show's cues are within their quota",
+    cues.all_changes(before.cues, ((show, _), _, _) => Quota.cues.allows(cues.count_under(show))),
+    message: Quota.cues.message,
   )
   tx.guard_rule(
-    "a cue sets at most 1,000 lights",
+    "a cue's lights are within their quota",
     cues.all_new_values(
       before.cues,
       row => row_of(row).cue.levels.size,
-      size => size <= max_lights,
+      size => Quota.lights_in_cue.allows(size),
     ),
-    message: "A cue can set at most 1,000 lights.",
+    message: Quota.lights_in_cue.message,
   )
 }
 
@@ -143,13 +150,14 @@ fn guard_notes(before: State, after: State, edit tx: Tx) {
   tx.guard_rule("an open note's cue is in the cue list", has_cue)
 
   is_within_quota = notes.all_changes(before.notes, ((show, _), _, _) => {
-    notes.count_under(show) <= 20_000 and notes.count_by(it => it.open_in_show, show) <= 200
+    Quota.notes.allows(notes.count_under(show))
+      and Quota.open_notes.allows(notes.count_by(it => it.open_in_show, show))
   })
 
   tx.guard_rule(
     "a show's notes are within their quota",
     is_within_quota,
-    message: "A show can have at most 200 open notes, and 20,000 in all.",
+    message: Quota.notes.message,
   )
 }
 
@@ -228,13 +236,14 @@ fn guard_posts(before: State, after: State, edit tx: Tx) {
 
   // The quota is each member's, so that nobody can use up the room for others' objections.
   is_within_quota = posts.all_changes(before.posts, ((_, note, _), _, post) => {
-    posts.count_by(it => it.author, (note, row_of(post else return true).author)) <= 100
+    author = copy row_of(post else return true).author
+    Quota.posts_in_thread.allows(posts.count_by(it => it.author, (note, author)))
   })
 
   tx.guard_rule(
-    "a member has at most 100 posts in a thread",
+    "a member's posts in a thread are within their quota",
     is_within_quota,
-    message: "You can have at most 100 posts in a thread.",
+    message: Quota.posts_in_thread.message,
   )
 }
 
@@ -369,7 +378,7 @@ fn guard_history(before: State, after: State, edit tx: Tx) {
     count == max_entries and history.all().under(show).before(key).count() == 0
   })
 
-  tx.guard_rule("a show keeps its newest 1,000 entries", keeps_newest)
+  tx.guard_rule("a show keeps as many of its newest entries as it may", keeps_newest)
 }
 
 // Whether a notice's subject is in the history, or is an applied note.

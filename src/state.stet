@@ -54,8 +54,6 @@ pub type Label = Text where it.char_count() <= 200
 // A number only says where its cue comes in the list. Everything else refers to a cue by its id.
 pub data NumberedCue { number: CueNumber, label: Label, cue: Cue }
 
-pub const max_lights = 1_000  // set by one cue
-
 pub data CueIndexes { number: store.Index<(ShowId, Int)> }  // in thousandths
 
 pub CueIndexes is store.Indexes<CueKey, Private<NumberedCue>> {
@@ -146,8 +144,6 @@ pub data Entry {
 
 // An entry in the history, with what it did. `audience` has the names of those who were told.
 pub data Record { entry: Entry, old_levels: Levels, outcome: Outcome, audience: List<Text> }
-
-pub const max_entries = 1_000  // in a show
 
 pub type HistoryTable = store.Table<EntryKey, Private<Record>>
 

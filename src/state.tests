@@ -108,11 +108,11 @@ test "only a designer changes cues, and each is in one of its show's scenes" {
     == "a cue is in one of its show's scenes"
 }
 
-test "renumbering keeps the cues in order" {
+test "a cue only passes another by a move that's counted" {
   var before = sample()
   put_cue(edit before, "calm", 10)
   put_cue(edit before, "dawn", 20)
-  rule = "renumbering keeps the cues in order"
+  rule = "a cue only passes another by a move that's counted"
   expect refusal_after(before, "ann", state => put_cue(edit state, "calm", 19)) is none
   expect refusal_after(before, "ann", state => put_cue(edit state, "calm", 21)) == rule
   expect refusal_after(before, "ann", state => put_cue(edit state, "dawn", 9)) == rule
@@ -122,12 +122,12 @@ fn put_count(edit state: State, id: Str, count: Int) {
   state.moves.put("lear", Private("lear", Moves { counts: Map.of_pairs([(Text(id), count)]) }))
 }
 
-test "a cue only passes another if its own move is counted" {
+test "the move that's counted has to be the passing cue's own" {
   var before = sample()
   put_cue(edit before, "calm", 10)
   for (counted, expected) in [
     ("storm", none),
-    ("calm", some("renumbering keeps the cues in order")),
+    ("calm", some("a cue only passes another by a move that's counted")),
   ] {
     expect refusal_after(before, "ann", state => {
       put_cue(edit state, "storm", 11)
@@ -323,7 +323,7 @@ test "an entry goes last, is by the designer that it names, and never changes" {
 }
 
 test "a show keeps its newest 1,000 entries" {
-  rule = "a show keeps its newest 1,000 entries"
+  rule = "a show keeps as many of its newest entries as it may"
   var full = sample()
   for id in 1..=1_000 { put_entry(edit full, id) }
   for (dropped, expected) in [("0001", none), ("0002", some(rule)), ("none", some(rule))] {
