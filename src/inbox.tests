@@ -69,20 +69,6 @@ test "an inbox comes in pages, newest first, past the notes that don't concern i
   })
 }
 
-test "only the show's own scenes can be followed, and following ends with leaving" {
-  with_server(() => {
-    lear = show_of_two_lights()
-    expect lear.bo.put("{lear.path}/follows", `{"scenes":["other"]}`).status() == 400
-    lear.follow(lear.bo, [], [1, 1])
-    expect lear.bo.get("{lear.path}/follows").body == `{"scenes":[],"lights":[1]}`
-
-    note = lear.post_note(lear.cues[1], [(1, 60)])
-    expect lear.ann.delete("{lear.path}/company/bo").status() == 204
-    expect lear.ann.get(note).json_at("audience") == "[]"
-    expect lear.bo.get("{lear.path}/inbox").status() == 404
-  })
-}
-
 test "a notice that's been read is unread again only when the follower's own changes differ" {
   with_server(() => {
     lear = show_of_two_lights()
@@ -253,17 +239,5 @@ test "a cursor outlasts the notice that its page ended at" {
     expect rest.int_at("notices.size") == 2 and not rest.contains(`"next"`)
     expect summarize(rest, "notices.0.") == ["2 12:40>60"]
     expect summarize(rest, "notices.1.") == ["2 12:30>40"]
-  })
-}
-
-test "a member can follow 5,000 lights and no more" {
-  with_server(() => {
-    lear = stage.show_of_three_cues()
-    path = "{lear.path}/follows"
-    for (count, status) in [(5_000, 200), (5_001, 400)] {
-      body = json.object().put("lights", List.filled_by(count, i => i + 1)).finish()
-      expect lear.bo.put(path, body).status() == status
-      expect lear.bo.get(path).int_at("lights.size") == 5_000
-    }
   })
 }

@@ -14,6 +14,7 @@ import ./access
 import ./accounts
 import ./cues
 import ./departures
+import ./followers
 import ./history
 import ./inbox
 import ./notes
@@ -37,6 +38,7 @@ fn add_routes(edit router: http.Router<Text>) {
   scenes.add_routes(edit router)
   cues.add_routes(edit router)
   notes.add_routes(edit router)
+  followers.add_routes(edit router)
   inbox.add_routes(edit router)
   threads.add_routes(edit router)
   history.add_routes(edit router)
