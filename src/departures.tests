@@ -193,7 +193,7 @@ test "a member has just the notices from since they last left, at every point of
   for step in opening + steps {
     run.take_step(step)
     kept =
-      run.state.notices.unread.keys_in(:all).filter(key => not run.state.notices.is_dropped(key))
+      run.state.notices.unread.keys_in(:all).filter(key => not is_dropped(run.state.notices, key))
     expect kept.map(((_, _, subject)) => copy subject) == run.told.sorted()
   }
 

@@ -2,6 +2,7 @@
 import server/store
 import ./access { Viewer }
 import ./cue_list { AffectedCue, CueList, lists_each_cue_once }
+import ./departures
 import ./following { Follows }
 import ./outcomes { Outcome }
 import ./proposals { Change, Proposal }
@@ -13,7 +14,7 @@ import ./tracking { Light }
 spec fn has_change(notices: Notices, key: NoticeKey, cue: Text, change: Change) -> Bool {
   (show, _, subject) = key
   notices.unread.row(key) is some(follows)
-    and not notices.is_dropped(key)
+    and not departures.is_dropped(notices, key)
     and notices.outcomes.row((show, subject)) is some(outcome)
     and contents(outcome).shows(contents(follows), cue, change)
 }
@@ -287,7 +288,7 @@ pub fn find(
 // What the viewer followed at the time, or none if they have no such notice.
 fn kept_follows(notices: Notices, viewer: Viewer, id: Str) -> Follows? {
   key: NoticeKey = (viewer.show(), viewer.id, id)
-  if notices.is_dropped(key) { return none }
+  if departures.is_dropped(notices, key) { return none }
   viewer.open(try notices.unread.get(key))
 }
 

@@ -267,26 +267,19 @@ fn guard_receipts(before: State, after: State, edit tx: Tx) {
 
 // A notice and what it refers to stay as they were made, until its member removes it or leaves.
 fn are_notices_kept(before: State, after: State, user: Str) -> Bool {
-  Notices { unread, outcomes, edits, departures } = after.notices
+  Notices { unread, outcomes, edits, .. } = after.notices
   unread.all_changes(before.notices.unread, (key, old_row, row) => {
     (show, member, _) = key
-    has_left = not after.seats.has((show, member)) or before.notices.is_dropped(key)
+    has_left = not after.seats.has((show, member)) or departures.is_dropped(before.notices, key)
     old_row is none or (row is none and (member == user or has_left))
   })
-    and departures.all_changes(before.notices.departures, (key, old_row, row) => {
-      departure = row else return true
-      not after.seats.has(key) or (old_row is some(was) and drop_the_same(was, departure))
-    })
+    and departures.only_drop_on_leaving(before, after)
     and outcomes.all_changes(before.notices.outcomes, (key, old_row, row) => {
       old_row is none or (row is none and unread.count_by(it => it.subject, key) == 0)
     })
     and edits.all_changes(before.notices.edits, (key, old_row, row) => {
       old_row is none or (row is none and unread.count_by(it => it.subject, key) == 0)
     })
-}
-
-fn drop_the_same(one: Departure, other: Departure) -> Bool {
-  one.last == other.last and one.open_notes == other.open_notes
 }
 
 fn guard_notices(before: State, after: State, edit tx: Tx) {
@@ -296,16 +289,12 @@ fn guard_notices(before: State, after: State, edit tx: Tx) {
       or (after.seats.has((show, member))
         and not before.is_done(show, subject)
         and after.is_done(show, subject)
-        and not after.notices.is_dropped((show, member, subject)))
-  })
-
-  are_ended = after.seats.all_changes(before.seats, (key, _, seat) => {
-    seat is not none or after.notices.are_all_dropped(key)
+        and not departures.is_dropped(after.notices, (show, member, subject)))
   })
 
   tx.guard_rule(
     "a notice is made with its edit or as its note is applied, and ends when its member leaves",
-    are_timely and are_ended,
+    are_timely and departures.drop_all_on_leaving(before, after),
   )
 
   is_in_step = unread.all_changes(before.notices.unread, ((show, _, subject), _, _) => {
@@ -324,32 +313,16 @@ fn guard_notices(before: State, after: State, edit tx: Tx) {
     "an outcome, and an edit's entry, are kept just while they have notices",
     is_in_step,
   )
-}
-
-fn Notices.are_all_dropped(self, key: MemberKey) -> Bool {
-  (show, member) = key
-  departure = @departures.get(key) else return @unread.count_under(key) == 0
-  @unread.all().under(key).after((show, member, departure.last)).limit(1).count() == 0
-    and not departure.open_notes.any(note => @unread.has((show, member, note)))
+  tx.guard_rule(
+    "the notices of someone who has left never come back",
+    departures.stay_dropped(before.notices, after.notices),
+  )
 }
 
 fn State.has_just_what_notices_need(self, subject: SubjectKey) -> Bool {
   has_notices = @notices.unread.count_by(it => it.subject, subject) > 0
   @notices.outcomes.has(subject) == has_notices
     and @notices.edits.has(subject) == (has_notices and not @notes.has(subject))
-}
-
-fn guard_departures(before: State, after: State, edit tx: Tx) {
-  stay_dropped = after.notices.departures.all_changes(
-    before.notices.departures,
-    (key, old_row, row) => {
-      was = old_row else return true
-      departure = row else return after.notices.first_dropped(key, was, 1).is_empty()
-      drop_the_same(was, departure) or after.notices.are_all_dropped(key)
-    },
-  )
-
-  tx.guard_rule("the notices of someone who has left never come back", stay_dropped)
 }
 
 fn guard_history(before: State, after: State, edit tx: Tx) {

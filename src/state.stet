@@ -6,12 +6,13 @@ import server/private_rows { Private }
 import server/saved_state { Tx }
 import server/store
 import ./applying
+import ./departures { Departure, DepartureIndexes, max_removed_notices }
 import ./following { Follows }
 import ./outcomes { Outcome }
 import ./renumbering
 import ./row_keys {
   CueId, CueKey, EntryId, EntryKey, MemberId, MemberKey, NoteId, NoteKey, NoticeKey, PostKey,
-  ReceiptKey, SceneKey, ShowId, SubjectId, SubjectKey,
+  ReceiptKey, SceneKey, ShowId, SubjectKey,
 }
 import ./tracking { Cue, Levels }
 
@@ -156,26 +157,6 @@ pub NoticeIndexes is store.Indexes<NoticeKey, Private<Follows>> {
   }
 }
 
-// No quota limits someone's notices, and every other writer waits for a change that removes them.
-pub const max_removed_notices = 200  // by one change
-
-// Stands for the notices that a member had when they left, until those have all been removed.
-// `last` is the newest of their subjects. Any subject that comes later sorts after it, apart from
-// the notes that were still open.
-//
-// It holds only ids, which no row hides, so it can be read with no caller.
-pub data Departure { last: SubjectId, open_notes: Set<NoteId>, sweep_at: Moment }
-
-pub fn Departure.drops(self, subject: Str) -> Bool {
-  subject <= @last and not @open_notes.has(subject)
-}
-
-pub data DepartureIndexes { sweep: store.Due }
-
-pub DepartureIndexes is store.Indexes<MemberKey, Departure> {
-  fn add_keys(edit self, _key: MemberKey, departure: Departure) { @sweep.add(departure.sweep_at) }
-}
-
 // A notice is its member's follows as they were then, which pick their own changes out of its
 // subject's outcome. It doesn't use the history, which it may outlast.
 pub type Notices {
@@ -188,29 +169,6 @@ pub type Notices {
 }
 
 pub Notices is store.Tables
-
-// A dropped notice may still be in `unread`, but it's no longer its member's, even if they've been
-// added again.
-pub fn Notices.is_dropped(self, key: NoticeKey) -> Bool {
-  (show, member, subject) = key
-  @departures.read((show, member), departure => departure.drops(subject)) else false
-}
-
-// The oldest `limit` of the notices that a member's departure drops.
-pub fn Notices.first_dropped(
-  self,
-  key: MemberKey,
-  departure: Departure,
-  limit: Size,
-) -> List<NoticeKey> {
-  claim result.size <= limit
-  claim result.all(((show, member, subject)) => (show, member) == key and departure.drops(subject))
-
-  oldest = @unread.all().under(key).limit(limit + departure.open_notes.size).keys()
-  var dropped = oldest.filter(((_, _, subject)) => departure.drops(subject))
-  dropped.truncate(limit)
-  dropped
-}
 
 // Each row but a departure is private to its show, and can only be read through access.stet.
 pub type State {
@@ -294,7 +252,6 @@ pub State is saved_state.Stored {
     guard_follows(before, after, edit tx)
     guard_receipts(before, after, edit tx)
     guard_notices(before, after, edit tx)
-    guard_departures(before, after, edit tx)
     guard_history(before, after, edit tx)
   }
 }
