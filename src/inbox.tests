@@ -1,6 +1,7 @@
 import server/private_rows { Private }
 import server/saved_state
 import server/scenarios { Reply }
+import ./following { Follows }
 import ./outcomes { ChangedCue, Outcome }
 import ./proposals { Change, Span }
 import ./samples
@@ -69,27 +70,6 @@ test "an inbox comes in pages, newest first, past the notes that don't concern i
   })
 }
 
-test "a notice that's been read is unread again only when the follower's own changes differ" {
-  with_server(() => {
-    lear = show_of_two_lights()
-    lear.follow(lear.bo, [lear.hovel], [])
-    note = lear.post_note(lear.cues[1], [(1, 60)])
-    expect lear.is_unread(lear.bo)
-    first = lear.newest_version(lear.bo)
-    expect lear.mark(lear.bo, note, first) == "204"
-    expect lear.ann.post("{lear.path}/renumber", `{"first":10,"step":10}`).status() == 204
-    _ = lear.insert_cue("25", lear.heath, [])
-    expect not lear.is_unread(lear.bo)
-
-    _ = lear.insert_cue("45", lear.hovel, [])
-    expect lear.is_unread(lear.bo)
-    expect lear.mark(lear.bo, note, first) == "204"  // This version is from before the new cue.
-    expect lear.is_unread(lear.bo)
-    expect lear.mark(lear.bo, note, lear.newest_version(lear.bo)) == "204"
-    expect not lear.is_unread(lear.bo)
-  })
-}
-
 test "a cursor that the server didn't give gets the first page" {
   with_server(() => {
     (lear, _) = show_with_open_note()
@@ -152,7 +132,7 @@ test "pages that end early at notices that have gone still have all the rest, on
     page = inbox_page(state, viewer, Wanted { from, limit }, max_passed)
     pages += 1
     expect page.notices.size <= limit and pages <= subjects.size + 1
-    shown += page.notices.map(notice => notice.subject())
+    shown += page.notices.map(notice => notice.note?.id else (notice.entry?.id else ""))
     from = page.next else break
   }
 
@@ -167,24 +147,6 @@ test "no page passes over more than its share of notices that have gone" {
   expect early.notices.is_empty() and early.next == subject_id(2)
   whole = inbox_page(state, viewer, Wanted {})
   expect whole.notices.size == 1 and whole.next is none
-}
-
-test "a late mark of another version leaves a notice read, or unread, as it was" {
-  with_server(() => {
-    (lear, note) = show_with_open_note()
-    first = lear.newest_version(lear.bo)
-    _ = lear.insert_cue("2.5", lear.hovel, [])
-    second = lear.newest_version(lear.bo)
-    for version in [second, first, "x"] {
-      expect lear.mark(lear.bo, note, version) == "204"
-      expect not lear.is_unread(lear.bo)
-    }
-
-    _ = lear.insert_cue("2.7", lear.hovel, [])
-    expect lear.is_unread(lear.bo)
-    expect lear.mark(lear.bo, note, second) == "204"
-    expect lear.is_unread(lear.bo)
-  })
 }
 
 test "applied notes are paged among the open ones, and a withdrawn one notifies nobody" {

@@ -17,6 +17,7 @@ import ./departures
 import ./followers
 import ./history
 import ./inbox
+import ./marking
 import ./notes
 import ./queries
 import ./scenes
@@ -40,6 +41,7 @@ fn add_routes(edit router: http.Router<Text>) {
   notes.add_routes(edit router)
   followers.add_routes(edit router)
   inbox.add_routes(edit router)
+  marking.add_routes(edit router)
   threads.add_routes(edit router)
   history.add_routes(edit router)
   departures.add_sweep(edit router)

@@ -1,4 +1,16 @@
-// The notices that followers keep of edits and applied notes. Those of open notes aren't stored.
+// The notices that followers keep of edits and applied notes.
+//
+// A notice tells one member of one subject. That of an open note isn't stored, and is worked out on
+// each read. That of an edit or an applied note is *kept*, as a row of `Notices.unread`, and is in
+// one of three states:
+// - *shown*: one of its cues is left, so it's in its member's inbox. Marking it removes the row.
+// - *gone*: all of its cues have been cut. Cutting a cue doesn't edit the row, so that stays until
+//   its member leaves.
+// - *dropped*: its member has left since, and may have been added again. The row stays until
+//   departures.stet sweeps it away.
+//
+// To its member, a notice that's gone or dropped is no notice at all. So only `is_shown` matters to
+// an inbox.
 import server/store
 import ./access { Viewer }
 import ./cue_list { AffectedCue, CueList, lists_each_cue_once }
@@ -6,11 +18,11 @@ import ./departures
 import ./following { Follows }
 import ./outcomes { Outcome }
 import ./proposals { Change, Proposal }
-import ./row_keys { MemberId, MemberKey, NoticeKey, SubjectKey }
+import ./row_keys { CueId, MemberId, MemberKey, NoticeKey, SubjectKey }
 import ./state { Entry, contents, CueTable, FollowTable, Notices }
 import ./tracking { Light }
 
-// Whether there's such a notice, and it has this change in the cue with this id.
+// Whether there's such a notice that isn't dropped, and it has this change in the cue with this id.
 spec fn has_change(notices: Notices, key: NoticeKey, cue: Text, change: Change) -> Bool {
   (show, _, subject) = key
   notices.unread.row(key) is some(follows)
@@ -163,6 +175,23 @@ pub fn add(
   told
 }
 
+// Whether there's such a notice, and it has a change in one of the cues with these ids.
+pub spec fn is_shown_in(notices: Notices, key: NoticeKey, cues: Set<CueId>) -> Bool {
+  any cue: CueId {
+    cues.has(cue) and any change: Change { has_change(notices, key, cue, change) }
+  }
+}
+
+// `cues` has the ids of the show's cues. The time doesn't grow with their number, since an inbox
+// may ask this of very many notices.
+pub fn is_shown(notices: Notices, viewer: Viewer, cues: Set<CueId>, id: Str) -> Bool {
+  claim result == is_shown_in(notices, (viewer.show(), viewer.id, id), cues)
+
+  follows = kept_follows(notices, viewer, id) else return false
+  stored = notices.outcomes.get(viewer.key(id)) else panic("an outcome outlasts its notices")
+  viewer.pick(stored, outcome => outcome.shown_cues(follows).any(cue => cues.has(cue)))
+}
+
 // Whether `affected` has just the notice's changes in the cues that are left, and there are some.
 pub spec fn is_share(
   affected: [AffectedCue],
@@ -182,47 +211,18 @@ pub spec fn is_share(
     }
 }
 
-// Whether there's no such notice, or none of its cues is left.
-pub spec fn is_gone(notices: Notices, key: NoticeKey, list: CueList) -> Bool {
-  every tag in list.tags {
-    every change: Change { not has_change(notices, key, tag.id, change) }
-  }
-}
+// What the viewer is shown of an edit or an applied note.
+pub fn share(notices: Notices, viewer: Viewer, list: CueList, id: Str) -> List<AffectedCue> {
+  proved require list.is_in_order()
+  proved require is_shown_in(notices, (viewer.show(), viewer.id, id), list.ids())
+  claim is_share(result, notices, (viewer.show(), viewer.id, id), list)
 
-pub spec fn is_shown_in(notices: Notices, key: NoticeKey, cues: Set<Text>) -> Bool {
-  any cue: Text {
-    cues.has(cue) and any change: Change { has_change(notices, key, cue, change) }
-  }
-}
-
-// What the viewer is shown of an edit or an applied note, or none if they have no notice of it.
-// Cutting a cue doesn't edit the stored rows, so this is what ends a notice that has no cue left.
-pub fn share(notices: Notices, viewer: Viewer, list: CueList, id: Str) -> List<AffectedCue>? {
-  claim if list.is_in_order() and result is some(affected) {
-    is_share(affected, notices, (viewer.show(), viewer.id, id), list)
-  }
-
-  claim if result is none { is_gone(notices, (viewer.show(), viewer.id, id), list) }
-
-  follows = try kept_follows(notices, viewer, id)
+  follows = kept_follows(notices, viewer, id) else panic("the notice is shown")
   stored = notices.outcomes.get(viewer.key(id)) else panic("an outcome outlasts its notices")
-  effect = viewer.pick(stored, outcome => {
+  list.affected(viewer.pick(stored, outcome => {
     shown = outcome.shown_cues(follows)
     list.tags.map(tag => if shown.has(tag.id) { outcome.share(follows, tag.id) } else { [] })
-  })
-
-  if effect.all(changes => changes.is_empty()) { return none }
-  list.affected(effect)
-}
-
-// Whether `share` would show anything in the cues with these ids. Its time doesn't grow with their
-// number, since an inbox may ask it of very many notices.
-pub fn is_shown(notices: Notices, viewer: Viewer, cues: Set<Text>, id: Str) -> Bool {
-  claim result == is_shown_in(notices, (viewer.show(), viewer.id, id), cues)
-
-  follows = kept_follows(notices, viewer, id) else return false
-  stored = notices.outcomes.get(viewer.key(id)) else panic("an outcome outlasts its notices")
-  viewer.pick(stored, outcome => outcome.shown_cues(follows).any(cue => cues.has(cue)))
+  }))
 }
 
 // `ids` has notices' subjects. `stopped_at` is the oldest that was looked at, or none if the search

@@ -4,27 +4,6 @@ import ./stage { Rehearsal, show_with_open_note, summarize, version_json, with_s
 
 with scenarios
 
-test "a follower keeps an unread notice of an applied note, until they mark its new version" {
-  with_server(() => {
-    (lear, note) = show_with_open_note()
-    proposed = lear.newest_version(lear.bo)
-    expect lear.mark(lear.bo, note, proposed) == "204"
-    expect lear.ann.post("{note}/apply", "").status() == 200
-    expect lear.inbox(lear.bo) == [["2 12:30>70"]] and lear.inbox(lear.cy).is_empty()
-    inbox = lear.bo.get("{lear.path}/inbox")
-    expect inbox.text_at("notices.0.note.status") == "applied"
-    expect inbox.json_at("notices.0.is_unread") == "true"
-
-    expect lear.mark(lear.bo, note, proposed) == "204"
-    expect lear.bo.get("{lear.path}/inbox").body == inbox.body
-    applied = lear.newest_version(lear.bo)
-    expect lear.mark(lear.cy, note, applied) == "409 note_closed"
-    expect lear.mark(lear.bo, note, applied) == "204"
-    expect lear.inbox(lear.bo).is_empty()
-    expect lear.mark(lear.bo, note, applied) == "409 note_closed"
-  })
-}
-
 test "a notice keeps its before and after through edits and restarts, until its cue is cut" {
   with_server(() => {
     (lear, note) = show_with_open_note()
@@ -64,21 +43,6 @@ test "a cut cue drops out of a notice, and one that's put in another scene stays
 
     expect lear.mark(lear.cy, note, version) == "204"
     expect lear.inbox(lear.cy) == [["2 12:70>0", "2.500 12:70>0"]] and lear.inbox(lear.bo).size == 2
-  })
-}
-
-test "marking a proposal as it's applied doesn't mark the notice of what it did" {
-  with_server(() => {
-    (lear, note) = show_with_open_note()
-    proposed = lear.newest_version(lear.bo)
-    simulate(only: [], () => _ = tasks.map_index(2, i => if i == 0 {
-      expect lear.ann.post("{note}/apply", "").status() == 200
-    } else {
-      expect lear.mark(lear.bo, note, proposed) == "204"
-    }))
-
-    expect lear.inbox(lear.bo) == [["2 12:30>70"]]
-    expect lear.is_unread(lear.bo)
   })
 }
 
