@@ -3,7 +3,7 @@ import error
 import json
 import ./access { Viewer }
 import ./proposals { Change, Effect, Proposal }
-import ./row_keys { CueKey }
+import ./row_keys { CueId, CueKey }
 import ./state { contents, CueNumber, CueTable, Note, NumberedCue, State }
 import ./tracking { Cue }
 
@@ -137,8 +137,12 @@ pub fn find_tag(rows: CueTable, viewer: Viewer, id: Str) -> CueTag? {
   viewer.pick(try rows.get(viewer.key(id)), numbered => tag(id, numbered))
 }
 
-pub fn CueList.ids(self) -> Set<Text> {
-  claim every id: Text { result.has(id) == @has(id) }
+pub spec fn CueList.has_ids(self, ids: Set<CueId>) -> Bool {
+  every id: CueId { ids.has(id) == @has(id) }
+}
+
+pub fn CueList.ids(self) -> Set<CueId> {
+  claim @has_ids(result)
 
   Set.of(@tags.map(tag => copy tag.id))
 }

@@ -80,14 +80,14 @@ test "a cursor that the server didn't give gets the first page" {
   })
 }
 
-// `gone` is an edit whose one cue has been cut.
-type Subject = open_note | kept | gone
+// The last two are kept notices, each of an edit that changed one cue.
+type Item = open_note | shown | gone
 type Few = Int where 1 <= it <= 4
 
-fn subject_id(at: Int) -> Text { at.zero_pad(32) }
+fn item_id(at: Int) -> Text { at.zero_pad(32) }
 
-// A show with one cue, in which Bo follows light 1. The subjects are oldest first.
-fn state_with(subjects: [Subject]) -> State {
+// A show with one cue, in which Bo follows light 1. The items are oldest first.
+fn state_with(items: [Item]) -> State {
   var state = State {}
   follows = Private("lear", Follows { lights: Set.of([1]) })
   state.seats.put(("lear", "bo"), Private("lear", Seat { name: "bo", role: :staff }))
@@ -98,14 +98,14 @@ fn state_with(subjects: [Subject]) -> State {
     cue: samples.cue("heath", []),
   }))
 
-  for at, subject in subjects {
-    id = subject_id(at)
-    if subject == :open_note {
+  for at, item in items {
+    id = item_id(at)
+    if item == :open_note {
       state.notes.put(("lear", id), Private("lear", samples.note()))
       continue
     }
 
-    cue: Text = if subject == :kept { "storm" } else { "cut" }
+    cue: Text = if item == :shown { "storm" } else { "cut" }
     entry = Entry { ..samples.entry(), cue }
     outcome = Outcome {
       cues: Map.of_pairs([(cue, ChangedCue { scene: "heath", position: 0 })]),
@@ -121,30 +121,30 @@ fn state_with(subjects: [Subject]) -> State {
 }
 
 test "pages that end early at notices that have gone still have all the rest, once and in order" (
-  subjects: List<Subject>,
+  items: List<Item>,
   limit: Few,
   max_passed: Few,
 ) {
-  state = state_with(subjects)
+  state = state_with(items)
   viewer = access.writer_for(state, saved_state.fake_tx("bo", Moment.epoch()), "lear")
   var shown = List<Text>(), from = "", pages = 0
   loop {
     page = inbox_page(state, viewer, Wanted { from, limit }, max_passed)
     pages += 1
-    expect page.notices.size <= limit and pages <= subjects.size + 1
+    expect page.notices.size <= limit and pages <= items.size + 1
     shown += page.notices.map(notice => notice.note?.id else (notice.entry?.id else ""))
     from = page.next else break
   }
 
-  left = List.filled_by(subjects.size, at => at).filter(at => subjects[at] != :gone)
-  expect shown == left.reversed().map(subject_id)
+  left = List.filled_by(items.size, at => at).filter(at => items[at] != :gone)
+  expect shown == left.reversed().map(item_id)
 }
 
 test "no page passes over more than its share of notices that have gone" {
-  state = state_with([Subject.open_note] + List.filled(3, Subject.gone))
+  state = state_with([Item.open_note] + List.filled(3, Item.gone))
   viewer = access.writer_for(state, saved_state.fake_tx("bo", Moment.epoch()), "lear")
   early = inbox_page(state, viewer, Wanted {}, max_passed: 2)
-  expect early.notices.is_empty() and early.next == subject_id(2)
+  expect early.notices.is_empty() and early.next == item_id(2)
   whole = inbox_page(state, viewer, Wanted {})
   expect whole.notices.size == 1 and whole.next is none
 }

@@ -9,8 +9,9 @@ import ./history { EntryReply }
 import ./moving
 import ./notes { NoteReply }
 import ./notices
-import ./row_keys { NoteKey, SubjectId }
+import ./row_keys { SubjectId }
 import ./state { contents, Note, State }
+import ./subjects { open_note }
 import ./versions
 
 // Its subject is a note or else an edit's entry. `affected` has only the levels that this member
@@ -48,12 +49,6 @@ spec fn Notice.is_kept(self, state: State, viewer: Viewer, list: CueList, id: Su
   @is_unread and notices.is_share(@affected, state.notices, (viewer.show(), viewer.id, id), list)
 }
 
-// The note with this key, if it's open.
-pub spec fn open_note(state: State, key: NoteKey) -> Note? {
-  stored = state.notes.row(key) else return none
-  if contents(stored).status == :open { contents(stored) } else { none }
-}
-
 // Returns none if the viewer isn't told of the note.
 pub fn of_open_note(
   state: State,
@@ -81,7 +76,7 @@ pub fn of_open_note(
 // For a kept notice that's shown.
 pub fn of_kept(state: State, viewer: Viewer, list: CueList, id: Str) -> Notice {
   proved require list.is_in_order()
-  proved require notices.is_shown_in(state.notices, (viewer.show(), viewer.id, id), list.ids())
+  proved require notices.is_shown_in(state.notices, (viewer.show(), viewer.id, id), list)
   claim result.is_about(id) and result.is_true(state, viewer, list)
 
   entry = state.notices.edits.get(viewer.key(id))

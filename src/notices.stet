@@ -11,7 +11,6 @@
 //
 // To its member, a notice that's gone or dropped is no notice at all. So only `is_shown` matters to
 // an inbox.
-import server/store
 import ./access { Viewer }
 import ./cue_list { AffectedCue, CueList, lists_each_cue_once }
 import ./departures
@@ -175,17 +174,21 @@ pub fn add(
   told
 }
 
-// Whether there's such a notice, and it has a change in one of the cues with these ids.
-pub spec fn is_shown_in(notices: Notices, key: NoticeKey, cues: Set<CueId>) -> Bool {
-  any cue: CueId {
-    cues.has(cue) and any change: Change { has_change(notices, key, cue, change) }
+// Whether there's such a notice, and it has a change in one of the list's cues.
+pub spec fn is_shown_in(notices: Notices, key: NoticeKey, list: CueList) -> Bool {
+  any tag in list.tags {
+    any change: Change { has_change(notices, key, tag.id, change) }
   }
 }
 
 // `cues` has the ids of the show's cues. The time doesn't grow with their number, since an inbox
 // may ask this of very many notices.
 pub fn is_shown(notices: Notices, viewer: Viewer, cues: Set<CueId>, id: Str) -> Bool {
-  claim result == is_shown_in(notices, (viewer.show(), viewer.id, id), cues)
+  claim every list: CueList {
+    if list.has_ids(cues) {
+      result == is_shown_in(notices, (viewer.show(), viewer.id, id), list)
+    }
+  }
 
   follows = kept_follows(notices, viewer, id) else return false
   stored = notices.outcomes.get(viewer.key(id)) else panic("an outcome outlasts its notices")
@@ -214,75 +217,17 @@ pub spec fn is_share(
 // What the viewer is shown of an edit or an applied note.
 pub fn share(notices: Notices, viewer: Viewer, list: CueList, id: Str) -> List<AffectedCue> {
   proved require list.is_in_order()
-  proved require is_shown_in(notices, (viewer.show(), viewer.id, id), list.ids())
+  proved require is_shown_in(notices, (viewer.show(), viewer.id, id), list)
   claim is_share(result, notices, (viewer.show(), viewer.id, id), list)
 
   follows = kept_follows(notices, viewer, id) else panic("the notice is shown")
   stored = notices.outcomes.get(viewer.key(id)) else panic("an outcome outlasts its notices")
-  list.affected(viewer.pick(stored, outcome => {
+  effect = viewer.pick(stored, outcome => {
     shown = outcome.shown_cues(follows)
     list.tags.map(tag => if shown.has(tag.id) { outcome.share(follows, tag.id) } else { [] })
-  }))
-}
+  })
 
-// `ids` has notices' subjects. `stopped_at` is the oldest that was looked at, or none if the search
-// came to the end.
-pub data Found { ids: List<Text>, stopped_at: Text? }
-
-pub fn Found.goes_back_to(self, id: Str) -> Bool {
-  not (@stopped_at is some(oldest) and id < oldest)
-}
-
-// What the store's `before` means. The prover can't relate that to `<` for a key of three parts.
-spec fn is_before(key: NoticeKey, until: Text?) -> Bool {
-  id = until else return true
-  (show, member, _) = key
-  end: store.Prefix<NoticeKey> = (show, member, id)
-  end.follows(key)
-}
-
-// Searches the viewer's notices that are older than `until`, newest first, for those that show
-// something in the cues with these ids. It stops once it has found `count`, or has passed over
-// `max_passed` others.
-pub fn find(
-  notices: Notices,
-  viewer: Viewer,
-  cues: Set<Text>,
-  until: Text?,
-  count: Size,
-  max_passed: Size,
-) -> Found {
-  claim every id: Text {
-    key = (Text(viewer.show()), viewer.id, id)
-    result.ids.has(id)
-      == (is_before(key, until) and result.goes_back_to(id) and is_shown_in(notices, key, cues))
-  }
-
-  var older = notices.unread.all().under((viewer.show(), viewer.id))
-  if until is some(id) { older = older.before((viewer.show(), viewer.id, id)) }
-  var ids = List<Text>(), passed = 0
-  for row in older.reversed() {
-    invariant every id: Text {
-      key = (Text(viewer.show()), viewer.id, id)
-      ids.has(id)
-        == (is_before(key, until)
-          and _rest.rows_left().get(key) is none
-          and is_shown_in(notices, key, cues))
-    }
-
-    invariant every found in ids {
-      every id: Text {
-        _rest.rows_left().get((viewer.show(), viewer.id, id)) is none or id < found
-      }
-    }
-
-    (_, _, id) = row.key()
-    prove row.key() == (viewer.show(), viewer.id, id)
-    if is_shown(notices, viewer, cues, id) { ids.push(id) } else { passed += 1 }
-    if ids.size >= count or passed >= max_passed { return Found { ids, stopped_at: id } }
-  }
-
-  Found { ids, stopped_at: none }
+  list.affected(effect)
 }
 
 // What the viewer followed at the time, or none if they have no such notice.
