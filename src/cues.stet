@@ -5,7 +5,6 @@ import json { Json }
 import server/http { Body, Created, Later, Reply, Request, Response, SignedIn }
 import server/verbs { Verbs }
 import ./access { Viewer }
-import ./applying { Written }
 import ./bodies
 import ./budgets
 import ./cue_list { CueTag }
@@ -16,6 +15,7 @@ import ./paging { Wanted }
 import ./quotas { Quota }
 import ./recording
 import ./renumbering
+import ./revisions { Revision }
 import ./row_keys { CueKey }
 import ./state { CueNumber, database, Label, NumberedCue, State }
 import ./tracking { Cue }
@@ -57,8 +57,8 @@ fn insert_cue(caller: SignedIn<Text>, request: Request, show: Str, new: NewCue) 
     cue = Cue { scene: new.scene, levels: Frozen.of(level_list.to_levels(new.levels)) }
     numbered = NumberedCue { number: new.number, label: new.label, cue }
     check_fits(state, designer, id, numbered)
-    written = editing.insert(edit state.cues, designer, id, numbered, new.is_confined)
-    recording.enter(edit state, edit tx, designer, :insert, written)
+    revision = editing.insert(edit state.cues, designer, id, numbered, new.is_confined)
+    recording.enter(edit state, edit tx, designer, revision)
     Created(cue_reply(id, numbered)).respond()
   })
 }
@@ -150,26 +150,25 @@ fn edit_cue(
 ) -> Response {
   database.write(request, caller, (state, tx) => {
     designer = access.designer_for(state, tx, show)
-    (numbered, written) = save_edit(edit state, designer, cue, changes)
-    if written is some(done) {
-      recording.enter(edit state, edit tx, designer, :change, done)
-    }
+    (numbered, revision) = save_edit(edit state, designer, cue, changes)
+    if revision is some(done) { recording.enter(edit state, edit tx, designer, done) }
 
     http.json_of(200, cue_reply(cue, numbered))
   })
 }
 
-// Returns the cue as it is now, and what was written if this was an edit.
+// Returns the cue as it is now, and what was done if this was an edit.
 fn save_edit(
   edit state: State,
   designer: Viewer,
   id: Str,
   changes: CueEdit,
-) -> (NumberedCue, Written?) {
+) -> (NumberedCue, Revision?) {
   claim editing.leaves_other_shows(designer.show(), old state.cues, state.cues)
   claim if succeeds {
     match result.1 {
-      some(written) => written.is_true_of(:change, designer.show(), old state.cues, state.cues)
+      some(revision) => revision.kind == :change
+        and revision.is_true_of(designer.show(), old state.cues, state.cues)
       none => every key: CueKey { recording.sets_the_same(old state.cues, state.cues, key) }
     }
   }
@@ -188,8 +187,8 @@ fn save_edit(
   }
 
   check_fits(state, designer, id, numbered)
-  written = editing.change(edit state.cues, designer, id, numbered, changes.is_confined)
-  (numbered, written)
+  revision = editing.change(edit state.cues, designer, id, numbered, changes.is_confined)
+  (numbered, revision)
 }
 
 data Destination is Json { number: CueNumber }
@@ -206,8 +205,8 @@ fn move_cue(
     found = designer.open(error.found(state.cues.get(designer.key(cue))))
     numbered = NumberedCue { ..found, number: to.number }
     check_fits(state, designer, cue, numbered)
-    if moving.move(edit state.cues, edit state.moves, designer, cue, to.number) is some(written) {
-      recording.enter(edit state, edit tx, designer, :move, written)
+    if moving.move(edit state.cues, edit state.moves, designer, cue, to.number) is some(revision) {
+      recording.enter(edit state, edit tx, designer, revision)
     }
 
     http.json_of(200, cue_reply(cue, numbered))
@@ -233,8 +232,8 @@ fn cut_cue(
       fail error.conflict("Close the notes on that cue first.", code: "has_open_notes")
     }
 
-    written = editing.cut(edit state.cues, designer, cue, cut.is_confined)
-    recording.enter(edit state, edit tx, designer, :cut, written)
+    revision = editing.cut(edit state.cues, designer, cue, cut.is_confined)
+    recording.enter(edit state, edit tx, designer, revision)
     http.empty(204)
   })
 }

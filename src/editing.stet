@@ -3,8 +3,9 @@
 part proofs/editing
 
 import ./access { Viewer }
-import ./applying { Written }
+import ./applying
 import ./renumbering { keeps_order }
+import ./revisions { Revision }
 import ./row_keys { CueKey }
 import ./state { contents, CueTable, NumberedCue }
 import ./tracking { Cue, Levels }
@@ -19,16 +20,17 @@ pub fn insert(
   id: Str,
   numbered: NumberedCue,
   is_confined: Bool,
-) -> Written {
-  claim result.is_true_of(:insert, designer.show(), old rows, rows)
+) -> Revision {
+  claim result.kind == :insert and result.is_true_of(designer.show(), old rows, rows)
   claim result.cue == id and result.is_confined == is_confined
   claim keeps_order(old rows, rows) and leaves_other_shows(designer.show(), old rows, rows)
 
   rows.insert(designer.key(id), designer.seal(with_levels(numbered, Levels())))
   spec staged = rows
-  written = applying.write_levels(edit rows, designer, id, numbered.cue.levels, is_confined)
-  proof insertion_is_true(written, designer.show(), old rows, staged, rows)
-  written
+  revision =
+    applying.write_levels(edit rows, designer, :insert, id, numbered.cue.levels, is_confined)
+  proof insertion_is_true(revision, designer.show(), old rows, staged, rows)
+  revision
 }
 
 // Returns none if the cue sets what it did before, since that's no edit.
@@ -38,11 +40,12 @@ pub fn change(
   id: Str,
   numbered: NumberedCue,
   is_confined: Bool,
-) -> Written? {
-  claim if succeeds and result is some(written) {
-    written.is_true_of(:change, designer.show(), old rows, rows)
-      and written.cue == id
-      and written.is_confined == is_confined
+) -> Revision? {
+  claim if succeeds and result is some(revision) {
+    revision.kind == :change
+      and revision.is_true_of(designer.show(), old rows, rows)
+      and revision.cue == id
+      and revision.is_confined == is_confined
   }
 
   claim if succeeds {
@@ -84,25 +87,26 @@ pub fn change(
   )
 
   if numbered.cue.levels == was.cue.levels { return none }
-  written = applying.write_levels(edit rows, designer, id, numbered.cue.levels, is_confined)
-  proof change_is_true(written, designer.show(), old rows, staged, rows)
-  written
+  revision =
+    applying.write_levels(edit rows, designer, :change, id, numbered.cue.levels, is_confined)
+  proof change_is_true(revision, designer.show(), old rows, staged, rows)
+  revision
 }
 
-pub fn cut(edit rows: CueTable, designer: Viewer, id: Str, is_confined: Bool) -> Written {
-  claim result.is_true_of(:cut, designer.show(), old rows, rows)
+pub fn cut(edit rows: CueTable, designer: Viewer, id: Str, is_confined: Bool) -> Revision {
+  claim result.kind == :cut and result.is_true_of(designer.show(), old rows, rows)
   claim result.cue == id and result.is_confined == is_confined
   claim keeps_order(old rows, rows) and leaves_other_shows(designer.show(), old rows, rows)
 
-  var written = applying.write_levels(edit rows, designer, id, Levels(), is_confined)
+  var revision = applying.write_levels(edit rows, designer, :cut, id, Levels(), is_confined)
   spec staged = rows
-  spec emptying = written
+  spec emptying = revision
   rows.remove(designer.key(id))
 
   // Nobody is told of the levels in the cut cue itself.
-  _ = written.outcome.cues.swap_remove(id)
-  proof cut_is_true(emptying, written, designer.show(), old rows, staged, rows)
-  written
+  _ = revision.outcome.cues.swap_remove(id)
+  proof cut_is_true(emptying, revision, designer.show(), old rows, staged, rows)
+  revision
 }
 
 fn with_levels(numbered: NumberedCue, levels: Levels) -> NumberedCue {

@@ -2,11 +2,11 @@
 part proofs/moving
 
 import ./access { Viewer }
-import ./applying { Written }
 import ./cue_list { CueList }
 import ./outcomes { Outcome }
 import ./renumbering { keeps_order }
 import ./reordering { Move }
+import ./revisions { Revision }
 import ./state { CueNumber, CueTable, Moves, MoveTable, NumberedCue }
 
 // No other cue may have the number. Returns none if the cue passes no other, since that's no edit.
@@ -16,11 +16,13 @@ pub fn move(
   designer: Viewer,
   id: Str,
   number: CueNumber,
-) -> Written? {
-  claim applying.changes_only_number(old rows, rows, (designer.show(), id), number)
+) -> Revision? {
+  claim revisions.changes_only_number(old rows, rows, (designer.show(), id), number)
   claim (result is none) == keeps_order(old rows, rows)
-  claim if result is some(written) {
-    written.cue == id and written.is_true_of(:move, designer.show(), old rows, rows)
+  claim if result is some(revision) {
+    revision.kind == :move
+      and revision.cue == id
+      and revision.is_true_of(designer.show(), old rows, rows)
   }
 
   was = cue_list.load(rows, designer)
@@ -36,7 +38,8 @@ pub fn move(
   if target == origin { return none }
 
   count_move(edit moves, rows, designer, id, was)
-  written = Written {
+  revision = Revision {
+    kind: :move,
     cue: id,
     number,
     old_number: was.tags[origin].number,
@@ -45,8 +48,8 @@ pub fn move(
     outcome: Outcome.of_move(now.tags.map(tag => copy tag.id), was.cues, now.cues, moved),
   }
 
-  prove written.compares_by_id(was, now)
-  written
+  prove revision.compares_by_id(was, now)
+  revision
 }
 
 // This also forgets the cues that have been cut, so there are no more counts than cues.

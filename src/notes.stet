@@ -204,8 +204,8 @@ fn apply(
     found = find_open(state, designer, note)
     if approval.version is some(version) { check_version(state, designer, found, version) }
     applied = Note { ..found, status: :applied }
-    written = applying.write_note(edit state.cues, designer, applied)
-    recording.enter(edit state, edit tx, designer, :note, written, note)
+    revision = applying.write_note(edit state.cues, designer, note, applied)
+    recording.enter(edit state, edit tx, designer, revision)
     http.json_of(200, save(edit state, designer, note, applied))
   })
 }

@@ -1,13 +1,13 @@
 // Entering what was done to a show's cues in its history, and telling the followers.
 import server/saved_state { Tx }
 import ./access { Viewer }
-import ./applying { Written }
 import ./notices
 import ./outcomes { Outcome }
 import ./quotas { max_entries }
+import ./revisions { Revision }
 import ./row_keys { CueKey, EntryKey, MemberKey, SubjectKey }
 import ./state {
-  contents, CueTable, Entry, FollowTable, HistoryTable, Kind, Notices, Record, SeatTable, State,
+  contents, CueTable, Entry, FollowTable, HistoryTable, Notices, Record, SeatTable, State,
 }
 
 // Whether a cue is in neither table, or sets the same levels in both.
@@ -39,9 +39,11 @@ pub spec fn has_new_entry(
   }
 }
 
-// What a record says was written.
-pub spec fn written_by(record: Record) -> Written {
-  Written {
+// What a record says was done.
+pub spec fn revision_in(record: Record) -> Revision {
+  Revision {
+    kind: record.entry.kind,
+    note: record.entry.note,
     cue: record.entry.cue,
     number: record.entry.number,
     old_number: record.entry.old_number,
@@ -76,21 +78,12 @@ spec fn is_audience(
   }
 }
 
-// If a note was applied, `note` is its id.
-pub fn enter(
-  edit state: State,
-  edit tx: Tx,
-  designer: Viewer,
-  kind: Kind,
-  take written: Written,
-  note: Text? = none,
-) {
-  claim has_new_entry((old state).history, state.history, designer.show(), note)
+pub fn enter(edit state: State, edit tx: Tx, designer: Viewer, take revision: Revision) {
+  claim has_new_entry((old state).history, state.history, designer.show(), revision.note)
   claim every key: EntryKey {
     if new_record((old state).history, state.history, key) is some(record) {
       key.0 == designer.show()
-        and record.entry.kind == kind
-        and identical(written_by(record), written)
+        and identical(revision_in(record), revision)
         and is_announced(record, key, old state, state.notices)
     }
   }
@@ -98,7 +91,7 @@ pub fn enter(
   claim notices.only_adds((old state).notices, state.notices)
 
   id = tx.new_id()
-  Written { cue, number, old_number, is_confined, old_levels, outcome } = take written
+  Revision { kind, note, cue, number, old_number, is_confined, old_levels, outcome } = take revision
   entry = Entry {
     kind,
     author: designer.name,

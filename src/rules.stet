@@ -198,7 +198,7 @@ spec fn is_one_move(before: State, after: State) -> Bool {
     (show, _) = key
     new_record(before.history, after.history, key) is some(record)
       and record.entry.kind == :move
-      and applying.changes_only_number(
+      and revisions.changes_only_number(
         before.cues,
         after.cues,
         (show, record.entry.cue),
@@ -212,7 +212,7 @@ spec fn are_new_entries_true(before: State, after: State) -> Bool {
   every key: EntryKey {
     (show, _) = key
     if new_record(before.history, after.history, key) is some(record) {
-      recording.written_by(record).is_true_of(record.entry.kind, show, before.cues, after.cues)
+      recording.revision_in(record).is_true_of(show, before.cues, after.cues)
         and recording.is_announced(record, key, before, after.notices)
     }
   }

@@ -10,6 +10,7 @@ import ./departures { Departure, DepartureIndexes, max_removed_notices }
 import ./following { Follows }
 import ./outcomes { Outcome }
 import ./renumbering
+import ./revisions
 import ./row_keys {
   CueId, CueKey, EntryId, EntryKey, MemberId, MemberKey, NoteId, NoteKey, NoticeKey, PostKey,
   ReceiptKey, SceneKey, ShowId, SubjectKey,

@@ -2,8 +2,8 @@
 // is the table between the edit's two halves.
 part of editing
 
-import ../applying { old_position }
 import ../cue_list { CueList }
+import ../revisions { Splice }
 import ../tracking { level_at, Light }
 
 // Whether `more` is `fewer` with a cue that sets nothing.
@@ -21,8 +21,8 @@ spec fn is_without(fewer: CueList, more: CueList, gone: Size) -> Bool {
     and fewer.tags.size == more.tags.size - 1
     and fewer.cues.size == fewer.tags.size
     and every at in 0..fewer.tags.size {
-      fewer.tags[at] == more.tags[old_position(:cut, gone, at)]
-        and identical(fewer.cues[at], more.cues[old_position(:cut, gone, at)])
+      fewer.tags[at] == more.tags[Splice.cut.position_before(gone, at)]
+        and identical(fewer.cues[at], more.cues[Splice.cut.position_before(gone, at)])
     }
 }
 
@@ -51,70 +51,71 @@ proof fn stays_stored_without(
   // The empty cue has the levels of the one before it, and every other cue has those that it had.
   claim every at in 0..more.tags.size {
     every light: Light {
-      level_at(more.cues, at, light) == level_at(fewer.cues, old_position(:insert, gone, at), light)
+      level_at(more.cues, at, light)
+        == level_at(fewer.cues, Splice.insert.position_before(gone, at), light)
     }
   }
 
   prove every at in 0..more.tags.size {
-    at == gone or fewer.tags[old_position(:insert, gone, at)].id == more.tags[at].id
+    at == gone or fewer.tags[Splice.insert.position_before(gone, at)].id == more.tags[at].id
   }
 }
 
 proof fn insertion_is_true(
-  written: Written,
+  revision: Revision,
   show: Text,
   before: CueTable,
   staged: CueTable,
   after: CueTable,
 ) {
-  require has_empty_cue(staged, before, (show, written.cue))
-  require written.is_true_of(:change, show, staged, after)
-  claim written.is_true_of(:insert, show, before, after)
+  require has_empty_cue(staged, before, (show, revision.cue))
+  require revision.is_true_of_splice(:rewrite, show, staged, after)
+  claim revision.is_true_of_splice(:insert, show, before, after)
 
   prove every list: CueList {
     every now: CueList {
       every at: Size {
         if list.is_stored_in(staged, show)
             and now.is_stored_in(after, show)
-            and written.is_true_in(:change, list, now, at) {
-          written.is_true_of(:insert, show, before, after)
+            and revision.is_true_in(:rewrite, list, now, at) {
+          revision.is_true_of_splice(:insert, show, before, after)
         }
       }
     }
   } by {
     spec was = without(list, at)
     stays_stored_without(staged, before, show, list, was, at)
-    prove written.is_true_in(:insert, was, now, at)
+    prove revision.is_true_in(:insert, was, now, at)
   }
 }
 
 proof fn cut_is_true(
-  emptying: Written,
-  written: Written,
+  emptying: Revision,
+  revision: Revision,
   show: Text,
   before: CueTable,
   staged: CueTable,
   after: CueTable,
 ) {
-  require has_empty_cue(staged, after, (show, written.cue))
-  require emptying.is_true_of(:change, show, before, staged)
+  require has_empty_cue(staged, after, (show, revision.cue))
+  require emptying.is_true_of_splice(:rewrite, show, before, staged)
   require applying.has_same_tags(show, before, staged)
-  require identical(written, Written { ..emptying, outcome: written.outcome })
-  require written.outcome.spans == emptying.outcome.spans
+  require identical(revision, Revision { ..emptying, outcome: revision.outcome })
+  require revision.outcome.spans == emptying.outcome.spans
   require every id: Text {
-    written.outcome.cues.get(id)
-      == if id == written.cue { none } else { emptying.outcome.cues.get(id) }
+    revision.outcome.cues.get(id)
+      == if id == revision.cue { none } else { emptying.outcome.cues.get(id) }
   }
 
-  claim written.is_true_of(:cut, show, before, after)
+  claim revision.is_true_of_splice(:cut, show, before, after)
 
   prove every was: CueList {
     every list: CueList {
       every at: Size {
         if was.is_stored_in(before, show)
             and list.is_stored_in(staged, show)
-            and emptying.is_true_in(:change, was, list, at) {
-          written.is_true_of(:cut, show, before, after)
+            and emptying.is_true_in(:rewrite, was, list, at) {
+          revision.is_true_of_splice(:cut, show, before, after)
         }
       }
     }
@@ -122,35 +123,35 @@ proof fn cut_is_true(
     spec now = without(list, at)
     stays_stored_without(staged, after, show, list, now, at)
     prove every i in 0..list.tags.size {
-      i == at or now.tags[old_position(:insert, at, i)].id == list.tags[i].id
+      i == at or now.tags[Splice.insert.position_before(at, i)].id == list.tags[i].id
     }
 
-    prove written.is_true_in(:cut, was, now, at)
+    prove revision.is_true_in(:cut, was, now, at)
   }
 }
 
 proof fn change_is_true(
-  written: Written,
+  revision: Revision,
   show: Text,
   before: CueTable,
   staged: CueTable,
   after: CueTable,
 ) {
-  require staged.differs_only_at(before, (show, written.cue)), keeps_order(staged, before)
-  require before.row((show, written.cue)) is some(was)
-    and staged.row((show, written.cue)) is some(now)
+  require staged.differs_only_at(before, (show, revision.cue)), keeps_order(staged, before)
+  require before.row((show, revision.cue)) is some(was)
+    and staged.row((show, revision.cue)) is some(now)
     and contents(was).cue.levels == contents(now).cue.levels
 
-  require written.is_true_of(:change, show, staged, after)
-  claim written.is_true_of(:change, show, before, after)
+  require revision.is_true_of_splice(:rewrite, show, staged, after)
+  claim revision.is_true_of_splice(:rewrite, show, before, after)
 
   prove every list: CueList {
     every now: CueList {
       every at: Size {
         if list.is_stored_in(staged, show)
             and now.is_stored_in(after, show)
-            and written.is_true_in(:change, list, now, at) {
-          written.is_true_of(:change, show, before, after)
+            and revision.is_true_in(:rewrite, list, now, at) {
+          revision.is_true_of_splice(:rewrite, show, before, after)
         }
       }
     }
@@ -166,19 +167,25 @@ proof fn change_is_true(
       same_levels_track_alike(was.cues, list.cues, i, light)
     }
 
-    prove written.old_levels == list.cues[at].levels.value
+    prove revision.old_levels == list.cues[at].levels.value
     prove list.cues[at].levels.value == was.cues[at].levels.value
     prove every light: Light {
-      written.old_levels.get(light) == was.cues[at].levels.get(light)
+      revision.old_levels.get(light) == was.cues[at].levels.get(light)
     }
 
-    prove written.old_levels == was.cues[at].levels.value
-    only_levels_matter(written, list, was, now, at)
+    prove revision.old_levels == was.cues[at].levels.value
+    only_levels_matter(revision, list, was, now, at)
   }
 }
 
-proof fn only_levels_matter(written: Written, list: CueList, was: CueList, now: CueList, at: Size) {
-  require written.is_true_in(:change, list, now, at)
+proof fn only_levels_matter(
+  revision: Revision,
+  list: CueList,
+  was: CueList,
+  now: CueList,
+  at: Size,
+) {
+  require revision.is_true_in(:rewrite, list, now, at)
   require was.tags.size == list.tags.size, was.cues.size == list.cues.size, at < was.cues.size
   require every i in 0..list.tags.size { was.tags[i].id == list.tags[i].id }
   require every i: Int {
@@ -187,8 +194,8 @@ proof fn only_levels_matter(written: Written, list: CueList, was: CueList, now: 
     }
   }
 
-  require written.old_levels == was.cues[at].levels.value
-  claim written.is_true_in(:change, was, now, at)
+  require revision.old_levels == was.cues[at].levels.value
+  claim revision.is_true_in(:rewrite, was, now, at)
 }
 
 // The list, with the cue at `at` as `rows` has it.

@@ -18,7 +18,7 @@ spec fn is_stored_move(
     and was.tags.get(moved.origin) is some(tag)
     and now.tags.get(moved.target) is some(new_tag)
     and new_tag.id == tag.id
-    and applying.changes_only_number(before, after, (show, tag.id), new_tag.number)
+    and revisions.changes_only_number(before, after, (show, tag.id), new_tag.number)
 }
 
 spec fn has_moved_ids(was: CueList, now: CueList, moved: Move) -> Bool {
