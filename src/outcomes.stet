@@ -36,10 +36,7 @@ pub spec fn Outcome.concerns(self, follows: Follows) -> Bool {
 // Both lists are in running order.
 pub fn Outcome.of(ids: [Text], cues: [Cue], proposal: Proposal) -> Outcome {
   require ids.size == cues.size, proposal.at < cues.size
-  proved require every later in 0..ids.size {
-    every earlier in 0..later { ids[earlier] != ids[later] }
-  }
-
+  proved require are_distinct(ids)
   claim every id: Text {
     if result.cues.has(id) { ids.has(id) }
   }
@@ -56,25 +53,12 @@ pub fn Outcome.of(ids: [Text], cues: [Cue], proposal: Proposal) -> Outcome {
   }
 
   spans = proposal.spans(cues)
-  var changed = Map<Text, ChangedCue>()
-  for at, cue in cues {
-    invariant every id: Text {
-      if changed.has(id) { ids[..at].has(id) }
-    }
-
-    invariant every done in 0..at {
-      changed.get(ids[done])
-        == if is_reached(cues, proposal, spans, done) {
-          some(ChangedCue { scene: cues[done].scene, position: done })
-        } else {
-          none
-        }
-    }
-
-    if is_reached(cues, proposal, spans, at) {
-      changed[ids[at]] = ChangedCue { scene: cue.scene, position: at }
-    }
-  }
+  scene = cues[proposal.at].scene
+  changed = changed_cues(ids, cues, (at, cue) => {
+    at >= proposal.at
+      and (not proposal.is_confined or cue.scene == scene)
+      and spans.any(span => span.reaches(at))
+  })
 
   prove every at in 0..proposal.at {
     every light: Light {
@@ -85,22 +69,11 @@ pub fn Outcome.of(ids: [Text], cues: [Cue], proposal: Proposal) -> Outcome {
   Outcome { cues: changed, spans }
 }
 
-fn is_reached(cues: [Cue], proposal: Proposal, spans: [Span], at: Size) -> Bool {
-  require at < cues.size, proposal.at < cues.size
-
-  at >= proposal.at
-    and (not proposal.is_confined or cues[at].scene == cues[proposal.at].scene)
-    and spans.any(span => span.reaches(at))
-}
-
 // `ids` is in the new running order, like `now`.
 pub fn Outcome.of_move(ids: [Text], was: [Cue], now: [Cue], move: Move) -> Outcome {
   require ids.size == now.size
   proved require move.reorders(was, now)
-  proved require every later in 0..ids.size {
-    every earlier in 0..later { ids[earlier] != ids[later] }
-  }
-
+  proved require are_distinct(ids)
   claim every id: Text {
     if result.cues.has(id) { ids.has(id) }
   }
@@ -117,27 +90,57 @@ pub fn Outcome.of_move(ids: [Text], was: [Cue], now: [Cue], move: Move) -> Outco
   }
 
   spans = move.spans(was, now)
+  Outcome { cues: changed_cues(ids, now, (at, _) => spans.any(span => span.reaches(at))), spans }
+}
+
+// `is_changed` is given each cue and its position.
+fn changed_cues(
+  ids: [Text],
+  cues: [Cue],
+  is_changed: pure fn(Size, Cue) -> Bool,
+) -> Map<Text, ChangedCue> {
+  require ids.size == cues.size
+  proved require are_distinct(ids)
+  claim every id: Text {
+    if result.has(id) { ids.has(id) }
+  }
+
+  claim every at in 0..ids.size {
+    result.get(ids[at])
+      == if is_changed(at, cues[at]) {
+        some(ChangedCue { scene: cues[at].scene, position: at })
+      } else {
+        none
+      }
+  }
+
   var changed = Map<Text, ChangedCue>()
-  for at, cue in now {
+  for at, cue in cues {
     invariant every id: Text {
       if changed.has(id) { ids[..at].has(id) }
     }
 
     invariant every done in 0..at {
       changed.get(ids[done])
-        == if spans.any(span => span.reaches(done)) {
-          some(ChangedCue { scene: now[done].scene, position: done })
+        == if is_changed(done, cues[done]) {
+          some(ChangedCue { scene: cues[done].scene, position: done })
         } else {
           none
         }
     }
 
-    if spans.any(span => span.reaches(at)) {
+    if is_changed(at, cue) {
       changed[ids[at]] = ChangedCue { scene: cue.scene, position: at }
     }
   }
 
-  Outcome { cues: changed, spans }
+  changed
+}
+
+spec fn are_distinct(ids: [Text]) -> Bool {
+  every later in 0..ids.size {
+    every earlier in 0..later { ids[earlier] != ids[later] }
+  }
 }
 
 // The changes in one cue that are shown to someone who had these follows.
