@@ -7,6 +7,7 @@ import server/verbs { Verbs }
 import ./access { Viewer }
 import ./bodies
 import ./budgets
+import ./cue_cursors
 import ./cue_list { CueTag }
 import ./editing
 import ./level_list { LevelList, LightLevel }
@@ -81,43 +82,13 @@ fn check_fits(state: State, designer: Viewer, id: Str, numbered: NumberedCue) {
 fn list_cues(caller: SignedIn<Text>, request: Request, show: Str, wanted: Wanted) -> CuesReply {
   database.read(request, state => {
     viewer = access.viewer_for(state, caller, show)
-    start = page_start(state, viewer, wanted.from)
+    start = cue_cursors.page_start(state, viewer, wanted.from)
     rows = state.cues.all_by(it => it.number).under(show).from((show, start))
     page = rows.page("", wanted.limit, ((_, id), stored) => cue_reply(id, viewer.open(stored)))
-    CuesReply { cues: page.items, next: cursor_after(state, viewer, page.items) }
+    last = page.items.last() else return CuesReply { cues: [], next: none }
+    next = cue_cursors.after(state, viewer, last.tag.value)
+    CuesReply { cues: page.items, next }
   })
-}
-
-// The store's own cursor holds a number, which a renumbering would move. This one marks the cues
-// on both sides of the page's end, so it also keeps its place if one of them is cut or moved.
-fn cursor_after(state: State, viewer: Viewer, page: [CueReply]) -> Text? {
-  show = viewer.show()
-  last = (try page.last()).tag.value
-  later = state.cues.all_by(it => it.number).under(show).after((show, last.number.units))
-  [(_, next)] = later.limit(1).keys() else return none
-  "{mark_of(state, viewer, last.id)}.{mark_of(state, viewer, next)}"
-}
-
-// A cue gets a new mark each time that it's moved, even back to where it was.
-fn mark_of(state: State, viewer: Viewer, id: Str) -> Text {
-  count = moving.count(state.moves, viewer, id)
-  if count == 0 { id } else { "{id}-{count}" }
-}
-
-// The least number, in thousandths, that a cue on the cursor's page can have.
-fn page_start(state: State, viewer: Viewer, cursor: Str) -> Int {
-  if cursor.is_empty() { return 0 }
-  (last, next) = cursor.cut('.')
-  if number_of(state, viewer, last) is some(number) { return number.units + 1 }
-  if next is some(mark) and number_of(state, viewer, mark) is some(number) { return number.units }
-  fail error.conflict("That place in the cue list is gone. Start again.", code: "stale_cursor")
-}
-
-// Returns none if the cue has been cut or moved since it had this mark.
-fn number_of(state: State, viewer: Viewer, mark: Str) -> CueNumber? {
-  id = mark.cut('-').0
-  if mark_of(state, viewer, id) != mark { return none }
-  viewer.pick(try state.cues.get(viewer.key(id)), it => it.number)
 }
 
 data LookReply is Json { cue: CueTag, levels: List<LightLevel> }
