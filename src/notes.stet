@@ -11,7 +11,6 @@ import ./bodies { NoFields }
 import ./budgets
 import ./cue_list { AffectedCue, CueList, CueTag }
 import ./level_list { LevelList, LightLevel }
-import ./moving
 import ./paging { Wanted }
 import ./recording
 import ./state { contents, database, Message, Note, State, Status }
@@ -139,7 +138,7 @@ fn effect_reply(state: State, viewer: Viewer, id: Str) -> EffectReply {
     if contents(stored).status == :open {
       shown = Reach { affected: result.affected, audience: result.audience }
       shown.is_true_of(state, viewer.show(), contents(stored))
-        and result.version == versions.of_note(shown, moving.load(state.moves, viewer))
+        and result.version == versions.of_note(state, viewer, shown)
     } else {
       result.affected.is_empty() and result.audience.is_empty() and result.version is none
     }
@@ -149,7 +148,7 @@ fn effect_reply(state: State, viewer: Viewer, id: Str) -> EffectReply {
   reply = note_reply(state, viewer, id, note)
   if note.status != :open { return EffectReply { note: reply } }
   reach = audiences.reach(state, viewer, note)
-  version = versions.of_note(reach, moving.load(state.moves, viewer))
+  version = versions.of_note(state, viewer, reach)
   EffectReply { note: reply, affected: reach.affected, audience: reach.audience, version }
 }
 
@@ -213,11 +212,11 @@ fn apply(
 fn check_version(state: State, viewer: Viewer, note: Note, version: Str) {
   claim any reach: Reach {
     reach.is_true_of(state, viewer.show(), note)
-      and succeeds == (versions.of_note(reach, moving.load(state.moves, viewer)) == version)
+      and succeeds == (versions.of_note(state, viewer, reach) == version)
   }
 
   reach = audiences.reach(state, viewer, note)
-  if version != versions.of_note(reach, moving.load(state.moves, viewer)) {
+  if version != versions.of_note(state, viewer, reach) {
     fail error.conflict("That isn't the note's present version. Read it again.", code: "stale_note")
   }
 }

@@ -6,7 +6,6 @@ import ./cue_list { AffectedCue, CueList }
 import ./followers { stored_follows }
 import ./following { Follows }
 import ./history { EntryReply }
-import ./moving
 import ./notes { NoteReply }
 import ./notices
 import ./row_keys { SubjectId }
@@ -67,7 +66,7 @@ pub fn of_open_note(
 
   note = find_note(state, viewer, id)
   affected = try audiences.share(list, note, follows)
-  version = versions.of_changes(affected, moving.load(state.moves, viewer))
+  version = versions.of_open_notice(state, viewer, affected)
   receipt = state.receipts.get((viewer.show(), viewer.id, id)).map(it => viewer.open(it))
   is_unread = receipt?.version != version
   Notice { note: notes.note_reply(state, viewer, id, note), affected, version, is_unread }
