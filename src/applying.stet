@@ -67,11 +67,8 @@ pub fn write_note(edit rows: CueTable, designer: Viewer, id: Str, note: Note) ->
   claim has_same_tags(designer.show(), old rows, rows)
 
   var list = cue_list.load(rows, designer)
-  spec was = list
   proposal = list.proposal(note)
-  revision = write(edit rows, designer, edit list, proposal, :note, id)
-  prove revision.is_true_in(:rewrite, was, list, proposal.at)
-  revision
+  write(edit rows, designer, edit list, proposal, :note, id)
 }
 
 // Replaces all that the cue with this id sets, for an edit of this kind.

@@ -25,7 +25,9 @@ pub data Notice {
 
 pub Notice is Json { entry as "edit" }
 
-pub fn Notice.is_about(self, subject: Str) -> Bool { @note?.id == subject or @entry?.id == subject }
+pub spec fn Notice.is_about(self, subject: Str) -> Bool {
+  @note?.id == subject or @entry?.id == subject
+}
 
 // Whether it's of one of the show's open notes, and shows just what the viewer's follows cover, or
 // else of an edit or an applied note, and shows just what was kept for them.

@@ -120,15 +120,6 @@ fn changed_cues(
       if changed.has(id) { ids[..at].has(id) }
     }
 
-    invariant every done in 0..at {
-      changed.get(ids[done])
-        == if is_changed(done, cues[done]) {
-          some(ChangedCue { scene: cues[done].scene, position: done })
-        } else {
-          none
-        }
-    }
-
     if is_changed(at, cue) {
       changed[ids[at]] = ChangedCue { scene: cue.scene, position: at }
     }

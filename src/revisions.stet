@@ -32,7 +32,7 @@ pub spec fn Revision.is_true_of(self, show: ShowId, before: CueTable, after: Cue
 }
 
 // What any revision but a move does to the list, at one cue. The others keep their order.
-pub type Splice = insert | rewrite | cut
+pub spec type Splice = insert | rewrite | cut
 
 // Where the cue that's now at `at` was. For a new cue, that's the one that it inherits from.
 pub spec fn Splice.position_before(self, edited: Int, at: Int) -> Int {
