@@ -1,13 +1,16 @@
 # Notes Along the Lighting Cues
 
-An HTTP service that follows a proposed lighting change through later cues, and tells everyone whose
-scene would inherit it.
+This is an HTTP service for a theater company. It follows a proposed lighting change through later
+cues, and tells everyone whose scene would inherit it.
 
 In a cue list, a light keeps its level until a later cue changes it, so a fix in one scene can spoil
 another. Staff follow scenes or lights, and a designer posts a note that proposes new levels in a
-cue. Each follower's inbox then has their own before and after. Objections are threaded under the
-note, beside the restoring changes that would confine it to its scene. Once the note is applied, its
-followers keep a notice of what it did until they mark that as read.
+cue. Each follower whose levels would differ then has a notice in their inbox, with their own before
+and after. Those followers are the note's audience.
+
+Objections are threaded under the note, beside its restores, which are the levels that would confine
+it to its scene. Once the note is applied, its audience keeps a notice of what it did until they mark
+that as read.
 
 A designer can also edit the cues directly. An edit is inserting a cue, cutting one, changing what
 one sets, or moving one past another. A moved cue takes its notes with it, even open ones, and lights
@@ -15,6 +18,7 @@ then track in the new order. An edit's followers keep a notice too, and the show
 made each edit or applied each note, and what it did.
 
 ## Running it
+Build the server, and start it:
 
     stet build
     tmp/main
@@ -24,7 +28,8 @@ lists the names that it answers to. Anyone who can reach it can sign up and fill
 it on a network that you trust.
 
 ## An example
-Ann designs, and Bo follows the hovel scene. This needs curl and Python.
+Ann designs, and Bo follows the hovel scene. Start the server with no data, and run this in another
+terminal. It needs curl and Python.
 
 ```sh
 url=http://127.0.0.1:8080
@@ -128,106 +133,55 @@ resumes.
 NOTES.md has the limits and the finer rules.
 
 ## What's proved, and what's tested
-The proofs trust the library's sign-in and store. They're about calls that finish, so a request can
-still fail or time out. That each route uses just what you
-sent, and replies with just what was worked out, is only tested. So is paging: that a list's pages
-have all of its items, once and in order.
+The proofs trust the library's sign-in and store. They're about requests that finish, so a request
+can still fail or time out.
 
-**Proved of every route,** including any that's added later:
-- Applying a note gives the cues exactly the levels that it proposes. If it's confined, every level
-  outside its scene stays as it was.
-- Applying writes the note's levels and its restores, and no other level of that show. Every other
-  cue keeps all that it sets, and only gains a level that it would otherwise inherit wrongly.
-- No cue is inserted, cut or made to set something else, and no note is applied, without a new entry
-  in that show's history.
-- A new entry has just the levels that differ in the cues that remain, with their true before and
-  after, and its cue's number and old levels. A move's also has its cue's old number, and no other
-  does. If it's confined, every level outside its cue's scene is as it was. That it's confined just
-  when that was asked for is only tested, and so is the copy of an entry that its notices show.
-- With each entry, a notice is stored for each member who followed one of its levels, and for nobody
-  else. It has the true before and after of the levels that they followed, and no others. The entry's
-  audience names just those members.
-- A stored notice never changes, and is only removed by its own member, or once they've left. That
-  holds whatever becomes of its entry in the history. That it takes the right version to remove it is
-  only tested.
-- No change leaves more than 200 fewer stored notices than it found, so a removal doesn't take all of
-  a member's at once. That it's quick is only tested.
-- A cue only passes another by a move that's entered in the history. A move changes one cue's number,
-  and every cue keeps its id, label, scene and the levels that it sets.
-- A note is never removed or moved to another cue, and its levels never change.
-- Only a show's designers change its cues.
-- A show's stored rows are only read for a member of its company, or by the rules that check a change.
-  That doesn't cover their ids, how many there are, or what they're looked up by, such as cue numbers
-  and the names of those who posted. Nor does it cover the ids that mark a past member's notices. That
-  outsiders don't learn those is only tested.
+**These are proved of every route,** including any that's added later:
+- Applying a note gives the cues exactly the levels that it proposes. It writes those levels and the
+  restores that are needed, and no others.
+- A note or an edit that's marked as confined leaves every level outside its scene as it was.
+- Every edit and applied note gets an entry in the history. The entry has just the levels that differ
+  in the cues that remain, with their true before and after.
+- With each entry, a notice is stored for exactly the members who followed one of its levels, with
+  just the levels that they followed. It never changes, and nobody else can remove it before they
+  leave.
+- A move changes one cue's number and nothing else, and no other change takes a cue past another.
+- A note is never removed or put on another cue, and its levels never change.
+- Only a show's designers change its cues, and what a show has stored is only read for its company.
+  That doesn't cover ids, counts, or what things are looked up by, such as cue numbers and the names
+  of those who posted.
 
-**Proved of what today's routes work out,** from any stored cues, notes and follows:
-- A cue list is loaded with all of its show's cues and no others, and is saved whole.
-- An open note's affected cues have exactly the levels that would differ, each once and in order,
-  with the true before and after. Its audience has exactly the members who follow one of those
-  levels. That it's sorted and names nobody twice is only tested.
-- Replacing what a cue sets writes those levels, and if it's confined, only the restores that are
-  needed. Inside the scene, levels are as the unconfined edit would leave them. That inserting,
-  changing and cutting ask for the right levels is only tested.
-- Changing a cue is an edit exactly when it sets something else, and never takes it past another.
-- Moving a cue gives it the number that's asked for, and changes nothing else in any cue. It's an edit
-  exactly when it passes another. That any free number is accepted is only tested.
-- An open note in your inbox would change a level that you follow. Its notice has all such levels,
-  each once, and no others. Whether it's marked unread is only tested.
-- An edit or an applied note in your inbox is unread, and has just the changes that were stored for
-  you, in the cues that are left. That it lists no light twice is only tested.
-- Your inbox misses nothing. Each page searches back from its cursor. It's proved that every open note
-  and stored notice in the stretch that it searches is looked at, and is only passed over if it has
-  no level to show you. That the rest all reach a page, and that the stretches join up, is only
-  tested.
-- An entry's affected cues have just its stored changes, in the cues that are left.
-- The history's filters keep just the matching entries. Whether an entry changed a given light in
-  given cues is proved. Turning `?cue=` and `?light=` into that question is only tested.
-- The version that a note shows, and the one that yours is checked against, are worked out in the same
-  way from its true changes and audience. That a version differs exactly when those do, and that
-  `apply` checks yours, is only tested.
-- A thread's restores are the ones that applying the confined note would write. That they're in order
-  and not repeated is only tested.
-- Renumbering every cue, editing just one's number or label, or moving one without passing another,
-  changes no level and no audience.
-- The check of membership always passes a member of the company, and gives anyone else 404. That a
-  designer then gets into the routes marked D is only tested.
+**These are proved of what today's routes work out,** whatever is stored:
+- An open note shows exactly the levels that would differ, with their true before and after. Its
+  audience is exactly the members who follow one of those levels.
+- Each notice on a page of your inbox shows just your levels: the ones that an open note would change,
+  or the ones that were stored for you, in the cues that remain. The page leaves out no notice between
+  where it starts and where it ends.
+- A thread's restores are the ones that applying the confined note would write.
+- An entry in the history shows just its stored changes, in the cues that remain.
+- A renumbering, a new label or a move that passes no cue changes no level and no audience.
 
-**Checked at run time:**
-- On every change (src/rules.stet): who may change the rows other than cues, that an open note's cue
-  exists, that a notice is only made with its edit or as its note is applied and ends when its member
-  leaves, and the quotas. The store keeps a show's cue numbers unique.
-- Also on every change: that the notices of someone who has left stay dropped until they're removed,
-  and that no new notice is taken for one of those.
-- Also on every change: that it adds at most one entry to a show's history, under the name of the
-  designer who made it, that no entry changes, and that only the oldest of more than 1,000 is
-  removed.
-- Also on every change: that a cue which passes another has its move counted, which is how a page's
-  cursor knows of it.
-- On every load of a cue list: that the store gave its cues in order, with no number twice.
+**Other rules are checked on every change,** and one that breaks them isn't saved. They include the
+quotas, who may change things other than cues, that an entry never changes, and that the notices of
+someone who has left never come back. src/rules.stet has them all.
 
-**Only tested:**
-- The whole server agrees with a plain model, and so accepts valid requests, through generated edits
-  (confined or not), moves, renumberings, notes, departures and crashes. After each one, that
-  compares the cues, each open note's audience, restores and version, every page and unread mark of
-  three inboxes, every entry in the history, and its filters.
-- Posts in threads, looks, a note's own text and cue as a reply shows them, and the other lists'
-  pages.
-- A change between two pages of cues, notes, notices or entries loses and repeats none that stay in
-  the list, apart from a cue that it moves.
-- Every route that changes a show refuses a malformed body, an unknown field or a query parameter, and
-  changes nothing.
-- Marking any version but a notice's present one changes nothing.
-- Any name that can sign up can be added to a show, be removed and leave.
-- Crashes, disk faults and races lose no acknowledged objection, and never apply half a note or
-  make half an edit, or do either without its notices. A retried edit is entered once.
-- No route shows one company's data to another, and an outsider's replies are the same whether or not
-  a show has a cue, a note and an objection.
-- The largest show works on the built server (test/run.stet), and so does a note or an edit that
-  changes 200 lights in 2,000 cues for all 200 members. The slowest request, an inbox that searches
-  200 such notes, takes 2 to 5 seconds. The largest edit, of 2,000 lights in 2,000 cues, takes 0.3
-  seconds. The largest move, of 1,000 lights past 1,999 cues that set all the rest, takes 0.4.
-- An inbox of the largest moves comes in time, before and after their cue is cut (test/inboxes.stet).
-  The scripts in slow/ take minutes, so run them by hand with slow/run.sh. In those, an inbox with 400
-  such moves, or with 400,000 notices that have gone, comes within 5 seconds. Removing a member with
-  400,000 notices takes under 2, and holds up no other write for that long.
+**The rest is only tested,** including these:
+- Each route accepts a valid request, uses just what you sent, and replies with just what was worked
+  out. So it's only tested that an edit writes the levels that you asked for, and is confined when
+  you asked for that. A malformed body, an unknown field or a query on a write changes nothing.
+- A list's pages together have all of its items, once and in order, even if it changes between
+  pages. The history's filters keep the right entries.
+- A version differs exactly when what it stands for does. `apply` checks yours, and only a notice's
+  present version marks it as read.
+- A notice shows the right author, kind and other details of its note or edit. Posts and looks are
+  right too.
+- An outsider learns nothing of a show, not even its ids or counts.
+- Crashes, disk faults and races lose no acknowledged objection. They never apply half a note, make
+  half an edit, or do either without its notices.
+- The largest show works on the built server. Its slowest request, an inbox that searches 200 of the
+  largest notes, takes 2 to 5 seconds, and its largest edit or move takes under half a second.
+
+Most of those tests compare the whole server with a plain model of a show, through generated edits,
+notes, departures and crashes. To check all of this, run `stet prove --thorough` and then
+`stet test --thorough --scripts`. The scripts in slow/ try inboxes with up to 400,000 notices. They
+take minutes, so run them by hand with slow/run.sh.
