@@ -138,18 +138,18 @@ can still fail or time out.
 
 **These are proved of every route,** including any that's added later:
 - Applying a note gives the cues exactly the levels that it proposes. It writes those levels and the
-  restores that are needed, and no others.
+  restores that are needed, and no other level of that show.
 - A note or an edit that's marked as confined leaves every level outside its scene as it was.
 - Every edit and applied note gets an entry in the history. The entry has just the levels that differ
   in the cues that remain, with their true before and after.
 - With each entry, a notice is stored for exactly the members who followed one of its levels, with
   just the levels that they followed. It never changes, and nobody else can remove it before they
   leave.
-- A move changes one cue's number and nothing else, and no other change takes a cue past another.
+- A move changes one cue's number, and nothing else in any cue. Only a move takes a cue past another.
 - A note is never removed or put on another cue, and its levels never change.
-- Only a show's designers change its cues, and what a show has stored is only read for its company.
-  That doesn't cover ids, counts, or what things are looked up by, such as cue numbers and the names
-  of those who posted.
+- Only a show's designers change its cues, and what a show has stored is only read for its company,
+  or to check a change. That doesn't cover ids, counts, or what things are looked up by, such as cue
+  numbers and the names of those who posted.
 
 **These are proved of what today's routes work out,** whatever is stored:
 - An open note shows exactly the levels that would differ, with their true before and after. Its
@@ -173,8 +173,8 @@ someone who has left never come back. src/rules.stet has them all.
   pages. The history's filters keep the right entries.
 - A version differs exactly when what it stands for does. `apply` checks yours, and only a notice's
   present version marks it as read.
-- A notice shows the right author, kind and other details of its note or edit. Posts and looks are
-  right too.
+- A notice shows the right details of its note or edit, such as the author, and whether it's unread.
+  Posts and looks are right too.
 - An outsider learns nothing of a show, not even its ids or counts.
 - Crashes, disk faults and races lose no acknowledged objection. They never apply half a note, make
   half an edit, or do either without its notices.
